@@ -1,0 +1,49 @@
+# Notes
+
+## Open questions
+The brief leaves these open. Each has the answer that the app gives today.
+
+- **Who is the host?** A role that an admin gives out, and admins are hosts too. Ruling on a word means reading it, so a host never rules in a game that they play in. If there's no other host, that game's players have to keep to the word list.
+- **What is a doubtful spelling?** A word to weave that isn't in the app's list of common words. A ruling covers that one weave and doesn't add to the list, since a rival could then find the word there.
+- **When does a game end?** Each player has a limited number of guesses, and the game ends when neither has a move left. A player can also give up, or claim a game that the rival has left for seven days.
+- **Which letters are "hidden" for scoring?** All that don't show on the sock: those that lie underneath, and those whose square has only one thread so far. So a word is worth from 2 to 5 points.
+- **Are the sides even?** Not quite, since 25 squares can't be halved. Across lies on top in 13 and goes first. The challenger picks a side, and a rematch swaps them.
+
+## Rules that must always hold
+Secrets
+- My rival is never sent a letter of mine that doesn't show on the sock, until they guess its word or the game ends. That's so even if they're a host or an admin.
+- A square shows a letter only when both of its threads are there, and then only the top one.
+- A wrong guess tells the guesser that it's wrong, and nothing more.
+- Only its two players can open a game.
+
+Scoring
+- A correct guess scores exactly the number of that word's letters that were hidden at that moment.
+- Each word pays once, and nothing else scores.
+
+Play
+- Nobody moves out of turn, or for someone else.
+- A word that has been woven is never changed or taken out.
+- A word that isn't in the list is woven only when a host who isn't in that game allows it.
+- A finished game never changes.
+- Nobody is put in a game that they didn't offer or accept, and nobody plays themselves.
+
+## Who may see and do what
+- **A visitor** can read how to play, join and sign in.
+- **A member** sees everyone's name, the standings, open challenges, and their own challenges and games. They can challenge someone, answer a challenge, play, and change their own name and password.
+- **A host** is a member who also sees the doubtful words from other people's games, with who asked, and allows or refuses each. They see nothing else of those games. They also see email addresses, and can invite and disable members.
+- **An admin** is a host who also gives out roles.
+
+## Other rules that a player would notice
+- A word is five letters from A to Z, in either case.
+- Across lies on top in the corners and the center, and the squares alternate from there.
+- A player may fill their lanes in any order, but can't weave the same word twice in a game.
+- The challenger chooses 10, 15 or 25 guesses each. A guess uses one up, right or wrong.
+- A guess needn't be in the word list. One that contradicts a letter on the sock, or was already tried on that word, is refused and costs nothing.
+- Both players see every guess, and see that a word is with the host or was allowed by one.
+- Guessing a word doesn't uncover the letters that lie under it.
+- A player with nothing to weave and nothing that they can guess is skipped.
+- The higher score wins, and equal scores are a draw. Whoever gives up, or leaves a game until it's claimed, loses whatever the score.
+- While a word is with the host, its weaver can only wait, take it back or give up. If it's refused or taken back, it's still their turn. The seven days run from the start of the turn all the same.
+- A move from a screen that has missed a turn is refused.
+- Two people can have only one challenge waiting between them, and each person only one that's open to anyone.
+- Nobody can take a name that someone else has, so that a challenge goes to the right person.
