@@ -1,0 +1,47 @@
+// Offering a game to a friend, or to anyone.
+import calls
+import server/backend { Tx, User }
+import ../share/grid { Side }
+import ../share/length { Length }
+import ./access
+import ./state { Challenge, State }
+
+// With no `rival_id`, anyone may accept. `side` is the one that the challenger will weave.
+export mutation send(
+  user: User,
+  edit db: State,
+  edit tx: Tx,
+  rival_id: Text?,
+  side: Side,
+  length: Length,
+) -> Text {
+  if rival_id == user.id { fail calls.invalid("You can't challenge yourself.") }
+  if rival_id is some(rival) and not db.names.has(rival) {
+    fail calls.invalid("That person isn't a member.")
+  }
+
+  check_not_waiting(db, user, rival_id)
+  id = tx.new_id()
+  db.challenges.insert(id, Challenge {
+    from_id: user.id,
+    to_id: rival_id,
+    side,
+    length,
+    sent: tx.now,
+  })
+
+  id
+}
+
+// Without this, two friends who both asked for a rematch would get two games.
+fn check_not_waiting(db: State, user: User, rival_id: Text?) {
+  for waiting in access.challenges(db, user) {
+    if waiting.relation is :sent and waiting.offer.to_id == rival_id {
+      fail calls.invalid("You've already sent that challenge, and it's still waiting.")
+    }
+
+    if waiting.relation is :received and rival_id == waiting.offer.from_id {
+      fail calls.invalid("They've already challenged you, so answer that instead.")
+    }
+  }
+}
