@@ -1,0 +1,114 @@
+// One game's turns, guesses and ending. It knows the players only by their sides.
+import calls
+import ../share/grid { Lane, Side, lanes }
+import ../share/length { Length }
+import ../share/words { Word }
+import ./sock { Points, Sock }
+
+// Both players see every move, so a weave doesn't record its word.
+pub type Deed = wove | missed(word: Word) | scored(word: Word, points: Points)
+pub data Move { side: Side, lane: Lane, deed: Deed }
+
+pub type Ending = played_out | gave_up(loser: Side) | abandoned(loser: Side)
+
+pub type Duel {
+  pub readonly length: Length,
+  pub readonly sock: Sock = Sock(),
+  pub readonly turn: Side = :across,
+  pub readonly moves: List<Move> = [],
+  pub readonly ending: Ending? = none,
+}
+
+pub fn Duel.new(length: Length) -> Duel { Duel { length } }
+
+pub fn Duel.is_over(self) -> Bool { @ending is not none }
+
+pub fn Duel.guesses_left(self, side: Side) -> Int {
+  @length.guesses - @moves.count(move => move.side == side and move.deed is not :wove)
+}
+
+// This is none for a draw, and for a game that isn't over.
+pub fn Duel.winner(self) -> Side? {
+  match try @ending {
+    :gave_up(loser) | :abandoned(loser) => loser.other()
+    :played_out if @sock.score(:across) > @sock.score(:down) => :across
+    :played_out if @sock.score(:down) > @sock.score(:across) => :down
+    :played_out => none
+  }
+}
+
+// ## Moves
+
+pub fn Duel.check_weave(self, side: Side, lane: Lane, word: Word) {
+  @check_turn(side)
+  if @sock.is_woven(side, lane) { fail calls.invalid("You've already woven a word there.") }
+  if lanes.any(other => @sock.thread(side, other)?.word == word) {
+    fail calls.invalid("You've already used that word in this sock.")
+  }
+}
+
+pub fn Duel.weave(edit self, side: Side, lane: Lane, word: Word, was_doubtful: Bool = false) {
+  @check_weave(side, lane, word)
+  @sock.weave(side, lane, word, was_doubtful)
+  @end_turn(Move { side, lane, deed: :wove })
+}
+
+// A refusal is free, so it may rest only on what the guesser can already see.
+fn Duel.check_guess(self, side: Side, lane: Lane, word: Word) {
+  @check_turn(side)
+  if @guesses_left(side) <= 0 { fail calls.invalid("You have no guesses left.") }
+
+  owner = side.other()
+  thread = @sock.thread(owner, lane) else fail calls.invalid("No word has been woven there yet.")
+  if thread.payout is not none { fail calls.invalid("You've already guessed that word.") }
+  if thread.misses.has(word) { fail calls.invalid("You've already tried that there.") }
+  if lanes.any(place => @sock.shows(owner, lane, place) and word[place] != thread.word[place]) {
+    fail calls.invalid("That doesn't fit the letters that are showing.")
+  }
+}
+
+// `side` guesses the word in one of the rival's lanes.
+pub fn Duel.guess(edit self, side: Side, lane: Lane, word: Word) {
+  @check_guess(side, lane, word)
+  deed: Deed = match @sock.guess(side.other(), lane, word) {
+    some(points) => :scored(word, points)
+    none => :missed(word)
+  }
+
+  @end_turn(Move { side, lane, deed })
+}
+
+pub fn Duel.give_up(edit self, side: Side) {
+  @check_not_over()
+  @ending = :gave_up(side)
+}
+
+// The player whose turn it is has stayed away too long.
+pub fn Duel.abandon(edit self) {
+  @check_not_over()
+  @ending = :abandoned(@turn)
+}
+
+fn Duel.check_not_over(self) {
+  if @is_over() { fail calls.invalid("This game is over.") }
+}
+
+fn Duel.check_turn(self, side: Side) {
+  @check_not_over()
+  if side != @turn { fail calls.invalid("It isn't your turn.") }
+}
+
+fn Duel.end_turn(edit self, take move: Move) {
+  @moves.push(move)
+  if @has_a_move(@turn.other()) {
+    @turn = @turn.other()
+  } else if not @has_a_move(@turn) {
+    @ending = :played_out
+  }
+}
+
+fn Duel.has_a_move(self, side: Side) -> Bool {
+  can_weave = lanes.any(lane => not @sock.is_woven(side, lane))
+  has_a_target = lanes.any(lane => @sock.is_unguessed(side.other(), lane))
+  can_weave or (has_a_target and @guesses_left(side) > 0)
+}
