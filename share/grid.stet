@@ -20,5 +20,7 @@ pub fn lies_on_top(side: Side, lane: Lane, place: Lane) -> Bool {
 pub proof fn threads_go_over_and_under(side: Side, lane: Lane, place: Lane) {
   // Every crossing shows one letter and covers the other.
   claim lies_on_top(side, lane, place) != lies_on_top(side.other(), place, lane)
-  claim if place < 4 { lies_on_top(side, lane, place) != lies_on_top(side, lane, place + 1) }
+  claim if place < 4 {
+    lies_on_top(side, lane, place) != lies_on_top(side, lane, place + 1)
+  }
 }

@@ -1,7 +1,15 @@
 // Who may see and do what. Queries and mutations get their rows from these functions, and don't
 // test the user themselves.
+import calls
 import server/backend { User }
-import ./state { Challenge, State }
+import server/private_rows
+import ../share/grid { Side }
+import ./duel { Duel }
+import ./state { Challenge, Game, State }
+
+// A stranger gets this whether or not there's such a game.
+const no_such_game =
+  "There's no game here for you. It may have been called off, or taken by someone else."
 
 // ## Challenges
 
@@ -26,4 +34,38 @@ pub fn challenges(db: State, user: User) -> List<VisibleChallenge> {
   }
 
   visible
+}
+
+pub fn challenge(db: State, user: User, id: Str) -> VisibleChallenge {
+  offer = db.challenges.get(id) else fail calls.not_found(no_such_game)
+  found = relation(user, offer) else fail calls.not_found(no_such_game)
+  VisibleChallenge { id, offer, relation: found }
+}
+
+pub fn challenge_to_accept(db: State, user: User, id: Str) -> Challenge {
+  found = challenge(db, user, id)
+  if found.relation is :sent { fail calls.forbidden("You can't accept your own challenge.") }
+  found.offer
+}
+
+pub fn check_may_call_off(db: State, user: User, id: Str) {
+  if challenge(db, user, id).relation is :open {
+    fail calls.forbidden("Only its sender can call off an open challenge.")
+  }
+}
+
+// ## Games
+
+// A player's place in a game. The duel has both sides' words, so it mustn't be sent as it is.
+pub data Seat { game_id: Text, game: Game, side: Side, duel: Duel }
+
+pub fn seat(db: State, user: User, id: Str) -> Seat {
+  claim if succeeds {
+    db.games.get(id) is some(saved) and saved.player(result.side) == user.id
+  }
+
+  game = db.games.get(id) else fail calls.not_found(no_such_game)
+  side = game.side_of(user.id) else fail calls.not_found(no_such_game)
+  duel = game.duel.read(private_rows.read_as(game.duel.owner)) else panic("its owner can read it")
+  Seat { game_id: id, game, side, duel }
 }

@@ -1,10 +1,12 @@
 // Offering a game to a friend, or to anyone.
 import calls
 import server/backend { Tx, User }
+import server/private_rows { Private }
 import ../share/grid { Side }
 import ../share/length { Length }
 import ./access
-import ./state { Challenge, State }
+import ./duel { Duel }
+import ./state { Challenge, Game, State }
 
 // With no `rival_id`, anyone may accept. `side` is the one that the challenger will weave.
 export mutation send(
@@ -44,4 +46,27 @@ fn check_not_waiting(db: State, user: User, rival_id: Text?) {
       fail calls.invalid("They've already challenged you, so answer that instead.")
     }
   }
+}
+
+export mutation accept(user: User, edit db: State, edit tx: Tx, id: Text) {
+  offer = access.challenge_to_accept(db, user, id)
+  (across_id, down_id) = if offer.side is :across {
+    (offer.from_id, user.id)
+  } else {
+    (user.id, offer.from_id)
+  }
+
+  db.challenges.remove(id)
+  db.games.insert(id, Game {
+    across_id,
+    down_id,
+    turn_began: tx.now,
+    duel: Private(id, Duel(offer.length)),
+  })
+}
+
+// Its sender takes a challenge back, or the person that it names declines it.
+export mutation call_off(user: User, edit db: State, id: Text) {
+  access.check_may_call_off(db, user, id)
+  db.challenges.remove(id)
 }

@@ -1,5 +1,6 @@
 // One game's turns, guesses and ending. It knows the players only by their sides.
 import calls
+import server/store
 import ../share/grid { Lane, Side, lanes }
 import ../share/length { Length }
 import ../share/words { Word }
@@ -18,6 +19,8 @@ pub type Duel {
   pub readonly moves: List<Move> = [],
   pub readonly ending: Ending? = none,
 }
+
+pub Duel is store.Row
 
 pub fn Duel.new(length: Length) -> Duel { Duel { length } }
 

@@ -1,5 +1,6 @@
 // The words in the hole, which of their letters show, and what they've paid. A Sock knows nothing
 // of turns, which are in duel.stet.
+import server/store
 import ../share/grid { Lane, Side, lanes, lies_on_top }
 import ../share/words { Word }
 
@@ -15,6 +16,8 @@ pub data Thread {
 }
 
 pub type Sock { across: [Thread?; 5] = [none; 5], down: [Thread?; 5] = [none; 5] }
+
+pub Sock is store.Row
 
 pub fn Sock.new() -> Sock { Sock {} }
 
@@ -44,9 +47,12 @@ pub fn Sock.worth(self, side: Side, lane: Lane) -> Points {
   lanes.count(place => not @shows(side, lane, place))
 }
 
+// What the rival scored for this word, if they've guessed it.
+pub fn Sock.payout(self, side: Side, lane: Lane) -> Points? { (try @thread(side, lane)).payout }
+
 // No total is stored. It's added up from the rival's words, each of which has room for one payout.
 pub fn Sock.score(self, side: Side) -> Int {
-  lanes.sum(lane => Int(@thread(side.other(), lane)?.payout else 0))
+  lanes.sum(lane => Int(@payout(side.other(), lane) else 0))
 }
 
 pub fn Sock.weave(edit self, side: Side, lane: Lane, word: Word, was_doubtful: Bool = false) {

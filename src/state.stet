@@ -1,10 +1,13 @@
 // What the server saves, and the rules that it follows. Rows are held in memory, and each change is
 // synced to a log on disk before the reply is sent.
 import server/members
+import server/private_rows { Private }
 import server/saved_state
 import server/store
 import ../share/grid { Side }
 import ../share/length { Length }
+import ./duel { Duel }
+import ./game_rules
 import ./roles { Role }
 
 // A form shows the message that follows each `where`.
@@ -14,10 +17,35 @@ pub type UserName = Text
 // An offer of a game. With no `to_id`, anyone may accept it. `side` is the challenger's.
 pub data Challenge { from_id: Text, to_id: Text?, side: Side, length: Length, sent: Moment }
 
+// The duel has the secret words, so only access.stet and the rules below can look inside it. Its
+// owner is the game's id.
+pub data Game { across_id: Text, down_id: Text, turn_began: Moment, duel: Private<Duel> }
+  where across_id != down_id
+
+pub fn Game.player(self, side: Side) -> Text {
+  if side is :across { @across_id } else { @down_id }
+}
+
+pub fn Game.side_of(self, user_id: Str) -> Side? {
+  if user_id == @across_id { :across } else if user_id == @down_id { :down } else { none }
+}
+
+pub data GameIndexes { player: store.Index<Text> }
+
+pub GameIndexes is store.Indexes<Text, Game> {
+  fn add_keys(edit self, _id: Text, game: Game) {
+    @player.add(game.across_id)
+    @player.add(game.down_id)
+  }
+}
+
 pub type State {
   // By user id. Show these to others, and not email addresses.
   pub names: store.Table<Text, UserName> = store.Table(),
   pub challenges: store.Table<Text, Challenge> = store.Table(),  // by id
+
+  // A game has the id of the challenge that it came from, so one link leads to both.
+  pub games: store.Table<Text, Game, store.InMemory, GameIndexes> = store.Table(),
 }
 
 pub State is store.Tables
@@ -44,7 +72,7 @@ pub State is saved_state.Stored {
   // nothing is saved. To add a rule, copy one of these, and test it in state.tests.
   fn rules(before: State, after: State, edit tx: saved_state.Tx) {
     // A new table won't compile until it's listed here. Give it a rule, or write `name: _`.
-    State { names, challenges } = after
+    State { names, challenges, games } = after
 
     only_own_name = names.all_changes(before.names, (member_id, _, _) => member_id == tx.user_id)
     tx.guard_rule(
@@ -56,5 +84,50 @@ pub State is saved_state.Stored {
       challenges.all_new_values(before.challenges, offer => offer.from_id, id => id == tx.user_id)
     kept_own_offer = tx.keeps_rule("nobody can send a challenge for someone else", is_own_offer)
     proved require kept_own_offer
+
+    were_agreed = games.all_changes(before.games, (id, old_game, new_game) => {
+      game = new_game else return false
+      if old_game is some(previous) {
+        return game.across_id == previous.across_id and game.down_id == previous.down_id
+      }
+
+      before.challenges.get(id) is some(offer)
+        and game.player(offer.side) == offer.from_id
+        and game.player(offer.side.other()) == tx.user_id
+        and (offer.to_id is none or offer.to_id == tx.user_id)
+    })
+
+    kept_agreed = tx.keeps_rule("a game is between two people who agreed to it", were_agreed)
+    proved require kept_agreed
+
+    words_stay = all_duels(before, after, (was, now) => game_rules.keeps_words(was.sock, now.sock))
+    kept_words = tx.keeps_rule("a woven word is never changed", words_stay)
+    proved require kept_words
+
+    paid_once = all_duels(before, after, (was, now) => game_rules.pays_once(was.sock, now.sock))
+    kept_paid_once = tx.keeps_rule("each word pays once", paid_once)
+    proved require kept_paid_once
+
+    paid_right =
+      all_duels(before, after, (was, now) => game_rules.pays_for_hidden_letters(was.sock, now.sock))
+    kept_paid_right = tx.keeps_rule("a word pays for the letters that were hidden", paid_right)
+    proved require kept_paid_right
+
+    stay_over = all_duels(before, after, (was, now) => not was.is_over() or was == now)
+    kept_over = tx.keeps_rule("a finished game never changes", stay_over)
+    proved require kept_over
   }
+}
+
+// Tests each duel that a change has touched, as it was and as it is. A new one is compared with an
+// empty sock.
+fn all_duels(before: State, after: State, holds: fn(Duel, Duel) -> Bool) -> Bool {
+  after.games.all_changes(before.games, (_, old_game, new_game) => {
+    now = duel_in(new_game else return false)
+    holds(if old_game is some(previous) { duel_in(previous) } else { Duel(now.length) }, now)
+  })
+}
+
+fn duel_in(game: Game) -> Duel {
+  game.duel.read(private_rows.read_as(game.duel.owner)) else panic("its owner can read it")
 }

@@ -1,13 +1,44 @@
 // These tests break each rule in `State.rules` on purpose. The mutations never do, so nothing else
-// would notice if a rule were weakened or removed. The same works for a rule that you add.
+// would notice if a rule were weakened or removed.
+import ../share/words { Word }
 
-// Returns whether the rules let `user_id` make this edit.
-fn is_allowed(user_id: Str, role: Int = 0, make_edit: fn(edit State)) -> Bool {
-  before = State {}
+// Ann has challenged Bo. In another game of theirs, Bo has guessed Ann's first word, and it's Bo's
+// turn.
+fn sample_state() -> State {
+  var sample = State {}
+  sample.challenges.insert("offered", offer_to("bo"))
+  put_duel(edit sample, sample_duel())
+  sample
+}
+
+fn sample_duel(second_word: Word = "PATCH") -> Duel {
+  var duel = Duel(:crew)
+  duel.weave(:across, 0, "SHEEP")
+  duel.guess(:down, 0, "SHEEP")
+  duel.weave(:across, 1, second_word)
+  duel
+}
+
+fn put_duel(edit current: State, duel: Duel, id: Str = "playing", down_id: Str = "bo") {
+  game = Game { across_id: "ann", down_id, turn_began: Moment.epoch(), duel: Private(id, duel) }
+  current.games.put(id, game)
+}
+
+// Returns the name of the first rule that stops `user_id` from making this edit.
+fn broken_rule<E>(
+  user_id: Str,
+  role: Int = 0,
+  before: State = sample_state(),
+  make_edit: fn(edit State) fails E,
+) -> Text? {
   var after = copy before, tx = saved_state.fake_tx(user_id, Moment.epoch(), role)
   make_edit(edit after)
   saved_state.run_rules(before, after, edit tx)
-  tx.broken_rule is none  // It's an Error, whose text() is the rule's message, or else its name.
+  tx.broken_rule.map(rule => "{rule.text()}")
+}
+
+fn is_allowed<E>(user_id: Str, role: Int = 0, make_edit: fn(edit State) fails E) -> Bool {
+  broken_rule(user_id, role, make_edit) is none
 }
 
 test "only a host can set someone else's name" {
@@ -23,4 +54,51 @@ fn offer_to(to_id: Text?) -> Challenge {
 test "nobody can send a challenge for someone else" {
   expect is_allowed("ann", current => current.challenges.put("2", offer_to(none)))
   expect not is_allowed("bo", current => current.challenges.put("2", offer_to(none)))
+}
+
+test "a game is between two people who agreed to it" {
+  expect is_allowed("bo", current => put_duel(edit current, Duel(:crew), id: "offered"))
+  expect not is_allowed("ann", current => put_duel(edit current, Duel(:crew), id: "offered"))
+  expect not is_allowed("bo", current => put_duel(edit current, Duel(:crew), id: "unasked"))
+  expect not is_allowed(
+    "cy",
+    current => put_duel(edit current, Duel(:crew), id: "offered", down_id: "cy"),
+  )
+  expect not is_allowed("bo", current => put_duel(edit current, sample_duel(), down_id: "cy"))
+  expect not is_allowed("bo", current => current.games.remove("playing"))
+}
+
+test "a woven word is never changed" {
+  expect broken_rule("ann", current => put_duel(edit current, sample_duel("MATCH")))
+    == "a woven word is never changed"
+}
+
+test "a payout can't be taken off a word, so that it could pay again" {
+  var unpaid = Duel(:crew)
+  unpaid.weave(:across, 0, "SHEEP")
+  unpaid.guess(:down, 0, "SLEEP")
+  unpaid.weave(:across, 1, "PATCH")
+  expect broken_rule("bo", current => put_duel(edit current, unpaid)) == "each word pays once"
+}
+
+test "a word pays for the letters that were hidden" {
+  var fair = sample_duel()
+  fair.guess(:down, 1, "PATCH")
+  expect is_allowed("bo", current => put_duel(edit current, fair))
+
+  // This pays 4 for a word that had 5 letters hidden in the saved game.
+  var short = sample_duel()
+  short.weave(:down, 1, "DARNS")
+  short.weave(:across, 2, "TWINE")
+  short.guess(:down, 1, "PATCH")
+  expect broken_rule("bo", current => put_duel(edit current, short))
+    == "a word pays for the letters that were hidden"
+}
+
+test "a finished game never changes" {
+  var finished = sample_state(), duel = sample_duel()
+  duel.give_up(:down)
+  put_duel(edit finished, duel)
+  expect broken_rule("bo", before: finished, current => put_duel(edit current, sample_duel()))
+    == "a finished game never changes"
 }
