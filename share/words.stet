@@ -1,7 +1,6 @@
 // Five-letter words, and the list of those that need no ruling from a host.
 
-pub type Word = Text
-  where it.size == 5 and it.bytes.all(is_capital), "Use five letters, from A to Z."
+pub type Word = Text where it.size == 5 and it.bytes.all(is_capital)
 
 fn is_capital(letter: u8) -> Bool { letter is 'A'..='Z' }
 

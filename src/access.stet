@@ -59,6 +59,8 @@ pub fn check_may_call_off(db: State, user: User, id: Str) {
 // A player's place in a game. The duel has both sides' words, so it mustn't be sent as it is.
 pub data Seat { game_id: Text, game: Game, side: Side, duel: Duel }
 
+pub fn Seat.rival_id(self) -> Text { @game.player(@side.other()) }
+
 pub fn seat(db: State, user: User, id: Str) -> Seat {
   claim if succeeds {
     db.games.get(id) is some(saved) and saved.player(result.side) == user.id

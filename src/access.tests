@@ -4,6 +4,8 @@ import server/two_worlds
 import ./account { joined, signed_in }
 import ./main { play }
 import ./people { invited }
+import ./players { game_between }
+import ./challenges
 
 // This fails if a user can see or change what's another's, or use what's only for hosts. It finds
 // each export by itself. What the app is meant to share is listed here.
@@ -38,15 +40,20 @@ const only_for_admins = """
   /_calls/people/set_disabled
   """
 
-// This is called for each of two users, on one server. If the test can't make an export work, it
-// prints a line to add here, and a release waits for that.
+// This is called for each of two pairs of players, on one server. If the test can't make an export
+// work, it prints a line to add here, and a release waits for that.
 fn set_up_users(name: Str) -> Customer {
-  (user, signed_out, admin) = (joined(name), joined("old-{name}"), signed_in("admin"))
+  (signed_out, admin) = (joined("old-{name}"), signed_in("admin"))
   expect signed_out.post("/_calls/sign_out", "").status() == 204
   ((clerk, _), (leaver, leaver_id)) =
     (invited("clerk-{name}", :host), invited("left-{name}", :host))
+  (across, down) = game_between(invited(name), invited("rival-{name}"))
+  across.weave(0, "SHEEP")
+  down.guess(0, "SLEEP")
+  _ = across.client.send(Server.challenges.send(leaver_id, :down, :crew))
+  _ = across.client.send(Server.challenges.send(down.id, :down, :knee))
   Customer {
-    people: [user],
+    people: [across.client, down.client],
     staff: [copy admin, copy clerk],  // They may see every user's data.
     staff_only: ["/_calls/people/*"],
     refused: [(signed_out, "/_calls/account/my_name"), (clerk, only_for_admins)],

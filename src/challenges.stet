@@ -4,9 +4,33 @@ import server/backend { Tx, User }
 import server/private_rows { Private }
 import ../share/grid { Side }
 import ../share/length { Length }
-import ./access
+import ./access { Relation, VisibleChallenge }
+import ./account
 import ./duel { Duel }
 import ./state { Challenge, Game, State }
+
+// `rival` is none for one's own open challenge, and `my_side` is the one that the user would weave.
+pub data ListedChallenge {
+  key id: Text,
+  relation: Relation,
+  rival: Text?,
+  my_side: Side,
+  length: Length,
+  sent: Moment,
+}
+
+pub fn listed(db: State, visible: VisibleChallenge) -> ListedChallenge {
+  VisibleChallenge { id, offer, relation } = visible
+  rival_id = if relation is :sent { offer.to_id } else { some(offer.from_id) }
+  ListedChallenge {
+    id,
+    relation,
+    rival: rival_id.map(person => account.name_of(db, person)),
+    my_side: if relation is :sent { offer.side } else { offer.side.other() },
+    length: offer.length,
+    sent: offer.sent,
+  }
+}
 
 // With no `rival_id`, anyone may accept. `side` is the one that the challenger will weave.
 export mutation send(

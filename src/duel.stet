@@ -50,8 +50,13 @@ pub fn Duel.check_weave(self, side: Side, lane: Lane, word: Word) {
   }
 }
 
+// `was_doubtful` is for a word that a host has allowed.
 pub fn Duel.weave(edit self, side: Side, lane: Lane, word: Word, was_doubtful: Bool = false) {
   @check_weave(side, lane, word)
+  if not was_doubtful and not words.is_listed(word) {
+    fail calls.invalid("That isn't in the word list, so a host has to allow it.")
+  }
+
   @sock.weave(side, lane, word, was_doubtful)
   @end_turn(Move { side, lane, deed: :wove })
 }

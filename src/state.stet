@@ -50,6 +50,12 @@ pub type State {
 
 pub State is store.Tables
 
+// Saves a duel after a move, which begins the next turn.
+pub fn State.save_duel(edit self, id: Str, duel: Duel, now: Moment) {
+  game = @games.get(id) else panic("the duel came from this game")
+  @games.put(id, Game { ..game, turn_began: now, duel: Private(id, duel) })
+}
+
 pub const database = saved_state.Database<State>.new()
 
 // Users sign in with an email address that they've shown is theirs. Their session is in a cookie.

@@ -1,0 +1,51 @@
+// What a player does in a game.
+//
+// Each move comes with `moves_seen`, the number of moves on the screen that it was made from. A
+// player can have two turns in a row, so without that a late request could take the second.
+import calls
+import server/backend { Now, User }
+import ../share/grid { Lane }
+import ../share/words { Word }
+import ./access { Seat }
+import ./state { State }
+
+export mutation weave(
+  user: User,
+  edit db: State,
+  now: Now,
+  id: Text,
+  moves_seen: Int,
+  lane: Lane,
+  typed: Text,
+) {
+  var seat = up_to_date_seat(db, user, id, moves_seen)
+  seat.duel.weave(seat.side, lane, word_in(typed))
+  db.save_duel(id, seat.duel, now)
+}
+
+export mutation guess(
+  user: User,
+  edit db: State,
+  now: Now,
+  id: Text,
+  moves_seen: Int,
+  lane: Lane,
+  typed: Text,
+) {
+  var seat = up_to_date_seat(db, user, id, moves_seen)
+  seat.duel.guess(seat.side, lane, word_in(typed))
+  db.save_duel(id, seat.duel, now)
+}
+
+fn up_to_date_seat(db: State, user: User, id: Str, moves_seen: Int) -> Seat {
+  seat = access.seat(db, user, id)
+  if moves_seen != seat.duel.moves.size {
+    fail calls.invalid("The game has moved on since you saw it. Take another look.")
+  }
+
+  seat
+}
+
+fn word_in(typed: Str) -> Word {
+  words.parse(typed) else fail calls.invalid("Use five letters, from A to Z.")
+}

@@ -1,0 +1,55 @@
+// Helpers for scenes in which two people play.
+import server/scenarios { TestClient }
+import ../share/grid { Lane, lanes }
+import ../share/words { Word }
+import ./board { Hand }
+import ./challenges
+import ./games { OpenGame }
+import ./moves
+import ./people { invited }
+
+pub const across_words: List<Word> = ["SHEEP", "WOOLY", "PATCH", "KNITS", "TWINE"]
+pub const down_words: List<Word> = ["DARNS", "HEELS", "SPOOL", "WEAVE", "CLOTH"]
+
+pub data Player { client: TestClient, id: Text, game_id: Text }
+
+// Ann weaves across, and Bo weaves down. Each has ten guesses.
+pub fn new_game() -> (Player, Player) { game_between(invited("ann"), invited("bo")) }
+
+pub fn game_between(across: (TestClient, Text), down: (TestClient, Text)) -> (Player, Player) {
+  game_id = across.0.send(Server.challenges.send(down.1, :across, :ankle))
+  down.0.send(Server.challenges.accept(game_id))
+  (
+    Player { client: across.0, id: across.1, game_id },
+    Player { client: down.0, id: down.1, game_id },
+  )
+}
+
+pub fn Player.game(self) -> OpenGame {
+  :begun(game) = @client.send(Server.games.one(@game_id)) else panic("it hasn't begun")
+  game
+}
+
+pub fn Player.moves_seen(self) -> Int { @game().board.moves.size }
+
+pub fn Player.weave(self, lane: Lane, word: Word) {
+  @client.send(Server.moves.weave(@game_id, @moves_seen(), lane, word))
+}
+
+pub fn Player.guess(self, lane: Lane, word: Word) {
+  @client.send(Server.moves.guess(@game_id, @moves_seen(), lane, word))
+}
+
+pub fn weave_everything(across: Player, down: Player) {
+  for lane in lanes {
+    across.weave(lane, across_words[lane])
+    down.weave(lane, down_words[lane])
+  }
+}
+
+// A hand's words, with a dot for each letter that wasn't sent.
+pub fn spelled(hand: Hand) -> List<Text> {
+  hand.threads.map(
+    thread => (thread?.stitches else []).map(stitch => "{stitch.letter else '.'}").join("")
+  )
+}
