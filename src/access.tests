@@ -6,6 +6,7 @@ import ./main { play }
 import ./people { invited }
 import ./players { game_between }
 import ./challenges
+import ./moves
 
 // This fails if a user can see or change what's another's, or use what's only for hosts. It finds
 // each export by itself. What the app is meant to share is listed here.
@@ -18,9 +19,8 @@ test "each route keeps users apart" with scenarios {
   ])
 }
 
-// The test above lets a `:shared` route send anything. This one plays a scene twice, changing only
-// a secret, and fails if any route then sends an outsider something different. Copy it for each
-// thing that your app hides, such as a private title or a bid.
+// The test above lets a `:shared` route send anything. These play a scene twice, changing only a
+// secret, and fail if any route then sends an outsider something different.
 test "only a host can tell what a member's email address is" with scenarios {
   set_time_limit(5m)
   two_worlds.run(play, worlds => {
@@ -31,6 +31,27 @@ test "only a host can tell what a member's email address is" with scenarios {
       () => admin.post_call(Server.people.invite("Ann", "ann@example.com", :member)),
       () => admin.post_call(Server.people.invite("Ann", "amy@example.com", :member)),
     )
+  })
+}
+
+// Bo is an admin, and sees the S of either word. His HEELS covers the letter in which they differ.
+test "nobody but Ann can tell what her covered letters are" with scenarios {
+  set_time_limit(5m)
+  two_worlds.run(play, worlds => {
+    (ann, bo) = game_between(invited("ann"), invited("bo", :admin))
+    _ = worlds.secretly_either(
+      owner: ann.client,
+      outsiders: [bo.client, signed_in("admin"), anonymous()],
+      () => ann.client.post_call(Server.moves.weave(ann.game_id, 0, 0, "SHEEP")),
+      () => ann.client.post_call(Server.moves.weave(ann.game_id, 0, 0, "SWEEP")),
+    )
+
+    bo.weave(0, "DARNS")
+    ann.weave(1, "WOOLY")
+    bo.weave(1, "HEELS")
+    ann.weave(2, "PATCH")
+    bo.guess(0, "SHARP")
+    ann.weave(3, "KNITS")
   })
 }
 

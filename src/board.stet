@@ -41,7 +41,7 @@ pub fn seen_by(viewer: Side, duel: Duel) -> Board {
   }
 }
 
-fn hand(duel: Duel, viewer: Side, owner: Side) -> Hand {
+pub fn hand(duel: Duel, viewer: Side, owner: Side) -> Hand {
   Hand {
     side: owner,
     threads: lanes.map(lane => visible_thread(duel, viewer, owner, lane)),
@@ -50,7 +50,7 @@ fn hand(duel: Duel, viewer: Side, owner: Side) -> Hand {
   }
 }
 
-fn visible_thread(duel: Duel, viewer: Side, owner: Side, lane: Lane) -> VisibleThread? {
+pub fn visible_thread(duel: Duel, viewer: Side, owner: Side, lane: Lane) -> VisibleThread? {
   thread = try duel.sock.thread(owner, lane)
   knows_word = viewer == owner or thread.payout is not none or duel.is_over()
   stitches = lanes.map(place => {

@@ -62,7 +62,7 @@ pub fn Duel.weave(edit self, side: Side, lane: Lane, word: Word, was_doubtful: B
 }
 
 // A refusal is free, so it may rest only on what the guesser can already see.
-fn Duel.check_guess(self, side: Side, lane: Lane, word: Word) {
+pub fn Duel.check_guess(self, side: Side, lane: Lane, word: Word) {
   @check_turn(side)
   if @guesses_left(side) <= 0 { fail calls.invalid("You have no guesses left.") }
 
