@@ -2,10 +2,9 @@
 // test the user themselves.
 import calls
 import server/backend { User }
-import server/private_rows
 import ../share/grid { Side }
 import ./duel { Duel }
-import ./state { Challenge, Game, State }
+import ./state { Challenge, Doubt, Game, State, contents }
 
 // A stranger gets this whether or not there's such a game.
 const no_such_game =
@@ -57,7 +56,15 @@ pub fn check_may_call_off(db: State, user: User, id: Str) {
 // ## Games
 
 // A player's place in a game. The duel has both sides' words, so it mustn't be sent as it is.
-pub data Seat { game_id: Text, game: Game, side: Side, duel: Duel }
+// `doubt` is only ever the player's own, but `is_with_host` is about either side's.
+pub data Seat {
+  game_id: Text,
+  game: Game,
+  side: Side,
+  duel: Duel,
+  doubt: Doubt?,
+  is_with_host: Bool,
+}
 
 pub fn Seat.rival_id(self) -> Text { @game.player(@side.other()) }
 
@@ -66,8 +73,38 @@ pub fn seat(db: State, user: User, id: Str) -> Seat {
     db.games.get(id) is some(saved) and saved.player(result.side) == user.id
   }
 
+  claim if succeeds and result.doubt is some(own) { own.side == result.side }
+
   game = db.games.get(id) else fail calls.not_found(no_such_game)
   side = game.side_of(user.id) else fail calls.not_found(no_such_game)
-  duel = game.duel.read(private_rows.read_as(game.duel.owner)) else panic("its owner can read it")
-  Seat { game_id: id, game, side, duel }
+  doubt = db.doubts.get(id).map(row => contents(row))
+  Seat {
+    game_id: id,
+    game,
+    side,
+    duel: contents(game.duel),
+    doubt: if doubt?.side == side { doubt } else { none },
+    is_with_host: doubt is some(asked) and asked.refusal is none,
+  }
+}
+
+// ## Doubtful words
+
+// A word that's waiting for a ruling, and the duel that it would be woven into.
+pub data Hearing { game_id: Text, asker_id: Text, doubt: Doubt, duel: Duel }
+
+pub fn hearing(db: State, host_id: Str, rank: Int, game_id: Str) -> Hearing? {
+  claim if result is not none {
+    db.games.get(game_id) is some(saved) and saved.may_be_hosted_by(host_id, rank)
+  }
+
+  game = try db.games.get(game_id)
+  if not game.may_be_hosted_by(host_id, rank) { return none }
+  doubt = contents(try db.doubts.get(game_id))
+  if doubt.refusal is not none { return none }
+  Hearing { game_id, asker_id: game.player(doubt.side), doubt, duel: contents(game.duel) }
+}
+
+pub fn hearings(db: State, host_id: Str, rank: Int) -> List<Hearing> {
+  db.doubts.all().keys().filter_map(game_id => hearing(db, host_id, rank, game_id))
 }

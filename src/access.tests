@@ -7,6 +7,7 @@ import ./people { invited }
 import ./players { game_between }
 import ./challenges
 import ./moves
+import ./rulings
 
 // This fails if a user can see or change what's another's, or use what's only for hosts. It finds
 // each export by itself. What the app is meant to share is listed here.
@@ -52,6 +53,26 @@ test "nobody but Ann can tell what her covered letters are" with scenarios {
     ann.weave(2, "PATCH")
     bo.guess(0, "SHARP")
     ann.weave(3, "KNITS")
+    bo.ask(2, "STEEK")
+    bo.client.send(Server.rulings.take_back(bo.game_id))
+  })
+}
+
+test "a rival who is a host can't tell which word is waiting for a ruling" with scenarios {
+  set_time_limit(5m)
+  two_worlds.run(play, worlds => {
+    (ann, bo) = game_between(invited("ann"), invited("bo", :host))
+    _ = worlds.secretly_either(
+      owner: ann.client,
+      outsiders: [bo.client, invited("cy").0],
+      () => ann.client.post_call(Server.rulings.ask(ann.game_id, 0, 0, "NALBS")),
+      () => ann.client.post_call(Server.rulings.ask(ann.game_id, 0, 0, "STEEK")),
+    )
+
+    _ = bo.client.post_call(Server.rulings.allow(ann.game_id, "NALBS"))
+    _ = bo.client.post_call(Server.rulings.take_back(ann.game_id))
+    _ = bo.client.post_call(Server.moves.weave(ann.game_id, 0, 0, "NALBS"))
+    _ = bo.client.post_call(Server.moves.guess(ann.game_id, 0, 0, "NALBS"))
   })
 }
 
@@ -71,12 +92,16 @@ fn set_up_users(name: Str) -> Customer {
   (across, down) = game_between(invited(name), invited("rival-{name}"))
   across.weave(0, "SHEEP")
   down.guess(0, "SLEEP")
+  across.ask(1, "NALBS")
   _ = across.client.send(Server.challenges.send(leaver_id, :down, :crew))
   _ = across.client.send(Server.challenges.send(down.id, :down, :knee))
   Customer {
     people: [across.client, down.client],
     staff: [copy admin, copy clerk],  // They may see every user's data.
-    staff_only: ["/_calls/people/*"],
+    staff_only: [
+      "/_calls/people/*", "/_calls/rulings/waiting", "/_calls/rulings/allow",
+      "/_calls/rulings/refuse",
+    ],
     refused: [(signed_out, "/_calls/account/my_name"), (clerk, only_for_admins)],
     leavers: [(leaver, admin.new_call(Server.people.set_disabled(leaver_id, true)))],
   }

@@ -1,12 +1,24 @@
 // What a player is shown of their games.
 import server/backend { User }
+import ../share/grid { Lane }
 import ./access { Seat }
 import ./account
 import ./board { Board }
 import ./challenges { ListedChallenge }
 import ./state { State }
 
-pub data OpenGame { id: Text, rival_id: Text, rival: Text, board: Board, turn_began: Moment }
+// A word of the player's own that's with the host, or that the host has just refused.
+pub data OwnDoubt { word: Text, lane: Lane, refusal: Text? }
+
+pub data OpenGame {
+  id: Text,
+  rival_id: Text,
+  rival: Text,
+  board: Board,
+  turn_began: Moment,
+  doubt: OwnDoubt?,
+  is_with_host: Bool,
+}
 
 // A game's address shows its challenge until that's accepted.
 pub type Stage = offered(ListedChallenge) | begun(OpenGame)
@@ -23,5 +35,7 @@ export query one(user: User, db: State, id: Text) -> Stage {
     rival: account.name_of(db, seat.rival_id()),
     board: board.seen_by(seat.side, seat.duel),
     turn_began: seat.game.turn_began,
+    doubt: seat.doubt.map(own => OwnDoubt { word: own.word, lane: own.lane, refusal: own.refusal }),
+    is_with_host: seat.is_with_host,
   })
 }

@@ -18,7 +18,7 @@ export mutation weave(
   lane: Lane,
   typed: Text,
 ) {
-  var seat = up_to_date_seat(db, user, id, moves_seen)
+  var seat = seat_to_move(db, user, id, moves_seen)
   seat.duel.weave(seat.side, lane, word_in(typed))
   db.save_duel(id, seat.duel, now)
 }
@@ -32,20 +32,24 @@ export mutation guess(
   lane: Lane,
   typed: Text,
 ) {
-  var seat = up_to_date_seat(db, user, id, moves_seen)
+  var seat = seat_to_move(db, user, id, moves_seen)
   seat.duel.guess(seat.side, lane, word_in(typed))
   db.save_duel(id, seat.duel, now)
 }
 
-fn up_to_date_seat(db: State, user: User, id: Str, moves_seen: Int) -> Seat {
+pub fn seat_to_move(db: State, user: User, id: Str, moves_seen: Int) -> Seat {
   seat = access.seat(db, user, id)
   if moves_seen != seat.duel.moves.size {
     fail calls.invalid("The game has moved on since you saw it. Take another look.")
   }
 
+  if seat.is_with_host {
+    fail calls.invalid("A word is with the host, so the game has to wait.")
+  }
+
   seat
 }
 
-fn word_in(typed: Str) -> Word {
+pub fn word_in(typed: Str) -> Word {
   words.parse(typed) else fail calls.invalid("Use five letters, from A to Z.")
 }

@@ -7,6 +7,7 @@ import ./challenges
 import ./games { OpenGame }
 import ./moves
 import ./people { invited }
+import ./rulings
 
 pub const across_words: List<Word> = ["SHEEP", "WOOLY", "PATCH", "KNITS", "TWINE"]
 pub const down_words: List<Word> = ["DARNS", "HEELS", "SPOOL", "WEAVE", "CLOTH"]
@@ -38,6 +39,10 @@ pub fn Player.weave(self, lane: Lane, word: Word) {
 
 pub fn Player.guess(self, lane: Lane, word: Word) {
   @client.send(Server.moves.guess(@game_id, @moves_seen(), lane, word))
+}
+
+pub fn Player.ask(self, lane: Lane, word: Word) {
+  @client.send(Server.rulings.ask(@game_id, @moves_seen(), lane, word))
 }
 
 pub fn weave_everything(across: Player, down: Player) {

@@ -4,8 +4,9 @@ import server/members
 import server/private_rows { Private }
 import server/saved_state
 import server/store
-import ../share/grid { Side }
+import ../share/grid { Lane, Side }
 import ../share/length { Length }
+import ../share/words { Word }
 import ./duel { Duel }
 import ./game_rules
 import ./roles { Role }
@@ -30,6 +31,15 @@ pub fn Game.side_of(self, user_id: Str) -> Side? {
   if user_id == @across_id { :across } else if user_id == @down_id { :down } else { none }
 }
 
+// Ruling on a word means reading it, so a host can't rule in their own game.
+pub fn Game.may_be_hosted_by(self, user_id: Str, rank: Int) -> Bool {
+  claim if result {
+    rank > Role.member.rank() and user_id != @across_id and user_id != @down_id
+  }
+
+  rank >= Role.host.rank() and @side_of(user_id) is none
+}
+
 pub data GameIndexes { player: store.Index<Text> }
 
 pub GameIndexes is store.Indexes<Text, Game> {
@@ -39,6 +49,12 @@ pub GameIndexes is store.Indexes<Text, Game> {
   }
 }
 
+pub type Reason = Text where it.char_count() <= 200, "Keep the reason to 200 characters."
+
+// A word that isn't in the list, which a player has asked to weave. If a host refuses it, it stays
+// until that player's next move, so that they can read why.
+pub data Doubt { side: Side, lane: Lane, word: Word, asked: Moment, refusal: Reason? = none }
+
 pub type State {
   // By user id. Show these to others, and not email addresses.
   pub names: store.Table<Text, UserName> = store.Table(),
@@ -46,6 +62,7 @@ pub type State {
 
   // A game has the id of the challenge that it came from, so one link leads to both.
   pub games: store.Table<Text, Game, store.InMemory, GameIndexes> = store.Table(),
+  pub doubts: store.Table<Text, Private<Doubt>> = store.Table(),  // by game id
 }
 
 pub State is store.Tables
@@ -54,6 +71,11 @@ pub State is store.Tables
 pub fn State.save_duel(edit self, id: Str, duel: Duel, now: Moment) {
   game = @games.get(id) else panic("the duel came from this game")
   @games.put(id, Game { ..game, turn_began: now, duel: Private(id, duel) })
+  @doubts.remove(id)
+}
+
+pub fn State.save_doubt(edit self, game_id: Str, doubt: Doubt) {
+  @doubts.put(game_id, Private(game_id, doubt))
 }
 
 pub const database = saved_state.Database<State>.new()
@@ -78,7 +100,7 @@ pub State is saved_state.Stored {
   // nothing is saved. To add a rule, copy one of these, and test it in state.tests.
   fn rules(before: State, after: State, edit tx: saved_state.Tx) {
     // A new table won't compile until it's listed here. Give it a rule, or write `name: _`.
-    State { names, challenges, games } = after
+    State { names, challenges, games, doubts: _ } = after
 
     only_own_name = names.all_changes(before.names, (member_id, _, _) => member_id == tx.user_id)
     tx.guard_rule(
@@ -106,6 +128,19 @@ pub State is saved_state.Stored {
     kept_agreed = tx.keeps_rule("a game is between two people who agreed to it", were_agreed)
     proved require kept_agreed
 
+    own_moves = games.all_changes(before.games, (id, old_game, new_game) => {
+      (some(game), some(changed)) = (old_game, new_game) else return true
+      (was, now) = (contents(game.duel), contents(changed.duel))
+      if game.side_of(tx.user_id) is some(side) { return game_rules.is_played_by(side, was, now) }
+
+      doubt = contents(before.doubts.get(id) else return false)
+      game.may_be_hosted_by(tx.user_id, tx.role) and game_rules.weaves_only(doubt, was, now)
+    })
+
+    kept_own_moves =
+      tx.keeps_rule("a move is its player's own, and an unlisted word needs a host", own_moves)
+    proved require kept_own_moves
+
     words_stay = all_duels(before, after, (was, now) => game_rules.keeps_words(was.sock, now.sock))
     kept_words = tx.keeps_rule("a woven word is never changed", words_stay)
     proved require kept_words
@@ -129,11 +164,12 @@ pub State is saved_state.Stored {
 // empty sock.
 fn all_duels(before: State, after: State, holds: fn(Duel, Duel) -> Bool) -> Bool {
   after.games.all_changes(before.games, (_, old_game, new_game) => {
-    now = duel_in(new_game else return false)
-    holds(if old_game is some(previous) { duel_in(previous) } else { Duel(now.length) }, now)
+    now = contents(new_game?.duel else return false)
+    holds(if old_game is some(previous) { contents(previous.duel) } else { Duel(now.length) }, now)
   })
 }
 
-fn duel_in(game: Game) -> Duel {
-  game.duel.read(private_rows.read_as(game.duel.owner)) else panic("its owner can read it")
+// This tests nothing, so a claim in main.stet lists the only functions that may call it.
+pub fn contents<T: Owned + Copy>(row: Private<T>) -> T {
+  row.read(private_rows.read_as(row.owner)) else panic("its owner can read it")
 }

@@ -69,7 +69,7 @@ test "a game is between two people who agreed to it" {
 }
 
 test "a woven word is never changed" {
-  expect broken_rule("ann", current => put_duel(edit current, sample_duel("MATCH")))
+  expect broken_rule("bo", current => put_duel(edit current, sample_duel("MATCH")))
     == "a woven word is never changed"
 }
 
@@ -89,7 +89,7 @@ test "a word pays for the letters that were hidden" {
   // This pays 4 for a word that had 5 letters hidden in the saved game.
   var short = sample_duel()
   short.weave(:down, 1, "DARNS")
-  short.weave(:across, 2, "TWINE")
+  short.guess(:across, 1, "DARTS")
   short.guess(:down, 1, "PATCH")
   expect broken_rule("bo", current => put_duel(edit current, short))
     == "a word pays for the letters that were hidden"
@@ -101,4 +101,28 @@ test "a finished game never changes" {
   put_duel(edit finished, duel)
   expect broken_rule("bo", before: finished, current => put_duel(edit current, sample_duel()))
     == "a finished game never changes"
+}
+
+test "only the player whose turn it is can move" {
+  var moved = sample_duel()
+  if each(true, false) { moved.weave(:down, 0, "DARNS") } else { moved.guess(:down, 1, "PATCH") }
+  expect is_allowed("bo", current => put_duel(edit current, moved))
+  expect not is_allowed(
+    each("ann", "cy"),
+    Role.admin.rank(),
+    current => put_duel(edit current, moved),
+  )
+}
+
+test "an unlisted word is woven only by an outside host, and only if it was asked about" {
+  var asked = sample_state(), allowed = sample_duel(), swapped = sample_duel()
+  asked.save_doubt("playing", Doubt { side: :down, lane: 0, word: "STEEK", asked: Moment.epoch() })
+  allowed.weave(:down, 0, "STEEK", was_doubtful: true)
+  swapped.weave(:down, 0, "QZXJK", was_doubtful: true)
+
+  host = Role.host.rank()
+  expect broken_rule("hal", host, asked, current => put_duel(edit current, allowed)) is none
+  expect broken_rule("hal", host, asked, current => put_duel(edit current, swapped)) is not none
+  expect broken_rule("bo", host, asked, current => put_duel(edit current, allowed)) is not none
+  expect broken_rule("cy", 0, asked, current => put_duel(edit current, allowed)) is not none
 }

@@ -1,0 +1,93 @@
+// Doubtful words. A player asks about one, and a host who isn't in that game allows or refuses it.
+import calls
+import server/backend { Now, Staff, Tx, User }
+import ../share/grid { Lane }
+import ../share/words
+import ./access { Hearing }
+import ./account
+import ./moves
+import ./state { Doubt, State }
+
+pub type Reason = state.Reason
+
+// ## The player's part
+
+export mutation ask(
+  user: User,
+  edit db: State,
+  edit tx: Tx,
+  id: Text,
+  moves_seen: Int,
+  lane: Lane,
+  typed: Text,
+) {
+  seat = moves.seat_to_move(db, user, id, moves_seen)
+  word = moves.word_in(typed)
+  seat.duel.check_weave(seat.side, lane, word)
+  if words.is_listed(word) {
+    fail calls.invalid("That's in the word list, so you can just weave it.")
+  }
+
+  has_a_host = tx.members.list().items.any(member => {
+    not member.disabled
+      and not member.invited
+      and seat.game.may_be_hosted_by(member.id, member.role)
+  })
+
+  if not has_a_host {
+    fail calls.invalid("There's no host outside this game to ask, so choose a word from the list.")
+  }
+
+  db.save_doubt(id, Doubt { side: seat.side, lane, word, asked: tx.now })
+}
+
+export mutation take_back(user: User, edit db: State, id: Text) {
+  if access.seat(db, user, id).doubt is none {
+    fail calls.invalid("That word is no longer with the host.")
+  }
+
+  db.doubts.remove(id)
+}
+
+// ## The host's part
+
+pub data Question { key game_id: Text, word: Text, asker: Text, asked: Moment }
+
+// The longest wait comes first.
+export query waiting(host: Staff, db: State) -> List<Question> {
+  questions = access.hearings(db, host.id, host.role).map(hearing => Question {
+    game_id: hearing.game_id,
+    word: hearing.doubt.word,
+    asker: account.name_of(db, hearing.asker_id),
+    asked: hearing.doubt.asked,
+  })
+
+  questions.sorted_by(question => question.asked)
+}
+
+export mutation allow(_: Staff, edit db: State, edit tx: Tx, id: Text, word: Text) {
+  var hearing = hearing_about(db, tx, id, word)
+  doubt = hearing.doubt
+  hearing.duel.weave(doubt.side, doubt.lane, doubt.word, was_doubtful: true)
+  db.save_duel(id, hearing.duel, tx.now)
+}
+
+export mutation refuse(
+  _: Staff,
+  edit db: State,
+  edit tx: Tx,
+  id: Text,
+  word: Text,
+  reason: Reason,
+) {
+  db.save_doubt(id, Doubt { ..hearing_about(db, tx, id, word).doubt, refusal: reason })
+}
+
+// A ruling names its word, since the player may have swapped it for another while the host looked.
+fn hearing_about(db: State, tx: Tx, id: Str, word: Str) -> Hearing {
+  if access.hearing(db, tx.user_id, tx.role, id) is some(hearing) and hearing.doubt.word == word {
+    return hearing
+  }
+
+  fail calls.not_found("That word isn't waiting for you. It may have been taken back, or ruled on.")
+}

@@ -1,0 +1,104 @@
+import tasks
+import server/scenarios
+import ./account { signed_in }
+import ./main { play }
+import ./people { invited }
+import ./players { game_between, new_game, spelled }
+
+with scenarios
+
+test "a word that the host allows is woven, and ends the turn" {
+  play(() => {
+    ((ann, bo), host) = (new_game(), signed_in("admin"))
+    ann.ask(1, "NALBS")
+    expect bo.game().is_with_host and bo.game().doubt is none
+    expect host.send(Server.rulings.waiting()).map(it => "{it.word} from {it.asker}")
+      == ["NALBS from ann"]
+
+    host.send(Server.rulings.allow(ann.game_id, "NALBS"))
+    expect spelled(ann.game().board.mine)[1] == "NALBS"
+      and spelled(bo.game().board.theirs)[1] == "....."
+    expect bo.game().board.turn is :down and not bo.game().is_with_host
+    expect host.send(Server.rulings.waiting()).is_empty()
+  })
+}
+
+test "after a refusal it's still the weaver's turn, and only they are told why" {
+  play(() => {
+    ((ann, bo), host) = (new_game(), signed_in("admin"))
+    ann.ask(0, "PARIS")
+    host.send(Server.rulings.refuse(ann.game_id, "PARIS", "It's a name."))
+    expect ann.game().doubt is some(doubt) and doubt.refusal == "It's a name."
+    expect bo.game().doubt is none and not bo.game().is_with_host
+    expect host.send(Server.rulings.allow(ann.game_id, "PARIS")) fails e and e.kind is :not_found
+    ann.weave(0, "SHEEP")
+    expect ann.game().doubt is none
+  })
+}
+
+test "a player can only ask in their turn, and then has to wait or take the word back" {
+  play(() => {
+    (ann, bo) = new_game()
+    expect bo.ask(0, "NALBS") fails e and e.message == "It isn't your turn."
+    expect ann.ask(0, "SHEEP") fails e and e.message.contains("just weave it")
+    ann.ask(0, "NALBS")
+    expect ann.weave(1, "SHEEP") fails e and e.message.contains("with the host")
+    expect ann.ask(1, "PARIS") fails e and e.message.contains("with the host")
+    expect bo.client.send(Server.rulings.take_back(bo.game_id)) fails e and e.kind is :invalid
+    ann.client.send(Server.rulings.take_back(ann.game_id))
+    ann.weave(1, "SHEEP")
+  })
+}
+
+test "a ruling doesn't pass to a word that has been swapped in" {
+  play(() => {
+    (ann, _) = new_game()
+    ann.ask(0, "NALBS")
+    ann.client.send(Server.rulings.take_back(ann.game_id))
+    ann.ask(0, "QZXJK")
+    expect signed_in("admin").send(Server.rulings.allow(ann.game_id, "NALBS")) fails e
+      and e.message.contains("taken back")
+  })
+}
+
+test "a member can't rule, and a host can't see or rule on words in their own game" {
+  play(() => {
+    ((ann, bo), (cy, _)) =
+      (game_between(invited("ann", :host), invited("bo", :admin)), invited("cy"))
+    ann.ask(0, "NALBS")
+    (allowing, refusing) =
+      (Server.rulings.allow(ann.game_id, "NALBS"), Server.rulings.refuse(ann.game_id, "NALBS", ""))
+    expect cy.send(Server.rulings.waiting()) fails e and e.kind is :forbidden
+    expect cy.send(allowing) fails e and e.kind is :forbidden
+    expect cy.send(refusing) fails e and e.kind is :forbidden
+    for player in [ann, bo] {
+      expect player.client.send(Server.rulings.waiting()).is_empty()
+      expect player.client.send(allowing) fails e and e.kind is :not_found
+      expect player.client.send(refusing) fails e and e.kind is :not_found
+    }
+  })
+}
+
+test "nobody is left waiting when the only host is playing" {
+  play(() => {
+    admin = signed_in("admin")
+    admin_id = admin.send(Server.people.list())[0].id
+    (ann, _) = game_between(invited("ann"), (admin, admin_id))
+    expect ann.ask(0, "NALBS") fails e and e.message.contains("no host outside this game")
+  })
+}
+
+test "when two hosts disagree at the same moment, one ruling stands" {
+  play(() => {
+    (ann, _) = new_game()
+    hosts = [signed_in("admin"), invited("hal", :host).0]
+    ann.ask(0, "NALBS")
+    verdicts = [
+      Server.rulings.allow(ann.game_id, "NALBS"),
+      Server.rulings.refuse(ann.game_id, "NALBS", ""),
+    ]
+    replies = simulate(only: [], () => tasks.map_index(2, i => hosts[i].post_call(verdicts[i])))
+    expect replies.count(reply => reply.status() == 200) == 1
+    expect (ann.moves_seen() == 1) == (replies[0].status() == 200)
+  })
+}
