@@ -68,6 +68,10 @@ pub data Seat {
 
 pub fn Seat.rival_id(self) -> Text { @game.player(@side.other()) }
 
+pub fn Seat.may_claim_win(self, now: Moment) -> Bool {
+  not @duel.is_over() and @duel.turn != @side and now >= @game.deadline()
+}
+
 pub fn seat(db: State, user: User, id: Str) -> Seat {
   claim if succeeds {
     db.games.get(id) is some(saved) and saved.player(result.side) == user.id

@@ -1,5 +1,5 @@
 // What a player is shown of their games.
-import server/backend { User }
+import server/backend { Now, User }
 import ../share/grid { Lane }
 import ./access { Seat }
 import ./account
@@ -15,7 +15,8 @@ pub data OpenGame {
   rival_id: Text,
   rival: Text,
   board: Board,
-  turn_began: Moment,
+  deadline: Moment,
+  may_claim_win: Bool,
   doubt: OwnDoubt?,
   is_with_host: Bool,
 }
@@ -23,7 +24,7 @@ pub data OpenGame {
 // A game's address shows its challenge until that's accepted.
 pub type Stage = offered(ListedChallenge) | begun(OpenGame)
 
-export query one(user: User, db: State, id: Text) -> Stage {
+export query one(user: User, db: State, now: Now, id: Text) -> Stage {
   if db.challenges.has(id) {
     return :offered(challenges.listed(db, access.challenge(db, user, id)))
   }
@@ -34,7 +35,8 @@ export query one(user: User, db: State, id: Text) -> Stage {
     rival_id: seat.rival_id(),
     rival: account.name_of(db, seat.rival_id()),
     board: board.seen_by(seat.side, seat.duel),
-    turn_began: seat.game.turn_began,
+    deadline: seat.game.deadline(),
+    may_claim_win: seat.may_claim_win(now),
     doubt: seat.doubt.map(own => OwnDoubt { word: own.word, lane: own.lane, refusal: own.refusal }),
     is_with_host: seat.is_with_host,
   })

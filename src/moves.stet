@@ -37,6 +37,22 @@ export mutation guess(
   db.save_duel(id, seat.duel, now)
 }
 
+export mutation give_up(user: User, edit db: State, now: Now, id: Text) {
+  var seat = access.seat(db, user, id)
+  seat.duel.give_up(seat.side)
+  db.save_duel(id, seat.duel, now)
+}
+
+export mutation claim_win(user: User, edit db: State, now: Now, id: Text) {
+  var seat = access.seat(db, user, id)
+  if not seat.may_claim_win(now) {
+    fail calls.invalid("You can only claim a game that has waited seven days for your rival.")
+  }
+
+  seat.duel.abandon()
+  db.save_duel(id, seat.duel, now)
+}
+
 pub fn seat_to_move(db: State, user: User, id: Str, moves_seen: Int) -> Seat {
   seat = access.seat(db, user, id)
   if moves_seen != seat.duel.moves.size {

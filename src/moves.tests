@@ -1,10 +1,11 @@
 import tasks
-import server/scenarios { anonymous, kill, start }
+import server/scenarios { anonymous, kill, start, wait }
 import ./account { signed_in }
 import ./main { play }
 import ./people { invited }
 import ./players { new_game, spelled }
 import ./games
+import ./rulings
 
 with scenarios
 
@@ -58,6 +59,7 @@ test "nobody moves out of turn, and nobody else can open the game or move in it"
       expect stranger.send(Server.games.one(id)) fails e and e.kind is :not_found
       expect stranger.send(Server.moves.weave(id, 1, 0, "DARNS")) fails e and e.kind is :not_found
       expect stranger.send(Server.moves.guess(id, 1, 0, "SHEEP")) fails e and e.kind is :not_found
+      expect stranger.send(Server.moves.give_up(id)) fails e and e.kind is :not_found
     }
   })
 }
@@ -95,5 +97,44 @@ test "a guess counts once through crashes, disk failures and a restart" {
     start([])
     expect bo.game().board.mine.score == 5 and bo.game().board.mine.guesses_left == 9
     ann.weave(1, "PATCH")
+  })
+}
+
+test "giving up ends the game, uncovers every word and takes back a doubtful one" {
+  play(() => {
+    (ann, bo) = new_game()
+    ann.weave(0, "SHEEP")
+    bo.ask(0, "STEEK")
+    ann.client.send(Server.moves.give_up(ann.game_id))
+    expect bo.game().board.winner is some(:down) and spelled(bo.game().board.theirs)[0] == "SHEEP"
+    expect bo.guess(0, "SHEEP") fails e and e.message == "This game is over."
+    expect signed_in("admin").send(Server.rulings.waiting()).is_empty()
+  })
+}
+
+test "a game can be claimed seven days after its last move, by the player who is waiting" {
+  play(() => {
+    (ann, bo) = new_game()
+    claiming = Server.moves.claim_win(ann.game_id)
+    wait(48h)
+    ann.weave(0, "SHEEP")
+    wait(167h)
+    expect not ann.game().may_claim_win
+    expect ann.client.send(claiming) fails e and e.message.contains("seven days")
+
+    wait(1h)
+    expect bo.client.send(claiming) fails e and e.message.contains("seven days")
+    ann.client.send(claiming)
+    expect bo.game().board.ending is some(:abandoned(:down)) and not ann.game().may_claim_win
+  })
+}
+
+test "a late move still counts if the game hasn't been claimed" {
+  play(() => {
+    (ann, bo) = new_game()
+    wait(200h)
+    expect bo.game().may_claim_win
+    ann.weave(0, "SHEEP")
+    expect bo.client.send(Server.moves.claim_win(bo.game_id)) fails e and e.kind is :invalid
   })
 }

@@ -2,7 +2,7 @@
 //
 // Each takes two duels that differ only in those letters, and shows that the player gets the same
 // answer from both.
-import server/backend { User }
+import server/backend { Now, User }
 import ../share/grid { Lane, Side, lanes }
 import ../share/words { Word }
 import ./access
@@ -76,16 +76,16 @@ pub fn game_screen_keeps_secrets(
   id: Text,
   a: Duel,
   b: Duel,
-  now: Moment,
+  now: Now,
 ) -> ProofOnly<Bool> fails nothing {
   claim result
 
   game = db.games.get(id) else return proof_only(true)
   viewer: Side = if user.id == game.across_id { :across } else { :down }
   db.save_duel(id, a, now)
-  first = outcome(() => games.one(user, db, id))
+  first = outcome(() => games.one(user, db, now, id))
   db.save_duel(id, b, now)
-  second = outcome(() => games.one(user, db, id))
+  second = outcome(() => games.one(user, db, now, id))
   proof if differ_only_in_secrets(a, b, viewer) { boards_keep_secrets(a, b, viewer) }
   proof_only(not differ_only_in_secrets(a, b, viewer) or identical(first, second))
 }

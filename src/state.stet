@@ -31,6 +31,9 @@ pub fn Game.side_of(self, user_id: Str) -> Side? {
   if user_id == @across_id { :across } else if user_id == @down_id { :down } else { none }
 }
 
+// From this time on, the player who is waiting may claim the game.
+pub fn Game.deadline(self) -> Moment { @turn_began + 24h * 7 }
+
 // Ruling on a word means reading it, so a host can't rule in their own game.
 pub fn Game.may_be_hosted_by(self, user_id: Str, rank: Int) -> Bool {
   claim if result {
