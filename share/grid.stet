@@ -12,6 +12,10 @@ pub type Lane = Int where 0 <= it < 5, "There are only five lanes."
 
 pub const lanes: List<Lane> = [0, 1, 2, 3, 4]
 
+pub fn lane_name(side: Side, lane: Lane) -> Text {
+  if side is :across { "row {lane + 1}" } else { "column {lane + 1}" }
+}
+
 // The checkerboard. Across lies on top in the corners.
 pub fn lies_on_top(side: Side, lane: Lane, place: Lane) -> Bool {
   ((lane + place) % 2 == 0) == (side is :across)

@@ -8,6 +8,10 @@
   --background: light-dark(#faf6ee, #1b1917);
 }
 
+/* Each side has its yarn. `--yarn` is dark enough for white letters, and `--yarn-text` is for words on the page. */
+.across { --yarn: #b8432f; --yarn-text: light-dark(#a63a27, #f29a87) }
+.down { --yarn: #35599c; --yarn-text: light-dark(#2f4f8c, #9db8ee) }
+
 .sign-in { width: 100%; max-width: 24rem; margin-inline: auto }
 .signed-out { visibility: hidden }
 .sign-in-again { width: 26rem; border: 0; background: none; box-shadow: none }

@@ -1,4 +1,5 @@
 // Helpers for scenes in which two people play.
+import test_tabs { BrowserTab }
 import server/scenarios { TestClient }
 import ../share/grid { Lane, lanes }
 import ../share/words { Word }
@@ -30,6 +31,8 @@ pub fn Player.game(self) -> OpenGame {
   :begun(game) = @client.send(Server.games.one(@game_id)) else panic("it hasn't begun")
   game
 }
+
+pub fn Player.open_game(self) -> BrowserTab { @client.open_tab("/games/{@game_id}") }
 
 pub fn Player.moves_seen(self) -> Int { @game().board.moves.size }
 

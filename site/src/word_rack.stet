@@ -1,0 +1,49 @@
+// One side's five words, letter by letter, with what each is worth.
+import ../../share/grid { Lane, lane_name, lanes }
+import ../../src/board { Hand, VisibleThread }
+import ./sock_picture { Spot }
+
+pub view WordRack(title: Str, hand: Hand, choices: [Spot] = [], chosen: Spot? = none, on.choose: Spot) {
+  <div class="rack {hand.side.name}">
+    <h2>{title}</h2>
+    for lane in lanes {
+      spot = Spot { side: hand.side, lane }
+      <button class="plain lane" aria-label={read_aloud(hand, lane)} aria-pressed={chosen == spot} disabled={not choices.has(spot)} on.click={on.choose(spot)}>
+        <span class="lane-number">{lane + 1}</span>
+        if hand.threads[lane] is some(thread) {
+          <Letters thread={thread}/>
+        } else {
+          for place in lanes key place { <span class="tile unwoven"></span> }
+        }
+      </button>
+    }
+  </div>
+}
+
+view Letters(thread: VisibleThread) {
+  for place, stitch in thread.stitches key place {
+    <span class="tile" class.showing={stitch.is_showing}>"{stitch.letter else '?'}"</span>
+  }
+  if thread.payout is some(points) {
+    <span class="worth paid">"✓ {points}"</span>
+  } else {
+    <span class="worth">"{thread.worth} pts"</span>
+  }
+}
+
+pub view Legend() {
+  <p class="legend">
+    <span><span class="tile showing"></span>"Shows on the sock"</span>
+    <span><span class="tile"></span>"Hidden, and worth a point"</span>
+  </p>
+}
+
+fn read_aloud(hand: Hand, lane: Lane) -> Text {
+  name = lane_name(hand.side, lane)
+  thread = hand.threads[lane] else return "{name}, empty"
+  letters = thread.stitches.map(stitch => "{stitch.letter else '?'}").join(" ")
+  match thread.payout {
+    some(points) => "{name}, {letters}, guessed for {points}"
+    none => "{name}, {letters}, worth {thread.worth}"
+  }
+}
