@@ -1,6 +1,6 @@
 // The game's screen, read back and compared with answers that were worked out by hand.
 import test_tabs { BrowserTab, css }
-import server/scenarios { becomes_true }
+import server/scenarios { becomes_true, wait }
 import ../share/grid { lanes }
 import ./main { play }
 import ./players { new_game, weave_everything }
@@ -50,5 +50,73 @@ test "a full sock shows the top letters, the scores, and what each word is worth
     expect tab.texts(css(".rack.down .showing")).join("") == "ANHESPOWAELT"
     expect tab.texts(css(".rack.across .worth")) == ["2 pts", "3 pts", "✓ 2", "3 pts", "2 pts"]
     expect tab.texts(css(".rack.down .worth")) == ["✓ 3", "2 pts", "3 pts", "2 pts", "3 pts"]
+  })
+}
+
+test "two friends weave and guess from their screens" with test_tabs {
+  play(() => {
+    (ann, bo) = new_game()
+    (anns, bos) = (ann.open_game(), bo.open_game())
+    expect bos.is_visible("Waiting for ann") and bos.is_disabled("column 1, empty")
+    anns.click("row 3, empty")
+    anns.type("Your word", "patch")
+    expect anns.texts(css(".slot.on-top")) == ["P", "T", "H"]
+    anns.click("Weave")
+
+    expect becomes_true(5s, () => bos.is_visible("ann wove row 3. Your turn."))
+    bos.click(css("[data-spot=down-4]"))
+    bos.type("Your word", "cloth")
+    bos.click("Weave")
+
+    expect becomes_true(5s, () => anns.is_visible("Weave a word into row 1"))
+    anns.click("column 5, ? ? ? ? ?, worth 5")
+    anns.type("Your guess", "socks")
+    anns.click("Guess")
+
+    expect becomes_true(5s, () => bos.is_enabled("row 3, ? ? ? ? H, worth 4"))
+    bos.click("row 3, ? ? ? ? H, worth 4")
+    expect bos.is_visible("Guess row 3 for 4 points")
+    bos.type("Your guess", "patch")
+    bos.click("Guess")
+    expect bos.texts(css(".points")) == ["4", "0"]
+
+    expect becomes_true(5s, () => anns.is_visible("Already tried: SOCKS"))
+    expect anns.value("Your guess") == ""
+    anns.click("Every move (4)")
+    expect anns.texts(css(".history li")) == [
+      "bo guessed PATCH in row 3, for 4 points!",
+      "You tried SOCKS on column 5, and missed.",
+      "bo wove column 5.",
+      "You wove row 3.",
+    ]
+  })
+}
+
+test "a mistake is explained, keeps what was typed and costs no guess" with test_tabs {
+  play(() => {
+    (ann, bo) = new_game()
+    weave_everything(ann, bo)
+    tab = ann.open_game()
+    tab.type("Your guess", "dar")
+    tab.click("Guess")
+    expect tab.is_visible("Use five letters, from A to Z.")
+    tab.type("Your guess", "dranz")
+    expect tab.has_text(css(".move"), "Check your spelling.")
+    tab.click("Guess")
+    expect tab.is_visible("That doesn't fit the letters that are showing.")
+    expect tab.value("Your guess") == "dranz" and tab.is_visible("across · 10 guesses left")
+  })
+}
+
+test "a guess counts once, whatever the network does" with test_tabs {
+  play(() => {
+    (ann, bo) = new_game()
+    weave_everything(ann, bo)
+    tab = ann.open_game()
+    tab.type("Your guess", "darns")
+    tab.set_network(each(:lost_request(1), :lost_reply(1), :repeat(5s)))
+    tab.click("Guess")
+    wait(45s)
+    expect tab.texts(css(".points")) == ["3", "0"] and tab.is_visible("across · 9 guesses left")
   })
 }

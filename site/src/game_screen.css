@@ -1,7 +1,7 @@
 .game { display: grid; gap: 1rem 3rem; grid-template-columns: minmax(0, 1fr) }
 .picture { width: 100%; max-width: 19rem; margin-inline: auto }
 .play { align-content: start }
-.racks { display: grid; gap: 1rem; grid-template-columns: repeat(auto-fit, minmax(14rem, 1fr)) }
+.racks { display: grid; gap: 0.75rem; grid-template-columns: repeat(2, minmax(0, 1fr)) }
 
 @media (min-width: 56rem) {
   .game { grid-template: auto 1fr / minmax(0, 5fr) minmax(0, 6fr) }

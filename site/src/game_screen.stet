@@ -1,8 +1,10 @@
 // One game: the sock, the scores, both sides' words, and whatever the player can do next.
 import ../../src/board { Hand }
 import ../../src/games { OpenGame }
+import ./history { History }
 import ./layout { Shell }
-import ./sock_picture { SockPicture, crossings, woven_spots }
+import ./sock_picture { SockPicture, Spot, crossings, woven_spots }
+import ./turn_panel { TurnPanel, choices_in }
 import ./word_rack { Legend, WordRack }
 
 view GameScreen(id: Text) at "/games/{id}" in Shell {
@@ -15,8 +17,19 @@ view Game(game: OpenGame) {
   live mine = game.board.mine
   live theirs = game.board.theirs
   live to_move = if game.board.ending is none { some(game.board.turn) } else { none }
+  live choices = choices_in(game)
 
-  <title>"{if @to_move == @mine.side { "Your turn with" } else { "Darning with" }} {game.rival}"</title>
+  // A pick lasts from turn to turn, so that a player can keep working on one word.
+  var picked: Spot? = none
+  live chosen: Spot? = if @picked is some(spot) and @choices.has(spot) {
+    spot
+  } else {
+    @choices.first()
+  }
+
+  <title>
+    "{if @to_move == @mine.side { "Your turn with" } else { "Darning with" }} {game.rival}"
+  </title>
   <h1 class="sr-only">"Your game with {game.rival}"</h1>
   <div class="game">
     <div class="scores">
@@ -24,14 +37,36 @@ view Game(game: OpenGame) {
       <Score name={game.rival} hand={@theirs} is_to_move={@to_move == @theirs.side}/>
     </div>
     <div class="picture">
-      <SockPicture woven={woven_spots(@mine) + woven_spots(@theirs)} showing={crossings(@mine) + crossings(@theirs)}/>
+      <SockPicture
+        woven={woven_spots(@mine) + woven_spots(@theirs)}
+        showing={crossings(@mine) + crossings(@theirs)}
+        choices={@choices}
+        chosen={@chosen}
+        on.choose={@picked = value}
+      />
     </div>
     <div class="stack play">
       <div class="racks">
-        <WordRack title="Your words" hand={@mine}/>
-        <WordRack title="{game.rival}'s words" hand={@theirs}/>
+        <WordRack
+          title="Your words"
+          prompt="Pick a lane to weave"
+          hand={@mine}
+          choices={@choices}
+          chosen={@chosen}
+          on.choose={@picked = value}
+        />
+        <WordRack
+          title="{game.rival}'s words"
+          prompt="Pick a word to guess"
+          hand={@theirs}
+          choices={@choices}
+          chosen={@chosen}
+          on.choose={@picked = value}
+        />
       </div>
       <Legend/>
+      <TurnPanel game={game} chosen={@chosen}/>
+      <History game={game}/>
     </div>
   </div>
 }
@@ -41,7 +76,10 @@ view Score(name: Str, hand: Hand, is_to_move: Bool) {
     <span class="points">{hand.score}</span>
     <div>
       <strong>{name}</strong>
-      <small>"{hand.side.name} · {hand.guesses_left.with_noun("guess", "guesses")} left"</small>
+      <small>
+        <span class="wide-only">"{hand.side.name} · "</span>
+        "{hand.guesses_left.with_noun("guess", "guesses")} left"
+      </small>
     </div>
   </div>
 }

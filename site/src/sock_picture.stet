@@ -32,8 +32,19 @@ const square = 62
 fn middle(lane: Lane) -> Int { lane * square + square / 2 }
 
 // A click on a lane is a shortcut. The lists of words have the same choices as buttons.
-pub view SockPicture(woven: [Spot], showing: [Crossing], choices: [Spot] = [], chosen: Spot? = none, on.choose: Spot) {
-  <svg class="sock" viewBox="0 0 560 700" role="img" aria-label="A sock with {woven.size} of its 10 threads woven">
+pub view SockPicture(
+  woven: [Spot],
+  showing: [Crossing],
+  choices: [Spot] = [],
+  chosen: Spot? = none,
+  on.choose: Spot,
+) {
+  <svg
+    class="sock"
+    viewBox="0 0 560 700"
+    role="img"
+    aria-label="A sock with {woven.size} of its 10 threads woven"
+  >
     <Knitting/>
     <g transform="translate(175 150)">
       <Hole/>
@@ -43,7 +54,18 @@ pub view SockPicture(woven: [Spot], showing: [Crossing], choices: [Spot] = [], c
       for crossing in showing key crossing { <TopStitch crossing={crossing}/> }
       for spot in choices key spot {
         <Along spot={spot}>
-          <rect class="choice" class.chosen={chosen == spot} data-spot="{spot.side.name}-{spot.lane}" x="-28" y="-29" width="366" height="58" rx="24" on.click={on.choose(spot)}/>
+          <rect
+            class="choice"
+            role="presentation"
+            class.chosen={chosen == spot}
+            data-spot="{spot.side.name}-{spot.lane}"
+            x="-60"
+            y="-29"
+            width="400"
+            height="58"
+            rx="24"
+            on.click={on.choose(spot)}
+          />
         </Along>
       }
     </g>
@@ -52,7 +74,11 @@ pub view SockPicture(woven: [Spot], showing: [Crossing], choices: [Spot] = [], c
 
 // Its children are drawn as if for a row, and turned if the spot is a column.
 view Along(spot: Spot, children: view()) {
-  live (x, y, angle) = if spot.side is :across { (0, middle(spot.lane), 0) } else { (middle(spot.lane), 0, 90) }
+  live (x, y, angle) = if spot.side is :across {
+    (0, middle(spot.lane), 0)
+  } else {
+    (middle(spot.lane), 0, 90)
+  }
 
   <g class="{spot.side.name}" transform="translate({@x} {@y}) rotate({@angle})">children()</g>
 }
@@ -67,6 +93,7 @@ view Yarn() {
 view TopStitch(crossing: Crossing) {
   Spot { side, lane } = crossing.spot
   (row, column) = if side is :across { (lane, crossing.place) } else { (crossing.place, lane) }
+
   <g class="top-stitch">
     <Along spot={crossing.spot}>
       x = middle(crossing.place) - 32
@@ -74,7 +101,9 @@ view TopStitch(crossing: Crossing) {
       <rect class="hump" x={x} y="-21" width="64" height="42" rx="17"/>
       <rect x={x} y="-21" width="64" height="42" rx="17" fill="url(#twist)" opacity="0.5"/>
     </Along>
-    <text class="letter" data-square="{row}-{column}" x={middle(column)} y={middle(row)}>"{crossing.letter}"</text>
+    <text class="letter" data-square="{row}-{column}" x={middle(column)} y={middle(row)}>
+      "{crossing.letter}"
+    </text>
   </g>
 }
 
@@ -97,7 +126,13 @@ view Knitting() {
     <pattern id="ribs" width="20" height="10" patternUnits="userSpaceOnUse">
       <rect width="7" height="10" fill="#4a3512" opacity="0.16"/>
     </pattern>
-    <pattern id="twist" width="11" height="11" patternUnits="userSpaceOnUse" patternTransform="rotate(35)">
+    <pattern
+      id="twist"
+      width="11"
+      height="11"
+      patternUnits="userSpaceOnUse"
+      patternTransform="rotate(35)"
+    >
       <rect width="3" height="11" fill="#000" opacity="0.17"/>
       <rect x="5" width="2" height="11" fill="#fff" opacity="0.13"/>
     </pattern>

@@ -1,5 +1,6 @@
 .rack { display: grid; gap: 2px; align-content: start; min-width: 0 }
-h2 { margin: 0 0 0.25rem; font-size: 1.05rem; color: var(--yarn-text); overflow: hidden; text-overflow: ellipsis; white-space: nowrap }
+h2 { margin: 0; font-size: 1.05rem; color: var(--yarn-text); overflow: hidden; text-overflow: ellipsis; white-space: nowrap }
+.prompt { min-height: 1.4rem; color: var(--muted-foreground) }
 
 .lane {
   display: grid;
@@ -35,3 +36,9 @@ h2 { margin: 0 0 0.25rem; font-size: 1.05rem; color: var(--yarn-text); overflow:
 .legend { --yarn: #77706a; display: flex; flex-wrap: wrap; gap: 0.25rem 1.25rem; margin: 0; color: var(--muted-foreground); font-size: 0.8rem }
 .legend > span { display: flex; gap: 0.4rem; align-items: center }
 .legend .tile { width: 0.9rem; height: 0.9rem; border-radius: 4px }
+
+@media (max-width: 34rem) {
+  .lane { grid-template-columns: 0.6rem repeat(5, minmax(0, 1fr)) 1.8rem; gap: 2px; padding: 3px }
+  .tile { height: 1.9rem; border-radius: 5px; font-size: 0.85rem }
+  .worth, .worth.paid { font-size: 0.7rem }
+}

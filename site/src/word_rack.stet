@@ -3,12 +3,28 @@ import ../../share/grid { Lane, lane_name, lanes }
 import ../../src/board { Hand, VisibleThread }
 import ./sock_picture { Spot }
 
-pub view WordRack(title: Str, hand: Hand, choices: [Spot] = [], chosen: Spot? = none, on.choose: Spot) {
+pub view WordRack(
+  title: Str,
+  prompt: Str,
+  hand: Hand,
+  choices: [Spot] = [],
+  chosen: Spot? = none,
+  on.choose: Spot,
+) {
   <div class="rack {hand.side.name}">
     <h2>{title}</h2>
+    <small class="prompt">
+      if choices.any(spot => spot.side == hand.side) { {prompt} }
+    </small>
     for lane in lanes {
       spot = Spot { side: hand.side, lane }
-      <button class="plain lane" aria-label={read_aloud(hand, lane)} aria-pressed={chosen == spot} disabled={not choices.has(spot)} on.click={on.choose(spot)}>
+      <button
+        class="plain lane"
+        aria-label={read_aloud(hand, lane)}
+        aria-pressed={chosen == spot}
+        disabled={not choices.has(spot)}
+        on.click={on.choose(spot)}
+      >
         <span class="lane-number">{lane + 1}</span>
         if hand.threads[lane] is some(thread) {
           <Letters thread={thread}/>

@@ -1,0 +1,104 @@
+// The forms in which a player weaves a word, and guesses one.
+import ../../share/grid { Lane, lane_name, lanes, lies_on_top }
+import ../../share/words
+import ../../src/board { Stitch, VisibleThread }
+import ../../src/games { OpenGame }
+import ../../src/moves
+import ../../src/rulings
+
+pub view WeaveForm(game: OpenGame, lane: Lane) {
+  var typed = ""
+  live side = game.board.mine.side
+  live pattern =
+    lanes.map(place => Stitch { letter: none, is_showing: lies_on_top(@side, lane, place) })
+
+  <form
+    class="move {@side.name}"
+    on.submit={
+      if is_doubtful(@typed) {
+        await Server.rulings.ask(game.id, game.board.moves.size, lane, @typed)
+      } else {
+        await Server.moves.weave(game.id, game.board.moves.size, lane, @typed)
+      }
+    }
+  >
+    <h2>"Weave a word into {lane_name(@side, lane)}"</h2>
+    <div class="row">
+      <WordField label="Your word" typed={edit @typed} pattern={@pattern}/>
+      <button class="primary">
+        if is_doubtful(@typed) { "Ask the host" } else { "Weave" }
+      </button>
+    </div>
+    <p class="hint" role="status">
+      if is_doubtful(@typed) {
+        "That isn't in the word list, so a host has to allow it."
+      } else {
+        "Dark squares lie on top, and show once {game.rival} crosses them."
+      }
+    </p>
+  </form>
+}
+
+pub view GuessForm(game: OpenGame, lane: Lane, thread: VisibleThread) {
+  var typed = ""
+  live side = game.board.theirs.side
+
+  <form
+    class="move {@side.name}"
+    on.submit={await Server.moves.guess(game.id, game.board.moves.size, lane, @typed)}
+  >
+    <h2>"Guess {lane_name(@side, lane)} for {thread.worth} points"</h2>
+    <div class="row">
+      <WordField label="Your guess" typed={edit @typed} pattern={thread.stitches}/>
+      <button class="primary">"Guess"</button>
+    </div>
+    <p class="hint" role="status">
+      if thread.was_doubtful {
+        "A host allowed this word, so it isn't in the word list."
+      } else if is_doubtful(@typed) {
+        "Check your spelling. That isn't in the word list, and this word is."
+      } else {
+        "Type the whole word, with the letters that show."
+      }
+    </p>
+    if not thread.misses.is_empty() {
+      <p class="hint">"Already tried: {thread.misses.join(", ")}"</p>
+    }
+  </form>
+}
+
+fn is_doubtful(typed: Str) -> Bool {
+  words.parse(typed) is some(word) and not words.is_listed(word)
+}
+
+// An ordinary field lies unseen over the five tiles, so that keyboards and screen readers work as
+// usual. It's never stored, since two rivals may share a device.
+view WordField(label: Str, edit typed: Text, pattern: [Stitch]) {
+  live letters = @typed.upper_ascii().chars.list()
+
+  <div>
+    <label class="word-field">
+      <input
+        aria-label={label}
+        value={edit @typed}
+        maxlength="5"
+        autofocus
+        autocomplete="off"
+        autocapitalize="characters"
+        spellcheck="false"
+        data-never-store=""
+      />
+      for place, stitch in pattern key place {
+        <span
+          class="slot"
+          class.on-top={stitch.is_showing}
+          class.blank={place >= @letters.size}
+          class.next={place == min(@letters.size, 4)}
+          aria-hidden="true"
+        >
+          "{@letters.get(place) else (stitch.letter else ' ')}"
+        </span>
+      }
+    </label>
+  </div>
+}

@@ -1,0 +1,63 @@
+// What's happening in a game that's under way, and what the player can do about it.
+import ../../share/grid { lanes }
+import ../../src/games { OpenGame }
+import ../../src/rulings
+import ./history { describe }
+import ./move_forms { GuessForm, WeaveForm }
+import ./sock_picture { Spot }
+
+// Where the player can move now: their own empty lanes, and then the words that they can guess.
+pub fn choices_in(game: OpenGame) -> List<Spot> {
+  (mine, theirs) = (game.board.mine, game.board.theirs)
+  if game.board.ending is not none or game.board.turn != mine.side or game.is_with_host {
+    return []
+  }
+
+  empty = lanes.filter(lane => mine.threads[lane] is none)
+  guessable = lanes.filter(
+    lane => mine.guesses_left > 0 and theirs.threads[lane] is some(thread) and thread.payout is none
+  )
+  empty.map(lane => Spot { side: mine.side, lane })
+    + guessable.map(lane => Spot { side: theirs.side, lane })
+}
+
+pub view TurnPanel(game: OpenGame, chosen: Spot?) {
+  <div class="card stack turn">
+    <p class="news" role="status">{news(game)}</p>
+    if game.doubt is some(doubt) and doubt.refusal is some(reason) {
+      <p class="alert warning">"The host refused {doubt.word}. {reason}"</p>
+    }
+    if chosen is some(spot) {
+      <MoveForm game={game} spot={spot} key={(spot, game.board.moves.size)}/>
+    } else if game.doubt is some(doubt) {
+      <h2>"{doubt.word} is with the host"</h2>
+      <p class="muted">
+        "It will be woven as soon as a host allows it. {game.rival} can't see it."
+      </p>
+      <div><button on.click={await Server.rulings.take_back(game.id)}>"Take it back"</button></div>
+    } else if game.is_with_host {
+      <h2>"{game.rival} has asked the host about a word"</h2>
+    } else {
+      <h2>"Waiting for {game.rival}"</h2>
+    }
+  </div>
+}
+
+view MoveForm(game: OpenGame, spot: Spot) {
+  if spot.side == game.board.mine.side {
+    <WeaveForm game={game} lane={spot.lane}/>
+  } else if game.board.theirs.threads[spot.lane] is some(thread) {
+    <GuessForm game={game} lane={spot.lane} thread={thread}/>
+  }
+}
+
+fn news(game: OpenGame) -> Text {
+  last = game.board.moves.last() else return "A fresh hole to mend. Across goes first."
+  said = describe(game, last)
+  if game.board.turn != game.board.mine.side { return said }
+  if last.side == game.board.turn {
+    "{said} {game.rival} has no move, so go again."
+  } else {
+    "{said} Your turn."
+  }
+}
