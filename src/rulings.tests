@@ -1,5 +1,6 @@
 import tasks
-import server/scenarios
+import test_tabs { css }
+import server/scenarios { becomes_true }
 import ./account { signed_in }
 import ./main { play }
 import ./people { invited }
@@ -100,5 +101,52 @@ test "when two hosts disagree at the same moment, one ruling stands" {
     replies = simulate(only: [], () => tasks.map_index(2, i => hosts[i].post_call(verdicts[i])))
     expect replies.count(reply => reply.status() == 200) == 1
     expect (ann.moves_seen() == 1) == (replies[0].status() == 200)
+  })
+}
+
+// ## Through the page
+
+test "a host refuses one word and allows the next, and each screen follows" with test_tabs {
+  play(() => {
+    (ann, bo) = new_game()
+    (anns, bos, hosts) = (ann.open_game(), bo.open_game(), signed_in("admin").open_tab("/rulings"))
+    expect hosts.is_visible("No words are waiting for you.") and not anns.is_visible("Rulings")
+
+    anns.type("Your word", "paris")
+    anns.click("Ask the host")
+    expect anns.is_visible("PARIS is with the host") and anns.is_disabled("row 2, empty")
+    expect becomes_true(5s, () => bos.is_visible("ann has asked the host about a word"))
+    expect becomes_true(5s, () => hosts.texts(css("nav .badge")) == ["1"])
+    hosts.click("Refuse PARIS")
+    hosts.type("Reason", "It's a name.")
+    hosts.click("Refuse it")
+    expect becomes_true(5s, () => anns.is_visible("The host refused PARIS. It's a name."))
+
+    anns.type("Your word", "steak")
+    expect anns.is_visible("Weave")
+    anns.type("Your word", "steek")
+    anns.click("Ask the host")
+    expect becomes_true(5s, () => hosts.is_visible("STEEK"))
+    hosts.click("Allow STEEK")
+    expect becomes_true(5s, () => bos.is_visible("ann wove row 1. Your turn."))
+    bos.click("row 1, ? ? ? ? ?, worth 5")
+    expect bos.has_text(css(".move"), "A host allowed this word")
+  })
+}
+
+test "a player takes a word back, and a host needn't give a reason" with test_tabs {
+  play(() => {
+    (ann, _) = new_game()
+    ann.ask(0, "STEEK")
+    anns = ann.open_game()
+    anns.click("Take it back")
+    expect anns.is_visible("Weave a word into row 1")
+
+    ann.ask(0, "QZXJK")
+    hosts = signed_in("admin").open_tab("/rulings")
+    expect hosts.texts(css(".doubtful-word")) == ["QZXJK"]
+    hosts.click("Refuse QZXJK")
+    hosts.click("Refuse it")
+    expect becomes_true(5s, () => anns.is_visible("The host refused QZXJK."))
   })
 }

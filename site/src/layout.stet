@@ -3,6 +3,7 @@ import avatar { Avatar }
 import icons { Icon }
 import router
 import ../../src/account
+import ../../src/rulings
 import ./sign_in { SignInAgain }
 
 // Goes around every screen.
@@ -26,7 +27,6 @@ pub view PlainLayout(children: view()) in Layout {
 pub view Shell(children: view()) in Layout {
   live name = await Server.account.my_name()
   live is_host = await Server.account.is_host()
-  live section = Text(router.segments().first() else "games")
 
   task live { await Server.follow_changes() }
 
@@ -34,14 +34,10 @@ pub view Shell(children: view()) in Layout {
     <header>
       <a class="brand" href="/"><Icon name={icons.spool}/>"Darning with Words"</a>
       <nav>
-        <a href="/" aria-current={if @section == "games" { "page" }}>
+        <a href="/" aria-current={if is_in("games") { "page" }}>
           <Icon name={icons.grid_3x3}/>"Games"
         </a>
-        if @is_host {
-          <a href="/people" aria-current={if @section == "people" { "page" }}>
-            <Icon name={icons.users}/>"People"
-          </a>
-        }
+        if @is_host { <HostLinks/> }
       </nav>
       <div class="row">
         <a href="/account" aria-label="Your account" title="Your account"><Avatar name={@name}/></a>
@@ -51,6 +47,21 @@ pub view Shell(children: view()) in Layout {
     <main class="flow">children()</main>
   </div>
 }
+
+view HostLinks() {
+  live questions = Server.rulings.waiting()
+  live waiting = @questions?.size else 0
+
+  <a href="/rulings" aria-current={if is_in("rulings") { "page" }}>
+    <Icon name={icons.gavel}/>"Rulings"
+    if @waiting > 0 { <span class="badge warning">{@waiting}</span> }
+  </a>
+  <a href="/people" aria-current={if is_in("people") { "page" }}>
+    <Icon name={icons.users}/>"People"
+  </a>
+}
+
+fn is_in(section: Str) -> Bool { (router.segments().first() else "games") == section }
 
 // An input and its label. If what's typed is refused, Stet puts the reason after the label, inside
 // the div.

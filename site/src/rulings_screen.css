@@ -1,0 +1,1 @@
+.doubtful-word { font-size: 1.4rem; letter-spacing: 0.2em }

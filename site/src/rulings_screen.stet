@@ -1,0 +1,62 @@
+// A host's queue of doubtful words.
+import widgets/relative_time { RelativeTime }
+import ../../src/rulings { Question }
+import ./layout { Shell }
+
+view RulingsScreen() at "/rulings" in Shell {
+  live questions = await Server.rulings.waiting()
+
+  <title>"Doubtful words"</title>
+  <header>
+    <hgroup>
+      <h1>"Doubtful words"</h1>
+      <p>
+        "Allow a real word that's spelled right, and keep it to yourself. Words from your own games go to another host."
+      </p>
+    </hgroup>
+  </header>
+  if @questions.is_empty() {
+    <p class="empty">"No words are waiting for you."</p>
+  }
+  <ul class="list" tabindex="-1">
+    for question in @questions key (question.game_id, question.word) {
+      <QuestionRow question={question}/>
+    }
+  </ul>
+}
+
+view QuestionRow(question: Question) {
+  live word = question.word
+  var is_refusing = false
+
+  <li>
+    <div>
+      <strong class="doubtful-word">{@word}</strong>
+      <small>"{question.asker} asked " <RelativeTime at={question.asked} is_past={true}/></small>
+    </div>
+    if @is_refusing {
+      <form class="row" on.submit={await Server.rulings.refuse(question.game_id, @word, form)}>
+        <div>
+          <input
+            name="reason"
+            aria-label="Reason"
+            placeholder="Reason (optional)"
+            autofocus
+            data-never-store=""
+          />
+        </div>
+        <button class="danger">"Refuse it"</button>
+        <button type="button" class="ghost" on.click={@is_refusing = false}>"Cancel"</button>
+      </form>
+    } else {
+      <button aria-label="Refuse {@word}" on.click={@is_refusing = true}>"Refuse"</button>
+      <button
+        class="primary"
+        aria-label="Allow {@word}"
+        on.click={await Server.rulings.allow(question.game_id, @word)}
+      >
+        "Allow"
+      </button>
+    }
+  </li>
+}
