@@ -12,6 +12,10 @@
 .across { --yarn: #b8432f; --yarn-text: light-dark(#a63a27, #f29a87) }
 .down { --yarn: #35599c; --yarn-text: light-dark(#2f4f8c, #9db8ee) }
 
+/* A sock beside some words. */
+.hero { display: grid; gap: 2rem 4rem; grid-template-columns: repeat(auto-fit, minmax(min(20rem, 100%), 1fr)); align-items: center; overflow-wrap: anywhere }
+.hero > svg { max-width: min(26rem, 65vw); margin-inline: auto }
+
 .sign-in { width: 100%; max-width: 24rem; margin-inline: auto }
 .signed-out { visibility: hidden }
 .sign-in-again { width: 26rem; border: 0; background: none; box-shadow: none }

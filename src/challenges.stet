@@ -1,5 +1,6 @@
 // Offering a game to a friend, or to anyone.
 import calls
+import unicode
 import server/backend { Tx, User }
 import server/private_rows { Private }
 import ../share/grid { Side }
@@ -30,6 +31,17 @@ pub fn listed(db: State, visible: VisibleChallenge) -> ListedChallenge {
     length: offer.length,
     sent: offer.sent,
   }
+}
+
+export query waiting(user: User, db: State) -> List<ListedChallenge> {
+  access.challenges(db, user).map(visible => listed(db, visible))
+}
+
+pub data Rival { id: Text, name: Text }
+
+export query rivals(user: User, db: State) -> List<Rival> {
+  everyone = db.names.all().map(row => Rival { id: row.key(), name: row.value() })
+  everyone.filter(rival => rival.id != user.id).sorted_by(rival => unicode.name_key(rival.name))
 }
 
 // With no `rival_id`, anyone may accept. `side` is the one that the challenger will weave.

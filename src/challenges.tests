@@ -1,5 +1,7 @@
 import tasks
-import server/scenarios { anonymous }
+import test_tabs { css, open_tab }
+import server/scenarios { anonymous, becomes_true }
+import ./account { join_by_form }
 import ./main { play }
 import ./people { invited }
 
@@ -61,5 +63,54 @@ test "when three people reach for an open challenge at once, one gets it" with s
       () => tasks.map_index(3, i => takers[i].post_call(Server.challenges.accept(id))),
     )
     expect replies.map(reply => Int(reply.status())).sorted() == [200, 404, 404]
+  })
+}
+
+// ## Through the page
+
+test "a member challenges a friend, who accepts and begins" with scenarios, test_tabs {
+  play(() => {
+    (anns, bos) = (invited("ann").0.open_tab("/"), invited("bo").0.open_tab("/"))
+    anns.click("New game")
+    anns.type("Rival", "b")
+    anns.click(css("[role=option]", text: "bo"))
+    anns.type("Length", "knee")
+    anns.click("Send the challenge")
+    expect anns.is_visible("Waiting for bo to accept")
+    expect anns.is_visible("You weave down · 25 guesses each")
+    expect invited("cy").0.open_tab("/").count(css(".challenges li")) == 0
+
+    expect becomes_true(5s, () => bos.is_visible("ann has challenged you"))
+    expect bos.has_text(css(".challenges"), "You weave across · 25 guesses each")
+    bos.click("Accept")
+    expect bos.is_visible("Weave a word into row 1") and bos.is_visible("across · 25 guesses left")
+    expect becomes_true(5s, () => anns.is_visible("Waiting for bo"))
+  })
+}
+
+test "a newcomer follows an open challenge's link, joins and accepts" with scenarios, test_tabs {
+  play(() => {
+    anns = invited("ann").0.open_tab("/")
+    anns.click("New game")
+    anns.click("Send the challenge")
+    anns.click("Copy the link")
+    expect anns.is_visible("The link has been copied.")
+
+    bos = open_tab(anns.address())
+    join_by_form(bos, "bo")
+    expect bos.is_visible("ann will play anyone") and not bos.is_visible("Decline")
+    bos.click("Accept")
+    expect bos.is_visible("Weave a word into row 1")
+  })
+}
+
+test "a declined challenge is gone from both screens" with scenarios, test_tabs {
+  play(() => {
+    ((ann, _), (bo, bo_id)) = (invited("ann"), invited("bo"))
+    address = "/games/{ann.send(Server.challenges.send(bo_id, :across, :crew))}"
+    (anns, bos) = (ann.open_tab(address), bo.open_tab(address))
+    bos.click("Decline")
+    expect bos.address() == "/" and bos.count(css(".challenges li")) == 0
+    expect becomes_true(5s, () => anns.has_text(css("body"), "It may have been called off"))
   })
 }

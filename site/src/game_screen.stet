@@ -1,6 +1,7 @@
 // One game: the sock, the scores, both sides' words, and whatever the player can do next.
 import ../../src/board { Hand }
 import ../../src/games { OpenGame }
+import ./challenge_views { ChallengePage }
 import ./history { History }
 import ./layout { Shell }
 import ./sock_picture { SockPicture, Spot, crossings, woven_spots }
@@ -10,7 +11,10 @@ import ./word_rack { Legend, WordRack }
 view GameScreen(id: Text) at "/games/{id}" in Shell {
   live stage = await Server.games.one(id)
 
-  if @stage is :begun(game) { <Game game={game}/> }
+  match @stage {
+    :offered(challenge) => <ChallengePage challenge={challenge}/>
+    :begun(game) => <Game game={game}/>
+  }
 }
 
 view Game(game: OpenGame) {
