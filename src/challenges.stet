@@ -14,6 +14,7 @@ import ./state { Challenge, Game, State }
 pub data ListedChallenge {
   key id: Text,
   relation: Relation,
+  rival_id: Text?,
   rival: Text?,
   my_side: Side,
   length: Length,
@@ -26,6 +27,7 @@ pub fn listed(db: State, visible: VisibleChallenge) -> ListedChallenge {
   ListedChallenge {
     id,
     relation,
+    rival_id,
     rival: rival_id.map(person => account.name_of(db, person)),
     my_side: if relation is :sent { offer.side } else { offer.side.other() },
     length: offer.length,

@@ -3,7 +3,7 @@ import test_tabs { BrowserTab, css }
 import server/scenarios { becomes_true, wait }
 import ../share/grid { lanes }
 import ./main { play }
-import ./players { new_game, weave_everything }
+import ./players { across_words, down_words, new_game, weave_everything }
 
 with scenarios
 
@@ -118,5 +118,53 @@ test "a guess counts once, whatever the network does" with test_tabs {
     tab.click("Guess")
     wait(45s)
     expect tab.texts(css(".points")) == ["3", "0"] and tab.is_visible("across · 9 guesses left")
+  })
+}
+
+test "a game is played to its end, and the rematch swaps the sides" with test_tabs {
+  play(() => {
+    (ann, bo) = new_game()
+    weave_everything(ann, bo)
+    for lane in lanes {
+      ann.guess(lane, down_words[lane])
+      bo.guess(lane, across_words[lane])
+    }
+
+    (anns, bos) = (ann.open_game(), bo.open_game())
+    expect anns.is_visible("You won!") and anns.texts(css(".points")) == ["13", "12"]
+    expect bos.is_visible("ann won") and not bos.is_visible("Give up")
+
+    bos.click("Swap sides and play again")
+    expect becomes_true(5s, () => anns.is_visible("bo has challenged you"))
+    anns.click("Accept")
+    expect becomes_true(5s, () => bos.is_visible("Weave a word into row 1"))
+    expect anns.texts(css(".score small")) == ["down · 10 guesses left", "across · 10 guesses left"]
+  })
+}
+
+test "giving up asks first, and then uncovers the rival's words" with test_tabs {
+  play(() => {
+    (ann, bo) = new_game()
+    ann.weave(0, "SHEEP")
+    tab = bo.open_game()
+    tab.click("Give up")
+    tab.click("Keep playing")
+    expect tab.is_visible("row 1, ? ? ? ? ?, worth 5")
+    tab.click("Give up")
+    tab.click("Yes, give up")
+    expect tab.is_visible("ann won") and tab.has_text(css(".ending"), "You gave up.")
+    expect tab.is_visible("row 1, S H E E P, worth 5")
+  })
+}
+
+test "one player is shown the deadline, and the other can claim the win after it" with test_tabs {
+  play(() => {
+    (ann, bo) = new_game()
+    wait(169h)
+    (anns, bos) = (ann.open_game(), bo.open_game())
+    expect anns.has_text(css("main"), "Mar 8, 2027") and not anns.is_visible("Claim the win")
+    bos.click("Claim the win")
+    expect bos.is_visible("You won!")
+      and bos.has_text(css(".ending"), "ann didn't move for seven days.")
   })
 }

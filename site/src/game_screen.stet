@@ -2,6 +2,7 @@
 import ../../src/board { Hand }
 import ../../src/games { OpenGame }
 import ./challenge_views { ChallengePage }
+import ./ending { EndingPanel, WaysOut }
 import ./history { History }
 import ./layout { Shell }
 import ./sock_picture { SockPicture, Spot, crossings, woven_spots }
@@ -69,7 +70,12 @@ view Game(game: OpenGame) {
         />
       </div>
       <Legend/>
-      <TurnPanel game={game} chosen={@chosen}/>
+      if game.board.ending is none {
+        <TurnPanel game={game} chosen={@chosen}/>
+        <WaysOut game={game}/>
+      } else {
+        <EndingPanel game={game}/>
+      }
       <History game={game}/>
     </div>
   </div>
