@@ -47,3 +47,4 @@ Play
 - A move from a screen that has missed a turn is refused.
 - Two people can have only one challenge waiting between them, and each person only one that's open to anyone.
 - Nobody can take a name that someone else has, so that a challenge goes to the right person.
+- The first screen lists a member's last 30 finished games. An older one still opens by its link.

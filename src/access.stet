@@ -92,6 +92,10 @@ pub fn seat(db: State, user: User, id: Str) -> Seat {
   }
 }
 
+pub fn seats(db: State, user: User) -> List<Seat> {
+  db.games.all_with_key(it => it.player, user.id).keys().map(id => seat(db, user, id))
+}
+
 // ## Doubtful words
 
 // A word that's waiting for a ruling, and the duel that it would be woven into.

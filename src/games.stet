@@ -1,6 +1,6 @@
 // What a player is shown of their games.
 import server/backend { Now, User }
-import ../share/grid { Lane }
+import ../share/grid { Lane, lanes }
 import ./access { Seat }
 import ./account
 import ./board { Board }
@@ -40,4 +40,60 @@ export query one(user: User, db: State, now: Now, id: Text) -> Stage {
     doubt: seat.doubt.map(own => OwnDoubt { word: own.word, lane: own.lane, refusal: own.refusal }),
     is_with_host: seat.is_with_host,
   })
+}
+
+pub type Status = my_turn | their_turn | with_host | won | lost | drawn
+
+// `rows` and `columns` are the lanes that have been woven.
+pub data ListedGame {
+  key id: Text,
+  rival: Text,
+  status: Status,
+  my_score: Int,
+  their_score: Int,
+  rows: List<Lane>,
+  columns: List<Lane>,
+  last_move: Moment,
+}
+
+pub data Basket { under_way: List<ListedGame>, finished: List<ListedGame> }
+
+const max_finished = 30
+
+// The game that moved last comes first.
+export query mine(user: User, db: State) -> Basket {
+  var basket = Basket { under_way: [], finished: [] }
+  for seat in reverse access.seats(db, user).sorted_by(it => it.game.turn_began) {
+    if not seat.duel.is_over() {
+      basket.under_way.push(listed(db, seat))
+    } else if basket.finished.size < max_finished {
+      basket.finished.push(listed(db, seat))
+    }
+  }
+
+  basket
+}
+
+fn listed(db: State, seat: Seat) -> ListedGame {
+  sock = seat.duel.sock
+  ListedGame {
+    id: seat.game_id,
+    rival: account.name_of(db, seat.rival_id()),
+    status: status(seat),
+    my_score: sock.score(seat.side),
+    their_score: sock.score(seat.side.other()),
+    rows: lanes.filter(lane => sock.is_woven(:across, lane)),
+    columns: lanes.filter(lane => sock.is_woven(:down, lane)),
+    last_move: seat.game.turn_began,
+  }
+}
+
+fn status(seat: Seat) -> Status {
+  if seat.duel.is_over() {
+    winner = seat.duel.winner() else return :drawn
+    return if winner == seat.side { :won } else { :lost }
+  }
+
+  if seat.is_with_host { return :with_host }
+  if seat.duel.turn == seat.side { :my_turn } else { :their_turn }
 }

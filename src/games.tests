@@ -3,7 +3,8 @@ import test_tabs { BrowserTab, css }
 import server/scenarios { becomes_true, wait }
 import ../share/grid { lanes }
 import ./main { play }
-import ./players { across_words, down_words, new_game, weave_everything }
+import ./people { invited }
+import ./players { across_words, down_words, game_between, new_game, weave_everything }
 
 with scenarios
 
@@ -166,5 +167,29 @@ test "one player is shown the deadline, and the other can claim the win after it
     bos.click("Claim the win")
     expect bos.is_visible("You won!")
       and bos.has_text(css(".ending"), "ann didn't move for seven days.")
+  })
+}
+
+test "the first screen sorts a member's own games by whose turn it is" with test_tabs {
+  play(() => {
+    (ann, bo, cy, di) = (invited("ann"), invited("bo"), invited("cy"), invited("di"))
+    expect ann.0.open_tab("/").has_text(css(".empty"), "nothing to mend")
+
+    (ann_with_bo, bo_with_ann) = game_between(ann, bo)
+    ann_with_bo.weave(0, "SHEEP")
+    bo_with_ann.guess(0, "SHEEP")
+    game_between(ann, cy).0.ask(0, "STEEK")
+    _ = game_between(di, ann)
+    _ = game_between(bo, cy)
+    game_between(ann, di).1.give_up()
+    game_between(ann, cy).0.give_up()
+
+    tab = ann.0.open_tab("/")
+    expect tab.texts(css("[aria-label='Your turn'] strong")) == ["bo"]
+    expect tab.texts(css("[aria-label='Your turn'] .tally")) == ["0 to 5"]
+    expect tab.count(css("rect.across")) == 1 and tab.count(css("rect.down")) == 0
+    expect tab.texts(css("[aria-label='Waiting'] strong")) == ["di", "cy"]
+    expect tab.texts(css("[aria-label='Recently finished'] strong")) == ["cy", "di"]
+    expect tab.texts(css(".badge")) == ["Your turn", "Their turn", "With the host", "Lost", "Won"]
   })
 }

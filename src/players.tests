@@ -48,6 +48,8 @@ pub fn Player.ask(self, lane: Lane, word: Word) {
   @client.send(Server.rulings.ask(@game_id, @moves_seen(), lane, word))
 }
 
+pub fn Player.give_up(self) { @client.send(Server.moves.give_up(@game_id)) }
+
 pub fn weave_everything(across: Player, down: Player) {
   for lane in lanes {
     across.weave(lane, across_words[lane])

@@ -1,11 +1,14 @@
 // The first screen has a member's games and challenges.
 import ../../src/challenges
+import ../../src/games
 import ./challenge_form { ChallengeDialog }
 import ./challenge_views { ChallengeRow }
+import ./game_list { GameList }
 import ./layout { Shell }
 
 view HomeScreen() at "/" in Shell {
   live offers = await Server.challenges.waiting()
+  live basket = await Server.games.mine()
   var is_challenging = false
 
   <header>
@@ -14,6 +17,7 @@ view HomeScreen() at "/" in Shell {
   </header>
   if @is_challenging { <ChallengeDialog on.close={@is_challenging = false}/> }
 
+  <GameList title="Your turn" listed={@basket.under_way.filter(game => game.status is :my_turn)}/>
   if not @offers.is_empty() {
     <section>
       <h2>"Challenges"</h2>
@@ -22,4 +26,9 @@ view HomeScreen() at "/" in Shell {
       </ul>
     </section>
   }
+  <GameList title="Waiting" listed={@basket.under_way.filter(game => game.status is not :my_turn)}/>
+  if @basket.under_way.is_empty() and @offers.is_empty() {
+    <p class="empty">"There's nothing to mend. Start a new game with a friend."</p>
+  }
+  <GameList title="Recently finished" listed={@basket.finished}/>
 }
