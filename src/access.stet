@@ -3,7 +3,7 @@
 import calls
 import server/backend { User }
 import ../share/grid { Side }
-import ./duel { Duel }
+import ./duel { Duel, Outcome }
 import ./state { Challenge, Doubt, Game, State, contents }
 
 // A stranger gets this whether or not there's such a game.
@@ -94,6 +94,27 @@ pub fn seat(db: State, user: User, id: Str) -> Seat {
 
 pub fn seats(db: State, user: User) -> List<Seat> {
   db.games.all_with_key(it => it.player, user.id).keys().map(id => seat(db, user, id))
+}
+
+pub data FinalScore { player_id: Text, points: Int, outcome: Outcome }
+
+// This is all that may be told of other people's games.
+pub fn final_scores(db: State) -> List<FinalScore> {
+  var scores = List<FinalScore>()
+  for row in db.games.all() {
+    game = row.value()
+    duel = contents(game.duel)
+    for side in Side.all {
+      outcome = duel.outcome_for(side) else continue
+      scores.push(FinalScore {
+        player_id: game.player(side),
+        points: duel.sock.score(side),
+        outcome,
+      })
+    }
+  }
+
+  scores
 }
 
 // ## Doubtful words

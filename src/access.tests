@@ -17,6 +17,7 @@ test "each route keeps users apart" with scenarios {
     :shared("/_calls/account/join"),
     :shared("/_calls/reset/*"),
     :shared_reply("/_calls/challenges/rivals"),
+    :shared_reply("/_calls/standings/all"),
     :shared_input("/_calls/challenges/send", "rival_id"),
   ])
 }

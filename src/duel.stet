@@ -12,6 +12,8 @@ pub data Move { side: Side, lane: Lane, deed: Deed }
 
 pub type Ending = played_out | gave_up(loser: Side) | abandoned(loser: Side)
 
+pub type Outcome = won | drawn | lost
+
 pub type Duel {
   pub readonly length: Length,
   pub readonly sock: Sock = Sock(),
@@ -38,6 +40,13 @@ pub fn Duel.winner(self) -> Side? {
     :played_out if @sock.score(:down) > @sock.score(:across) => :down
     :played_out => none
   }
+}
+
+// This is none until the game is over.
+pub fn Duel.outcome_for(self, side: Side) -> Outcome? {
+  if not @is_over() { return none }
+  winner = @winner() else return :drawn
+  if winner == side { :won } else { :lost }
 }
 
 // ## Moves

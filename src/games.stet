@@ -5,6 +5,7 @@ import ./access { Seat }
 import ./account
 import ./board { Board }
 import ./challenges { ListedChallenge }
+import ./duel { Outcome }
 import ./state { State }
 
 // A word of the player's own that's with the host, or that the host has just refused.
@@ -42,7 +43,7 @@ export query one(user: User, db: State, now: Now, id: Text) -> Stage {
   })
 }
 
-pub type Status = my_turn | their_turn | with_host | won | lost | drawn
+pub type Status = my_turn | their_turn | with_host | over(Outcome)
 
 // `rows` and `columns` are the lanes that have been woven.
 pub data ListedGame {
@@ -89,11 +90,7 @@ fn listed(db: State, seat: Seat) -> ListedGame {
 }
 
 fn status(seat: Seat) -> Status {
-  if seat.duel.is_over() {
-    winner = seat.duel.winner() else return :drawn
-    return if winner == seat.side { :won } else { :lost }
-  }
-
+  if seat.duel.outcome_for(seat.side) is some(outcome) { return :over(outcome) }
   if seat.is_with_host { return :with_host }
   if seat.duel.turn == seat.side { :my_turn } else { :their_turn }
 }

@@ -19,7 +19,12 @@ import ./secrecy
 import ./state { database }
 
 // Nothing else can look at a saved game's words.
-claim never uses private_rows.read_as except [access.seat, access.hearing, state.State.rules]
+claim never uses private_rows.read_as except [
+  access.seat,
+  access.hearing,
+  access.final_scores,
+  state.State.rules,
+]
 
 fn main() {
   system.private_file_modes()  // so that this machine's other users can't read what it saves

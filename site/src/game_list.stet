@@ -26,9 +26,9 @@ view GameCard(game: ListedGame) {
       :my_turn => <span class="badge primary">"Your turn"</span>
       :their_turn => <span class="badge">"Their turn"</span>
       :with_host => <span class="badge warning">"With the host"</span>
-      :won => <span class="badge success">"Won"</span>
-      :lost => <span class="badge">"Lost"</span>
-      :drawn => <span class="badge">"Drawn"</span>
+      :over(:won) => <span class="badge success">"Won"</span>
+      :over(:lost) => <span class="badge">"Lost"</span>
+      :over(:drawn) => <span class="badge">"Drawn"</span>
     }
   </a>
 }

@@ -41,6 +41,9 @@ pub view Shell(children: view()) in Layout {
         <a href="/" aria-current={if is_in("games") { "page" }}>
           <Icon name={icons.grid_3x3}/>"Games"
         </a>
+        <a href="/standings" aria-current={if is_in("standings") { "page" }}>
+          <Icon name={icons.trophy}/>"Standings"
+        </a>
         if @is_host { <HostLinks/> }
       </nav>
       <div class="row">
