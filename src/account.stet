@@ -1,5 +1,7 @@
 // Joining, signing in, and a user's own account.
-import calls
+import calls { Edit }
+import error
+import unicode
 import server/backend { Password, Session, User }
 import ../share/joining { anyone_may_join }
 import ./account_mail
@@ -10,13 +12,40 @@ pub type UserName = state.UserName
 
 pub fn name_of(db: State, user_id: Str) -> Text { db.names.get(user_id) else "" }
 
-export query my_name(user: User, db: State) -> Text { name_of(db, user.id) }
+export query my_name(user: User, db: State) -> UserName { own_name(db, user) }
+
+fn own_name(db: State, user: User) -> UserName {
+  db.names.get(user.id) else panic("joining saves a name")
+}
+
+export mutation rename(user: User, edit db: State, name: Edit<UserName>) -> UserName {
+  new_name = name.over(own_name(db, user))
+  set_name(edit db, user.id, new_name)
+  new_name
+}
+
+pub fn set_name(edit db: State, user_id: Str, name: UserName) {
+  if is_taken(db, user_id, name) { fail calls.invalid(name_is_taken, field: "name") }
+  db.names.put(user_id, name)
+}
+
+const name_is_taken: Literal = "Someone already has that name."
+
+// A rival is picked by name, so no two people may have the same one.
+fn is_taken(db: State, user_id: Str, name: Str) -> Bool {
+  wanted = unicode.name_key(name)
+  for row in db.names.all() {
+    if row.key() != user_id and unicode.name_key(row.value()) == wanted { return true }
+  }
+
+  false
+}
 
 export query is_host(user: User) -> Bool { user.role >= Role.host.rank() }
 export query is_admin(user: User) -> Bool { user.role >= Role.admin.rank() }
 
 // The page calls this twice: the first call mails a code, and the second brings it. Without that, a
-// stranger could take someone's address, and be given their records by staff who go by it. The
+// stranger could take someone's address, and be made a host by an admin who goes by it. The
 // function that's passed last runs in the transaction that adds the user. It can refuse them or
 // save rows.
 export mutation join(
@@ -31,6 +60,10 @@ export mutation join(
   if not anyone_may_join { fail calls.forbidden("You need an invitation to join.") }
   account_mail.check_can_send()
   backend.sign_up_with_code(edit session, email, password, code, database, (draft, user) => {
+    if is_taken(draft.state, user.id, name) {
+      fail error.with_sentence(error.conflict(), name_is_taken)
+    }
+
     draft.state.names.insert(user.id, name)
   })
 }
