@@ -100,3 +100,13 @@ test "a member can change their name, but nobody can take another's" with scenar
     expect newcomer.is_visible("Sign out")
   })
 }
+
+test "a visitor can read how to play, and so can a member" with scenarios, test_tabs {
+  play(() => {
+    for tab in [open_tab("/"), joined("ann").open_tab("/how-to-play")] {
+      expect tab.has_text(css(".steps"), "row 1 shows S, E and P")
+      expect [0, 2, 4].flat_map(column => tab.texts(css("[data-square='0-{column}']")))
+        == ["S", "E", "P"]
+    }
+  })
+}

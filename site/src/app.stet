@@ -6,10 +6,10 @@ import ./layout { Layout }
 import ./account_screen
 import ./game_screen
 import ./home_screen
+import ./how_to_play { Welcome }
 import ./people_screen
 import ./reset_screens
 import ./rulings_screen
-import ./sign_in { SignInForm }
 import ./standings_screen
 
 // The page's settings, which an ordinary app leaves as they are.
@@ -21,7 +21,7 @@ view ErrorPage(error: CallError) at else in Layout {
   <main class="flow">
     // If a session has just ended, the layout is already offering a sign-in.
     if error.kind is :signed_out and not Server.session_ended {
-      <SignInForm/>
+      <Welcome/>
     } else {
       <h1>{error.message}</h1>
       <a href="/">"Go to your games"</a>

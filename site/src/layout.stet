@@ -44,6 +44,9 @@ pub view Shell(children: view()) in Layout {
         <a href="/standings" aria-current={if is_in("standings") { "page" }}>
           <Icon name={icons.trophy}/>"Standings"
         </a>
+        <a href="/how-to-play" aria-current={if is_in("how-to-play") { "page" }}>
+          <Icon name={icons.book_open}/>"How to play"
+        </a>
         if @is_host { <HostLinks/> }
       </nav>
       <div class="row">
