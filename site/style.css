@@ -4,6 +4,7 @@
 
 :root {
   --font-heading: "Iowan Old Style", "Palatino Linotype", Palatino, Georgia, serif;
+  --font-size: 0.9375rem;
   --radius: 12px;
   --background: light-dark(#faf6ee, #1b1917);
 }
@@ -11,6 +12,12 @@
 /* Each side has its yarn. `--yarn` is dark enough for white letters, and `--yarn-text` is for words on the page. */
 .across { --yarn: #b8432f; --yarn-text: light-dark(#a63a27, #f29a87) }
 .down { --yarn: #35599c; --yarn-text: light-dark(#2f4f8c, #9db8ee) }
+
+/* A running stitch divides the sections. */
+main.flow > section { border-top: 3px dashed #d9a441 }
+main.flow > section > h2 { font-family: var(--font-heading); font-size: 1.3rem }
+
+.list small { white-space: normal }
 
 /* A sock beside some words. */
 .hero { display: grid; gap: 2rem 4rem; grid-template-columns: repeat(auto-fit, minmax(min(20rem, 100%), 1fr)); align-items: center; overflow-wrap: anywhere }

@@ -48,7 +48,7 @@ view RivalPicker() {
       .map(rival => combobox.Option { value: rival.id, label: rival.name })
   )
 
-  <div>
+  <div class="rival">
     <label for="rival">"Rival"</label>
     <combobox.SearchableSelect
       id="rival"
@@ -57,6 +57,8 @@ view RivalPicker() {
       options={@options}
       on.search={@search = value}
     />
-    <small class="muted">"Leave this blank to get a link that anyone can accept."</small>
+    <small class="muted">
+      "Leave this blank to play whoever accepts first, such as a friend who hasn't joined yet."
+    </small>
   </div>
 }

@@ -27,7 +27,7 @@ view Steps() {
       "One of you weaves five-letter words across the hole, and the other weaves them down. Crossing letters needn't match."
     </Step>
     <Step title="Over and under">
-      "Threads take turns to lie on top, like a checkerboard. A square shows its top letter once both threads are there. In this sock, row 1 shows S, E and P. Could it be SHEEP?"
+      "Threads take turns to lie on top, like a checkerboard. A square shows its top letter once both threads are there. In this sock, row 1 shows S, E and P in red. Could it be SHEEP?"
     </Step>
     <Step title="Weave or guess">
       "On your turn, do one or the other. A right guess scores a point for each letter that's hidden, and each word pays once. Weaving shows you more of your rival's letters, but leaves less to win."

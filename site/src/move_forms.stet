@@ -76,13 +76,16 @@ fn is_doubtful(typed: Str) -> Bool {
 view WordField(label: Str, edit typed: Text, pattern: [Stitch]) {
   live letters = @typed.upper_ascii().chars.list()
 
+  // On a phone, taking the focus would scroll the sock out of sight.
+  var is_beside_sock = Window.matches_media("(min-width: 56rem)")
+
   <div>
     <label class="word-field">
       <input
         aria-label={label}
         value={edit @typed}
         maxlength="5"
-        autofocus
+        autofocus={@is_beside_sock}
         autocomplete="off"
         autocapitalize="characters"
         spellcheck="false"

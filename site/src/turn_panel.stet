@@ -54,7 +54,7 @@ view MoveForm(game: OpenGame, spot: Spot) {
 fn news(game: OpenGame) -> Text {
   last = game.board.moves.last() else return "A fresh hole to mend. Across goes first."
   said = describe(game, last)
-  if game.board.turn != game.board.mine.side { return said }
+  if game.board.turn != game.board.mine.side or game.is_with_host { return said }
   if last.side == game.board.turn {
     "{said} {game.rival} has no move, so go again."
   } else {
