@@ -8,7 +8,7 @@ import ../share/length { Length }
 import ./access { Relation, VisibleChallenge }
 import ./account
 import ./duel { Duel }
-import ./state { Challenge, Game, State }
+import ./state { Challenge, Game, State, database }
 
 // `rival` is none for one's own open challenge, and `my_side` is the one that the user would weave.
 pub data ListedChallenge {
@@ -41,9 +41,14 @@ export query waiting(user: User, db: State) -> List<ListedChallenge> {
 
 pub data Rival { id: Text, name: Text }
 
-export query rivals(user: User, db: State) -> List<Rival> {
-  everyone = db.names.all().map(row => Rival { id: row.key(), name: row.value() })
-  everyone.filter(rival => rival.id != user.id).sorted_by(rival => unicode.name_key(rival.name))
+export query rivals(user: User) -> List<Rival> {
+  others = database.members().list().items.filter(it => it.id != user.id and not it.disabled)
+  named = others.map(member => Rival {
+    id: member.id,
+    name: account.name_of(database.state(), member.id),
+  })
+
+  named.sorted_by(rival => unicode.name_key(rival.name))
 }
 
 // With no `rival_id`, anyone may accept. `side` is the one that the challenger will weave.
@@ -56,7 +61,7 @@ export mutation send(
   length: Length,
 ) -> Text {
   if rival_id == user.id { fail calls.invalid("You can't challenge yourself.") }
-  if rival_id is some(rival) and not db.names.has(rival) {
+  if rival_id is some(rival) and (tx.members.get(rival)?.disabled else true) {
     fail calls.invalid("That person isn't a member.")
   }
 
@@ -107,4 +112,12 @@ export mutation accept(user: User, edit db: State, edit tx: Tx, id: Text) {
 export mutation call_off(user: User, edit db: State, id: Text) {
   access.check_may_call_off(db, user, id)
   db.challenges.remove(id)
+}
+
+// For someone who has left, since they can't answer a challenge or play one.
+pub fn remove_all_with(edit db: State, person_id: Str) {
+  for id in db.challenges.all().keys() {
+    offer = db.challenges.get(id) else continue
+    if offer.from_id == person_id or offer.to_id == person_id { db.challenges.remove(id) }
+  }
 }

@@ -1,7 +1,7 @@
 import tasks
 import test_tabs { css, open_tab }
 import server/scenarios { anonymous, becomes_true }
-import ./account { join_by_form }
+import ./account { join_by_form, signed_in }
 import ./main { play }
 import ./people { invited }
 
@@ -63,6 +63,23 @@ test "when three people reach for an open challenge at once, one gets it" with s
       () => tasks.map_index(3, i => takers[i].post_call(Server.challenges.accept(id))),
     )
     expect replies.map(reply => Int(reply.status())).sorted() == [200, 404, 404]
+  })
+}
+
+test "someone who has been disabled can't be challenged, and their challenges go" with scenarios {
+  play(() => {
+    ((ann, _), (bo, bo_id), (cy, _)) = (invited("ann"), invited("bo"), invited("cy"))
+    _ = ann.send(Server.challenges.send(bo_id, :across, :crew))
+    for member in [bo, cy] {
+      _ = member.send(Server.challenges.send(none, :across, :crew))
+    }
+
+    signed_in("admin").send(Server.people.set_disabled(bo_id, true))
+
+    expect ann.send(Server.challenges.waiting()).filter_map(it => it.rival) == ["cy"]
+    expect ann.send(Server.challenges.rivals()).map(it => it.name) == ["Admin", "cy"]
+    expect ann.send(Server.challenges.send(bo_id, :across, :crew)) fails e
+      and e.message == "That person isn't a member."
   })
 }
 
