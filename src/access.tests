@@ -1,5 +1,5 @@
 import server/access_test { Customer }
-import server/scenarios { anonymous }
+import server/scenarios { anonymous, wait }
 import server/two_worlds
 import ./account { joined, signed_in }
 import ./main { play }
@@ -38,26 +38,31 @@ test "only a host can tell what a member's email address is" with scenarios {
 }
 
 // Bo is an admin, and sees the S of either word. His HEELS covers the letter in which they differ.
+// A right guess is meant to tell him, so the scene makes a wrong one, and the test adds none.
 test "nobody but Ann can tell what her covered letters are" with scenarios {
   set_time_limit(5m)
-  two_worlds.run(play, worlds => {
-    (ann, bo) = game_between(invited("ann"), invited("bo", :admin))
-    _ = worlds.secretly_either(
-      owner: ann.client,
-      outsiders: [bo.client, signed_in("admin"), anonymous()],
-      () => ann.client.post_call(Server.moves.weave(ann.game_id, 0, 0, "SHEEP")),
-      () => ann.client.post_call(Server.moves.weave(ann.game_id, 0, 0, "SWEEP")),
-    )
+  two_worlds.run(
+    play,
+    worlds => {
+      (ann, bo) = game_between(invited("ann"), invited("bo", :admin))
+      _ = worlds.secretly_either(
+        owner: ann.client,
+        outsiders: [bo.client, signed_in("admin"), anonymous()],
+        () => ann.client.post_call(Server.moves.weave(ann.game_id, 0, 0, "SHEEP")),
+        () => ann.client.post_call(Server.moves.weave(ann.game_id, 0, 0, "SWEEP")),
+      )
 
-    bo.weave(0, "DARNS")
-    ann.weave(1, "WOOLY")
-    bo.weave(1, "HEELS")
-    ann.weave(2, "PATCH")
-    bo.guess(0, "SHARP")
-    ann.weave(3, "KNITS")
-    bo.ask(2, "STEEK")
-    bo.client.send(Server.rulings.take_back(bo.game_id))
-  })
+      bo.weave(0, "DARNS")
+      ann.weave(1, "WOOLY")
+      bo.weave(1, "HEELS")
+      ann.weave(2, "PATCH")
+      bo.guess(0, "SHARP")
+      ann.weave(3, "KNITS")
+      bo.ask(2, "STEEK")
+      bo.client.send(Server.rulings.take_back(bo.game_id))
+    },
+    except: ["POST /_calls/moves/guess"],
+  )
 }
 
 test "a rival who is a host can't tell which word is waiting for a ruling" with scenarios {
@@ -91,7 +96,12 @@ fn set_up_users(name: Str) -> Customer {
   expect signed_out.post("/_calls/sign_out", "").status() == 204
   ((clerk, _), (leaver, leaver_id)) =
     (invited("clerk-{name}", :host), invited("left-{name}", :host))
-  (across, down) = game_between(invited(name), invited("rival-{name}"))
+  (first, second) = (invited(name), invited("rival-{name}"))
+  (_, patient) = game_between(first, second)
+  wait(168h)
+  patient.client.send(Server.moves.claim_win(patient.game_id))
+
+  (across, down) = game_between(first, second)
   across.weave(0, "SHEEP")
   down.guess(0, "SLEEP")
   across.ask(1, "NALBS")

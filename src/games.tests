@@ -193,3 +193,20 @@ test "the first screen sorts a member's own games by whose turn it is" with test
     expect tab.texts(css(".badge")) == ["Your turn", "Their turn", "With the host", "Lost", "Won"]
   })
 }
+
+test "a player is told when they go again, and isn't offered a guess that they don't have"
+    with test_tabs {
+  play(() => {
+    (ann, bo) = new_game()
+    misses = down_words + ["SOCKS", "BOOTS", "SHOES", "LACES", "SOLES"]
+    for round, miss in misses {
+      if round < 5 { ann.weave(round, across_words[round]) }
+      bo.guess(0, miss)
+    }
+
+    tab = bo.open_game()
+    expect tab.is_visible("You tried SOLES on row 1, and missed. ann has no move, so go again.")
+    expect tab.is_visible("down · 0 guesses left") and tab.is_disabled("row 1, ? ? ? ? ?, worth 5")
+    expect bo.guess(0, "SHEEP") fails e and e.message == "You have no guesses left."
+  })
+}

@@ -4,7 +4,7 @@ import ./account { signed_in }     // so that stet eval has it
 import ./people { invited }        // so that stet eval has it
 import ./players { game_between }  // so that stet eval has it
 
-// Starts the server and runs a scene. Put any settings that the server needs here, as in "LIMIT=5".
+// Starts the server and runs a scene.
 pub fn play(scene: fn()) {
   settings: [Str] = [
     "ADMIN_EMAIL=admin@example.com",
@@ -15,4 +15,8 @@ pub fn play(scene: fn()) {
   ]
 
   scenarios.run(main, settings: settings, scene)
+}
+
+test "the server starts with no settings and no data" with scenarios {
+  scenarios.run(main, () => { expect scenarios.anonymous().get("/healthz").status() == 200 })
 }

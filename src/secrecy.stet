@@ -84,8 +84,12 @@ pub fn game_screen_keeps_secrets(
   viewer: Side = if user.id == game.across_id { :across } else { :down }
   db.save_duel(id, a, now)
   first = outcome(() => games.one(user, db, now, id))
+  prove if first is :replied(:begun(shown)) { identical(shown.board, board.seen_by(viewer, a)) }
+
   db.save_duel(id, b, now)
   second = outcome(() => games.one(user, db, now, id))
+  prove if second is :replied(:begun(shown)) { identical(shown.board, board.seen_by(viewer, b)) }
+
   proof if differ_only_in_secrets(a, b, viewer) { boards_keep_secrets(a, b, viewer) }
   proof_only(not differ_only_in_secrets(a, b, viewer) or identical(first, second))
 }

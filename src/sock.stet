@@ -44,6 +44,8 @@ pub fn Sock.shows(self, side: Side, lane: Lane, place: Lane) -> Bool {
 
 // What a correct guess at this word would score now.
 pub fn Sock.worth(self, side: Side, lane: Lane) -> Points {
+  claim result == hidden_letters(self, side, lane)
+
   lanes.count(place => not @shows(side, lane, place))
 }
 
