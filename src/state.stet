@@ -102,7 +102,6 @@ pub State is saved_state.Stored {
   // This runs after every change, whichever mutation, job or sign-up made it. If a rule is broken,
   // nothing is saved. To add a rule, copy one of these, and test it in state.tests.
   fn rules(before: State, after: State, edit tx: saved_state.Tx) {
-    // A new table won't compile until it's listed here. Give it a rule, or write `name: _`.
     State { names, challenges, games, doubts: _ } = after
 
     only_own_name = names.all_changes(before.names, (member_id, _, _) => member_id == tx.user_id)
@@ -116,30 +115,18 @@ pub State is saved_state.Stored {
     kept_own_offer = tx.keeps_rule("nobody can send a challenge for someone else", is_own_offer)
     proved require kept_own_offer
 
-    were_agreed = games.all_changes(before.games, (id, old_game, new_game) => {
-      game = new_game else return false
-      if old_game is some(previous) {
-        return game.across_id == previous.across_id and game.down_id == previous.down_id
-      }
-
-      before.challenges.get(id) is some(offer)
-        and game.player(offer.side) == offer.from_id
-        and game.player(offer.side.other()) == tx.user_id
-        and (offer.to_id is none or offer.to_id == tx.user_id)
-    })
-
+    were_agreed = games.all_changes(
+      before.games,
+      (id, _, new_game) => new_game is some(game) and is_agreed(before, id, game, tx.user_id),
+    )
     kept_agreed = tx.keeps_rule("a game is between two people who agreed to it", were_agreed)
     proved require kept_agreed
 
-    own_moves = games.all_changes(before.games, (id, old_game, new_game) => {
-      (some(game), some(changed)) = (old_game, new_game) else return true
-      (was, now) = (contents(game.duel), contents(changed.duel))
-      if game.side_of(tx.user_id) is some(side) { return game_rules.is_played_by(side, was, now) }
-
-      doubt = contents(before.doubts.get(id) else return false)
-      game.may_be_hosted_by(tx.user_id, tx.role) and game_rules.weaves_only(doubt, was, now)
-    })
-
+    own_moves = games.all_changes(
+      before.games,
+      (id, _, new_game) => new_game is some(game)
+        and is_own_move(before, id, game, tx.user_id, tx.role),
+    )
     kept_own_moves =
       tx.keeps_rule("a move is its player's own, and an unlisted word needs a host", own_moves)
     proved require kept_own_moves
@@ -161,6 +148,28 @@ pub State is saved_state.Stored {
     kept_over = tx.keeps_rule("a finished game never changes", stay_over)
     proved require kept_over
   }
+}
+
+// A new game is between its challenger and the user who accepts, and its players never change.
+fn is_agreed(before: State, id: Str, game: Game, user_id: Str) -> Bool {
+  if before.games.get(id) is some(previous) {
+    return game.across_id == previous.across_id and game.down_id == previous.down_id
+  }
+
+  before.challenges.get(id) is some(offer)
+    and game.player(offer.side) == offer.from_id
+    and game.player(offer.side.other()) == user_id
+    and (offer.to_id is none or offer.to_id == user_id)
+}
+
+// Only a player can change a game, or else a host who is weaving the word that a player asked for.
+fn is_own_move(before: State, id: Str, changed: Game, user_id: Str, rank: Int) -> Bool {
+  game = before.games.get(id) else return true
+  (was, now) = (contents(game.duel), contents(changed.duel))
+  if game.side_of(user_id) is some(side) { return game_rules.is_played_by(side, was, now) }
+
+  doubt = contents(before.doubts.get(id) else return false)
+  game.may_be_hosted_by(user_id, rank) and game_rules.weaves_only(doubt, was, now)
 }
 
 // Tests each duel that a change has touched, as it was and as it is. A new one is compared with an
