@@ -191,6 +191,7 @@ test "the first screen sorts a member's own games by whose turn it is" with test
     expect tab.texts(css("[aria-label='Waiting'] strong")) == ["di", "cy"]
     expect tab.texts(css("[aria-label='Recently finished'] strong")) == ["cy", "di"]
     expect tab.texts(css(".badge")) == ["Your turn", "Their turn", "With the host", "Lost", "Won"]
+    expect bo.0.open_tab("/").texts(css("[aria-label='Waiting'] .tally")) == ["5 to 0"]
   })
 }
 

@@ -80,10 +80,11 @@ test "a member can't rule, and a host can't see or rule on words in their own ga
   })
 }
 
-test "nobody is left waiting when the only host is playing" {
+test "nobody is left waiting when every host is playing or disabled" {
   play(() => {
     admin = signed_in("admin")
     admin_id = admin.send(Server.people.list())[0].id
+    admin.send(Server.people.set_disabled(invited("hal", :host).1, true))
     (ann, _) = game_between(invited("ann"), (admin, admin_id))
     expect ann.ask(0, "NALBS") fails e and e.message.contains("no host outside this game")
   })
@@ -148,5 +149,16 @@ test "a player takes a word back, and a host needn't give a reason" with test_ta
     hosts.click("Refuse QZXJK")
     hosts.click("Refuse it")
     expect becomes_true(5s, () => anns.is_visible("The host refused QZXJK."))
+  })
+}
+
+test "the word that has waited longest comes first" with test_tabs {
+  play(() => {
+    ((ann, _), (cy, _)) = (new_game(), game_between(invited("cy"), invited("di")))
+    cy.ask(0, "STEEK")
+    ann.ask(0, "NALBS")
+    hosts = signed_in("admin").open_tab("/rulings")
+    expect hosts.texts(css(".doubtful-word")) == ["STEEK", "NALBS"]
+    expect hosts.texts(css("nav .badge")) == ["2"]
   })
 }
