@@ -33,7 +33,7 @@ pub view WeaveForm(game: OpenGame, lane: Lane) {
       if is_doubtful(@typed) {
         "That isn't in the word list, so a host has to allow it."
       } else {
-        "Dark squares lie on top, and show once {game.rival} crosses them."
+        "Solid squares lie on top, and show once {game.rival} crosses them."
       }
     </p>
   </form>
