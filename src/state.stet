@@ -164,8 +164,9 @@ fn is_agreed(before: State, id: Str, game: Game, user_id: Str) -> Bool {
 
 // Only a player can change a game, or else a host who is weaving the word that a player asked for.
 fn is_own_move(before: State, id: Str, changed: Game, user_id: Str, rank: Int) -> Bool {
-  game = before.games.get(id) else return true
-  (was, now) = (contents(game.duel), contents(changed.duel))
+  now = contents(changed.duel)
+  game = before.games.get(id) else return now == Duel(now.length)
+  was = contents(game.duel)
   if game.side_of(user_id) is some(side) { return game_rules.is_played_by(side, was, now) }
 
   doubt = contents(before.doubts.get(id) else return false)

@@ -68,6 +68,10 @@ test "a game is between two people who agreed to it" {
   expect not is_allowed("bo", current => current.games.remove("playing"))
 }
 
+test "a game can't begin with moves already made" {
+  expect not is_allowed("bo", current => put_duel(edit current, sample_duel(), id: "offered"))
+}
+
 test "a woven word is never changed" {
   expect broken_rule("bo", current => put_duel(edit current, sample_duel("MATCH")))
     == "a woven word is never changed"
