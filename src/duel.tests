@@ -154,3 +154,7 @@ test "any game comes to an end, with the right scores" (length: Length, choices:
   expect (duel.winner() is some(:across)) == (across > down)
   expect (duel.winner() is some(:down)) == (down > across)
 }
+
+// These make duels that no play could, so that state.tests can break the rules.
+pub fn with_moves(duel: Duel, moves: List<Move>) -> Duel { Duel { ..duel, moves } }
+pub fn with_sock(duel: Duel, sock: Sock) -> Duel { Duel { ..duel, sock } }

@@ -2,8 +2,8 @@
 // it.
 import ../share/grid { Lane, Side, lanes }
 import ../share/words { Word }
-import ./duel { Duel }
-import ./sock { Sock }
+import ./duel { Deed, Duel, Move }
+import ./sock { Sock, Thread }
 import ./state { Doubt }
 
 fn in_every_lane(holds: fn(Side, Lane) -> Bool) -> Bool {
@@ -57,4 +57,31 @@ pub fn weaves_only(doubt: Doubt, before: Duel, after: Duel) -> Bool {
 
 fn new_word(before: Sock, after: Sock, side: Side, lane: Lane) -> Word? {
   if before.is_woven(side, lane) { none } else { after.thread(side, lane)?.word }
+}
+
+// ## One move at a time
+
+// The sock changes only by a move that's added to the history, and only as that move says.
+pub fn makes_one_move_at_most(before: Duel, after: Duel) -> Bool {
+  move =
+    new_move(before, after) else return after.moves == before.moves and after.sock == before.sock
+
+  if after.moves != before.moves + [move] or move.side != before.turn { return false }
+  owner = if move.deed is :wove { move.side } else { move.side.other() }
+  in_every_lane((side, lane) => {
+    (was, now) = (before.sock.thread(side, lane), after.sock.thread(side, lane))
+    if side == owner and lane == move.lane { explains(move.deed, was, now) } else { now == was }
+  })
+}
+
+fn new_move(before: Duel, after: Duel) -> Move? { after.moves.get(before.moves.size) }
+
+fn explains(deed: Deed, before: Thread?, after: Thread?) -> Bool {
+  now = after else return false
+  was = before else return deed is :wove and now.misses.is_empty() and now.payout is none
+  was.payout is none and match deed {
+    :wove => false
+    :missed(word) => word != was.word and now == Thread { ..was, misses: was.misses + [word] }
+    :scored(word, points) => word == was.word and now == Thread { ..was, payout: points }
+  }
 }

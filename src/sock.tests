@@ -43,3 +43,10 @@ test "a guess scores what was hidden then, whatever is woven later" {
   sock.weave(:down, 2, "KNITS")
   expect sock.score(:down) == 4 and sock.score(:across) == 0
 }
+
+// This makes a sock that no play could, so that state.tests can break the rules.
+pub fn with_thread(sock: Sock, side: Side, lane: Lane, thread: Thread) -> Sock {
+  var forged = copy sock
+  forged.put(side, lane, thread)
+  forged
+}

@@ -147,6 +147,10 @@ pub State is saved_state.Stored {
     stay_over = all_duels(before, after, (was, now) => not was.is_over() or was == now)
     kept_over = tx.keeps_rule("a finished game never changes", stay_over)
     proved require kept_over
+
+    single_moves = all_duels(before, after, game_rules.makes_one_move_at_most)
+    kept_single_moves = tx.keeps_rule("a change makes one move, and records it", single_moves)
+    proved require kept_single_moves
   }
 }
 

@@ -1,6 +1,8 @@
 // These tests break each rule in `State.rules` on purpose. The mutations never do, so nothing else
 // would notice if a rule were weakened or removed.
 import ../share/words { Word }
+import ./duel { Deed, Move, with_moves, with_sock }
+import ./sock { Thread, with_thread }
 
 // Ann has challenged Bo. In another game of theirs, Bo has guessed Ann's first word, and it's Bo's
 // turn.
@@ -129,4 +131,66 @@ test "an unlisted word is woven only by an outside host, and only if it was aske
   expect broken_rule("hal", host, asked, current => put_duel(edit current, swapped)) is not none
   expect broken_rule("bo", host, asked, current => put_duel(edit current, allowed)) is not none
   expect broken_rule("cy", 0, asked, current => put_duel(edit current, allowed)) is not none
+}
+
+// ## One move at a time
+
+// The first rule that stops Bo from saving this in place of the sample duel.
+fn rule_against(duel: Duel) -> Text? { broken_rule("bo", current => put_duel(edit current, duel)) }
+
+const one_move_rule = "a change makes one move, and records it"
+
+test "a player can't weave or score twice in one change" {
+  var ready = sample_duel(), before = sample_state()
+  ready.weave(:down, 0, "DARNS")
+  ready.weave(:across, 2, "WOOLY")
+  put_duel(edit before, ready)
+
+  var fair = copy ready
+  if each(true, false) { fair.weave(:down, 1, "HEELS") } else { fair.guess(:down, 1, "PATCH") }
+  expect broken_rule("bo", before: before, current => put_duel(edit current, fair)) is none
+
+  var greedy = copy fair.sock
+  deed: Deed = each(:wove, :scored("WOOLY", 4))
+  if deed is :wove {
+    greedy.weave(:down, 2, "SPOOL")
+  } else {
+    _ = greedy.guess(:across, 2, "WOOLY")
+  }
+
+  moves = each(fair.moves, fair.moves + [Move { side: :down, lane: 2, deed }])
+  twice = with_moves(with_sock(fair, greedy), moves)
+  expect broken_rule("bo", before: before, current => put_duel(edit current, twice))
+    == one_move_rule
+}
+
+test "the history can't be rewritten, or tell of a move that wasn't made" {
+  var missed = sample_duel()
+  missed.guess(:down, 1, "MATCH")
+  expect rule_against(missed) is none
+
+  (past, miss) = (sample_duel().moves, Move { side: :down, lane: 1, deed: :missed("MATCH") })
+  moves = each(
+    past,
+    past.reversed() + [miss],
+    past + [miss, miss],
+    past + [Move { ..miss, side: :across }],
+    past + [Move { ..miss, lane: 0 }],
+    past + [Move { ..miss, deed: :wove }],
+    past + [Move { ..miss, deed: :missed("PATCH") }],
+  )
+  expect rule_against(with_moves(missed, moves)) == one_move_rule
+  expect rule_against(with_moves(sample_duel(), each([], past + [miss]))) == one_move_rule
+}
+
+test "a wrong guess can't be paid, and a right one can't be called a miss" {
+  var fair = sample_duel()
+  fair.guess(:down, 1, "PATCH")
+  (deed, thread) = each(
+    (Deed.scored("MATCH", 5), Thread { word: "PATCH", payout: 5 }),
+    (Deed.missed("PATCH"), Thread { word: "PATCH", misses: ["PATCH"] }),
+  )
+  forged = with_sock(fair, with_thread(fair.sock, :across, 1, thread))
+  moves = sample_duel().moves + [Move { side: :down, lane: 1, deed }]
+  expect rule_against(with_moves(forged, moves)) == one_move_rule
 }
