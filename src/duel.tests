@@ -158,3 +158,4 @@ test "any game comes to an end, with the right scores" (length: Length, choices:
 // These make duels that no play could, so that state.tests can break the rules.
 pub fn with_moves(duel: Duel, moves: List<Move>) -> Duel { Duel { ..duel, moves } }
 pub fn with_sock(duel: Duel, sock: Sock) -> Duel { Duel { ..duel, sock } }
+pub fn with_ending(duel: Duel, ending: Ending?) -> Duel { Duel { ..duel, ending } }

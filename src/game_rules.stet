@@ -85,3 +85,33 @@ fn explains(deed: Deed, before: Thread?, after: Thread?) -> Bool {
     :scored(word, points) => word == was.word and now == Thread { ..was, payout: points }
   }
 }
+
+// ## Endings
+
+// The end of a game uncovers every letter. `player` is none for someone who isn't in the game, and
+// `waited` is how long the turn has lasted.
+pub fn ends_fairly(player: Side?, waited: Duration, before: Duel, after: Duel) -> Bool {
+  if before.is_over() { return true }
+
+  has_moved = new_move(before, after) is not none
+  match after.ending else return true {
+    :played_out => has_moved and not can_move(after, :across) and not can_move(after, :down)
+    :gave_up(loser) => not has_moved and player == loser
+    :abandoned(loser) => {
+      not has_moved and loser == before.turn and player == loser.other() and waited >= 168h
+    }
+  }
+}
+
+// These two don't use the duel's own reckoning, so that a mistake in it breaks a rule.
+fn can_move(duel: Duel, side: Side) -> Bool {
+  has_a_guess = guesses_made(duel, side) < duel.length.guesses
+  lanes.any(lane => {
+    duel.sock.thread(side, lane) is none
+      or (has_a_guess and duel.sock.thread(side.other(), lane) is some(it) and it.payout is none)
+  })
+}
+
+fn guesses_made(duel: Duel, side: Side) -> Int {
+  duel.moves.count(move => move.side == side and move.deed is :missed(_) | :scored(_, _))
+}

@@ -151,6 +151,15 @@ pub State is saved_state.Stored {
     single_moves = all_duels(before, after, game_rules.makes_one_move_at_most)
     kept_single_moves = tx.keeps_rule("a change makes one move, and records it", single_moves)
     proved require kept_single_moves
+
+    end_fairly =
+      games.all_changes(before.games, (_, was, now) => is_fair_ending(was, now, tx.user_id, tx.now))
+    kept_fair_ending = tx.keeps_rule("a game ends only in one of the three fair ways", end_fairly)
+    proved require kept_fair_ending
+
+    keep_time = games.all_changes(before.games, (_, was, now) => keeps_time(was, now, tx.now))
+    kept_time = tx.keeps_rule("the seven days run from the last move", keep_time)
+    proved require kept_time
   }
 }
 
@@ -175,6 +184,22 @@ fn is_own_move(before: State, id: Str, changed: Game, user_id: Str, rank: Int) -
 
   doubt = contents(before.doubts.get(id) else return false)
   game.may_be_hosted_by(user_id, rank) and game_rules.weaves_only(doubt, was, now)
+}
+
+fn is_fair_ending(old_game: Game?, new_game: Game?, user_id: Str, time: Moment) -> Bool {
+  (some(was), some(now)) = (old_game, new_game) else return true
+  waited = time - was.turn_began
+  game_rules.ends_fairly(was.side_of(user_id), waited, contents(was.duel), contents(now.duel))
+}
+
+// Without this, one change could backdate the rival's turn, and the next could claim the game.
+fn keeps_time(old_game: Game?, new_game: Game?, time: Moment) -> Bool {
+  now = new_game else return true
+  if old_game is some(was) and contents(was.duel) == contents(now.duel) {
+    return now.turn_began == was.turn_began
+  }
+
+  now.turn_began == time
 }
 
 // Tests each duel that a change has touched, as it was and as it is. A new one is compared with an

@@ -1,7 +1,9 @@
 // These tests break each rule in `State.rules` on purpose. The mutations never do, so nothing else
 // would notice if a rule were weakened or removed.
+import ../share/grid { lanes }
 import ../share/words { Word }
-import ./duel { Deed, Move, with_moves, with_sock }
+import ./duel { Deed, Ending, Move, with_ending, with_moves, with_sock }
+import ./players { across_words, down_words }
 import ./sock { Thread, with_thread }
 
 // Ann has challenged Bo. In another game of theirs, Bo has guessed Ann's first word, and it's Bo's
@@ -21,19 +23,33 @@ fn sample_duel(second_word: Word = "PATCH") -> Duel {
   duel
 }
 
-fn put_duel(edit current: State, duel: Duel, id: Str = "playing", down_id: Str = "bo") {
-  game = Game { across_id: "ann", down_id, turn_began: Moment.epoch(), duel: Private(id, duel) }
+fn put_duel(
+  edit current: State,
+  duel: Duel,
+  id: Str = "playing",
+  down_id: Str = "bo",
+  at: Duration = 0s,
+) {
+  game = Game {
+    across_id: "ann",
+    down_id,
+    turn_began: Moment.epoch() + at,
+    duel: Private(id, duel),
+  }
+
   current.games.put(id, game)
 }
 
-// Returns the name of the first rule that stops `user_id` from making this edit.
+// Returns the name of the first rule that stops `user_id` from making this edit, `at` some time
+// after the sample's last move.
 fn broken_rule<E>(
   user_id: Str,
   role: Int = 0,
   before: State = sample_state(),
+  at: Duration = 0s,
   make_edit: fn(edit State) fails E,
 ) -> Text? {
-  var after = copy before, tx = saved_state.fake_tx(user_id, Moment.epoch(), role)
+  var after = copy before, tx = saved_state.fake_tx(user_id, Moment.epoch() + at, role)
   make_edit(edit after)
   saved_state.run_rules(before, after, edit tx)
   tx.broken_rule.map(rule => "{rule.text()}")
@@ -135,20 +151,28 @@ test "an unlisted word is woven only by an outside host, and only if it was aske
 
 // ## One move at a time
 
-// The first rule that stops Bo from saving this in place of the sample duel.
-fn rule_against(duel: Duel) -> Text? { broken_rule("bo", current => put_duel(edit current, duel)) }
+// The first rule that stops `user_id` from saving this duel in place of `saved`.
+fn rule_against(
+  duel: Duel,
+  user_id: Str = "bo",
+  saved: Duel = sample_duel(),
+  at: Duration = 0s,
+) -> Text? {
+  var before = sample_state()
+  put_duel(edit before, saved)
+  broken_rule(user_id, before: before, at: at, current => put_duel(edit current, duel, at: at))
+}
 
 const one_move_rule = "a change makes one move, and records it"
 
 test "a player can't weave or score twice in one change" {
-  var ready = sample_duel(), before = sample_state()
+  var ready = sample_duel()
   ready.weave(:down, 0, "DARNS")
   ready.weave(:across, 2, "WOOLY")
-  put_duel(edit before, ready)
 
   var fair = copy ready
   if each(true, false) { fair.weave(:down, 1, "HEELS") } else { fair.guess(:down, 1, "PATCH") }
-  expect broken_rule("bo", before: before, current => put_duel(edit current, fair)) is none
+  expect rule_against(fair, saved: ready) is none
 
   var greedy = copy fair.sock
   deed: Deed = each(:wove, :scored("WOOLY", 4))
@@ -160,8 +184,7 @@ test "a player can't weave or score twice in one change" {
 
   moves = each(fair.moves, fair.moves + [Move { side: :down, lane: 2, deed }])
   twice = with_moves(with_sock(fair, greedy), moves)
-  expect broken_rule("bo", before: before, current => put_duel(edit current, twice))
-    == one_move_rule
+  expect rule_against(twice, saved: ready) == one_move_rule
 }
 
 test "the history can't be rewritten, or tell of a move that wasn't made" {
@@ -193,4 +216,61 @@ test "a wrong guess can't be paid, and a right one can't be called a miss" {
   forged = with_sock(fair, with_thread(fair.sock, :across, 1, thread))
   moves = sample_duel().moves + [Move { side: :down, lane: 1, deed }]
   expect rule_against(with_moves(forged, moves)) == one_move_rule
+}
+
+// ## Endings
+
+const ending_rule = "a game ends only in one of the three fair ways"
+
+test "a player can give up at any time, but not for their rival" {
+  (user_id, side) = each(("ann", Side.across), ("bo", Side.down))
+  at = each(0s, 1000h)
+  expect rule_against(with_ending(sample_duel(), :gave_up(side)), user_id, at: at) is none
+  expect rule_against(with_ending(sample_duel(), :gave_up(side.other())), user_id, at: at)
+    == ending_rule
+}
+
+test "a game is claimed only by the player who is waiting, and only after seven days" {
+  claimed = with_ending(sample_duel(), :abandoned(:down))
+  expect rule_against(claimed, "ann", at: each(168h, 24h * 365 * 100)) is none
+  expect rule_against(claimed, "ann", at: each(0s, 168h - 1ms, 0s - 168h)) == ending_rule
+  expect rule_against(claimed, "bo", at: 168h) == ending_rule
+  expect rule_against(with_ending(claimed, :abandoned(:across)), "bo", at: 168h) == ending_rule
+}
+
+// Every word is woven, and all have been guessed but Ann's last. It's Bo's turn.
+fn nearly_over() -> Duel {
+  var duel = Duel(:ankle)
+  for lane in lanes {
+    duel.weave(:across, lane, across_words[lane])
+    duel.weave(:down, lane, down_words[lane])
+  }
+
+  for lane in lanes {
+    duel.guess(:across, lane, down_words[lane])
+    if lane < 4 { duel.guess(:down, lane, across_words[lane]) }
+  }
+
+  duel
+}
+
+test "a game is played out only when neither player has a move" {
+  var scored = nearly_over(), missed = nearly_over()
+  scored.guess(:down, 4, "TWINE")
+  missed.guess(:down, 4, "TWICE")
+  expect scored.is_over() and rule_against(scored, saved: nearly_over()) is none
+  expect rule_against(with_ending(missed, :played_out), saved: nearly_over()) == ending_rule
+  expect rule_against(with_ending(sample_duel(), :played_out), each("ann", "bo")) == ending_rule
+}
+
+test "a turn's clock starts when the last move is made, and nothing else sets it" {
+  var moved = sample_duel()
+  moved.weave(:down, 0, "DARNS")
+  expect rule_against(moved, at: 200h) is none
+
+  // These backdate Ann's turn, give Bo more time, and backdate a new game.
+  (duel, id, began) =
+    each((moved, "playing", 0s), (sample_duel(), "playing", 200h), (Duel(:crew), "offered", 0s))
+  expect broken_rule("bo", at: 200h, current => put_duel(edit current, duel, id, at: began))
+    == "the seven days run from the last move"
 }
