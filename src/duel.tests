@@ -159,3 +159,5 @@ test "any game comes to an end, with the right scores" (length: Length, choices:
 pub fn with_moves(duel: Duel, moves: List<Move>) -> Duel { Duel { ..duel, moves } }
 pub fn with_sock(duel: Duel, sock: Sock) -> Duel { Duel { ..duel, sock } }
 pub fn with_ending(duel: Duel, ending: Ending?) -> Duel { Duel { ..duel, ending } }
+pub fn with_turn(duel: Duel, turn: Side) -> Duel { Duel { ..duel, turn } }
+pub fn with_length(duel: Duel, length: Length) -> Duel { Duel { ..duel, length } }

@@ -86,7 +86,21 @@ fn explains(deed: Deed, before: Thread?, after: Thread?) -> Bool {
   }
 }
 
-// ## Endings
+// ## Turns and endings
+
+// Only a move passes the turn. It goes to the rival unless they're stuck, and if both players are,
+// the game is over.
+pub fn passes_the_turn(before: Duel, after: Duel) -> Bool {
+  if new_move(before, after) is none { return after.turn == before.turn }
+  if can_move(after, before.turn.other()) { return after.turn == before.turn.other() }
+  after.turn == before.turn and (can_move(after, before.turn) or after.is_over())
+}
+
+pub fn keeps_to_the_guesses(before: Duel, after: Duel) -> Bool {
+  if after.length != before.length { return false }
+  move = new_move(before, after) else return true
+  move.deed is :wove or guesses_made(before, move.side) < before.length.guesses
+}
 
 // The end of a game uncovers every letter. `player` is none for someone who isn't in the game, and
 // `waited` is how long the turn has lasted.

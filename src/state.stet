@@ -152,6 +152,14 @@ pub State is saved_state.Stored {
     kept_single_moves = tx.keeps_rule("a change makes one move, and records it", single_moves)
     proved require kept_single_moves
 
+    take_turns = all_duels(before, after, game_rules.passes_the_turn)
+    kept_turns = tx.keeps_rule("the turn passes with each move", take_turns)
+    proved require kept_turns
+
+    within_guesses = all_duels(before, after, game_rules.keeps_to_the_guesses)
+    kept_guesses = tx.keeps_rule("nobody gets more guesses than were agreed", within_guesses)
+    proved require kept_guesses
+
     end_fairly =
       games.all_changes(before.games, (_, was, now) => is_fair_ending(was, now, tx.user_id, tx.now))
     kept_fair_ending = tx.keeps_rule("a game ends only in one of the three fair ways", end_fairly)

@@ -2,7 +2,7 @@
 // would notice if a rule were weakened or removed.
 import ../share/grid { lanes }
 import ../share/words { Word }
-import ./duel { Deed, Ending, Move, with_ending, with_moves, with_sock }
+import ./duel { Deed, Move, with_ending, with_length, with_moves, with_sock, with_turn }
 import ./players { across_words, down_words }
 import ./sock { Thread, with_thread }
 
@@ -273,4 +273,39 @@ test "a turn's clock starts when the last move is made, and nothing else sets it
     each((moved, "playing", 0s), (sample_duel(), "playing", 200h), (Duel(:crew), "offered", 0s))
   expect broken_rule("bo", at: 200h, current => put_duel(edit current, duel, id, at: began))
     == "the seven days run from the last move"
+}
+
+// ## Turns and guesses
+
+const turn_rule = "the turn passes with each move"
+
+test "nobody can take a turn, pass one, or keep one after moving" {
+  var moved = sample_duel()
+  moved.weave(:down, 0, "DARNS")
+  expect rule_against(with_turn(moved, :down)) == turn_rule
+  expect rule_against(with_turn(sample_duel(), :across), each("ann", "bo")) == turn_rule
+}
+
+// They could only wait for the game to be claimed.
+test "a player with no move isn't left with the turn" {
+  var scored = nearly_over(), missed = nearly_over()
+  scored.guess(:down, 4, "TWINE")
+  missed.guess(:down, 4, "TWICE")
+  expect missed.turn is :down and rule_against(missed, saved: nearly_over()) is none
+  expect rule_against(with_turn(missed, :across), saved: nearly_over()) == turn_rule
+  expect rule_against(with_ending(scored, none), saved: nearly_over()) == turn_rule
+}
+
+test "nobody gets an eleventh guess of ten, even by making the game longer" {
+  var long = Duel(:crew), broken = List<Text?>()
+  for round, miss in down_words + ["SOCKS", "BOOTS", "SHOES", "LACES", "SOLES", "CLOGS"] {
+    if round < 5 { long.weave(:across, round, across_words[round]) }
+    saved = with_length(long, :ankle)
+    long.guess(:down, 0, miss)
+    broken.push(rule_against(with_length(long, :ankle), saved: saved))
+  }
+
+  rule = "nobody gets more guesses than were agreed"
+  expect broken[..10].all(it => it is none) and broken[10] == rule
+  expect rule_against(with_length(sample_duel(), :knee)) == rule
 }
