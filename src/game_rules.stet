@@ -46,8 +46,11 @@ pub fn is_played_by(player: Side, before: Duel, after: Duel) -> Bool {
   })
 }
 
-// A host weaves only the word that was asked about, in its player's turn, and scores for nobody.
+// A host weaves just the word that's waiting, in its player's turn, and scores for nobody.
 pub fn weaves_only(doubt: Doubt, before: Duel, after: Duel) -> Bool {
+  if doubt.refusal is not none { return false }
+  if new_word(before.sock, after.sock, doubt.side, doubt.lane) is none { return false }
+
   before.turn == doubt.side and in_every_lane((side, lane) => {
     if after.sock.payout(side, lane) != before.sock.payout(side, lane) { return false }
     word = new_word(before.sock, after.sock, side, lane) else return true

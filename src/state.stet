@@ -102,7 +102,7 @@ pub State is saved_state.Stored {
   // This runs after every change, whichever mutation, job or sign-up made it. If a rule is broken,
   // nothing is saved. To add a rule, copy one of these, and test it in state.tests.
   fn rules(before: State, after: State, edit tx: saved_state.Tx) {
-    State { names, challenges, games, doubts: _ } = after
+    State { names, challenges, games, doubts } = after
 
     only_own_name = names.all_changes(before.names, (member_id, _, _) => member_id == tx.user_id)
     tx.guard_rule(
@@ -168,6 +168,21 @@ pub State is saved_state.Stored {
     keep_time = games.all_changes(before.games, (_, was, now) => keeps_time(was, now, tx.now))
     kept_time = tx.keeps_rule("the seven days run from the last move", keep_time)
     proved require kept_time
+
+    own_doubts = doubts.all_changes(
+      before.doubts,
+      (id, _, _) => may_change_doubt(before, after, id, tx.user_id, tx.role),
+    )
+    kept_own_doubts =
+      tx.keeps_rule("only its weaver asks about a word, and only a host refuses it", own_doubts)
+    proved require kept_own_doubts
+
+    doubts_end = games.all_changes(
+      before.games,
+      (id, was, now) => was is none or was == now or not doubts.has(id),
+    )
+    kept_doubts_end = tx.keeps_rule("a doubt doesn't outlast its turn", doubts_end)
+    proved require kept_doubts_end
   }
 }
 
@@ -192,6 +207,24 @@ fn is_own_move(before: State, id: Str, changed: Game, user_id: Str, rank: Int) -
 
   doubt = contents(before.doubts.get(id) else return false)
   game.may_be_hosted_by(user_id, rank) and game_rules.weaves_only(doubt, was, now)
+}
+
+// A host weaves whatever is waiting, so to ask in someone's name would be to move for them.
+fn may_change_doubt(before: State, after: State, id: Str, user_id: Str, rank: Int) -> Bool {
+  was = before.doubts.get(id).map(row => contents(row))
+  now = after.doubts.get(id).map(row => contents(row))
+  if now == was { return true }
+
+  game = before.games.get(id) else return false
+  duel = contents(game.duel)
+  match now {
+    none => was?.side == game.side_of(user_id) or after.games.get(id) != game
+    some(asked) if asked.refusal is none => {
+      game.player(asked.side) == user_id and duel.turn == asked.side and not duel.is_over()
+    }
+    some(refused) => game.may_be_hosted_by(user_id, rank)
+      and was == Doubt { ..refused, refusal: none }
+  }
 }
 
 fn is_fair_ending(old_game: Game?, new_game: Game?, user_id: Str, time: Moment) -> Bool {

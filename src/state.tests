@@ -40,6 +40,9 @@ fn put_duel(
   current.games.put(id, game)
 }
 
+// Unlike put_duel, this also removes the game's doubt.
+fn end_turn(edit current: State, duel: Duel) { current.save_duel("playing", duel, Moment.epoch()) }
+
 // Returns the name of the first rule that stops `user_id` from making this edit, `at` some time
 // after the sample's last move.
 fn broken_rule<E>(
@@ -143,10 +146,10 @@ test "an unlisted word is woven only by an outside host, and only if it was aske
   swapped.weave(:down, 0, "QZXJK", was_doubtful: true)
 
   host = Role.host.rank()
-  expect broken_rule("hal", host, asked, current => put_duel(edit current, allowed)) is none
-  expect broken_rule("hal", host, asked, current => put_duel(edit current, swapped)) is not none
-  expect broken_rule("bo", host, asked, current => put_duel(edit current, allowed)) is not none
-  expect broken_rule("cy", 0, asked, current => put_duel(edit current, allowed)) is not none
+  expect broken_rule("hal", host, asked, current => end_turn(edit current, allowed)) is none
+  expect broken_rule("hal", host, asked, current => end_turn(edit current, swapped)) is not none
+  expect broken_rule("bo", host, asked, current => end_turn(edit current, allowed)) is not none
+  expect broken_rule("cy", 0, asked, current => end_turn(edit current, allowed)) is not none
 }
 
 // ## One move at a time
@@ -308,4 +311,66 @@ test "nobody gets an eleventh guess of ten, even by making the game longer" {
   rule = "nobody gets more guesses than were agreed"
   expect broken[..10].all(it => it is none) and broken[10] == rule
   expect rule_against(with_length(sample_duel(), :knee)) == rule
+}
+
+// ## Doubtful words
+
+const doubt_rule = "only its weaver asks about a word, and only a host refuses it"
+const bos_doubt = Doubt { side: :down, lane: 0, word: "STEEK", asked: Moment.epoch() }
+
+fn state_with(doubt: Doubt) -> State {
+  var asked = sample_state()
+  asked.save_doubt("playing", doubt)
+  asked
+}
+
+test "a player asks only for themselves, in their own turn" {
+  expect is_allowed("bo", current => current.save_doubt("playing", bos_doubt))
+  (user_id, side) = each(("ann", Side.down), ("ann", Side.across), ("hal", Side.down))
+  forged = Doubt { ..bos_doubt, side }
+  expect broken_rule(user_id, Role.admin.rank(), current => current.save_doubt("playing", forged))
+    == doubt_rule
+}
+
+test "only an outside host refuses a word, and they can't swap it for another" {
+  (asked, host) = (state_with(bos_doubt), Role.host.rank())
+  refused = Doubt { ..bos_doubt, refusal: "No." }
+  expect broken_rule("hal", host, asked, current => current.save_doubt("playing", refused)) is none
+
+  (user_id, rank, doubt) = each(
+    ("ann", host, refused),
+    ("cy", 0, refused),
+    ("hal", host, Doubt { ..refused, word: "QZXJK" }),
+    ("hal", host, Doubt { ..bos_doubt, word: "QZXJK" }),
+  )
+  expect broken_rule(user_id, rank, asked, current => current.save_doubt("playing", doubt))
+    == doubt_rule
+}
+
+test "only its weaver takes a word back" {
+  (asked, host) = (state_with(bos_doubt), Role.host.rank())
+  expect broken_rule("bo", 0, asked, current => current.doubts.remove("playing")) is none
+  expect broken_rule(each("ann", "hal"), host, asked, current => current.doubts.remove("playing"))
+    == doubt_rule
+}
+
+test "a host can't weave a word that was refused, or make a guess for its player" {
+  var woven = sample_duel(), guessed = sample_duel()
+  woven.weave(:down, 0, "STEEK", was_doubtful: true)
+  guessed.guess(:down, 1, "MATCH")
+  (doubt, duel) = each((Doubt { ..bos_doubt, refusal: "No." }, woven), (bos_doubt, guessed))
+  expect broken_rule(
+    "hal",
+    Role.host.rank(),
+    state_with(doubt),
+    current => end_turn(edit current, duel),
+  ) == "a move is its player's own, and an unlisted word needs a host"
+}
+
+test "a doubt doesn't outlast its turn" {
+  ended = with_ending(sample_duel(), :gave_up(:across))
+  asked = state_with(bos_doubt)
+  expect broken_rule("ann", 0, asked, current => end_turn(edit current, ended)) is none
+  expect broken_rule("ann", 0, asked, current => put_duel(edit current, ended))
+    == "a doubt doesn't outlast its turn"
 }
