@@ -110,8 +110,10 @@ pub State is saved_state.Stored {
       only_own_name or tx.role >= Role.host.rank(),
     )
 
-    is_own_offer =
-      challenges.all_new_values(before.challenges, offer => offer.from_id, id => id == tx.user_id)
+    is_own_offer = challenges.all_changes(
+      before.challenges,
+      (_, _, offer) => offer is none or offer?.from_id == tx.user_id,
+    )
     kept_own_offer = tx.keeps_rule("nobody can send a challenge for someone else", is_own_offer)
     proved require kept_own_offer
 
@@ -186,7 +188,8 @@ pub State is saved_state.Stored {
   }
 }
 
-// A new game is between its challenger and the user who accepts, and its players never change.
+// A new game is between its challenger and the user who accepts, on the terms that were offered.
+// Its players never change.
 fn is_agreed(before: State, id: Str, game: Game, user_id: Str) -> Bool {
   if before.games.get(id) is some(previous) {
     return game.across_id == previous.across_id and game.down_id == previous.down_id
@@ -196,6 +199,7 @@ fn is_agreed(before: State, id: Str, game: Game, user_id: Str) -> Bool {
     and game.player(offer.side) == offer.from_id
     and game.player(offer.side.other()) == user_id
     and (offer.to_id is none or offer.to_id == user_id)
+    and contents(game.duel).length == offer.length
 }
 
 // Only a player can change a game, or else a host who is weaving the word that a player asked for.

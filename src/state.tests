@@ -77,6 +77,18 @@ test "nobody can send a challenge for someone else" {
   expect not is_allowed("bo", current => current.challenges.put("2", offer_to(none)))
 }
 
+test "nobody can redirect someone else's challenge, so as to accept it" {
+  expect not is_allowed(
+    "cy",
+    current => current.challenges.put("offered", offer_to(each("cy", none))),
+  )
+}
+
+test "a game is as long as its challenge said" {
+  expect broken_rule("bo", current => put_duel(edit current, Duel(:knee), id: "offered"))
+    == "a game is between two people who agreed to it"
+}
+
 test "a game is between two people who agreed to it" {
   expect is_allowed("bo", current => put_duel(edit current, Duel(:crew), id: "offered"))
   expect not is_allowed("ann", current => put_duel(edit current, Duel(:crew), id: "offered"))
