@@ -1,7 +1,7 @@
 // Proofs that a player learns nothing about a rival's hidden letters. Nothing here is ever called.
 //
-// Each takes two duels that differ only in those letters, and shows that the player gets the same
-// answer from both.
+// Each takes two duels or two stores that differ only in secrets, and shows that the player gets
+// the same answer from both.
 import server/backend { Now, User }
 import ../share/grid { Lane, Side, lanes }
 import ../share/words { Word }
@@ -10,11 +10,10 @@ import ./board
 import ./duel { Duel }
 import ./games
 import ./sock { Sock }
-import ./state { State }
+import ./state { Doubt, State, contents }
 
 spec fn differ_only_in_secrets(a: Duel, b: Duel, viewer: Side) -> Bool {
-  not a.is_over()
-    and (a.length, a.turn, a.ending) == (b.length, b.turn, b.ending)
+  (a.length, a.turn, a.ending) == (b.length, b.turn, b.ending)
     and identical(a.moves, b.moves)
     and every lane: Lane {
       identical(a.sock.thread(viewer, lane), b.sock.thread(viewer, lane))
@@ -36,7 +35,7 @@ spec fn look_alike(a: Sock, b: Sock, owner: Side, lane: Lane) -> Bool {
 }
 
 proof fn threads_keep_secrets(a: Duel, b: Duel, viewer: Side, owner: Side, lane: Lane) {
-  require differ_only_in_secrets(a, b, viewer)
+  require differ_only_in_secrets(a, b, viewer) and not a.is_over()
   claim identical(
     board.visible_thread(a, viewer, owner, lane),
     board.visible_thread(b, viewer, owner, lane),
@@ -48,7 +47,7 @@ proof fn threads_keep_secrets(a: Duel, b: Duel, viewer: Side, owner: Side, lane:
 }
 
 proof fn hands_keep_secrets(a: Duel, b: Duel, viewer: Side, owner: Side) {
-  require differ_only_in_secrets(a, b, viewer)
+  require differ_only_in_secrets(a, b, viewer) and not a.is_over()
   claim identical(board.hand(a, viewer, owner), board.hand(b, viewer, owner))
 
   prove every lane: Lane {
@@ -62,36 +61,11 @@ proof fn hands_keep_secrets(a: Duel, b: Duel, viewer: Side, owner: Side) {
 }
 
 pub proof fn boards_keep_secrets(a: Duel, b: Duel, viewer: Side) {
-  require differ_only_in_secrets(a, b, viewer)
+  require differ_only_in_secrets(a, b, viewer) and not a.is_over()
   claim identical(board.seen_by(viewer, a), board.seen_by(viewer, b))
 
   hands_keep_secrets(a, b, viewer, viewer)
   hands_keep_secrets(a, b, viewer, viewer.other())
-}
-
-// The same for the query that the game's screen calls, which also has to pick the right viewer.
-pub fn game_screen_keeps_secrets(
-  edit db: State,
-  user: User,
-  id: Text,
-  a: Duel,
-  b: Duel,
-  now: Now,
-) -> ProofOnly<Bool> fails nothing {
-  claim result
-
-  game = db.games.get(id) else return proof_only(true)
-  viewer: Side = if user.id == game.across_id { :across } else { :down }
-  db.save_duel(id, a, now)
-  first = outcome(() => games.one(user, db, now, id))
-  prove if first is :replied(:begun(shown)) { identical(shown.board, board.seen_by(viewer, a)) }
-
-  db.save_duel(id, b, now)
-  second = outcome(() => games.one(user, db, now, id))
-  prove if second is :replied(:begun(shown)) { identical(shown.board, board.seen_by(viewer, b)) }
-
-  proof if differ_only_in_secrets(a, b, viewer) { boards_keep_secrets(a, b, viewer) }
-  proof_only(not differ_only_in_secrets(a, b, viewer) or identical(first, second))
 }
 
 // A refused move is free, so one that depended on a hidden letter would give it away.
@@ -112,6 +86,65 @@ pub fn refusals_keep_secrets(
     not differ_only_in_secrets(a, b, side)
       or (identical(guesses.0, guesses.1) and identical(weaves.0, weaves.1))
   )
+}
+
+// ## What the server sends
+
+// Whether two stores agree on all that the user may know of this game, which is nothing if they
+// aren't in it. Any other game may differ.
+spec fn agree_on_game(a: State, b: State, user: User, id: Str) -> Bool {
+  if not identical(a.names, b.names) or not identical(a.challenges, b.challenges) { return false }
+  viewer = side_in(a, user, id) else return side_in(b, user, id) is none
+  (some(first), some(second)) = (a.games.row(id), b.games.row(id)) else return false
+  (first.across_id, first.down_id, first.turn_began)
+      == (second.across_id, second.down_id, second.turn_began)
+    and differ_only_in_secrets(contents(first.duel), contents(second.duel), viewer)
+    and identical(own_doubt(a, id, viewer), own_doubt(b, id, viewer))
+    and is_with_host(a, id) == is_with_host(b, id)
+}
+
+// These don't use access.stet, or a mistake there would change the claims with the code.
+spec fn side_in(db: State, user: User, id: Str) -> Side? {
+  game = try db.games.row(id)
+  if game.across_id == user.id { :across } else if game.down_id == user.id { :down } else { none }
+}
+
+spec fn duel_in(db: State, id: Str) -> Duel? { contents((try db.games.row(id)).duel) }
+
+// A game's players see every letter once it's over.
+spec fn is_uncovered(db: State, user: User, id: Str) -> Bool {
+  side_in(db, user, id) is not none and duel_in(db, id) is some(duel) and duel.ending is not none
+}
+
+spec fn own_doubt(db: State, id: Str, viewer: Side) -> Doubt? {
+  doubt = contents(try db.doubts.row(id))
+  if doubt.side == viewer { doubt } else { none }
+}
+
+spec fn is_with_host(db: State, id: Str) -> Bool {
+  db.doubts.row(id) is some(row) and contents(row).refusal is none
+}
+
+// The rival may have asked about a different word in each store, and been given a different reason.
+pub fn game_screen_keeps_secrets(
+  a: State,
+  b: State,
+  user: User,
+  now: Now,
+  id: Text,
+) -> ProofOnly<Bool> fails nothing {
+  claim result
+
+  first = outcome(() => games.one(user, a, now, id))
+  second = outcome(() => games.one(user, b, now, id))
+  spec is_secret = agree_on_game(a, b, user, id) and not is_uncovered(a, user, id)
+  proof if is_secret
+      and (side_in(a, user, id), duel_in(a, id), duel_in(b, id))
+        is (some(viewer), some(x), some(y)) {
+    boards_keep_secrets(x, y, viewer)
+  }
+
+  proof_only(not is_secret or identical(first, second))
 }
 
 type Outcome<T, E> = replied(T) | refused(E)
