@@ -121,7 +121,7 @@ pub fn ends_fairly(player: Side?, waited: Duration, before: Duel, after: Duel) -
 }
 
 // These two don't use the duel's own reckoning, so that a mistake in it breaks a rule.
-fn can_move(duel: Duel, side: Side) -> Bool {
+pub fn can_move(duel: Duel, side: Side) -> Bool {
   has_a_guess = guesses_made(duel, side) < duel.length.guesses
   lanes.any(lane => {
     duel.sock.thread(side, lane) is none

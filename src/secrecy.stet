@@ -2,13 +2,18 @@
 //
 // Each takes two duels or two stores that differ only in secrets, and shows that the player gets
 // the same answer from both.
-import server/backend { Now, User }
+part move_secrecy
+
+import server/backend { Now, Staff, Tx, User }
 import ../share/grid { Lane, Side, lanes }
 import ../share/words { Word }
 import ./access
 import ./board
 import ./duel { Duel }
+import ./game_rules
 import ./games
+import ./moves
+import ./rulings
 import ./sock { Sock }
 import ./state { Doubt, State, contents }
 
