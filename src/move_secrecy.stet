@@ -3,15 +3,21 @@
 part of secrecy
 
 // A move's reply says only that it was saved, or why it wasn't.
-type Change<E> = saved(State) | refused(E)
+type Change = saved(State) | refused(CallError) | failed(error.Error)
 
-fn changed<E>(db: State, mutation: fn(edit State) fails E) -> Change<E> {
+fn changed(db: State, mutation: fn(edit State) fails CallError | error.Error) -> Change {
   var after = copy db
-  mutation(edit after) catch refusal { return :refused(refusal) }
+  mutation(edit after) catch problem {
+    return match problem {
+      CallError(refusal) => :refused(refusal)
+      error.Error(failure) => :failed(failure)
+    }
+  }
+
   :saved(after)
 }
 
-spec fn end_alike<E>(first: Change<E>, second: Change<E>, viewer: User, id: Str) -> Bool {
+spec fn end_alike(first: Change, second: Change, viewer: User, id: Str) -> Bool {
   match (first, second) {
     (:saved(a), :saved(b)) => agree_on_game(a, b, viewer, id)
     else => identical(first, second)
@@ -112,4 +118,155 @@ spec fn goes_on_from(mover: Side, duel: Duel) -> Bool {
     } else {
       duel.ending is some(:played_out)
     }
+}
+
+// ## Weaves
+
+// The rival may weave a different word in each store. The viewer learns only the letters that then
+// show on the sock, and gets the same reply to a weave of their own.
+pub fn weaving_keeps_secrets(
+  a: State,
+  b: State,
+  viewer: User,
+  weaver: User,
+  now: Now,
+  id: Text,
+  moves_seen: Int,
+  lane: Lane,
+  typed: (Text, Text),
+) -> ProofOnly<Bool> fails nothing {
+  claim result
+
+  first = try_weave(a, weaver, now, id, moves_seen, lane, typed.0)
+  second = try_weave(b, weaver, now, id, moves_seen, lane, typed.1)
+  is_own = weaver.id == viewer.id
+  spec applies = agree_on_game(a, b, viewer, id) and (not is_own or typed.0 == typed.1)
+  (:saved(x), :saved(y)) =
+    (first, second) else return proof_only(not (applies and is_own) or identical(first, second))
+
+  proof if (words.parse(typed.0), words.parse(typed.1)) is (some(one), some(other)) {
+    weaves_keep_stores_alike(a, b, x, y, viewer, now, id, lane, one, other, false)
+  }
+
+  proof_only(not (applies and show_the_same(x, y, id)) or agree_on_game(x, y, viewer, id))
+}
+
+fn try_weave(
+  db: State,
+  user: User,
+  now: Now,
+  id: Text,
+  moves_seen: Int,
+  lane: Lane,
+  typed: Text,
+) -> Change {
+  claim if result is :saved(after) {
+    words.parse(typed) is some(word)
+      and is_weave(db, after, now, id, lane, word, false)
+      and side_in(db, user, id) == duel_in(db, id)?.turn
+  }
+
+  changed(db, (edit after) => moves.weave(user, edit after, now, id, moves_seen, lane, typed))
+}
+
+spec fn is_weave(
+  before: State,
+  after: State,
+  now: Now,
+  id: Str,
+  lane: Lane,
+  word: Word,
+  was_doubtful: Bool,
+) -> Bool {
+  (some(was), some(game)) = (before.games.row(id), after.games.row(id)) else return false
+  duel = contents(was.duel)
+  identical(after_weave(duel, duel.turn, lane, word, was_doubtful), some(contents(game.duel)))
+    and (game.across_id, game.down_id, game.turn_began) == (was.across_id, was.down_id, now)
+    and identical(after.names, before.names)
+    and identical(after.challenges, before.challenges)
+    and after.doubts.row(id) is none
+}
+
+proof fn weaves_keep_stores_alike(
+  a: State,
+  b: State,
+  x: State,
+  y: State,
+  viewer: User,
+  now: Now,
+  id: Str,
+  lane: Lane,
+  one: Word,
+  other: Word,
+  was_doubtful: Bool,
+) {
+  claim if agree_on_game(a, b, viewer, id)
+      and is_weave(a, x, now, id, lane, one, was_doubtful)
+      and is_weave(b, y, now, id, lane, other, was_doubtful)
+      and (side_in(a, viewer, id) != duel_in(a, id)?.turn or one == other)
+      and show_the_same(x, y, id) {
+    agree_on_game(x, y, viewer, id)
+  }
+
+  (some(first), some(second), some(side)) =
+    (duel_in(a, id), duel_in(b, id), side_in(a, viewer, id)) else return
+  if agree_on_game(a, b, viewer, id) and (side != first.turn or one == other) {
+    weaves_keep_duels_alike(first, second, side, first.turn, lane, one, other, was_doubtful)
+  }
+}
+
+spec fn show_the_same(a: State, b: State, id: Str) -> Bool {
+  (duel_in(a, id), duel_in(b, id)) is (some(first), some(second))
+    and show_the_same_letters(first.sock, second.sock)
+}
+
+spec fn show_the_same_letters(a: Sock, b: Sock) -> Bool {
+  every side: Side {
+    every lane: Lane {
+      if (a.thread(side, lane), b.thread(side, lane)) is (some(first), some(second)) {
+        every place: Lane {
+          if sock.is_on_show(a, side, lane, place) { first.word[place] == second.word[place] }
+        }
+      }
+    }
+  }
+}
+
+fn after_weave(duel: Duel, side: Side, lane: Lane, word: Word, was_doubtful: Bool) -> Duel? {
+  var after = copy duel
+  after.weave(side, lane, word, was_doubtful) catch _ { return none }
+  after
+}
+
+proof fn weaves_keep_duels_alike(
+  a: Duel,
+  b: Duel,
+  viewer: Side,
+  side: Side,
+  lane: Lane,
+  word_a: Word,
+  word_b: Word,
+  was_doubtful: Bool,
+) {
+  require differ_only_in_secrets(a, b, viewer) and (side != viewer or word_a == word_b)
+  claim if after_weave(a, side, lane, word_a, was_doubtful) is some(x)
+      and after_weave(b, side, lane, word_b, was_doubtful) is some(y)
+      and show_the_same_letters(x.sock, y.sock) {
+    differ_only_in_secrets(x, y, viewer)
+  }
+
+  x = after_weave(a, side, lane, word_a, was_doubtful) else return
+  y = after_weave(b, side, lane, word_b, was_doubtful) else return
+  if not show_the_same_letters(x.sock, y.sock) { return }
+  prove identical(x.moves, y.moves)
+  prove every at: Lane {
+    identical(x.sock.thread(viewer, at), y.sock.thread(viewer, at))
+  }
+
+  prove every at: Lane { look_alike(x.sock, y.sock, viewer.other(), at) }
+  prove every player: Side {
+    game_rules.can_move(x, player) == game_rules.can_move(y, player)
+  }
+
+  prove goes_on_from(a.turn, x) and goes_on_from(b.turn, y)
 }

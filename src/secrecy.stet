@@ -4,6 +4,8 @@
 // the same answer from both.
 part move_secrecy
 
+import calls { CallError }
+import error
 import server/backend { Now, Staff, Tx, User }
 import ../share/grid { Lane, Side, lanes }
 import ../share/words { Word }
