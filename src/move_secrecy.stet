@@ -270,3 +270,34 @@ proof fn weaves_keep_duels_alike(
 
   prove goes_on_from(a.turn, x) and goes_on_from(b.turn, y)
 }
+
+// ## Endings
+// A try that's refused leaves the game going, so its reply mustn't tell anything.
+
+pub fn giving_up_keeps_secrets(
+  a: State,
+  b: State,
+  viewer: User,
+  now: Now,
+  id: Text,
+) -> ProofOnly<Bool> fails nothing {
+  claim result
+
+  first = changed(a, (edit db) => moves.give_up(viewer, edit db, now, id))
+  second = changed(b, (edit db) => moves.give_up(viewer, edit db, now, id))
+  proof_only(not agree_on_game(a, b, viewer, id) or end_alike(first, second, viewer, id))
+}
+
+pub fn claiming_keeps_secrets(
+  a: State,
+  b: State,
+  viewer: User,
+  now: Now,
+  id: Text,
+) -> ProofOnly<Bool> fails nothing {
+  claim result
+
+  first = changed(a, (edit db) => moves.claim_win(viewer, edit db, now, id))
+  second = changed(b, (edit db) => moves.claim_win(viewer, edit db, now, id))
+  proof_only(not agree_on_game(a, b, viewer, id) or end_alike(first, second, viewer, id))
+}

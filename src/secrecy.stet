@@ -3,6 +3,7 @@
 // Each takes two duels or two stores that differ only in secrets, and shows that the player gets
 // the same answer from both.
 part move_secrecy
+part ruling_secrecy
 
 import calls { CallError }
 import error
@@ -17,7 +18,7 @@ import ./games
 import ./moves
 import ./rulings
 import ./sock { Sock }
-import ./state { Doubt, State, contents }
+import ./state { Doubt, Reason, State, contents }
 
 spec fn differ_only_in_secrets(a: Duel, b: Duel, viewer: Side) -> Bool {
   (a.length, a.turn, a.ending) == (b.length, b.turn, b.ending)

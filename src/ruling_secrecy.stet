@@ -1,0 +1,161 @@
+// Proofs that asking about a doubtful word, and ruling on it, tell the weaver's rival nothing of
+// it, even if that rival is a host. Nothing here is ever called.
+part of secrecy
+
+// A caller's reply only has to be the same in both stores if they're the viewer.
+spec fn stay_alike(first: Change, second: Change, caller_id: Str, viewer: User, id: Str) -> Bool {
+  if caller_id == viewer.id or (first, second) is (:saved(_), :saved(_)) {
+    end_alike(first, second, viewer, id)
+  } else {
+    true
+  }
+}
+
+// The rival may ask about a different word in each store.
+pub fn asking_keeps_secrets(
+  a: State,
+  b: State,
+  viewer: User,
+  asker: User,
+  tx: Tx,
+  id: Text,
+  moves_seen: Int,
+  lane: Lane,
+  typed: (Text, Text),
+) -> ProofOnly<Bool> fails nothing {
+  claim result
+
+  first = changed_in(
+    a,
+    tx,
+    (edit db, edit own_tx) => rulings.ask(
+      asker,
+      edit db,
+      edit own_tx,
+      id,
+      moves_seen,
+      lane,
+      typed.0,
+    ),
+  )
+  second = changed_in(
+    b,
+    tx,
+    (edit db, edit own_tx) => rulings.ask(
+      asker,
+      edit db,
+      edit own_tx,
+      id,
+      moves_seen,
+      lane,
+      typed.1,
+    ),
+  )
+  spec applies = agree_on_game(a, b, viewer, id) and (asker.id != viewer.id or typed.0 == typed.1)
+  prove if applies and (first, second) is (:saved(x), :saved(y)) { agree_on_game(x, y, viewer, id) }
+  prove if applies and asker.id == viewer.id and (first, second) is not (:saved(_), :saved(_)) {
+    identical(first, second)
+  }
+
+  proof_only(not applies or stay_alike(first, second, asker.id, viewer, id))
+}
+
+pub fn taking_back_keeps_secrets(
+  a: State,
+  b: State,
+  viewer: User,
+  asker: User,
+  id: Text,
+) -> ProofOnly<Bool> fails nothing {
+  claim result
+
+  first = changed(a, (edit db) => rulings.take_back(asker, edit db, id))
+  second = changed(b, (edit db) => rulings.take_back(asker, edit db, id))
+  proof_only(not agree_on_game(a, b, viewer, id) or stay_alike(first, second, asker.id, viewer, id))
+}
+
+// The rival may be given a different reason in each store.
+pub fn refusing_keeps_secrets(
+  a: State,
+  b: State,
+  viewer: User,
+  host: Staff,
+  tx: Tx,
+  id: Text,
+  word: (Text, Text),
+  reason: (Reason, Reason),
+) -> ProofOnly<Bool> fails nothing {
+  claim result
+
+  first = changed_in(
+    a,
+    tx,
+    (edit db, edit own_tx) => rulings.refuse(host, edit db, edit own_tx, id, word.0, reason.0),
+  )
+  second = changed_in(
+    b,
+    tx,
+    (edit db, edit own_tx) => rulings.refuse(host, edit db, edit own_tx, id, word.1, reason.1),
+  )
+  spec applies = agree_on_game(a, b, viewer, id)
+    and side_in(a, viewer, id) is some(side)
+    and (own_doubt(a, id, side) is none or reason.0 == reason.1)
+  proof_only(not applies or stay_alike(first, second, tx.user_id, viewer, id))
+}
+
+// As with any weave, the viewer learns which lane the word went into, and the letters that show.
+pub fn allowing_keeps_secrets(
+  a: State,
+  b: State,
+  viewer: User,
+  host: Staff,
+  tx: Tx,
+  id: Text,
+  word: (Text, Text),
+) -> ProofOnly<Bool> fails nothing {
+  claim result
+
+  (first, second) = (try_allow(a, host, tx, id, word.0), try_allow(b, host, tx, id, word.1))
+  spec applies = agree_on_game(a, b, viewer, id) and side_in(a, viewer, id) is not none
+  (:saved(x), :saved(y)) = (first, second)
+    else return proof_only(not applies or stay_alike(first, second, tx.user_id, viewer, id))
+
+  spec same_lane =
+    (doubt_in(a, id), doubt_in(b, id)) is (some(one), some(other)) and one.lane == other.lane
+  proof if (doubt_in(a, id), doubt_in(b, id)) is (some(one), some(other)) {
+    weaves_keep_stores_alike(a, b, x, y, viewer, tx.now, id, one.lane, one.word, other.word, true)
+  }
+
+  proof_only(
+    not (applies and same_lane and show_the_same(x, y, id)) or agree_on_game(x, y, viewer, id)
+  )
+}
+
+fn try_allow(db: State, host: Staff, tx: Tx, id: Text, word: Text) -> Change {
+  claim if result is :saved(after) {
+    doubt_in(db, id) is some(doubt)
+      and is_weave(db, after, tx.now, id, doubt.lane, doubt.word, true)
+      and duel_in(db, id)?.turn == doubt.side
+  }
+
+  changed_in(
+    db,
+    tx,
+    (edit after, edit own_tx) => rulings.allow(host, edit after, edit own_tx, id, word),
+  )
+}
+
+spec fn doubt_in(db: State, id: Str) -> Doubt? { contents(try db.doubts.row(id)) }
+
+fn changed_in(
+  db: State,
+  tx: Tx,
+  mutation: fn(edit State, edit Tx) fails CallError | error.Error,
+) -> Change {
+  changed(db, (edit after) => {
+    var own_tx = copy tx
+
+    // allow(lost-edit): each store's change has to start from the same transaction.
+    mutation(edit after, edit own_tx)
+  })
+}
