@@ -75,7 +75,7 @@ export query mine(user: User, db: State) -> Basket {
   basket
 }
 
-fn listed(db: State, seat: Seat) -> ListedGame {
+pub fn listed(db: State, seat: Seat) -> ListedGame {
   sock = seat.duel.sock
   ListedGame {
     id: seat.game_id,

@@ -211,3 +211,18 @@ test "a player is told when they go again, and isn't offered a guess that they d
     expect bo.guess(0, "SHEEP") fails e and e.message == "You have no guesses left."
   })
 }
+
+test "the list has every game under way, and the 30 that finished last" {
+  play(() => {
+    (ann, bo) = (invited("ann"), invited("bo"))
+    began = List.filled_by(33, _ => game_between(ann, bo).0)
+    for player in reverse began[1..] {
+      wait(1m)
+      player.give_up()
+    }
+
+    basket = ann.0.send(Server.games.mine())
+    expect basket.under_way.map(it => it.id) == [began[0].game_id]
+    expect basket.finished.map(it => it.id) == began[1..31].map(it => it.game_id)
+  })
+}

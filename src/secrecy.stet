@@ -10,7 +10,7 @@ import error
 import server/backend { Now, Staff, Tx, User }
 import ../share/grid { Lane, Side, lanes }
 import ../share/words { Word }
-import ./access
+import ./access { Seat }
 import ./board
 import ./duel { Duel }
 import ./game_rules
@@ -153,6 +153,43 @@ pub fn game_screen_keeps_secrets(
   }
 
   proof_only(not is_secret or identical(first, second))
+}
+
+// One row of the first screen's list. Which rows it has, and their order, are only tested.
+pub fn listed_game_keeps_secrets(a: State, b: State, user: User, id: Text) -> ProofOnly<Bool>
+    fails nothing {
+  claim result
+
+  seats = (outcome(() => access.seat(a, user, id)), outcome(() => access.seat(b, user, id)))
+  spec applies = agree_on_game(a, b, user, id)
+  (:replied(first), :replied(second)) =
+    seats else return proof_only(not applies or identical(seats.0, seats.1))
+
+  proof if applies { rows_keep_secrets(a, b, first, second) }
+  proof_only(not applies or identical(games.listed(a, first), games.listed(b, second)))
+}
+
+proof fn rows_keep_secrets(a: State, b: State, first: Seat, second: Seat) {
+  require identical(a.names, b.names)
+    and differ_only_in_secrets(first.duel, second.duel, first.side)
+  require (first.game_id, first.side, first.is_with_host)
+    == (second.game_id, second.side, second.is_with_host)
+  require first.rival_id() == second.rival_id() and first.game.turn_began == second.game.turn_began
+  claim identical(games.listed(a, first), games.listed(b, second))
+
+  (x, y) = (games.listed(a, first), games.listed(b, second))
+  prove every side: Side { first.duel.sock.score(side) == second.duel.sock.score(side) }
+  prove every lane: Lane {
+    first.duel.sock.is_woven(:across, lane) == second.duel.sock.is_woven(:across, lane)
+  }
+
+  prove every lane: Lane {
+    first.duel.sock.is_woven(:down, lane) == second.duel.sock.is_woven(:down, lane)
+  }
+
+  prove identical(x.rows, y.rows)
+  prove identical(x.columns, y.columns)
+  prove x.status == y.status
 }
 
 type Outcome<T, E> = replied(T) | refused(E)
