@@ -155,6 +155,43 @@ pub fn game_screen_keeps_secrets(
   proof_only(not is_secret or identical(first, second))
 }
 
+// A screen with no letters would keep secrets too. This says exactly which a player is sent.
+pub fn game_screen_shows_the_rest(
+  db: State,
+  user: User,
+  now: Now,
+  id: Text,
+  owner: Side,
+  lane: Lane,
+  place: Lane,
+) -> ProofOnly<Bool> fails nothing {
+  claim result
+
+  if db.challenges.has(id) { return proof_only(true) }
+  :replied(:begun(game)) = outcome(() => games.one(user, db, now, id))
+    else return proof_only(side_in(db, user, id) is none)
+
+  hand = if game.board.mine.side == owner { game.board.mine } else { game.board.theirs }
+  sent = hand.threads[lane].map(thread => thread.stitches[place])
+  proof_only(
+    (side_in(db, user, id), duel_in(db, id)) is (some(viewer), some(duel))
+      and sent == stitch_for(viewer, duel, owner, lane, place)
+  )
+}
+
+spec fn stitch_for(
+  viewer: Side,
+  duel: Duel,
+  owner: Side,
+  lane: Lane,
+  place: Lane,
+) -> board.Stitch? {
+  thread = try duel.sock.thread(owner, lane)
+  is_showing = sock.is_on_show(duel.sock, owner, lane, place)
+  is_hidden = not is_showing and owner != viewer and thread.payout is none and duel.ending is none
+  board.Stitch { letter: if is_hidden { none } else { Char(thread.word[place]) }, is_showing }
+}
+
 // One row of the first screen's list. Which rows it has, and their order, are only tested.
 pub fn listed_game_keeps_secrets(a: State, b: State, user: User, id: Text) -> ProofOnly<Bool>
     fails nothing {
