@@ -4,7 +4,7 @@ import server/two_worlds
 import ./account { joined, signed_in }
 import ./main { play }
 import ./people { invited }
-import ./players { game_between }
+import ./players { game_between, practice_every_move }
 import ./challenges
 import ./moves
 import ./rulings
@@ -44,7 +44,9 @@ test "nobody but Ann can tell what her covered letters are" with scenarios {
   two_worlds.run(
     play,
     worlds => {
-      (ann, bo) = game_between(invited("ann"), invited("bo", :admin))
+      (her, him) = (invited("ann"), invited("bo", :admin))
+      practice_every_move(him, her)
+      (ann, bo) = game_between(her, him)
       _ = worlds.secretly_either(
         owner: ann.client,
         outsiders: [bo.client, signed_in("admin"), anonymous()],
@@ -67,19 +69,25 @@ test "nobody but Ann can tell what her covered letters are" with scenarios {
 
 test "a rival who is a host can't tell which word is waiting for a ruling" with scenarios {
   set_time_limit(5m)
+  is_down = each(false, true)
   two_worlds.run(play, worlds => {
-    (ann, bo) = game_between(invited("ann"), invited("bo", :host))
+    (her, him) = (invited("ann"), invited("bo", :host))
+    practice_every_move(him, her)
+    (across, down) = if is_down { game_between(him, her) } else { game_between(her, him) }
+    (ann, bo) = if is_down { (down, across) } else { (across, down) }
+    if is_down { bo.weave(4, "TWINE") }
+    seen = ann.moves_seen()
     _ = worlds.secretly_either(
       owner: ann.client,
       outsiders: [bo.client, invited("cy").0],
-      () => ann.client.post_call(Server.rulings.ask(ann.game_id, 0, 0, "NALBS")),
-      () => ann.client.post_call(Server.rulings.ask(ann.game_id, 0, 0, "STEEK")),
+      () => ann.client.post_call(Server.rulings.ask(ann.game_id, seen, 0, "NALBS")),
+      () => ann.client.post_call(Server.rulings.ask(ann.game_id, seen, 0, "STEEK")),
     )
 
     _ = bo.client.post_call(Server.rulings.allow(ann.game_id, "NALBS"))
     _ = bo.client.post_call(Server.rulings.take_back(ann.game_id))
-    _ = bo.client.post_call(Server.moves.weave(ann.game_id, 0, 0, "NALBS"))
-    _ = bo.client.post_call(Server.moves.guess(ann.game_id, 0, 0, "NALBS"))
+    _ = bo.client.post_call(Server.moves.weave(ann.game_id, seen, 0, "NALBS"))
+    _ = bo.client.post_call(Server.moves.guess(ann.game_id, seen, 0, "NALBS"))
   })
 }
 

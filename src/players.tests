@@ -1,6 +1,6 @@
 // Helpers for scenes in which two people play.
 import test_tabs { BrowserTab }
-import server/scenarios { TestClient }
+import server/scenarios { TestClient, wait }
 import ../share/grid { Lane, lanes }
 import ../share/words { Word }
 import ./board { Hand }
@@ -48,6 +48,8 @@ pub fn Player.ask(self, lane: Lane, word: Word) {
   @client.send(Server.rulings.ask(@game_id, @moves_seen(), lane, word))
 }
 
+pub fn Player.take_back(self) { @client.send(Server.rulings.take_back(@game_id)) }
+
 pub fn Player.give_up(self) { @client.send(Server.moves.give_up(@game_id)) }
 
 pub fn weave_everything(across: Player, down: Player) {
@@ -55,6 +57,19 @@ pub fn weave_everything(across: Player, down: Player) {
     across.weave(lane, across_words[lane])
     down.weave(lane, down_words[lane])
   }
+}
+
+// two_worlds only tries a move on the secret game if it has seen that move work, so `spy` makes
+// each one in a game of their own.
+pub fn practice_every_move(spy: (TestClient, Text), partner: (TestClient, Text)) {
+  (across, down) = game_between(spy, partner)
+  across.ask(0, "QZXJK")
+  across.take_back()
+  across.weave(0, "CLOTH")
+  down.weave(0, "SPOOL")
+  across.guess(0, "SPOOL")
+  wait(168h)
+  across.client.send(Server.moves.claim_win(across.game_id))
 }
 
 // A hand's words, with a dot for each letter that wasn't sent.

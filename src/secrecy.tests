@@ -1,0 +1,141 @@
+// Each test plays a game twice, with a different secret of Ann's each time, and fails if any route
+// sends an outsider something different. Ann takes each side in turn, and her rival Bo is an admin.
+import server/scenarios { Reply, TestClient, anonymous }
+import server/two_worlds
+import ./account { signed_in }
+import ./main { play }
+import ./people { invited }
+import ./players { Player, game_between, practice_every_move, spelled }
+import ./standings
+
+with scenarios
+
+// A word of Ann's in `lane` lies on top in its first, third and fifth places.
+data Table { ann: Player, bo: Player, lane: Lane, outsiders: List<TestClient> }
+
+// It's Ann's turn, and Bo has woven his fourth lane. He has another game, so his list has an order.
+fn table_with_ann_on(side: Side) -> Table {
+  (her, him, host) = (invited("ann"), invited("bo", :admin), invited("hal", :host))
+  practice_every_move(him, host)
+  (across, down) = if side is :across { game_between(her, him) } else { game_between(him, her) }
+  (ann, bo) = if side is :across { (across, down) } else { (down, across) }
+  if side is :across { ann.weave(4, "TWINE") }
+  bo.weave(3, "WEAVE")
+  _ = game_between(him, host)
+  Table {
+    ann,
+    bo,
+    lane: if side is :across { 0 } else { 1 },
+    outsiders: [him.0, host.0, anonymous()],
+  }
+}
+
+// two_worlds only calls the queries at the end, but it also compares the scene's own replies.
+fn look_around(bo: Player) {
+  _ = bo.game()
+  _ = bo.client.send(Server.games.mine())
+  _ = bo.client.send(Server.standings.all())
+  _ = bo.client.send(Server.rulings.waiting())
+  _ = bo.client.post_call(Server.moves.claim_win(bo.game_id))
+}
+
+// Ann has just woven a word of which only the S is the same in both worlds. By the end that S
+// shows, one letter is under a word that she has guessed, one is under a word that she hasn't, and
+// two are on top but not crossed. `near_miss` has four of the first world's letters.
+fn play_on(table: Table, near_miss: Word) {
+  Table { ann, bo, lane, .. } = table
+  look_around(bo)
+  bo.weave(0, "DARNS")
+  look_around(bo)
+  ann.weave(2, "PATCH")
+  bo.weave(1, "SHEEP")
+  look_around(bo)
+  ann.guess(1, "SHEEP")
+  look_around(bo)
+
+  expect bo.guess(lane, "CREEP") fails e and e.message.contains("doesn't fit")
+  bo.guess(lane, near_miss)
+  look_around(bo)
+  ann.weave(3, "KNITS")
+  expect bo.guess(lane, near_miss) fails e and e.message.contains("already tried")
+  bo.ask(2, "STEEK")
+  look_around(bo)
+  bo.take_back()
+  bo.guess(2, "PATCH")
+  expect spelled(bo.game().board.theirs)[lane] == "S...."
+}
+
+test "a letter stays secret while it's uncrossed or covered, even by a word that's been guessed" {
+  set_time_limit(10m)
+  side = each(Side.across, Side.down)
+  two_worlds.run(play, worlds => {
+    table = table_with_ann_on(side)
+    _ = worlds.secretly_either(
+      owner: table.ann.client,
+      outsiders: table.outsiders,
+      () => weave(table, "SHEEP"),
+      () => weave(table, "STRAW"),
+    )
+
+    play_on(table, "SHEER")
+  })
+}
+
+fn weave(table: Table, word: Word) -> Reply {
+  ann = table.ann
+  ann.client.post_call(Server.moves.weave(ann.game_id, ann.moves_seen(), table.lane, word))
+}
+
+test "a word that a host has allowed is as secret as any other" {
+  set_time_limit(10m)
+  side = each(Side.across, Side.down)
+  two_worlds.run(play, worlds => {
+    (table, host) = (table_with_ann_on(side), signed_in("admin"))
+    _ = worlds.secretly_either(
+      owner: table.ann.client,
+      outsiders: table.outsiders,
+      () => have_allowed(table, host, "STEEK"),
+      () => have_allowed(table, host, "SNOOD"),
+    )
+
+    play_on(table, "STEEL")
+  })
+}
+
+fn have_allowed(table: Table, host: TestClient, word: Word) -> Reply {
+  table.ann.ask(table.lane, word)
+  host.post_call(Server.rulings.allow(table.ann.game_id, word))
+}
+
+test "only Ann can tell which word a host has refused, or why" {
+  set_time_limit(10m)
+  side = each(Side.across, Side.down)
+  two_worlds.run(play, worlds => {
+    (table, host) = (table_with_ann_on(side), signed_in("admin"))
+    _ = worlds.secretly_either(
+      owner: table.ann.client,
+      outsiders: table.outsiders,
+      () => have_refused(table, host, "PARIS", "It's a name."),
+      () => have_refused(table, host, "WOOLL", "That has one L."),
+    )
+
+    bo = table.bo
+    (id, seen) = (bo.game_id, bo.moves_seen())
+    look_around(bo)
+    for call in [
+      Server.rulings.allow(id, "PARIS"),
+      Server.rulings.refuse(id, "PARIS", ""),
+      Server.rulings.take_back(id),
+      Server.rulings.ask(id, seen, 0, "PARIS"),
+      Server.moves.weave(id, seen, 0, "PARIS"),
+      Server.moves.guess(id, seen, table.lane, "PARIS"),
+    ] {
+      expect bo.client.post_call(call).status() != 200
+    }
+  })
+}
+
+fn have_refused(table: Table, host: TestClient, word: Word, reason: Reason) -> Reply {
+  table.ann.ask(table.lane, word)
+  host.post_call(Server.rulings.refuse(table.ann.game_id, word, reason))
+}
