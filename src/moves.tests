@@ -138,3 +138,37 @@ test "a late move still counts if the game hasn't been claimed" {
     expect bo.client.send(Server.moves.claim_win(bo.game_id)) fails e and e.kind is :invalid
   })
 }
+
+test "when a late guess meets a claim, only one of them counts" {
+  play(() => {
+    (ann, bo) = new_game()
+    ann.weave(0, "SHEEP")
+    wait(168h)
+    clients = [bo.client, ann.client]
+    sent = [Server.moves.guess(bo.game_id, 1, 0, "SHEEP"), Server.moves.claim_win(ann.game_id)]
+    replies = simulate(only: [], () => tasks.map_index(2, i => clients[i].post_call(sent[i])))
+    expect replies.map(reply => Int(reply.status())).sorted() == [200, 400]
+
+    board = bo.game().board
+    if replies[0].status() == 200 {
+      expect board.ending is none and board.mine.score == 5
+    } else {
+      expect board.ending is some(:abandoned(:down)) and board.mine.score == 0
+    }
+  })
+}
+
+test "asking a host, being refused and taking a word back don't restart the seven days" {
+  play(() => {
+    (ann, bo) = new_game()
+    wait(100h)
+    ann.ask(0, "PARIS")
+    signed_in("admin").send(Server.rulings.refuse(ann.game_id, "PARIS", ""))
+    ann.ask(0, "NALBS")
+    ann.take_back()
+    ann.ask(0, "STEEK")
+    wait(68h)
+    bo.client.send(Server.moves.claim_win(bo.game_id))
+    expect ann.game().board.ending is some(:abandoned(:across)) and ann.game().doubt is none
+  })
+}
