@@ -14,6 +14,7 @@ Secrets
 - My rival is never sent a letter of mine that doesn't show on the sock, until they guess its word or the game ends. That's so even if they're a host or an admin.
 - A square shows a letter only when both of its threads are there, and then only the top one.
 - A wrong guess tells the guesser that it's wrong, and nothing more.
+- My rival is never sent a word of mine that's with the host or was refused, or the host's reason.
 - Only its two players can open a game.
 
 Scoring
@@ -21,9 +22,10 @@ Scoring
 - Each word pays once, and nothing else scores.
 
 Play
-- Nobody moves out of turn, or for someone else.
+- Nobody moves out of turn, or for someone else. A turn is one move, and nobody gets more guesses than were agreed.
 - A word that has been woven is never changed or taken out.
 - A word that isn't in the list is woven only when a host who isn't in that game allows it.
+- A game ends only when neither player has a move, when a player gives up for themselves, or when the one who is waiting claims it after seven days.
 - A finished game never changes.
 - Nobody is put in a game that they didn't offer or accept, and nobody plays themselves.
 

@@ -9,23 +9,40 @@ A word duel for two friends and one worn-out sock. One weaves five-letter words 
 It starts with no settings. To have a host, set ADMIN_EMAIL and ADMIN_PASSWORD. That admin can make others hosts on the People screen, which is needed for the admin's own games.
 
 ## What's proved
-For every mutation (`State.rules` in src/state.stet):
-- A word pays exactly the number of its letters that were hidden just before, and its payout never changes afterward.
+For every mutation, even one that's added later (`State.rules` in src/state.stet):
+- A guess pays only if it's the word, and then pays exactly the number of its letters that were hidden just before. That payout never changes afterward.
 - A woven word is never changed or removed, and a finished game's words, scores and result never change.
-- A player weaves and scores only for themselves, in their own turn.
-- A word that the list's lookup doesn't find is only added to a game by a host from outside it, and is the one that was waiting for a ruling. The lookup is only tested.
-- A game is between the member who sent its challenge and the one who accepted it.
+- One change makes at most one move in a game, and the history says truly what it was.
+- A player weaves and guesses only for themselves, in their own turn, and within the agreed number of guesses. The turn then goes to their rival, unless the rival has no move.
+- A game ends only when neither player has a move, when a player gives up for themselves, or when the one who is waiting claims it seven days or more after the turn began. Only a move restarts those days, and nothing backdates them.
+- Only its weaver asks about a doubtful word or takes it back, and only a host from outside the game refuses it.
+- A word that the list's lookup doesn't find is only added to a game by such a host, and is the one that was waiting for a ruling in that turn. The lookup is only tested.
+- A game is between the member who sent its challenge and the one who accepted it, with the sides and the length that were offered.
 
-For the functions that decide (src/sock.stet, src/secrecy.stet):
-- A guess that's accepted scores just when it's the word, and adds its hidden letters to the guesser's score alone.
-- Until a game is over, what its screen is sent doesn't depend on the hidden letters of the rival's unguessed words. Nor do the duel's checks on a weave or a guess.
+For scoring (src/sock.stet), a guess that's accepted scores just when it's the word, and adds its hidden letters to the guesser's score alone.
 
-The compiler also checks that only the rules and three functions in src/access.stet can open a saved game or a doubtful word. The proofs take Stet's store on trust.
+For the rival's secrets, which are the hidden letters of their unguessed words, a word of theirs that's with the host or was refused, and the host's reason (src/secrecy.stet and its two parts):
+- Until a game is over, what its screen is sent doesn't depend on those. Nor does the row that's made for it in the first screen's list. Putting those rows together is only tested.
+- A player's screen is sent each woven letter that isn't secret, and all of them once the game is over. Nobody else can open it. That the game replaces its challenge at that address is only tested.
+- A wrong guess tells only that it's wrong. Its reply, and the screen and the row afterward, are the same whatever the hidden letters were. A right guess uncovers no other word.
+- A weave tells only its lane and the letters that it puts on show, even if a host allowed the word.
+- Asking about a word, taking it back and having it refused tell the rival nothing of the word.
+- The reply to a player who weaves, asks, takes back, gives up, claims or tries to rule in their own game doesn't depend on those secrets.
+
+Where the proofs stop:
+- Each proof of secrecy is about one of today's routes and one game. None covers timing, or a route that's added later.
+- The rules judge what's saved, so they don't say that it's the word or the lane that the player chose. They cover this build's changes, and not rows that another saved.
+- They take Stet's store and sign-in on trust, and say nothing of a call that panics.
+
+The compiler also checks that only the rules and three functions in src/access.stet can open a saved game or a doubtful word, and that no change skips the rules' proofs.
+
+## What's checked at run time
+That only a host can set someone else's name is checked on every change, and isn't proved. The proved rules are checked then too.
 
 ## What's only tested
-- That no other route gives away a hidden letter, that a move doesn't copy one into the history, and that a rival can't see a word that's with the host. src/access.tests plays a scene with two different secrets, and compares the replies.
-- That fair moves are accepted, whose turn is next, the limit on guesses, that every game ends, and who wins.
-- Giving up, claiming a win, the standings, names and accounts.
+- That no other route gives away a secret, and nor does the list of games as a whole. src/secrecy.tests and src/access.tests play scenes with two different secrets, for each side, and compare the replies. Withdrawing an invitation, which touches no game, is left out of most of them.
+- That fair moves are accepted and saved as they were typed, that every game ends, and who wins.
+- Who may see or call off a challenge, which games the list has, the standings, names and accounts.
 - Races, lost replies, crashes, and everything that the page shows.
 
 Hosts are trusted. Nothing stops one from telling a player a doubtful word, or an admin from making a second account of their own a host.
