@@ -1,5 +1,6 @@
 // What the server saves, and the rules that it follows. Rows are held in memory, and each change is
 // synced to a log on disk before the reply is sent.
+import unicode
 import server/members
 import server/private_rows { Private }
 import server/saved_state
@@ -14,6 +15,13 @@ import ./roles { Role }
 // A form shows the message that follows each `where`.
 pub type UserName = Text
   where not it.is_blank() and it.char_count() <= 100, "Enter a name of up to 100 characters."
+
+// This isn't unique, or a store in which two people already share a name wouldn't open.
+pub data NameIndexes { name_key: store.Index<Text> }
+
+pub NameIndexes is store.Indexes<Text, UserName> {
+  fn add_keys(edit self, _id: Text, name: UserName) { @name_key.add(unicode.name_key(name)) }
+}
 
 // An offer of a game. With no `to_id`, anyone may accept it. `side` is the challenger's.
 pub data Challenge { from_id: Text, to_id: Text?, side: Side, length: Length, sent: Moment }
@@ -60,7 +68,7 @@ pub data Doubt { side: Side, lane: Lane, word: Word, asked: Moment, refusal: Rea
 
 pub type State {
   // By user id. Show these to others, and not email addresses.
-  pub names: store.Table<Text, UserName> = store.Table(),
+  pub names: store.Table<Text, UserName, store.InMemory, NameIndexes> = store.Table(),
   pub challenges: store.Table<Text, Challenge> = store.Table(),  // by id
 
   // A game has the id of the challenge that it came from, so one link leads to both.
@@ -109,6 +117,13 @@ pub State is saved_state.Stored {
       "only a host can set someone else's name",
       only_own_name or tx.role >= Role.host.rank(),
     )
+
+    are_free = names.all_new_values(
+      before.names,
+      name => unicode.name_key(name),
+      key => names.count_by(it => it.name_key, key) == 1,
+    )
+    tx.guard_rule("nobody gets a name that someone else has", are_free)
 
     is_own_offer = challenges.all_changes(
       before.challenges,

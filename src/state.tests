@@ -68,6 +68,15 @@ test "only a host can set someone else's name" {
   expect is_allowed("bo", Role.host.rank(), current => current.names.put("ann", "Ann"))
 }
 
+test "nobody gets a name that someone else has, though two who share one can carry on" {
+  var shared = sample_state()
+  for id in ["ann", "bo"] { shared.names.put(id, "Admin") }
+  expect broken_rule("cy", before: shared, current => current.names.put("cy", " ADMIN"))
+    == "nobody gets a name that someone else has"
+  expect broken_rule("cy", before: shared, current => current.names.put("cy", "Cy")) is none
+  expect broken_rule("bo", before: shared, current => current.names.put("bo", "Bo")) is none
+}
+
 fn offer_to(to_id: Text?) -> Challenge {
   Challenge { from_id: "ann", to_id, side: :across, length: :crew, sent: Moment.epoch() }
 }
