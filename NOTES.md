@@ -49,5 +49,6 @@ Play
 - A move from a screen that has missed a turn is refused.
 - Two people can have only one challenge waiting between them, and each person only one that's open to anyone.
 - Nobody can take a name that someone else has, so that a challenge goes to the right person.
+- An admin who is added by ADMIN_EMAIL is called Admin, or if that's taken, Admin 2 and so on.
 - The first screen lists a member's last 30 finished games. An older one still opens by its link.
 - Someone who has been disabled can't be challenged, and their challenges are removed. Their games stay.

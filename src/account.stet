@@ -33,12 +33,19 @@ const name_is_taken: Literal = "Someone already has that name."
 
 // A rival is picked by name, so no two people may have the same one.
 fn is_taken(db: State, user_id: Str, name: Str) -> Bool {
-  wanted = unicode.name_key(name)
-  for row in db.names.all() {
-    if row.key() != user_id and unicode.name_key(row.value()) == wanted { return true }
+  holders = db.names.all_with_key(it => it.name_key, unicode.name_key(name))
+  holders.keys().any(id => id != user_id)
+}
+
+// For an admin who comes from the settings, and so can't be asked for another name.
+pub fn free_admin_name(db: State, user_id: Str) -> UserName {
+  var name: UserName = "Admin", number = 1
+  while is_taken(db, user_id, name) {
+    number += 1
+    name = "Admin {number}"
   }
 
-  false
+  name
 }
 
 export query is_host(user: User) -> Bool { user.role >= Role.host.rank() }
