@@ -101,6 +101,15 @@ test "a member can change their name, but nobody can take another's" with scenar
   })
 }
 
+test "nobody can pass for another by characters that don't show" with scenarios, test_tabs {
+  play(() => {
+    (tab, _) = (joined("ann").open_tab("/account"), joined("bo"))
+    tab.type("The name that others see", each("b\u{200b}o", "bo\u{200e}", "\u{202e}ob", "\u{3164}"))
+    tab.click("Change name")
+    expect signed_in("ann").send(Server.account.my_name()) == "ann"
+  })
+}
+
 test "a visitor can read how to play, and so can a member" with scenarios, test_tabs {
   play(() => {
     for tab in [open_tab("/"), joined("ann").open_tab("/how-to-play")] {
