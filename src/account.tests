@@ -119,3 +119,51 @@ test "a visitor can read how to play, and so can a member" with scenarios, test_
     }
   })
 }
+
+// ## Names that look alike
+
+// Ways to change a name that a reader wouldn't notice.
+type Disguise = invisible(at: u8, which: u16) | wider_space(which: u8) | other_form | backward
+
+// The first and the last of each run of characters that have it.
+fn chars_with(property: Str) -> List<Char> {
+  ranges = unicode.property_ranges(property) else panic("no such property")
+  ranges.filter_map(code => Char.of(code))
+}
+
+const invisible_chars = chars_with("Default_Ignorable_Code_Point") + ['\u{0}', '\u{7f}', '\u{2800}']
+const spaces = chars_with("White_Space")
+
+fn disguised(name: Str, disguise: Disguise) -> Text {
+  var letters = name.chars.list().map(letter => "{letter}")
+  match disguise {
+    :invisible(at, which) => {
+      letters.insert(
+        Int(at) % (letters.size + 1),
+        "{invisible_chars[Int(which) % invisible_chars.size]}",
+      )
+      letters.join("")
+    }
+    :wider_space(which) => name.replace("L", "{spaces[Int(which) % spaces.size]}L")
+    :other_form => name.replace("ë", "e\u{308}").replace("Z", "\u{1d5b9}")
+    :backward => "\u{202e}{letters.reversed().join("")}"
+  }
+}
+
+test "however a name is disguised, it's still taken, or still blank" (disguises: [Disguise?; 4]) {
+  var db = State {}, name = Text(each("Zoë Lee", "\u{200e}"))
+  set_name(edit db, "zoe", "Zoë Lee")
+  for disguise in disguises.filter_map(it => it) { name = disguised(name, disguise) }
+  expect set_name(edit db, "stranger", name) fails e and e.kind is :invalid
+}
+
+test "names that look different are all allowed, and are kept as they were typed" {
+  var db = State {}
+  persian = "\u{639}\u{644}\u{6cc}\u{200c}\u{631}\u{636}\u{627}\u{200f}"
+  farmer = "\u{1f469}\u{200d}\u{1f33e}"
+  longest = "\u{fdfa}".repeat(100)  // Each of these stands for 18 characters.
+  for i, name in ["Zoë Lee", "Zoe Lee", "Zoë Lee 2", "Zoë-Lee", "李", persian, farmer, longest] {
+    set_name(edit db, "{i}", name)
+    expect name_of(db, "{i}") == name
+  }
+}
