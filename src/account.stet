@@ -1,10 +1,10 @@
 // Joining, signing in, and a user's own account.
 import calls { Edit }
 import error
-import unicode
 import server/backend { Password, Session, User }
 import ../share/joining { anyone_may_join }
 import ./account_mail
+import ./name_looks
 import ./roles { Role }
 import ./state { database, State }
 
@@ -25,15 +25,19 @@ export mutation rename(user: User, edit db: State, name: Edit<UserName>) -> User
 }
 
 pub fn set_name(edit db: State, user_id: Str, name: UserName) {
-  if is_taken(db, user_id, name) { fail calls.invalid(name_is_taken, field: "name") }
+  if objection_to(db, user_id, name) is some(why) { fail calls.invalid(why, field: "name") }
   db.names.put(user_id, name)
 }
 
-const name_is_taken: Literal = "Someone already has that name."
+fn objection_to(db: State, user_id: Str, name: Str) -> Literal? {
+  if name_looks.key(name).is_empty() { return "Enter a name that others can see." }
+  if name_looks.reorders_text(name) { return "That name has hidden characters, so type it afresh." }
+  if is_taken(db, user_id, name) { "Someone already has that name." } else { none }
+}
 
 // A rival is picked by name, so no two people may have the same one.
 fn is_taken(db: State, user_id: Str, name: Str) -> Bool {
-  holders = db.names.all_with_key(it => it.name_key, unicode.name_key(name))
+  holders = db.names.all_with_key(it => it.name_key, name_looks.key(name))
   holders.keys().any(id => id != user_id)
 }
 
@@ -67,8 +71,8 @@ export mutation join(
   if not anyone_may_join { fail calls.forbidden("You need an invitation to join.") }
   account_mail.check_can_send()
   backend.sign_up_with_code(edit session, email, password, code, database, (draft, user) => {
-    if is_taken(draft.state, user.id, name) {
-      fail error.with_sentence(error.conflict(), name_is_taken)
+    if objection_to(draft.state, user.id, name) is some(why) {
+      fail error.with_sentence(error.conflict(), why)
     }
 
     draft.state.names.insert(user.id, name)

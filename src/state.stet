@@ -1,6 +1,5 @@
 // What the server saves, and the rules that it follows. Rows are held in memory, and each change is
 // synced to a log on disk before the reply is sent.
-import unicode
 import server/members
 import server/private_rows { Private }
 import server/saved_state
@@ -10,6 +9,7 @@ import ../share/length { Length }
 import ../share/words { Word }
 import ./duel { Duel }
 import ./game_rules
+import ./name_looks
 import ./roles { Role }
 
 // A form shows the message that follows each `where`.
@@ -20,7 +20,7 @@ pub type UserName = Text
 pub data NameIndexes { name_key: store.Index<Text> }
 
 pub NameIndexes is store.Indexes<Text, UserName> {
-  fn add_keys(edit self, _id: Text, name: UserName) { @name_key.add(unicode.name_key(name)) }
+  fn add_keys(edit self, _id: Text, name: UserName) { @name_key.add(name_looks.key(name)) }
 }
 
 // An offer of a game. With no `to_id`, anyone may accept it. `side` is the challenger's.
@@ -120,7 +120,7 @@ pub State is saved_state.Stored {
 
     are_free = names.all_new_values(
       before.names,
-      name => unicode.name_key(name),
+      name => name_looks.key(name),
       key => names.count_by(it => it.name_key, key) == 1,
     )
     tx.guard_rule("nobody gets a name that someone else has", are_free)
