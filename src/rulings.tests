@@ -1,6 +1,6 @@
 import tasks
 import test_tabs { css }
-import server/scenarios { becomes_true }
+import server/scenarios { becomes_true, wait }
 import ./account { signed_in }
 import ./main { play }
 import ./people { invited }
@@ -149,6 +149,22 @@ test "a player takes a word back, and a host needn't give a reason" with test_ta
     hosts.click("Refuse QZXJK")
     hosts.click("Refuse it")
     expect becomes_true(5s, () => anns.is_visible("The host refused QZXJK."))
+  })
+}
+
+test "taking a word back too late leaves the next one with the host" with test_tabs {
+  play(() => {
+    (ann, bo) = new_game()
+    ann.ask(0, "STEEK")
+    phone = ann.open_game()
+    phone.set_network(:late_request(5s))
+    phone.click("Take it back")
+
+    signed_in("admin").send(Server.rulings.allow(ann.game_id, "STEEK"))
+    bo.weave(0, "DARNS")
+    ann.ask(1, "NALBS")
+    wait(20s)
+    expect ann.game().doubt?.word == "NALBS"
   })
 }
 
