@@ -61,7 +61,7 @@ test "nobody but Ann can tell what her covered letters are" with scenarios {
       bo.guess(0, "SHARP")
       ann.weave(3, "KNITS")
       bo.ask(2, "STEEK")
-      bo.client.send(Server.rulings.take_back(bo.game_id))
+      bo.take_back("STEEK")
     },
     except: ["POST /_calls/moves/guess"],
   )
@@ -85,7 +85,7 @@ test "a rival who is a host can't tell which word is waiting for a ruling" with 
     )
 
     _ = bo.client.post_call(Server.rulings.allow(ann.game_id, "NALBS"))
-    _ = bo.client.post_call(Server.rulings.take_back(ann.game_id))
+    _ = bo.client.post_call(Server.rulings.take_back(ann.game_id, "NALBS"))
     _ = bo.client.post_call(Server.moves.weave(ann.game_id, seen, 0, "NALBS"))
     _ = bo.client.post_call(Server.moves.guess(ann.game_id, seen, 0, "NALBS"))
   })

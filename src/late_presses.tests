@@ -40,7 +40,7 @@ test "a press that comes after its turn or its word has gone changes nothing" wi
     tab.set_network(:late_request(5s))
     tab.click(button)
 
-    if is_about_a_word { ann.take_back() }
+    if is_about_a_word { ann.take_back("STEEK") }
     if turn_passes {
       ann.weave(2, "PATCH")
       bo.weave(1, "HEELS")

@@ -165,7 +165,7 @@ test "asking a host, being refused and taking a word back don't restart the seve
     ann.ask(0, "PARIS")
     signed_in("admin").send(Server.rulings.refuse(ann.game_id, "PARIS", ""))
     ann.ask(0, "NALBS")
-    ann.take_back()
+    ann.take_back("NALBS")
     ann.ask(0, "STEEK")
     wait(68h)
     bo.client.send(Server.moves.claim_win(bo.game_id))

@@ -48,7 +48,7 @@ pub fn Player.ask(self, lane: Lane, word: Word) {
   @client.send(Server.rulings.ask(@game_id, @moves_seen(), lane, word))
 }
 
-pub fn Player.take_back(self) { @client.send(Server.rulings.take_back(@game_id)) }
+pub fn Player.take_back(self, word: Word) { @client.send(Server.rulings.take_back(@game_id, word)) }
 
 pub fn Player.give_up(self) { @client.send(Server.moves.give_up(@game_id)) }
 
@@ -64,7 +64,7 @@ pub fn weave_everything(across: Player, down: Player) {
 pub fn practice_every_move(spy: (TestClient, Text), partner: (TestClient, Text)) {
   (across, down) = game_between(spy, partner)
   across.ask(0, "QZXJK")
-  across.take_back()
+  across.take_back("QZXJK")
   across.weave(0, "CLOTH")
   down.weave(0, "SPOOL")
   across.guess(0, "SPOOL")

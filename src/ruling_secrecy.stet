@@ -60,18 +60,21 @@ pub fn asking_keeps_secrets(
   proof_only(not applies or stay_alike(first, second, asker.id, viewer, id))
 }
 
+// The rival may take back a different word in each store.
 pub fn taking_back_keeps_secrets(
   a: State,
   b: State,
   viewer: User,
   asker: User,
   id: Text,
+  word: (Text, Text),
 ) -> ProofOnly<Bool> fails nothing {
   claim result
 
-  first = changed(a, (edit db) => rulings.take_back(asker, edit db, id))
-  second = changed(b, (edit db) => rulings.take_back(asker, edit db, id))
-  proof_only(not agree_on_game(a, b, viewer, id) or stay_alike(first, second, asker.id, viewer, id))
+  first = changed(a, (edit db) => rulings.take_back(asker, edit db, id, word.0))
+  second = changed(b, (edit db) => rulings.take_back(asker, edit db, id, word.1))
+  spec applies = agree_on_game(a, b, viewer, id) and (asker.id != viewer.id or word.0 == word.1)
+  proof_only(not applies or stay_alike(first, second, asker.id, viewer, id))
 }
 
 // The rival may be given a different reason in each store.

@@ -41,8 +41,10 @@ export mutation ask(
   db.save_doubt(id, Doubt { side: seat.side, lane, word, asked: tx.now })
 }
 
-export mutation take_back(user: User, edit db: State, id: Text) {
-  if access.seat(db, user, id).doubt is none {
+// This names its word, since a late request mustn't take back the next one.
+export mutation take_back(user: User, edit db: State, id: Text, word: Text) {
+  seat = access.seat(db, user, id)
+  if not seat.is_with_host or seat.doubt?.word != word {
     fail calls.invalid("That word is no longer with the host.")
   }
 

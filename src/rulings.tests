@@ -29,6 +29,7 @@ test "after a refusal it's still the weaver's turn, and only they are told why" 
     ((ann, bo), host) = (new_game(), signed_in("admin"))
     ann.ask(0, "PARIS")
     host.send(Server.rulings.refuse(ann.game_id, "PARIS", "It's a name."))
+    expect ann.take_back("PARIS") fails e and e.message.contains("no longer with the host")
     expect ann.game().doubt is some(doubt) and doubt.refusal == "It's a name."
     expect bo.game().doubt is none and not bo.game().is_with_host
     expect host.send(Server.rulings.allow(ann.game_id, "PARIS")) fails e and e.kind is :not_found
@@ -45,8 +46,8 @@ test "a player can only ask in their turn, and then has to wait or take the word
     ann.ask(0, "NALBS")
     expect ann.weave(1, "SHEEP") fails e and e.message.contains("with the host")
     expect ann.ask(1, "PARIS") fails e and e.message.contains("with the host")
-    expect bo.client.send(Server.rulings.take_back(bo.game_id)) fails e and e.kind is :invalid
-    ann.client.send(Server.rulings.take_back(ann.game_id))
+    expect bo.take_back("NALBS") fails e and e.kind is :invalid
+    ann.take_back("NALBS")
     ann.weave(1, "SHEEP")
   })
 }
@@ -55,7 +56,7 @@ test "a ruling doesn't pass to a word that has been swapped in" {
   play(() => {
     (ann, _) = new_game()
     ann.ask(0, "NALBS")
-    ann.client.send(Server.rulings.take_back(ann.game_id))
+    ann.take_back("NALBS")
     ann.ask(0, "QZXJK")
     expect signed_in("admin").send(Server.rulings.allow(ann.game_id, "NALBS")) fails e
       and e.message.contains("taken back")

@@ -60,7 +60,7 @@ fn play_on(table: Table, near_miss: Word) {
   expect bo.guess(lane, near_miss) fails e and e.message.contains("already tried")
   bo.ask(2, "STEEK")
   look_around(bo)
-  bo.take_back()
+  bo.take_back("STEEK")
   bo.guess(2, "PATCH")
   expect spelled(bo.game().board.theirs)[lane] == "S...."
 }
@@ -125,7 +125,7 @@ test "only Ann can tell which word a host has refused, or why" {
     for call in [
       Server.rulings.allow(id, "PARIS"),
       Server.rulings.refuse(id, "PARIS", ""),
-      Server.rulings.take_back(id),
+      Server.rulings.take_back(id, "PARIS"),
       Server.rulings.ask(id, seen, 0, "PARIS"),
       Server.moves.weave(id, seen, 0, "PARIS"),
       Server.moves.guess(id, seen, table.lane, "PARIS"),
