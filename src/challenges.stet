@@ -3,6 +3,7 @@ import calls
 import unicode
 import server/backend { Tx, User }
 import server/private_rows { Private }
+import server/store
 import ../share/grid { Side }
 import ../share/length { Length }
 import ./access { Relation, VisibleChallenge }
@@ -36,6 +37,8 @@ pub fn listed(db: State, visible: VisibleChallenge) -> ListedChallenge {
 }
 
 export query waiting(user: User, db: State) -> List<ListedChallenge> {
+  claim never uses store.Table.all
+
   access.challenges(db, user).map(visible => listed(db, visible))
 }
 
@@ -60,6 +63,8 @@ export mutation send(
   side: Side,
   length: Length,
 ) -> Text {
+  claim never uses store.Table.all
+
   if rival_id == user.id { fail calls.invalid("You can't challenge yourself.") }
   if rival_id is some(rival) and (tx.members.get(rival)?.disabled else true) {
     fail calls.invalid("That person isn't a member.")

@@ -1,5 +1,6 @@
 // What a player is shown of their games.
 import server/backend { Now, User }
+import server/store
 import ../share/grid { Lane, lanes }
 import ./access { Seat }
 import ./account
@@ -26,6 +27,8 @@ pub data OpenGame {
 pub type Stage = offered(ListedChallenge) | begun(OpenGame)
 
 export query one(user: User, db: State, now: Now, id: Text) -> Stage {
+  claim never uses store.Table.all
+
   if db.challenges.has(id) {
     return :offered(challenges.listed(db, access.challenge(db, user, id)))
   }
@@ -63,6 +66,8 @@ const max_finished = 30
 
 // The game that moved last comes first.
 export query mine(user: User, db: State) -> Basket {
+  claim never uses store.Table.all
+
   var basket = Basket { under_way: [], finished: [] }
   for seat in reverse access.seats(db, user).sorted_by(it => it.game.turn_began) {
     if not seat.duel.is_over() {

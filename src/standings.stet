@@ -1,6 +1,7 @@
 // Everyone's record, from the games that are over.
 import fields
 import server/backend { User }
+import server/store
 import ./access
 import ./account
 import ./state { State }
@@ -17,6 +18,8 @@ pub data Standing {
 pub Standing is fields.Fields
 
 export query all(_user: User, db: State) -> List<Standing> {
+  claim never uses store.Table.all
+
   var by_player = Map<Text, Standing>()
   for final in access.final_scores(db) {
     id = final.player_id
