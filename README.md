@@ -34,7 +34,7 @@ Where the proofs stop:
 - The rules judge what's saved, so they don't say that it's the word or the lane that the player chose. They cover this build's changes, and not rows that another saved.
 - They take Stet's store and sign-in on trust, and say nothing of a call that panics.
 
-The compiler also checks that only the rules and three functions in src/access.stet can open a saved game or a doubtful word, and that no change skips the rules' proofs.
+The compiler also checks that only the rules, the games' indexes and two functions in src/access.stet can open a saved game or a doubtful word, and that no change skips the rules' proofs.
 
 ## What's checked at run time
 That only a host can set someone else's name is checked on every change, and isn't proved. The proved rules are checked then too.

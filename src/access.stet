@@ -3,8 +3,8 @@
 import calls
 import server/backend { User }
 import ../share/grid { Side }
-import ./duel { Duel, Outcome }
-import ./state { Challenge, Doubt, Game, State, contents }
+import ./duel { Duel }
+import ./state { Challenge, Doubt, Game, State, contents, open_to_all }
 
 // A stranger gets this whether or not there's such a game.
 const no_such_game =
@@ -25,14 +25,9 @@ pub data VisibleChallenge { id: Text, offer: Challenge, relation: Relation }
 
 // The newest comes first.
 pub fn challenges(db: State, user: User) -> List<VisibleChallenge> {
-  var visible = List<VisibleChallenge>()
-  for row in db.challenges.all().reversed() {
-    offer = row.value()
-    found = relation(user, offer) else continue
-    visible.push(VisibleChallenge { id: row.key(), offer, relation: found })
-  }
-
-  visible
+  open = db.challenges.all_with_key(it => it.recipient, open_to_all).keys()
+  ids = Set.of(db.challenges_with(user.id) + open).keys()
+  ids.sorted().reversed().map(id => challenge(db, user, id))
 }
 
 pub fn challenge(db: State, user: User, id: Str) -> VisibleChallenge {
@@ -92,29 +87,14 @@ pub fn seat(db: State, user: User, id: Str) -> Seat {
   }
 }
 
-pub fn seats(db: State, user: User) -> List<Seat> {
-  db.games.all_with_key(it => it.player, user.id).keys().map(id => seat(db, user, id))
+// In both of these, the game that moved last comes first.
+pub fn seats_under_way(db: State, user: User) -> List<Seat> {
+  db.games.all_by(it => it.under_way).under(user.id).reversed().keys().map(id => seat(db, user, id))
 }
 
-pub data FinalScore { player_id: Text, points: Int, outcome: Outcome }
-
-// This is all that may be told of other people's games.
-pub fn final_scores(db: State) -> List<FinalScore> {
-  var scores = List<FinalScore>()
-  for row in db.games.all() {
-    game = row.value()
-    duel = contents(game.duel)
-    for side in Side.all {
-      outcome = duel.outcome_for(side) else continue
-      scores.push(FinalScore {
-        player_id: game.player(side),
-        points: duel.sock.score(side),
-        outcome,
-      })
-    }
-  }
-
-  scores
+pub fn finished_seats(db: State, user: User, limit: Size) -> List<Seat> {
+  latest = db.games.all_by(it => it.finished).under(user.id).reversed().limit(limit)
+  latest.keys().map(id => seat(db, user, id))
 }
 
 // ## Doubtful words

@@ -12,6 +12,8 @@ pub type UserName = state.UserName
 
 pub fn name_of(db: State, user_id: Str) -> Text { db.names.get(user_id) else "" }
 
+pub fn member_ids(db: State) -> List<Text> { db.names.all().keys() }
+
 export query my_name(user: User, db: State) -> UserName { own_name(db, user) }
 
 fn own_name(db: State, user: User) -> UserName {

@@ -121,8 +121,5 @@ export mutation call_off(user: User, edit db: State, id: Text) {
 
 // For someone who has left, since they can't answer a challenge or play one.
 pub fn remove_all_with(edit db: State, person_id: Str) {
-  for id in db.challenges.all().keys() {
-    offer = db.challenges.get(id) else continue
-    if offer.from_id == person_id or offer.to_id == person_id { db.challenges.remove(id) }
-  }
+  for id in db.challenges_with(person_id) { db.challenges.remove(id) }
 }

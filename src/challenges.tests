@@ -33,6 +33,17 @@ test "each member can have one challenge that's open to anyone" with scenarios {
   })
 }
 
+test "a member's list has their own and the open challenges, once each and newest first"
+    with scenarios {
+  play(() => {
+    (ann, bo, cy) = (invited("ann"), invited("bo"), invited("cy"))
+    anyone: Text? = none
+    offers = [(ann, some(bo.1)), (bo, anyone), (cy, some(ann.1)), (ann, anyone), (bo, some(cy.1))]
+    ids = offers.map(((from, to)) => from.0.send(Server.challenges.send(to, :across, :crew)))
+    expect ann.0.send(Server.challenges.waiting()).map(it => it.id) == ids[..4].reversed()
+  })
+}
+
 test "only the person who was challenged can accept" with scenarios {
   play(() => {
     ((ann, _), (bo, bo_id), (cy, _)) = (invited("ann"), invited("bo"), invited("cy"))

@@ -68,16 +68,10 @@ const max_finished = 30
 export query mine(user: User, db: State) -> Basket {
   claim never uses store.Table.all
 
-  var basket = Basket { under_way: [], finished: [] }
-  for seat in reverse access.seats(db, user).sorted_by(it => it.game.turn_began) {
-    if not seat.duel.is_over() {
-      basket.under_way.push(listed(db, seat))
-    } else if basket.finished.size < max_finished {
-      basket.finished.push(listed(db, seat))
-    }
+  Basket {
+    under_way: access.seats_under_way(db, user).map(seat => listed(db, seat)),
+    finished: access.finished_seats(db, user, max_finished).map(seat => listed(db, seat)),
   }
-
-  basket
 }
 
 pub fn listed(db: State, seat: Seat) -> ListedGame {

@@ -22,9 +22,9 @@ import ./state { database }
 claim never uses private_rows.read_as except [
   access.seat,
   access.hearing,
-  access.final_scores,
   state.State.rules,
 ]
+claim never uses private_rows.Private.read_for_index except [state.GameIndexes.add_keys]
 
 fn main() {
   system.private_file_modes()  // so that this machine's other users can't read what it saves

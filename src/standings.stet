@@ -2,35 +2,32 @@
 import fields
 import server/backend { User }
 import server/store
-import ./access
 import ./account
+import ./duel { Outcome }
 import ./state { State }
 
-pub data Standing {
-  id: Text,
-  name: Text,
-  won: Int = 0,
-  drawn: Int = 0,
-  lost: Int = 0,
-  points: Int = 0,
-}
+pub data Standing { id: Text, name: Text, won: Int, drawn: Int, lost: Int, points: Int }
 
 pub Standing is fields.Fields
 
 export query all(_user: User, db: State) -> List<Standing> {
-  claim never uses store.Table.all
+  claim never uses store.Table.all except [account.member_ids]
 
-  var by_player = Map<Text, Standing>()
-  for final in access.final_scores(db) {
-    id = final.player_id
-    edit standing = by_player.get_or_insert(id, Standing { id, name: account.name_of(db, id) })
-    standing.points += final.points
-    match final.outcome {
-      :won => standing.won += 1
-      :drawn => standing.drawn += 1
-      :lost => standing.lost += 1
-    }
+  everyone = account.member_ids(db).map(id => standing_of(db, id))
+  everyone.filter(it => it.won + it.drawn + it.lost > 0)
+}
+
+fn standing_of(db: State, id: Str) -> Standing {
+  Standing {
+    id,
+    name: account.name_of(db, id),
+    won: count_games(db, id, :won),
+    drawn: count_games(db, id, :drawn),
+    lost: count_games(db, id, :lost),
+    points: Outcome.all.sum(outcome => Int(db.games.sum_by(it => it.outcome, (id, Int(outcome))))),
   }
+}
 
-  by_player.values()
+fn count_games(db: State, id: Str, outcome: Outcome) -> Int {
+  db.games.count_by(it => it.outcome, (id, Int(outcome)))
 }

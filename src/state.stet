@@ -26,8 +26,20 @@ pub NameIndexes is store.Indexes<Text, UserName> {
 // An offer of a game. With no `to_id`, anyone may accept it. `side` is the challenger's.
 pub data Challenge { from_id: Text, to_id: Text?, side: Side, length: Length, sent: Moment }
 
-// The duel has the secret words, so only access.stet and the rules below can look inside it. Its
-// owner is the game's id.
+// An open challenge's `recipient` is `open_to_all`.
+pub data ChallengeIndexes { sender: store.Index<Text>, recipient: store.Index<Text> }
+
+pub const open_to_all = ""
+
+pub ChallengeIndexes is store.Indexes<Text, Challenge> {
+  fn add_keys(edit self, _id: Text, offer: Challenge) {
+    @sender.add(offer.from_id)
+    @recipient.add(offer.to_id else open_to_all)
+  }
+}
+
+// The duel has the secret words, so only access.stet, and the indexes and rules below, can look
+// inside it. Its owner is the game's id.
 pub data Game { across_id: Text, down_id: Text, turn_began: Moment, duel: Private<Duel> }
   where across_id != down_id
 
@@ -51,13 +63,25 @@ pub fn Game.may_be_hosted_by(self, user_id: Str, rank: Int) -> Bool {
   rank >= Role.host.rank() and @side_of(user_id) is none
 }
 
-pub data GameIndexes { player: store.Index<Text> }
+// Each key begins with a player's id. Any code can read these, so they mustn't depend on a secret.
+pub data GameIndexes {
+  under_way: store.Index<(Text, Moment)>,
+  finished: store.Index<(Text, Moment)>,
+  outcome: store.Index<(Text, Int)>,  // Its amounts are the player's final scores.
+}
 
 pub GameIndexes is store.Indexes<Text, Game> {
   fn add_keys(edit self, _id: Text, game: Game) {
-    @player.add(game.across_id)
-    @player.add(game.down_id)
+    @add_player(game, :across)
+    @add_player(game, :down)
   }
+}
+
+fn GameIndexes.add_player(edit self, game: Game, side: Side) {
+  (id, duel) = (game.player(side), game.duel.read_for_index(@outcome))
+  outcome = duel.outcome_for(side) else return @under_way.add((id, game.turn_began))
+  @finished.add((id, game.turn_began))
+  @outcome.add_amount((id, Int(outcome)), duel.sock.score(side))
 }
 
 pub type Reason = Text where it.char_count() <= 200, "Keep the reason to 200 characters."
@@ -69,7 +93,7 @@ pub data Doubt { side: Side, lane: Lane, word: Word, asked: Moment, refusal: Rea
 pub type State {
   // By user id. Show these to others, and not email addresses.
   pub names: store.Table<Text, UserName, store.InMemory, NameIndexes> = store.Table(),
-  pub challenges: store.Table<Text, Challenge> = store.Table(),  // by id
+  pub challenges: store.Table<Text, Challenge, store.InMemory, ChallengeIndexes> = store.Table(),
 
   // A game has the id of the challenge that it came from, so one link leads to both.
   pub games: store.Table<Text, Game, store.InMemory, GameIndexes> = store.Table(),
@@ -77,6 +101,12 @@ pub type State {
 }
 
 pub State is store.Tables
+
+// The ids of the challenges that this person has sent or been sent.
+pub fn State.challenges_with(self, person_id: Str) -> List<Text> {
+  @challenges.all_with_key(it => it.sender, person_id).keys()
+    + @challenges.all_with_key(it => it.recipient, person_id).keys()
+}
 
 // Saves a duel after a move, which begins the next turn.
 pub fn State.save_duel(edit self, id: Str, duel: Duel, now: Moment) {
