@@ -4,6 +4,7 @@ import server/scenarios { anonymous, becomes_true }
 import ./account { join_by_form, signed_in }
 import ./main { play }
 import ./people { invited }
+import ./players { game_between }
 
 test "a challenge goes to another member, and only one can wait between two people" with scenarios {
   play(() => {
@@ -91,6 +92,21 @@ test "someone who has been disabled can't be challenged, and their challenges go
     expect ann.send(Server.challenges.rivals()).map(it => it.name) == ["Admin", "cy"]
     expect ann.send(Server.challenges.send(bo_id, :across, :crew)) fails e
       and e.message == "That person isn't a member."
+  })
+}
+
+test "a member can have 100 games under way, and has to finish one to begin another"
+    with scenarios {
+  play(() => {
+    (ann, bo, cy) = (invited("ann"), invited("bo"), invited("cy"))
+    began = List.filled_by(100, _ => game_between(ann, bo).0)
+    (from, to, start_of_refusal) = each((cy, ann, "You have 100"), (ann, cy, "They have too many"))
+    accepting = Server.challenges.accept(from.0.send(Server.challenges.send(to.1, :down, :crew)))
+    expect to.0.send(accepting) fails e and e.message.starts_with(start_of_refusal)
+
+    began[0].weave(0, "SHEEP")
+    began[1].give_up()
+    to.0.send(accepting)
   })
 }
 
