@@ -102,6 +102,13 @@ pub type State {
 
 pub State is store.Tables
 
+// This bounds a member's list of games, and their share of the hosts' queue.
+pub const max_games_under_way = 100
+
+pub fn State.games_under_way(self, player_id: Str) -> Int {
+  @games.all_by(it => it.under_way).under(player_id).count()
+}
+
 // The ids of the challenges that this person has sent or been sent.
 pub fn State.challenges_with(self, person_id: Str) -> List<Text> {
   @challenges.all_with_key(it => it.sender, person_id).keys()
@@ -168,6 +175,13 @@ pub State is saved_state.Stored {
     )
     kept_agreed = tx.keeps_rule("a game is between two people who agreed to it", were_agreed)
     proved require kept_agreed
+
+    within_limit = games.all_new_values(
+      before.games,
+      game => [game.across_id, game.down_id],
+      players => players.all(id => after.games_under_way(id) <= max_games_under_way),
+    )
+    tx.guard_rule("no game begins for someone who has too many", within_limit)
 
     own_moves = games.all_changes(
       before.games,

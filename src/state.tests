@@ -110,6 +110,32 @@ test "a game is between two people who agreed to it" {
   expect not is_allowed("bo", current => current.games.remove("playing"))
 }
 
+test "no game begins for someone who has too many, but those that they have go on" {
+  (count, is_full) = each((99, false), (100, true), (150, true))
+  var busy = sample_state(), moved = sample_duel()
+  player_id = each("ann", "bo")
+  for i in 1..count {
+    duel = Private("{i}", Duel(:crew))
+    busy.games.put("{i}", Game {
+      across_id: "cy",
+      down_id: player_id,
+      turn_began: Moment.epoch(),
+      duel,
+    })
+  }
+
+  broken =
+    broken_rule("bo", before: busy, current => put_duel(edit current, Duel(:crew), "offered"))
+  expect if is_full {
+    broken == "no game begins for someone who has too many"
+  } else {
+    broken is none
+  }
+
+  moved.weave(:down, 0, "DARNS")
+  expect broken_rule("bo", before: busy, current => put_duel(edit current, moved)) is none
+}
+
 test "a game can't begin with moves already made" {
   expect not is_allowed("bo", current => put_duel(edit current, sample_duel(), id: "offered"))
 }
