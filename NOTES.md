@@ -48,6 +48,7 @@ Play
 - While a word is with the host, its weaver can only wait, take it back or give up. If it's refused or taken back, it's still their turn. The seven days run from the start of the turn all the same.
 - A move from a screen that has missed a turn is refused.
 - Two people can have only one challenge waiting between them, and each person only one that's open to anyone.
+- A member can have 100 games under way. A challenge can't be accepted while either of its players has that many.
 - Nobody can take a name that someone else has, so that a challenge goes to the right person. Case, spacing, invisible characters and a letter's form, such as bold or full-width, don't make a name different. A name has to show something, and can't have controls that reverse text.
 - An admin who is added by ADMIN_EMAIL is called Admin, or if that's taken, Admin 2 and so on.
 - The first screen lists a member's last 30 finished games. An older one still opens by its link.

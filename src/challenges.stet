@@ -9,7 +9,7 @@ import ../share/length { Length }
 import ./access { Relation, VisibleChallenge }
 import ./account
 import ./duel { Duel }
-import ./state { Challenge, Game, State, database }
+import ./state { Challenge, Game, State, database, max_games_under_way }
 
 // `rival` is none for one's own open challenge, and `my_side` is the one that the user would weave.
 pub data ListedChallenge {
@@ -98,6 +98,7 @@ fn check_not_waiting(db: State, user: User, rival_id: Text?) {
 
 export mutation accept(user: User, edit db: State, edit tx: Tx, id: Text) {
   offer = access.challenge_to_accept(db, user, id)
+  check_room(db, user, offer)
   (across_id, down_id) = if offer.side is :across {
     (offer.from_id, user.id)
   } else {
@@ -111,6 +112,16 @@ export mutation accept(user: User, edit db: State, edit tx: Tx, id: Text) {
     turn_began: tx.now,
     duel: Private(id, Duel(offer.length)),
   })
+}
+
+fn check_room(db: State, user: User, offer: Challenge) {
+  if db.games_under_way(user.id) >= max_games_under_way {
+    fail calls.invalid("You have {max_games_under_way} games under way, so finish one first.")
+  }
+
+  if db.games_under_way(offer.from_id) >= max_games_under_way {
+    fail calls.invalid("They have too many games under way, and have to finish one first.")
+  }
 }
 
 // Its sender takes a challenge back, or the person that it names declines it.
