@@ -109,6 +109,17 @@ test "a mistake is explained, keeps what was typed and costs no guess" with test
   })
 }
 
+test "a player can type their word first, and then pick its lane" with test_tabs {
+  play(() => {
+    tab = new_game().0.open_game()
+    tab.type("Your word", "sheep")
+    tab.click("row 3, empty")
+    expect tab.value("Your word") == "sheep"
+    tab.click("Weave")
+    expect tab.is_visible("row 3, S H E E P, worth 5")
+  })
+}
+
 test "a guess counts once, whatever the network does" with test_tabs {
   play(() => {
     (ann, bo) = new_game()
