@@ -120,6 +120,45 @@ test "a player can type their word first, and then pick its lane" with test_tabs
   })
 }
 
+// Both players see a guess, so a word to weave mustn't turn up as one.
+test "typing lasts for the turn, and stays with the weave or the guess that it was for"
+    with test_tabs {
+  set_time_limit(2m)
+  spots = [
+    "row 3, empty",
+    "row 4, empty",
+    "column 1, ? A ? ? ?, worth 4",
+    "column 2, H ? ? ? ?, worth 4",
+  ]
+  picks = [each(0..4), each(0..4), 0, 1, 2, 3]
+  play(() => {
+    (ann, bo) = new_game()
+    for lane in 0..2 {
+      ann.weave(lane, across_words[lane])
+      bo.weave(lane, down_words[lane])
+    }
+
+    tab = ann.open_game()
+    var typed = Map<Text, Text>()
+    for i, pick in picks {
+      spot = spots[pick]
+      (field, purpose) = if pick < 2 { ("Your word", "weave") } else { ("Your guess", spot) }
+      tab.click(spot)
+      expect tab.value(field) == (typed.get(purpose) else "")
+      word = ["hands", "heels", "holes", "hooks", "hoops", "horns"][i]
+      tab.type(field, word)
+      typed[purpose] = word
+    }
+
+    tab.click("Guess")
+    bo.weave(2, "SPOOL")
+    expect becomes_true(5s, () => tab.is_visible("Already tried: HORNS"))
+    expect tab.value("Your guess") == "" and not tab.screen().contains("hooks")
+    tab.click("row 3, empty")
+    expect tab.value("Your word") == ""
+  })
+}
+
 test "a guess counts once, whatever the network does" with test_tabs {
   play(() => {
     (ann, bo) = new_game()
