@@ -6,8 +6,7 @@ import ../../src/games { OpenGame }
 import ../../src/moves
 import ../../src/rulings
 
-pub view WeaveForm(game: OpenGame, lane: Lane) {
-  var typed = ""
+pub view WeaveForm(game: OpenGame, lane: Lane, edit typed: Text) {
   live side = game.board.mine.side
   live pattern =
     lanes.map(place => Stitch { letter: none, is_showing: lies_on_top(@side, lane, place) })
@@ -39,8 +38,7 @@ pub view WeaveForm(game: OpenGame, lane: Lane) {
   </form>
 }
 
-pub view GuessForm(game: OpenGame, lane: Lane, thread: VisibleThread) {
-  var typed = ""
+pub view GuessForm(game: OpenGame, lane: Lane, thread: VisibleThread, edit typed: Text) {
   live side = game.board.theirs.side
 
   <form

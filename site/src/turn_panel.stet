@@ -28,7 +28,7 @@ pub view TurnPanel(game: OpenGame, chosen: Spot?) {
       <p class="alert warning">"The host refused {doubt.word}. {reason}"</p>
     }
     if chosen is some(spot) {
-      <MoveForm game={game} spot={spot} key={(spot, game.board.moves.size)}/>
+      <MoveForm game={game} spot={spot} key={game.board.moves.size}/>
     } else if game.doubt is some(doubt) {
       <h2>"{doubt.word} is with the host"</h2>
       <p class="muted">
@@ -43,11 +43,15 @@ pub view TurnPanel(game: OpenGame, chosen: Spot?) {
   </div>
 }
 
+// Each lane gets a new form, so that its field takes the focus. What's typed outlasts those.
 view MoveForm(game: OpenGame, spot: Spot) {
+  var word = ""
+  var guesses: List<Text> = lanes.map(_ => "")
+
   if spot.side == game.board.mine.side {
-    <WeaveForm game={game} lane={spot.lane}/>
+    <WeaveForm game={game} lane={spot.lane} typed={edit @word} key={spot.lane}/>
   } else if game.board.theirs.threads[spot.lane] is some(thread) {
-    <GuessForm game={game} lane={spot.lane} thread={thread}/>
+    <GuessForm game={game} lane={spot.lane} thread={thread} typed={edit @guesses[spot.lane]} key={spot.lane}/>
   }
 }
 
