@@ -169,6 +169,18 @@ test "taking a word back too late leaves the next one with the host" with test_t
   })
 }
 
+test "a player whose word is with the host is warned that their time is still running"
+    with test_tabs {
+  play(() => {
+    (ann, bo) = new_game()
+    warning = "Waiting for a host doesn't count as a move."
+    expect not ann.open_game().has_text(css("main"), warning)
+    ann.ask(0, "STEEK")
+    expect ann.open_game().has_text(css("main"), warning)
+    expect not bo.open_game().has_text(css("main"), warning)
+  })
+}
+
 test "the word that has waited longest comes first" with test_tabs {
   play(() => {
     ((ann, _), (cy, _)) = (new_game(), game_between(invited("cy"), invited("di")))

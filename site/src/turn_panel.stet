@@ -34,6 +34,9 @@ pub view TurnPanel(game: OpenGame, chosen: Spot?) {
       <p class="muted">
         "It will be woven as soon as a host allows it. {game.rival} can't see it."
       </p>
+      <p class="muted">
+        "Waiting for a host doesn't count as a move. If time runs short, take it back and play another word."
+      </p>
       <div><button on.click={await Server.rulings.take_back(game.id, doubt.word)}>"Take it back"</button></div>
     } else if game.is_with_host {
       <h2>"{game.rival} has asked the host about a word"</h2>
