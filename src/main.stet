@@ -19,11 +19,7 @@ import ./secrecy
 import ./state { database }
 
 // Nothing else can look at a saved game's words.
-claim never uses private_rows.read_as except [
-  access.seat,
-  access.hearing,
-  state.State.rules,
-]
+claim never uses private_rows.read_as except [access.seat, access.hearing, state.State.rules]
 claim never uses private_rows.Private.read_for_index except [state.GameIndexes.add_keys]
 
 fn main() {

@@ -37,7 +37,11 @@ pub view TurnPanel(game: OpenGame, chosen: Spot?) {
       <p class="muted">
         "Waiting for a host doesn't count as a move. If time runs short, take it back and play another word."
       </p>
-      <div><button on.click={await Server.rulings.take_back(game.id, doubt.word)}>"Take it back"</button></div>
+      <div>
+        <button on.click={await Server.rulings.take_back(game.id, doubt.word)}>
+          "Take it back"
+        </button>
+      </div>
     } else if game.is_with_host {
       <h2>"{game.rival} has asked the host about a word"</h2>
     } else {
@@ -54,7 +58,14 @@ view MoveForm(game: OpenGame, spot: Spot) {
   if spot.side == game.board.mine.side {
     <WeaveForm game={game} lane={spot.lane} typed={edit @word} key={spot.lane}/>
   } else if game.board.theirs.threads[spot.lane] is some(thread) {
-    <GuessForm game={game} lane={spot.lane} thread={thread} typed={edit @guesses[spot.lane]} key={spot.lane}/>
+    // allow(old-index): each lane keeps its place in the list.
+    <GuessForm
+      game={game}
+      lane={spot.lane}
+      thread={thread}
+      typed={edit @guesses[spot.lane]}
+      key={spot.lane}
+    />
   }
 }
 
