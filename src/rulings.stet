@@ -57,6 +57,12 @@ pub data Question { key game_id: Text, word: Text, asker: Text, asked: Moment }
 
 // The longest wait comes first.
 export query waiting(host: Staff, db: State) -> List<Question> {
+  claim if succeeds {
+    every question in result {
+      access.is_word_of_others(db, host.id, question.game_id, question.word)
+    }
+  }
+
   questions = access.hearings(db, host.id, host.role).map(hearing => Question {
     game_id: hearing.game_id,
     word: hearing.doubt.word,
