@@ -155,7 +155,8 @@ pub fn game_screen_keeps_secrets(
   proof_only(not is_secret or identical(first, second))
 }
 
-// A screen with no letters would keep secrets too. This says exactly which a player is sent.
+// A screen with no letters would keep secrets too. This says exactly which a player is sent, and
+// that each side has its own score.
 pub fn game_screen_shows_the_rest(
   db: State,
   user: User,
@@ -176,6 +177,8 @@ pub fn game_screen_shows_the_rest(
   proof_only(
     (side_in(db, user, id), duel_in(db, id)) is (some(viewer), some(duel))
       and sent == stitch_for(viewer, duel, owner, lane, place)
+      and game.board.mine.side == viewer
+      and hand.score == duel.sock.score(owner)
   )
 }
 
