@@ -176,6 +176,18 @@ pub State is saved_state.Stored {
     kept_agreed = tx.keeps_rule("a game is between two people who agreed to it", were_agreed)
     proved require kept_agreed
 
+    // An address shows its challenge if it has one, which would hide the game from its players.
+    are_replaced =
+      games.all_changes(before.games, (id, was, _) => was is not none or not challenges.has(id))
+    kept_replaced = tx.keeps_rule("a game replaces its challenge", are_replaced)
+    proved require kept_replaced
+
+    hide_no_game = challenges.all_changes(
+      before.challenges,
+      (id, _, offer) => offer is none or not games.has(id),
+    )
+    tx.guard_rule("a challenge never takes a game's address", hide_no_game)
+
     within_limit = games.all_new_values(
       before.games,
       game => [game.across_id, game.down_id],

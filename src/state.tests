@@ -37,6 +37,7 @@ fn put_duel(
     duel: Private(id, duel),
   }
 
+  current.challenges.remove(id)
   current.games.put(id, game)
 }
 
@@ -108,6 +109,17 @@ test "a game is between two people who agreed to it" {
   )
   expect not is_allowed("bo", current => put_duel(edit current, sample_duel(), down_id: "cy"))
   expect not is_allowed("bo", current => current.games.remove("playing"))
+}
+
+test "a game is never hidden by a challenge at its address" {
+  leaving_it = broken_rule("bo", current => {
+    put_duel(edit current, Duel(:crew), id: "offered")
+    current.challenges.put("offered", offer_to("bo"))
+  })
+
+  expect leaving_it == "a game replaces its challenge"
+  expect broken_rule("ann", current => current.challenges.put("playing", offer_to("cy")))
+    == "a challenge never takes a game's address"
 }
 
 test "no game begins for someone who has too many, but those that they have go on" {
