@@ -3,7 +3,7 @@ import server/scenarios { anonymous, wait }
 import server/two_worlds
 import ./account { joined, signed_in }
 import ./main { play }
-import ./people { invited }
+import ./people { invite_and_withdraw, invited }
 import ./players { game_between, practice_every_move }
 import ./challenges
 import ./moves
@@ -46,6 +46,7 @@ test "nobody but Ann can tell what her covered letters are" with scenarios {
     worlds => {
       (her, him) = (invited("ann"), invited("bo", :admin))
       practice_every_move(him, her)
+      invite_and_withdraw(him.0)
       (ann, bo) = game_between(her, him)
       _ = worlds.secretly_either(
         owner: ann.client,

@@ -14,6 +14,12 @@ pub fn invited(name: Str, role: Role = :member) -> (TestClient, Text) {
   (signed_in(name), id_of(admin, name))
 }
 
+// two_worlds only tries withdrawing an invitation if it has seen that work.
+pub fn invite_and_withdraw(staff: TestClient) {
+  staff.send(Server.people.invite("stray", "stray@example.com", :member))
+  staff.send(Server.people.withdraw(id_of(staff, "stray")))
+}
+
 fn id_of(staff: TestClient, name: Str) -> Text {
   everyone = staff.send(Server.people.list())
   copy (everyone.first_where(it => it.email == "{name}@example.com") else panic("not listed")).id

@@ -4,7 +4,7 @@ import server/scenarios { Reply, TestClient, anonymous }
 import server/two_worlds
 import ./account { signed_in }
 import ./main { play }
-import ./people { invited }
+import ./people { invite_and_withdraw, invited }
 import ./players { Player, game_between, practice_every_move, spelled }
 import ./standings
 
@@ -17,6 +17,7 @@ data Table { ann: Player, bo: Player, lane: Lane, outsiders: List<TestClient> }
 fn table_with_ann_on(side: Side) -> Table {
   (her, him, host) = (invited("ann"), invited("bo", :admin), invited("hal", :host))
   practice_every_move(him, host)
+  invite_and_withdraw(him.0)
   (across, down) = if side is :across { game_between(her, him) } else { game_between(him, her) }
   (ann, bo) = if side is :across { (across, down) } else { (down, across) }
   if side is :across { ann.weave(4, "TWINE") }
