@@ -114,6 +114,8 @@ fn set_up_users(name: Str) -> Customer {
   across.weave(0, "SHEEP")
   down.guess(0, "SLEEP")
   across.ask(1, "NALBS")
+  across.take_back("NALBS")
+  across.ask(1, "NALBS")
   _ = across.client.send(Server.challenges.send(leaver_id, :down, :crew))
   _ = across.client.send(Server.challenges.send(down.id, :down, :knee))
   Customer {
