@@ -1,8 +1,12 @@
 # Notes
 
 ## Open questions
-The brief leaves these open. Each has the answer that the app gives today.
+The brief leaves these open. Each has the answer that the app gives today. The first three can hurt a player, so decide them before a release.
 
+- **Should a slow host cost a player the game?** It can. The seven days run while a word is with the host, even if the last host has since been disabled. Its weaver is warned, and can take it back. If the clock stopped, a player who's losing could stall for ever by asking about nonsense.
+- **May a host disable their own rival?** They may, and can then claim the game after seven days. To forbid it would make a lone admin give up their game before they could remove an abusive rival.
+- **Is an admin trusted not to peek?** Yes. An admin who is playing can make a second account of their own a host, and read their rival's doubtful words there, covered letters and all. To stop that, the weaver would have to choose which host rules, or admins couldn't play.
+- **Is this for friends, or for the public?** Anyone can join, finished games are kept for ever, and calls have no rate limit. So two accounts can farm wins, or in time fill the store. A name can also copy another with a letter from a different alphabet, such as a Cyrillic о. Joining by invitation would keep strangers out.
 - **Who is the host?** A role that an admin gives out, and admins are hosts too. Ruling on a word means reading it, so a host never rules in a game that they play in. If there's no other host, that game's players have to keep to the word list.
 - **What is a doubtful spelling?** A word to weave that isn't in the app's list of common words. A ruling covers that one weave and doesn't add to the list, since a rival could then find the word there.
 - **When does a game end?** Each player has a limited number of guesses, and the game ends when neither has a move left. A player can also give up, or claim a game that the rival has left for seven days.

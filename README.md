@@ -17,16 +17,16 @@ For every mutation, even one that's added later (`State.rules` in src/state.stet
 - A game ends only when neither player has a move, when a player gives up for themselves, or when the one who is waiting claims it seven days or more after the turn began. Only a move restarts those days, and nothing backdates them.
 - Only its weaver asks about a doubtful word or takes it back, and only a host from outside the game refuses it.
 - A word that the list's lookup doesn't find is only added to a game by such a host, and is the one that was waiting for a ruling in that turn. The lookup is only tested.
-- A game is between the member who sent its challenge and the one who accepted it, with the sides and the length that were offered.
+- A game is between the member who sent its challenge and the one who accepted it, with the sides and the length that were offered. It replaces that challenge.
 
 For scoring (src/sock.stet), a guess that's accepted scores just when it's the word, and adds its hidden letters to the guesser's score alone.
 
 For the rival's secrets, which are the hidden letters of their unguessed words, a word of theirs that's with the host or was refused, and the host's reason (src/secrecy.stet and its two parts):
 - Until a game is over, what its screen is sent doesn't depend on those. Nor does the row that's made for it in the first screen's list. Putting those rows together is only tested.
-- A player's screen is sent each woven letter that isn't secret, and all of them once the game is over. Nobody else can open it. That the game replaces its challenge at that address is only tested.
+- A player's screen is sent each woven letter that isn't secret, and all of them once the game is over. It's sent each side's own score. Nobody else can open it.
 - A wrong guess tells only that it's wrong. Its reply, and the screen and the row afterward, are the same whatever the hidden letters were. A right guess uncovers no other word.
-- A weave tells only its lane and the letters that it puts on show, even if a host allowed the word.
-- Asking about a word, taking it back and having it refused tell the rival nothing of the word.
+- A weave tells only its lane, the letters that it puts on show, and whether a host allowed the word, which is to say whether it's in the list.
+- Asking about a word, taking it back and having it refused tell the rival only that it isn't in the list. A host's queue never has a word from one of their own games.
 - The reply to a player who weaves, asks, takes back, gives up, claims or tries to rule in their own game doesn't depend on those secrets.
 
 Where the proofs stop:
@@ -37,20 +37,23 @@ Where the proofs stop:
 The compiler also checks that only the rules, the games' indexes and two functions in src/access.stet can open a saved game or a doubtful word, and that no change skips the rules' proofs.
 
 ## What's checked at run time
-That only a host can set someone else's name is checked on every change, and isn't proved. The proved rules are checked then too.
+These are checked on every change, and aren't proved. The proved rules are checked then too.
+- Only a host can set someone else's name, and nobody gets a name that's taken.
+- No game begins for someone who has 100 under way.
+- No challenge takes a game's address, where it would hide the game.
 
 ## What's only tested
-- That no other route gives away a secret, and nor does the list of games as a whole. src/secrecy.tests and src/access.tests play scenes with two different secrets, for each side, and compare the replies. Withdrawing an invitation, which touches no game, is left out of most of them.
+- That no other route gives away a secret, and nor does the list of games as a whole. src/secrecy.tests and src/access.tests play scenes with two different secrets, for each side, and compare the replies.
 - That fair moves are accepted and saved as they were typed, that every game ends, and who wins.
-- Who may see or call off a challenge, which games the list has, the standings, names and accounts.
-- Races, lost replies, crashes, and everything that the page shows.
+- Who may see or call off a challenge, which games the list has, the standings, which names look alike, and accounts.
+- Races, late presses, lost replies, crashes, and everything that the page shows.
 
-Hosts are trusted. Nothing stops one from telling a player a doubtful word, or an admin from making a second account of their own a host.
+Hosts are trusted. Nothing stops one from telling a player a doubtful word or disabling their own rival, or an admin from making a second account of their own a host.
 
 ## Where things are
 - src/sock.stet and src/duel.stet are the game, and src/board.stet is what a player may see of it. src/state.stet has the saved data, and src/access.stet says who may do what. Run `stet accept` after changing a saved type.
 - site/src/ is the page. It uses Stet's look, dialogs, toasts, combobox, avatars, icons and data table. Games, challenges, rulings and people are cards or plain lists and not data tables, since each is a thing to act on, with no columns to compare.
-- share/word_list.txt has about 3,200 common words, written out for this app. Add any that your hosts are often asked about.
+- share/word_list.txt has about 3,200 common words, written out for this app. Add any that your hosts are often asked about, but not while one is hidden in a game, since every player is sent the list.
 
 ## Putting it online
 Anyone can join, with a code that's mailed to them, unless share/joining.stet says otherwise. Hosts can invite and disable members. Admins give roles, and can demote or disable each other.
