@@ -1,17 +1,11 @@
 # Notes
 
 ## Open questions
-The brief leaves these open. Each has the answer that the app gives today. The first three can hurt a player, so decide them before a release.
+The brief leaves these open. Each has the answer that the app gives today. They can hurt a player, so decide them before a release.
 
 - **Should a slow host cost a player the game?** It can. The seven days run while a word is with the host, even if the last host has since been disabled. Its weaver is warned, and can take it back. If the clock stopped, a player who's losing could stall for ever by asking about nonsense.
 - **May a host disable their own rival?** They may, and can then claim the game after seven days. To forbid it would make a lone admin give up their game before they could remove an abusive rival.
 - **Is an admin trusted not to peek?** Yes. An admin who is playing can make a second account of their own a host, and read their rival's doubtful words there, covered letters and all. To stop that, the weaver would have to choose which host rules, or admins couldn't play.
-- **Is this for friends, or for the public?** Anyone can join, finished games are kept for ever, and calls have no rate limit. So two accounts can farm wins, or in time fill the store. A name can also copy another with a letter from a different alphabet, such as a Cyrillic о. Joining by invitation would keep strangers out.
-- **Who is the host?** A role that an admin gives out, and admins are hosts too. Ruling on a word means reading it, so a host never rules in a game that they play in. If there's no other host, that game's players have to keep to the word list.
-- **What is a doubtful spelling?** A word to weave that isn't in the app's list of common words. A ruling covers that one weave and doesn't add to the list, since a rival could then find the word there.
-- **When does a game end?** Each player has a limited number of guesses, and the game ends when neither has a move left. A player can also give up, or claim a game that the rival has left for seven days.
-- **Which letters are "hidden" for scoring?** All that don't show on the sock: those that lie underneath, and those whose square has only one thread so far. So a word is worth from 2 to 5 points.
-- **Are the sides even?** Not quite, since 25 squares can't be halved. Across lies on top in 13 and goes first. The challenger picks a side, and a rematch swaps them.
 
 ## Rules that must always hold
 Secrets
@@ -34,14 +28,18 @@ Play
 - Nobody is put in a game that they didn't offer or accept, and nobody plays themselves.
 
 ## Who may see and do what
+The app is for friends, so anyone can join, and calls have no rate limit.
 - **A visitor** can read how to play, join and sign in.
 - **A member** sees everyone's name, the standings, open challenges, and their own challenges and games. They can challenge someone, answer a challenge, play, and change their own name and password.
 - **A host** is a member who also sees the doubtful words from other people's games, with who asked, and allows or refuses each. They see nothing else of those games. They also see email addresses, and can invite and disable members.
-- **An admin** is a host who also gives out roles.
+- **An admin** is a host who also gives out roles, which is how anyone else becomes a host.
 
 ## Other rules that a player would notice
 - A word is five letters from A to Z, in either case.
-- Across lies on top in the corners and the center, and the squares alternate from there.
+- A doubtful spelling is a word to weave that isn't in the app's list of common words. A ruling covers that one weave and doesn't add to the list, since a rival could then find the word there.
+- Ruling on a word means reading it, so a host never rules in a game that they play in. If there's no other host, that game's players have to keep to the word list.
+- Across lies on top in 13 of the 25 squares: the corners, the center, and alternately from there. Across also goes first. The challenger picks a side, and a rematch swaps them.
+- For scoring, a letter is hidden if it doesn't show on the sock: it lies underneath, or its square has only one thread so far. So a word is worth from 2 to 5 points.
 - A player may fill their lanes in any order, but can't weave the same word twice in a game.
 - The challenger chooses 10, 15 or 25 guesses each. A guess uses one up, right or wrong.
 - A guess needn't be in the word list. One that contradicts a letter on the sock, or was already tried on that word, is refused and costs nothing.
@@ -55,5 +53,5 @@ Play
 - A member can have 100 games under way. A challenge can't be accepted while either of its players has that many.
 - Nobody can take a name that someone else has, so that a challenge goes to the right person. Case, spacing, invisible characters and a letter's form, such as bold or full-width, don't make a name different. A name has to show something, and can't have controls that reverse text.
 - An admin who is added by ADMIN_EMAIL is called Admin, or if that's taken, Admin 2 and so on.
-- The first screen lists a member's last 30 finished games. An older one still opens by its link.
+- Finished games are kept. The first screen lists a member's last 30, and an older one still opens by its link.
 - Someone who has been disabled can't be challenged, and their challenges are removed. Their games stay.

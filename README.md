@@ -56,7 +56,9 @@ Hosts are trusted. Nothing stops one from telling a player a doubtful word or di
 - share/word_list.txt has about 3,200 common words, written out for this app. Add any that your hosts are often asked about, but not while one is hidden in a game, since every player is sent the list.
 
 ## Putting it online
-Anyone can join, with a code that's mailed to them, unless share/joining.stet says otherwise. Hosts can invite and disable members. Admins give roles, and can demote or disable each other.
+The app is for friends. Anyone can join, with a code that's mailed to them, calls have no rate limit, and finished games are kept. So a public site needs joining by invitation, which you set in share/joining.stet. A name can still resemble another, as with a Cyrillic о in place of an o.
+
+Hosts can invite and disable members. Admins give roles, and can demote or disable each other.
 
 For a hosting service, run `stet release --verify --target x86_64-linux-gnu` and then `stet deploy docker`, which adds a Dockerfile and out/backup. Ship everything in out/, and give it these settings. `stet doc DEPLOY BACKUPS` has the rest.
 - HOST=0.0.0.0 serves other machines, and PORT is 8080 by default. HOSTS lists the names that people call it by, separated by commas, such as notes.example.com or a router's nas.lan or nas.fritz.box. The server refuses any other, apart from an address or a local name such as localhost.
