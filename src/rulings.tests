@@ -81,6 +81,17 @@ test "a member can't rule, and a host can't see or rule on words in their own ga
   })
 }
 
+test "an admin can't read their rival's word by making a second account a host" {
+  play(() => {
+    (admin, bo) = game_between(invited("ann", :admin), invited("bo"))
+    (cy, cy_id) = invited("cy")
+    admin.weave(0, "SHEEP")
+    bo.ask(0, "CAULK")
+    admin.client.send(Server.people.set_role(cy_id, :host))
+    expect cy.send(Server.rulings.waiting()).map(it => it.word) == []
+  })
+}
+
 test "nobody is left waiting when every host is playing or disabled" {
   play(() => {
     admin = signed_in("admin")
