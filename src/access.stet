@@ -116,14 +116,15 @@ pub fn hearing(db: State, host_id: Str, rank: Int, game_id: Str) -> Hearing? {
 
 pub fn hearings(db: State, host_id: Str, rank: Int) -> List<Hearing> {
   claim every heard in result {
-    is_word_of_others(db, host_id, heard.game_id, heard.doubt.word)
+    was_put_to(db, host_id, heard.game_id, heard.doubt.word)
   }
 
   db.doubts.all().keys().filter_map(game_id => hearing(db, host_id, rank, game_id))
 }
 
-// Whether this word was asked about in that game, and the host isn't one of its players.
-pub spec fn is_word_of_others(db: State, host_id: Str, game_id: Str, word: Str) -> Bool {
+// Whether this word was put to this host in that game, and they aren't one of its players.
+pub spec fn was_put_to(db: State, host_id: Str, game_id: Str, word: Str) -> Bool {
   (some(game), some(doubt)) = (db.games.row(game_id), db.doubts.row(game_id)) else return false
+  if contents(doubt).host_id is some(chosen) and chosen != host_id { return false }
   game.across_id != host_id and game.down_id != host_id and contents(doubt).word == word
 }

@@ -59,7 +59,7 @@ pub data Question { key game_id: Text, word: Text, asker: Text, asked: Moment }
 export query waiting(host: Staff, db: State) -> List<Question> {
   claim if succeeds {
     every question in result {
-      access.is_word_of_others(db, host.id, question.game_id, question.word)
+      access.was_put_to(db, host.id, question.game_id, question.word)
     }
   }
 

@@ -88,7 +88,16 @@ pub type Reason = Text where it.char_count() <= 200, "Keep the reason to 200 cha
 
 // A word that isn't in the list, which a player has asked to weave. If a host refuses it, it stays
 // until that player's next move, so that they can read why.
-pub data Doubt { side: Side, lane: Lane, word: Word, asked: Moment, refusal: Reason? = none }
+pub data Doubt {
+  side: Side,
+  lane: Lane,
+  word: Word,
+  asked: Moment,
+  refusal: Reason? = none,
+
+  // The host whom its weaver chose. An older release's questions have none, and go to any host.
+  host_id: Text? = none,
+}
 
 pub type State {
   // By user id. Show these to others, and not email addresses.
@@ -247,7 +256,7 @@ pub State is saved_state.Stored {
       (id, _, _) => may_change_doubt(before, after, id, tx.user_id, tx.role),
     )
     kept_own_doubts =
-      tx.keeps_rule("only its weaver asks about a word, and only a host refuses it", own_doubts)
+      tx.keeps_rule("only its weaver asks about a word, and only its host refuses it", own_doubts)
     proved require kept_own_doubts
 
     doubts_end = games.all_changes(
@@ -281,7 +290,11 @@ fn is_own_move(before: State, id: Str, changed: Game, user_id: Str, rank: Int) -
   if game.side_of(user_id) is some(side) { return game_rules.is_played_by(side, was, now) }
 
   doubt = contents(before.doubts.get(id) else return false)
-  game.may_be_hosted_by(user_id, rank) and game_rules.weaves_only(doubt, was, now)
+  may_rule_on(doubt, game, user_id, rank) and game_rules.weaves_only(doubt, was, now)
+}
+
+fn may_rule_on(doubt: Doubt, game: Game, user_id: Str, rank: Int) -> Bool {
+  game.may_be_hosted_by(user_id, rank) and (doubt.host_id is none or doubt.host_id == user_id)
 }
 
 // A host weaves whatever is waiting, so to ask in someone's name would be to move for them.
@@ -295,9 +308,12 @@ fn may_change_doubt(before: State, after: State, id: Str, user_id: Str, rank: In
   match now {
     none => was?.side == game.side_of(user_id) or after.games.get(id) != game
     some(asked) if asked.refusal is none => {
-      game.player(asked.side) == user_id and duel.turn == asked.side and not duel.is_over()
+      game.player(asked.side) == user_id
+        and duel.turn == asked.side
+        and not duel.is_over()
+        and asked.host_id is not none
     }
-    some(refused) => game.may_be_hosted_by(user_id, rank)
+    some(refused) => may_rule_on(refused, game, user_id, rank)
       and was == Doubt { ..refused, refusal: none }
   }
 }

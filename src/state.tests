@@ -374,8 +374,15 @@ test "nobody gets an eleventh guess of ten, even by making the game longer" {
 
 // ## Doubtful words
 
-const doubt_rule = "only its weaver asks about a word, and only a host refuses it"
-const bos_doubt = Doubt { side: :down, lane: 0, word: "STEEK", asked: Moment.epoch() }
+const doubt_rule = "only its weaver asks about a word, and only its host refuses it"
+
+const bos_doubt = Doubt {
+  side: :down,
+  lane: 0,
+  word: "STEEK",
+  asked: Moment.epoch(),
+  host_id: "hal",
+}
 
 fn state_with(doubt: Doubt) -> State {
   var asked = sample_state()
@@ -404,6 +411,31 @@ test "only an outside host refuses a word, and they can't swap it for another" {
   )
   expect broken_rule(user_id, rank, asked, current => current.save_doubt("playing", doubt))
     == doubt_rule
+}
+
+test "a new question names its host" {
+  to_all = Doubt { ..bos_doubt, host_id: none }
+  expect broken_rule("bo", current => current.save_doubt("playing", to_all)) == doubt_rule
+}
+
+test "no other host rules on a word or takes it over, unless it was saved with no host" {
+  var woven = sample_duel()
+  woven.weave(:down, 0, "STEEK", was_doubtful: true)
+  (rank, doubt) =
+    (each(Role.host, Role.admin).rank(), Doubt { ..bos_doubt, host_id: each("hal", "ivy", none) })
+  (asked, refused) = (state_with(doubt), Doubt { ..doubt, refusal: "No." })
+  allowing = broken_rule("ivy", rank, asked, current => end_turn(edit current, woven))
+  refusing = broken_rule("ivy", rank, asked, current => current.save_doubt("playing", refused))
+  expect (allowing is none) == (doubt.host_id != "hal")
+  expect (refusing is none) == (doubt.host_id != "hal")
+
+  passed_on = Doubt { ..each(doubt, refused), host_id: "cy" }
+  expect broken_rule(
+    each("hal", "cy", "ann"),
+    rank,
+    asked,
+    current => current.save_doubt("playing", passed_on),
+  ) == doubt_rule
 }
 
 test "only its weaver takes a word back" {
