@@ -5,14 +5,13 @@ The brief leaves these open. Each has the answer that the app gives today. They 
 
 - **Should a slow host cost a player the game?** It can. The seven days run while a word is with the host, even if the last host has since been disabled. Its weaver is warned, and can take it back. If the clock stopped, a player who's losing could stall for ever by asking about nonsense.
 - **May a host disable their own rival?** They may, and can then claim the game after seven days. To forbid it would make a lone admin give up their game before they could remove an abusive rival.
-- **Is an admin trusted not to peek?** Yes. An admin who is playing can make a second account of their own a host, and read their rival's doubtful words there, covered letters and all. To stop that, the weaver would have to choose which host rules, or admins couldn't play.
 
 ## Rules that must always hold
 Secrets
 - My rival is never sent a letter of mine that doesn't show on the sock, until they guess its word or the game ends. That's so even if they're a host or an admin.
 - A square shows a letter only when both of its threads are there, and then only the top one.
 - A wrong guess tells the guesser that it's wrong, and nothing more.
-- My rival is never sent a word of mine that's with the host or was refused, or the host's reason.
+- Until it's woven, a word that I ask about is sent to nobody but me and the host I chose. My rival is never sent the host's reason either, though they may learn that the word isn't in the list.
 - Only its two players can open a game.
 
 Scoring
@@ -22,7 +21,7 @@ Scoring
 Play
 - Nobody moves out of turn, or for someone else. A turn is one move, and nobody gets more guesses than were agreed.
 - A word that has been woven is never changed or taken out.
-- A word that isn't in the list is woven only when a host who isn't in that game allows it.
+- A word that isn't in the list is woven only when the host who was asked allows it, and they aren't in that game.
 - A game ends only when neither player has a move, when a player gives up for themselves, or when the one who is waiting claims it after seven days.
 - A finished game never changes.
 - Nobody is put in a game that they didn't offer or accept, and nobody plays themselves.
@@ -31,13 +30,15 @@ Play
 The app is for friends, so anyone can join, and calls have no rate limit.
 - **A visitor** can read how to play, join and sign in.
 - **A member** sees everyone's name, the standings, open challenges, and their own challenges and games. They can challenge someone, answer a challenge, play, and change their own name and password.
-- **A host** is a member who also sees the doubtful words from other people's games, with who asked, and allows or refuses each. They see nothing else of those games. They also see email addresses, and can invite and disable members.
+- **A host** is a member who also sees the doubtful words that are put to them, with who asked, and allows or refuses each. They see nothing else of those games. They also see email addresses, and can invite and disable members.
 - **An admin** is a host who also gives out roles, which is how anyone else becomes a host.
 
 ## Other rules that a player would notice
 - A word is five letters from A to Z, in either case.
 - A doubtful spelling is a word to weave that isn't in the app's list of common words. A ruling covers that one weave and doesn't add to the list, since a rival could then find the word there.
-- Ruling on a word means reading it, so a host never rules in a game that they play in. If there's no other host, that game's players have to keep to the word list.
+- Ruling on a word means reading it, so the weaver chooses whom to ask, by name, from the hosts outside that game who can sign in. If there are several, none is chosen for them. If there's none, they have to keep to the word list.
+- If a word's host is demoted or disabled, it passes to nobody, and its weaver's screen still names them. If they're restored while it waits, it's in their queue again.
+- A question that was saved before weavers chose a host can be ruled on by any host outside its game.
 - Across lies on top in 13 of the 25 squares: the corners, the center, and alternately from there. Across also goes first. The challenger picks a side, and a rematch swaps them.
 - For scoring, a letter is hidden if it doesn't show on the sock: it lies underneath, or its square has only one thread so far. So a word is worth from 2 to 5 points.
 - A player may fill their lanes in any order, but can't weave the same word twice in a game.

@@ -2,6 +2,7 @@
 // test the user themselves.
 import calls
 import server/backend { User }
+import server/members { Member }
 import ../share/grid { Side }
 import ./duel { Duel }
 import ./state { Challenge, Doubt, Game, State, contents, open_to_all }
@@ -99,6 +100,11 @@ pub fn finished_seats(db: State, user: User, limit: Size) -> List<Seat> {
 
 // ## Doubtful words
 
+// The hosts whom a player may choose are those outside the game who can sign in.
+pub fn Seat.may_ask(self, member: Member) -> Bool {
+  not member.disabled and not member.invited and @game.may_be_hosted_by(member.id, member.role)
+}
+
 // A word that's waiting for a ruling, and the duel that it would be woven into.
 pub data Hearing { game_id: Text, asker_id: Text, doubt: Doubt, duel: Duel }
 
@@ -110,14 +116,13 @@ pub fn hearing(db: State, host_id: Str, rank: Int, game_id: Str) -> Hearing? {
   game = try db.games.get(game_id)
   if not game.may_be_hosted_by(host_id, rank) { return none }
   doubt = contents(try db.doubts.get(game_id))
+  if doubt.host_id is some(chosen) and chosen != host_id { return none }
   if doubt.refusal is not none { return none }
   Hearing { game_id, asker_id: game.player(doubt.side), doubt, duel: contents(game.duel) }
 }
 
 pub fn hearings(db: State, host_id: Str, rank: Int) -> List<Hearing> {
-  claim every heard in result {
-    was_put_to(db, host_id, heard.game_id, heard.doubt.word)
-  }
+  claim every heard in result { was_put_to(db, host_id, heard.game_id, heard.doubt.word) }
 
   db.doubts.all().keys().filter_map(game_id => hearing(db, host_id, rank, game_id))
 }

@@ -17,6 +17,7 @@ test "each route keeps users apart" with scenarios {
     :shared("/_calls/account/join"),
     :shared("/_calls/reset/*"),
     :shared_reply("/_calls/challenges/rivals"),
+    :shared_reply("/_calls/rulings/hosts"),
     :shared_reply("/_calls/standings/all"),
     :shared_input("/_calls/challenges/send", "rival_id"),
   ])
@@ -68,7 +69,7 @@ test "nobody but Ann can tell what her covered letters are" with scenarios {
   )
 }
 
-test "a rival who is a host can't tell which word is waiting for a ruling" with scenarios {
+test "only Ann and the host she chose can tell which word is waiting for a ruling" with scenarios {
   set_time_limit(5m)
   is_down = each(false, true)
   two_worlds.run(play, worlds => {
@@ -77,14 +78,16 @@ test "a rival who is a host can't tell which word is waiting for a ruling" with 
     (across, down) = if is_down { game_between(him, her) } else { game_between(her, him) }
     (ann, bo) = if is_down { (down, across) } else { (across, down) }
     if is_down { bo.weave(4, "TWINE") }
-    seen = ann.moves_seen()
+    (seen, host_id, (ivy, _)) = (ann.moves_seen(), ann.host_id(), invited("ivy", :host))
     _ = worlds.secretly_either(
       owner: ann.client,
-      outsiders: [bo.client, invited("cy").0],
-      () => ann.client.post_call(Server.rulings.ask(ann.game_id, seen, 0, "NALBS")),
-      () => ann.client.post_call(Server.rulings.ask(ann.game_id, seen, 0, "STEEK")),
+      outsiders: [bo.client, invited("cy").0, ivy],
+      () => ann.client.post_call(Server.rulings.ask(ann.game_id, seen, 0, "NALBS", host_id)),
+      () => ann.client.post_call(Server.rulings.ask(ann.game_id, seen, 0, "STEEK", host_id)),
     )
 
+    _ = ivy.post_call(Server.rulings.allow(ann.game_id, "NALBS"))
+    _ = ivy.post_call(Server.rulings.refuse(ann.game_id, "NALBS", ""))
     _ = bo.client.post_call(Server.rulings.allow(ann.game_id, "NALBS"))
     _ = bo.client.post_call(Server.rulings.take_back(ann.game_id, "NALBS"))
     _ = bo.client.post_call(Server.moves.weave(ann.game_id, seen, 0, "NALBS"))

@@ -9,8 +9,9 @@ import ./challenges { ListedChallenge }
 import ./duel { Outcome }
 import ./state { State }
 
-// A word of the player's own that's with the host, or that the host has just refused.
-pub data OwnDoubt { word: Text, lane: Lane, refusal: Text? }
+// A word of the player's own that's with the host, or that the host has just refused. `host` is
+// their name, or none if the question is from before weavers chose one.
+pub data OwnDoubt { word: Text, lane: Lane, host: Text?, refusal: Text? }
 
 pub data OpenGame {
   id: Text,
@@ -41,7 +42,12 @@ export query one(user: User, db: State, now: Now, id: Text) -> Stage {
     board: board.seen_by(seat.side, seat.duel),
     deadline: seat.game.deadline(),
     may_claim_win: seat.may_claim_win(now),
-    doubt: seat.doubt.map(own => OwnDoubt { word: own.word, lane: own.lane, refusal: own.refusal }),
+    doubt: seat.doubt.map(own => OwnDoubt {
+      word: own.word,
+      lane: own.lane,
+      host: own.host_id.map(host_id => account.name_of(db, host_id)),
+      refusal: own.refusal,
+    }),
     is_with_host: seat.is_with_host,
   })
 }

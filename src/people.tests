@@ -20,7 +20,7 @@ pub fn invite_and_withdraw(staff: TestClient) {
   staff.send(Server.people.withdraw(id_of(staff, "stray")))
 }
 
-fn id_of(staff: TestClient, name: Str) -> Text {
+pub fn id_of(staff: TestClient, name: Str) -> Text {
   everyone = staff.send(Server.people.list())
   copy (everyone.first_where(it => it.email == "{name}@example.com") else panic("not listed")).id
 }

@@ -8,7 +8,7 @@ import ./challenges
 import ./games { OpenGame }
 import ./moves
 import ./people { invited }
-import ./rulings
+import ./rulings { Host }
 
 pub const across_words: List<Word> = ["SHEEP", "WOOLY", "PATCH", "KNITS", "TWINE"]
 pub const down_words: List<Word> = ["DARNS", "HEELS", "SPOOL", "WEAVE", "CLOTH"]
@@ -44,8 +44,14 @@ pub fn Player.guess(self, lane: Lane, word: Word) {
   @client.send(Server.moves.guess(@game_id, @moves_seen(), lane, word))
 }
 
-pub fn Player.ask(self, lane: Lane, word: Word) {
-  @client.send(Server.rulings.ask(@game_id, @moves_seen(), lane, word))
+pub fn Player.hosts(self) -> List<Host> { @client.send(Server.rulings.hosts(@game_id)) }
+
+pub fn Player.host_id(self, name: Str = "Admin") -> Text {
+  @hosts().first_where(host => host.name == name)?.id else panic("that host isn't offered")
+}
+
+pub fn Player.ask(self, lane: Lane, word: Word, host: Str = "Admin") {
+  @client.send(Server.rulings.ask(@game_id, @moves_seen(), lane, word, @host_id(host)))
 }
 
 pub fn Player.take_back(self, word: Word) { @client.send(Server.rulings.take_back(@game_id, word)) }
@@ -70,6 +76,10 @@ pub fn practice_every_move(spy: (TestClient, Text), partner: (TestClient, Text))
   across.guess(0, "SPOOL")
   wait(168h)
   across.client.send(Server.moves.claim_win(across.game_id))
+}
+
+pub fn queue_of(host: TestClient) -> List<Text> {
+  host.send(Server.rulings.waiting()).map(question => question.word)
 }
 
 // A hand's words, with a dot for each letter that wasn't sent.

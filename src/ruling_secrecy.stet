@@ -11,7 +11,7 @@ spec fn stay_alike(first: Change, second: Change, caller_id: Str, viewer: User, 
   }
 }
 
-// The rival may ask about a different word in each store.
+// The rival may ask a different host about a different word in each store.
 pub fn asking_keeps_secrets(
   a: State,
   b: State,
@@ -22,6 +22,7 @@ pub fn asking_keeps_secrets(
   moves_seen: Int,
   lane: Lane,
   typed: (Text, Text),
+  host_id: (Text, Text),
 ) -> ProofOnly<Bool> fails nothing {
   claim result
 
@@ -36,6 +37,7 @@ pub fn asking_keeps_secrets(
       moves_seen,
       lane,
       typed.0,
+      host_id.0,
     ),
   )
   second = changed_in(
@@ -49,9 +51,11 @@ pub fn asking_keeps_secrets(
       moves_seen,
       lane,
       typed.1,
+      host_id.1,
     ),
   )
-  spec applies = agree_on_game(a, b, viewer, id) and (asker.id != viewer.id or typed.0 == typed.1)
+  spec applies = agree_on_game(a, b, viewer, id)
+    and (asker.id != viewer.id or (typed.0 == typed.1 and host_id.0 == host_id.1))
   prove if applies and (first, second) is (:saved(x), :saved(y)) { agree_on_game(x, y, viewer, id) }
   prove if applies and asker.id == viewer.id and (first, second) is not (:saved(_), :saved(_)) {
     identical(first, second)

@@ -1,16 +1,31 @@
-// Doubtful words. A player asks about one, and a host who isn't in that game allows or refuses it.
+// Doubtful words. A player asks a host from outside the game, who allows or refuses the word.
 import calls
+import unicode
 import server/backend { Now, Staff, Tx, User }
 import ../share/grid { Lane }
 import ../share/words
 import ./access { Hearing }
 import ./account
 import ./moves
-import ./state { Doubt, State }
+import ./state { Doubt, State, database }
 
 pub type Reason = state.Reason
 
 // ## The player's part
+
+pub data Host { key id: Text, name: Text }
+
+// Those whom the player can ask in this game.
+export query hosts(user: User, id: Text) -> List<Host> {
+  seat = access.seat(database.state(), user, id)
+  offered = database.members().list().items.filter(member => seat.may_ask(member))
+  named = offered.map(member => Host {
+    id: member.id,
+    name: account.name_of(database.state(), member.id),
+  })
+
+  named.sorted_by(host => unicode.name_key(host.name))
+}
 
 export mutation ask(
   user: User,
@@ -20,7 +35,12 @@ export mutation ask(
   moves_seen: Int,
   lane: Lane,
   typed: Text,
+  host_id: Text,
 ) {
+  claim if succeeds {
+    db.doubts.row(id) is some(row) and state.contents(row).host_id == host_id
+  }
+
   seat = moves.seat_to_move(db, user, id, moves_seen)
   word = moves.word_in(typed)
   seat.duel.check_weave(seat.side, lane, word)
@@ -28,17 +48,11 @@ export mutation ask(
     fail calls.invalid("That's in the word list, so you can just weave it.")
   }
 
-  has_a_host = tx.members.list().items.any(member => {
-    not member.disabled
-      and not member.invited
-      and seat.game.may_be_hosted_by(member.id, member.role)
-  })
-
-  if not has_a_host {
-    fail calls.invalid("There's no host outside this game to ask, so choose a word from the list.")
+  if not (tx.members.get(host_id) is some(host) and seat.may_ask(host)) {
+    fail calls.invalid("You can only ask a host from outside this game who can sign in.")
   }
 
-  db.save_doubt(id, Doubt { side: seat.side, lane, word, asked: tx.now })
+  db.save_doubt(id, Doubt { side: seat.side, lane, word, asked: tx.now, host_id })
 }
 
 // This names its word, since a late request mustn't take back the next one.

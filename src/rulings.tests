@@ -3,8 +3,8 @@ import test_tabs { css }
 import server/scenarios { becomes_true, wait }
 import ./account { signed_in }
 import ./main { play }
-import ./people { invited }
-import ./players { game_between, new_game, spelled }
+import ./people { id_of, invited }
+import ./players { game_between, new_game, queue_of, spelled }
 
 with scenarios
 
@@ -81,43 +81,135 @@ test "a member can't rule, and a host can't see or rule on words in their own ga
   })
 }
 
-test "an admin can't read their rival's word by making a second account a host" {
-  play(() => {
-    (admin, bo) = game_between(invited("ann", :admin), invited("bo"))
-    (cy, cy_id) = invited("cy")
-    admin.weave(0, "SHEEP")
-    bo.ask(0, "CAULK")
-    admin.client.send(Server.people.set_role(cy_id, :host))
-    expect cy.send(Server.rulings.waiting()).map(it => it.word) == []
-  })
-}
-
-test "nobody is left waiting when every host is playing or disabled" {
-  play(() => {
-    admin = signed_in("admin")
-    admin_id = admin.send(Server.people.list())[0].id
-    admin.send(Server.people.set_disabled(invited("hal", :host).1, true))
-    (ann, _) = game_between(invited("ann"), (admin, admin_id))
-    expect ann.ask(0, "NALBS") fails e and e.message.contains("no host outside this game")
-  })
-}
-
-test "when two hosts disagree at the same moment, one ruling stands" {
+test "when a host rules both ways at the same moment, one ruling stands" {
   play(() => {
     (ann, _) = new_game()
-    hosts = [signed_in("admin"), invited("hal", :host).0]
+    devices = [signed_in("admin"), signed_in("admin")]
     ann.ask(0, "NALBS")
     verdicts = [
       Server.rulings.allow(ann.game_id, "NALBS"),
       Server.rulings.refuse(ann.game_id, "NALBS", ""),
     ]
-    replies = simulate(only: [], () => tasks.map_index(2, i => hosts[i].post_call(verdicts[i])))
+    replies = simulate(only: [], () => tasks.map_index(2, i => devices[i].post_call(verdicts[i])))
     expect replies.count(reply => reply.status() == 200) == 1
     expect (ann.moves_seen() == 1) == (replies[0].status() == 200)
   })
 }
 
+// ## Choosing a host
+
+test "an admin can't read their rival's word by making a second account a host" {
+  play(() => {
+    (admin, bo) = game_between(invited("ann", :admin), invited("bo"))
+    ((hal, _), (ivy, _), (cy, cy_id)) =
+      (invited("hal", :host), invited("ivy", :host), invited("cy"))
+    admin.weave(0, "SHEEP")
+    bo.ask(0, "CAULK", "hal")
+    admin.client.send(Server.people.set_role(cy_id, :host))
+    expect queue_of(hal) == ["CAULK"]
+
+    not_yours = "That word isn't waiting for you. It may have been taken back, or ruled on."
+    for other in [cy, ivy, admin.client, signed_in("admin")] {
+      expect queue_of(other).is_empty()
+      for word in ["CAULK", "ADIEU"] {
+        for ruling in [
+          Server.rulings.allow(bo.game_id, word),
+          Server.rulings.refuse(bo.game_id, word, ""),
+        ] {
+          expect other.send(ruling) fails e and e.kind is :not_found and e.message == not_yours
+        }
+      }
+    }
+
+    hal.send(Server.rulings.allow(bo.game_id, "CAULK"))
+    expect spelled(bo.game().board.mine)[0] == "CAULK"
+  })
+}
+
+test "a player can ask only a host from outside the game who can sign in" {
+  play(() => {
+    ((ann, bo), admin) =
+      (game_between(invited("ann", each(:member, :host)), invited("bo", :host)), signed_in("admin"))
+    (_, (_, ivy_id), (cy, cy_id)) = (invited("hal", :host), invited("ivy", :host), invited("cy"))
+    admin.send(Server.people.set_disabled(ivy_id, true))
+    admin.send(Server.people.invite("jo", "jo@example.com", :host))
+    expect ann.hosts().map(host => host.name) == ["Admin", "hal"]
+    expect not ann.client.post_call(Server.rulings.hosts(ann.game_id)).contains("@")
+    expect cy.send(Server.rulings.hosts(ann.game_id)) fails e and e.kind is :not_found
+
+    before = ann.game()
+    wait(50h)
+    for host_id in [bo.id, ivy_id, ann.id, cy_id, id_of(admin, "jo"), ""] {
+      expect ann.client.send(Server.rulings.ask(ann.game_id, 0, 0, "CAULK", host_id)) fails e
+        and e.message == "You can only ask a host from outside this game who can sign in."
+    }
+
+    expect ann.game() == before
+  })
+}
+
+test "a word passes to nobody when its host is demoted or disabled" {
+  play(() => {
+    ((ann, _), admin) = (new_game(), signed_in("admin"))
+    ((hal, hal_id), (ivy, _)) = (invited("hal", :host), invited("ivy", :host))
+    ann.ask(0, "CAULK", "hal")
+    admin.send(
+      each(Server.people.set_role(hal_id, :member), Server.people.set_disabled(hal_id, true))
+    )
+    expect queue_of(admin).is_empty() and queue_of(ivy).is_empty()
+    expect queue_of(hal) fails _
+    for host in [hal, ivy, admin] {
+      expect host.send(Server.rulings.allow(ann.game_id, "CAULK")) fails _
+    }
+
+    ann.take_back("CAULK")
+    ann.weave(0, "SHEEP")
+  })
+}
+
 // ## Through the page
+
+test "a player chooses among the hosts, and is told who has their word" with test_tabs {
+  play(() => {
+    ((ann, bo), (hal, hal_id)) = (new_game(), invited("hal", :host))
+    anns = ann.open_game()
+    anns.type("Your word", "sheep")
+    expect not anns.is_visible("Host to ask")
+    anns.type("Your word", "caulk")
+    expect anns.texts(css("option")) == ["Choose a host", "Admin", "hal"]
+    anns.click("Ask the host")
+    expect ann.game().doubt is none
+
+    anns.type("Host to ask", hal_id)
+    anns.click("row 2, empty")
+    anns.click("Ask the host")
+    expect anns.is_visible("CAULK is with hal") and not bo.open_game().has_text(css("main"), "hal")
+    expect queue_of(hal) == ["CAULK"] and queue_of(signed_in("admin")).is_empty()
+  })
+}
+
+test "with one host to ask, the form names them and needs no extra step" with test_tabs {
+  play(() => {
+    anns = new_game().0.open_game()
+    anns.type("Your word", "caulk")
+    expect anns.is_visible("It will go to Admin, and nobody else will see it.")
+    expect not anns.is_visible("Host to ask")
+    anns.press_in("Your word", "enter")
+    expect anns.is_visible("CAULK is with Admin")
+  })
+}
+
+test "nobody is left waiting when every host is playing or disabled" with test_tabs {
+  play(() => {
+    admin = signed_in("admin")
+    admin.send(Server.people.set_disabled(invited("hal", :host).1, true))
+    anns = game_between(invited("ann"), (admin, id_of(admin, "admin"))).0.open_game()
+    anns.type("Your word", "nalbs")
+    expect anns.has_text(css(".move"), "no host outside this game")
+    anns.click("Ask the host")
+    expect anns.has_text(css(".move"), "You can only ask a host from outside this game")
+  })
+}
 
 test "a host refuses one word and allows the next, and each screen follows" with test_tabs {
   play(() => {
@@ -127,7 +219,7 @@ test "a host refuses one word and allows the next, and each screen follows" with
 
     anns.type("Your word", "paris")
     anns.click("Ask the host")
-    expect anns.is_visible("PARIS is with the host") and anns.is_disabled("row 2, empty")
+    expect anns.is_visible("PARIS is with Admin") and anns.is_disabled("row 2, empty")
     expect becomes_true(5s, () => bos.is_visible("ann has asked the host about a word"))
     expect becomes_true(5s, () => hosts.texts(css("nav .badge")) == ["1"])
     hosts.click("Refuse PARIS")

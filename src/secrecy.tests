@@ -127,7 +127,7 @@ test "only Ann can tell which word a host has refused, or why" {
       Server.rulings.allow(id, "PARIS"),
       Server.rulings.refuse(id, "PARIS", ""),
       Server.rulings.take_back(id, "PARIS"),
-      Server.rulings.ask(id, seen, 0, "PARIS"),
+      Server.rulings.ask(id, seen, 0, "PARIS", bo.host_id()),
       Server.moves.weave(id, seen, 0, "PARIS"),
       Server.moves.guess(id, seen, table.lane, "PARIS"),
     ] {

@@ -6,7 +6,7 @@ import ../../src/games { OpenGame }
 import ../../src/moves
 import ../../src/rulings
 
-pub view WeaveForm(game: OpenGame, lane: Lane, edit typed: Text) {
+pub view WeaveForm(game: OpenGame, lane: Lane, edit typed: Text, edit host_id: Text) {
   live side = game.board.mine.side
   live pattern =
     lanes.map(place => Stitch { letter: none, is_showing: lies_on_top(@side, lane, place) })
@@ -15,7 +15,8 @@ pub view WeaveForm(game: OpenGame, lane: Lane, edit typed: Text) {
     class="move {@side.name}"
     on.submit={
       if is_doubtful(@typed) {
-        await Server.rulings.ask(game.id, game.board.moves.size, lane, @typed)
+        // allow(unchecked-edit): the form's only named field is the host, and replaces nothing.
+        await Server.rulings.ask(game.id, game.board.moves.size, lane, @typed, form)
       } else {
         await Server.moves.weave(game.id, game.board.moves.size, lane, @typed)
       }
@@ -35,7 +36,42 @@ pub view WeaveForm(game: OpenGame, lane: Lane, edit typed: Text) {
         "Solid squares lie on top, and show once {game.rival} crosses them."
       }
     </p>
+    if is_doubtful(@typed) { <HostPicker game_id={game.id} host_id={edit @host_id}/> }
   </form>
+}
+
+// With several hosts there's no default, since whoever is asked reads the word.
+view HostPicker(game_id: Text, edit host_id: Text) {
+  live offered = Server.rulings.hosts(game_id)
+
+  hosts = @offered else return
+
+  if hosts.size > 1 {
+    <div>
+      <label>
+        "Host to ask"
+        <select
+          name="host_id"
+          required
+          value={@host_id}
+          on.change={@host_id = value}
+          data-never-store=""
+        >
+          <option value="">"Choose a host"</option>
+          for host in hosts { <option value={host.id}>{host.name}</option> }
+        </select>
+      </label>
+    </div>
+  } else {
+    <input type="hidden" name="host_id" value={hosts.first()?.id else ""}/>
+    <p class="hint">
+      if hosts is [only] {
+        "It will go to {only.name}, and nobody else will see it."
+      } else {
+        "There's no host outside this game to ask, so choose a word from the list."
+      }
+    </p>
+  }
 }
 
 pub view GuessForm(game: OpenGame, lane: Lane, thread: VisibleThread, edit typed: Text) {

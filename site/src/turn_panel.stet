@@ -30,9 +30,9 @@ pub view TurnPanel(game: OpenGame, chosen: Spot?) {
     if chosen is some(spot) {
       <MoveForm game={game} spot={spot} key={game.board.moves.size}/>
     } else if game.doubt is some(doubt) {
-      <h2>"{doubt.word} is with the host"</h2>
+      <h2>"{doubt.word} is with {doubt.host else "the hosts"}"</h2>
       <p class="muted">
-        "It will be woven as soon as a host allows it. {game.rival} can't see it."
+        "It will be woven as soon as {doubt.host else "a host"} allows it. {game.rival} can't see it."
       </p>
       <p class="muted">
         "Waiting for a host doesn't count as a move. If time runs short, take it back and play another word."
@@ -53,10 +53,17 @@ pub view TurnPanel(game: OpenGame, chosen: Spot?) {
 // Each lane gets a new form, so that its field takes the focus. What's typed outlasts those.
 view MoveForm(game: OpenGame, spot: Spot) {
   var word = ""
+  var host_id = ""
   var guesses: List<Text> = lanes.map(_ => "")
 
   if spot.side == game.board.mine.side {
-    <WeaveForm game={game} lane={spot.lane} typed={edit @word} key={spot.lane}/>
+    <WeaveForm
+      game={game}
+      lane={spot.lane}
+      typed={edit @word}
+      host_id={edit @host_id}
+      key={spot.lane}
+    />
   } else if game.board.theirs.threads[spot.lane] is some(thread) {
     // allow(old-index): each lane keeps its place in the list.
     <GuessForm
