@@ -207,7 +207,7 @@ pub State is saved_state.Stored {
     own_moves = games.all_changes(
       before.games,
       (id, _, new_game) => new_game is some(game)
-        and is_own_move(before, id, game, tx.user_id, tx.role),
+        and is_own_move(before, id, game, tx.user_id, tx.role, tx.now),
     )
     kept_own_moves =
       tx.keeps_rule("a move is its player's own, and an unlisted word needs a host", own_moves)
@@ -247,13 +247,18 @@ pub State is saved_state.Stored {
     kept_fair_ending = tx.keeps_rule("a game ends only in one of the three fair ways", end_fairly)
     proved require kept_fair_ending
 
+    spare_askers =
+      games.all_changes(before.games, (id, _, now) => spares_the_asker(before, id, now, tx.now))
+    kept_askers = tx.keeps_rule("nobody loses by waiting for a host", spare_askers)
+    proved require kept_askers
+
     keep_time = games.all_changes(before.games, (_, was, now) => keeps_time(was, now, tx.now))
     kept_time = tx.keeps_rule("the seven days run from the last move", keep_time)
     proved require kept_time
 
     own_doubts = doubts.all_changes(
       before.doubts,
-      (id, _, _) => may_change_doubt(before, after, id, tx.user_id, tx.role),
+      (id, _, _) => may_change_doubt(before, after, id, tx.user_id, tx.role, tx.now),
     )
     kept_own_doubts =
       tx.keeps_rule("only its weaver asks about a word, and only its host refuses it", own_doubts)
@@ -283,22 +288,38 @@ fn is_agreed(before: State, id: Str, game: Game, user_id: Str) -> Bool {
 }
 
 // Only a player can change a game, or else a host who is weaving the word that a player asked for.
-fn is_own_move(before: State, id: Str, changed: Game, user_id: Str, rank: Int) -> Bool {
+fn is_own_move(
+  before: State,
+  id: Str,
+  changed: Game,
+  user_id: Str,
+  rank: Int,
+  time: Moment,
+) -> Bool {
   now = contents(changed.duel)
   game = before.games.get(id) else return now == Duel(now.length)
   was = contents(game.duel)
   if game.side_of(user_id) is some(side) { return game_rules.is_played_by(side, was, now) }
 
   doubt = contents(before.doubts.get(id) else return false)
-  may_rule_on(doubt, game, user_id, rank) and game_rules.weaves_only(doubt, was, now)
+  may_rule_on(doubt, game, user_id, rank, time) and game_rules.weaves_only(doubt, was, now)
 }
 
-fn may_rule_on(doubt: Doubt, game: Game, user_id: Str, rank: Int) -> Bool {
-  game.may_be_hosted_by(user_id, rank) and (doubt.host_id is none or doubt.host_id == user_id)
+fn may_rule_on(doubt: Doubt, game: Game, user_id: Str, rank: Int, time: Moment) -> Bool {
+  game.may_be_hosted_by(user_id, rank)
+    and (doubt.host_id is none or doubt.host_id == user_id)
+    and time < doubt.asked + 72h
 }
 
 // A host weaves whatever is waiting, so to ask in someone's name would be to move for them.
-fn may_change_doubt(before: State, after: State, id: Str, user_id: Str, rank: Int) -> Bool {
+fn may_change_doubt(
+  before: State,
+  after: State,
+  id: Str,
+  user_id: Str,
+  rank: Int,
+  time: Moment,
+) -> Bool {
   was = before.doubts.get(id).map(row => contents(row))
   now = after.doubts.get(id).map(row => contents(row))
   if now == was { return true }
@@ -313,7 +334,7 @@ fn may_change_doubt(before: State, after: State, id: Str, user_id: Str, rank: In
         and not duel.is_over()
         and asked.host_id is not none
     }
-    some(refused) => may_rule_on(refused, game, user_id, rank)
+    some(refused) => may_rule_on(refused, game, user_id, rank, time)
       and was == Doubt { ..refused, refusal: none }
   }
 }
@@ -322,6 +343,12 @@ fn is_fair_ending(old_game: Game?, new_game: Game?, user_id: Str, time: Moment) 
   (some(was), some(now)) = (old_game, new_game) else return true
   waited = time - was.turn_began
   game_rules.ends_fairly(was.side_of(user_id), waited, contents(was.duel), contents(now.duel))
+}
+
+// A word is away for three days at most, and its weaver then has a day to move.
+fn spares_the_asker(before: State, id: Str, new_game: Game?, time: Moment) -> Bool {
+  (some(game), some(doubt)) = (new_game, before.doubts.get(id)) else return true
+  contents(game.duel).ending is not some(:abandoned(_)) or time >= contents(doubt).asked + 96h
 }
 
 // Without this, one change could backdate the rival's turn, and the next could claim the game.

@@ -42,7 +42,9 @@ fn put_duel(
 }
 
 // Unlike put_duel, this also removes the game's doubt.
-fn end_turn(edit current: State, duel: Duel) { current.save_duel("playing", duel, Moment.epoch()) }
+fn end_turn(edit current: State, duel: Duel, at: Duration = 0s) {
+  current.save_duel("playing", duel, Moment.epoch() + at)
+}
 
 // Returns the name of the first rule that stops `user_id` from making this edit, `at` some time
 // after the sample's last move.
@@ -464,4 +466,30 @@ test "a doubt doesn't outlast its turn" {
   expect broken_rule("ann", 0, asked, current => end_turn(edit current, ended)) is none
   expect broken_rule("ann", 0, asked, current => put_duel(edit current, ended))
     == "a doubt doesn't outlast its turn"
+}
+
+test "a host rules within 72 hours or not at all" {
+  var woven = sample_duel()
+  woven.weave(:down, 0, "STEEK", was_doubtful: true)
+  (at, is_in_time) = each((72h - 1ms, true), (72h, false))
+  doubt = Doubt { ..bos_doubt, host_id: each("hal", none) }
+  broken = broken_rule("hal", Role.host.rank(), state_with(doubt), at, current => {
+    if each(true, false) {
+      end_turn(edit current, woven, at)
+    } else {
+      current.save_doubt("playing", Doubt { ..doubt, refusal: "No." })
+    }
+  })
+
+  expect (broken is none) == is_in_time
+}
+
+test "a game isn't claimed while a word is with a host, or within a day of its coming back" {
+  asked = state_with(Doubt { ..bos_doubt, asked: Moment.epoch() + 200h })
+  claimed = with_ending(sample_duel(), :abandoned(:down))
+  at = each(200h, 272h, 296h - 1ms)
+  expect broken_rule("ann", 0, asked, at, current => end_turn(edit current, claimed, at))
+    == "nobody loses by waiting for a host"
+  expect broken_rule("ann", 0, asked, 368h, current => end_turn(edit current, claimed, 368h))
+    is none
 }
