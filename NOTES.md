@@ -3,7 +3,6 @@
 ## Open questions
 The brief leaves these open. Each has the answer that the app gives today. They can hurt a player, so decide them before a release.
 
-- **Should a slow host cost a player the game?** It can. The seven days run while a word is with the host, even if the last host has since been disabled. Its weaver is warned, and can take it back. If the clock stopped, a player who's losing could stall for ever by asking about nonsense.
 - **May a host disable their own rival?** They may, and can then claim the game after seven days. To forbid it would make a lone admin give up their game before they could remove an abusive rival.
 
 ## Rules that must always hold
@@ -23,6 +22,7 @@ Play
 - A word that has been woven is never changed or taken out.
 - A word that isn't in the list is woven only when the host who was asked allows it, and they aren't in that game.
 - A game ends only when neither player has a move, when a player gives up for themselves, or when the one who is waiting claims it after seven days.
+- I can't lose to a claim while my word is with a host, or within a day of its coming back. Asking puts off my deadline at most once in a turn.
 - A finished game never changes.
 - Nobody is put in a game that they didn't offer or accept, and nobody plays themselves.
 
@@ -38,7 +38,7 @@ The app is for friends, so anyone can join, and calls have no rate limit.
 - A doubtful spelling is a word to weave that isn't in the app's list of common words. A ruling covers that one weave and doesn't add to the list, since a rival could then find the word there.
 - Ruling on a word means reading it, so the weaver chooses whom to ask, by name, from the hosts outside that game who can sign in. If there are several, none is chosen for them. If there's none, they have to keep to the word list.
 - If a word's host is demoted or disabled, it passes to nobody, and its weaver's screen still names them. If they're restored while it waits, it's in their queue again.
-- A question that was saved before weavers chose a host can be ruled on by any host outside its game.
+- A question that was saved before weavers chose a host counts as its turn's first. Any host outside its game can see it and rule on it, within its 72 hours.
 - Across lies on top in 13 of the 25 squares: the corners, the center, and alternately from there. Across also goes first. The challenger picks a side, and a rematch swaps them.
 - For scoring, a letter is hidden if it doesn't show on the sock: it lies underneath, or its square has only one thread so far. So a word is worth from 2 to 5 points.
 - A player may fill their lanes in any order, but can't weave the same word twice in a game.
@@ -48,7 +48,10 @@ The app is for friends, so anyone can join, and calls have no rate limit.
 - Guessing a word doesn't uncover the letters that lie under it.
 - A player with nothing to weave and nothing that they can guess is skipped.
 - The higher score wins, and equal scores are a draw. Whoever gives up, or leaves a game until it's claimed, loses whatever the score.
-- While a word is with the host, its weaver can only wait, take it back or give up. If it's refused or taken back, it's still their turn. The seven days run from the start of the turn all the same.
+- While a word is with the host, its weaver can only wait, take it back or give up. If it's refused or taken back, it's still their turn.
+- A word that has waited 72 hours comes back unruled, and can no longer be allowed or refused. It's still its weaver's turn, and they're told why. Their rival learns no more than if it had been taken back.
+- A turn's first question restarts its seven days, even if they had run out unclaimed. A later one doesn't, whatever became of the first, and is refused if less than 96 hours are left. Both players are shown the deadline.
+- Asking isn't a move, so it doesn't change a game's place or its time in the first screen's list.
 - A move from a screen that has missed a turn is refused.
 - Two people can have only one challenge waiting between them, and each person only one that's open to anyone.
 - A member can have 100 games under way. A challenge can't be accepted while either of its players has that many.

@@ -52,7 +52,7 @@ pub fn check_may_call_off(db: State, user: User, id: Str) {
 // ## Games
 
 // A player's place in a game. The duel has both sides' words, so it mustn't be sent as it is.
-// `doubt` is only ever the player's own, but `is_with_host` is about either side's.
+// `doubt` is only ever the player's own, but the fields after it are about either side's.
 pub data Seat {
   game_id: Text,
   game: Game,
@@ -60,15 +60,19 @@ pub data Seat {
   duel: Duel,
   doubt: Doubt?,
   is_with_host: Bool,
+  clock_restarted: Moment?,
 }
 
 pub fn Seat.rival_id(self) -> Text { @game.player(@side.other()) }
 
+// From this time on, the player who is waiting may claim the game.
+pub fn Seat.deadline(self) -> Moment { (@clock_restarted else @game.turn_began) + 24h * 7 }
+
 pub fn Seat.may_claim_win(self, now: Moment) -> Bool {
-  not @duel.is_over() and @duel.turn != @side and now >= @game.deadline()
+  not @duel.is_over() and @duel.turn != @side and now >= @deadline()
 }
 
-pub fn seat(db: State, user: User, id: Str) -> Seat {
+pub fn seat(db: State, user: User, id: Str, now: Moment) -> Seat {
   claim if succeeds {
     db.games.get(id) is some(saved) and saved.player(result.side) == user.id
   }
@@ -84,18 +88,24 @@ pub fn seat(db: State, user: User, id: Str) -> Seat {
     side,
     duel: contents(game.duel),
     doubt: if doubt?.side == side { doubt } else { none },
-    is_with_host: doubt is some(asked) and asked.refusal is none,
+    is_with_host: doubt is some(asked) and asked.fate(now) is :waiting,
+    clock_restarted: doubt.map(asked => asked.clock_restarted()),
   }
 }
 
 // In both of these, the game that moved last comes first.
-pub fn seats_under_way(db: State, user: User) -> List<Seat> {
-  db.games.all_by(it => it.under_way).under(user.id).reversed().keys().map(id => seat(db, user, id))
+pub fn seats_under_way(db: State, user: User, now: Moment) -> List<Seat> {
+  db.games
+    .all_by(it => it.under_way)
+    .under(user.id)
+    .reversed()
+    .keys()
+    .map(id => seat(db, user, id, now))
 }
 
-pub fn finished_seats(db: State, user: User, limit: Size) -> List<Seat> {
+pub fn finished_seats(db: State, user: User, now: Moment, limit: Size) -> List<Seat> {
   latest = db.games.all_by(it => it.finished).under(user.id).reversed().limit(limit)
-  latest.keys().map(id => seat(db, user, id))
+  latest.keys().map(id => seat(db, user, id, now))
 }
 
 // ## Doubtful words
@@ -108,7 +118,7 @@ pub fn Seat.may_ask(self, member: Member) -> Bool {
 // A word that's waiting for a ruling, and the duel that it would be woven into.
 pub data Hearing { game_id: Text, asker_id: Text, doubt: Doubt, duel: Duel }
 
-pub fn hearing(db: State, host_id: Str, rank: Int, game_id: Str) -> Hearing? {
+pub fn hearing(db: State, host_id: Str, rank: Int, game_id: Str, now: Moment) -> Hearing? {
   claim if result is not none {
     db.games.get(game_id) is some(saved) and saved.may_be_hosted_by(host_id, rank)
   }
@@ -117,14 +127,14 @@ pub fn hearing(db: State, host_id: Str, rank: Int, game_id: Str) -> Hearing? {
   if not game.may_be_hosted_by(host_id, rank) { return none }
   doubt = contents(try db.doubts.get(game_id))
   if doubt.host_id is some(chosen) and chosen != host_id { return none }
-  if doubt.refusal is not none { return none }
+  if doubt.fate(now) is not :waiting { return none }
   Hearing { game_id, asker_id: game.player(doubt.side), doubt, duel: contents(game.duel) }
 }
 
-pub fn hearings(db: State, host_id: Str, rank: Int) -> List<Hearing> {
+pub fn hearings(db: State, host_id: Str, rank: Int, now: Moment) -> List<Hearing> {
   claim every heard in result { was_put_to(db, host_id, heard.game_id, heard.doubt.word) }
 
-  db.doubts.all().keys().filter_map(game_id => hearing(db, host_id, rank, game_id))
+  db.doubts.all().keys().filter_map(game_id => hearing(db, host_id, rank, game_id, now))
 }
 
 // Whether this word was put to this host in that game, and they aren't one of its players.

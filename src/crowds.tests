@@ -33,6 +33,7 @@ test "the standings take little memory, however many games have been played" {
 
 test "the first screen takes little memory, however many games its member has finished" {
   db = after_games(20_000)
-  basket = tasks.isolated(limits: small_request, () => games.mine(fake_user("ann"), db))
+  basket =
+    tasks.isolated(limits: small_request, () => games.mine(fake_user("ann"), db, Moment.epoch()))
   expect basket.finished.map(it => it.id) == List.filled_by(30, i => "{19_999 - i}")
 }

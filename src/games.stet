@@ -9,9 +9,11 @@ import ./challenges { ListedChallenge }
 import ./duel { Outcome }
 import ./state { State }
 
-// A word of the player's own that's with the host, or that the host has just refused. `host` is
-// their name, or none if the question is from before weavers chose one.
-pub data OwnDoubt { word: Text, lane: Lane, host: Text?, refusal: Text? }
+pub type Fate = state.Fate
+
+// The last word that the player has asked about in this turn. `host` is a name, or none if the
+// question is from before weavers chose one.
+pub data OwnDoubt { word: Text, lane: Lane, host: Text?, fate: Fate, comes_back: Moment }
 
 pub data OpenGame {
   id: Text,
@@ -34,19 +36,20 @@ export query one(user: User, db: State, now: Now, id: Text) -> Stage {
     return :offered(challenges.listed(db, access.challenge(db, user, id)))
   }
 
-  seat = access.seat(db, user, id)
+  seat = access.seat(db, user, id, now)
   :begun(OpenGame {
     id,
     rival_id: seat.rival_id(),
     rival: account.name_of(db, seat.rival_id()),
     board: board.seen_by(seat.side, seat.duel),
-    deadline: seat.game.deadline(),
+    deadline: seat.deadline(),
     may_claim_win: seat.may_claim_win(now),
     doubt: seat.doubt.map(own => OwnDoubt {
       word: own.word,
       lane: own.lane,
       host: own.host_id.map(host_id => account.name_of(db, host_id)),
-      refusal: own.refusal,
+      fate: own.fate(now),
+      comes_back: own.comes_back(),
     }),
     is_with_host: seat.is_with_host,
   })
@@ -71,12 +74,12 @@ pub data Basket { under_way: List<ListedGame>, finished: List<ListedGame> }
 const max_finished = 30
 
 // The game that moved last comes first.
-export query mine(user: User, db: State) -> Basket {
+export query mine(user: User, db: State, now: Now) -> Basket {
   claim never uses store.Table.all
 
   Basket {
-    under_way: access.seats_under_way(db, user).map(seat => listed(db, seat)),
-    finished: access.finished_seats(db, user, max_finished).map(seat => listed(db, seat)),
+    under_way: access.seats_under_way(db, user, now).map(seat => listed(db, seat)),
+    finished: access.finished_seats(db, user, now, max_finished).map(seat => listed(db, seat)),
   }
 }
 

@@ -17,9 +17,9 @@ fn changed(db: State, mutation: fn(edit State) fails CallError | error.Error) ->
   :saved(after)
 }
 
-spec fn end_alike(first: Change, second: Change, viewer: User, id: Str) -> Bool {
+spec fn end_alike(first: Change, second: Change, viewer: User, id: Str, now: Now) -> Bool {
   match (first, second) {
-    (:saved(a), :saved(b)) => agree_on_game(a, b, viewer, id)
+    (:saved(a), :saved(b)) => agree_on_game(a, b, viewer, id, now)
     else => identical(first, second)
   }
 }
@@ -45,7 +45,7 @@ pub fn guessing_keeps_secrets(
   first = changed(a, (edit db) => moves.guess(guesser, edit db, now, id, moves_seen, lane, typed))
   second = changed(b, (edit db) => moves.guess(guesser, edit db, now, id, moves_seen, lane, typed))
   spec applies = side_in(a, viewer, id) is not none
-    and agree_on_game(a, b, viewer, id)
+    and agree_on_game(a, b, viewer, id, now)
     and is_right(a, guesser, id, lane, typed) == is_right(b, guesser, id, lane, typed)
 
   proof if applies
@@ -56,11 +56,11 @@ pub fn guessing_keeps_secrets(
     prove identical(duel_in(x, id), after_guess(duel_a, side, lane, word))
     prove identical(duel_in(y, id), after_guess(duel_b, side, lane, word))
     guesses_keep_duels_alike(duel_a, duel_b, viewers, side, lane, word)
-    prove agree_on_game(x, y, viewer, id)
+    prove agree_on_game(x, y, viewer, id, now)
   }
 
   prove if applies and (first, second) is not (:saved(_), :saved(_)) { identical(first, second) }
-  proof_only(not applies or end_alike(first, second, viewer, id))
+  proof_only(not applies or end_alike(first, second, viewer, id, now))
 }
 
 spec fn is_right(db: State, guesser: User, id: Str, lane: Lane, typed: Str) -> Bool {
@@ -140,7 +140,7 @@ pub fn weaving_keeps_secrets(
   first = try_weave(a, weaver, now, id, moves_seen, lane, typed.0)
   second = try_weave(b, weaver, now, id, moves_seen, lane, typed.1)
   is_own = weaver.id == viewer.id
-  spec applies = agree_on_game(a, b, viewer, id) and (not is_own or typed.0 == typed.1)
+  spec applies = agree_on_game(a, b, viewer, id, now) and (not is_own or typed.0 == typed.1)
   (:saved(x), :saved(y)) =
     (first, second) else return proof_only(not (applies and is_own) or identical(first, second))
 
@@ -148,7 +148,7 @@ pub fn weaving_keeps_secrets(
     weaves_keep_stores_alike(a, b, x, y, viewer, now, id, lane, one, other, false)
   }
 
-  proof_only(not (applies and show_the_same(x, y, id)) or agree_on_game(x, y, viewer, id))
+  proof_only(not (applies and show_the_same(x, y, id)) or agree_on_game(x, y, viewer, id, now))
 }
 
 fn try_weave(
@@ -200,17 +200,17 @@ proof fn weaves_keep_stores_alike(
   other: Word,
   was_doubtful: Bool,
 ) {
-  claim if agree_on_game(a, b, viewer, id)
+  claim if agree_on_game(a, b, viewer, id, now)
       and is_weave(a, x, now, id, lane, one, was_doubtful)
       and is_weave(b, y, now, id, lane, other, was_doubtful)
       and (side_in(a, viewer, id) != duel_in(a, id)?.turn or one == other)
       and show_the_same(x, y, id) {
-    agree_on_game(x, y, viewer, id)
+    agree_on_game(x, y, viewer, id, now)
   }
 
   (some(first), some(second), some(side)) =
     (duel_in(a, id), duel_in(b, id), side_in(a, viewer, id)) else return
-  if agree_on_game(a, b, viewer, id) and (side != first.turn or one == other) {
+  if agree_on_game(a, b, viewer, id, now) and (side != first.turn or one == other) {
     weaves_keep_duels_alike(first, second, side, first.turn, lane, one, other, was_doubtful)
   }
 }
@@ -285,7 +285,7 @@ pub fn giving_up_keeps_secrets(
 
   first = changed(a, (edit db) => moves.give_up(viewer, edit db, now, id))
   second = changed(b, (edit db) => moves.give_up(viewer, edit db, now, id))
-  proof_only(not agree_on_game(a, b, viewer, id) or end_alike(first, second, viewer, id))
+  proof_only(not agree_on_game(a, b, viewer, id, now) or end_alike(first, second, viewer, id, now))
 }
 
 pub fn claiming_keeps_secrets(
@@ -299,5 +299,5 @@ pub fn claiming_keeps_secrets(
 
   first = changed(a, (edit db) => moves.claim_win(viewer, edit db, now, id))
   second = changed(b, (edit db) => moves.claim_win(viewer, edit db, now, id))
-  proof_only(not agree_on_game(a, b, viewer, id) or end_alike(first, second, viewer, id))
+  proof_only(not agree_on_game(a, b, viewer, id, now) or end_alike(first, second, viewer, id, now))
 }

@@ -18,7 +18,7 @@ export mutation weave(
   lane: Lane,
   typed: Text,
 ) {
-  var seat = seat_to_move(db, user, id, moves_seen)
+  var seat = seat_to_move(db, user, id, now, moves_seen)
   seat.duel.weave(seat.side, lane, word_in(typed))
   db.save_duel(id, seat.duel, now)
 }
@@ -32,19 +32,19 @@ export mutation guess(
   lane: Lane,
   typed: Text,
 ) {
-  var seat = seat_to_move(db, user, id, moves_seen)
+  var seat = seat_to_move(db, user, id, now, moves_seen)
   seat.duel.guess(seat.side, lane, word_in(typed))
   db.save_duel(id, seat.duel, now)
 }
 
 export mutation give_up(user: User, edit db: State, now: Now, id: Text) {
-  var seat = access.seat(db, user, id)
+  var seat = access.seat(db, user, id, now)
   seat.duel.give_up(seat.side)
   db.save_duel(id, seat.duel, now)
 }
 
 export mutation claim_win(user: User, edit db: State, now: Now, id: Text) {
-  var seat = access.seat(db, user, id)
+  var seat = access.seat(db, user, id, now)
   if not seat.may_claim_win(now) {
     fail calls.invalid("You can only claim a game that has waited seven days for your rival.")
   }
@@ -53,8 +53,8 @@ export mutation claim_win(user: User, edit db: State, now: Now, id: Text) {
   db.save_duel(id, seat.duel, now)
 }
 
-pub fn seat_to_move(db: State, user: User, id: Str, moves_seen: Int) -> Seat {
-  seat = access.seat(db, user, id)
+pub fn seat_to_move(db: State, user: User, id: Str, now: Moment, moves_seen: Int) -> Seat {
+  seat = access.seat(db, user, id, now)
   if moves_seen != seat.duel.moves.size {
     fail calls.invalid("The game has moved on since you saw it. Take another look.")
   }

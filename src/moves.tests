@@ -157,18 +157,3 @@ test "when a late guess meets a claim, only one of them counts" {
     }
   })
 }
-
-test "asking a host, being refused and taking a word back don't restart the seven days" {
-  play(() => {
-    (ann, bo) = new_game()
-    wait(100h)
-    ann.ask(0, "PARIS")
-    signed_in("admin").send(Server.rulings.refuse(ann.game_id, "PARIS", ""))
-    ann.ask(0, "NALBS")
-    ann.take_back("NALBS")
-    ann.ask(0, "STEEK")
-    wait(68h)
-    bo.client.send(Server.moves.claim_win(bo.game_id))
-    expect ann.game().board.ending is some(:abandoned(:across)) and ann.game().doubt is none
-  })
-}

@@ -3,9 +3,16 @@
 part of secrecy
 
 // A caller's reply only has to be the same in both stores if they're the viewer.
-spec fn stay_alike(first: Change, second: Change, caller_id: Str, viewer: User, id: Str) -> Bool {
+spec fn stay_alike(
+  first: Change,
+  second: Change,
+  caller_id: Str,
+  viewer: User,
+  id: Str,
+  now: Now,
+) -> Bool {
   if caller_id == viewer.id or (first, second) is (:saved(_), :saved(_)) {
-    end_alike(first, second, viewer, id)
+    end_alike(first, second, viewer, id, now)
   } else {
     true
   }
@@ -26,42 +33,49 @@ pub fn asking_keeps_secrets(
 ) -> ProofOnly<Bool> fails nothing {
   claim result
 
-  first = changed_in(
-    a,
-    tx,
-    (edit db, edit own_tx) => rulings.ask(
-      asker,
-      edit db,
-      edit own_tx,
-      id,
-      moves_seen,
-      lane,
-      typed.0,
-      host_id.0,
-    ),
-  )
-  second = changed_in(
-    b,
-    tx,
-    (edit db, edit own_tx) => rulings.ask(
-      asker,
-      edit db,
-      edit own_tx,
-      id,
-      moves_seen,
-      lane,
-      typed.1,
-      host_id.1,
-    ),
-  )
-  spec applies = agree_on_game(a, b, viewer, id)
+  first = try_ask(a, asker, tx, id, moves_seen, lane, typed.0, host_id.0)
+  second = try_ask(b, asker, tx, id, moves_seen, lane, typed.1, host_id.1)
+  spec applies = agree_on_game(a, b, viewer, id, tx.now)
     and (asker.id != viewer.id or (typed.0 == typed.1 and host_id.0 == host_id.1))
-  prove if applies and (first, second) is (:saved(x), :saved(y)) { agree_on_game(x, y, viewer, id) }
+  proof if (first, second) is (:saved(x), :saved(y)) {
+    doubts_keep_stores_alike(a, b, x, y, viewer, tx.now, id)
+    prove if applies { agree_on_game(x, y, viewer, id, tx.now) }
+  }
+
   prove if applies and asker.id == viewer.id and (first, second) is not (:saved(_), :saved(_)) {
     identical(first, second)
   }
 
-  proof_only(not applies or stay_alike(first, second, asker.id, viewer, id))
+  proof_only(not applies or stay_alike(first, second, asker.id, viewer, id, tx.now))
+}
+
+fn try_ask(
+  db: State,
+  asker: User,
+  tx: Tx,
+  id: Text,
+  moves_seen: Int,
+  lane: Lane,
+  typed: Text,
+  host_id: Text,
+) -> Change {
+  claim if result is :saved(after) {
+    (doubt_in(after, id), side_in(db, asker, id), words.parse(typed))
+        is (some(doubt), some(side), some(word))
+      and identical(doubt, Doubt {
+        side,
+        lane,
+        word,
+        asked: tx.now,
+        host_id,
+        first_asked: first_question(db, id),
+      })
+      and identical(after, State { ..db, doubts: after.doubts })
+  }
+
+  changed_in(db, tx, (edit after, edit own_tx) => {
+    rulings.ask(asker, edit after, edit own_tx, id, moves_seen, lane, typed, host_id)
+  })
 }
 
 // The rival may take back a different word in each store.
@@ -70,15 +84,43 @@ pub fn taking_back_keeps_secrets(
   b: State,
   viewer: User,
   asker: User,
+  now: Now,
   id: Text,
   word: (Text, Text),
 ) -> ProofOnly<Bool> fails nothing {
   claim result
 
-  first = changed(a, (edit db) => rulings.take_back(asker, edit db, id, word.0))
-  second = changed(b, (edit db) => rulings.take_back(asker, edit db, id, word.1))
-  spec applies = agree_on_game(a, b, viewer, id) and (asker.id != viewer.id or word.0 == word.1)
-  proof_only(not applies or stay_alike(first, second, asker.id, viewer, id))
+  first = changed(a, (edit db) => rulings.take_back(asker, edit db, now, id, word.0))
+  second = changed(b, (edit db) => rulings.take_back(asker, edit db, now, id, word.1))
+  spec applies =
+    agree_on_game(a, b, viewer, id, now) and (asker.id != viewer.id or word.0 == word.1)
+  proof if (first, second) is (:saved(x), :saved(y)) {
+    doubts_keep_stores_alike(a, b, x, y, viewer, now, id)
+  }
+
+  prove if applies and asker.id == viewer.id and (first, second) is not (:saved(_), :saved(_)) {
+    identical(first, second)
+  }
+
+  proof_only(not applies or stay_alike(first, second, asker.id, viewer, id, now))
+}
+
+// `x` and `y` are `a` and `b` after a change to their doubts alone.
+proof fn doubts_keep_stores_alike(
+  a: State,
+  b: State,
+  x: State,
+  y: State,
+  viewer: User,
+  now: Now,
+  id: Str,
+) {
+  require identical(x, State { ..a, doubts: x.doubts })
+    and identical(y, State { ..b, doubts: y.doubts })
+  claim if agree_on_game(a, b, viewer, id, now)
+      and (side_in(a, viewer, id) is not some(side) or agree_on_doubt(x, y, side, id, now)) {
+    agree_on_game(x, y, viewer, id, now)
+  }
 }
 
 // The rival may be given a different reason in each store.
@@ -104,10 +146,10 @@ pub fn refusing_keeps_secrets(
     tx,
     (edit db, edit own_tx) => rulings.refuse(host, edit db, edit own_tx, id, word.1, reason.1),
   )
-  spec applies = agree_on_game(a, b, viewer, id)
+  spec applies = agree_on_game(a, b, viewer, id, tx.now)
     and side_in(a, viewer, id) is some(side)
     and (own_doubt(a, id, side) is none or reason.0 == reason.1)
-  proof_only(not applies or stay_alike(first, second, tx.user_id, viewer, id))
+  proof_only(not applies or stay_alike(first, second, tx.user_id, viewer, id, tx.now))
 }
 
 // As with any weave, the viewer learns which lane the word went into, and the letters that show.
@@ -123,9 +165,9 @@ pub fn allowing_keeps_secrets(
   claim result
 
   (first, second) = (try_allow(a, host, tx, id, word.0), try_allow(b, host, tx, id, word.1))
-  spec applies = agree_on_game(a, b, viewer, id) and side_in(a, viewer, id) is not none
+  spec applies = agree_on_game(a, b, viewer, id, tx.now) and side_in(a, viewer, id) is not none
   (:saved(x), :saved(y)) = (first, second)
-    else return proof_only(not applies or stay_alike(first, second, tx.user_id, viewer, id))
+    else return proof_only(not applies or stay_alike(first, second, tx.user_id, viewer, id, tx.now))
 
   spec same_lane =
     (doubt_in(a, id), doubt_in(b, id)) is (some(one), some(other)) and one.lane == other.lane
@@ -134,7 +176,8 @@ pub fn allowing_keeps_secrets(
   }
 
   proof_only(
-    not (applies and same_lane and show_the_same(x, y, id)) or agree_on_game(x, y, viewer, id)
+    not (applies and same_lane and show_the_same(x, y, id))
+      or agree_on_game(x, y, viewer, id, tx.now)
   )
 }
 

@@ -16,8 +16,8 @@ pub type Reason = state.Reason
 pub data Host { key id: Text, name: Text }
 
 // Those whom the player can ask in this game.
-export query hosts(user: User, id: Text) -> List<Host> {
-  seat = access.seat(database.state(), user, id)
+export query hosts(user: User, now: Now, id: Text) -> List<Host> {
+  seat = access.seat(database.state(), user, id, now)
   offered = database.members().list().items.filter(member => seat.may_ask(member))
   named = offered.map(member => Host {
     id: member.id,
@@ -41,7 +41,7 @@ export mutation ask(
     db.doubts.row(id) is some(row) and state.contents(row).host_id == host_id
   }
 
-  seat = moves.seat_to_move(db, user, id, moves_seen)
+  seat = moves.seat_to_move(db, user, id, tx.now, moves_seen)
   word = moves.word_in(typed)
   seat.duel.check_weave(seat.side, lane, word)
   if words.is_listed(word) {
@@ -52,17 +52,25 @@ export mutation ask(
     fail calls.invalid("You can only ask a host from outside this game who can sign in.")
   }
 
-  db.save_doubt(id, Doubt { side: seat.side, lane, word, asked: tx.now, host_id })
+  // The host may take three days, and the weaver must then still have one.
+  first_asked = seat.clock_restarted
+  if first_asked is not none and seat.deadline() < tx.now + 96h {
+    fail calls.invalid(
+      "It's too late to ask again, since less than 96 hours of your turn are left."
+    )
+  }
+
+  db.save_doubt(id, Doubt { side: seat.side, lane, word, asked: tx.now, host_id, first_asked })
 }
 
 // This names its word, since a late request mustn't take back the next one.
-export mutation take_back(user: User, edit db: State, id: Text, word: Text) {
-  seat = access.seat(db, user, id)
-  if not seat.is_with_host or seat.doubt?.word != word {
-    fail calls.invalid("That word is no longer with the host.")
+export mutation take_back(user: User, edit db: State, now: Now, id: Text, word: Text) {
+  seat = access.seat(db, user, id, now)
+  if seat.is_with_host and seat.doubt is some(doubt) and doubt.word == word {
+    return db.save_doubt(id, Doubt { ..doubt, is_taken_back: true })
   }
 
-  db.doubts.remove(id)
+  fail calls.invalid("That word is no longer with the host.")
 }
 
 // ## The host's part
@@ -70,14 +78,14 @@ export mutation take_back(user: User, edit db: State, id: Text, word: Text) {
 pub data Question { key game_id: Text, word: Text, asker: Text, asked: Moment }
 
 // The longest wait comes first.
-export query waiting(host: Staff, db: State) -> List<Question> {
+export query waiting(host: Staff, db: State, now: Now) -> List<Question> {
   claim if succeeds {
     every question in result {
       access.was_put_to(db, host.id, question.game_id, question.word)
     }
   }
 
-  questions = access.hearings(db, host.id, host.role).map(hearing => Question {
+  questions = access.hearings(db, host.id, host.role, now).map(hearing => Question {
     game_id: hearing.game_id,
     word: hearing.doubt.word,
     asker: account.name_of(db, hearing.asker_id),
@@ -107,7 +115,8 @@ export mutation refuse(
 
 // A ruling names its word, since the player may have swapped it for another while the host looked.
 fn hearing_about(db: State, tx: Tx, id: Str, word: Str) -> Hearing {
-  if access.hearing(db, tx.user_id, tx.role, id) is some(hearing) and hearing.doubt.word == word {
+  if access.hearing(db, tx.user_id, tx.role, id, tx.now) is some(hearing)
+      and hearing.doubt.word == word {
     return hearing
   }
 

@@ -30,7 +30,7 @@ test "after a refusal it's still the weaver's turn, and only they are told why" 
     ann.ask(0, "PARIS")
     host.send(Server.rulings.refuse(ann.game_id, "PARIS", "It's a name."))
     expect ann.take_back("PARIS") fails e and e.message.contains("no longer with the host")
-    expect ann.game().doubt is some(doubt) and doubt.refusal == "It's a name."
+    expect ann.game().doubt is some(doubt) and doubt.fate == :refused("It's a name.")
     expect bo.game().doubt is none and not bo.game().is_with_host
     expect host.send(Server.rulings.allow(ann.game_id, "PARIS")) fails e and e.kind is :not_found
     ann.weave(0, "SHEEP")
@@ -145,6 +145,9 @@ test "a player can ask only a host from outside the game who can sign in" {
     }
 
     expect ann.game() == before
+    wait(10h)
+    ann.ask(0, "CAULK", "hal")
+    expect 60h <= ann.game().deadline - before.deadline < 60h + 1m
   })
 }
 
@@ -269,18 +272,6 @@ test "taking a word back too late leaves the next one with the host" with test_t
     ann.ask(1, "NALBS")
     wait(20s)
     expect ann.game().doubt?.word == "NALBS"
-  })
-}
-
-test "a player whose word is with the host is warned that their time is still running"
-    with test_tabs {
-  play(() => {
-    (ann, bo) = new_game()
-    warning = "Waiting for a host doesn't count as a move."
-    expect not ann.open_game().has_text(css("main"), warning)
-    ann.ask(0, "STEEK")
-    expect ann.open_game().has_text(css("main"), warning)
-    expect not bo.open_game().has_text(css("main"), warning)
   })
 }
 

@@ -100,15 +100,22 @@ pub fn refusals_keep_secrets(
 
 // Whether two stores agree on all that the user may know of this game, which is nothing if they
 // aren't in it. Any other game may differ.
-spec fn agree_on_game(a: State, b: State, user: User, id: Str) -> Bool {
+spec fn agree_on_game(a: State, b: State, user: User, id: Str, now: Now) -> Bool {
   if not identical(a.names, b.names) or not identical(a.challenges, b.challenges) { return false }
   viewer = side_in(a, user, id) else return side_in(b, user, id) is none
   (some(first), some(second)) = (a.games.row(id), b.games.row(id)) else return false
   (first.across_id, first.down_id, first.turn_began)
       == (second.across_id, second.down_id, second.turn_began)
     and differ_only_in_secrets(contents(first.duel), contents(second.duel), viewer)
-    and identical(own_doubt(a, id, viewer), own_doubt(b, id, viewer))
-    and is_with_host(a, id) == is_with_host(b, id)
+    and agree_on_doubt(a, b, viewer, id, now)
+}
+
+// A rival's word may have been refused, taken back or left unruled, and the viewer can't tell
+// which.
+spec fn agree_on_doubt(a: State, b: State, viewer: Side, id: Str, now: Now) -> Bool {
+  identical(own_doubt(a, id, viewer), own_doubt(b, id, viewer))
+    and is_with_host(a, id, now) == is_with_host(b, id, now)
+    and first_question(a, id) == first_question(b, id)
 }
 
 // These don't use access.stet, or a mistake there would change the claims with the code.
@@ -129,8 +136,15 @@ spec fn own_doubt(db: State, id: Str, viewer: Side) -> Doubt? {
   if doubt.side == viewer { doubt } else { none }
 }
 
-spec fn is_with_host(db: State, id: Str) -> Bool {
-  db.doubts.row(id) is some(row) and contents(row).refusal is none
+spec fn is_with_host(db: State, id: Str, now: Now) -> Bool {
+  doubt = doubt_in(db, id) else return false
+  doubt.refusal is none and not doubt.is_taken_back and now < doubt.asked + 72h
+}
+
+// Both players can tell this from the deadline.
+spec fn first_question(db: State, id: Str) -> Moment? {
+  doubt = try doubt_in(db, id)
+  doubt.first_asked else doubt.asked
 }
 
 // The rival may have asked about a different word in each store, and been given a different reason.
@@ -145,7 +159,7 @@ pub fn game_screen_keeps_secrets(
 
   first = outcome(() => games.one(user, a, now, id))
   second = outcome(() => games.one(user, b, now, id))
-  spec is_secret = agree_on_game(a, b, user, id) and not is_uncovered(a, user, id)
+  spec is_secret = agree_on_game(a, b, user, id, now) and not is_uncovered(a, user, id)
   proof if is_secret
       and (side_in(a, user, id), duel_in(a, id), duel_in(b, id))
         is (some(viewer), some(x), some(y)) {
@@ -196,12 +210,18 @@ spec fn stitch_for(
 }
 
 // One row of the first screen's list. Which rows it has, and their order, are only tested.
-pub fn listed_game_keeps_secrets(a: State, b: State, user: User, id: Text) -> ProofOnly<Bool>
-    fails nothing {
+pub fn listed_game_keeps_secrets(
+  a: State,
+  b: State,
+  user: User,
+  now: Now,
+  id: Text,
+) -> ProofOnly<Bool> fails nothing {
   claim result
 
-  seats = (outcome(() => access.seat(a, user, id)), outcome(() => access.seat(b, user, id)))
-  spec applies = agree_on_game(a, b, user, id)
+  seats =
+    (outcome(() => access.seat(a, user, id, now)), outcome(() => access.seat(b, user, id, now)))
+  spec applies = agree_on_game(a, b, user, id, now)
   (:replied(first), :replied(second)) =
     seats else return proof_only(not applies or identical(seats.0, seats.1))
 

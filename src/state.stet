@@ -51,9 +51,6 @@ pub fn Game.side_of(self, user_id: Str) -> Side? {
   if user_id == @across_id { :across } else if user_id == @down_id { :down } else { none }
 }
 
-// From this time on, the player who is waiting may claim the game.
-pub fn Game.deadline(self) -> Moment { @turn_began + 24h * 7 }
-
 // Ruling on a word means reading it, so a host can't rule in their own game.
 pub fn Game.may_be_hosted_by(self, user_id: Str, rank: Int) -> Bool {
   claim if result {
@@ -86,8 +83,8 @@ fn GameIndexes.add_player(edit self, game: Game, side: Side) {
 
 pub type Reason = Text where it.char_count() <= 200, "Keep the reason to 200 characters."
 
-// A word that isn't in the list, which a player has asked to weave. If a host refuses it, it stays
-// until that player's next move, so that they can read why.
+// A word that isn't in the list, which a player has asked to weave. Whatever becomes of it, it
+// stays until they ask again or the turn ends, since the turn's deadline is worked out from it.
 pub data Doubt {
   side: Side,
   lane: Lane,
@@ -97,6 +94,25 @@ pub data Doubt {
 
   // The host whom its weaver chose. An older release's questions have none, and go to any host.
   host_id: Text? = none,
+
+  // When the turn's first question was asked, unless this is it.
+  first_asked: Moment? = none,
+  is_taken_back: Bool = false,
+}
+  // A later question leaves 96 hours of the seven days.
+  where asked <= (first_asked else asked) + 72h
+
+// A turn's first question restarts its seven days.
+pub fn Doubt.clock_restarted(self) -> Moment { @first_asked else @asked }
+
+pub fn Doubt.comes_back(self) -> Moment { @asked + 72h }
+
+pub type Fate = waiting | refused(reason: Text) | taken_back | unruled
+
+pub fn Doubt.fate(self, now: Moment) -> Fate {
+  if @refusal is some(reason) { return :refused(reason) }
+  if @is_taken_back { return :taken_back }
+  if now < @comes_back() { :waiting } else { :unruled }
 }
 
 pub type State {
@@ -242,15 +258,17 @@ pub State is saved_state.Stored {
     kept_guesses = tx.keeps_rule("nobody gets more guesses than were agreed", within_guesses)
     proved require kept_guesses
 
-    end_fairly =
-      games.all_changes(before.games, (_, was, now) => is_fair_ending(was, now, tx.user_id, tx.now))
-    kept_fair_ending = tx.keeps_rule("a game ends only in one of the three fair ways", end_fairly)
-    proved require kept_fair_ending
-
     spare_askers =
       games.all_changes(before.games, (id, _, now) => spares_the_asker(before, id, now, tx.now))
     kept_askers = tx.keeps_rule("nobody loses by waiting for a host", spare_askers)
     proved require kept_askers
+
+    end_fairly = games.all_changes(
+      before.games,
+      (id, was, now) => is_fair_ending(was, now, clock_restarted(before, id), tx.user_id, tx.now),
+    )
+    kept_fair_ending = tx.keeps_rule("a game ends only in one of the three fair ways", end_fairly)
+    proved require kept_fair_ending
 
     keep_time = games.all_changes(before.games, (_, was, now) => keeps_time(was, now, tx.now))
     kept_time = tx.keeps_rule("the seven days run from the last move", keep_time)
@@ -263,6 +281,14 @@ pub State is saved_state.Stored {
     kept_own_doubts =
       tx.keeps_rule("only its weaver asks about a word, and only its host refuses it", own_doubts)
     proved require kept_own_doubts
+
+    restart_once = doubts.all_changes(
+      before.doubts,
+      (id, _, _) => restarts_clock_once(before, after, id, tx.now),
+    )
+    kept_restart_once =
+      tx.keeps_rule("only a turn's first question moves its deadline", restart_once)
+    proved require kept_restart_once
 
     doubts_end = games.all_changes(
       before.games,
@@ -308,6 +334,7 @@ fn is_own_move(
 fn may_rule_on(doubt: Doubt, game: Game, user_id: Str, rank: Int, time: Moment) -> Bool {
   game.may_be_hosted_by(user_id, rank)
     and (doubt.host_id is none or doubt.host_id == user_id)
+    and not doubt.is_taken_back
     and time < doubt.asked + 72h
 }
 
@@ -327,21 +354,30 @@ fn may_change_doubt(
   game = before.games.get(id) else return false
   duel = contents(game.duel)
   match now {
-    none => was?.side == game.side_of(user_id) or after.games.get(id) != game
+    none => after.games.get(id) != game
+    some(withdrawn) if withdrawn.is_taken_back => game.player(withdrawn.side) == user_id
+      and was == Doubt { ..withdrawn, is_taken_back: false }
     some(asked) if asked.refusal is none => {
       game.player(asked.side) == user_id
         and duel.turn == asked.side
         and not duel.is_over()
         and asked.host_id is not none
+        and asked.asked == time
     }
     some(refused) => may_rule_on(refused, game, user_id, rank, time)
       and was == Doubt { ..refused, refusal: none }
   }
 }
 
-fn is_fair_ending(old_game: Game?, new_game: Game?, user_id: Str, time: Moment) -> Bool {
+fn is_fair_ending(
+  old_game: Game?,
+  new_game: Game?,
+  restarted: Moment?,
+  user_id: Str,
+  time: Moment,
+) -> Bool {
   (some(was), some(now)) = (old_game, new_game) else return true
-  waited = time - was.turn_began
+  waited = time - (restarted else was.turn_began)
   game_rules.ends_fairly(was.side_of(user_id), waited, contents(was.duel), contents(now.duel))
 }
 
@@ -359,6 +395,15 @@ fn keeps_time(old_game: Game?, new_game: Game?, time: Moment) -> Bool {
   }
 
   now.turn_began == time
+}
+
+fn restarts_clock_once(before: State, after: State, id: Str, time: Moment) -> Bool {
+  restarted = clock_restarted(after, id) else return true
+  restarted == (clock_restarted(before, id) else time)
+}
+
+fn clock_restarted(db: State, id: Str) -> Moment? {
+  contents(try db.doubts.get(id)).clock_restarted()
 }
 
 // Tests each duel that a change has touched, as it was and as it is. A new one is compared with an

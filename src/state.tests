@@ -442,16 +442,53 @@ test "no other host rules on a word or takes it over, unless it was saved with n
 
 test "only its weaver takes a word back" {
   (asked, host) = (state_with(bos_doubt), Role.host.rank())
-  expect broken_rule("bo", 0, asked, current => current.doubts.remove("playing")) is none
-  expect broken_rule(each("ann", "hal"), host, asked, current => current.doubts.remove("playing"))
+  withdrawn = Doubt { ..bos_doubt, is_taken_back: true }
+  expect broken_rule("bo", 0, asked, current => current.save_doubt("playing", withdrawn)) is none
+  expect broken_rule(
+    each("ann", "hal"),
+    host,
+    asked,
+    current => current.save_doubt("playing", withdrawn),
+  ) == doubt_rule
+}
+
+test "nobody can wipe out a turn's question, so that the next would count as its first" {
+  (asked, host) = (state_with(bos_doubt), Role.host.rank())
+  expect broken_rule(
+    each("bo", "ann", "hal"),
+    host,
+    asked,
+    current => current.doubts.remove("playing"),
+  ) == doubt_rule
+}
+
+test "only a turn's first question moves its deadline, and no question is misdated" {
+  asked = state_with(
+    each(
+      bos_doubt,
+      Doubt { ..bos_doubt, refusal: "No." },
+      Doubt { ..bos_doubt, is_taken_back: true },
+    )
+  )
+  first = Doubt { ..bos_doubt, asked: Moment.epoch() + 5h }
+  later = Doubt { ..first, first_asked: Moment.epoch() }
+  rule = "only a turn's first question moves its deadline"
+  expect broken_rule("bo", 0, asked, 5h, current => current.save_doubt("playing", later)) is none
+  expect broken_rule("bo", 0, asked, 5h, current => current.save_doubt("playing", first)) == rule
+  expect broken_rule("bo", at: 5h, current => current.save_doubt("playing", later)) == rule
+  expect broken_rule("bo", at: each(4h, 6h), current => current.save_doubt("playing", first))
     == doubt_rule
 }
 
-test "a host can't weave a word that was refused, or make a guess for its player" {
+test "a host can't weave a word that was refused or taken back, or make a guess for its player" {
   var woven = sample_duel(), guessed = sample_duel()
   woven.weave(:down, 0, "STEEK", was_doubtful: true)
   guessed.guess(:down, 1, "MATCH")
-  (doubt, duel) = each((Doubt { ..bos_doubt, refusal: "No." }, woven), (bos_doubt, guessed))
+  (doubt, duel) = each(
+    (Doubt { ..bos_doubt, refusal: "No." }, woven),
+    (Doubt { ..bos_doubt, is_taken_back: true }, woven),
+    (bos_doubt, guessed),
+  )
   expect broken_rule(
     "hal",
     Role.host.rank(),
@@ -490,6 +527,9 @@ test "a game isn't claimed while a word is with a host, or within a day of its c
   at = each(200h, 272h, 296h - 1ms)
   expect broken_rule("ann", 0, asked, at, current => end_turn(edit current, claimed, at))
     == "nobody loses by waiting for a host"
+  early = 368h - 1ms
+  expect broken_rule("ann", 0, asked, early, current => end_turn(edit current, claimed, early))
+    == ending_rule
   expect broken_rule("ann", 0, asked, 368h, current => end_turn(edit current, claimed, 368h))
     is none
 }

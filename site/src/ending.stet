@@ -39,13 +39,19 @@ pub view EndingPanel(game: OpenGame) {
 pub view WaysOut(game: OpenGame) {
   <div class="row">
     if game.may_claim_win {
-      <small class="muted">"{game.rival} hasn't moved for seven days."</small>
+      <small class="muted">
+        "{game.rival} had until {locale.date_time(game.deadline)} to move."
+      </small>
       <button class="small" on.click={await Server.moves.claim_win(game.id)}>
         "Claim the win"
       </button>
     } else if game.board.turn == game.board.mine.side {
       <small class="muted">
         "If you haven't moved by {locale.date_time(game.deadline)}, {game.rival} can claim the win."
+      </small>
+    } else {
+      <small class="muted">
+        "If {game.rival} hasn't moved by {locale.date_time(game.deadline)}, you can claim the win."
       </small>
     }
     <button

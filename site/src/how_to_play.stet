@@ -33,7 +33,7 @@ view Steps() {
       "On your turn, do one or the other. A right guess scores a point for each letter that's hidden, and each word pays once. Weaving shows you more of your rival's letters, but leaves less to win."
     </Step>
     <Step title="Ask the host">
-      "Common words go straight in. For any other, choose a host from outside your game, and only they will see it. A refusal doesn't cost your turn."
+      "Common words go straight in. For any other, choose a host from outside your game, and only they will see it. If they refuse it, or don't rule within 72 hours, it's still your turn."
     </Step>
     <Step title="Cast off">
       "You each have only so many guesses. When neither of you has a move left, every word is uncovered and the higher score wins."

@@ -11,7 +11,7 @@ view RulingsScreen() at "/rulings" in Shell {
     <hgroup>
       <h1>"Doubtful words"</h1>
       <p>
-        "Allow a real word that's spelled right, and keep it to yourself. You only see the words that players choose to ask you about."
+        "Allow a real word that's spelled right, and keep it to yourself. You only see the words that players choose to ask you about, and each goes back to them after 72 hours."
       </p>
     </hgroup>
   </header>

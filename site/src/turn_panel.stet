@@ -1,4 +1,5 @@
 // What's happening in a game that's under way, and what the player can do about it.
+import locale
 import ../../share/grid { lanes }
 import ../../src/games { OpenGame }
 import ../../src/rulings
@@ -24,8 +25,12 @@ pub fn choices_in(game: OpenGame) -> List<Spot> {
 pub view TurnPanel(game: OpenGame, chosen: Spot?) {
   <div class="card stack turn">
     <p class="news" role="status">{news(game)}</p>
-    if game.doubt is some(doubt) and doubt.refusal is some(reason) {
-      <p class="alert warning">"The host refused {doubt.word}. {reason}"</p>
+    if game.doubt is some(doubt) {
+      match doubt.fate {
+        :refused(reason) => <p class="alert warning">"The host refused {doubt.word}. {reason}"</p>
+        :unruled => <p class="alert warning">"The host didn't rule on {doubt.word} in time."</p>
+        :waiting | :taken_back => {}
+      }
     }
     if chosen is some(spot) {
       <MoveForm game={game} spot={spot} key={game.board.moves.size}/>
@@ -35,7 +40,7 @@ pub view TurnPanel(game: OpenGame, chosen: Spot?) {
         "It will be woven as soon as {doubt.host else "a host"} allows it. {game.rival} can't see it."
       </p>
       <p class="muted">
-        "Waiting for a host doesn't count as a move. If time runs short, take it back and play another word."
+        "If there's no ruling by {locale.date_time(doubt.comes_back)}, it comes back to you, and it's still your turn."
       </p>
       <div>
         <button on.click={await Server.rulings.take_back(game.id, doubt.word)}>
