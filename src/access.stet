@@ -132,14 +132,18 @@ pub fn hearing(db: State, host_id: Str, rank: Int, game_id: Str, now: Moment) ->
 }
 
 pub fn hearings(db: State, host_id: Str, rank: Int, now: Moment) -> List<Hearing> {
-  claim every heard in result { was_put_to(db, host_id, heard.game_id, heard.doubt.word) }
+  claim every heard in result {
+    was_put_to(db, host_id, heard.game_id, heard.doubt.word, now)
+  }
 
   db.doubts.all().keys().filter_map(game_id => hearing(db, host_id, rank, game_id, now))
 }
 
-// Whether this word was put to this host in that game, and they aren't one of its players.
-pub spec fn was_put_to(db: State, host_id: Str, game_id: Str, word: Str) -> Bool {
+// Whether this word was put to this host in that game, within the last 72 hours, and they aren't
+// one of its players.
+pub spec fn was_put_to(db: State, host_id: Str, game_id: Str, word: Str, now: Moment) -> Bool {
   (some(game), some(doubt)) = (db.games.row(game_id), db.doubts.row(game_id)) else return false
   if contents(doubt).host_id is some(chosen) and chosen != host_id { return false }
+  if now >= contents(doubt).asked + 72h { return false }
   game.across_id != host_id and game.down_id != host_id and contents(doubt).word == word
 }

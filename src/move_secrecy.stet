@@ -288,6 +288,25 @@ pub fn giving_up_keeps_secrets(
   proof_only(not agree_on_game(a, b, viewer, id, now) or end_alike(first, second, viewer, id, now))
 }
 
+// Whichever player is shown a deadline, a claim by the one who is waiting succeeds from just then.
+pub fn game_screen_shows_the_true_deadline(
+  db: State,
+  viewer: User,
+  claimer: User,
+  now: Now,
+  later: Now,
+  id: Text,
+) -> ProofOnly<Bool> fails nothing {
+  claim result
+
+  :replied(:begun(game)) =
+    outcome(() => games.one(viewer, db, now, id)) else return proof_only(true)
+  claimed = changed(db, (edit after) => moves.claim_win(claimer, edit after, later, id))
+  spec is_waiting =
+    game.board.ending is none and side_in(db, claimer, id) == game.board.turn.other()
+  proof_only((claimed is :saved(_)) == (is_waiting and later >= game.deadline))
+}
+
 pub fn claiming_keeps_secrets(
   a: State,
   b: State,

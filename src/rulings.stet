@@ -3,8 +3,8 @@ import calls
 import unicode
 import server/backend { Now, Staff, Tx, User }
 import ../share/grid { Lane }
-import ../share/words
-import ./access { Hearing }
+import ../share/words { Word }
+import ./access { Hearing, Seat }
 import ./account
 import ./moves
 import ./state { Doubt, State, database }
@@ -52,15 +52,19 @@ export mutation ask(
     fail calls.invalid("You can only ask a host from outside this game who can sign in.")
   }
 
-  // The host may take three days, and the weaver must then still have one.
+  db.save_doubt(id, next_doubt(seat, lane, word, host_id, tx.now))
+}
+
+// The host may take three days, and the weaver must then still have one.
+pub fn next_doubt(seat: Seat, lane: Lane, word: Word, host_id: Text, now: Now) -> Doubt {
   first_asked = seat.clock_restarted
-  if first_asked is not none and seat.deadline() < tx.now + 96h {
+  if first_asked is not none and seat.deadline() < now + 96h {
     fail calls.invalid(
       "It's too late to ask again, since less than 96 hours of your turn are left."
     )
   }
 
-  db.save_doubt(id, Doubt { side: seat.side, lane, word, asked: tx.now, host_id, first_asked })
+  Doubt { side: seat.side, lane, word, asked: now, host_id, first_asked }
 }
 
 // This names its word, since a late request mustn't take back the next one.
@@ -81,7 +85,7 @@ pub data Question { key game_id: Text, word: Text, asker: Text, asked: Moment }
 export query waiting(host: Staff, db: State, now: Now) -> List<Question> {
   claim if succeeds {
     every question in result {
-      access.was_put_to(db, host.id, question.game_id, question.word)
+      access.was_put_to(db, host.id, question.game_id, question.word, now)
     }
   }
 
