@@ -1,8 +1,10 @@
 import test_tabs { open_tab }
 import server/scenarios { TestClient, anonymous, checkpoint, start }
 import ./account { mailed_code, signed_in }
+import ./challenges
 import ./main { play }
 import ./people
+import ./players { game_between }
 import ./reset
 import ./roles { Role }
 
@@ -64,6 +66,24 @@ test "an admin can disable another, even the first, but not themselves" with sce
     expect ann.send(Server.people.set_disabled(ann_id, true)) fails e and e.kind is :forbidden
   })
 }
+
+test "a host can't disable their rival until they've given up that game" with scenarios {
+  play(() => {
+    (hal, bo) = game_between(invited("hal", :host), invited("bo"))
+    _ = bo.client.send(Server.challenges.send(none, :across, :crew))
+    offers = bo.client.send(Server.challenges.waiting())
+    disabling = Server.people.set_disabled(bo.id, true)
+    expect hal.client.send(disabling) fails e and e.message == playing_them
+    expect bo.client.send(Server.challenges.waiting()) == offers and offers.size == 1
+
+    hal.give_up()
+    hal.client.send(disabling)
+    expect bo.game() fails e and e.kind is :signed_out
+  })
+}
+
+const playing_them =
+  "You can't disable someone you're playing. Finish or give up that game, or ask another host."
 
 test "an admin who is added at a later start gets a name that nobody has" with scenarios {
   play(() => {
