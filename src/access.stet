@@ -147,3 +147,15 @@ pub spec fn was_put_to(db: State, host_id: Str, game_id: Str, word: Str, now: Mo
   if now >= contents(doubt).asked + 72h { return false }
   game.across_id != host_id and game.down_id != host_id and contents(doubt).word == word
 }
+
+// ## Accounts
+
+// Whether these two have a game that isn't over.
+pub spec fn are_playing(db: State, one_id: Str, other_id: Str) -> Bool {
+  any id: Text {
+    db.games.row(id) is some(game)
+      and contents(game.duel).ending is none
+      and ((game.across_id == one_id and game.down_id == other_id)
+        or (game.across_id == other_id and game.down_id == one_id))
+  }
+}

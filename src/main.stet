@@ -10,6 +10,7 @@ import server/compression
 import server/config
 import server/earlier_pages
 import server/http
+import server/members
 import server/private_rows
 import server/saved_state
 import ./access
@@ -21,6 +22,9 @@ import ./state { database }
 // Nothing else can look at a saved game's words.
 claim never uses private_rows.read_as except [access.seat, access.hearing, state.State.rules]
 claim never uses private_rows.Private.read_for_index except [state.GameIndexes.add_keys]
+
+// So that nothing gets round its claim that nobody disables their rival.
+claim never uses members.disable except [people.set_disabled]
 
 fn main() {
   system.private_file_modes()  // so that this machine's other users can't read what it saves

@@ -7,6 +7,7 @@
 import server/backend { After, Staff, Tx }
 import server/members
 import server/password_reset
+import ./access
 import ./account
 import ./account { UserName }
 import ./account_mail
@@ -91,6 +92,10 @@ export mutation set_disabled(
   id: Text,
   is_disabled: Bool,
 ) {
+  claim before members.disable(_, disabled_id, _, _) {
+    not access.are_playing(old db, staff.id, disabled_id)
+  }
+
   if is_disabled {
     members.disable(edit tx, id, members.as_staff(staff), database)
     challenges.remove_all_with(edit db, id)
