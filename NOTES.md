@@ -1,9 +1,7 @@
 # Notes
 
 ## Open questions
-The brief leaves these open. Each has the answer that the app gives today. They can hurt a player, so decide them before a release.
-
-- **May a host disable their own rival?** They may, and can then claim the game after seven days. To forbid it would make a lone admin give up their game before they could remove an abusive rival.
+None.
 
 ## Rules that must always hold
 Secrets
@@ -25,6 +23,7 @@ Play
 - I can't lose to a claim while my word is with a host, or within a day of its coming back. Asking puts off my deadline at most once in a turn.
 - A finished game never changes.
 - Nobody is put in a game that they didn't offer or accept, and nobody plays themselves.
+- Nobody disables a person whom they're playing, not even an admin.
 
 ## Who may see and do what
 The app is for friends, so anyone can join, and calls have no rate limit.
@@ -58,4 +57,5 @@ The app is for friends, so anyone can join, and calls have no rate limit.
 - Nobody can take a name that someone else has, so that a challenge goes to the right person. Case, spacing, invisible characters and a letter's form, such as bold or full-width, don't make a name different. A name has to show something, and can't have controls that reverse text.
 - An admin who is added by ADMIN_EMAIL is called Admin, or if that's taken, Admin 2 and so on.
 - Finished games are kept. The first screen lists a member's last 30, and an older one still opens by its link.
-- Someone who has been disabled can't be challenged, and their challenges are removed. Their games stay.
+- To have a rival disabled, a host has to finish or give up every game with them, or ask another host. They can enable a rival at any time.
+- Someone who has been disabled can't be challenged, and their challenges are removed. Their games stay, and can be claimed as usual.

@@ -150,6 +150,18 @@ pub spec fn was_put_to(db: State, host_id: Str, game_id: Str, word: Str, now: Mo
 
 // ## Accounts
 
+// A rival who can't sign in would lose the game to a claim.
+pub fn check_may_disable(db: State, host_id: Str, person_id: Str) {
+  claim if succeeds { not are_playing(db, host_id, person_id) }
+
+  under_way = db.games.all_by(it => it.under_way).under(host_id).values()
+  if person_id != host_id and under_way.any(game => game.side_of(person_id) is not none) {
+    fail calls.forbidden(
+      "You can't disable someone you're playing. Finish or give up that game, or ask another host."
+    )
+  }
+}
+
 // Whether these two have a game that isn't over.
 pub spec fn are_playing(db: State, one_id: Str, other_id: Str) -> Bool {
   any id: Text {

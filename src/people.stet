@@ -1,6 +1,6 @@
 // What hosts and admins do to other people's accounts. Each can change those of a lower rank, and
 // admins can also demote or disable each other. Nobody can change their own, so an admin is always
-// left.
+// left, and nobody can disable someone whom they're playing.
 //
 // Nothing here sets a password or an address, since whoever can do that can sign in as anyone, and
 // read what's private to them. People choose their own passwords, by a link that's mailed to them.
@@ -97,6 +97,7 @@ export mutation set_disabled(
   }
 
   if is_disabled {
+    access.check_may_disable(db, staff.id, id)
     members.disable(edit tx, id, members.as_staff(staff), database)
     challenges.remove_all_with(edit db, id)
   } else {

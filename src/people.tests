@@ -1,7 +1,9 @@
+import tasks
 import test_tabs { open_tab }
 import server/scenarios { TestClient, anonymous, checkpoint, start }
 import ./account { mailed_code, signed_in }
 import ./challenges
+import ./games
 import ./main { play }
 import ./people
 import ./players { game_between }
@@ -84,6 +86,47 @@ test "a host can't disable their rival until they've given up that game" with sc
 
 const playing_them =
   "You can't disable someone you're playing. Finish or give up that game, or ask another host."
+
+test "any game under way protects a rival, even from an admin, but not from another host"
+    with scenarios {
+  (role, is_across) = (each(Role.host, Role.admin), each(true, false))
+  play(() => {
+    (hal, bo, cy, (ivy, _)) =
+      (invited("hal", role), invited("bo"), invited("cy"), invited("ivy", :host))
+    _ = if is_across { game_between(hal, bo) } else { game_between(bo, hal) }
+    game_between(hal, bo).0.give_up()
+    _ = game_between(bo, cy)
+    expect hal.0.send(Server.people.set_disabled(bo.1, true)) fails e and e.message == playing_them
+
+    hal.0.send(Server.people.set_disabled(cy.1, true))
+    ivy.send(Server.people.set_disabled(bo.1, true))
+    expect ivy.send(Server.people.list()).filter(it => it.is_disabled).map(it => it.name)
+      == ["bo", "cy"]
+    hal.0.send(Server.people.set_disabled(bo.1, false))
+  })
+}
+
+test "the people screen says why a rival can't be disabled" with scenarios, test_tabs {
+  play(() => {
+    (hal, _) = game_between(invited("hal", :host), invited("bo"))
+    office = hal.client.open_tab("/people")
+    office.click("Disable bo@example.com")
+    expect office.is_visible(playing_them) and office.is_visible("Disable bo@example.com")
+  })
+}
+
+test "when a host disables someone who is just accepting their challenge, only one of those happens"
+    with scenarios {
+  play(() => {
+    ((hal, _), (bo, bo_id)) = (invited("hal", :host), invited("bo"))
+    id = hal.send(Server.challenges.send(none, :across, :ankle))
+    (clients, sent) =
+      ([copy hal, bo], [Server.people.set_disabled(bo_id, true), Server.challenges.accept(id)])
+    replies = simulate(only: [], () => tasks.map_index(2, i => clients[i].post_call(sent[i])))
+    expect replies.count(reply => reply.status() == 200) == 1
+    expect hal.send(Server.games.mine()).under_way.is_empty() == (replies[0].status() == 200)
+  })
+}
 
 test "an admin who is added at a later start gets a name that nobody has" with scenarios {
   play(() => {

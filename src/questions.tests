@@ -5,9 +5,9 @@ import ./access
 import ./duel { Duel }
 import ./games
 import ./moves
+import ./roles { Role }
 import ./rulings
 import ./state { Doubt, Game, State }
-import ./roles { Role }
 
 // Whole days make a step land just on a limit, and a millisecond puts it to either side.
 data Step { days_later: Days, is_early: Bool, takes_back: Bool }
