@@ -202,6 +202,40 @@ test "with one host to ask, the form names them and needs no extra step" with te
   })
 }
 
+test "when the hosts change under an open form, a word goes only to the one that it shows"
+    with test_tabs {
+  play(() => {
+    ((ann, _), admin) = (new_game(), signed_in("admin"))
+    ((_, hal_id), (ivy, _)) = (invited("hal", :host), invited("ivy", :admin))
+    anns = ann.open_game()
+    anns.type("Your word", "caulk")
+    anns.type("Host to ask", hal_id)
+    admin.send(Server.people.set_role(hal_id, :member))
+    wait(5s)
+    anns.click("Ask the host")
+    expect anns.value("Host to ask") == "" and ann.game().doubt is none
+
+    ivy.send(Server.people.set_role(id_of(ivy, "admin"), :member))
+    wait(5s)
+    expect anns.is_visible("It will go to ivy, and nobody else will see it.")
+    anns.click("Ask the host")
+    expect queue_of(ivy) == ["CAULK"]
+  })
+}
+
+test "a word isn't sent before the form has named its host" with test_tabs {
+  play(() => {
+    (ann, _) = new_game()
+    anns = ann.open_game()
+    anns.set_network(:late_request(3s), only: "/_calls/rulings/hosts")
+    anns.type("Your word", "caulk")
+    expect not anns.has_text(css(".move"), "Admin")
+    anns.press_in("Your word", "enter")
+    wait(10s)
+    expect anns.has_text(css(".move"), "It will go to Admin") and ann.game().doubt is none
+  })
+}
+
 test "nobody is left waiting when every host is playing or disabled" with test_tabs {
   play(() => {
     admin = signed_in("admin")
