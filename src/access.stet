@@ -111,8 +111,14 @@ pub fn finished_seats(db: State, user: User, now: Moment, limit: Size) -> List<S
 // ## Doubtful words
 
 // The hosts whom a player may choose are those outside the game who can sign in.
-pub fn Seat.may_ask(self, member: Member) -> Bool {
-  not member.disabled and not member.invited and @game.may_be_hosted_by(member.id, member.role)
+pub fn may_be_asked(game: Game, member: Member) -> Bool {
+  not member.disabled and not member.invited and game.may_be_hosted_by(member.id, member.role)
+}
+
+pub fn hosts_to_ask(db: State, user: User, id: Str, everyone: [Member]) -> List<Member> {
+  game = db.games.get(id) else fail calls.not_found(no_such_game)
+  if game.side_of(user.id) is none { fail calls.not_found(no_such_game) }
+  everyone.filter(member => may_be_asked(game, member))
 }
 
 // A word that's waiting for a ruling, and the duel that it would be woven into.

@@ -2,6 +2,7 @@
 import calls
 import unicode
 import server/backend { Now, Staff, Tx, User }
+import server/private_rows
 import ../share/grid { Lane }
 import ../share/words { Word }
 import ./access { Hearing, Seat }
@@ -16,9 +17,10 @@ pub type Reason = state.Reason
 pub data Host { key id: Text, name: Text }
 
 // Those whom the player can ask in this game.
-export query hosts(user: User, now: Now, id: Text) -> List<Host> {
-  seat = access.seat(database.state(), user, id, now)
-  offered = database.members().list().items.filter(member => seat.may_ask(member))
+export query hosts(user: User, id: Text) -> List<Host> {
+  claim never uses private_rows.read_as
+
+  offered = access.hosts_to_ask(database.state(), user, id, database.members().list().items)
   named = offered.map(member => Host {
     id: member.id,
     name: account.name_of(database.state(), member.id),
@@ -48,7 +50,7 @@ export mutation ask(
     fail calls.invalid("That's in the word list, so you can just weave it.")
   }
 
-  if not (tx.members.get(host_id) is some(host) and seat.may_ask(host)) {
+  if not (tx.members.get(host_id) is some(host) and access.may_be_asked(seat.game, host)) {
     fail calls.invalid("You can only ask a host from outside this game who can sign in.")
   }
 
