@@ -8,7 +8,7 @@ Secrets
 - My rival is never sent a letter of mine that doesn't show on the sock, until they guess its word or the game ends. That's so even if they're a host or an admin.
 - A square shows a letter only when both of its threads are there, and then only the top one.
 - A wrong guess tells the guesser that it's wrong, and nothing more.
-- Until it's woven, a word that I ask about is sent to nobody but me and the host I chose. My rival is never sent the host's reason either, though they may learn that the word isn't in the list.
+- Until it's woven, a word that I ask about is sent to nobody but me and the host I chose, unless it was saved before weavers chose (see below). My rival is never sent the host's reason either, though they may learn that the word isn't in the list.
 - Only its two players can open a game.
 
 Scoring

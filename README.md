@@ -1,6 +1,6 @@
 # Darning with Words
 
-A word duel for two friends and one worn-out sock. One weaves five-letter words across its hole, and the other weaves them down. Each crossing shows one letter and covers the other. On your turn you weave a word or guess one of your rival's, for a point per hidden letter. A host rules on words that aren't in the list. [NOTES.md](NOTES.md) has all the rules, and the choices that the brief left open.
+A word duel for two friends and one worn-out sock. One weaves five-letter words across its hole, and the other weaves them down. Each crossing shows one letter and covers the other. On your turn you weave a word or guess one of your rival's, for a point per hidden letter. A host of your choice rules on a word that isn't in the list. [NOTES.md](NOTES.md) has all the rules.
 
     stet run --watch    # serves it at http://127.0.0.1:8081, and prints the mail with your code to join
     stet test           # needs Node 22.15 or later, and Chromium
@@ -14,24 +14,31 @@ For every mutation, even one that's added later (`State.rules` in src/state.stet
 - A woven word is never changed or removed, and a finished game's words, scores and result never change.
 - One change makes at most one move in a game, and the history says truly what it was.
 - A player weaves and guesses only for themselves, in their own turn, and within the agreed number of guesses. The turn then goes to their rival, unless the rival has no move.
-- A game ends only when neither player has a move, when a player gives up for themselves, or when the one who is waiting claims it seven days or more after the turn began. Only a move restarts those days, and nothing backdates them.
-- Only its weaver asks about a doubtful word or takes it back, and only a host from outside the game refuses it.
-- A word that the list's lookup doesn't find is only added to a game by such a host, and is the one that was waiting for a ruling in that turn. The lookup is only tested.
+- A game ends only when neither player has a move, when a player gives up for themselves, or when the one who is waiting claims it after the turn's seven days. Only a move or a turn's first question restarts those days, and nothing backdates them.
+- A host rules on a word within 72 hours of the question or not at all, and the game isn't claimed until a day after that.
+- Only its weaver asks about a doubtful word or takes it back, and each question names a host. Only that person refuses it, and only if they're a host from outside the game.
+- A word that the list's lookup doesn't find is only added to a game by that host, and is the one that was waiting for a ruling in that turn. The lookup is only tested.
 - A game is between the member who sent its challenge and the one who accepted it, with the sides and the length that were offered. It replaces that challenge.
 
 For scoring (src/sock.stet), a guess that's accepted scores just when it's the word, and adds its hidden letters to the guesser's score alone.
 
-For the rival's secrets, which are the hidden letters of their unguessed words, a word of theirs that's with the host or was refused, and the host's reason (src/secrecy.stet and its two parts):
+For today's routes:
+- A question is saved with the word, the lane and the host that were sent. A host's queue has only words that were put to them in the last 72 hours, and none from their own games.
+- Both players are sent the true deadline: a claim by the one who is waiting succeeds from then on, and never before.
+- Nobody disables a person with whom they have a game under way. The compiler checks that no other code disables anyone.
+
+For the rival's secrets, which are the hidden letters of their unguessed words, a word of theirs that's with a host or has come back, which host that was, and their reason (src/secrecy.stet and its two parts):
 - Until a game is over, what its screen is sent doesn't depend on those. Nor does the row that's made for it in the first screen's list. Putting those rows together is only tested.
 - A player's screen is sent each woven letter that isn't secret, and all of them once the game is over. It's sent each side's own score. Nobody else can open it.
 - A wrong guess tells only that it's wrong. Its reply, and the screen and the row afterward, are the same whatever the hidden letters were. A right guess uncovers no other word.
 - A weave tells only its lane, the letters that it puts on show, and whether a host allowed the word, which is to say whether it's in the list.
-- Asking about a word, taking it back and having it refused tell the rival only that it isn't in the list. A host's queue never has a word from one of their own games.
+- Asking about a word tells the rival only that it isn't in the list, when it's with a host, and the new deadline. They're sent the same whether it was taken back, refused or left unruled.
 - The reply to a player who weaves, asks, takes back, gives up, claims or tries to rule in their own game doesn't depend on those secrets.
 
 Where the proofs stop:
 - Each proof of secrecy is about one of today's routes and one game. None covers timing, or a route that's added later.
 - The rules judge what's saved, so they don't say that it's the word or the lane that the player chose. They cover this build's changes, and not rows that another saved.
+- A question that was saved before weavers chose a host counts as put to every host outside its game.
 - They take Stet's store and sign-in on trust, and say nothing of a call that panics.
 
 The compiler also checks that only the rules, the games' indexes and two functions in src/access.stet can open a saved game or a doubtful word, and that no change skips the rules' proofs.
@@ -45,14 +52,16 @@ These are checked on every change, and aren't proved. The proved rules are check
 ## What's only tested
 - That no other route gives away a secret, and nor does the list of games as a whole. src/secrecy.tests and src/access.tests play scenes with two different secrets, for each side, and compare the replies.
 - That fair moves are accepted and saved as they were typed, that every game ends, and who wins.
+- Which hosts a player is offered and may ask, and that another host's try at a ruling tells them nothing.
+- That a word reaches its host's queue, that a later question is accepted while 96 hours are left, and that anyone but a rival can still be disabled.
 - Who may see or call off a challenge, which games the list has, the standings, which names look alike, and accounts.
 - Races, late presses, lost replies, crashes, and everything that the page shows.
 
-Hosts are trusted. Nothing stops one from telling a player a doubtful word or disabling their own rival, or an admin from making a second account of their own a host.
+A host is trusted to keep a word to themselves. An admin is trusted not to use a second account to pose as a host, or to disable a rival.
 
 ## Where things are
 - src/sock.stet and src/duel.stet are the game, and src/board.stet is what a player may see of it. src/state.stet has the saved data, and src/access.stet says who may do what. Run `stet accept` after changing a saved type.
-- site/src/ is the page. It uses Stet's look, dialogs, toasts, combobox, avatars, icons and data table. Games, challenges, rulings and people are cards or plain lists and not data tables, since each is a thing to act on, with no columns to compare.
+- site/src/ is the page. It uses Stet's look, dialogs, toasts, combobox, avatars, icons and data table. Games, challenges, rulings and people are cards or plain lists and not data tables, since each is a thing to act on, with no columns to compare. A host is picked from a plain select and not the combobox, since there are only a few.
 - share/word_list.txt has about 3,200 common words, written out for this app. Add any that your hosts are often asked about, but not while one is hidden in a game, since every player is sent the list.
 
 ## Putting it online
