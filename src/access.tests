@@ -1,3 +1,4 @@
+import calls
 import server/access_test { Customer }
 import server/scenarios { anonymous, wait }
 import server/two_worlds
@@ -86,6 +87,7 @@ test "only Ann and the host she chose can tell which word is waiting for a rulin
       () => ann.client.post_call(Server.rulings.ask(ann.game_id, seen, 0, "STEEK", host_id)),
     )
 
+    _ = ivy.send(Server.account.rename(calls.Edit.of("ivy", "Ivy")))
     _ = ivy.post_call(Server.rulings.allow(ann.game_id, "NALBS"))
     _ = ivy.post_call(Server.rulings.refuse(ann.game_id, "NALBS", ""))
     _ = bo.client.post_call(Server.rulings.allow(ann.game_id, "NALBS"))
