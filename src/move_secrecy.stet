@@ -318,5 +318,9 @@ pub fn claiming_keeps_secrets(
 
   first = changed(a, (edit db) => moves.claim_win(viewer, edit db, now, id))
   second = changed(b, (edit db) => moves.claim_win(viewer, edit db, now, id))
+  prove if agree_on_game(a, b, viewer, id, now) and (first, second) is not (:saved(_), :saved(_)) {
+    identical(first, second)
+  }
+
   proof_only(not agree_on_game(a, b, viewer, id, now) or end_alike(first, second, viewer, id, now))
 }
