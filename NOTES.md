@@ -7,16 +7,19 @@ None.
 Secrets
 - My rival is never sent a letter of mine that doesn't show on the sock, until they guess its word or the game ends. That's so even if they're a host or an admin.
 - A square shows a letter only when both of its threads are there, and then only the top one.
-- A wrong guess tells the guesser that it's wrong, and nothing more.
+- A miss tells me nothing of the hidden letters but that it's wrong and, in a game with clues, its one count. A refusal tells me nothing of them.
 - Until it's woven, a word that I ask about is sent to nobody but me and the host I chose, unless it was saved before weavers chose (see below). My rival is never sent the host's reason either, though they may learn that the word isn't in the list.
 - Only its two players can open a game.
 
 Scoring
 - A correct guess scores exactly the number of that word's letters that were hidden at that moment.
 - Each word pays once, and nothing else scores.
+- Every clue was true when it was given, cost one guess, and never changes.
 
 Play
 - Nobody moves out of turn, or for someone else. A turn is one move, and nobody gets more guesses than were agreed.
+- A game is always of the kind that both players agreed to.
+- In a game with clues, nobody guesses while they've woven fewer words than their rival.
 - A word that has been woven is never changed or taken out.
 - A word that isn't in the list is woven only when the host who was asked allows it, and they aren't in that game.
 - A game ends only when neither player has a move, when a player gives up for themselves, or when the one who is waiting claims it after seven days.
@@ -42,7 +45,13 @@ The app is for friends, so anyone can join, and calls have no rate limit.
 - For scoring, a letter is hidden if it doesn't show on the sock: it lies underneath, or its square has only one thread so far. So a word is worth from 2 to 5 points.
 - A player may fill their lanes in any order, but can't weave the same word twice in a game.
 - The challenger chooses 10, 15 or 25 guesses each. A guess uses one up, right or wrong.
-- A guess needn't be in the word list. One that contradicts a letter on the sock, or was already tried on that word, is refused and costs nothing.
+- The challenger chooses a game with clues or a plain one, and the form starts on clues. A rematch keeps the kind, and the standings count both alike.
+- A game or a challenge from before there were clues is plain, and so is a challenge that doesn't say. A page that has been open since then can't show the kind, so it has to be reloaded to accept a challenge with clues.
+- In a game with clues, a miss is told how many of the word's hidden letters it has in the right place, out of how many are hidden, as in "2 of 3". Hidden means what it does for scoring. A clue uncovers nothing, and the app never marks a hidden letter as right or wrong, or fills one in.
+- Both players see each clue with its guess among the moves, during the game and after it. Whenever a player is offered no guess, they can still pick any of their rival's words to study its clues.
+- A guess that contradicts a letter on the sock, or was already tried on that word, is refused and costs nothing.
+- In a game with clues, so is a guess that isn't in the word list, unless a host allowed the word that it's aimed at. In a plain game, a guess needn't be in the list.
+- In a game with clues, a player who has woven fewer words than their rival is offered no guess, and one that they send is refused and costs nothing. They can still weave, ask a host or give up, under the usual deadlines. A doubtful word counts only once it's woven.
 - Both players see every guess, and see that a word is with the host or was allowed by one.
 - Guessing a word doesn't uncover the letters that lie under it.
 - A player with nothing to weave and nothing that they can guess is skipped.
