@@ -1,5 +1,6 @@
 // A duel as one of its players may see it. No woven letter reaches a page by any other way.
 import ../share/grid { Lane, Side, lanes }
+import ../share/kind { Kind }
 import ../share/length { Length }
 import ../share/words { Word }
 import ./duel { Duel, Ending, Move }
@@ -23,6 +24,7 @@ pub data Board {
   mine: Hand,
   theirs: Hand,
   length: Length,
+  kind: Kind,
   turn: Side,
   moves: List<Move>,
   ending: Ending?,
@@ -34,6 +36,7 @@ pub fn seen_by(viewer: Side, duel: Duel) -> Board {
     mine: hand(duel, viewer, viewer),
     theirs: hand(duel, viewer, viewer.other()),
     length: duel.length,
+    kind: duel.kind,
     turn: duel.turn,
     moves: duel.moves,
     ending: duel.ending,

@@ -5,6 +5,7 @@ import server/backend { Tx, User }
 import server/private_rows { Private }
 import server/store
 import ../share/grid { Side }
+import ../share/kind { Kind }
 import ../share/length { Length }
 import ./access { Relation, VisibleChallenge }
 import ./account
@@ -19,6 +20,7 @@ pub data ListedChallenge {
   rival: Text?,
   my_side: Side,
   length: Length,
+  kind: Kind,
   sent: Moment,
 }
 
@@ -32,6 +34,7 @@ pub fn listed(db: State, visible: VisibleChallenge) -> ListedChallenge {
     rival: rival_id.map(person => account.name_of(db, person)),
     my_side: if relation is :sent { offer.side } else { offer.side.other() },
     length: offer.length,
+    kind: offer.kind,
     sent: offer.sent,
   }
 }
@@ -62,6 +65,7 @@ export mutation send(
   rival_id: Text?,
   side: Side,
   length: Length,
+  kind: Kind = :plain,
 ) -> Text {
   claim never uses store.Table.all
 
@@ -77,6 +81,7 @@ export mutation send(
     to_id: rival_id,
     side,
     length,
+    kind,
     sent: tx.now,
   })
 
@@ -96,8 +101,13 @@ fn check_not_waiting(db: State, user: User, rival_id: Text?) {
   }
 }
 
-export mutation accept(user: User, edit db: State, edit tx: Tx, id: Text) {
+// `kind` is the one that the user was shown. A page from before there were clues doesn't send it.
+export mutation accept(user: User, edit db: State, edit tx: Tx, id: Text, kind: Kind = :plain) {
   offer = access.challenge_to_accept(db, user, id)
+  if offer.kind != kind {
+    fail calls.invalid("That challenge is for another kind of game. Reload the page to see it.")
+  }
+
   check_room(db, user, offer)
   (across_id, down_id) = if offer.side is :across {
     (offer.from_id, user.id)
@@ -110,7 +120,7 @@ export mutation accept(user: User, edit db: State, edit tx: Tx, id: Text) {
     across_id,
     down_id,
     turn_began: tx.now,
-    duel: Private(id, Duel(offer.length)),
+    duel: Private(id, Duel(offer.length, offer.kind)),
   })
 }
 

@@ -2,9 +2,10 @@ import tasks
 import test_tabs { css, open_tab }
 import server/scenarios { anonymous, becomes_true }
 import ./account { join_by_form, signed_in }
+import ./games
 import ./main { play }
 import ./people { invited }
-import ./players { game_between }
+import ./players { game_between, new_game }
 
 test "a challenge goes to another member, and only one can wait between two people" with scenarios {
   play(() => {
@@ -121,7 +122,7 @@ test "a member challenges a friend, who accepts and begins" with scenarios, test
     anns.type("Length", "knee")
     anns.click("Send the challenge")
     expect anns.is_visible("Waiting for bo to accept")
-    expect anns.is_visible("You weave down · 25 guesses each")
+    expect anns.is_visible("With clues · You weave down · 25 guesses each")
     expect invited("cy").0.open_tab("/").count(css(".challenges li")) == 0
 
     expect becomes_true(5s, () => bos.is_visible("ann has challenged you"))
@@ -156,5 +157,55 @@ test "a declined challenge is gone from both screens" with scenarios, test_tabs 
     bos.click("Decline")
     expect bos.address() == "/" and bos.count(css(".challenges li")) == 0
     expect becomes_true(5s, () => anns.has_text(css("body"), "It may have been called off"))
+  })
+}
+
+// ## The kind of game
+
+test "the challenge, the game and the list say which kind the challenger chose"
+    with scenarios, test_tabs {
+  (chosen, title) = each(("clues", "With clues"), ("plain", "Plain"))
+  play(() => {
+    (anns, bos) = (invited("ann").0.open_tab("/"), invited("bo").0.open_tab("/"))
+    anns.click("New game")
+    expect anns.value("Kind of game") == "clues"
+    anns.type("Kind of game", chosen)
+    anns.click("Send the challenge")
+    expect anns.is_visible("{title} · You weave down · 15 guesses each")
+
+    expect becomes_true(5s, () => bos.has_text(css(".challenges"), "{title} · You weave across"))
+    bos.click("Accept")
+    expect bos.is_visible("Weave a word into row 1") and bos.texts(css(".kind")) == [title]
+    anns.visit("/")
+    expect anns.texts(css(".game-card .kind")) == [title]
+  })
+}
+
+test "a rematch keeps the kind, and swaps the sides" with scenarios, test_tabs {
+  kind = each(Kind.clues, Kind.plain)
+  play(() => {
+    (ann, bo) = new_game(kind)
+    ann.give_up()
+    (anns, bos) = (ann.open_game(), bo.open_game())
+    bos.click("Swap sides and play again")
+    expect becomes_true(5s, () => anns.has_text(css(".ending"), "{kind.title} · You weave down"))
+    anns.click("Accept")
+    expect anns.is_visible("Waiting for bo") and anns.texts(css(".kind")) == [kind.title]
+  })
+}
+
+// A page from before there were clues sends no kind with either call.
+test "a challenge that doesn't say is plain, and nobody accepts a kind that they weren't shown"
+    with scenarios {
+  play(() => {
+    (ann, bo) = (invited("ann").0, invited("bo").0)
+    id = ann.send(Server.challenges.send(none, :across, :crew))
+    expect bo.send(Server.challenges.accept(id, :clues)) fails e and e.message.contains("Reload")
+    bo.send(Server.challenges.accept(id))
+    expect bo.send(Server.games.mine()).under_way.map(it => it.kind) == [Kind.plain]
+
+    with_clues = ann.send(Server.challenges.send(none, :across, :crew, :clues))
+    expect bo.send(Server.challenges.accept(with_clues)) fails e and e.message.contains("Reload")
+    bo.send(Server.challenges.accept(with_clues, :clues))
   })
 }

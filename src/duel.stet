@@ -2,6 +2,7 @@
 import calls
 import server/store
 import ../share/grid { Lane, Side, lanes }
+import ../share/kind { Kind }
 import ../share/length { Length }
 import ../share/words { Word }
 import ./sock { Points, Sock }
@@ -20,11 +21,12 @@ pub type Duel {
   pub readonly turn: Side = :across,
   pub readonly moves: List<Move> = [],
   pub readonly ending: Ending? = none,
+  pub readonly kind: Kind = :plain,
 }
 
 pub Duel is store.Row
 
-pub fn Duel.new(length: Length) -> Duel { Duel { length } }
+pub fn Duel.new(length: Length, kind: Kind = :plain) -> Duel { Duel { length, kind } }
 
 pub fn Duel.is_over(self) -> Bool { @ending is not none }
 

@@ -161,3 +161,4 @@ pub fn with_sock(duel: Duel, sock: Sock) -> Duel { Duel { ..duel, sock } }
 pub fn with_ending(duel: Duel, ending: Ending?) -> Duel { Duel { ..duel, ending } }
 pub fn with_turn(duel: Duel, turn: Side) -> Duel { Duel { ..duel, turn } }
 pub fn with_length(duel: Duel, length: Length) -> Duel { Duel { ..duel, length } }
+pub fn with_kind(duel: Duel, kind: Kind) -> Duel { Duel { ..duel, kind } }

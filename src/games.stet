@@ -2,6 +2,7 @@
 import server/backend { Now, User }
 import server/store
 import ../share/grid { Lane, lanes }
+import ../share/kind { Kind }
 import ./access { Seat }
 import ./account
 import ./board { Board }
@@ -61,6 +62,7 @@ pub type Status = my_turn | their_turn | with_host | over(Outcome)
 pub data ListedGame {
   key id: Text,
   rival: Text,
+  kind: Kind,
   status: Status,
   my_score: Int,
   their_score: Int,
@@ -88,6 +90,7 @@ pub fn listed(db: State, seat: Seat) -> ListedGame {
   ListedGame {
     id: seat.game_id,
     rival: account.name_of(db, seat.rival_id()),
+    kind: seat.duel.kind,
     status: status(seat),
     my_score: sock.score(seat.side),
     their_score: sock.score(seat.side.other()),

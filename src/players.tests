@@ -2,6 +2,7 @@
 import test_tabs { BrowserTab }
 import server/scenarios { TestClient, wait }
 import ../share/grid { Lane, lanes }
+import ../share/kind { Kind }
 import ../share/words { Word }
 import ./board { Hand }
 import ./challenges
@@ -16,11 +17,11 @@ pub const down_words: List<Word> = ["DARNS", "HEELS", "SPOOL", "WEAVE", "CLOTH"]
 pub data Player { client: TestClient, id: Text, game_id: Text }
 
 // Ann weaves across, and Bo weaves down. Each has ten guesses.
-pub fn new_game() -> (Player, Player) { game_between(invited("ann"), invited("bo")) }
+pub fn new_game(kind: Kind = :plain) -> (Player, Player) { game_between(invited("ann"), invited("bo"), kind) }
 
-pub fn game_between(across: (TestClient, Text), down: (TestClient, Text)) -> (Player, Player) {
-  game_id = across.0.send(Server.challenges.send(down.1, :across, :ankle))
-  down.0.send(Server.challenges.accept(game_id))
+pub fn game_between(across: (TestClient, Text), down: (TestClient, Text), kind: Kind = :plain) -> (Player, Player) {
+  game_id = across.0.send(Server.challenges.send(down.1, :across, :ankle, kind))
+  down.0.send(Server.challenges.accept(game_id, kind))
   (
     Player { client: across.0, id: across.1, game_id },
     Player { client: down.0, id: down.1, game_id },

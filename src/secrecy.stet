@@ -21,7 +21,7 @@ import ./sock { Sock }
 import ./state { Doubt, Reason, State, contents }
 
 spec fn differ_only_in_secrets(a: Duel, b: Duel, viewer: Side) -> Bool {
-  (a.length, a.turn, a.ending) == (b.length, b.turn, b.ending)
+  (a.length, a.kind, a.turn, a.ending) == (b.length, b.kind, b.turn, b.ending)
     and identical(a.moves, b.moves)
     and every lane: Lane {
       identical(a.sock.thread(viewer, lane), b.sock.thread(viewer, lane))

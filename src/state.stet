@@ -5,6 +5,7 @@ import server/private_rows { Private }
 import server/saved_state
 import server/store
 import ../share/grid { Lane, Side }
+import ../share/kind { Kind }
 import ../share/length { Length }
 import ../share/words { Word }
 import ./duel { Duel }
@@ -24,7 +25,14 @@ pub NameIndexes is store.Indexes<Text, UserName> {
 }
 
 // An offer of a game. With no `to_id`, anyone may accept it. `side` is the challenger's.
-pub data Challenge { from_id: Text, to_id: Text?, side: Side, length: Length, sent: Moment }
+pub data Challenge {
+  from_id: Text,
+  to_id: Text?,
+  side: Side,
+  length: Length,
+  sent: Moment,
+  kind: Kind = :plain,
+}
 
 // An open challenge's `recipient` is `open_to_all`.
 pub data ChallengeIndexes { sender: store.Index<Text>, recipient: store.Index<Text> }
@@ -258,6 +266,10 @@ pub State is saved_state.Stored {
     kept_guesses = tx.keeps_rule("nobody gets more guesses than were agreed", within_guesses)
     proved require kept_guesses
 
+    keep_kind = all_duels(before, after, (was, now) => now.kind == was.kind)
+    kept_kind = tx.keeps_rule("a game never changes its kind", keep_kind)
+    proved require kept_kind
+
     spare_askers =
       games.all_changes(before.games, (id, _, now) => spares_the_asker(before, id, now, tx.now))
     kept_askers = tx.keeps_rule("nobody loses by waiting for a host", spare_askers)
@@ -311,6 +323,7 @@ fn is_agreed(before: State, id: Str, game: Game, user_id: Str) -> Bool {
     and game.player(offer.side.other()) == user_id
     and (offer.to_id is none or offer.to_id == user_id)
     and contents(game.duel).length == offer.length
+    and contents(game.duel).kind == offer.kind
 }
 
 // Only a player can change a game, or else a host who is weaving the word that a player asked for.
@@ -323,7 +336,7 @@ fn is_own_move(
   time: Moment,
 ) -> Bool {
   now = contents(changed.duel)
-  game = before.games.get(id) else return now == Duel(now.length)
+  game = before.games.get(id) else return now == Duel(now.length, now.kind)
   was = contents(game.duel)
   if game.side_of(user_id) is some(side) { return game_rules.is_played_by(side, was, now) }
 
@@ -411,7 +424,10 @@ fn clock_restarted(db: State, id: Str) -> Moment? {
 fn all_duels(before: State, after: State, holds: fn(Duel, Duel) -> Bool) -> Bool {
   after.games.all_changes(before.games, (_, old_game, new_game) => {
     now = contents(new_game?.duel else return false)
-    holds(if old_game is some(previous) { contents(previous.duel) } else { Duel(now.length) }, now)
+    holds(
+      if old_game is some(previous) { contents(previous.duel) } else { Duel(now.length, now.kind) },
+      now,
+    )
   })
 }
 

@@ -2,7 +2,7 @@
 // would notice if a rule were weakened or removed.
 import ../share/grid { lanes }
 import ../share/words { Word }
-import ./duel { Deed, Move, with_ending, with_length, with_moves, with_sock, with_turn }
+import ./duel { Deed, Move, with_ending, with_kind, with_length, with_moves, with_sock, with_turn }
 import ./players { across_words, down_words }
 import ./sock { Thread, with_thread }
 
@@ -99,6 +99,27 @@ test "nobody can redirect someone else's challenge, so as to accept it" {
 test "a game is as long as its challenge said" {
   expect broken_rule("bo", current => put_duel(edit current, Duel(:knee), id: "offered"))
     == "a game is between two people who agreed to it"
+}
+
+test "a game is of the kind that its challenge said, and stays so" {
+  (kind, other) = each((Kind.plain, Kind.clues), (Kind.clues, Kind.plain))
+  var offered = sample_state()
+  offered.challenges.put("offered", Challenge { ..offer_to("bo"), kind })
+  expect broken_rule(
+    "bo",
+    before: offered,
+    current => put_duel(edit current, Duel(:crew, kind), "offered"),
+  ) is none
+  expect broken_rule(
+    "bo",
+    before: offered,
+    current => put_duel(edit current, Duel(:crew, other), "offered"),
+  ) == "a game is between two people who agreed to it"
+  expect rule_against(
+    with_kind(sample_duel(), other),
+    each("ann", "bo"),
+    with_kind(sample_duel(), kind),
+  ) == "a game never changes its kind"
 }
 
 test "a game is between two people who agreed to it" {

@@ -17,6 +17,13 @@ pub view ChallengeDialog(on.close) {
     >
       <RivalPicker/>
       <label>
+        "Kind of game"
+        <select name="kind" value="clues">
+          <option value="clues">"With clues: a miss says how near it was"</option>
+          <option value="plain">"Plain: a miss is just a miss"</option>
+        </select>
+      </label>
+      <label>
         "Your side"
         <select name="side" value="down">
           <option value="down">"Down: go second, and hide one more letter"</option>

@@ -45,7 +45,7 @@ view Answers(challenge: ListedChallenge) {
     <button
       class="primary"
       on.click={
-        await Server.challenges.accept(challenge.id)
+        await Server.challenges.accept(challenge.id, challenge.kind)
         router.push("/games/{challenge.id}")
       }
     >
@@ -82,5 +82,5 @@ fn headline(challenge: ListedChallenge) -> Text {
 }
 
 fn terms(challenge: ListedChallenge) -> Text {
-  "You weave {challenge.my_side.name} · {challenge.length.guesses} guesses each"
+  "{challenge.kind.title} · You weave {challenge.my_side.name} · {challenge.length.guesses} guesses each"
 }

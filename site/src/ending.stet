@@ -24,7 +24,7 @@ pub view EndingPanel(game: OpenGame) {
           class="primary"
           on.click={
             id = await Server.challenges.send(
-              game.rival_id, game.board.theirs.side, game.board.length,
+              game.rival_id, game.board.theirs.side, game.board.length, game.board.kind,
             )
             router.push("/games/{id}")
           }

@@ -38,6 +38,7 @@ view Game(game: OpenGame) {
   <h1 class="sr-only">"Your game with {game.rival}"</h1>
   <div class="game">
     <div class="scores">
+      <p class="summary"><span class="badge kind">{game.board.kind.title}</span></p>
       <Score name="You" hand={@mine} is_to_move={@to_move == @mine.side}/>
       <Score name={game.rival} hand={@theirs} is_to_move={@to_move == @theirs.side}/>
     </div>
