@@ -5,11 +5,14 @@ import ../share/grid { Lane, Side, lanes }
 import ../share/kind { Kind }
 import ../share/length { Length }
 import ../share/words { Word }
-import ./sock { Points, Sock }
+import ./sock { Clue, Points, Sock }
 
 // Both players see every move, so a weave doesn't record its word.
 pub type Deed = wove | missed(word: Word) | scored(word: Word, points: Points)
-pub data Move { side: Side, lane: Lane, deed: Deed }
+
+// A miss in a game with clues has a `clue`. It's saved as it was given, since later crossings would
+// change it.
+pub data Move { side: Side, lane: Lane, deed: Deed, clue: Clue? = none }
 
 pub type Ending = played_out | gave_up(loser: Side) | abandoned(loser: Side)
 
@@ -89,12 +92,13 @@ pub fn Duel.check_guess(self, side: Side, lane: Lane, word: Word) {
 // `side` guesses the word in one of the rival's lanes.
 pub fn Duel.guess(edit self, side: Side, lane: Lane, word: Word) {
   @check_guess(side, lane, word)
-  deed: Deed = match @sock.guess(side.other(), lane, word) {
-    some(points) => :scored(word, points)
-    none => :missed(word)
+  clue = if @kind is :clues { some(@sock.clue(side.other(), lane, word)) } else { none }
+  move = match @sock.guess(side.other(), lane, word) {
+    some(points) => Move { side, lane, deed: :scored(word, points) }
+    none => Move { side, lane, deed: :missed(word), clue }
   }
 
-  @end_turn(Move { side, lane, deed })
+  @end_turn(move)
 }
 
 pub fn Duel.give_up(edit self, side: Side) {

@@ -89,6 +89,15 @@ fn explains(deed: Deed, before: Thread?, after: Thread?) -> Bool {
   }
 }
 
+// ## Games with clues
+
+// A miss in a game with clues is told the truth, and no other move is told anything.
+pub fn gives_a_true_clue(before: Duel, after: Duel) -> Bool {
+  move = new_move(before, after) else return true
+  (:clues, :missed(word)) = (before.kind, move.deed) else return move.clue is none
+  before.sock.is_woven(move.side.other(), move.lane) and move.clue == before.sock.clue(move.side.other(), move.lane, word)
+}
+
 // ## Turns and endings
 
 // Only a move passes the turn. It goes to the rival unless they're stuck, and if both players are,

@@ -66,6 +66,14 @@ pub fn weave_everything(across: Player, down: Player) {
   }
 }
 
+// In a game with clues, SHEEP is in row 1 and DARNS in column 1, so only SHEEP's S shows.
+pub fn after_the_opening() -> (Player, Player) {
+  (ann, bo) = new_game(:clues)
+  ann.weave(0, "SHEEP")
+  bo.weave(0, "DARNS")
+  (ann, bo)
+}
+
 // two_worlds only tries a move on the secret game if it has seen that move work, so `spy` makes
 // each one in a game of their own.
 pub fn practice_every_move(spy: (TestClient, Text), partner: (TestClient, Text)) {

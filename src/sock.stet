@@ -15,6 +15,10 @@ pub data Thread {
   payout: Points? = none,
 }
 
+// What a miss is told. `counted` are the places that were hidden then, and `right` is how many of
+// those it had the right letter in.
+pub data Clue { right: Int, counted: List<Lane> }
+
 pub type Sock { across: [Thread?; 5] = [none; 5], down: [Thread?; 5] = [none; 5] }
 
 pub Sock is store.Row
@@ -80,6 +84,20 @@ pub fn Sock.guess(edit self, owner: Side, lane: Lane, word: Word) -> Points? {
   payout
 }
 
+pub fn Sock.clue(self, owner: Side, lane: Lane, guess: Word) -> Clue {
+  require @is_woven(owner, lane)
+  claim result.right == right_letters(self, owner, lane, guess)
+  claim every place: Lane {
+    result.counted.has(place) == not is_on_show(self, owner, lane, place)
+  }
+
+  claim result.counted.size == hidden_letters(self, owner, lane)
+
+  thread = @thread(owner, lane) else panic("the word is woven")
+  counted = lanes.filter(place => not @shows(owner, lane, place))
+  Clue { right: counted.count(place => guess[place] == thread.word[place]), counted }
+}
+
 // ## What the claims compare with
 // These say it square by square, as the brief does, and share nothing with the code above.
 
@@ -97,4 +115,12 @@ pub spec fn is_on_show(sock: Sock, side: Side, lane: Lane, place: Lane) -> Bool 
 
 spec fn hidden_letters(sock: Sock, side: Side, lane: Lane) -> Int {
   5 - lanes.count(place => is_on_show(sock, side, lane, place))
+}
+
+// How many of a word's hidden letters a guess has in the right place.
+pub spec fn right_letters(sock: Sock, side: Side, lane: Lane, guess: Word) -> Int {
+  thread = sock.thread(side, lane) else return 0
+  lanes.count(
+    place => not is_on_show(sock, side, lane, place) and guess[place] == thread.word[place]
+  )
 }

@@ -44,6 +44,14 @@ test "a guess scores what was hidden then, whatever is woven later" {
   expect sock.score(:down) == 4 and sock.score(:across) == 0
 }
 
+test "a clue counts hidden letters in their own places, and nothing else" {
+  var sock = Sock()
+  sock.weave(:across, 0, "SHEEP")
+  sock.weave(:down, 0, "DARNS")
+  (guess, right) = each(("SPEED", 2), ("SEEEE", 2), ("SEPHH", 0), ("SSSSS", 0), ("SHEER", 3))
+  expect sock.clue(:across, 0, guess) == Clue { right, counted: [1, 2, 3, 4] }
+}
+
 // This makes a sock that no play could, so that state.tests can break the rules.
 pub fn with_thread(sock: Sock, side: Side, lane: Lane, thread: Thread) -> Sock {
   var forged = copy sock

@@ -270,6 +270,10 @@ pub State is saved_state.Stored {
     kept_kind = tx.keeps_rule("a game never changes its kind", keep_kind)
     proved require kept_kind
 
+    true_clues = all_duels(before, after, game_rules.gives_a_true_clue)
+    kept_true_clues = tx.keeps_rule("a clue is true, and only for a miss with clues", true_clues)
+    proved require kept_true_clues
+
     spare_askers =
       games.all_changes(before.games, (id, _, now) => spares_the_asker(before, id, now, tx.now))
     kept_askers = tx.keeps_rule("nobody loses by waiting for a host", spare_askers)

@@ -4,7 +4,7 @@ import ../share/grid { lanes }
 import ../share/words { Word }
 import ./duel { Deed, Move, with_ending, with_kind, with_length, with_moves, with_sock, with_turn }
 import ./players { across_words, down_words }
-import ./sock { Thread, with_thread }
+import ./sock { Clue, Thread, with_thread }
 
 // Ann has challenged Bo. In another game of theirs, Bo has guessed Ann's first word, and it's Bo's
 // turn.
@@ -301,6 +301,50 @@ test "a wrong guess can't be paid, and a right one can't be called a miss" {
   forged = with_sock(fair, with_thread(fair.sock, :across, 1, thread))
   moves = sample_duel().moves + [Move { side: :down, lane: 1, deed }]
   expect rule_against(with_moves(forged, moves)) == one_move_rule
+}
+
+// ## Games with clues
+
+const clue_rule = "a clue is true, and only for a miss with clues"
+
+// Only SHEEP's S shows, and it's Bo's turn.
+fn with_clues() -> Duel {
+  var duel = Duel(:crew, :clues)
+  duel.weave(:across, 0, "SHEEP")
+  duel.weave(:down, 0, "DARNS")
+  duel.guess(:across, 0, "BARNS")
+  duel
+}
+
+fn with_clue(duel: Duel, move_index: Int, clue: Clue?) -> Duel {
+  var moves = duel.moves
+  moves[move_index].clue = clue
+  with_moves(duel, moves)
+}
+
+test "a clue can't be false, left out or changed later" {
+  var missed = with_clues()
+  missed.guess(:down, 0, "SPEED")
+  expect rule_against(missed, saved: with_clues()) is none
+
+  forged: Clue? = each(
+    none,
+    Clue { right: 3, counted: [1, 2, 3, 4] },
+    Clue { right: 3, counted: [0, 1, 2, 3, 4] },
+    Clue { right: 2, counted: [2, 3, 4, 1] },  // This order could say which were right.
+  )
+  expect rule_against(with_clue(missed, 3, forged), saved: with_clues()) == clue_rule
+  expect rule_against(with_clue(each(missed, with_clues()), 2, forged), saved: with_clues())
+    == one_move_rule
+}
+
+test "no clue comes with a weave, or with a miss in a plain game" {
+  var woven = with_clues(), missed = sample_duel()
+  woven.weave(:down, 1, "HEELS")
+  missed.guess(:down, 1, "MATCH")
+  clue = Clue { right: 4, counted: lanes }
+  expect rule_against(with_clue(woven, 3, clue), saved: with_clues()) == clue_rule
+  expect rule_against(with_clue(missed, 3, clue)) == clue_rule
 }
 
 // ## Endings

@@ -2,6 +2,7 @@
 import ../../share/grid { lane_name }
 import ../../src/duel { Move }
 import ../../src/games { OpenGame }
+import ../../src/sock { Clue }
 
 pub view History(game: OpenGame) {
   if game.board.moves.is_empty() { return }
@@ -19,7 +20,10 @@ pub fn describe(game: OpenGame, move: Move) -> Text {
   target = lane_name(move.side.other(), move.lane)
   match move.deed {
     :wove => "{who} wove {lane_name(move.side, move.lane)}."
+    :missed(word) if move.clue is some(clue) => "{who} tried {word} on {target}, and got {tally(clue)}."
     :missed(word) => "{who} tried {word} on {target}, and missed."
     :scored(word, points) => "{who} guessed {word} in {target}, for {points} points!"
   }
 }
+
+pub fn tally(clue: Clue) -> Text { "{clue.right} of {clue.counted.size}" }
