@@ -18,7 +18,7 @@ pub data VisibleThread {
 }
 
 // One side's five lanes, with none for each that's empty.
-pub data Hand { side: Side, threads: List<VisibleThread?>, score: Int, guesses_left: Int }
+pub data Hand { side: Side, threads: List<VisibleThread?>, score: Int, guesses_left: Int, must_catch_up: Bool }
 
 pub data Board {
   mine: Hand,
@@ -50,6 +50,7 @@ pub fn hand(duel: Duel, viewer: Side, owner: Side) -> Hand {
     threads: lanes.map(lane => visible_thread(duel, viewer, owner, lane)),
     score: duel.sock.score(owner),
     guesses_left: duel.guesses_left(owner),
+    must_catch_up: duel.must_catch_up(owner),
   }
 }
 

@@ -4,7 +4,9 @@ import server/scenarios { kill, start }
 import ../share/grid { lanes }
 import ./main { play }
 import ./moves
+import ./people { invited }
 import ./players { Player, after_the_opening, new_game, spelled }
+import ./rulings
 
 with scenarios
 
@@ -71,5 +73,53 @@ test "three guesses that are sent at once get one clue, for one guess" {
     replies = simulate(only: [], () => tasks.map_index(3, i => ann.client.post_call(sent[i])))
     expect replies.map(reply => Int(reply.status())).sorted() == [200, 400, 400]
     expect misses(ann).size == 1 and ann.game().board.mine.guesses_left == 9
+  })
+}
+
+// ## Refusals
+
+const catch_up = "You've woven fewer words than your rival, so catch up before you guess."
+
+test "a guess that isn't in the list is refused, costs nothing and is seen by nobody" {
+  play(() => {
+    (ann, bo) = after_the_opening()
+    before = (ann.game(), bo.game())
+    expect ann.guess(0, "AAAAA") fails e and e.message.starts_with("That isn't in the word list")
+    expect ann.guess(0, "CAULK") fails e and e.message.starts_with("That isn't in the word list")
+    expect (ann.game(), bo.game()) == before
+    expect ann.game().board.turn is :across and ann.game().board.mine.guesses_left == 10
+  })
+}
+
+test "a player who is behind gets the same refusal for a right guess and a wrong one" {
+  play(() => {
+    (ann, bo) = after_the_opening()
+    ann.guess(0, "SANDS")
+    bo.weave(1, "HEELS")
+    before = (ann.game(), bo.game())
+    expect ann.guess(0, "DARNS") fails e and e.message == catch_up
+    expect ann.guess(0, "BARNS") fails e and e.message == catch_up
+    expect (ann.game(), bo.game()) == before
+    expect ann.game().board.turn is :across and ann.game().board.mine.guesses_left == 9
+    ann.give_up()
+  })
+}
+
+test "a doubtful word counts once it's woven, and a guess at it needn't be in the list" {
+  play(() => {
+    ((ann, bo), (hal, _)) = (new_game(:clues), invited("hal", :host))
+    ann.weave(0, "SHEEP")
+    bo.ask(0, "CAULK", "hal")
+    bo.take_back("CAULK")
+    expect bo.guess(0, "SHEEP") fails e and e.message == catch_up
+
+    bo.ask(0, "CAULK", "hal")
+    hal.send(Server.rulings.allow(bo.game_id, "CAULK"))
+    ann.guess(0, "AAAAA")
+    expect bo.guess(0, "SEEEE") fails e and e.message.contains("word list")
+    bo.guess(0, "SHEEP")
+    ann.guess(0, "CAULK")
+    expect misses(ann) == ["AAAAA 1 of 5 #####"]
+    expect ann.game().board.mine.score == 5 and bo.game().board.mine.score == 4
   })
 }

@@ -37,6 +37,11 @@ pub fn Duel.guesses_left(self, side: Side) -> Int {
   @length.guesses - @moves.count(move => move.side == side and move.deed is not :wove)
 }
 
+// Otherwise a player could guess at five-point words while offering none.
+pub fn Duel.must_catch_up(self, side: Side) -> Bool {
+  @kind is :clues and @sock.words_woven(side) < @sock.words_woven(side.other())
+}
+
 // This is none for a draw, and for a game that isn't over.
 pub fn Duel.winner(self) -> Side? {
   match try @ending {
@@ -79,6 +84,9 @@ pub fn Duel.weave(edit self, side: Side, lane: Lane, word: Word, was_doubtful: B
 pub fn Duel.check_guess(self, side: Side, lane: Lane, word: Word) {
   @check_turn(side)
   if @guesses_left(side) <= 0 { fail calls.invalid("You have no guesses left.") }
+  if @must_catch_up(side) {
+    fail calls.invalid("You've woven fewer words than your rival, so catch up before you guess.")
+  }
 
   owner = side.other()
   thread = @sock.thread(owner, lane) else fail calls.invalid("No word has been woven there yet.")
@@ -86,6 +94,11 @@ pub fn Duel.check_guess(self, side: Side, lane: Lane, word: Word) {
   if thread.misses.has(word) { fail calls.invalid("You've already tried that there.") }
   if lanes.any(place => @sock.shows(owner, lane, place) and word[place] != thread.word[place]) {
     fail calls.invalid("That doesn't fit the letters that are showing.")
+  }
+
+  // Both players know which words a host has allowed.
+  if @kind is :clues and not thread.was_doubtful and not words.is_listed(word) {
+    fail calls.invalid("That isn't in the word list, so it can't be guessed in a game with clues.")
   }
 }
 

@@ -155,6 +155,71 @@ test "any game comes to an end, with the right scores" (length: Length, choices:
   expect (duel.winner() is some(:down)) == (down > across)
 }
 
+// ## Games with clues, against a plain model
+
+// AAAAA and CAULK aren't in the list, so a host has allowed them if they're woven.
+const pool: List<Word> = ["SHEEP", "SLEEP", "SPEED", "DARNS", "BARNS", "SANDS", "AAAAA", "CAULK"]
+
+data Try { is_weave: Bool, lane: Lane, pick: Pick }
+type Pick = Int where 0 <= it < 8
+data Woven { side: Side, lane: Lane, word: Word }
+
+fn is_common(word: Word) -> Bool { word != "AAAAA" and word != "CAULK" }
+
+// The move that the ticket says a guess makes, or none if it's refused.
+fn guess_by_hand(woven: [Woven], moves: [Move], side: Side, lane: Lane, guess: Word) -> Move? {
+  on_top = ["adada", "dadad", "adada", "dadad", "adada"]
+  own = woven.filter(it => it.side == side)
+  if own.size * 2 < woven.size { return none }
+  word = (try woven.first_where(it => it.side != side and it.lane == lane)).word
+  if is_common(word) and not is_common(guess) { return none }
+
+  guesses = moves.filter(it => it.side == side and it.deed is not :wove)
+  if guesses.size == 10 { return none }
+  for earlier in guesses.filter(it => it.lane == lane) {
+    if earlier.deed is :scored(_, _) or earlier.deed == :missed(guess) { return none }
+  }
+
+  var clue = sock.Clue { right: 0, counted: [] }
+  for place in lanes {
+    if own.any(it => it.lane == place) and on_top[place][lane] != side.name[0] {
+      if guess[place] != word[place] { return none }
+    } else {
+      clue.counted.push(place)
+      if guess[place] == word[place] { clue.right += 1 }
+    }
+  }
+
+  if guess == word {
+    return Move { side, lane, deed: :scored(guess, clue.counted.size) }
+  }
+
+  Move { side, lane, deed: :missed(guess), clue }
+}
+
+test "a game with clues accepts just the guesses that it should, and gives each its clue" (
+  tries: [Try; 120],
+) {
+  var duel = Duel(:ankle, :clues), woven = List<Woven>(), moves = List<Move>()
+  for attempt in tries {
+    if duel.is_over() { break }
+    (side, lane, word) = (duel.turn, attempt.lane, pool[attempt.pick])
+    if attempt.is_weave {
+      if woven.any(it => it.side == side and (it.lane == lane or it.word == word)) { continue }
+      duel.weave(side, lane, word, was_doubtful: not is_common(word))
+      woven.push(Woven { side, lane, word })
+      moves.push(Move { side, lane, deed: :wove })
+    } else if guess_by_hand(woven, moves, side, lane, word) is some(move) {
+      duel.guess(side, lane, word)
+      moves.push(move)
+    } else {
+      expect duel.guess(side, lane, word) fails _
+    }
+
+    expect duel.moves == moves
+  }
+}
+
 // These make duels that no play could, so that state.tests can break the rules.
 pub fn with_moves(duel: Duel, moves: List<Move>) -> Duel { Duel { ..duel, moves } }
 pub fn with_sock(duel: Duel, sock: Sock) -> Duel { Duel { ..duel, sock } }

@@ -98,6 +98,24 @@ pub fn gives_a_true_clue(before: Duel, after: Duel) -> Bool {
   before.sock.is_woven(move.side.other(), move.lane) and move.clue == before.sock.clue(move.side.other(), move.lane, word)
 }
 
+pub fn keeps_pace(before: Duel, after: Duel) -> Bool {
+  move = new_move(before, after) else return true
+  if before.kind is :plain or move.deed is :wove { return true }
+  empty_lanes(before.sock, move.side) <= empty_lanes(before.sock, move.side.other())
+}
+
+// This doesn't use the sock's own count, so that a mistake in that breaks the rule.
+fn empty_lanes(sock: Sock, side: Side) -> Int {
+  lanes.count(lane => sock.thread(side, lane) is none)
+}
+
+// A clue is given only for a listed word, or for a guess at a word that a host allowed.
+pub fn allows_no_fishing(before: Duel, after: Duel) -> Bool {
+  move = new_move(before, after) else return true
+  (:clues, :missed(word)) = (before.kind, move.deed) else return true
+  words.is_listed(word) or before.sock.thread(move.side.other(), move.lane)?.was_doubtful == true
+}
+
 // ## Turns and endings
 
 // Only a move passes the turn. It goes to the rival unless they're stuck, and if both players are,

@@ -35,6 +35,8 @@ fn Sock.put(edit self, side: Side, lane: Lane, take thread: Thread) {
 
 pub fn Sock.is_woven(self, side: Side, lane: Lane) -> Bool { @thread(side, lane) is not none }
 
+pub fn Sock.words_woven(self, side: Side) -> Int { lanes.count(lane => @is_woven(side, lane)) }
+
 pub fn Sock.is_unguessed(self, side: Side, lane: Lane) -> Bool {
   @thread(side, lane) is some(thread) and thread.payout is none
 }

@@ -274,6 +274,14 @@ pub State is saved_state.Stored {
     kept_true_clues = tx.keeps_rule("a clue is true, and only for a miss with clues", true_clues)
     proved require kept_true_clues
 
+    keep_pace = all_duels(before, after, game_rules.keeps_pace)
+    kept_pace = tx.keeps_rule("with clues, nobody guesses while they're behind", keep_pace)
+    proved require kept_pace
+
+    no_fishing = all_duels(before, after, game_rules.allows_no_fishing)
+    kept_no_fishing = tx.keeps_rule("nobody fishes for a clue with an unlisted word", no_fishing)
+    proved require kept_no_fishing
+
     spare_askers =
       games.all_changes(before.games, (id, _, now) => spares_the_asker(before, id, now, tx.now))
     kept_askers = tx.keeps_rule("nobody loses by waiting for a host", spare_askers)

@@ -347,6 +347,24 @@ test "no clue comes with a weave, or with a miss in a plain game" {
   expect rule_against(with_clue(missed, 3, clue)) == clue_rule
 }
 
+// Saves a guess that only a plain game would accept, with a true clue if it's a miss.
+fn rule_against_guess(saved: Duel, word: Word) -> Text? {
+  var guessed = with_kind(saved, :plain)
+  guessed.guess(:down, 0, word)
+  clue = if word == "SHEEP" { none } else { some(saved.sock.clue(:across, 0, word)) }
+  rule_against(with_clue(with_kind(guessed, :clues), saved.moves.size, clue), saved: saved)
+}
+
+test "with clues, nobody guesses while they're behind, or fishes with an unlisted word" {
+  var behind = Duel(:crew, :clues)
+  behind.weave(:across, 0, "SHEEP")
+  word: Word = each("SHEEP", "SLEEP")
+  expect rule_against_guess(with_clues(), word) is none
+  expect rule_against_guess(behind, word) == "with clues, nobody guesses while they're behind"
+  expect rule_against_guess(with_clues(), "SEEEE")
+    == "nobody fishes for a clue with an unlisted word"
+}
+
 // ## Endings
 
 const ending_rule = "a game ends only in one of the three fair ways"

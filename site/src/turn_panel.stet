@@ -15,8 +15,9 @@ pub fn choices_in(game: OpenGame) -> List<Spot> {
   }
 
   empty = lanes.filter(lane => mine.threads[lane] is none)
+  may_guess = mine.guesses_left > 0 and not mine.must_catch_up
   guessable = lanes.filter(
-    lane => mine.guesses_left > 0 and theirs.threads[lane] is some(thread) and thread.payout is none
+    lane => may_guess and theirs.threads[lane] is some(thread) and thread.payout is none
   )
   empty.map(lane => Spot { side: mine.side, lane })
     + guessable.map(lane => Spot { side: theirs.side, lane })
@@ -31,6 +32,11 @@ pub view TurnPanel(game: OpenGame, chosen: Spot?) {
         :unruled => <p class="alert warning">"The host didn't rule on {doubt.word} in time."</p>
         :waiting | :taken_back => {}
       }
+    }
+    if game.board.mine.must_catch_up and game.board.mine.guesses_left > 0 {
+      <p class="pace">
+        "You've woven fewer words than {game.rival}, so you can't guess until you've caught up."
+      </p>
     }
     if chosen is some(spot) {
       <MoveForm game={game} spot={spot} key={game.board.moves.size}/>
