@@ -1,0 +1,40 @@
+// A store that was saved by the last release without clues. In its game, Ann has woven SHEEP and
+// WOOLY, and Bo has woven nothing and missed twice. Ann has also sent Bo a challenge.
+import server/scenarios
+import ./account { signed_in }
+import ./challenges
+import ./games
+import ./main { play_from }
+import ./players { Player }
+
+const spare_log: [u8] = embed "../test/before_clues/state.0"
+const log: [u8] = embed "../test/before_clues/state.1"
+const log_end: [u8] = embed "../test/before_clues/state.end"
+
+test "a game and a challenge from before there were clues are plain, and play so" with scenarios {
+  files: [(Str, [u8])] = [
+    ("data/state.0", spare_log),
+    ("data/state.1", log),
+    ("data/state.end", log_end),
+  ]
+  play_from(files, () => {
+    // Every scene sends the same idempotency keys, so the saved ones have to lapse.
+    scenarios.wait(72h)
+    (anns, bos) = (signed_in("ann"), signed_in("bo"))
+    (listed, offer) =
+      (bos.send(Server.games.mine()).under_way[0], bos.send(Server.challenges.waiting())[0])
+    expect listed.kind is :plain and offer.kind is :plain
+
+    ann = Player { client: anns, id: offer.rival_id else never, game_id: listed.id }
+    bo = Player { client: bos, id: ann.game().rival_id, game_id: listed.id }
+    ann.weave(2, "PATCH")
+    bo.guess(0, "EEEEE")
+    board = bo.game().board
+    expect board.theirs.threads[0] is some(thread)
+      and thread.misses.join(" ") == "AAAAA SLEEP EEEEE"
+    expect board.mine.guesses_left == 7 and board.moves.all(move => move.clue is none)
+
+    bos.send(Server.challenges.accept(offer.id))
+    expect Player { ..bo, game_id: offer.id }.game().board.kind is :plain
+  })
+}

@@ -1,0 +1,2 @@
+
+2610737009 15311 25 2 4922
