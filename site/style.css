@@ -7,6 +7,10 @@
   --font-size: 0.9375rem;
   --radius: 12px;
   --background: light-dark(#faf6ee, #1b1917);
+
+  /* A word's clues line up with the field for guessing it. */
+  --letter-columns: repeat(5, min(2.9rem, 10.4vw));
+  --letter-gap: 5px;
 }
 
 /* Each side has its yarn. `--yarn` is dark enough for white letters, and `--yarn-text` is for words on the page. */

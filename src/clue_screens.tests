@@ -1,10 +1,29 @@
 // What the game's screen shows of a game with clues.
-import test_tabs { css }
+import test_tabs { BrowserTab, css }
 import server/scenarios { becomes_true }
+import ../share/grid { lanes }
+import ../share/words { Word }
+import ./account { signed_in }
 import ./main { play }
-import ./players { after_the_opening }
+import ./people { invited }
+import ./players { Player, after_the_opening, game_between, new_game, weave_everything }
+import ./rulings
 
 with scenarios
+
+// Each miss on the screen, with its clue, and in lower case wherever a letter isn't boxed.
+fn sheet(tab: BrowserTab) -> List<Text> {
+  List.filled_by(tab.count(css(".miss")), i => {
+    line = "li:nth-child({i + 1}) > .miss"
+    letters = lanes.map(place => {
+      cell = "{line} > .cell:nth-child({place + 1})"
+      letter = tab.texts(css(cell))[0]
+      if tab.count(css("{cell}.counted")) == 1 { letter } else { letter.lower_ascii() }
+    })
+
+    "{letters.join("")} {tab.texts(css("{line} strong"))[0]}"
+  })
+}
 
 test "both players read a clue with its guess, and among the moves after the end" with test_tabs {
   play(() => {
@@ -51,5 +70,100 @@ test "a player who is behind is offered no guess, and is told why" with test_tab
     bo.guess(0, "SLEEP")
     expect becomes_true(5s, () => tab.is_visible("Guess column 1 for 4 points"))
     expect not tab.is_visible(why)
+  })
+}
+
+// ## The form for a guess
+
+test "the form shows which places each clue counted when it was given" with test_tabs {
+  play(() => {
+    (ann, bo) = after_the_opening()
+    ann.guess(0, "SANDS")
+    bo.weave(1, "HEELS")
+    ann.weave(1, "WOOLY")
+    bo.guess(0, "SLEEP")
+    ann.guess(0, "BARNS")
+    bo.guess(0, "STEEP")
+
+    tab = ann.open_game()
+    tab.click("column 1, ? A ? ? ?, worth 4")
+    expect sheet(tab) == ["SANDS 2 of 5", "BaRNS 3 of 4"]
+    expect tab.texts(css(".target .cell")).join("") == "?A???"
+    expect tab.texts(css(".slot")).join("").trim() == "A"
+    expect tab.name_of(css("li:last-child > .miss"))
+      == "BARNS, 3 of 4, counting B in place 1, R in place 3, N in place 4, S in place 5"
+
+    tab.click("column 2, H ? ? ? ?, worth 4")
+    expect sheet(tab).is_empty()
+  })
+}
+
+// Every word is woven, and column 1 shows ?A?N?. Ann misses it with each of these in turn, and Bo
+// misses row 1 in between. It's then his turn.
+fn after_misses(words: [Word]) -> (Player, Player) {
+  (ann, bo) = new_game(:clues)
+  weave_everything(ann, bo)
+  bos_misses: [Word] = ["SLEEP", "STEEP", "SWEEP", "SWEPT"]
+  for i, word in words {
+    if i > 0 { bo.guess(0, bos_misses[i - 1]) }
+    ann.guess(0, word)
+  }
+
+  (ann, bo)
+}
+
+test "the form lists a word's misses oldest first, and a repeat costs nothing" with test_tabs {
+  play(() => {
+    (ann, bo) = after_misses(["FAINT", "PAINS", "BARNS"])
+    bo.guess(0, "SWEEP")
+    tab = ann.open_game()
+    expect sheet(tab) == ["FaInT 0 of 3", "PaInS 1 of 3", "BaRnS 2 of 3"]
+    tab.type("Your guess", "barns")
+    tab.click("Guess")
+    expect tab.is_visible("You've already tried that there.")
+    expect tab.is_visible("across · 7 guesses left")
+    tab.type("Your guess", "darns")
+    tab.click("Guess")
+    expect tab.texts(css(".points")) == ["3", "0"]
+  })
+}
+
+// The top bar and the nav cover the rest of a phone's screen.
+fn room_between_bars(tab: BrowserTab) -> (F64, F64) {
+  bar = tab.bounding_box(css(".shell > header"))
+  (bar.y + bar.height, tab.bounding_box(css(".shell nav")).y)
+}
+
+const misses_at_sheep: List<Word> = [
+  "STABS", "STACK", "STAFF", "STAGE", "STAGS", "STAID", "STAIN", "STAIR", "STAKE", "STALE", "STALK",
+  "STALL", "STAMP", "STAND", "STANK", "STARE", "STARK", "STARS", "START", "STASH", "STATE", "STAVE",
+  "STAYS", "STEAD",
+]
+
+test "on a phone, the form fits with the last five of 24 clues, lined up with the word"
+    with test_tabs {
+  set_time_limit(2m)
+  play(() => {
+    (ann, bo) = game_between(invited("ann"), invited("bo"), :clues, :knee)
+    ann.weave(0, "SHEEP")
+    bo.ask(0, "CAULK")
+    signed_in("admin").send(Server.rulings.allow(bo.game_id, "CAULK"))
+    for miss in misses_at_sheep {
+      ann.guess(0, miss)
+      bo.guess(0, miss)
+    }
+
+    tab = ann.open_game()
+    tab.resize(390, 800)
+    tab.click("column 1, ? ? ? ? ?, worth 5")
+    expect tab.count(css(".miss")) == 24 and not tab.overflows_horizontally(css(".turn"))
+    (form, fifth_last) = (tab.bounding_box(css(".move")), tab.bounding_boxes(css(".miss"))[19])
+    (top, bottom) = room_between_bars(tab)
+    expect form.y + form.height - fifth_last.y <= bottom - top
+
+    columns = tab.bounding_boxes(css(".slot")).map(box => box.x)
+    for line in [".target", "li:last-child > .miss"] {
+      expect tab.bounding_boxes(css("{line} .cell")).map(box => box.x) == columns
+    }
   })
 }

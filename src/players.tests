@@ -3,6 +3,7 @@ import test_tabs { BrowserTab }
 import server/scenarios { TestClient, wait }
 import ../share/grid { Lane, lanes }
 import ../share/kind { Kind }
+import ../share/length { Length }
 import ../share/words { Word }
 import ./board { Hand }
 import ./challenges
@@ -19,8 +20,8 @@ pub data Player { client: TestClient, id: Text, game_id: Text }
 // Ann weaves across, and Bo weaves down. Each has ten guesses.
 pub fn new_game(kind: Kind = :plain) -> (Player, Player) { game_between(invited("ann"), invited("bo"), kind) }
 
-pub fn game_between(across: (TestClient, Text), down: (TestClient, Text), kind: Kind = :plain) -> (Player, Player) {
-  game_id = across.0.send(Server.challenges.send(down.1, :across, :ankle, kind))
+pub fn game_between(across: (TestClient, Text), down: (TestClient, Text), kind: Kind = :plain, length: Length = :ankle) -> (Player, Player) {
+  game_id = across.0.send(Server.challenges.send(down.1, :across, length, kind))
   down.0.send(Server.challenges.accept(game_id, kind))
   (
     Player { client: across.0, id: across.1, game_id },

@@ -3,7 +3,7 @@
 .move button { min-height: 2.75rem; padding-inline: 1.25rem }
 .hint { margin: 0; color: var(--muted-foreground); font-size: 0.85rem }
 
-.word-field { position: relative; display: grid; grid-template-columns: repeat(5, min(2.9rem, 10.4vw)); gap: 5px }
+.word-field { position: relative; display: grid; grid-template-columns: var(--letter-columns); gap: var(--letter-gap) }
 
 /* The text is at the left and narrow, so a click on the tiles puts the caret at its end. */
 .word-field input { position: absolute; inset: 0; width: 100%; height: 100%; padding: 0; opacity: 0; font-size: 16px; letter-spacing: -0.45em }

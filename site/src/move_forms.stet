@@ -5,6 +5,7 @@ import ../../src/board { Stitch, VisibleThread }
 import ../../src/games { OpenGame }
 import ../../src/moves
 import ../../src/rulings
+import ./clue_sheet { ClueSheet }
 
 pub view WeaveForm(game: OpenGame, lane: Lane, edit typed: Text, edit host_id: Text) {
   live side = game.board.mine.side
@@ -81,6 +82,10 @@ pub view GuessForm(game: OpenGame, lane: Lane, thread: VisibleThread, edit typed
     class="move {@side.name}"
     on.submit={await Server.moves.guess(game.id, game.board.moves.size, lane, @typed)}
   >
+    // These come first, so that the newest stay beside the rest of the form however many there are.
+    if game.board.kind is :clues and not thread.misses.is_empty() {
+      <ClueSheet game={game} lane={lane}/>
+    }
     <h2>"Guess {lane_name(@side, lane)} for {thread.worth} points"</h2>
     <div class="row">
       <WordField label="Your guess" typed={edit @typed} pattern={thread.stitches}/>
@@ -95,7 +100,7 @@ pub view GuessForm(game: OpenGame, lane: Lane, thread: VisibleThread, edit typed
         "Type the whole word, with the letters that show."
       }
     </p>
-    if not thread.misses.is_empty() {
+    if game.board.kind is :plain and not thread.misses.is_empty() {
       <p class="hint">"Already tried: {thread.misses.join(", ")}"</p>
     }
   </form>

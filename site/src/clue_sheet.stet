@@ -1,0 +1,56 @@
+// A player's misses at one of their rival's words, lined up under it, each with its clue.
+import ../../share/grid { Lane, lane_name, lanes }
+import ../../share/words { Word }
+import ../../src/games { OpenGame }
+import ../../src/sock { Clue }
+import ./history { tally }
+
+data Miss { key word: Word, clue: Clue }
+
+// The oldest comes first.
+fn clues_for(game: OpenGame, lane: Lane) -> List<Miss> {
+  game.board.moves.filter_map(move => {
+    :missed(word) = move.deed else return none
+    if move.side != game.board.mine.side or move.lane != lane { return none }
+    Miss { word, clue: try move.clue }
+  })
+}
+
+pub view ClueSheet(game: OpenGame, lane: Lane) {
+  live side = game.board.theirs.side
+  live misses = clues_for(game, lane)
+
+  thread = game.board.theirs.threads[lane] else return
+  letters = thread.stitches.map(stitch => "{stitch.letter else '?'}")
+
+  <div class="clue-sheet {@side.name}">
+    <h2>"Clues for {lane_name(@side, lane)}"</h2>
+    <p class="key">"Each clue counts only its boxed letters, whose places were hidden then."</p>
+    <div class="line target" role="img" aria-label="The word, {letters.join(" ")}">
+      for place, stitch in thread.stitches key place {
+        <span class="cell" class.showing={stitch.is_showing}>{letters[place]}</span>
+      }
+    </div>
+    <ol>
+      for miss in @misses { <MissLine miss={miss}/> }
+    </ol>
+  </div>
+}
+
+view MissLine(miss: Miss) {
+  <li>
+    <div class="line miss" role="img" aria-label={read_aloud(miss)}>
+      for place in lanes key place {
+        <span class="cell" class.counted={miss.clue.counted.has(place)}>
+          "{Char(miss.word[place])}"
+        </span>
+      }
+      <strong>{tally(miss.clue)}</strong>
+    </div>
+  </li>
+}
+
+fn read_aloud(miss: Miss) -> Text {
+  counted = miss.clue.counted.map(place => "{Char(miss.word[place])} in place {place + 1}")
+  "{miss.word}, {tally(miss.clue)}, counting {counted.join(", ")}"
+}
