@@ -140,20 +140,25 @@ const misses_at_sheep: List<Word> = [
   "STAYS", "STEAD",
 ]
 
+// Ann has missed CAULK 24 times, and has one guess left. It's her turn.
+fn after_24_misses() -> Player {
+  (ann, bo) = game_between(invited("ann"), invited("bo"), :clues, :knee)
+  ann.weave(0, "SHEEP")
+  bo.ask(0, "CAULK")
+  signed_in("admin").send(Server.rulings.allow(bo.game_id, "CAULK"))
+  for miss in misses_at_sheep {
+    ann.guess(0, miss)
+    bo.guess(0, miss)
+  }
+
+  ann
+}
+
 test "on a phone, the form fits with the last five of 24 clues, lined up with the word"
     with test_tabs {
   set_time_limit(2m)
   play(() => {
-    (ann, bo) = game_between(invited("ann"), invited("bo"), :clues, :knee)
-    ann.weave(0, "SHEEP")
-    bo.ask(0, "CAULK")
-    signed_in("admin").send(Server.rulings.allow(bo.game_id, "CAULK"))
-    for miss in misses_at_sheep {
-      ann.guess(0, miss)
-      bo.guess(0, miss)
-    }
-
-    tab = ann.open_game()
+    tab = after_24_misses().open_game()
     tab.resize(390, 800)
     tab.click("column 1, ? ? ? ? ?, worth 5")
     expect tab.count(css(".miss")) == 24 and not tab.overflows_horizontally(css(".turn"))
@@ -165,5 +170,88 @@ test "on a phone, the form fits with the last five of 24 clues, lined up with th
     for line in [".target", "li:last-child > .miss"] {
       expect tab.bounding_boxes(css("{line} .cell")).map(box => box.x) == columns
     }
+  })
+}
+
+// ## Studying
+
+test "on a phone, the newest clue is in sight as soon as it's given" with test_tabs {
+  set_time_limit(2m)
+  play(() => {
+    tab = after_24_misses().open_game()
+    tab.resize(390, 800)
+    tab.type("Your guess", "chalk")
+    tab.click("Guess")
+    expect tab.is_visible("Waiting for bo") and tab.texts(css(".miss strong"))[24] == "3 of 5"
+    (newest, (top, bottom)) = (tab.bounding_boxes(css(".miss"))[24], room_between_bars(tab))
+    expect top <= newest.y and newest.y + newest.height <= bottom
+  })
+}
+
+test "a player studies any word while they wait, and goes on to guess it" with test_tabs {
+  play(() => {
+    (ann, bo) = after_misses(["FAINT", "PAINS", "BARNS"])
+    tab = ann.open_game()
+    expect tab.is_visible("Waiting for bo") and not tab.is_visible("Your guess")
+    expect sheet(tab) == ["FaInT 0 of 3", "PaInS 1 of 3", "BaRnS 2 of 3"]
+    tab.click("column 3, ? P ? O ?, worth 3")
+    expect tab.is_visible("You have no clues for this word.") and sheet(tab).is_empty()
+
+    bo.guess(0, "SWEEP")
+    expect becomes_true(5s, () => tab.is_visible("Guess column 3 for 3 points"))
+    tab.type("Your guess", "spoon")
+    tab.click("Guess")
+    expect sheet(tab) == ["SpOoN 2 of 3"]
+    tab.click(css("[data-spot=down-0]"))
+    expect sheet(tab).size == 3
+
+    bo.give_up()
+    expect becomes_true(5s, () => tab.is_visible("You won!"))
+    tab.click("column 3, S P O O L, worth 3")
+    expect sheet(tab) == ["SpOoN 2 of 3"]
+  })
+}
+
+test "a new clue is shown, though the player last looked at a word that they'd found"
+    with test_tabs {
+  play(() => {
+    (ann, bo) = after_misses(["BARNS", "DARNS"])
+    bo.guess(0, "STEEP")
+    ann.guess(1, "HEELS")
+    tab = ann.open_game()
+    tab.click("column 1, D A R N S, guessed for 3")
+    expect sheet(tab) == ["BaRnS 2 of 3"]
+    bo.guess(0, "SWEEP")
+    expect becomes_true(5s, () => tab.is_visible("Guess column 3 for 3 points"))
+    tab.type("Your guess", "spoon")
+    tab.click("Guess")
+    expect sheet(tab) == ["SpOoN 2 of 3"]
+  })
+}
+
+test "a player who is behind can study, and keeps the lane and the word that they're weaving"
+    with test_tabs {
+  play(() => {
+    (ann, bo) = after_the_opening()
+    ann.guess(0, "SANDS")
+    bo.weave(1, "HEELS")
+    tab = ann.open_game()
+    expect sheet(tab) == ["SANDS 2 of 5"]
+    tab.click("row 4, empty")
+    tab.type("Your word", "knits")
+    tab.click("column 2, H ? ? ? ?, worth 4")
+    expect tab.is_visible("Clues for column 2") and not tab.is_visible("Your guess")
+    tab.click("Weave")
+    expect tab.is_visible("You wove row 4.")
+  })
+}
+
+test "a plain game has nothing to study" with test_tabs {
+  play(() => {
+    (ann, bo) = new_game(:plain)
+    ann.weave(0, "SHEEP")
+    bo.guess(0, "SLEEP")
+    tab = bo.open_game()
+    expect tab.is_disabled("row 1, ? ? ? ? ?, worth 5") and tab.count(css(".clue-sheet")) == 0
   })
 }

@@ -4,6 +4,7 @@ import ../../share/words { Word }
 import ../../src/games { OpenGame }
 import ../../src/sock { Clue }
 import ./history { tally }
+import ./sock_picture { Spot, woven_spots }
 
 data Miss { key word: Word, clue: Clue }
 
@@ -16,6 +17,20 @@ fn clues_for(game: OpenGame, lane: Lane) -> List<Miss> {
   })
 }
 
+// The words whose clues can be picked by themselves. While a guess is offered, its form has them.
+pub fn words_to_study(game: OpenGame, choices: [Spot]) -> List<Spot> {
+  theirs = game.board.theirs
+  if game.board.kind is :plain or choices.any(spot => spot.side == theirs.side) { return [] }
+  woven_spots(theirs)
+}
+
+// The word that the player's newest clue is about.
+pub fn last_clued(game: OpenGame) -> Spot? {
+  side = game.board.mine.side
+  miss = try game.board.moves.last_where(move => move.side == side and move.clue is not none)
+  Spot { side: side.other(), lane: miss.lane }
+}
+
 pub view ClueSheet(game: OpenGame, lane: Lane) {
   live side = game.board.theirs.side
   live misses = clues_for(game, lane)
@@ -25,7 +40,13 @@ pub view ClueSheet(game: OpenGame, lane: Lane) {
 
   <div class="clue-sheet {@side.name}">
     <h2>"Clues for {lane_name(@side, lane)}"</h2>
-    <p class="key">"Each clue counts only its boxed letters, whose places were hidden then."</p>
+    <p class="key">
+      if @misses.is_empty() {
+        "You have no clues for this word."
+      } else {
+        "Each clue counts only its boxed letters, whose places were hidden then."
+      }
+    </p>
     <div class="line target" role="img" aria-label="The word, {letters.join(" ")}">
       for place, stitch in thread.stitches key place {
         <span class="cell" class.showing={stitch.is_showing}>{letters[place]}</span>

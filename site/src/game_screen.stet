@@ -2,6 +2,7 @@
 import ../../src/board { Hand }
 import ../../src/games { OpenGame }
 import ./challenge_views { ChallengePage }
+import ./clue_sheet { ClueSheet, last_clued, words_to_study }
 import ./ending { EndingPanel, WaysOut }
 import ./history { History }
 import ./layout { Shell }
@@ -18,18 +19,38 @@ view GameScreen(id: Text) at "/games/{id}" in Shell {
   }
 }
 
+data Look { word: Spot, guesses_left: Int }
+
 view Game(game: OpenGame) {
   live mine = game.board.mine
   live theirs = game.board.theirs
   live to_move = if game.board.ending is none { some(game.board.turn) } else { none }
   live choices = choices_in(game)
+  live to_study = words_to_study(game, @choices)
 
   // A pick lasts from turn to turn, so that a player can keep working on one word.
-  var picked: Spot? = none
+  var picked: Spot? = last_clued(game)
   live chosen: Spot? = if @picked is some(spot) and @choices.has(spot) {
     spot
   } else {
     @choices.first()
+  }
+
+  // A look at a word's clues lasts until the next guess, so that a new clue is always shown.
+  var look: Look? = none
+  live studied: Spot? = if @to_study.is_empty() {
+    none
+  } else if @look is some(look) and look.guesses_left == @mine.guesses_left {
+    look.word
+  } else {
+    last_clued(game)
+  }
+
+  fn pick(spot: Spot) {
+    if spot.side == @theirs.side { @look = Look { word: spot, guesses_left: @mine.guesses_left } }
+
+    // Studying a word mustn't move the lane that's about to be woven.
+    if @choices.is_empty() or @choices.has(spot) { @picked = spot }
   }
 
   <title>
@@ -46,9 +67,9 @@ view Game(game: OpenGame) {
       <SockPicture
         woven={woven_spots(@mine) + woven_spots(@theirs)}
         showing={crossings(@mine) + crossings(@theirs)}
-        choices={@choices}
-        chosen={@chosen}
-        on.choose={@picked = value}
+        choices={@choices + @to_study}
+        chosen={@chosen else @studied}
+        on.choose={pick(value)}
       />
     </div>
     <div class="stack play">
@@ -59,23 +80,24 @@ view Game(game: OpenGame) {
           hand={@mine}
           choices={@choices}
           chosen={@chosen}
-          on.choose={@picked = value}
+          on.choose={pick(value)}
         />
         <WordRack
           title="{game.rival}'s words"
-          prompt="Pick a word to guess"
+          prompt={if @to_study.is_empty() { "Pick a word to guess" } else { "Pick a word to study" }}
           hand={@theirs}
-          choices={@choices}
-          chosen={@chosen}
-          on.choose={@picked = value}
+          choices={@choices + @to_study}
+          chosen={@studied else @chosen}
+          on.choose={pick(value)}
         />
       </div>
       <Legend/>
       if game.board.ending is none {
-        <TurnPanel game={game} chosen={@chosen}/>
+        <TurnPanel game={game} chosen={@chosen} studied={@studied}/>
         <WaysOut game={game}/>
       } else {
         <EndingPanel game={game}/>
+        if @studied is some(word) { <div class="card"><ClueSheet game={game} lane={word.lane}/></div> }
       }
       <History game={game}/>
     </div>

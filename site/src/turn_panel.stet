@@ -3,6 +3,7 @@ import locale
 import ../../share/grid { lanes }
 import ../../src/games { OpenGame }
 import ../../src/rulings
+import ./clue_sheet { ClueSheet }
 import ./history { describe }
 import ./move_forms { GuessForm, WeaveForm }
 import ./sock_picture { Spot }
@@ -23,7 +24,7 @@ pub fn choices_in(game: OpenGame) -> List<Spot> {
     + guessable.map(lane => Spot { side: theirs.side, lane })
 }
 
-pub view TurnPanel(game: OpenGame, chosen: Spot?) {
+pub view TurnPanel(game: OpenGame, chosen: Spot?, studied: Spot?) {
   <div class="card stack turn">
     <p class="news" role="status">{news(game)}</p>
     if game.doubt is some(doubt) {
@@ -58,6 +59,7 @@ pub view TurnPanel(game: OpenGame, chosen: Spot?) {
     } else {
       <h2>"Waiting for {game.rival}"</h2>
     }
+    if studied is some(word) { <ClueSheet game={game} lane={word.lane}/> }
   </div>
 }
 
