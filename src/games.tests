@@ -276,3 +276,22 @@ test "the list has every game under way, and the 30 that finished last" {
     expect basket.finished.map(it => it.id) == began[1..31].map(it => it.game_id)
   })
 }
+
+test "on a phone, the first screenful says whose turn it is" with test_tabs {
+  play(() => {
+    (ann, bo) = new_game(each(:plain, :clues))
+    (anns, bos) = (ann.open_game(), bo.open_game())
+    for (tab, words) in [(anns, "Your turn"), (bos, "ann's turn")] {
+      tab.resize(390, 800)
+      tab.reload()
+      line = tab.bounding_box(css(".whose-turn", text: words))
+      expect 0.0 < line.y and line.y + line.height < tab.bounding_box(css(".shell nav")).y
+    }
+
+    ann.weave(0, "SHEEP")
+    bo.ask(0, "CAULK")
+    expect becomes_true(5s, () => anns.is_visible("bo's turn, but a word is with the host"))
+    ann.give_up()
+    expect becomes_true(5s, () => bos.is_visible("The game is over"))
+  })
+}

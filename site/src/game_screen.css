@@ -9,7 +9,9 @@
 }
 
 .scores { display: grid; gap: 0.75rem; grid-template-columns: repeat(2, minmax(0, 1fr)) }
-.summary { display: flex; grid-column: 1 / -1; gap: 0.75rem; align-items: center; max-width: none; margin: 0 }
+.summary { display: flex; grid-column: 1 / -1; gap: 0.75rem; align-items: center; justify-content: space-between; max-width: none; margin: 0 }
+.whose-turn { font-size: 1.1rem; overflow-wrap: anywhere }
+.kind { flex: none }
 .score { display: flex; gap: 0.6rem; align-items: center; padding: 0.5rem; border: 2px dashed transparent; border-radius: var(--radius) }
 .score.to-move { border-color: var(--yarn-text) }
 .score > div { display: grid; min-width: 0 }

@@ -59,7 +59,10 @@ view Game(game: OpenGame) {
   <h1 class="sr-only">"Your game with {game.rival}"</h1>
   <div class="game">
     <div class="scores">
-      <p class="summary"><span class="badge kind">{game.board.kind.title}</span></p>
+      <p class="summary">
+        <strong class="whose-turn">{whose_turn(game)}</strong>
+        <span class="badge kind">{game.board.kind.title}</span>
+      </p>
       <Score name="You" hand={@mine} is_to_move={@to_move == @mine.side}/>
       <Score name={game.rival} hand={@theirs} is_to_move={@to_move == @theirs.side}/>
     </div>
@@ -102,6 +105,12 @@ view Game(game: OpenGame) {
       <History game={game}/>
     </div>
   </div>
+}
+
+fn whose_turn(game: OpenGame) -> Text {
+  if game.board.ending is not none { return "The game is over" }
+  turn = if game.board.turn == game.board.mine.side { "Your turn" } else { "{game.rival}'s turn" }
+  if game.is_with_host { "{turn}, but a word is with the host" } else { turn }
 }
 
 view Score(name: Str, hand: Hand, is_to_move: Bool) {
