@@ -191,6 +191,19 @@ test "a player chooses among the hosts, and is told who has their word" with tes
   })
 }
 
+test "the host is chosen before the button that sends the question" with test_tabs {
+  play(() => {
+    (anns, _) = (new_game().0.open_game(), invited("hal", :host))
+    anns.resize(390, 800)
+    anns.type("Your word", "caulk")
+    expect anns.bounding_box("Host to ask").y < anns.bounding_box("Ask the host").y
+    anns.press("tab")
+    expect anns.is_focused("Host to ask")
+    anns.press("tab")
+    expect anns.is_focused("Ask the host")
+  })
+}
+
 test "with one host to ask, the form names them and needs no extra step" with test_tabs {
   play(() => {
     anns = new_game().0.open_game()

@@ -26,9 +26,7 @@ pub view WeaveForm(game: OpenGame, lane: Lane, edit typed: Text, edit host_id: T
     <h2>"Weave a word into {lane_name(@side, lane)}"</h2>
     <div class="row">
       <WordField label="Your word" typed={edit @typed} pattern={@pattern}/>
-      <button class="primary">
-        if is_doubtful(@typed) { "Ask the host" } else { "Weave" }
-      </button>
+      if not is_doubtful(@typed) { <button class="primary">"Weave"</button> }
     </div>
     <p class="hint" role="status">
       if is_doubtful(@typed) {
@@ -37,7 +35,10 @@ pub view WeaveForm(game: OpenGame, lane: Lane, edit typed: Text, edit host_id: T
         "Solid squares lie on top, and show once {game.rival} crosses them."
       }
     </p>
-    if is_doubtful(@typed) { <HostPicker game_id={game.id} host_id={edit @host_id}/> }
+    if is_doubtful(@typed) {
+      <HostPicker game_id={game.id} host_id={edit @host_id}/>
+      <div><button class="primary">"Ask the host"</button></div>
+    }
   </form>
 }
 
