@@ -1,6 +1,6 @@
 // What the game's screen shows of a game with clues.
 import test_tabs { BrowserTab, css }
-import server/scenarios { becomes_true }
+import server/scenarios { anonymous, becomes_true }
 import ../share/grid { lanes }
 import ../share/words { Word }
 import ./account { signed_in }
@@ -253,5 +253,14 @@ test "a plain game has nothing to study" with test_tabs {
     bo.guess(0, "SLEEP")
     tab = bo.open_game()
     expect tab.is_disabled("row 1, ? ? ? ? ?, worth 5") and tab.count(css(".clue-sheet")) == 0
+  })
+}
+
+test "How to play has an example, with the clues that a real game gives" with test_tabs {
+  play(() => {
+    (ann, _) = after_misses(["FAINT", "PAINS", "BARNS"])
+    (real, rules) = (ann.open_game(), each(ann.client, anonymous()).open_tab("/how-to-play"))
+    expect sheet(rules) == sheet(real) and rules.texts(css(".target")) == real.texts(css(".target"))
+    expect rules.is_visible("No fishing") and rules.is_visible("Keep pace")
   })
 }

@@ -1,12 +1,13 @@
 // A player's misses at one of their rival's words, lined up under it, each with its clue.
 import ../../share/grid { Lane, lane_name, lanes }
 import ../../share/words { Word }
+import ../../src/board { Stitch }
 import ../../src/games { OpenGame }
 import ../../src/sock { Clue }
 import ./history { tally }
 import ./sock_picture { Spot, woven_spots }
 
-data Miss { key word: Word, clue: Clue }
+pub data Miss { key word: Word, clue: Clue }
 
 // The oldest comes first.
 fn clues_for(game: OpenGame, lane: Lane) -> List<Miss> {
@@ -36,26 +37,31 @@ pub view ClueSheet(game: OpenGame, lane: Lane) {
   live misses = clues_for(game, lane)
 
   thread = game.board.theirs.threads[lane] else return
-  letters = thread.stitches.map(stitch => "{stitch.letter else '?'}")
 
   <div class="clue-sheet {@side.name}">
     <h2>"Clues for {lane_name(@side, lane)}"</h2>
-    <p class="key">
-      if @misses.is_empty() {
-        "You have no clues for this word."
-      } else {
-        "Each clue counts only its boxed letters, whose places were hidden then."
-      }
-    </p>
-    <div class="line target" role="img" aria-label="The word, {letters.join(" ")}">
-      for place, stitch in thread.stitches key place {
-        <span class="cell" class.showing={stitch.is_showing}>{letters[place]}</span>
-      }
-    </div>
-    <ol>
-      for miss in @misses { <MissLine miss={miss}/> }
-    </ol>
+    <ClueLines stitches={thread.stitches} misses={@misses}/>
   </div>
+}
+
+pub view ClueLines(stitches: [Stitch], misses: [Miss]) {
+  letters = stitches.map(stitch => "{stitch.letter else '?'}")
+
+  <p class="key">
+    if misses.is_empty() {
+      "You have no clues for this word."
+    } else {
+      "Each clue counts only its boxed letters, whose places were hidden then."
+    }
+  </p>
+  <div class="line target" role="img" aria-label="The word, {letters.join(" ")}">
+    for place, stitch in stitches key place {
+      <span class="cell" class.showing={stitch.is_showing}>{letters[place]}</span>
+    }
+  </div>
+  <ol>
+    for miss in misses { <MissLine miss={miss}/> }
+  </ol>
 }
 
 view MissLine(miss: Miss) {

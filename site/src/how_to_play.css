@@ -6,3 +6,5 @@
 .steps > div { display: block; padding-inline-start: 1rem; border-inline-start: 3px dashed #d9a441 }
 dt { color: var(--foreground); font-size: 1rem; font-weight: 700 }
 dd { margin: 0.2rem 0 0; color: var(--muted-foreground) }
+
+.example { display: grid; gap: 4px }

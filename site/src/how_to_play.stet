@@ -1,5 +1,8 @@
 // The rules, as a screen for members and as the welcome that a visitor gets.
 import ../../share/grid { Side, lanes, lies_on_top }
+import ../../src/board { Stitch }
+import ../../src/sock { Clue }
+import ./clue_sheet { ClueLines, Miss }
 import ./layout { Shell }
 import ./sign_in { SignInForm }
 import ./sock_picture { Crossing, SockPicture, Spot }
@@ -10,6 +13,7 @@ view HowToPlay() at "/how-to-play" in Shell {
     <SampleSock/>
     <div class="stack"><h1>"How to play"</h1><Steps/></div>
   </div>
+  <AboutClues/>
 }
 
 pub view Welcome() {
@@ -19,6 +23,7 @@ pub view Welcome() {
   </hgroup>
   <div class="hero"><SampleSock/><SignInForm/></div>
   <section><h2>"How to play"</h2><Steps/></section>
+  <AboutClues/>
 }
 
 view Steps() {
@@ -40,6 +45,48 @@ view Steps() {
     </Step>
   </dl>
 }
+
+view AboutClues() {
+  <section>
+    <h2>"Games with clues"</h2>
+    <dl class="steps">
+      <Step title="With clues, or plain">
+        "The challenger chooses, and a rematch keeps the kind. In a plain game a miss is just a miss, and none of what follows applies."
+      </Step>
+      <Step title="How near was it?">
+        "A miss is told how many of the word's hidden letters it has in the right place, but never which. A letter in the wrong place counts for nothing. A clue costs only the guess: it uncovers nothing, and the word is worth the same."
+      </Step>
+      <Step title="Clues never change">
+        "You both see each clue, and it stays as it was given, even when later crossings show more of the word. While you wait, pick any of your rival's words to study its clues."
+      </Step>
+      <Step title="No fishing">
+        "A guess has to be in the word list, unless a host allowed the word that you're guessing. A refused guess costs nothing, and gets no clue."
+      </Step>
+      <Step title="Keep pace">
+        "If you've woven fewer words than your rival, you can't guess until you've caught up. A word that's with a host counts once it's woven."
+      </Step>
+    </dl>
+    <h3>"An example"</h3>
+    <div class="example down">
+      <ClueLines stitches={sample_stitches} misses={sample_misses}/>
+    </div>
+    <p>
+      "In the sock above, column 1 shows its A and its N, so three letters are hidden. FAINT has none of them. PAINS has one, and it can't be the I, which FAINT tried. BARNS has two. That leaves words such as YARNS and DARNS. It's DARNS, for 3 points."
+    </p>
+  </section>
+}
+
+const sample_stitches: List<Stitch> =
+  "?A?N?".chars.list().map(letter => Stitch {
+    letter: if letter == '?' { none } else { letter },
+    is_showing: letter != '?',
+  })
+
+const sample_misses: List<Miss> = [
+  Miss { word: "FAINT", clue: Clue { right: 0, counted: [0, 2, 4] } },
+  Miss { word: "PAINS", clue: Clue { right: 1, counted: [0, 2, 4] } },
+  Miss { word: "BARNS", clue: Clue { right: 2, counted: [0, 2, 4] } },
+]
 
 view Step(title: Str, children: view()) {
   <div><dt>{title}</dt><dd>children()</dd></div>
