@@ -19,7 +19,7 @@ pub view ChallengeDialog(on.close) {
       <label>
         "Kind of game"
         <select name="kind" value="clues">
-          <option value="clues">"With clues: a miss says how near it was"</option>
+          <option value="clues">"With clues: a miss says how near"</option>
           <option value="plain">"Plain: a miss is just a miss"</option>
         </select>
       </label>
