@@ -70,6 +70,35 @@ test "nobody but Ann can tell what her covered letters are" with scenarios {
   )
 }
 
+// BARNS has four letters right in DARNS and in BURNS, but not the same four. Another
+// guess could tell them apart, so the test adds none.
+test "a clue tells its count, and not which letters were right" with scenarios {
+  set_time_limit(5m)
+  two_worlds.run(
+    play,
+    worlds => {
+      (her, him) = (invited("ann", :admin), invited("bo"))
+      practice_every_move(her, him)
+      invite_and_withdraw(her.0)
+      (ann, bo) = game_between(her, him, :clues)
+      ann.weave(0, "SHEEP")
+      _ = worlds.secretly_either(
+        owner: bo.client,
+        outsiders: [ann.client, signed_in("admin"), anonymous()],
+        () => bo.client.post_call(Server.moves.weave(bo.game_id, 1, 0, "DARNS")),
+        () => bo.client.post_call(Server.moves.weave(bo.game_id, 1, 0, "BURNS")),
+      )
+
+      expect ann.guess(0, "DAAAA") fails e and e.message.contains("word list")
+      ann.guess(0, "BARNS")
+      expect ann.game().board.moves[2].clue?.right == 4
+      bo.weave(1, "HEELS")
+      expect ann.guess(0, "DARNS") fails e and e.message.contains("catch up")
+    },
+    except: ["POST /_calls/moves/guess"],
+  )
+}
+
 test "only Ann and the host she chose can tell which word is waiting for a ruling" with scenarios {
   set_time_limit(5m)
   is_down = each(false, true)
