@@ -18,7 +18,13 @@ pub data VisibleThread {
 }
 
 // One side's five lanes, with none for each that's empty.
-pub data Hand { side: Side, threads: List<VisibleThread?>, score: Int, guesses_left: Int, must_catch_up: Bool }
+pub data Hand {
+  side: Side,
+  threads: List<VisibleThread?>,
+  score: Int,
+  guesses_left: Int,
+  must_catch_up: Bool,
+}
 
 pub data Board {
   mine: Hand,

@@ -20,7 +20,11 @@ view GameCard(game: ListedGame) {
     <div>
       <strong>{game.rival}</strong>
       <span class="tally">"{game.my_score} to {game.their_score}"</span>
-      <small class="muted"><span class="kind">{game.kind.title}</span>" · "<RelativeTime at={game.last_move} is_past={true}/></small>
+      <small class="muted">
+        <span class="kind">{game.kind.title}</span>
+        " · "
+        <RelativeTime at={game.last_move} is_past={true}/>
+      </small>
     </div>
     match game.status {
       :my_turn => <span class="badge primary">"Your turn"</span>

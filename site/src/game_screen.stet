@@ -47,7 +47,9 @@ view Game(game: OpenGame) {
   }
 
   fn pick(spot: Spot) {
-    if spot.side == @theirs.side { @look = Look { word: spot, guesses_left: @mine.guesses_left } }
+    if spot.side == @theirs.side {
+      @look = Look { word: spot, guesses_left: @mine.guesses_left }
+    }
 
     // Studying a word mustn't move the lane that's about to be woven.
     if @choices.is_empty() or @choices.has(spot) { @picked = spot }
@@ -87,7 +89,9 @@ view Game(game: OpenGame) {
         />
         <WordRack
           title="{game.rival}'s words"
-          prompt={if @to_study.is_empty() { "Pick a word to guess" } else { "Pick a word to study" }}
+          prompt={
+            if @to_study.is_empty() { "Pick a word to guess" } else { "Pick a word to study" }
+          }
           hand={@theirs}
           choices={@choices + @to_study}
           chosen={@studied else @chosen}
@@ -100,7 +104,9 @@ view Game(game: OpenGame) {
         <WaysOut game={game}/>
       } else {
         <EndingPanel game={game}/>
-        if @studied is some(word) { <div class="card"><ClueSheet game={game} lane={word.lane}/></div> }
+        if @studied is some(word) {
+          <div class="card"><ClueSheet game={game} lane={word.lane}/></div>
+        }
       }
       <History game={game}/>
     </div>

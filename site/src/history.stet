@@ -20,7 +20,8 @@ pub fn describe(game: OpenGame, move: Move) -> Text {
   target = lane_name(move.side.other(), move.lane)
   match move.deed {
     :wove => "{who} wove {lane_name(move.side, move.lane)}."
-    :missed(word) if move.clue is some(clue) => "{who} tried {word} on {target}, and got {tally(clue)}."
+    :missed(word) if move.clue is some(clue) =>
+      "{who} tried {word} on {target}, and got {tally(clue)}."
     :missed(word) => "{who} tried {word} on {target}, and missed."
     :scored(word, points) => "{who} guessed {word} in {target}, for {points} points!"
   }

@@ -76,11 +76,10 @@ view AboutClues() {
   </section>
 }
 
-const sample_stitches: List<Stitch> =
-  "?A?N?".chars.list().map(letter => Stitch {
-    letter: if letter == '?' { none } else { letter },
-    is_showing: letter != '?',
-  })
+const sample_stitches: List<Stitch> = "?A?N?".chars.list().map(letter => Stitch {
+  letter: if letter == '?' { none } else { letter },
+  is_showing: letter != '?',
+})
 
 const sample_misses: List<Miss> = [
   Miss { word: "FAINT", clue: Clue { right: 0, counted: [0, 2, 4] } },
