@@ -103,6 +103,10 @@ fn check_not_waiting(db: State, user: User, rival_id: Text?) {
 
 // `kind` is the one that the user was shown. A page from before there were clues doesn't send it.
 export mutation accept(user: User, edit db: State, edit tx: Tx, id: Text, kind: Kind = :plain) {
+  claim if succeeds {
+    db.games.row(id) is some(game) and state.contents(game.duel).kind == kind
+  }
+
   offer = access.challenge_to_accept(db, user, id)
   if offer.kind != kind {
     fail calls.invalid("That challenge is for another kind of game. Reload the page to see it.")

@@ -5,6 +5,7 @@ import ../share/grid { Lane, Side, lanes }
 import ../share/kind { Kind }
 import ../share/length { Length }
 import ../share/words { Word }
+import ./game_rules
 import ./sock { Clue, Points, Sock }
 
 // Both players see every move, so a weave doesn't record its word.
@@ -104,6 +105,9 @@ pub fn Duel.check_guess(self, side: Side, lane: Lane, word: Word) {
 
 // `side` guesses the word in one of the rival's lanes.
 pub fn Duel.guess(edit self, side: Side, lane: Lane, word: Word) {
+  claim if succeeds { @moves.size == (old @moves).size + 1 }
+  claim if succeeds { game_rules.keeps_pace(old self, self) }
+
   @check_guess(side, lane, word)
   clue = if @kind is :clues { some(@sock.clue(side.other(), lane, word)) } else { none }
   move = match @sock.guess(side.other(), lane, word) {
@@ -135,6 +139,8 @@ fn Duel.check_turn(self, side: Side) {
 }
 
 fn Duel.end_turn(edit self, take move: Move) {
+  claim if not old @is_over() { game_rules.goes_on_from(old @turn, self) }
+
   @moves.push(move)
   if @has_a_move(@turn.other()) {
     @turn = @turn.other()

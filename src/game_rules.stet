@@ -95,7 +95,8 @@ fn explains(deed: Deed, before: Thread?, after: Thread?) -> Bool {
 pub fn gives_a_true_clue(before: Duel, after: Duel) -> Bool {
   move = new_move(before, after) else return true
   (:clues, :missed(word)) = (before.kind, move.deed) else return move.clue is none
-  before.sock.is_woven(move.side.other(), move.lane) and move.clue == before.sock.clue(move.side.other(), move.lane, word)
+  before.sock.is_woven(move.side.other(), move.lane)
+    and move.clue == before.sock.clue(move.side.other(), move.lane, word)
 }
 
 pub fn keeps_pace(before: Duel, after: Duel) -> Bool {
@@ -145,6 +146,14 @@ pub fn ends_fairly(player: Side?, waited: Duration, before: Duel, after: Duel) -
       not has_moved and loser == before.turn and player == loser.other() and waited >= 168h
     }
   }
+}
+
+// After a move, the turn and the ending depend only on who can still move.
+pub spec fn goes_on_from(mover: Side, duel: Duel) -> Bool {
+  if can_move(duel, mover.other()) { return duel.turn == mover.other() and duel.ending is none }
+
+  duel.turn == mover
+    and if can_move(duel, mover) { duel.ending is none } else { duel.ending is some(:played_out) }
 }
 
 // These two don't use the duel's own reckoning, so that a mistake in it breaks a rule.

@@ -26,9 +26,10 @@ spec fn end_alike(first: Change, second: Change, viewer: User, id: Str, now: Now
 
 // ## Guesses
 
-// The guesser is the viewer or their rival. Unless the guess is right in just one of the stores,
-// they get the same reply, and the viewer still can't tell the stores apart. So a wrong guess tells
-// only that it's wrong, and a right one uncovers no other word's letters.
+// The guesser is the viewer or their rival. Unless the guess is right in just one of the stores, or
+// earns a different count in each, they get the same reply, and the viewer still can't tell the
+// stores apart. So a miss tells only that it's wrong and, with clues, its count, and a right guess
+// uncovers no other word's letters.
 pub fn guessing_keeps_secrets(
   a: State,
   b: State,
@@ -47,6 +48,7 @@ pub fn guessing_keeps_secrets(
   spec applies = side_in(a, viewer, id) is not none
     and agree_on_game(a, b, viewer, id, now)
     and is_right(a, guesser, id, lane, typed) == is_right(b, guesser, id, lane, typed)
+    and count_earned(a, guesser, id, lane, typed) == count_earned(b, guesser, id, lane, typed)
 
   proof if applies
       and (first, second) is (:saved(x), :saved(y))
@@ -68,6 +70,44 @@ spec fn is_right(db: State, guesser: User, id: Str, lane: Lane, typed: Str) -> B
   duel.sock.thread(side.other(), lane) is some(thread) and words.parse(typed) == thread.word
 }
 
+// In a plain game a guess earns no count, so the proof above holds however near it was.
+spec fn count_earned(db: State, guesser: User, id: Str, lane: Lane, typed: Str) -> Int? {
+  (side, duel) = (try side_in(db, guesser, id), try duel_in(db, id))
+  if duel.kind is :plain { return none }
+  sock.right_letters(duel.sock, side.other(), lane, try words.parse(typed))
+}
+
+// A refusal is the same even if the guess is right in just one of the stores, or nearer in one.
+pub fn refused_guesses_keep_secrets(
+  a: State,
+  b: State,
+  viewer: User,
+  now: Now,
+  id: Text,
+  moves_seen: Int,
+  lane: Lane,
+  typed: Text,
+) -> ProofOnly<Bool> fails nothing {
+  claim result
+
+  first = changed(a, (edit db) => moves.guess(viewer, edit db, now, id, moves_seen, lane, typed))
+  second = changed(b, (edit db) => moves.guess(viewer, edit db, now, id, moves_seen, lane, typed))
+  proof if agree_on_game(a, b, viewer, id, now)
+      and (duel_in(a, id), duel_in(b, id), side_in(a, viewer, id))
+        is (some(x), some(y), some(side)) {
+    prove x.must_catch_up(side) == y.must_catch_up(side)
+    prove x.guesses_left(side) == y.guesses_left(side)
+    prove look_alike(x.sock, y.sock, side.other(), lane)
+    prove every place: Lane {
+      x.sock.shows(side.other(), lane, place) == y.sock.shows(side.other(), lane, place)
+    }
+  }
+
+  prove if agree_on_game(a, b, viewer, id, now) { (first is :saved(_)) == (second is :saved(_)) }
+  spec is_refused = (first, second) is not (:saved(_), :saved(_))
+  proof_only(not (is_refused and agree_on_game(a, b, viewer, id, now)) or identical(first, second))
+}
+
 fn after_guess(duel: Duel, side: Side, lane: Lane, word: Word) -> Duel? {
   var after = copy duel
   after.guess(side, lane, word) catch _ { return none }
@@ -85,6 +125,9 @@ proof fn guesses_keep_duels_alike(
   require differ_only_in_secrets(a, b, viewer)
   require (a.sock.thread(side.other(), lane)?.word == word)
     == (b.sock.thread(side.other(), lane)?.word == word)
+  require a.kind is :plain
+    or sock.right_letters(a.sock, side.other(), lane, word)
+      == sock.right_letters(b.sock, side.other(), lane, word)
   claim if after_guess(a, side, lane, word) is some(x)
       and after_guess(b, side, lane, word) is some(y) {
     differ_only_in_secrets(x, y, viewer)
@@ -103,21 +146,7 @@ proof fn guesses_keep_duels_alike(
     game_rules.can_move(x, player) == game_rules.can_move(y, player)
   }
 
-  prove goes_on_from(a.turn, x) and goes_on_from(b.turn, y)
-}
-
-// After a move, the turn and the ending depend only on who can still move.
-spec fn goes_on_from(mover: Side, duel: Duel) -> Bool {
-  if game_rules.can_move(duel, mover.other()) {
-    return duel.turn == mover.other() and duel.ending is none
-  }
-
-  duel.turn == mover
-    and if game_rules.can_move(duel, mover) {
-      duel.ending is none
-    } else {
-      duel.ending is some(:played_out)
-    }
+  prove game_rules.goes_on_from(a.turn, x) and game_rules.goes_on_from(b.turn, y)
 }
 
 // ## Weaves
@@ -268,7 +297,7 @@ proof fn weaves_keep_duels_alike(
     game_rules.can_move(x, player) == game_rules.can_move(y, player)
   }
 
-  prove goes_on_from(a.turn, x) and goes_on_from(b.turn, y)
+  prove game_rules.goes_on_from(a.turn, x) and game_rules.goes_on_from(b.turn, y)
 }
 
 // ## Endings

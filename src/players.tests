@@ -18,9 +18,16 @@ pub const down_words: List<Word> = ["DARNS", "HEELS", "SPOOL", "WEAVE", "CLOTH"]
 pub data Player { client: TestClient, id: Text, game_id: Text }
 
 // Ann weaves across, and Bo weaves down. Each has ten guesses.
-pub fn new_game(kind: Kind = :plain) -> (Player, Player) { game_between(invited("ann"), invited("bo"), kind) }
+pub fn new_game(kind: Kind = :plain) -> (Player, Player) {
+  game_between(invited("ann"), invited("bo"), kind)
+}
 
-pub fn game_between(across: (TestClient, Text), down: (TestClient, Text), kind: Kind = :plain, length: Length = :ankle) -> (Player, Player) {
+pub fn game_between(
+  across: (TestClient, Text),
+  down: (TestClient, Text),
+  kind: Kind = :plain,
+  length: Length = :ankle,
+) -> (Player, Player) {
   game_id = across.0.send(Server.challenges.send(down.1, :across, length, kind))
   down.0.send(Server.challenges.accept(game_id, kind))
   (

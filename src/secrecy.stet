@@ -170,7 +170,7 @@ pub fn game_screen_keeps_secrets(
 }
 
 // A screen with no letters would keep secrets too. This says exactly which a player is sent, and
-// that each side has its own score.
+// that each side has its own score, and that the kind and the clues are the ones that were saved.
 pub fn game_screen_shows_the_rest(
   db: State,
   user: User,
@@ -193,6 +193,8 @@ pub fn game_screen_shows_the_rest(
       and sent == stitch_for(viewer, duel, owner, lane, place)
       and game.board.mine.side == viewer
       and hand.score == duel.sock.score(owner)
+      and game.board.kind == duel.kind
+      and identical(game.board.moves, duel.moves)
   )
 }
 
