@@ -43,8 +43,8 @@ pub fn guessing_keeps_secrets(
 ) -> ProofOnly<Bool> fails nothing {
   claim result
 
-  first = changed(a, (edit db) => moves.guess(guesser, edit db, now, id, moves_seen, lane, typed))
-  second = changed(b, (edit db) => moves.guess(guesser, edit db, now, id, moves_seen, lane, typed))
+  first = try_guess(a, guesser, now, id, moves_seen, lane, typed)
+  second = try_guess(b, guesser, now, id, moves_seen, lane, typed)
   spec applies = side_in(a, viewer, id) is not none
     and agree_on_game(a, b, viewer, id, now)
     and is_right(a, guesser, id, lane, typed) == is_right(b, guesser, id, lane, typed)
@@ -61,8 +61,28 @@ pub fn guessing_keeps_secrets(
     prove agree_on_game(x, y, viewer, id, now)
   }
 
+  proof guesses_meet_the_same_checks(a, b, viewer, guesser, now, id, lane)
+  prove if applies { (first is :saved(_)) == (second is :saved(_)) }
   prove if applies and (first, second) is not (:saved(_), :saved(_)) { identical(first, second) }
   proof_only(not applies or end_alike(first, second, viewer, id, now))
+}
+
+fn try_guess(
+  db: State,
+  user: User,
+  now: Now,
+  id: Text,
+  moves_seen: Int,
+  lane: Lane,
+  typed: Text,
+) -> Change {
+  claim if result is :saved(after) {
+    (duel_in(db, id), side_in(db, user, id), words.parse(typed))
+        is (some(duel), some(side), some(word))
+      and identical(duel_in(after, id), after_guess(duel, side, lane, word))
+  }
+
+  changed(db, (edit after) => moves.guess(user, edit after, now, id, moves_seen, lane, typed))
 }
 
 spec fn is_right(db: State, guesser: User, id: Str, lane: Lane, typed: Str) -> Bool {
@@ -92,20 +112,33 @@ pub fn refused_guesses_keep_secrets(
 
   first = changed(a, (edit db) => moves.guess(viewer, edit db, now, id, moves_seen, lane, typed))
   second = changed(b, (edit db) => moves.guess(viewer, edit db, now, id, moves_seen, lane, typed))
-  proof if agree_on_game(a, b, viewer, id, now)
-      and (duel_in(a, id), duel_in(b, id), side_in(a, viewer, id))
-        is (some(x), some(y), some(side)) {
-    prove x.must_catch_up(side) == y.must_catch_up(side)
-    prove x.guesses_left(side) == y.guesses_left(side)
-    prove look_alike(x.sock, y.sock, side.other(), lane)
-    prove every place: Lane {
-      x.sock.shows(side.other(), lane, place) == y.sock.shows(side.other(), lane, place)
-    }
-  }
-
+  proof guesses_meet_the_same_checks(a, b, viewer, viewer, now, id, lane)
   prove if agree_on_game(a, b, viewer, id, now) { (first is :saved(_)) == (second is :saved(_)) }
   spec is_refused = (first, second) is not (:saved(_), :saved(_))
   proof_only(not (is_refused and agree_on_game(a, b, viewer, id, now)) or identical(first, second))
+}
+
+// All that a guess is refused for is the same in both stores.
+proof fn guesses_meet_the_same_checks(
+  a: State,
+  b: State,
+  viewer: User,
+  guesser: User,
+  now: Now,
+  id: Str,
+  lane: Lane,
+) {
+  claim if side_in(a, viewer, id) is not none
+      and agree_on_game(a, b, viewer, id, now)
+      and (duel_in(a, id), duel_in(b, id), side_in(a, guesser, id))
+        is (some(x), some(y), some(side)) {
+    x.must_catch_up(side) == y.must_catch_up(side)
+      and x.guesses_left(side) == y.guesses_left(side)
+      and look_alike(x.sock, y.sock, side.other(), lane)
+      and every place: Lane {
+        x.sock.shows(side.other(), lane, place) == y.sock.shows(side.other(), lane, place)
+      }
+  }
 }
 
 fn after_guess(duel: Duel, side: Side, lane: Lane, word: Word) -> Duel? {
@@ -136,6 +169,14 @@ proof fn guesses_keep_duels_alike(
   x = after_guess(a, side, lane, word) else return
   y = after_guess(b, side, lane, word) else return
   prove a.sock.worth(side.other(), lane) == b.sock.worth(side.other(), lane)
+  prove identical(
+    a.sock.clue(side.other(), lane, word).counted,
+    b.sock.clue(side.other(), lane, word).counted,
+  )
+  prove if a.kind is :clues {
+    identical(a.sock.clue(side.other(), lane, word), b.sock.clue(side.other(), lane, word))
+  }
+
   prove identical(x.moves, y.moves)
   prove every at: Lane {
     identical(x.sock.thread(viewer, at), y.sock.thread(viewer, at))
