@@ -151,7 +151,7 @@ fn set_up_users(name: Str) -> Customer {
   across.take_back("NALBS")
   across.ask(1, "NALBS")
   _ = across.client.send(Server.challenges.send(leaver_id, :down, :crew))
-  _ = across.client.send(Server.challenges.send(down.id, :down, :knee))
+  _ = across.client.send(Server.challenges.send(down.id, :down, :knee, :clues))
   Customer {
     people: [across.client, down.client],
     staff: [copy admin, copy clerk],  // They may see every user's data.
