@@ -1,7 +1,7 @@
 # Notes
 
 ## Open questions
-None.
+- Is it all right that an allowed word joins the list only once it's been guessed or its game is over? The ticket on the word list names no such wait. But a word that joined at the ruling could be read off the list by its weaver's rival, or found by free refused guesses, which the rules on secrets forbid. Hiding it from the rival alone wouldn't do, since anyone can make a second account. So until then, the word still needs a host in other games.
 
 ## Rules that must always hold
 Secrets
@@ -9,12 +9,17 @@ Secrets
 - A square shows a letter only when both of its threads are there, and then only the top one.
 - A miss tells me nothing of the hidden letters but that it's wrong and, in a game with clues, its one count. A refusal tells me nothing of them.
 - Until it's woven, a word that I ask about is sent to nobody but me and the host I chose, unless it was saved before weavers chose (see below). My rival is never sent the host's reason either, though they may learn that the word isn't in the list.
+- The word list tells nobody anything of a word that's still hidden.
 - Only its two players can open a game.
 
 Scoring
 - A correct guess scores exactly the number of that word's letters that were hidden at that moment.
 - Each word pays once, and nothing else scores.
 - Every clue was true when it was given, cost one guess, and never changes.
+
+The word list
+- A word joins the list only because a host allowed it, and never leaves it.
+- Any word that I could weave or guess before the list grew, I still can.
 
 Play
 - Nobody moves out of turn, or for someone else. A turn is one move, and nobody gets more guesses than were agreed.
@@ -37,7 +42,10 @@ The app is for friends, so anyone can join, and calls have no rate limit.
 
 ## Other rules that a player would notice
 - A word is five letters from A to Z, in either case.
-- A doubtful spelling is a word to weave that isn't in the app's list of common words. A ruling covers that one weave and doesn't add to the list, since a rival could then find the word there.
+- A doubtful spelling is a word to weave that isn't in the word list, which starts as the app's common words.
+- A word that a host has allowed joins the list as soon as it's guessed or its game is over, even if the ruling was made under an older release. It's then like any other listed word, for every member and in every game, and the forms follow without a reload. It stays whatever becomes of its host. A word that was refused, taken back or left unruled doesn't join.
+- If a word joins the list while a question about it is with a host, the question stays there. Allowing it weaves it with a host's mark, and refusing it leaves it in the list.
+- A word that was woven by a ruling keeps its mark in that game, and a finished game names those words. One that's woven from the list has no mark.
 - Ruling on a word means reading it, so the weaver chooses whom to ask, by name, from the hosts outside that game who can sign in. If there are several, none is chosen for them. If there's none, they have to keep to the word list.
 - If a word's host is demoted or disabled, it passes to nobody, and its weaver's screen still names them. If they're restored while it waits, it's in their queue again.
 - A question that was saved before weavers chose a host counts as its turn's first. Any host outside its game can see it and rule on it, within its 72 hours.
@@ -51,12 +59,12 @@ The app is for friends, so anyone can join, and calls have no rate limit.
 - Both players see each clue with its guess among the moves, during the game and after it. Whenever a player is offered no guess, they can still pick any of their rival's words to study its clues.
 - A game with clues opens on the word that the player last missed, if they can still guess it or study it.
 - A guess that contradicts a letter on the sock, or was already tried on that word, is refused and costs nothing.
-- In a game with clues, so is a guess that isn't in the word list, unless a host allowed the word that it's aimed at. In a plain game, a guess needn't be in the list.
+- In a game with clues, so is a guess that isn't in the word list, unless the word that it's aimed at has a host's mark. In a plain game, a guess needn't be in the list.
 - In a game with clues, a player who has woven fewer words than their rival is offered no guess, and one that they send is refused and costs nothing. They can still weave, ask a host or give up, under the usual deadlines. A doubtful word counts only once it's woven.
 - Both players see every guess, and see that a word is with the host or was allowed by one.
 - Guessing a word doesn't uncover the letters that lie under it.
 - A player with nothing to weave and nothing that they can guess is skipped.
-- The higher score wins, and equal scores are a draw. Whoever gives up, or leaves a game until it's claimed, loses whatever the score.
+- The higher score wins, and equal scores are a draw. Whoever gives up, or leaves a game until it's claimed, loses whatever the score. The top of a finished game's screen says who won, or that it's a draw.
 - While a word is with the host, its weaver can only wait, take it back or give up. If it's refused or taken back, it's still their turn.
 - A word that has waited 72 hours comes back unruled, and can no longer be allowed or refused. It's still its weaver's turn, and they're told why. Their rival learns no more than if it had been taken back.
 - A turn's first question restarts its seven days, even if they had run out unclaimed. A later one doesn't, whatever became of the first, and is refused if less than 96 hours are left. Both players are shown the deadline.
