@@ -4,7 +4,9 @@ import server/scenarios { becomes_true, wait }
 import ../share/grid { lanes }
 import ./main { play }
 import ./people { invited }
-import ./players { across_words, down_words, game_between, new_game, weave_everything }
+import ./players {
+  across_words, after_the_opening, down_words, game_between, new_game, weave_everything,
+}
 
 with scenarios
 
@@ -182,7 +184,8 @@ test "a game is played to its end, and the rematch swaps the sides" with test_ta
     }
 
     (anns, bos) = (ann.open_game(), bo.open_game())
-    expect anns.is_visible("You won!") and anns.texts(css(".points")) == ["13", "12"]
+    expect anns.texts(css(".ending h2")) == ["You won!"]
+      and anns.texts(css(".points")) == ["13", "12"]
     expect bos.is_visible("ann won") and not bos.is_visible("Give up")
 
     bos.click("Swap sides and play again")
@@ -292,6 +295,21 @@ test "on a phone, the first screenful says whose turn it is" with test_tabs {
     bo.ask(0, "CAULK")
     expect becomes_true(5s, () => anns.is_visible("bo's turn, but a word is with the host"))
     ann.give_up()
-    expect becomes_true(5s, () => bos.is_visible("The game is over"))
+    expect becomes_true(5s, () => bos.texts(css(".whose-turn")) == ["You won!"])
+  })
+}
+
+test "on a phone, a finished game's first screenful says who won" with test_tabs {
+  play(() => {
+    (ann, bo) = after_the_opening()
+    ann.guess(0, "DARNS")
+    bo.give_up()
+    for (player, words) in [(ann, "You won!"), (bo, "ann won")] {
+      tab = player.open_game()
+      tab.resize(390, 800)
+      tab.reload()
+      line = tab.bounding_box(css(".whose-turn", text: words))
+      expect 0.0 < line.y and line.y + line.height < tab.bounding_box(css(".shell nav")).y
+    }
   })
 }

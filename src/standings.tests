@@ -29,7 +29,8 @@ test "the standings add up finished games, in order of wins and then points"
 
     (across, down) = game_between(ann, bo)
     play_to_a_draw(across, down)
-    expect across.open_game().is_visible("It's a draw")
+    expect across.open_game().texts(css(".whose-turn, .ending h2"))
+      == ["It's a draw", "It's a draw"]
 
     // Bo scores 5 in each of two games with Cy. He gives one up, and the other isn't over.
     for gives_up in [true, false] {

@@ -74,7 +74,7 @@ pub view WaysOut(game: OpenGame) {
   </div>
 }
 
-fn verdict(game: OpenGame) -> Text {
+pub fn verdict(game: OpenGame) -> Text {
   winner = game.board.winner else return "It's a draw"
   if winner == game.board.mine.side { "You won!" } else { "{game.rival} won" }
 }

@@ -3,7 +3,7 @@ import ../../src/board { Hand }
 import ../../src/games { OpenGame }
 import ./challenge_views { ChallengePage }
 import ./clue_sheet { ClueSheet, last_clued, words_to_study }
-import ./ending { EndingPanel, WaysOut }
+import ./ending { EndingPanel, WaysOut, verdict }
 import ./history { History }
 import ./layout { Shell }
 import ./sock_picture { SockPicture, Spot, crossings, woven_spots }
@@ -114,7 +114,7 @@ view Game(game: OpenGame) {
 }
 
 fn whose_turn(game: OpenGame) -> Text {
-  if game.board.ending is not none { return "The game is over" }
+  if game.board.ending is not none { return verdict(game) }
   turn = if game.board.turn == game.board.mine.side { "Your turn" } else { "{game.rival}'s turn" }
   if game.is_with_host { "{turn}, but a word is with the host" } else { turn }
 }
