@@ -1,4 +1,5 @@
-// Five-letter words, and the list of those that need no ruling from a host.
+// Five-letter words, and the common ones that the word list starts with. The server adds those that
+// hosts have allowed.
 
 pub type Word = Text where it.size == 5 and it.bytes.all(is_capital)
 

@@ -60,7 +60,16 @@ pub fn Duel.outcome_for(self, side: Side) -> Outcome? {
   if winner == side { :won } else { :lost }
 }
 
+// The word that this lane adds to the word list, which is one that a host has allowed. Every member
+// can read the list, so the word has to wait until it's no secret.
+pub fn Duel.word_for_list(self, side: Side, lane: Lane) -> Word? {
+  thread = try @sock.thread(side, lane)
+  is_uncovered = thread.payout is not none or @is_over()
+  if thread.was_doubtful and is_uncovered { thread.word } else { none }
+}
+
 // ## Moves
+// A duel knows only the common words. `has_joined` says that a word has joined the list since.
 
 pub fn Duel.check_weave(self, side: Side, lane: Lane, word: Word) {
   @check_turn(side)
@@ -70,10 +79,17 @@ pub fn Duel.check_weave(self, side: Side, lane: Lane, word: Word) {
   }
 }
 
-// `was_doubtful` is for a word that a host has allowed.
-pub fn Duel.weave(edit self, side: Side, lane: Lane, word: Word, was_doubtful: Bool = false) {
+// `was_doubtful` is for a word that's woven by a host's ruling.
+pub fn Duel.weave(
+  edit self,
+  side: Side,
+  lane: Lane,
+  word: Word,
+  was_doubtful: Bool = false,
+  has_joined: Bool = false,
+) {
   @check_weave(side, lane, word)
-  if not was_doubtful and not words.is_listed(word) {
+  if not was_doubtful and not has_joined and not words.is_listed(word) {
     fail calls.invalid("That isn't in the word list, so a host has to allow it.")
   }
 
@@ -82,7 +98,7 @@ pub fn Duel.weave(edit self, side: Side, lane: Lane, word: Word, was_doubtful: B
 }
 
 // A refusal is free, so it may rest only on what the guesser can already see.
-pub fn Duel.check_guess(self, side: Side, lane: Lane, word: Word) {
+pub fn Duel.check_guess(self, side: Side, lane: Lane, word: Word, has_joined: Bool = false) {
   @check_turn(side)
   if @guesses_left(side) <= 0 { fail calls.invalid("You have no guesses left.") }
   if @must_catch_up(side) {
@@ -98,17 +114,17 @@ pub fn Duel.check_guess(self, side: Side, lane: Lane, word: Word) {
   }
 
   // Both players know which words a host has allowed.
-  if @kind is :clues and not thread.was_doubtful and not words.is_listed(word) {
+  if @kind is :clues and not thread.was_doubtful and not has_joined and not words.is_listed(word) {
     fail calls.invalid("That isn't in the word list, so it can't be guessed in a game with clues.")
   }
 }
 
 // `side` guesses the word in one of the rival's lanes.
-pub fn Duel.guess(edit self, side: Side, lane: Lane, word: Word) {
+pub fn Duel.guess(edit self, side: Side, lane: Lane, word: Word, has_joined: Bool = false) {
   claim if succeeds { @moves.size == (old @moves).size + 1 }
   claim if succeeds { game_rules.keeps_pace(old self, self) }
 
-  @check_guess(side, lane, word)
+  @check_guess(side, lane, word, has_joined)
   clue = if @kind is :clues { some(@sock.clue(side.other(), lane, word)) } else { none }
   move = match @sock.guess(side.other(), lane, word) {
     some(points) => Move { side, lane, deed: :scored(word, points) }

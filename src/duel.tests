@@ -157,14 +157,17 @@ test "any game comes to an end, with the right scores" (length: Length, choices:
 
 // ## Games with clues, against a plain model
 
-// AAAAA and CAULK aren't in the list, so a host has allowed them if they're woven.
-const pool: List<Word> = ["SHEEP", "SLEEP", "SPEED", "DARNS", "BARNS", "SANDS", "AAAAA", "CAULK"]
+// AAAAA and CAULK aren't in the list, so a host has allowed them if they're woven. EMOJI has
+// joined it.
+const pool: List<Word> = [
+  "SHEEP", "SLEEP", "SPEED", "DARNS", "BARNS", "SANDS", "AAAAA", "CAULK", "EMOJI",
+]
 
 data Try { is_weave: Bool, lane: Lane, pick: Pick }
-type Pick = Int where 0 <= it < 8
+type Pick = Int where 0 <= it < 9
 data Woven { side: Side, lane: Lane, word: Word }
 
-fn is_common(word: Word) -> Bool { word != "AAAAA" and word != "CAULK" }
+fn is_in_list(word: Word) -> Bool { word != "AAAAA" and word != "CAULK" }
 
 // The move that the ticket says a guess makes, or none if it's refused.
 fn guess_by_hand(woven: [Woven], moves: [Move], side: Side, lane: Lane, guess: Word) -> Move? {
@@ -172,7 +175,7 @@ fn guess_by_hand(woven: [Woven], moves: [Move], side: Side, lane: Lane, guess: W
   own = woven.filter(it => it.side == side)
   if own.size * 2 < woven.size { return none }
   word = (try woven.first_where(it => it.side != side and it.lane == lane)).word
-  if is_common(word) and not is_common(guess) { return none }
+  if is_in_list(word) and not is_in_list(guess) { return none }
 
   guesses = moves.filter(it => it.side == side and it.deed is not :wove)
   if guesses.size == 10 { return none }
@@ -204,19 +207,27 @@ test "a game with clues accepts just the guesses that it should, and gives each 
   for attempt in tries {
     if duel.is_over() { break }
     (side, lane, word) = (duel.turn, attempt.lane, pool[attempt.pick])
+    has_joined = word == "EMOJI"
     if attempt.is_weave {
       if woven.any(it => it.side == side and (it.lane == lane or it.word == word)) { continue }
-      duel.weave(side, lane, word, was_doubtful: not is_common(word))
+      duel.weave(side, lane, word, was_doubtful: not is_in_list(word), has_joined: has_joined)
       woven.push(Woven { side, lane, word })
       moves.push(Move { side, lane, deed: :wove })
     } else if guess_by_hand(woven, moves, side, lane, word) is some(move) {
-      duel.guess(side, lane, word)
+      duel.guess(side, lane, word, has_joined)
       moves.push(move)
     } else {
-      expect duel.guess(side, lane, word) fails _
+      expect duel.guess(side, lane, word, has_joined) fails _
     }
 
     expect duel.moves == moves
+    for it in woven {
+      is_guessed = moves.any(
+        move => move.side != it.side and move.lane == it.lane and move.deed is :scored(_, _)
+      )
+      joins = not is_in_list(it.word) and (is_guessed or duel.is_over())
+      expect duel.word_for_list(it.side, it.lane) == if joins { some(it.word) } else { none }
+    }
   }
 }
 

@@ -4,7 +4,7 @@ import ../share/grid { Lane, Side, lanes }
 import ../share/words { Word }
 import ./duel { Deed, Duel, Move }
 import ./sock { Sock, Thread }
-import ./state { Doubt }
+import ./state { Doubt, State }
 
 fn in_every_lane(holds: fn(Side, Lane) -> Bool) -> Bool {
   lanes.all(lane => holds(:across, lane) and holds(:down, lane))
@@ -33,12 +33,12 @@ pub fn pays_for_hidden_letters(before: Sock, after: Sock) -> Bool {
 
 // A player weaves only listed words, into their own lanes, and scores only for themselves. They do
 // either only in their turn.
-pub fn is_played_by(player: Side, before: Duel, after: Duel) -> Bool {
+pub fn is_played_by(db: State, player: Side, before: Duel, after: Duel) -> Bool {
   if before.turn != player { return after.sock == before.sock }
 
   in_every_lane((side, lane) => {
     if side != player { return new_word(before.sock, after.sock, side, lane) is none }
-    if new_word(before.sock, after.sock, side, lane) is some(word) and not words.is_listed(word) {
+    if new_word(before.sock, after.sock, side, lane) is some(word) and not db.is_listed(word) {
       return false
     }
 
@@ -110,11 +110,11 @@ fn empty_lanes(sock: Sock, side: Side) -> Int {
   lanes.count(lane => sock.thread(side, lane) is none)
 }
 
-// A clue is given only for a listed word, or for a guess at a word that a host allowed.
-pub fn allows_no_fishing(before: Duel, after: Duel) -> Bool {
+// A clue is given only for a listed word, or for a guess at a word that has a host's mark.
+pub fn allows_no_fishing(db: State, before: Duel, after: Duel) -> Bool {
   move = new_move(before, after) else return true
   (:clues, :missed(word)) = (before.kind, move.deed) else return true
-  words.is_listed(word) or before.sock.thread(move.side.other(), move.lane)?.was_doubtful == true
+  db.is_listed(word) or before.sock.thread(move.side.other(), move.lane)?.was_doubtful == true
 }
 
 // ## Turns and endings

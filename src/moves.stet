@@ -19,7 +19,8 @@ export mutation weave(
   typed: Text,
 ) {
   var seat = seat_to_move(db, user, id, now, moves_seen)
-  seat.duel.weave(seat.side, lane, word_in(typed))
+  word = word_in(typed)
+  seat.duel.weave(seat.side, lane, word, has_joined: db.has_joined(word))
   db.save_duel(id, seat.duel, now)
 }
 
@@ -33,7 +34,8 @@ export mutation guess(
   typed: Text,
 ) {
   var seat = seat_to_move(db, user, id, now, moves_seen)
-  seat.duel.guess(seat.side, lane, word_in(typed))
+  word = word_in(typed)
+  seat.duel.guess(seat.side, lane, word, has_joined: db.has_joined(word))
   db.save_duel(id, seat.duel, now)
 }
 

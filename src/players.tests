@@ -82,6 +82,23 @@ pub fn after_the_opening() -> (Player, Player) {
   (ann, bo)
 }
 
+// Bo's CAULK is in column 1 by Hal's ruling, and is still hidden. It's Ann's turn.
+pub fn after_a_ruling(hal: TestClient) -> (Player, Player) {
+  (ann, bo) = new_game(:clues)
+  ann.weave(0, "SHEEP")
+  bo.ask(0, "CAULK", "hal")
+  hal.send(Server.rulings.allow(bo.game_id, "CAULK"))
+  (ann, bo)
+}
+
+// Ann then guesses it, and Bo gives up.
+pub fn play_earlier_game(hal: TestClient) -> (Player, Player) {
+  (ann, bo) = after_a_ruling(hal)
+  ann.guess(0, "CAULK")
+  bo.give_up()
+  (ann, bo)
+}
+
 // two_worlds only tries a move on the secret game if it has seen that move work, so `spy` makes
 // each one in a game of their own.
 pub fn practice_every_move(spy: (TestClient, Text), partner: (TestClient, Text)) {

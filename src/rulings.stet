@@ -46,7 +46,7 @@ export mutation ask(
   seat = moves.seat_to_move(db, user, id, tx.now, moves_seen)
   word = moves.word_in(typed)
   seat.duel.check_weave(seat.side, lane, word)
-  if words.is_listed(word) {
+  if db.is_listed(word) {
     fail calls.invalid("That's in the word list, so you can just weave it.")
   }
 

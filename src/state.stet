@@ -4,7 +4,7 @@ import server/members
 import server/private_rows { Private }
 import server/saved_state
 import server/store
-import ../share/grid { Lane, Side }
+import ../share/grid { Lane, Side, lanes }
 import ../share/kind { Kind }
 import ../share/length { Length }
 import ../share/words { Word }
@@ -68,17 +68,23 @@ pub fn Game.may_be_hosted_by(self, user_id: Str, rank: Int) -> Bool {
   rank >= Role.host.rank() and @side_of(user_id) is none
 }
 
-// Each key begins with a player's id. Any code can read these, so they mustn't depend on a secret.
+// Any code can read these, so they mustn't depend on a secret.
 pub data GameIndexes {
+  // Each key of these begins with a player's id.
   under_way: store.Index<(Text, Moment)>,
   finished: store.Index<(Text, Moment)>,
   outcome: store.Index<(Text, Int)>,  // Its amounts are the player's final scores.
+
+  // The words that have joined the word list. Games are kept for good, so these are too.
+  joined: store.Index<Text>,
 }
 
 pub GameIndexes is store.Indexes<Text, Game> {
   fn add_keys(edit self, _id: Text, game: Game) {
     @add_player(game, :across)
     @add_player(game, :down)
+    @add_words(game, :across)
+    @add_words(game, :down)
   }
 }
 
@@ -87,6 +93,13 @@ fn GameIndexes.add_player(edit self, game: Game, side: Side) {
   outcome = duel.outcome_for(side) else return @under_way.add((id, game.turn_began))
   @finished.add((id, game.turn_began))
   @outcome.add_amount((id, Int(outcome)), duel.sock.score(side))
+}
+
+fn GameIndexes.add_words(edit self, game: Game, side: Side) {
+  duel = game.duel.read_for_index(@joined)
+  for lane in lanes {
+    if duel.word_for_list(side, lane) is some(word) { @joined.add(word) }
+  }
 }
 
 pub type Reason = Text where it.char_count() <= 200, "Keep the reason to 200 characters."
@@ -141,6 +154,10 @@ pub const max_games_under_way = 100
 pub fn State.games_under_way(self, player_id: Str) -> Int {
   @games.all_by(it => it.under_way).under(player_id).count()
 }
+
+pub fn State.has_joined(self, word: Word) -> Bool { @games.count_by(it => it.joined, word) > 0 }
+
+pub fn State.is_listed(self, word: Word) -> Bool { words.is_listed(word) or @has_joined(word) }
 
 // The ids of the challenges that this person has sent or been sent.
 pub fn State.challenges_with(self, person_id: Str) -> List<Text> {
@@ -278,7 +295,8 @@ pub State is saved_state.Stored {
     kept_pace = tx.keeps_rule("with clues, nobody guesses while they're behind", keep_pace)
     proved require kept_pace
 
-    no_fishing = all_duels(before, after, game_rules.allows_no_fishing)
+    no_fishing =
+      all_duels(before, after, (was, now) => game_rules.allows_no_fishing(before, was, now))
     kept_no_fishing = tx.keeps_rule("nobody fishes for a clue with an unlisted word", no_fishing)
     proved require kept_no_fishing
 
@@ -350,7 +368,7 @@ fn is_own_move(
   now = contents(changed.duel)
   game = before.games.get(id) else return now == Duel(now.length, now.kind)
   was = contents(game.duel)
-  if game.side_of(user_id) is some(side) { return game_rules.is_played_by(side, was, now) }
+  if game.side_of(user_id) is some(side) { return game_rules.is_played_by(before, side, was, now) }
 
   doubt = contents(before.doubts.get(id) else return false)
   may_rule_on(doubt, game, user_id, rank, time) and game_rules.weaves_only(doubt, was, now)

@@ -1,0 +1,158 @@
+// Words that join the word list, as the server plays them.
+import tasks
+import server/scenarios { kill, start, wait }
+import ../share/kind { Kind }
+import ./account { signed_in }
+import ./main { play }
+import ./moves
+import ./people { invited }
+import ./players {
+  Player, after_a_ruling, game_between, new_game, play_earlier_game, queue_of, spelled,
+}
+import ./rulings
+
+with scenarios
+
+const needs_a_host = "That isn't in the word list, so a host has to allow it."
+const no_fishing = "That isn't in the word list, so it can't be guessed in a game with clues."
+
+fn cy_and_di(kind: Kind = :clues) -> (Player, Player) {
+  game_between(invited("cy"), invited("di"), kind)
+}
+
+// Whether the rival's word in the first lane has a host's mark.
+fn sees_a_mark(player: Player) -> Bool {
+  (player.game().board.theirs.threads[0] else never).was_doubtful
+}
+
+test "an allowed word is woven with no ruling or mark, and guessed like any listed word" {
+  play(() => {
+    (hal, _) = invited("hal", :host)
+    _ = play_earlier_game(hal)
+    (cy, di) = cy_and_di()
+    cy.weave(0, "CAULK")
+    expect queue_of(hal).is_empty() and not sees_a_mark(di)
+
+    di.weave(0, "DARNS")
+    cy.guess(0, "BARNS")
+    expect di.guess(0, "CAAAA") fails e and e.message == no_fishing
+    expect di.game().board.mine.guesses_left == 10
+    di.guess(0, "CAULK")
+    expect di.game().board.mine.score == 4
+  })
+}
+
+test "a word stays in the list after its host has gone, and keeps its mark in its own game" {
+  play(() => {
+    ((hal, hal_id), admin) = (invited("hal", :host), signed_in("admin"))
+    (ann, bo) = play_earlier_game(hal)
+    admin.send(
+      each(Server.people.set_role(hal_id, :member), Server.people.set_disabled(hal_id, true))
+    )
+    kill()
+    start([])
+
+    (again, _) = game_between((ann.client, ann.id), (bo.client, bo.id), :plain)
+    expect again.ask(0, "CAULK") fails e and e.message.starts_with("That's in the word list")
+    again.weave(0, "CAULK")
+    expect sees_a_mark(ann)
+  })
+}
+
+test "a word that was refused, taken back or left unruled doesn't join" {
+  play(() => {
+    ((ann, bo), (hal, _)) = (new_game(:clues), invited("hal", :host))
+    ann.ask(0, "ADIEU", "hal")
+    hal.send(Server.rulings.refuse(ann.game_id, "ADIEU", ""))
+    ann.ask(0, "EMOJI", "hal")
+    ann.take_back("EMOJI")
+    ann.ask(0, "ABATE", "hal")
+    wait(72h)
+    expect ann.game().doubt?.fate == :unruled
+    ann.give_up()
+
+    (again, _) = game_between((ann.client, ann.id), (bo.client, bo.id), :clues)
+    expect again.weave(0, "ADIEU") fails e and e.message == needs_a_host
+    expect again.weave(0, "EMOJI") fails e and e.message == needs_a_host
+    expect again.weave(0, "ABATE") fails e and e.message == needs_a_host
+  })
+}
+
+test "a question stays with its host when its word joins, and ends in any of the usual ways" {
+  play(() => {
+    ((cy, di), (hal, _)) = (cy_and_di(), invited("hal", :host))
+    cy.ask(0, "CAULK", "hal")
+    asked = cy.game()
+    wait(1h)
+    _ = play_earlier_game(hal)
+    expect queue_of(hal) == ["CAULK"] and cy.game() == asked
+
+    fate = each("taken back", "refused", "allowed")
+    match fate {
+      "taken back" => cy.take_back("CAULK")
+      "refused" => hal.send(Server.rulings.refuse(cy.game_id, "CAULK", ""))
+      else => hal.send(Server.rulings.allow(cy.game_id, "CAULK"))
+    }
+
+    if fate != "allowed" { cy.weave(0, "CAULK") }
+    expect spelled(cy.game().board.mine)[0] == "CAULK" and sees_a_mark(di) == (fate == "allowed")
+  })
+}
+
+test "an allowed word joins when it's guessed or its game ends, and not while it's hidden" {
+  play(() => {
+    ((cy, _), (ann, bo)) = (cy_and_di(:plain), after_a_ruling(invited("hal", :host).0))
+    ann.guess(0, "CHALK")
+    bo.guess(0, "SHEEP")
+    expect cy.weave(0, "CAULK") fails e and e.message == needs_a_host
+
+    match each("guessed", "given up", "claimed") {
+      "guessed" => ann.guess(0, "CAULK")
+      "given up" => ann.give_up()
+      else => {
+        wait(168h)
+        bo.client.send(Server.moves.claim_win(bo.game_id))
+      }
+    }
+
+    cy.weave(0, "CAULK")
+  })
+}
+
+test "a guess at a marked word still needn't be listed, once that word has joined" {
+  play(() => {
+    ((cy, di), (hal, _)) = (cy_and_di(), invited("hal", :host))
+    cy.ask(0, "CAULK", "hal")
+    hal.send(Server.rulings.allow(cy.game_id, "CAULK"))
+    di.weave(0, "DARNS")
+    cy.guess(0, "BARNS")
+    _ = play_earlier_game(hal)
+    di.guess(0, "CAAAA")
+    expect sees_a_mark(di) and di.game().board.moves[3].clue?.right == 1
+
+    // A guess doesn't join the list, though it was accepted.
+    cy.give_up()
+    (again, _) = game_between((cy.client, cy.id), (di.client, di.id))
+    expect again.weave(0, "CAAAA") fails e and e.message == needs_a_host
+  })
+}
+
+test "when a word joins just as it's asked about and woven, at most one of those is saved" {
+  play(() => {
+    ((cy, di), (hal, hal_id)) = (cy_and_di(), invited("hal", :host))
+    (ann, _) = after_a_ruling(hal)
+    sent = [
+      (ann.client, Server.moves.guess(ann.game_id, 2, 0, "CAULK")),
+      (cy.client, Server.rulings.ask(cy.game_id, 0, 0, "CAULK", hal_id)),
+      (cy.client, Server.moves.weave(cy.game_id, 0, 0, "CAULK")),
+    ]
+    replies = simulate(only: [], () => tasks.map_index(3, i => sent[i].0.post_call(sent[i].1)))
+    statuses = replies.map(reply => Int(reply.status()))
+    expect statuses is [200, 200, 400] | [200, 400, 200] | [200, 400, 400]
+    expect (queue_of(hal) == ["CAULK"]) == (statuses[1] == 200)
+
+    if statuses[1] == 200 { cy.take_back("CAULK") }
+    if statuses[2] != 200 { cy.weave(0, "CAULK") }
+    expect spelled(cy.game().board.mine)[0] == "CAULK" and not sees_a_mark(di)
+  })
+}
