@@ -20,6 +20,7 @@ test "each route keeps users apart" with scenarios {
     :shared_reply("/_calls/challenges/rivals"),
     :shared_reply("/_calls/rulings/hosts"),
     :shared_reply("/_calls/standings/all"),
+    :shared_reply("/_calls/word_list/joined"),
     :shared_input("/_calls/challenges/send", "rival_id"),
   ])
 }

@@ -1,7 +1,10 @@
-// Words that join the word list, as the server plays them.
+// Words that join the word list, on the server and on the screens.
 import tasks
-import server/scenarios { kill, start, wait }
+import test_tabs { css }
+import server/scenarios { becomes_true, kill, start, wait }
+import ../share/grid { Lane }
 import ../share/kind { Kind }
+import ../share/words { Word }
 import ./account { signed_in }
 import ./main { play }
 import ./moves
@@ -10,6 +13,7 @@ import ./players {
   Player, after_a_ruling, game_between, new_game, play_earlier_game, queue_of, spelled,
 }
 import ./rulings
+import ./word_list
 
 with scenarios
 
@@ -154,5 +158,80 @@ test "when a word joins just as it's asked about and woven, at most one of those
     if statuses[1] == 200 { cy.take_back("CAULK") }
     if statuses[2] != 200 { cy.weave(0, "CAULK") }
     expect spelled(cy.game().board.mine)[0] == "CAULK" and not sees_a_mark(di)
+  })
+}
+
+test "each word that has joined is sent once, in order, whichever side wove it" {
+  play(() => {
+    ((cy, di), (hal, _)) = (cy_and_di(), invited("hal", :host))
+    turns: [(Player, Lane, Word)] = [
+      (cy, 4, "EMOJI"),
+      (di, 2, "EMOJI"),
+      (cy, 1, "CAULK"),
+      (di, 3, "ADIEU"),
+    ]
+    for (player, lane, word) in turns {
+      player.ask(lane, word, "hal")
+      hal.send(Server.rulings.allow(player.game_id, word))
+    }
+
+    expect cy.client.send(Server.word_list.joined()).is_empty()
+    _ = play_earlier_game(hal)
+    expect cy.client.send(Server.word_list.joined()) == ["CAULK"]
+    cy.guess(2, "EMOJI")
+    expect cy.client.send(Server.word_list.joined()) == ["CAULK", "EMOJI"]
+    cy.give_up()
+    expect cy.client.send(Server.word_list.joined()) == ["ADIEU", "CAULK", "EMOJI"]
+  })
+}
+
+// ## Through the page
+
+const check_spelling = "Check your spelling. That isn't in the word list, and this word is."
+
+test "the form for a weave offers no host for a word that has joined" with test_tabs {
+  play(() => {
+    ((cy, di), (hal, _)) = (cy_and_di(), invited("hal", :host))
+    is_open_before = each(false, true)
+    if not is_open_before { _ = play_earlier_game(hal) }
+    cys = cy.open_game()
+    cys.type("Your word", "caulk")
+    if is_open_before {
+      expect cys.texts(css(".move button")) == ["Ask the host"]
+      _ = play_earlier_game(hal)
+      wait(5s)
+    }
+
+    expect cys.texts(css(".move button")) == ["Weave"] and not cys.is_visible("Host to ask")
+    cys.click("Weave")
+    expect cys.is_visible("You wove row 1.") and queue_of(hal).is_empty()
+
+    di.weave(0, "DARNS")
+    cy.guess(0, "BARNS")
+    dis = di.open_game()
+    dis.click("row 1, C ? ? ? ?, worth 4")
+    expect not dis.has_text(css("main"), "host")
+  })
+}
+
+test "the form for a guess stops warning about a word when it joins, with no reload"
+    with test_tabs {
+  play(() => {
+    (cy, di) = cy_and_di()
+    cy.weave(0, "CHALK")
+    di.weave(0, "DARNS")
+    cy.guess(0, "BARNS")
+    dis = di.open_game()
+    dis.click("row 1, C ? ? ? ?, worth 4")
+    dis.type("Your guess", "caulk")
+    dis.click("Guess")
+    expect dis.is_visible(no_fishing) and dis.is_visible(check_spelling)
+
+    _ = play_earlier_game(invited("hal", :host).0)
+    expect becomes_true(5s, () => not dis.is_visible(check_spelling))
+    expect not dis.has_text(css("main"), "word list") and dis.value("Your guess") == "caulk"
+    dis.click("Guess")
+    expect dis.is_visible("You tried CAULK on row 1, and got 2 of 4.")
+    expect dis.is_visible("down · 9 guesses left")
   })
 }

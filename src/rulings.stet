@@ -47,7 +47,9 @@ export mutation ask(
   word = moves.word_in(typed)
   seat.duel.check_weave(seat.side, lane, word)
   if db.is_listed(word) {
-    fail calls.invalid("That's in the word list, so you can just weave it.")
+    fail calls.invalid(
+      "That's in the word list, so you can just weave it. If you can't, reload the page."
+    )
   }
 
   if not (tx.members.get(host_id) is some(host) and access.may_be_asked(seat.game, host)) {

@@ -1,6 +1,7 @@
 // One game: the sock, the scores, both sides' words, and whatever the player can do next.
 import ../../src/board { Hand }
 import ../../src/games { OpenGame }
+import ../../src/word_list
 import ./challenge_views { ChallengePage }
 import ./clue_sheet { ClueSheet, last_clued, words_to_study }
 import ./ending { EndingPanel, WaysOut, verdict }
@@ -12,16 +13,18 @@ import ./word_rack { Legend, WordRack }
 
 view GameScreen(id: Text) at "/games/{id}" in Shell {
   live stage = await Server.games.one(id)
+  live joined = await Server.word_list.joined()
 
   match @stage {
     :offered(challenge) => <ChallengePage challenge={challenge}/>
-    :begun(game) => <Game game={game}/>
+    :begun(game) => <Game game={game} joined={@joined}/>
   }
 }
 
 data Look { word: Spot, guesses_left: Int }
 
-view Game(game: OpenGame) {
+// `joined` are the words that have joined the word list.
+view Game(game: OpenGame, joined: [Text]) {
   live mine = game.board.mine
   live theirs = game.board.theirs
   live to_move = if game.board.ending is none { some(game.board.turn) } else { none }
@@ -100,7 +103,7 @@ view Game(game: OpenGame) {
       </div>
       <Legend/>
       if game.board.ending is none {
-        <TurnPanel game={game} chosen={@chosen} studied={@studied}/>
+        <TurnPanel game={game} joined={joined} chosen={@chosen} studied={@studied}/>
         <WaysOut game={game}/>
       } else {
         <EndingPanel game={game}/>

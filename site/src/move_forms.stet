@@ -7,7 +7,7 @@ import ../../src/moves
 import ../../src/rulings
 import ./clue_sheet { ClueSheet }
 
-pub view WeaveForm(game: OpenGame, lane: Lane, edit typed: Text, edit host_id: Text) {
+pub view WeaveForm(game: OpenGame, joined: [Text], lane: Lane, edit typed: Text, edit host_id: Text) {
   live side = game.board.mine.side
   live pattern =
     lanes.map(place => Stitch { letter: none, is_showing: lies_on_top(@side, lane, place) })
@@ -15,7 +15,7 @@ pub view WeaveForm(game: OpenGame, lane: Lane, edit typed: Text, edit host_id: T
   <form
     class="move {@side.name}"
     on.submit={
-      if is_doubtful(@typed) {
+      if is_doubtful(@typed, joined) {
         // allow(unchecked-edit): the form's only named field is the host, and replaces nothing.
         await Server.rulings.ask(game.id, game.board.moves.size, lane, @typed, form)
       } else {
@@ -26,16 +26,16 @@ pub view WeaveForm(game: OpenGame, lane: Lane, edit typed: Text, edit host_id: T
     <h2>"Weave a word into {lane_name(@side, lane)}"</h2>
     <div class="row">
       <WordField label="Your word" typed={edit @typed} pattern={@pattern}/>
-      if not is_doubtful(@typed) { <button class="primary">"Weave"</button> }
+      if not is_doubtful(@typed, joined) { <button class="primary">"Weave"</button> }
     </div>
     <p class="hint" role="status">
-      if is_doubtful(@typed) {
+      if is_doubtful(@typed, joined) {
         "That isn't in the word list, so a host has to allow it."
       } else {
         "Solid squares lie on top, and show once {game.rival} crosses them."
       }
     </p>
-    if is_doubtful(@typed) {
+    if is_doubtful(@typed, joined) {
       <HostPicker game_id={game.id} host_id={edit @host_id}/>
       <div><button class="primary">"Ask the host"</button></div>
     }
@@ -76,12 +76,19 @@ view HostPicker(game_id: Text, edit host_id: Text) {
   }
 }
 
-pub view GuessForm(game: OpenGame, lane: Lane, thread: VisibleThread, edit typed: Text) {
+pub view GuessForm(game: OpenGame, joined: [Text], lane: Lane, thread: VisibleThread, edit typed: Text) {
   live side = game.board.theirs.side
+
+  // When one of these joins the list, a new form drops the refusal that said it wasn't there.
+  var sent_unlisted: List<Text> = []
 
   <form
     class="move {@side.name}"
-    on.submit={await Server.moves.guess(game.id, game.board.moves.size, lane, @typed)}
+    key={@sent_unlisted.count(word => not is_doubtful(word, joined))}
+    on.submit={
+      if is_doubtful(@typed, joined) { @sent_unlisted.push(@typed) }
+      await Server.moves.guess(game.id, game.board.moves.size, lane, @typed)
+    }
   >
     // These come first, so that the newest stay beside the rest of the form however many there are.
     if game.board.kind is :clues and not thread.misses.is_empty() {
@@ -94,8 +101,8 @@ pub view GuessForm(game: OpenGame, lane: Lane, thread: VisibleThread, edit typed
     </div>
     <p class="hint" role="status">
       if thread.was_doubtful {
-        "A host allowed this word, so it isn't in the word list."
-      } else if is_doubtful(@typed) {
+        "A host allowed this word, so it may not be in the word list."
+      } else if is_doubtful(@typed, joined) {
         "Check your spelling. That isn't in the word list, and this word is."
       } else {
         "Type the whole word, with the letters that show."
@@ -107,8 +114,8 @@ pub view GuessForm(game: OpenGame, lane: Lane, thread: VisibleThread, edit typed
   </form>
 }
 
-fn is_doubtful(typed: Str) -> Bool {
-  words.parse(typed) is some(word) and not words.is_listed(word)
+fn is_doubtful(typed: Str, joined: [Text]) -> Bool {
+  words.parse(typed) is some(word) and not words.is_listed(word) and not joined.has(word)
 }
 
 // An ordinary field lies unseen over the five tiles, so that keyboards and screen readers work as

@@ -24,7 +24,7 @@ pub fn choices_in(game: OpenGame) -> List<Spot> {
     + guessable.map(lane => Spot { side: theirs.side, lane })
 }
 
-pub view TurnPanel(game: OpenGame, chosen: Spot?, studied: Spot?) {
+pub view TurnPanel(game: OpenGame, joined: [Text], chosen: Spot?, studied: Spot?) {
   <div class="card stack turn">
     <p class="news" role="status">{news(game)}</p>
     if game.doubt is some(doubt) {
@@ -40,7 +40,7 @@ pub view TurnPanel(game: OpenGame, chosen: Spot?, studied: Spot?) {
       </p>
     }
     if chosen is some(spot) {
-      <MoveForm game={game} spot={spot} key={game.board.moves.size}/>
+      <MoveForm game={game} joined={joined} spot={spot} key={game.board.moves.size}/>
     } else if game.doubt is some(doubt) {
       <h2>"{doubt.word} is with {doubt.host else "the hosts"}"</h2>
       <p class="muted">
@@ -64,7 +64,7 @@ pub view TurnPanel(game: OpenGame, chosen: Spot?, studied: Spot?) {
 }
 
 // Each lane gets a new form, so that its field takes the focus. What's typed outlasts those.
-view MoveForm(game: OpenGame, spot: Spot) {
+view MoveForm(game: OpenGame, joined: [Text], spot: Spot) {
   var word = ""
   var host_id = ""
   var guesses: List<Text> = lanes.map(_ => "")
@@ -72,6 +72,7 @@ view MoveForm(game: OpenGame, spot: Spot) {
   if spot.side == game.board.mine.side {
     <WeaveForm
       game={game}
+      joined={joined}
       lane={spot.lane}
       typed={edit @word}
       host_id={edit @host_id}
@@ -81,6 +82,7 @@ view MoveForm(game: OpenGame, spot: Spot) {
     // allow(old-index): each lane keeps its place in the list.
     <GuessForm
       game={game}
+      joined={joined}
       lane={spot.lane}
       thread={thread}
       typed={edit @guesses[spot.lane]}
