@@ -1,7 +1,7 @@
 // Words that join the word list, on the server and on the screens.
 import tasks
 import test_tabs { css }
-import server/scenarios { becomes_true, kill, start, wait }
+import server/scenarios { anonymous, becomes_true, kill, start, wait }
 import ../share/grid { Lane }
 import ../share/kind { Kind }
 import ../share/words { Word }
@@ -233,5 +233,35 @@ test "the form for a guess stops warning about a word when it joins, with no rel
     dis.click("Guess")
     expect dis.is_visible("You tried CAULK on row 1, and got 2 of 4.")
     expect dis.is_visible("down · 9 guesses left")
+  })
+}
+
+test "a finished game names the words that were woven by a ruling, and no others" with test_tabs {
+  play(() => {
+    (hal, _) = invited("hal", :host)
+    (ann, bo) = play_earlier_game(hal)
+    expect ann.open_game().texts(css(".allowed")) == ["A host allowed bo's CAULK."]
+    expect bo.open_game().texts(css(".allowed")) == ["A host allowed your CAULK."]
+
+    (cy, _) = cy_and_di()
+    cy.weave(0, "CAULK")
+    cy.give_up()
+    expect cy.open_game().count(css(".allowed")) == 0
+  })
+}
+
+test "the host's screen and How to play say that an allowed word joins for good" with test_tabs {
+  play(() => {
+    admin = signed_in("admin")
+    for tab in [
+      admin.open_tab("/rulings"),
+      admin.open_tab("/how-to-play"),
+      anonymous().open_tab("/"),
+    ] {
+      expect tab.has_text(
+        css("main"),
+        "for good, for everyone, once it's been guessed or its game is over.",
+      )
+    }
   })
 }

@@ -2,6 +2,7 @@
 import locale
 import router
 import widgets/dialog
+import ../../src/board { Hand }
 import ../../src/challenges
 import ../../src/games { OpenGame }
 import ../../src/moves
@@ -16,6 +17,8 @@ pub view EndingPanel(game: OpenGame) {
   <div class="card stack ending">
     <h2>{verdict(game)}</h2>
     <p>"{explanation(game)} Every word is uncovered now."</p>
+    <Allowed whose="your" hand={game.board.mine}/>
+    <Allowed whose="{game.rival}'s" hand={game.board.theirs}/>
     if @rematch is some(offer) {
       <ul class="list"><ChallengeRow challenge={offer}/></ul>
     } else {
@@ -34,6 +37,15 @@ pub view EndingPanel(game: OpenGame) {
       </div>
     }
   </div>
+}
+
+// The words of one side that were woven by a ruling.
+view Allowed(whose: Str, hand: Hand) {
+  marked = hand.threads.filter_map(thread => if thread?.was_doubtful == true { thread } else { none })
+  if marked.is_empty() { return }
+  spelled = marked.map(thread => thread.stitches.map(stitch => "{stitch.letter else '?'}").join(""))
+
+  <p class="muted allowed">"A host allowed {whose} {spelled.join(", ")}."</p>
 }
 
 pub view WaysOut(game: OpenGame) {

@@ -38,7 +38,10 @@ view Steps() {
       "On your turn, do one or the other. A right guess scores a point for each letter that's hidden, and each word pays once. Weaving shows you more of your rival's letters, but leaves less to win."
     </Step>
     <Step title="Ask the host">
-      "Common words go straight in. For any other, choose a host from outside your game, and only they will see it. If they refuse it, or don't rule within 72 hours, it's still your turn."
+      "Words in the word list go straight in. For any other, choose a host from outside your game, and only they will see it. If they refuse it, or don't rule within 72 hours, it's still your turn."
+    </Step>
+    <Step title="The list grows">
+      "The word list starts with common words. One that a host allows joins it for good, for everyone, once it's been guessed or its game is over. Any sooner, and your rival could look it up."
     </Step>
     <Step title="Cast off">
       "You each have only so many guesses. When neither of you has a move left, every word is uncovered and the higher score wins."
@@ -60,7 +63,7 @@ view AboutClues() {
         "You both see each clue, and it stays as it was given, even when later crossings show more of the word. While you wait, pick any of your rival's words to study its clues."
       </Step>
       <Step title="No fishing">
-        "A guess has to be in the word list, unless a host allowed the word that you're guessing. A refused guess costs nothing, and gets no clue."
+        "A guess has to be in the word list, unless the word that you're guessing was woven by a host's ruling in this game. A refused guess costs nothing, and gets no clue."
       </Step>
       <Step title="Keep pace">
         "If you've woven fewer words than your rival, you can't guess until you've caught up. A word that's with a host counts once it's woven."

@@ -13,6 +13,9 @@ view RulingsScreen() at "/rulings" in Shell {
       <p>
         "Allow a real word that's spelled right, and keep it to yourself. You only see the words that players choose to ask you about, and each goes back to them after 72 hours."
       </p>
+      <p>
+        "A word that you allow joins the word list for good, for everyone, once it's been guessed or its game is over."
+      </p>
     </hgroup>
   </header>
   if @questions.is_empty() {
