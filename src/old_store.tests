@@ -1,12 +1,16 @@
-// A store that was saved by the last release without clues. In its game, Ann has woven SHEEP and
-// WOOLY, and Bo has woven nothing and missed twice. Ann has also sent Bo a challenge.
+// Stores that were saved by older releases.
 import server/scenarios
 import ./account { signed_in }
 import ./challenges
 import ./games
 import ./main { play_from }
-import ./players { Player }
+import ./moves
+import ./people { invited }
+import ./players { Player, game_between }
+import ./word_list
 
+// This is from the last release without clues. In its game, Ann has woven SHEEP and WOOLY, and Bo
+// has woven nothing and missed twice. Ann has also sent Bo a challenge.
 const spare_log: [u8] = embed "../test/before_clues/state.0"
 const log: [u8] = embed "../test/before_clues/state.1"
 const log_end: [u8] = embed "../test/before_clues/state.end"
@@ -36,5 +40,31 @@ test "a game and a challenge from before there were clues are plain, and play so
 
     bos.send(Server.challenges.accept(offer.id))
     expect Player { ..bo, game_id: offer.id }.game().board.kind is :plain
+  })
+}
+
+// This is from the last release whose list didn't grow. Hal allowed SAUTE in a finished game, and
+// nobody guessed it. In a game under way he allowed EMOJI, which was guessed, and ADIEU.
+const ruled_spare_log: [u8] = embed "../test/before_joining/state.0"
+const ruled_log: [u8] = embed "../test/before_joining/state.1"
+const ruled_log_end: [u8] = embed "../test/before_joining/state.end"
+
+test "words that were allowed before the list could grow are in it, unless they're still hidden"
+    with scenarios {
+  files: [(Str, [u8])] = [
+    ("data/state.0", ruled_spare_log),
+    ("data/state.1", ruled_log),
+    ("data/state.end", ruled_log_end),
+  ]
+  play_from(files, () => {
+    scenarios.wait(72h)
+    (di, cy) = game_between(invited("di"), invited("cy"), :clues)
+    expect di.client.send(Server.word_list.joined()) == ["EMOJI", "SAUTE"]
+    di.weave(0, "SAUTE")
+    expect cy.weave(0, "ADIEU") fails e and e.message.contains("a host has to allow it")
+
+    bos = signed_in("bo")
+    bos.send(Server.moves.give_up(bos.send(Server.games.mine()).under_way[0].id))
+    cy.weave(0, "ADIEU")
   })
 }
