@@ -62,6 +62,23 @@ fn new_word(before: Sock, after: Sock, side: Side, lane: Lane) -> Word? {
   if before.is_woven(side, lane) { none } else { after.thread(side, lane)?.word }
 }
 
+// ## The word list
+
+// A word joins the list by its mark, so a word has one just if a host wove it.
+pub fn marks_only_rulings(is_by_host: Bool, before: Sock, after: Sock) -> Bool {
+  in_every_lane((side, lane) => {
+    thread = after.thread(side, lane) else return true
+    thread.was_doubtful == (before.thread(side, lane)?.was_doubtful else is_by_host)
+  })
+}
+
+pub fn keeps_the_list(before: Duel, after: Duel) -> Bool {
+  in_every_lane((side, lane) => {
+    word = before.word_for_list(side, lane) else return true
+    after.word_for_list(side, lane) == word
+  })
+}
+
 // ## One move at a time
 
 // The sock changes only by a move that's added to the history, and only as that move says.

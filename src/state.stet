@@ -254,6 +254,15 @@ pub State is saved_state.Stored {
       tx.keeps_rule("a move is its player's own, and an unlisted word needs a host", own_moves)
     proved require kept_own_moves
 
+    true_marks =
+      games.all_changes(before.games, (_, was, now) => has_true_marks(was, now, tx.user_id))
+    kept_true_marks = tx.keeps_rule("a word has a host's mark just if a host wove it", true_marks)
+    proved require kept_true_marks
+
+    list_stays = all_duels(before, after, game_rules.keeps_the_list)
+    kept_list = tx.keeps_rule("a word never leaves the list", list_stays)
+    proved require kept_list
+
     words_stay = all_duels(before, after, (was, now) => game_rules.keeps_words(was.sock, now.sock))
     kept_words = tx.keeps_rule("a woven word is never changed", words_stay)
     proved require kept_words
@@ -372,6 +381,13 @@ fn is_own_move(
 
   doubt = contents(before.doubts.get(id) else return false)
   may_rule_on(doubt, game, user_id, rank, time) and game_rules.weaves_only(doubt, was, now)
+}
+
+// By the rule above, a new game is empty, and anyone else who changes a game is ruling on its word.
+fn has_true_marks(old_game: Game?, new_game: Game?, user_id: Str) -> Bool {
+  (some(was), some(now)) = (old_game, new_game) else return true
+  is_by_host = was.side_of(user_id) is none
+  game_rules.marks_only_rulings(is_by_host, contents(was.duel).sock, contents(now.duel).sock)
 }
 
 fn may_rule_on(doubt: Doubt, game: Game, user_id: Str, rank: Int, time: Moment) -> Bool {

@@ -616,3 +616,60 @@ test "a game isn't claimed while a word is with a host, or within a day of its c
   expect broken_rule("ann", 0, asked, 368h, current => end_turn(edit current, claimed, 368h))
     is none
 }
+
+// ## The word list
+
+const mark_rule = "a word has a host's mark just if a host wove it"
+
+test "a player can't mark a word, and a host can't weave one without the mark" {
+  var marked = sample_duel(), unmarked = sample_duel()
+  marked.weave(:down, 0, "DARNS", was_doubtful: true)
+  unmarked.weave(:down, 0, "STEEK", has_joined: true)
+  expect rule_against(marked) == mark_rule
+  expect broken_rule(
+    "hal",
+    Role.host.rank(),
+    state_with(bos_doubt),
+    current => end_turn(edit current, unmarked),
+  ) == mark_rule
+
+  later = with_thread(sample_duel().sock, :across, 1, Thread { word: "PATCH", was_doubtful: true })
+  expect rule_against(with_sock(sample_duel(), later)) == mark_rule
+}
+
+// A host has allowed Bo's word, and it's Ann's turn.
+fn after_allowing(word: Word) -> Duel {
+  var duel = sample_duel()
+  duel.weave(:down, 0, word, was_doubtful: true)
+  duel
+}
+
+test "a word never leaves the list" {
+  var guessed = after_allowing("STEEK")
+  var swapped = after_allowing("NALBS")
+  var ended = after_allowing("STEEK")
+  guessed.guess(:across, 0, "STEEK")
+  swapped.guess(:across, 0, "NALBS")
+  ended.give_up(:across)
+  (saved, changed) = each((guessed, swapped), (ended, after_allowing("STEEK")))
+  expect rule_against(changed, saved: saved) == "a word never leaves the list"
+}
+
+test "a player can weave another game's allowed word, or get a clue for it, only once it has joined" {
+  var other = after_allowing("STEEK"), before = sample_state(), moved = with_clues()
+  has_joined = each(false, true)
+  if has_joined { other.give_up(:across) }
+  put_duel(edit before, other, id: "other")
+  put_duel(edit before, with_clues())
+
+  rule: Str = if each(true, false) {
+    moved.weave(:down, 1, "STEEK", has_joined: true)
+    "a move is its player's own, and an unlisted word needs a host"
+  } else {
+    moved.guess(:down, 0, "STEEK", has_joined: true)
+    "nobody fishes for a clue with an unlisted word"
+  }
+
+  broken = broken_rule("bo", before: before, current => put_duel(edit current, moved))
+  expect if has_joined { broken is none } else { broken == rule }
+}
