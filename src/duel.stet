@@ -123,6 +123,7 @@ pub fn Duel.check_guess(self, side: Side, lane: Lane, word: Word, has_joined: Bo
 pub fn Duel.guess(edit self, side: Side, lane: Lane, word: Word, has_joined: Bool = false) {
   claim if succeeds { @moves.size == (old @moves).size + 1 }
   claim if succeeds { game_rules.keeps_pace(old self, self) }
+  claim if succeeds { game_rules.keeps_to_the_guesses(old self, self) }
 
   @check_guess(side, lane, word, has_joined)
   clue = if @kind is :clues { some(@sock.clue(side.other(), lane, word)) } else { none }

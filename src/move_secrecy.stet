@@ -45,11 +45,16 @@ pub fn guessing_keeps_secrets(
 
   first = try_guess(a, guesser, now, id, moves_seen, lane, typed)
   second = try_guess(b, guesser, now, id, moves_seen, lane, typed)
+  is_listed_alike = agree_on_word(a, b, typed)
   spec applies = side_in(a, viewer, id) is not none
     and agree_on_game(a, b, viewer, id, now)
+    and is_listed_alike
     and is_right(a, guesser, id, lane, typed) == is_right(b, guesser, id, lane, typed)
     and count_earned(a, guesser, id, lane, typed) == count_earned(b, guesser, id, lane, typed)
 
+  proof guesses_meet_the_same_checks(a, b, viewer, guesser, now, id, lane)
+  prove if applies { (first is :saved(_)) == (second is :saved(_)) }
+  prove if applies and (first, second) is not (:saved(_), :saved(_)) { identical(first, second) }
   proof if applies
       and (first, second) is (:saved(x), :saved(y))
       and (duel_in(a, id), duel_in(b, id)) is (some(duel_a), some(duel_b))
@@ -61,9 +66,6 @@ pub fn guessing_keeps_secrets(
     prove agree_on_game(x, y, viewer, id, now)
   }
 
-  proof guesses_meet_the_same_checks(a, b, viewer, guesser, now, id, lane)
-  prove if applies { (first is :saved(_)) == (second is :saved(_)) }
-  prove if applies and (first, second) is not (:saved(_), :saved(_)) { identical(first, second) }
   proof_only(not applies or end_alike(first, second, viewer, id, now))
 }
 
@@ -113,9 +115,11 @@ pub fn refused_guesses_keep_secrets(
   first = changed(a, (edit db) => moves.guess(viewer, edit db, now, id, moves_seen, lane, typed))
   second = changed(b, (edit db) => moves.guess(viewer, edit db, now, id, moves_seen, lane, typed))
   proof guesses_meet_the_same_checks(a, b, viewer, viewer, now, id, lane)
-  prove if agree_on_game(a, b, viewer, id, now) { (first is :saved(_)) == (second is :saved(_)) }
+  is_listed_alike = agree_on_word(a, b, typed)
+  spec applies = agree_on_game(a, b, viewer, id, now) and is_listed_alike
+  prove if applies { (first is :saved(_)) == (second is :saved(_)) }
   spec is_refused = (first, second) is not (:saved(_), :saved(_))
-  proof_only(not (is_refused and agree_on_game(a, b, viewer, id, now)) or identical(first, second))
+  proof_only(not (is_refused and applies) or identical(first, second))
 }
 
 // All that a guess is refused for is the same in both stores.
@@ -141,9 +145,10 @@ proof fn guesses_meet_the_same_checks(
   }
 }
 
+// This and `after_weave` take any word, since the list decides only whether a move is accepted.
 fn after_guess(duel: Duel, side: Side, lane: Lane, word: Word) -> Duel? {
   var after = copy duel
-  after.guess(side, lane, word) catch _ { return none }
+  after.guess(side, lane, word, has_joined: true) catch _ { return none }
   after
 }
 
@@ -210,7 +215,9 @@ pub fn weaving_keeps_secrets(
   first = try_weave(a, weaver, now, id, moves_seen, lane, typed.0)
   second = try_weave(b, weaver, now, id, moves_seen, lane, typed.1)
   is_own = weaver.id == viewer.id
-  spec applies = agree_on_game(a, b, viewer, id, now) and (not is_own or typed.0 == typed.1)
+  is_listed_alike = agree_on_word(a, b, typed.0)
+  spec applies = agree_on_game(a, b, viewer, id, now)
+    and (not is_own or (typed.0 == typed.1 and is_listed_alike))
   (:saved(x), :saved(y)) =
     (first, second) else return proof_only(not (applies and is_own) or identical(first, second))
 
@@ -304,7 +311,7 @@ spec fn show_the_same_letters(a: Sock, b: Sock) -> Bool {
 
 fn after_weave(duel: Duel, side: Side, lane: Lane, word: Word, was_doubtful: Bool) -> Duel? {
   var after = copy duel
-  after.weave(side, lane, word, was_doubtful) catch _ { return none }
+  after.weave(side, lane, word, was_doubtful, has_joined: true) catch _ { return none }
   after
 }
 

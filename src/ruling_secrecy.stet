@@ -35,8 +35,10 @@ pub fn asking_keeps_secrets(
 
   first = try_ask(a, asker, tx, id, moves_seen, lane, typed.0, host_id.0)
   second = try_ask(b, asker, tx, id, moves_seen, lane, typed.1, host_id.1)
+  is_listed_alike = agree_on_word(a, b, typed.0)
   spec applies = agree_on_game(a, b, viewer, id, tx.now)
-    and (asker.id != viewer.id or (typed.0 == typed.1 and host_id.0 == host_id.1))
+    and (asker.id != viewer.id
+      or (typed.0 == typed.1 and host_id.0 == host_id.1 and is_listed_alike))
   proof if (first, second) is (:saved(x), :saved(y)) {
     doubts_keep_stores_alike(a, b, x, y, viewer, tx.now, id)
     prove if applies { agree_on_game(x, y, viewer, id, tx.now) }

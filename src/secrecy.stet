@@ -2,6 +2,7 @@
 //
 // Each takes two duels or two stores that differ only in secrets, and shows that the player gets
 // the same answer from both.
+part list_secrecy
 part move_secrecy
 part ruling_secrecy
 
@@ -83,11 +84,14 @@ pub fn refusals_keep_secrets(
   side: Side,
   lane: Lane,
   word: Word,
+  has_joined: Bool,
 ) -> ProofOnly<Bool> fails nothing {
   claim result
 
-  guesses =
-    (outcome(() => a.check_guess(side, lane, word)), outcome(() => b.check_guess(side, lane, word)))
+  guesses = (
+    outcome(() => a.check_guess(side, lane, word, has_joined)),
+    outcome(() => b.check_guess(side, lane, word, has_joined)),
+  )
   weaves =
     (outcome(() => a.check_weave(side, lane, word)), outcome(() => b.check_weave(side, lane, word)))
   proof_only(

@@ -81,6 +81,18 @@ pub data GameIndexes {
 
 pub GameIndexes is store.Indexes<Text, Game> {
   fn add_keys(edit self, _id: Text, game: Game) {
+    claim if contents(game.duel).ending is none {
+      @under_way.has((game.across_id, game.turn_began))
+        and @under_way.has((game.down_id, game.turn_began))
+    }
+
+    claim every word: Text {
+      @joined.has(word)
+        == ((old @joined).has(word)
+          or adds_to_list(game, :across, word)
+          or adds_to_list(game, :down, word))
+    }
+
     @add_player(game, :across)
     @add_player(game, :down)
     @add_words(game, :across)
@@ -96,10 +108,25 @@ fn GameIndexes.add_player(edit self, game: Game, side: Side) {
 }
 
 fn GameIndexes.add_words(edit self, game: Game, side: Side) {
+  claim every word: Text {
+    @joined.has(word) == ((old @joined).has(word) or adds_to_list(game, side, word))
+  }
+
   duel = game.duel.read_for_index(@joined)
   for lane in lanes {
     if duel.word_for_list(side, lane) is some(word) { @joined.add(word) }
   }
+}
+
+// Whether this side has the word with a host's mark, where both players can read it.
+pub spec fn adds_to_list(game: Game, side: Side, word: Str) -> Bool {
+  duel = contents(game.duel)
+  lanes.any(lane => {
+    duel.sock.thread(side, lane) is some(thread)
+      and thread.word == word
+      and thread.was_doubtful
+      and (thread.payout is not none or duel.ending is not none)
+  })
 }
 
 pub type Reason = Text where it.char_count() <= 200, "Keep the reason to 200 characters."

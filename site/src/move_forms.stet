@@ -7,7 +7,13 @@ import ../../src/moves
 import ../../src/rulings
 import ./clue_sheet { ClueSheet }
 
-pub view WeaveForm(game: OpenGame, joined: [Text], lane: Lane, edit typed: Text, edit host_id: Text) {
+pub view WeaveForm(
+  game: OpenGame,
+  joined: [Text],
+  lane: Lane,
+  edit typed: Text,
+  edit host_id: Text,
+) {
   live side = game.board.mine.side
   live pattern =
     lanes.map(place => Stitch { letter: none, is_showing: lies_on_top(@side, lane, place) })
@@ -76,7 +82,13 @@ view HostPicker(game_id: Text, edit host_id: Text) {
   }
 }
 
-pub view GuessForm(game: OpenGame, joined: [Text], lane: Lane, thread: VisibleThread, edit typed: Text) {
+pub view GuessForm(
+  game: OpenGame,
+  joined: [Text],
+  lane: Lane,
+  thread: VisibleThread,
+  edit typed: Text,
+) {
   live side = game.board.theirs.side
 
   // When one of these joins the list, a new form drops the refusal that said it wasn't there.
