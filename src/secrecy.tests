@@ -7,6 +7,7 @@ import ./main { play }
 import ./people { invite_and_withdraw, invited }
 import ./players { Player, game_between, practice_every_move, spelled }
 import ./standings
+import ./word_list
 
 with scenarios
 
@@ -87,20 +88,37 @@ fn weave(table: Table, word: Word) -> Reply {
   ann.client.post_call(Server.moves.weave(ann.game_id, ann.moves_seen(), table.lane, word))
 }
 
+// Giving up uncovers the word, which then joins the list, so the test doesn't try that.
 test "a word that a host has allowed is as secret as any other" {
   set_time_limit(10m)
   side = each(Side.across, Side.down)
-  two_worlds.run(play, worlds => {
-    (table, host) = (table_with_ann_on(side), signed_in("admin"))
-    _ = worlds.secretly_either(
-      owner: table.ann.client,
-      outsiders: table.outsiders,
-      () => have_allowed(table, host, "STEEK"),
-      () => have_allowed(table, host, "SNOOD"),
-    )
+  two_worlds.run(
+    play,
+    worlds => {
+      (table, host) = (table_with_ann_on(side), signed_in("admin"))
+      _ = worlds.secretly_either(
+        owner: table.ann.client,
+        outsiders: table.outsiders,
+        () => have_allowed(table, host, "STEEK"),
+        () => have_allowed(table, host, "SNOOD"),
+      )
 
-    play_on(table, "STEEL")
-  })
+      look_for(table.bo, "STEEK")
+      play_on(table, "STEEL")
+    },
+    except: ["POST /_calls/moves/give_up"],
+  )
+}
+
+// Bo reads the word list, and tries the word in another game, where a refusal would cost nothing.
+fn look_for(bo: Player, word: Word) {
+  (him, cy) = game_between((bo.client, bo.id), invited("cy"), :clues)
+  him.weave(0, "WOOLY")
+  cy.weave(1, "SPOOL")
+  _ = him.client.send(Server.word_list.joined())
+  _ = him.client.post_call(Server.moves.weave(him.game_id, 2, 1, word))
+  _ = him.client.post_call(Server.moves.guess(him.game_id, 2, 1, word))
+  _ = him.client.post_call(Server.rulings.ask(him.game_id, 2, 1, word, him.host_id()))
 }
 
 fn have_allowed(table: Table, host: TestClient, word: Word) -> Reply {
