@@ -43,7 +43,7 @@ The app is for friends, so anyone can join, and calls have no rate limit.
 ## Other rules that a player would notice
 - A word is five letters from A to Z, in either case.
 - A doubtful spelling is a word to weave that isn't in the word list, which starts as the app's common words.
-- A word that a host has allowed joins the list as soon as it's guessed or its game is over, even if the ruling was made under an older release. It's then like any other listed word, for every member and in every game, and the forms follow without a reload. It stays whatever becomes of its host. A word that was refused, taken back or left unruled doesn't join.
+- A word that a host has allowed joins the list as soon as it's guessed or its game is over, even if the ruling was made under an older release. It's then like any other listed word, for every member and in every game, and the forms follow without a reload, unless the page has been open since before the list could grow. It stays whatever becomes of its host. A word that was refused, taken back or left unruled doesn't join.
 - If a word joins the list while a question about it is with a host, the question stays there. Allowing it weaves it with a host's mark, and refusing it leaves it in the list.
 - A word that was woven by a ruling keeps its mark in that game, and a finished game names those words. One that's woven from the list has no mark.
 - Ruling on a word means reading it, so the weaver chooses whom to ask, by name, from the hosts outside that game who can sign in. If there are several, none is chosen for them. If there's none, they have to keep to the word list.

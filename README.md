@@ -1,6 +1,6 @@
 # Darning with Words
 
-A word duel for two friends and one worn-out sock. One weaves five-letter words across its hole, and the other weaves them down. Each crossing shows one letter and covers the other. On your turn you weave a word or guess one of your rival's, for a point per hidden letter. In a game with clues, a miss says how many of those it had in the right place. A host of your choice rules on a word that isn't in the list. [NOTES.md](NOTES.md) has all the rules.
+A word duel for two friends and one worn-out sock. One weaves five-letter words across its hole, and the other weaves them down. Each crossing shows one letter and covers the other. On your turn you weave a word or guess one of your rival's, for a point per hidden letter. In a game with clues, a miss says how many of those it had in the right place. A host of your choice rules on a word that isn't in the list, and one that they allow joins it for good, once it's been guessed or its game is over. [NOTES.md](NOTES.md) has all the rules.
 
     stet run --watch    # serves it at http://127.0.0.1:8081, and prints the mail with your code to join
     stet test           # needs Node 22.15 or later, and Chromium
@@ -17,12 +17,18 @@ For every mutation, even one that's added later (`State.rules` in src/state.stet
 - A game ends only when neither player has a move, when a player gives up for themselves, or when the one who is waiting claims it after the turn's seven days. Only a move or a turn's first question restarts those days, and nothing backdates them.
 - A host rules on a word within 72 hours of the question or not at all, and the game isn't claimed until a day after that.
 - Only its weaver asks about a doubtful word or takes it back, and each question names a host. Only that person refuses it, and only if they're a host from outside the game.
-- A word that the list's lookup doesn't find is only added to a game by that host, and is the one that was waiting for a ruling in that turn. The lookup is only tested.
+- A word that the list's lookup doesn't find is only added to a game by that host, and is the one that was waiting for a ruling in that turn. Looking up the common words is only tested.
+- A word has a host's mark just if that host wove it, and its mark never changes. No game is removed, and a word that a game has added to the list is never taken back.
 - A game is between the member who sent its challenge and the one who accepted it, with the sides, the length and the kind that were offered. It replaces that challenge, and its kind never changes.
 - Each miss in a game with clues is saved with the clue that was true just before, and no other move has one. It counts as one guess, uncovers nothing, and never changes.
-- In a game with clues, nobody guesses while they've woven fewer words than their rival. A miss is a word that the list's lookup finds, unless it's aimed at a word that's marked as allowed by a host. That the mark is right is only tested.
+- In a game with clues, nobody guesses while they've woven fewer words than their rival. A miss is a word that the list's lookup finds, unless it's aimed at a word that's marked as allowed by a host.
 
 For scoring (src/sock.stet), a guess that's accepted scores just when it's the word, and adds its hidden letters to the guesser's score alone. A clue counts just the places that are hidden, and says in how many of them the guess has the word's letter.
+
+For the word list (src/list_secrecy.stet):
+- The server finds that a word has joined just if some game has it with a host's mark, and it's been guessed there or that game is over.
+- So whether a word has joined doesn't depend on a hidden letter of any game under way, or on any question to a host.
+- A weave or a guess that a game accepts before its word has joined is accepted afterward too, with the same result.
 
 For today's routes:
 - A game is of the kind that was named in accepting it. That the page names the kind that it showed is only tested.
@@ -35,12 +41,12 @@ For the rival's secrets, which are the hidden letters of their unguessed words, 
 - A player's screen is sent each woven letter that isn't secret, and all of them once the game is over. It's sent each side's own score, the game's kind, and every move with its clue as it was saved. Nobody else can open it.
 - A miss tells only that it's wrong and, in a game with clues, its count. Its reply, and the screen and the row afterward, are the same for any hidden letters that give that answer. A right guess uncovers no other word.
 - Whether a guess is refused, and the reason that's given, don't depend on those secrets.
-- A weave tells only its lane, the letters that it puts on show, and whether a host allowed the word, which is to say whether it's in the list.
+- A weave tells only its lane, the letters that it puts on show, and whether it was woven by a ruling, which is to say whether it was in the list.
 - Asking about a word tells the rival only that it isn't in the list, when it's with a host, and the new deadline. They're sent the same whether it was taken back, refused or left unruled.
 - The reply to a player who weaves, asks, takes back, gives up, claims or tries to rule in their own game doesn't depend on those secrets.
 
 Where the proofs stop:
-- Each proof of secrecy is about one of today's routes and one game. None covers timing, or a route that's added later.
+- Each proof of a route's secrecy is about one of today's routes and one game. Those about a reply to a typed word take it as known whether that word has joined the list. None covers timing, or a route that's added later.
 - The rules judge what's saved, so they don't say that it's the word or the lane that the player chose. They cover this build's changes, and not rows that another saved.
 - A question that was saved before weavers chose a host counts as put to every host outside its game.
 - They take Stet's store and sign-in on trust, and say nothing of a call that panics.
@@ -58,6 +64,7 @@ These are checked on every change, and aren't proved. The proved rules are check
 - That fair moves are accepted and saved as they were typed, that every game ends, and who wins. src/duel.tests compares games with clues against a plain model.
 - That a challenge and a rematch have the kind that was chosen, and that a plain game takes any guess that it used to.
 - That a store from before there were clues opens, with plain games and challenges. test/before_clues has one.
+- That the page is sent just the words that have joined, that the routes then accept them as moves and refuse them as questions, and that rulings from an older release count. test/before_joining has such a store.
 - Which hosts a player is offered and may ask, and that another host's try at a ruling tells them nothing.
 - That a word reaches its host's queue, that a later question is accepted while 96 hours are left, and that anyone but a rival can still be disabled.
 - Who may see or call off a challenge, which games the list has, the standings, which names look alike, and accounts.
@@ -68,7 +75,7 @@ A host is trusted to keep a word to themselves. An admin is trusted not to use a
 ## Where things are
 - src/sock.stet and src/duel.stet are the game, and src/board.stet is what a player may see of it. src/state.stet has the saved data, and src/access.stet says who may do what. Run `stet accept` after changing a saved type.
 - site/src/ is the page. It uses Stet's look, dialogs, toasts, combobox, avatars, icons and data table. Games, challenges, rulings and people are cards or plain lists and not data tables, since each is a thing to act on, with no columns to compare. A word's clues are a list too, since their order is fixed, and their letters have to line up with the field even on a phone, where a data table turns into cards. A host is picked from a plain select and not the combobox, since there are only a few.
-- share/word_list.txt has about 3,200 common words, written out for this app. Add any that your hosts are often asked about, but not while one is hidden in a game, since every player is sent the list. Don't take one out while it's hidden in a game with clues, or it couldn't be guessed.
+- share/word_list.txt has about 3,200 common words, written out for this app. The words that hosts allow aren't written there, but are found by an index of the saved games, and src/word_list.stet sends them to the page. You can add to the file, but not while that word is hidden in a game, since every player is sent the list. Don't take one out while it's hidden in a game with clues, or it couldn't be guessed.
 
 ## Putting it online
 The app is for friends. Anyone can join, with a code that's mailed to them, calls have no rate limit, and finished games are kept. So a public site needs joining by invitation, which you set in share/joining.stet. A name can still resemble another, as with a Cyrillic о in place of an o.

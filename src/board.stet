@@ -1,4 +1,4 @@
-// A duel as one of its players may see it. No woven letter reaches a page by any other way.
+// A duel as one of its players may see it. No hidden letter reaches a page by any other way.
 import ../share/grid { Lane, Side, lanes }
 import ../share/kind { Kind }
 import ../share/length { Length }
