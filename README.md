@@ -9,49 +9,62 @@ A word duel for two friends and one worn-out sock. One weaves five-letter words 
 It starts with no settings. To have a host, set ADMIN_EMAIL and ADMIN_PASSWORD. That admin can make others hosts on the People screen, which is needed for the admin's own games.
 
 ## What's proved
-For every mutation, even one that's added later (`State.rules` in src/state.stet):
-- A guess pays only if it's the word, and then pays exactly the number of its letters that were hidden just before. That payout never changes afterward.
-- A woven word is never changed or removed, and a finished game's words, scores and result never change.
-- One change makes at most one move in a game, and the history says truly what it was.
+The proofs are about what the server saves and sends. What the page does with it is only tested. A *marked* word is one that was woven by a host's ruling.
+
+### Rules that every change keeps
+These also hold for any mutation that's added later (`State.rules` in src/state.stet, and src/sock.stet).
+
+Scoring and clues
+- A guess that's accepted scores if it's the word, and not otherwise. The guesser alone scores, a point for each of its letters that was hidden just before. That payout never changes.
+- In a game with clues, each miss is saved with a true clue: how many of the letters that were then hidden it has in the right place. It costs one guess, uncovers nothing, and never changes. No other move has a clue.
+
+Playing
+- A game is between the member who sent its challenge and the one who accepted it, and replaces that challenge. It has the sides, the length and the kind that were offered, and they never change.
 - A player weaves and guesses only for themselves, in their own turn, and within the agreed number of guesses. The turn then goes to their rival, unless the rival has no move.
-- A game ends only when neither player has a move, when a player gives up for themselves, or when the one who is waiting claims it after the turn's seven days. Only a move or a turn's first question restarts those days, and nothing backdates them.
-- A host rules on a word within 72 hours of the question or not at all, and the game isn't claimed until a day after that.
-- Only its weaver asks about a doubtful word or takes it back, and each question names a host. Only that person refuses it, and only if they're a host from outside the game.
-- A word that the list's lookup doesn't find is only added to a game by that host, and is the one that was waiting for a ruling in that turn. Looking up the common words is only tested.
-- A word has a host's mark just if that host wove it, and its mark never changes. No game is removed, and a word that a game has added to the list is never taken back.
-- A game is between the member who sent its challenge and the one who accepted it, with the sides, the length and the kind that were offered. It replaces that challenge, and its kind never changes.
-- Each miss in a game with clues is saved with the clue that was true just before, and no other move has one. It counts as one guess, uncovers nothing, and never changes.
-- In a game with clues, nobody guesses while they've woven fewer words than their rival. A miss is a word that the list's lookup finds, unless it's aimed at a word that's marked as allowed by a host.
+- Moves are made one at a time, and the history says truly what each was.
+- In a game with clues, nobody guesses while they've woven fewer words than their rival. A miss has to be in the word list, unless it's aimed at a marked word.
+- A woven word is never changed, and no word or game is removed. A finished game's words, scores and result never change.
+- A game ends only when neither player has a move, when a player gives up for themselves, or when the one who is waiting claims it after the turn's seven days. Only a move or a turn's first question to a host restarts those days, and nothing backdates them.
 
-For scoring (src/sock.stet), a guess that's accepted scores just when it's the word, and adds its hidden letters to the guesser's score alone. A clue counts just the places that are hidden, and says in how many of them the guess has the word's letter.
+Asking a host
+- Only a word's weaver asks about it or takes it back, and they have to name someone to rule on it.
+- Only that person can allow or refuse it, and only if they're a host from outside the game, within 72 hours of the question.
+- The game can't be claimed in that turn until 96 hours after the question.
+- A word that isn't in the list is woven only by such a ruling, and is the word that was asked about.
+- Every word that's woven by a ruling is marked, and no other is. That never changes.
 
-For the word list (src/list_secrecy.stet):
-- The server finds that a word has joined just if some game has it with a host's mark, and it's been guessed there or that game is over.
-- So whether a word has joined doesn't depend on a hidden letter of any game under way, or on any question to a host.
-- A weave or a guess that a game accepts before its word has joined is accepted afterward too, with the same result.
+### The word list
+These proofs are in src/list_secrecy.stet, and the last is in `State.rules`.
+- The server counts a word as having joined the list when it's marked in some game, and has been guessed there or that game is over. No other word counts.
+- So whether it counts doesn't depend on a hidden letter, or on a question that's with a host.
+- A weave or a guess that a game's rules accept before its word has joined is accepted afterward too, with the same result.
+- A word that has joined never leaves.
 
-For today's routes:
-- A game is of the kind that was named in accepting it. That the page names the kind that it showed is only tested.
-- A question is saved with the word, the lane and the host that were sent. A host's queue has only words that were put to them in the last 72 hours, and none from their own games.
+### Secrets
+Your rival's secrets are the hidden letters of their unguessed words. So is a word that they've asked about and not woven, with which host they asked and that host's reason. These proofs are in src/secrecy.stet and its parts.
+- Until a game is over, the game as you're sent it doesn't depend on those secrets. Nor does its card on your first screen.
+- You're sent every woven letter that isn't secret, and all of them once the game is over. You're also sent each side's score, the game's kind, and every move with its clue. Only its two players can open a game.
+- A miss tells you only that it's wrong and, in a game with clues, its count. A right guess uncovers no other word.
+- Whether your guess is refused, and why, doesn't depend on those secrets. Nor does the reply when you weave, ask, take back, give up, claim or try to rule in your own game.
+- Your rival's weave tells you only its row or column, the letters that it puts on show, and whether it's marked.
+- Your rival's question tells you only that their word wasn't in the list, how long it's with a host, and the new deadline. You're sent the same whether it was taken back, refused or left unruled.
+
+### Other things that today's routes do
+- A game is of the kind that was named in accepting it.
+- A question is saved with the word, the row or column, and the host that were sent.
+- A host's queue has only words that were put to them in the last 72 hours, and none from their own games.
 - Both players are sent the true deadline: a claim by the one who is waiting succeeds from then on, and never before.
 - Nobody disables a person with whom they have a game under way. The compiler checks that no other code disables anyone.
 
-For the rival's secrets, which are the hidden letters of their unguessed words, a word of theirs that's with a host or has come back, which host that was, and their reason (src/secrecy.stet and its two parts):
-- Until a game is over, what its screen is sent doesn't depend on those. Nor does the row that's made for it in the first screen's list. Putting those rows together is only tested.
-- A player's screen is sent each woven letter that isn't secret, and all of them once the game is over. It's sent each side's own score, the game's kind, and every move with its clue as it was saved. Nobody else can open it.
-- A miss tells only that it's wrong and, in a game with clues, its count. Its reply, and the screen and the row afterward, are the same for any hidden letters that give that answer. A right guess uncovers no other word.
-- Whether a guess is refused, and the reason that's given, don't depend on those secrets.
-- A weave tells only its lane, the letters that it puts on show, and whether it was woven by a ruling, which is to say whether it was in the list.
-- Asking about a word tells the rival only that it isn't in the list, when it's with a host, and the new deadline. They're sent the same whether it was taken back, refused or left unruled.
-- The reply to a player who weaves, asks, takes back, gives up, claims or tries to rule in their own game doesn't depend on those secrets.
-
-Where the proofs stop:
-- Each proof of a route's secrecy is about one of today's routes and one game. Those about a reply to a typed word take it as known whether that word has joined the list. None covers timing, or a route that's added later.
-- The rules judge what's saved, so they don't say that it's the word or the lane that the player chose. They cover this build's changes, and not rows that another saved.
+### Where the proofs stop
+- A game's screen is also sent the words that have joined, and the hosts that you can ask. That these give away no secret is only tested, and so is putting the first screen's cards together into a list.
+- Looking up the common words is only tested. The proofs take its answer as right.
+- Each proof of a route's secrecy is about one of today's routes and one game. A reply may tell you whether the word that you typed has joined the list. No proof covers timing, or a route that's added later.
+- The rules judge what's saved, so they don't say that a fair move is accepted, or that it's the one that the player chose. They don't cover what an older release saved.
 - A question that was saved before weavers chose a host counts as put to every host outside its game.
-- They take Stet's store and sign-in on trust, and say nothing of a call that panics.
+- The proofs take Stet's store and sign-in on trust, and say nothing of a call that panics.
 
-The compiler also checks that only the rules, the games' indexes and two functions in src/access.stet can open a saved game or a doubtful word, and that no change skips the rules' proofs.
+The compiler also checks that no change skips the rules' proofs, and that only the rules, the games' indexes and two functions in src/access.stet can open a saved game or a doubtful word. Those two functions give both sides' words to any route that calls them, so a new route needs its own proof of secrecy.
 
 ## What's checked at run time
 These are checked on every change, and aren't proved. The proved rules are checked then too.
@@ -62,7 +75,7 @@ These are checked on every change, and aren't proved. The proved rules are check
 ## What's only tested
 - That no other route gives away a secret, and nor does the list of games as a whole. src/secrecy.tests and src/access.tests play scenes with two different secrets, for each side, and compare the replies.
 - That fair moves are accepted and saved as they were typed, that every game ends, and who wins. src/duel.tests compares games with clues against a plain model.
-- That a challenge and a rematch have the kind that was chosen, and that a plain game takes any guess that it used to.
+- That a challenge and a rematch have the kind that was chosen, that the page accepts the kind that it showed, and that a plain game takes any guess that it used to.
 - That a store from before there were clues opens, with plain games and challenges. test/before_clues has one.
 - That the page is sent just the words that have joined, that the routes then accept them as moves and refuse them as questions, and that rulings from an older release count. test/before_joining has such a store.
 - Which hosts a player is offered and may ask, and that another host's try at a ruling tells them nothing.
