@@ -27,6 +27,6 @@ I saw each of these happen. Each may be as you want it, but could hurt a player.
 - **Is a host trusted not to plant a word?** Hal allows QZXJK in a game between two other accounts, which could be his own, and it ends. He then weaves QZXJK against Ann, with no ruling and no mark, and no screen lists the words that have joined. README.md trusts a host only to keep a word to themselves.
 - **May an admin take away their rival's host?** Bo, playing the admin, asks Hal about EMOJI. The admin sees that a word is with a host, and demotes Hal. Nobody can then allow it, and Bo has no host to ask.
 - **Should a player be warned about using one allowed word in two games?** Bo has ADIEU hidden by a ruling against both Ann and Cy. Cy gives up, and Ann's page is then sent ADIEU as a new word in the list, while it's still hidden in her game.
-- **Is the wait before a word joins all right?** This is NOTES.md's open question. A word that was allowed in a game that both players then left still hadn't joined after 20 days, and nothing will make it join unless one of them comes back.
+- **Is the wait before a word joins all right?** This is NOTES.md's open question. A word that was allowed in a game that both players then left still hadn't joined after 20 days. Unless one of them comes back, it needs another ruling.
 - **Should more names be refused?** "Bо" with a Cyrillic о is accepted beside "Bo", as README.md warns, and "IŞIK" beside "Işık". So is "You", and whoever loses to that member reads "You won" at the top of the game.
 - **Should a refused word's lane stay picked?** Bo asks about a word for column 4, and studies one of Ann's words while he waits. After the refusal his form is for column 1, so a word that he types without looking goes there.
