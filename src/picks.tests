@@ -1,9 +1,9 @@
 // Picking a lane on the sock, where every square belongs to two of them.
 import test_tabs { BrowserTab, css }
 import server/scenarios
-import ../share/grid { Lane, lanes }
+import ../share/grid { Lane, Side, lane_name, lanes }
 import ./main { play }
-import ./players { Player, after_the_opening, spelled }
+import ./players { Player, after_the_opening, new_game, spelled }
 
 with scenarios
 
@@ -71,5 +71,63 @@ test "a picked row keeps its word where a column crosses it, and that column can
     expect heading(tab) == "Weave a word into row 4" and tab.value("Your word") == "wooly"
     touch(tab, :desktop, square(2, 0))
     expect heading(tab) == "Guess column 1 for 5 points"
+  })
+}
+
+// ## Every square, with every pick
+
+// The lanes that each player has woven below. They can guess those, and weave the others.
+const woven: List<Lane> = [0, 3]
+
+fn player_with_both_moves(side: Side) -> Player {
+  (ann, bo) = new_game(:plain)
+  ann.weave(0, "SHEEP")
+  bo.weave(0, "DARNS")
+  ann.weave(3, "KNITS")
+  bo.weave(3, "WEAVE")
+  if side is :across { return ann }
+  ann.guess(0, "BARNS")
+  bo
+}
+
+fn is_for(tab: BrowserTab, side: Side, lane: Lane) -> Bool {
+  heading(tab).contains(lane_name(side, lane))
+}
+
+test "a square keeps the pick if it's on that lane, and else picks a word to guess before a lane"
+    with test_tabs {
+  set_time_limit(2m)
+  (device, mine): (Device, Side) = (each(:desktop, :phone), each(:across, :down))
+  (side, lane) = each((mine, 1), (mine.other(), 3))
+  play(() => {
+    tab = open_on(device, player_with_both_moves(mine))
+    (button, field) = (css(".rack.{side.name} .lane:nth-of-type({lane + 1})"), css(".move input"))
+    tab.click(button)
+    tab.type(field, "wooly")
+    for my_lane in lanes {
+      for their_lane in lanes {
+        (x, y) = if mine is :across {
+          square(my_lane, their_lane)
+        } else {
+          square(their_lane, my_lane)
+        }
+
+        if lane == (if side == mine { my_lane } else { their_lane }) {
+          for offset in [-29.0, 0.0, 29.0] {
+            touch(tab, device, (x + offset, y + offset))
+            expect is_for(tab, side, lane) and tab.value(field) == "wooly"
+          }
+        } else if woven.has(their_lane) or not woven.has(my_lane) {
+          touch(tab, device, (x, y))
+          expect if woven.has(their_lane) {
+            is_for(tab, mine.other(), their_lane)
+          } else {
+            is_for(tab, mine, my_lane)
+          }
+
+          tab.click(button)
+        }
+      }
+    }
   })
 }
