@@ -57,6 +57,7 @@ The app is for friends, so anyone can join, and calls have no rate limit.
 - A game or a challenge from before there were clues is plain, and so is a challenge that doesn't say. A page that has been open since then can't show the kind, so it has to be reloaded to accept a challenge with clues.
 - In a game with clues, a miss is told how many of the word's hidden letters it has in the right place, out of how many are hidden, as in "2 of 3". Hidden means what it does for scoring. A clue uncovers nothing, and the app never marks a hidden letter as right or wrong, or fills one in.
 - Both players see each clue with its guess among the moves, during the game and after it. Whenever a player is offered no guess, they can still pick any of their rival's words to study its clues.
+- A click or tap on the lane that's already picked on the sock changes nothing. Where two other lanes cross, it picks the rival's word.
 - A game with clues opens on the word that the player last missed, if they can still guess it or study it.
 - A guess that contradicts a letter on the sock, or was already tried on that word, is refused and costs nothing.
 - In a game with clues, so is a guess that isn't in the word list, unless the word that it's aimed at has a host's mark. In a plain game, a guess needn't be in the list.

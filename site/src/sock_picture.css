@@ -16,7 +16,7 @@ text { text-anchor: middle; dominant-baseline: central; font-weight: 700 }
 
 .choice { fill: transparent; stroke-width: 4; cursor: pointer }
 .choice:hover { fill: #fff2 }
-.choice.chosen { fill: #ffd76a22; stroke: #f5b921; pointer-events: none }
+.choice.chosen { fill: #ffd76a22; stroke: #f5b921; cursor: default }
 
 @media (prefers-reduced-motion: no-preference) {
   .yarn { animation: pull-through 0.5s ease-out }

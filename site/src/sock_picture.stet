@@ -31,7 +31,8 @@ const square = 62
 
 fn middle(lane: Lane) -> Int { lane * square + square / 2 }
 
-// A click on a lane is a shortcut. The lists of words have the same choices as buttons.
+// A click on a lane is a shortcut. The lists of words have the same choices as buttons. A click on the
+// chosen lane does nothing, and leaves the focus in the field that's being typed in.
 pub view SockPicture(
   woven: [Spot],
   showing: [Crossing],
@@ -52,7 +53,8 @@ pub view SockPicture(
         <Along spot={spot}><Yarn/></Along>
       }
       for crossing in showing key crossing { <TopStitch crossing={crossing}/> }
-      for spot in choices key spot {
+      // The chosen lane lies on top, so that a click on it can't pick one that crosses it.
+      for spot in choices.sorted_by(spot => chosen == spot) key spot {
         <Along spot={spot}>
           <rect
             class="choice"
@@ -64,7 +66,8 @@ pub view SockPicture(
             width="400"
             height="58"
             rx="24"
-            on.click={on.choose(spot)}
+            on.mousedown={if chosen == spot { event.prevent_default() }}
+            on.click={if chosen != spot { on.choose(spot) }}
           />
         </Along>
       }
