@@ -4,7 +4,7 @@ import server/scenarios { wait }
 import ./account { signed_in }
 import ./main { play }
 import ./people { id_of, invited }
-import ./players { new_game, queue_of }
+import ./players { game_between, new_game, queue_of }
 
 with scenarios
 
@@ -45,5 +45,70 @@ test "a host who was demoted before the form offered them needs no choice" with 
     expect anns.is_visible("It will go to Admin, and nobody else will see it.")
     anns.click("Ask the host")
     expect queue_of(admin) == ["CAULK"]
+  })
+}
+
+// ## Any changes, in any order
+
+type HostName = hal | ivy
+
+// `toggle` makes a member a host, or a host a member.
+type Step = toggle(HostName) | choose(HostName)
+
+const all_steps: List<Step> = [:toggle(:hal), :toggle(:ivy), :choose(:hal)]
+
+test "a word goes to the host who was chosen or the only one offered, and else to nobody"
+    with test_tabs {
+  set_time_limit(2m)
+  first_hosts = HostName.all[..each(0..=2)]
+  steps = [each(0..3), each(0..3), each(0..3)].map(i => all_steps[i])
+  play(() => {
+    // The admin is her rival, and so is never offered.
+    admin = signed_in("admin")
+    (ann, _) = game_between(invited("ann"), (admin, id_of(admin, "admin")))
+    ids = HostName.all.map(
+      host => invited(host.name, if first_hosts.has(host) { :host } else { :member }).1
+    )
+
+    anns = ann.open_game()
+    anns.type("Your word", "caulk")
+    var hosts: List<HostName> = first_hosts, offered = Set.of(first_hosts)
+    var due = if first_hosts is [only] { some(only) } else { none }, is_chosen = false
+    for i, step in steps {
+      match step {
+        :toggle(host) if hosts.has(host) => {
+          admin.send(Server.people.set_role(ids[Int(host)], :member))
+          hosts.retain(other => other != host)
+          wait(5s)
+          if due == host {
+            (due, is_chosen) = (none, false)
+            expect says_is_gone(anns, host.name)
+          }
+        }
+        :toggle(host) => {
+          admin.send(Server.people.set_role(ids[Int(host)], :host))
+          hosts.push(host)
+          if offered.add(host) and not is_chosen {
+            due = if offered.size == 1 { host } else { none }
+          }
+
+          wait(5s)
+          expect not says_is_gone(anns, host.name)
+        }
+        :choose(host) => if hosts.has(host) and due != host {
+          anns.type("Host to ask", ids[Int(host)])
+          (due, is_chosen) = (host, true)
+        }
+      }
+
+      // Neither another lane nor another word makes the form forget.
+      expect anns.value("Your word") == "caulk"
+      anns.click("row {i + 2}, empty")
+      for word in ["sheep", "caulk"] { anns.type("Your word", word) }
+      if due is none or i == steps.size - 1 { anns.click("Ask the host") }
+      if due is none { expect ann.game().doubt is none }
+    }
+
+    expect ann.game().doubt?.host == due.map(host => Text(host.name))
   })
 }
