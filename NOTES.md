@@ -9,6 +9,7 @@ Secrets
 - A square shows a letter only when both of its threads are there, and then only the top one.
 - A miss tells me nothing of the hidden letters but that it's wrong and, in a game with clues, its one count. A refusal tells me nothing of them.
 - Until it's woven, a word that I ask about is sent to nobody but me and the host I chose, unless it was saved before weavers chose (see below). My rival is never sent the host's reason either, though they may learn that the word isn't in the list.
+- A word that I ask about goes only to the host whom I chose, or to the only one I was offered.
 - The word list tells nobody anything of a word that's still hidden.
 - Only its two players can open a game.
 
@@ -47,6 +48,7 @@ The app is for friends, so anyone can join, and calls have no rate limit.
 - If a word joins the list while a question about it is with a host, the question stays there. Allowing it weaves it with a host's mark, and refusing it leaves it in the list.
 - A word that was woven by a ruling keeps its mark in that game, and a finished game names those words. One that's woven from the list has no mark.
 - Ruling on a word means reading it, so the weaver chooses whom to ask, by name, from the hosts outside that game who can sign in. If there are several, none is chosen for them. If there's none, they have to keep to the word list.
+- If the host who was chosen, or whom the form named, is no longer offered, the form says so and keeps the word. It sends nothing until its weaver chooses again, even if one host is left or that host is restored. Once a form has offered more than one host, it always needs a choice. A form starts afresh with each turn, after a reload, and when a word comes back.
 - If a word's host is demoted or disabled, it passes to nobody, and its weaver's screen still names them. If they're restored while it waits, it's in their queue again.
 - A question that was saved before weavers chose a host counts as its turn's first. Any host outside its game can see it and rule on it, within its 72 hours.
 - Across lies on top in 13 of the 25 squares: the corners, the center, and alternately from there. Across also goes first. The challenger picks a side, and a rematch swaps them.

@@ -230,7 +230,9 @@ test "when the hosts change under an open form, a word goes only to the one that
 
     ivy.send(Server.people.set_role(id_of(ivy, "admin"), :member))
     wait(5s)
-    expect anns.is_visible("It will go to ivy, and nobody else will see it.")
+    anns.click("Ask the host")
+    expect anns.texts(css("option")) == ["Choose a host", "ivy"] and ann.game().doubt is none
+    anns.type("Host to ask", id_of(ivy, "ivy"))
     anns.click("Ask the host")
     expect queue_of(ivy) == ["CAULK"]
   })

@@ -6,13 +6,14 @@ import ../../src/games { OpenGame }
 import ../../src/moves
 import ../../src/rulings
 import ./clue_sheet { ClueSheet }
+import ./host_choice { HostChoice }
 
 pub view WeaveForm(
   game: OpenGame,
   joined: [Text],
   lane: Lane,
   edit typed: Text,
-  edit host_id: Text,
+  edit host_choice: HostChoice,
 ) {
   live side = game.board.mine.side
   live pattern =
@@ -42,27 +43,45 @@ pub view WeaveForm(
       }
     </p>
     if is_doubtful(@typed, joined) {
-      <HostPicker game_id={game.id} host_id={edit @host_id}/>
+      <HostPicker game_id={game.id} host_choice={edit @host_choice}/>
       <div><button class="primary">"Ask the host"</button></div>
     }
   </form>
 }
 
-// With several hosts there's no default, since whoever is asked reads the word.
-view HostPicker(game_id: Text, edit host_id: Text) {
+view HostPicker(game_id: Text, edit host_choice: HostChoice) {
   live offered = Server.rulings.hosts(game_id)
+  live choice = @offered.map(hosts => @host_choice.among(hosts))
 
-  hosts = @offered else return
+  task remember {
+    restart on @offered
 
-  if hosts.size > 1 {
+    if @choice is some(choice) { @host_choice = choice }
+  }
+
+  (some(hosts), some(current)) = (@offered, @choice) else return
+
+  if current is :lost(host) {
+    <p class="alert warning" role="alert">"{host.name} can't be asked any more."</p>
+  }
+  if current is :only(host) {
+    <input type="hidden" name="host_id" value={host.id}/>
+    <p class="hint">"It will go to {host.name}, and nobody else will see it."</p>
+  } else if hosts.is_empty() {
+    <input type="hidden" name="host_id" value=""/>
+    <p class="hint">"There's no host outside this game to ask, so choose a word from the list."</p>
+  } else {
     <div>
       <label>
         "Host to ask"
         <select
           name="host_id"
           required
-          value={@host_id}
-          on.change={@host_id = value}
+          value={current.host_id() else ""}
+          on.change={
+            picked = hosts.first_where(host => host.id == value)
+            @host_choice = if picked is some(host) { :chosen(host) } else { :unmade }
+          }
           data-never-store=""
         >
           <option value="">"Choose a host"</option>
@@ -70,15 +89,6 @@ view HostPicker(game_id: Text, edit host_id: Text) {
         </select>
       </label>
     </div>
-  } else {
-    <input type="hidden" name="host_id" value={hosts.first()?.id else ""}/>
-    <p class="hint">
-      if hosts is [only] {
-        "It will go to {only.name}, and nobody else will see it."
-      } else {
-        "There's no host outside this game to ask, so choose a word from the list."
-      }
-    </p>
   }
 }
 

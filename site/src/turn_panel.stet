@@ -5,6 +5,7 @@ import ../../src/games { OpenGame }
 import ../../src/rulings
 import ./clue_sheet { ClueSheet }
 import ./history { describe }
+import ./host_choice { HostChoice }
 import ./move_forms { GuessForm, WeaveForm }
 import ./sock_picture { Spot }
 
@@ -63,10 +64,11 @@ pub view TurnPanel(game: OpenGame, joined: [Text], chosen: Spot?, studied: Spot?
   </div>
 }
 
-// Each lane gets a new form, so that its field takes the focus. What's typed outlasts those.
+// Each lane gets a new form, so that its field takes the focus. What's typed or chosen outlasts
+// those.
 view MoveForm(game: OpenGame, joined: [Text], spot: Spot) {
   var word = ""
-  var host_id = ""
+  var host_choice = HostChoice.none_offered
   var guesses: List<Text> = lanes.map(_ => "")
 
   if spot.side == game.board.mine.side {
@@ -75,7 +77,7 @@ view MoveForm(game: OpenGame, joined: [Text], spot: Spot) {
       joined={joined}
       lane={spot.lane}
       typed={edit @word}
-      host_id={edit @host_id}
+      host_choice={edit @host_choice}
       key={spot.lane}
     />
   } else if game.board.theirs.threads[spot.lane] is some(thread) {
