@@ -1,0 +1,73 @@
+// What the game's screen shows of a word that was woven by a host's ruling.
+import test_tabs { BrowserTab, css }
+import server/scenarios { becomes_true }
+import ../share/kind { Kind }
+import ./main { play }
+import ./people { invited }
+import ./players { Player, new_game }
+import ./rulings
+
+with scenarios
+
+const meaning = "Allowed by a host"
+const warning = "A host allowed this word, so it may not be in the word list."
+
+// Hal has allowed Ann's CAULK for row 1, and it's Bo's turn.
+fn after_caulk(kind: Kind) -> (Player, Player) {
+  ((ann, bo), (hal, _)) = (new_game(kind), invited("hal", :host))
+  ann.ask(0, "CAULK", "hal")
+  hal.send(Server.rulings.allow(ann.game_id, "CAULK"))
+  (ann, bo)
+}
+
+// The lanes that have a mark, as a screen reader reads them.
+fn marked(tab: BrowserTab) -> List<Text> {
+  var found = List<Text>()
+  for side in ["across", "down"] {
+    for number in 1..=5 {
+      lane = ".rack.{side} .lane:nth-of-type({number})"
+      if tab.is_visible(css("{lane} .mark")) { found.push(tab.name_of(css(lane))) }
+    }
+  }
+
+  found
+}
+
+test "both players see a host's mark, and whoever studies the word is warned" with test_tabs {
+  kind: Kind = each(:clues, :plain)
+  play(() => {
+    (ann, bo) = after_caulk(kind)
+    (anns, bos) = (ann.open_game(), bo.open_game())
+    expect marked(anns) == ["row 1, C A U L K, worth 5, allowed by a host"]
+    expect marked(bos) == ["row 1, ? ? ? ? ?, worth 5, allowed by a host"]
+    expect anns.is_visible(meaning) and bos.is_visible(meaning)
+
+    bos.click("row 1, ? ? ? ? ?, worth 5, allowed by a host")
+    expect bos.is_visible(warning)
+    expect not bos.has_text(css("main"), "hal")
+    expect ["CAULK", "\"C\"", "\"A\"", "\"U\"", "\"L\"", "\"K\""].all(
+      secret => not bos.received_text().contains(secret)
+    )
+
+    bo.weave(0, "DARNS")
+    expect becomes_true(
+      5s,
+      () => bos.is_visible("Waiting for ann") and anns.is_visible("Your turn"),
+    )
+    expect marked(anns) == ["row 1, C A U L K, worth 4, allowed by a host"]
+    expect marked(bos) == ["row 1, C ? ? ? ?, worth 4, allowed by a host"]
+  })
+}
+
+test "on a phone, the mark fits between its word and the lane's end" with test_tabs {
+  play(() => {
+    tab = after_caulk(each(:clues, :plain)).1.open_game()
+    tab.resize(390, 800)
+    row = ".rack.across .lane:nth-of-type(1)"
+    (lane, mark) = (tab.bounding_box(css(row)), tab.bounding_box(css("{row} .mark")))
+    expect mark.width >= 12.0 and mark.x + mark.width <= lane.x + lane.width
+    expect lane.y <= mark.y and mark.y + mark.height <= lane.y + lane.height
+    expect not tab.bounding_boxes(css("{row} .tile, {row} .worth")).any(box => box.overlaps(mark))
+    expect not tab.overflows_horizontally(css("html"))
+  })
+}
