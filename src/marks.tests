@@ -1,7 +1,10 @@
 // What the game's screen shows of a word that was woven by a host's ruling.
 import test_tabs { BrowserTab, css }
-import server/scenarios { becomes_true }
+import server/scenarios { becomes_true, wait }
+import ../share/grid { Side, lane_name }
 import ../share/kind { Kind }
+import ../share/words { Word }
+import ./account { signed_in }
 import ./main { play }
 import ./people { invited }
 import ./players { Player, new_game }
@@ -69,5 +72,65 @@ test "on a phone, the mark fits between its word and the lane's end" with test_t
     expect lane.y <= mark.y and mark.y + mark.height <= lane.y + lane.height
     expect not tab.bounding_boxes(css("{row} .tile, {row} .worth")).any(box => box.overlaps(mark))
     expect not tab.overflows_horizontally(css("html"))
+  })
+}
+
+// ## At every point of a game
+
+// Checks a screen against the names of the lanes that were woven by a ruling, and of those whose
+// words are still hidden.
+fn check_marks(tab: BrowserTab, ruled: [Text], hidden: [Text]) {
+  expect marked(tab).map(label => Text(label.cut(',').0)).sorted() == ruled.sorted()
+  expect tab.is_visible(meaning) == not ruled.is_empty()
+  for side in Side.all {
+    for lane in 0..2 {
+      (name, button) =
+        (lane_name(side, lane), css(".rack.{side.name} .lane:nth-of-type({lane + 1})"))
+      expect tab.name_of(button).ends_with("allowed by a host") == ruled.has(name)
+      if tab.is_enabled(button) and not tab.name_of(button).ends_with("empty") {
+        tab.click(button)
+        expect tab.count(css("p", text: warning)) == (if hidden.has(name) { 1 } else { 0 })
+      }
+    }
+  }
+}
+
+test "after every move, just the words that a host allowed have a mark, on both screens"
+    with test_tabs {
+  set_time_limit(2m)
+  kind: Kind = each(:clues, :plain)
+  words: List<Word> = [each("CAULK", "SHEEP"), each("STEEK", "DARNS"), "WOOLY", "QZXJK"]
+  play(() => {
+    ((ann, bo), host) = (new_game(kind), signed_in("admin"))
+    (anns, bos) = (ann.open_game(), bo.open_game())
+    var ruled = List<Text>()
+    for turn, word in words {
+      (player, side, lane) = if turn % 2 == 0 {
+        (ann, Side.across, turn / 2)
+      } else {
+        (bo, Side.down, turn / 2)
+      }
+
+      if word is "CAULK" | "STEEK" | "QZXJK" {
+        player.ask(lane, word)
+        host.send(Server.rulings.allow(player.game_id, word))
+        ruled.push(lane_name(side, lane))
+      } else {
+        player.weave(lane, word)
+      }
+
+      wait(5s)
+      for tab in [anns, bos] { check_marks(tab, ruled, ruled) }
+    }
+
+    ann.guess(1, "QZXJK")
+    wait(5s)
+    for tab in [anns, bos] {
+      check_marks(tab, ruled, ruled.filter(name => name != "column 2"))
+    }
+
+    bo.give_up()
+    wait(5s)
+    for tab in [anns, bos] { check_marks(tab, ruled, []) }
   })
 }
