@@ -47,6 +47,7 @@ The app is for friends, so anyone can join, and calls have no rate limit.
 - A word that a host has allowed joins the list as soon as it's guessed or its game is over, even if the ruling was made under an older release. It's then like any other listed word, for every member and in every game, and the forms follow without a reload, unless the page has been open since before the list could grow. It stays whatever becomes of its host. A word that was refused, taken back or left unruled doesn't join.
 - If a word joins the list while a question about it is with a host, the question stays there. Allowing it weaves it with a host's mark, and refusing it leaves it in the list.
 - A word that was woven by a ruling keeps its mark in that game, and a finished game names those words. One that's woven from the list has no mark.
+- The mark is a gavel beside the word, in both players' lists, and names no host. Whoever guesses or studies a marked word that's still hidden is told that it may not be in the list.
 - Ruling on a word means reading it, so the weaver chooses whom to ask, by name, from the hosts outside that game who can sign in. If there are several, none is chosen for them. If there's none, they have to keep to the word list.
 - If the host who was chosen, or whom the form named, is no longer offered, the form says so and keeps the word. It sends nothing until its weaver chooses again, even if one host is left or that host is restored. Once a form has offered more than one host, it always needs a choice. A form starts afresh with each turn, after a reload, and when a word comes back.
 - If a word's host is demoted or disabled, it passes to nobody, and its weaver's screen still names them. If they're restored while it waits, it's in their queue again.

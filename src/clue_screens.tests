@@ -160,7 +160,7 @@ test "on a phone, the form fits with the last five of 24 clues, lined up with th
   play(() => {
     tab = after_24_misses().open_game()
     tab.resize(390, 800)
-    tab.click("column 1, ? ? ? ? ?, worth 5")
+    tab.click("column 1, ? ? ? ? ?, worth 5, allowed by a host")
     expect tab.count(css(".miss")) == 24 and not tab.overflows_horizontally(css(".turn"))
     (form, fifth_last) = (tab.bounding_box(css(".move")), tab.bounding_boxes(css(".miss"))[19])
     (top, bottom) = room_between_bars(tab)

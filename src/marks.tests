@@ -132,5 +132,7 @@ test "after every move, just the words that a host allowed have a mark, on both 
     bo.give_up()
     wait(5s)
     for tab in [anns, bos] { check_marks(tab, ruled, []) }
+    expect anns.is_visible("A host allowed this word, and it has joined the word list.")
+      == (kind is :clues)
   })
 }

@@ -7,6 +7,8 @@ import ../../src/sock { Clue }
 import ./history { tally }
 import ./sock_picture { Spot, woven_spots }
 
+pub const may_be_unlisted = "A host allowed this word, so it may not be in the word list."
+
 pub data Miss { key word: Word, clue: Clue }
 
 // The oldest comes first.
@@ -32,7 +34,8 @@ pub fn last_clued(game: OpenGame) -> Spot? {
   Spot { side: side.other(), lane: miss.lane }
 }
 
-pub view ClueSheet(game: OpenGame, lane: Lane) {
+// The form for a guess explains a host's mark by itself.
+pub view ClueSheet(game: OpenGame, lane: Lane, explains_mark: Bool = true) {
   live side = game.board.theirs.side
   live misses = clues_for(game, lane)
 
@@ -40,6 +43,15 @@ pub view ClueSheet(game: OpenGame, lane: Lane) {
 
   <div class="clue-sheet {@side.name}">
     <h2>"Clues for {lane_name(@side, lane)}"</h2>
+    if explains_mark and thread.was_doubtful {
+      <p class="key">
+        if thread.payout is none and game.board.ending is none {
+          {may_be_unlisted}
+        } else {
+          "A host allowed this word, and it has joined the word list."
+        }
+      </p>
+    }
     <ClueLines stitches={thread.stitches} misses={@misses}/>
   </div>
 }

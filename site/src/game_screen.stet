@@ -101,7 +101,7 @@ view Game(game: OpenGame, joined: [Text]) {
           on.choose={pick(value)}
         />
       </div>
-      <Legend/>
+      <Legend hands={[@mine, @theirs]}/>
       if game.board.ending is none {
         <TurnPanel game={game} joined={joined} chosen={@chosen} studied={@studied}/>
         <WaysOut game={game}/>

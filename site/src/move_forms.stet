@@ -5,7 +5,7 @@ import ../../src/board { Stitch, VisibleThread }
 import ../../src/games { OpenGame }
 import ../../src/moves
 import ../../src/rulings
-import ./clue_sheet { ClueSheet }
+import ./clue_sheet { ClueSheet, may_be_unlisted }
 import ./host_choice { HostChoice }
 
 pub view WeaveForm(
@@ -114,7 +114,7 @@ pub view GuessForm(
   >
     // These come first, so that the newest stay beside the rest of the form however many there are.
     if game.board.kind is :clues and not thread.misses.is_empty() {
-      <ClueSheet game={game} lane={lane}/>
+      <ClueSheet game={game} lane={lane} explains_mark={false}/>
     }
     <h2>"Guess {lane_name(@side, lane)} for {thread.worth} points"</h2>
     <div class="row">
@@ -123,7 +123,7 @@ pub view GuessForm(
     </div>
     <p class="hint" role="status">
       if thread.was_doubtful {
-        "A host allowed this word, so it may not be in the word list."
+        {may_be_unlisted}
       } else if is_doubtful(@typed, joined) {
         "Check your spelling. That isn't in the word list, and this word is."
       } else {

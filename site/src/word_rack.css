@@ -30,6 +30,8 @@ h2 { margin: 0; font-size: 1.05rem; color: var(--yarn-text); overflow: hidden; t
 .tile.showing { background: var(--yarn); color: white }
 .tile.unwoven { background: none; border: 1.5px dashed color-mix(in oklab, var(--yarn-text) 35%, transparent) }
 
+.beside { display: grid; justify-items: end; line-height: 1.1 }
+.mark { width: 1rem; height: 1rem; color: var(--foreground) }
 .worth { color: var(--muted-foreground); font-size: 0.8rem; text-align: end; white-space: nowrap }
 .worth.paid { color: light-dark(#22703a, #7fd39a); font-size: 0.95rem; font-weight: 700 }
 

@@ -1,4 +1,5 @@
 // One side's five words, letter by letter, with what each is worth.
+import icons { Icon }
 import ../../share/grid { Lane, lane_name, lanes }
 import ../../src/board { Hand, VisibleThread }
 import ./sock_picture { Spot }
@@ -40,17 +41,25 @@ view Letters(thread: VisibleThread) {
   for place, stitch in thread.stitches key place {
     <span class="tile" class.showing={stitch.is_showing}>"{stitch.letter else '?'}"</span>
   }
-  if thread.payout is some(points) {
-    <span class="worth paid">"✓ {points}"</span>
-  } else {
-    <span class="worth">"{thread.worth} pts"</span>
-  }
+  <span class="beside">
+    if thread.was_doubtful { <Mark/> }
+    if thread.payout is some(points) {
+      <span class="worth paid">"✓ {points}"</span>
+    } else {
+      <span class="worth">"{thread.worth} pts"</span>
+    }
+  </span>
 }
 
-pub view Legend() {
+view Mark() {<Icon class="mark" name={icons.gavel}/>}
+
+pub view Legend(hands: [Hand]) {
   <p class="legend">
     <span><span class="tile showing"></span>"Shows on the sock"</span>
     <span><span class="tile"></span>"Hidden, and worth a point"</span>
+    if hands.any(hand => hand.threads.any(thread => thread?.was_doubtful == true)) {
+      <span><Mark/>"Allowed by a host"</span>
+    }
   </p>
 }
 
@@ -58,8 +67,9 @@ fn read_aloud(hand: Hand, lane: Lane) -> Text {
   name = lane_name(hand.side, lane)
   thread = hand.threads[lane] else return "{name}, empty"
   letters = thread.stitches.map(stitch => "{stitch.letter else '?'}").join(" ")
+  mark = if thread.was_doubtful { ", allowed by a host" } else { "" }
   match thread.payout {
-    some(points) => "{name}, {letters}, guessed for {points}"
-    none => "{name}, {letters}, worth {thread.worth}"
+    some(points) => "{name}, {letters}, guessed for {points}{mark}"
+    none => "{name}, {letters}, worth {thread.worth}{mark}"
   }
 }
