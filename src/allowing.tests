@@ -1,0 +1,67 @@
+// A host's confirming of a word, while their queue changes.
+import test_tabs { BrowserTab, css }
+import server/scenarios { TestClient, wait }
+import ./main { play }
+import ./people { invited }
+import ./players { Player, game_between, new_game, queue_of }
+
+with scenarios
+
+// Ann has asked Hal about CAULK, and then Cy has asked him about QZXJK.
+fn queue_of_two() -> (TestClient, Player, Player) {
+  (hal, _) = invited("hal", :host)
+  ((ann, _), (cy, _)) = (new_game(:clues), game_between(invited("cy"), invited("di"), :clues))
+  ann.ask(0, "CAULK", "hal")
+  wait(1s)
+  cy.ask(0, "QZXJK", "hal")
+  (hal, ann, cy)
+}
+
+fn middle_of(tab: BrowserTab, target: Str) -> (F64, F64) {
+  box = tab.bounding_box(target)
+  (box.x + box.width / 2.0, box.y + box.height / 2.0)
+}
+
+// Presses whatever is at this point of the window.
+fn press_at(tab: BrowserTab, point: (F64, F64)) {
+  page = tab.bounding_box(css("html"))
+  tab.point_at(css("html"), point.0 - page.x, point.1 - page.y)
+  tab.pointer_down()
+  tab.pointer_up()
+}
+
+test "allowing asks first, and a second press on the same spot allows nothing more" with test_tabs {
+  (width, button) = (each(1280, 390), each("Allow CAULK", "Yes, allow it"))
+  play(() => {
+    (hal, ann, cy) = queue_of_two()
+    tab = hal.open_tab("/rulings")
+    tab.resize(width, 800)
+    var spot = middle_of(tab, "Allow CAULK")
+    tab.click("Allow CAULK")
+    expect queue_of(hal) == ["CAULK", "QZXJK"]
+    expect tab.has_text(css("dialog"), "Allow CAULK?") and tab.has_text(css("dialog"), "for good")
+    tab.click("Cancel")
+    expect queue_of(hal) == ["CAULK", "QZXJK"]
+
+    tab.click("Allow CAULK")
+    if button == "Yes, allow it" { spot = middle_of(tab, button) }
+    tab.click("Yes, allow it")
+    wait(700ms)
+    press_at(tab, spot)
+    wait(5s)
+    expect ann.moves_seen() == 1 and cy.moves_seen() == 0 and queue_of(hal) == ["QZXJK"]
+  })
+}
+
+test "confirming a word that has been taken back weaves nothing" with test_tabs {
+  play(() => {
+    (hal, ann, cy) = queue_of_two()
+    tab = hal.open_tab("/rulings")
+    tab.click("Allow CAULK")
+    ann.take_back("CAULK")
+    wait(each(5s, 0s))
+    tab.click(each("Yes, allow it", "Cancel"))
+    wait(5s)
+    expect ann.moves_seen() == 0 and cy.moves_seen() == 0 and queue_of(hal) == ["QZXJK"]
+  })
+}
