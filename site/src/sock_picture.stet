@@ -31,8 +31,8 @@ const square = 62
 
 fn middle(lane: Lane) -> Int { lane * square + square / 2 }
 
-// A click on a lane is a shortcut. The lists of words have the same choices as buttons. A click on the
-// chosen lane does nothing, and leaves the focus in the field that's being typed in.
+// A click on a lane is a shortcut. The lists of words have the same choices as buttons. A click on
+// the chosen lane does nothing, and leaves the focus in the field that's being typed in.
 pub view SockPicture(
   woven: [Spot],
   showing: [Crossing],

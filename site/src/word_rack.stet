@@ -51,7 +51,7 @@ view Letters(thread: VisibleThread) {
   </span>
 }
 
-view Mark() {<Icon class="mark" name={icons.gavel}/>}
+view Mark() { <Icon class="mark" name={icons.gavel}/> }
 
 pub view Legend(hands: [Hand]) {
   <p class="legend">
