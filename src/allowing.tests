@@ -4,6 +4,7 @@ import server/scenarios { TestClient, wait }
 import ./main { play }
 import ./people { invited }
 import ./players { Player, game_between, new_game, queue_of }
+import ./rulings
 
 with scenarios
 
@@ -63,5 +64,56 @@ test "confirming a word that has been taken back weaves nothing" with test_tabs 
     tab.click(each("Yes, allow it", "Cancel"))
     wait(5s)
     expect ann.moves_seen() == 0 and cy.moves_seen() == 0 and queue_of(hal) == ["QZXJK"]
+  })
+}
+
+// ## Whatever happens to the queue
+
+type Meanwhile =
+  | nothing
+  | another_is_asked
+  | other_is_taken_back
+  | taken_back
+  | swapped
+  | asked_again
+  | same_word_in_other_game
+  | refused_elsewhere
+  | given_up
+
+test "a confirmation weaves the question that it was opened for, if that still waits, and no other"
+    with test_tabs {
+  set_time_limit(2m)
+  meanwhile = Meanwhile.all[each(0..Meanwhile.all.size)]
+  (is_heard, confirms) = each((true, true), (false, true), (true, false))
+  play(() => {
+    (hal, ann, cy) = queue_of_two()
+    (eve, _) = game_between(invited("eve"), invited("flo"))
+    tab = hal.open_tab("/rulings")
+    tab.click("Allow CAULK")
+    expect queue_of(hal) == ["CAULK", "QZXJK"]
+
+    if meanwhile is :taken_back | :swapped | :asked_again | :same_word_in_other_game {
+      ann.take_back("CAULK")
+    }
+
+    match meanwhile {
+      :nothing | :taken_back => {}
+      :another_is_asked => eve.ask(0, "STEEK", "hal")
+      :other_is_taken_back => cy.take_back("QZXJK")
+      :swapped => ann.ask(0, "STEEK", "hal")
+      :asked_again => ann.ask(each(0, 1), "CAULK", "hal")
+      :same_word_in_other_game => eve.ask(0, "CAULK", "hal")
+      :refused_elsewhere => hal.send(Server.rulings.refuse(ann.game_id, "CAULK", ""))
+      :given_up => ann.give_up()
+    }
+
+    if is_heard { wait(5s) }
+    before = queue_of(hal)
+    if confirms { tab.click("Yes, allow it") } else { tab.press("escape") }
+    wait(5s)
+
+    is_woven = confirms and meanwhile is :nothing | :another_is_asked | :other_is_taken_back
+    expect (ann.moves_seen() == 1) == is_woven and cy.moves_seen() == 0 and eve.moves_seen() == 0
+    expect queue_of(hal) == (if is_woven { before[1..] } else { before[..] })
   })
 }

@@ -2,6 +2,8 @@
 // import that file here.
 import calls { CallError }
 import site
+import widgets/dialog
+import ../../src/rulings
 import ./layout { Layout }
 import ./account_screen
 import ./game_screen
@@ -11,6 +13,9 @@ import ./people_screen
 import ./reset_screens
 import ./rulings_screen
 import ./standings_screen
+
+// An allowed word is woven and joins the list for good, so no screen allows one without asking.
+claim before Server.rulings.allow() { dialog.confirm returned true }
 
 // The page's settings, which an ordinary app leaves as they are.
 const config = site.Config {}
