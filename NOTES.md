@@ -19,6 +19,7 @@ Scoring
 - Every clue was true when it was given, cost one guess, and never changes.
 
 The word list
+- A host allows only a word that they were shown and confirmed.
 - A word joins the list only because a host allowed it, and never leaves it.
 - Any word that I could weave or guess before the list grew, I still can.
 
@@ -51,6 +52,7 @@ The app is for friends, so anyone can join, and calls have no rate limit.
 - Ruling on a word means reading it, so the weaver chooses whom to ask, by name, from the hosts outside that game who can sign in. If there are several, none is chosen for them. If there's none, they have to keep to the word list.
 - If the host who was chosen, or whom the form named, is no longer offered, the form says so and keeps the word. It sends nothing until its weaver chooses again, even if one host is left or that host is restored. Once a form has offered more than one host, it always needs a choice. A form starts afresh with each turn, after a reload, and when a word comes back.
 - If a word's host is demoted or disabled, it passes to nobody, and its weaver's screen still names them. If they're restored while it waits, it's in their queue again.
+- "Allow" asks first, and a yes is for that question alone. If the word has been taken back meanwhile, nothing is woven, even if it's been asked about again. A page that has been open since before "Allow" asked has to be reloaded to ask.
 - A question that was saved before weavers chose a host counts as its turn's first. Any host outside its game can see it and rule on it, within its 72 hours.
 - Across lies on top in 13 of the 25 squares: the corners, the center, and alternately from there. Across also goes first. The challenger picks a side, and a rematch swaps them.
 - For scoring, a letter is hidden if it doesn't show on the sock: it lies underneath, or its square has only one thread so far. So a word is worth from 2 to 5 points.

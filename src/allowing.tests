@@ -8,6 +8,9 @@ import ./rulings
 
 with scenarios
 
+// A confirmation closes by itself once the page hears that its word has left the queue.
+const too_late = "This page changed before you could answer “Allow CAULK?”"
+
 // Ann has asked Hal about CAULK, and then Cy has asked him about QZXJK.
 fn queue_of_two() -> (TestClient, Player, Player) {
   (hal, _) = invited("hal", :host)
@@ -60,9 +63,10 @@ test "confirming a word that has been taken back weaves nothing" with test_tabs 
     tab = hal.open_tab("/rulings")
     tab.click("Allow CAULK")
     ann.take_back("CAULK")
-    wait(each(5s, 0s))
-    tab.click(each("Yes, allow it", "Cancel"))
+    answer = each("Yes, allow it", "Cancel", "none")
+    if answer != "none" { tab.click(answer) }
     wait(5s)
+    expect not tab.is_visible("Yes, allow it") and tab.is_visible(too_late) == (answer == "none")
     expect ann.moves_seen() == 0 and cy.moves_seen() == 0 and queue_of(hal) == ["QZXJK"]
   })
 }
@@ -109,10 +113,17 @@ test "a confirmation weaves the question that it was opened for, if that still w
 
     if is_heard { wait(5s) }
     before = queue_of(hal)
-    if confirms { tab.click("Yes, allow it") } else { tab.press("escape") }
-    wait(5s)
+    still_waits = meanwhile is :nothing | :another_is_asked | :other_is_taken_back
+    if is_heard and not still_waits and meanwhile is not :asked_again {
+      expect tab.is_visible(too_late) and not tab.is_visible("Yes, allow it")
+    } else if confirms {
+      tab.click("Yes, allow it")
+    } else {
+      tab.press("escape")
+    }
 
-    is_woven = confirms and meanwhile is :nothing | :another_is_asked | :other_is_taken_back
+    wait(5s)
+    is_woven = confirms and still_waits
     expect (ann.moves_seen() == 1) == is_woven and cy.moves_seen() == 0 and eve.moves_seen() == 0
     expect queue_of(hal) == (if is_woven { before[1..] } else { before[..] })
   })

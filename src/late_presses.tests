@@ -13,8 +13,8 @@ type Meanwhile = nothing_more | asks_again | is_refused
 
 test "a press that comes after its turn or its word has gone changes nothing" with test_tabs {
   set_time_limit(2m)
-  button = each("Weave", "Guess", "Ask the host", "Take it back", "Allow STEEK", "Refuse it")
-  is_ruling = button is "Allow STEEK" | "Refuse it"
+  button = each("Weave", "Guess", "Ask the host", "Take it back", "Yes, allow it", "Refuse it")
+  is_ruling = button is "Yes, allow it" | "Refuse it"
   is_about_a_word = is_ruling or button == "Take it back"
   turn_passes = not is_about_a_word or each(false, true)
   meanwhile: Meanwhile = each(:nothing_more, :asks_again, :is_refused)
@@ -33,6 +33,7 @@ test "a press that comes after its turn or its word has gone changes nothing" wi
         tab.click("column 1, ? ? ? ? ?, worth 5")
         tab.type("Your guess", "darns")
       }
+      "Yes, allow it" => tab.click("Allow STEEK")
       "Refuse it" => tab.click("Refuse STEEK")
       else => {}
     }

@@ -103,8 +103,23 @@ export query waiting(host: Staff, db: State, now: Now) -> List<Question> {
   questions.sorted_by(question => question.asked)
 }
 
-export mutation allow(_: Staff, edit db: State, edit tx: Tx, id: Text, word: Text) {
-  var hearing = hearing_about(db, tx, id, word)
+// `asked` tells the question that the host confirmed from a later one about the same word. A page
+// from before there were confirmations doesn't send it.
+export mutation allow(
+  _: Staff,
+  edit db: State,
+  edit tx: Tx,
+  id: Text,
+  word: Text,
+  asked: Moment? = none,
+) {
+  claim if succeeds {
+    (old db).doubts.row(id) is some(row)
+      and state.contents(row).word == word
+      and (asked is none or asked == state.contents(row).asked)
+  }
+
+  var hearing = hearing_about(db, tx, id, word, asked)
   doubt = hearing.doubt
   hearing.duel.weave(doubt.side, doubt.lane, doubt.word, was_doubtful: true)
   db.save_duel(id, hearing.duel, tx.now)
@@ -122,9 +137,10 @@ export mutation refuse(
 }
 
 // A ruling names its word, since the player may have swapped it for another while the host looked.
-fn hearing_about(db: State, tx: Tx, id: Str, word: Str) -> Hearing {
+fn hearing_about(db: State, tx: Tx, id: Str, word: Str, asked: Moment? = none) -> Hearing {
   if access.hearing(db, tx.user_id, tx.role, id, tx.now) is some(hearing)
-      and hearing.doubt.word == word {
+      and hearing.doubt.word == word
+      and (asked is none or asked == hearing.doubt.asked) {
     return hearing
   }
 

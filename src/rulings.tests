@@ -285,6 +285,7 @@ test "a host refuses one word and allows the next, and each screen follows" with
     anns.click("Ask the host")
     expect becomes_true(5s, () => hosts.is_visible("STEEK"))
     hosts.click("Allow STEEK")
+    hosts.click("Yes, allow it")
     expect becomes_true(5s, () => bos.is_visible("ann wove row 1. Your turn."))
     bos.click("row 1, ? ? ? ? ?, worth 5, allowed by a host")
     expect bos.has_text(css(".move"), "A host allowed this word")

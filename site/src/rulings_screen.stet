@@ -1,4 +1,5 @@
 // A host's queue of doubtful words.
+import widgets/dialog
 import widgets/relative_time { RelativeTime }
 import ../../src/rulings { Question }
 import ./layout { Shell }
@@ -53,13 +54,21 @@ view QuestionRow(question: Question) {
       </form>
     } else {
       <button aria-label="Refuse {@word}" on.click={@is_refusing = true}>"Refuse"</button>
-      <button
-        class="primary"
-        aria-label="Allow {@word}"
-        on.click={await Server.rulings.allow(question.game_id, @word)}
-      >
+      <button class="primary" aria-label="Allow {@word}" on.click={await allow(question)}>
         "Allow"
       </button>
     }
   </li>
+}
+
+// This has its own copy of the question, since the row may show another by the time of the answer.
+fn allow(take question: Question) {
+  if await dialog.confirm(
+    "Allow {question.word}?",
+    "It will be woven now, and will join the word list for good once it's been guessed or its game is over.",
+    accept: "Yes, allow it",
+    is_destructive: true,
+  ) {
+    await Server.rulings.allow(question.game_id, question.word, question.asked)
+  }
 }
