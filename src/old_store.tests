@@ -1,6 +1,7 @@
 // Stores that were saved by older releases.
+import calls
 import server/scenarios
-import ./account { signed_in }
+import ./account { UserName, signed_in }
 import ./challenges
 import ./games
 import ./main { play_from }
@@ -66,5 +67,32 @@ test "words that were allowed before the list could grow are in it, unless they'
     bos = signed_in("bo")
     bos.send(Server.moves.give_up(bos.send(Server.games.mine()).under_way[0].id))
     cy.weave(0, "ADIEU")
+  })
+}
+
+// This is from the last release that took such names. Bo is playing "Bo" with U+FFFC, whose address
+// is twin's. Sam's name has U+200F in it, and blank's is U+FFFC alone. The server was killed.
+const named_spare_log: [u8] = embed "../test/before_strict_names/state.0"
+const named_log: [u8] = embed "../test/before_strict_names/state.1"
+
+test "whoever has a name with hidden characters can still sign in, play and change it"
+    with scenarios {
+  files: [(Str, [u8])] = [("data/state.0", named_spare_log), ("data/state.1", named_log)]
+  play_from(files, () => {
+    scenarios.wait(72h)
+    (bos, twins) = (signed_in("bo"), signed_in("twin"))
+    listed = bos.send(Server.games.mine()).under_way[0]
+    expect listed.rival == "Bo\u{fffc}"
+    bos.send(Server.moves.weave(listed.id, 2, 1, "WOOLY"))
+    twins.send(Server.moves.weave(listed.id, 3, 1, "HEELS"))
+
+    renamings: [(Str, UserName)] = [("twin", "Bob"), ("sam", "Sam"), ("blank", "Cy")]
+    for (login, name) in renamings {
+      client = signed_in(login)
+      old_name = client.send(Server.account.my_name())
+      expect client.send(Server.account.rename(calls.Edit.of(old_name, name))) == name
+    }
+
+    expect bos.send(Server.games.mine()).under_way[0].rival == "Bob"
   })
 }
