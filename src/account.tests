@@ -132,7 +132,10 @@ fn chars_with(property: Str) -> List<Char> {
   ranges.filter_map(code => Char.of(code))
 }
 
-const invisible_chars = chars_with("Default_Ignorable_Code_Point") + ['\u{0}', '\u{7f}', '\u{2800}']
+// The last three are symbols with no ink, which no property lists.
+const invisible_chars = chars_with("Default_Ignorable_Code_Point")
+  + ['\u{0}', '\u{7f}', '\u{2800}', '\u{fffc}', '\u{1d159}']
+
 const spaces = chars_with("White_Space")
 
 fn disguised(name: Str, disguise: Disguise) -> Text {
@@ -156,6 +159,48 @@ test "however a name is disguised, it's still taken, or still blank" (disguises:
   set_name(edit db, "zoe", "Zoë Lee")
   for disguise in disguises.filter_map(it => it) { name = disguised(name, disguise) }
   expect set_name(edit db, "stranger", name) fails e and e.kind is :invalid
+}
+
+// These come from Chromium, and not from Unicode's tables. Each invisible character was put between
+// the parts of a name, and is listed if the parts were then drawn in the order of the real name.
+const reorder_digits: List<Int> = [0x61c, 0x70f, 0x200f, 0x202e, 0x2067]
+
+const reorder_hebrew: List<Int> = [
+  0xb, 0x1c, 0x1d, 0x1e, 0x1f, 0x85, 0x115f, 0x1160, 0x200e, 0x2029, 0x202d, 0x2066, 0x2067, 0x2068,
+  0x2800, 0x3164, 0xffa0, 0x110bd, 0x110cd, 0x1d159,
+] + List.filled_by(16, i => 0x13430 + i)
+
+const reorder_digits_after_hebrew: List<Int> = reorder_digits
+  + reorder_hebrew
+  + [0x9, 0xa, 0xc, 0xd, 0x1680, 0x2028, 0x205f, 0x2069, 0x3000, 0xfff9, 0xfffa, 0xfffb, 0xfffc]
+  + List.filled_by(11, i => 0x2000 + i)
+
+test "no invisible character gets a name drawn in the order of someone else's" {
+  (sarah, adlam) = ("\u{5e9}\u{5e8}\u{5d4}", "\u{1e900}\u{1e923}")
+  (real, parts, codes): (Text, List<Text>, List<Int>) = each(
+    ("Sam12", ["Sam", "2", "1"], reorder_digits),
+    (sarah, ["\u{5d4}", "\u{5e8}", "\u{5e9}"], reorder_hebrew),
+    (adlam, ["\u{1e923}", "\u{1e900}"], reorder_hebrew),
+    ("{sarah}12", ["{sarah}2", "1"], reorder_digits_after_hebrew),
+    ("\u{633}\u{627}12", ["\u{633}\u{627}2", "1"], reorder_digits_after_hebrew),
+  )
+  var db = State {}
+  set_name(edit db, "real", real)
+  for code in codes {
+    fake = parts.join("{Char.of(code) else never}")
+    expect set_name(edit db, "stranger", fake) fails e and e.kind is :invalid
+  }
+}
+
+test "no invisible character makes a name different, or makes a name by itself" {
+  var db = State {}
+  set_name(edit db, "bo", "Bo")
+  for letter in invisible_chars + chars_with("Cf") + chars_with("Cc") {
+    for typed in ["Bo{letter}", "B{letter}o", "{letter}Bo", "{letter}"] {
+      name = UserName.of(typed) else continue  // The type itself refuses some as blank.
+      expect set_name(edit db, "stranger", name) fails e and e.kind is :invalid
+    }
+  }
 }
 
 test "names that look different are all allowed, and are kept as they were typed" {
