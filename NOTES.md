@@ -35,6 +35,9 @@ Play
 - Nobody is put in a game that they didn't offer or accept, and nobody plays themselves.
 - Nobody disables a person whom they're playing, not even an admin.
 
+Names
+- No invisible character lets someone take a name that looks like mine.
+
 ## Who may see and do what
 The app is for friends, so anyone can join, and calls have no rate limit.
 - **A visitor** can read how to play, join and sign in.
@@ -78,7 +81,8 @@ The app is for friends, so anyone can join, and calls have no rate limit.
 - A move from a screen that has missed a turn is refused.
 - Two people can have only one challenge waiting between them, and each person only one that's open to anyone.
 - A member can have 100 games under way. A challenge can't be accepted while either of its players has that many.
-- Nobody can take a name that someone else has, so that a challenge goes to the right person. Case, spacing, invisible characters and a letter's form, such as bold or full-width, don't make a name different. A name has to show something, and can't have controls that reverse text.
+- Nobody can take a name that someone else has, so that a challenge goes to the right person. Case, spacing, invisible characters and a letter's form, such as bold or full-width, don't make a name different. A name has to show something.
+- A name can't have an invisible character that steers the direction of text. Direction marks and controls are always refused. A name with right-to-left writing can't have other blanks either, such as U+FFFC or a hair space, but plain spaces and joiners are fine. Whoever already has such a name keeps it until they change it.
 - An admin who is added by ADMIN_EMAIL is called Admin, or if that's taken, Admin 2 and so on.
 - Finished games are kept. The first screen lists a member's last 30, and an older one still opens by its link.
 - To have a rival disabled, a host has to finish or give up every game with them, or ask another host. They can enable a rival at any time.

@@ -132,9 +132,9 @@ fn chars_with(property: Str) -> List<Char> {
   ranges.filter_map(code => Char.of(code))
 }
 
-// The last three are symbols with no ink, which no property lists.
+// Those from U+2800 on have no ink, though no property says so.
 const invisible_chars = chars_with("Default_Ignorable_Code_Point")
-  + ['\u{0}', '\u{7f}', '\u{2800}', '\u{fffc}', '\u{1d159}']
+  + ['\u{0}', '\u{7f}', '\u{2800}', '\u{fffc}', '\u{13441}', '\u{13442}', '\u{16fe4}', '\u{1d159}']
 
 const spaces = chars_with("White_Space")
 
@@ -205,10 +205,21 @@ test "no invisible character makes a name different, or makes a name by itself" 
 
 test "names that look different are all allowed, and are kept as they were typed" {
   var db = State {}
-  persian = "\u{639}\u{644}\u{6cc}\u{200c}\u{631}\u{636}\u{627}\u{200f}"
+  persian = "\u{639}\u{644}\u{6cc}\u{200c}\u{631}\u{636}\u{627}"
+  hebrew = "\u{5e9}\u{5b8}\u{5e8}\u{5d4} \u{5dc}\u{5d9} 2 \u{2764}\u{fe0f}"
   farmer = "\u{1f469}\u{200d}\u{1f33e}"
   longest = "\u{fdfa}".repeat(100)  // Each of these stands for 18 characters.
-  for i, name in ["Zoë Lee", "Zoe Lee", "Zoë Lee 2", "Zoë-Lee", "李", persian, farmer, longest] {
+  for i, name in [
+    "Zoë Lee",
+    "Zoe Lee",
+    "Zoë Lee 2",
+    "Zoë-Lee",
+    "李",
+    persian,
+    hebrew,
+    farmer,
+    longest,
+  ] {
     set_name(edit db, "{i}", name)
     expect name_of(db, "{i}") == name
   }

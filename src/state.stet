@@ -239,6 +239,13 @@ pub State is saved_state.Stored {
     )
     tx.guard_rule("nobody gets a name that someone else has", are_free)
 
+    read_in_order = names.all_new_values(
+      before.names,
+      name => copy name,
+      name => not name_looks.reorders_text(name),
+    )
+    tx.guard_rule("nobody gets a name that hidden characters reorder", read_in_order)
+
     is_own_offer = challenges.all_changes(
       before.challenges,
       (_, _, offer) => offer is none or offer?.from_id == tx.user_id,

@@ -80,6 +80,16 @@ test "nobody gets a name that someone else has, though two who share one can car
   expect broken_rule("bo", before: shared, current => current.names.put("bo", "Bo")) is none
 }
 
+test "nobody gets a name that hidden characters reorder, though whoever has one can carry on" {
+  var saved = sample_state()
+  saved.names.put("sam", "Sam\u{200f}2\u{200f}1")
+  for id in ["sam", "cy"] {
+    expect broken_rule(id, before: saved, current => current.names.put(id, "Cy\u{200f}2\u{200f}1"))
+      == "nobody gets a name that hidden characters reorder"
+    expect broken_rule(id, before: saved, current => current.names.put(id, "Cy")) is none
+  }
+}
+
 fn offer_to(to_id: Text?) -> Challenge {
   Challenge { from_id: "ann", to_id, side: :across, length: :crew, sent: Moment.epoch() }
 }
