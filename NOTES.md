@@ -1,7 +1,7 @@
 # Notes
 
 ## Open questions
-- Is it all right that an allowed word joins the list only once it's been guessed or its game is over? The ticket on the word list names no such wait. But a word that joined at the ruling could be read off the list by its weaver's rival, or found by free refused guesses, which the rules on secrets forbid. Hiding it from the rival alone wouldn't do, since anyone can make a second account. So until then, the word still needs a host in other games.
+- Should the server refuse "Allow" from a page that has been open since before it asked first? Today it accepts it, as it always has, so a host has to reload once to be asked.
 
 ## Rules that must always hold
 Secrets
@@ -48,14 +48,14 @@ The app is for friends, so anyone can join, and calls have no rate limit.
 ## Other rules that a player would notice
 - A word is five letters from A to Z, in either case.
 - A doubtful spelling is a word to weave that isn't in the word list, which starts as the app's common words.
-- A word that a host has allowed joins the list as soon as it's guessed or its game is over, even if the ruling was made under an older release. It's then like any other listed word, for every member and in every game, and the forms follow without a reload, unless the page has been open since before the list could grow. It stays whatever becomes of its host. A word that was refused, taken back or left unruled doesn't join.
+- A word that a host has allowed joins the list as soon as it's guessed or its game is over, however long that takes, and even if the ruling was made under an older release. Until then it still needs a host in other games. After that it's like any other listed word, for every member and in every game, and the forms follow without a reload, unless the page has been open since before the list could grow. It stays whatever becomes of its host. A word that was refused, taken back or left unruled doesn't join.
 - If a word joins the list while a question about it is with a host, the question stays there. Allowing it weaves it with a host's mark, and refusing it leaves it in the list.
 - A word that was woven by a ruling keeps its mark in that game, and a finished game names those words. One that's woven from the list has no mark.
 - The mark is a gavel beside the word, in both players' lists, and names no host. Whoever guesses or studies a marked word that's still hidden is told that it may not be in the list.
 - Ruling on a word means reading it, so the weaver chooses whom to ask, by name, from the hosts outside that game who can sign in. If there are several, none is chosen for them. If there's none, they have to keep to the word list.
 - If the host who was chosen, or whom the form named, is no longer offered, the form says so and keeps the word. It sends nothing until its weaver chooses again, even if one host is left or that host is restored. Once a form has offered more than one host, it always needs a choice. A form starts afresh with each turn, after a reload, and when a word comes back.
 - If a word's host is demoted or disabled, it passes to nobody, and its weaver's screen still names them. If they're restored while it waits, it's in their queue again.
-- "Allow" asks first, and a yes is for that question alone. If the word has been taken back meanwhile, nothing is woven, even if it's been asked about again. A page that has been open since before "Allow" asked has to be reloaded to ask.
+- "Allow" asks first, and a yes is for that question alone. If the word has been taken back meanwhile, nothing is woven, even if it's been asked about again.
 - A question that was saved before weavers chose a host counts as its turn's first. Any host outside its game can see it and rule on it, within its 72 hours.
 - Across lies on top in 13 of the 25 squares: the corners, the center, and alternately from there. Across also goes first. The challenger picks a side, and a rematch swaps them.
 - For scoring, a letter is hidden if it doesn't show on the sock: it lies underneath, or its square has only one thread so far. So a word is worth from 2 to 5 points.

@@ -6,10 +6,10 @@ A word duel for two friends and one worn-out sock. One weaves five-letter words 
     stet test           # needs Node 22.15 or later, and Chromium
     stet prove
 
-It starts with no settings. To have a host, set ADMIN_EMAIL and ADMIN_PASSWORD. That admin can make others hosts on the People screen, which is needed for the admin's own games.
+It starts with no settings. To have a host, set ADMIN_EMAIL, to an address that hasn't joined, and ADMIN_PASSWORD. That admin can make others hosts on the People screen, which is needed for the admin's own games.
 
 ## What's proved
-The proofs are about what the server saves and sends. What the page does with it is only tested. A *marked* word is one that was woven by a host's ruling.
+The proofs are about what the server saves and sends. What the page does with it is only tested, apart from the two rules under "The page". A *marked* word is one that was woven by a host's ruling.
 
 ### Rules that every change keeps
 These also hold for any mutation that's added later (`State.rules` in src/state.stet, and src/sock.stet).
@@ -52,9 +52,14 @@ Your rival's secrets are the hidden letters of their unguessed words. So is a wo
 ### Other things that today's routes do
 - A game is of the kind that was named in accepting it.
 - A question is saved with the word, the row or column, and the host that were sent.
+- A host's "Allow" succeeds only if the word that it names is the one that's waiting in that game, and was asked about at the time that it names, if it names one.
 - A host's queue has only words that were put to them in the last 72 hours, and none from their own games.
 - Both players are sent the true deadline: a claim by the one who is waiting succeeds from then on, and never before.
 - Nobody disables a person with whom they have a game under way. The compiler checks that no other code disables anyone.
+
+### The page
+- No screen allows a word unless the host has just said yes in a dialog (site/src/app.stet). That the dialog names that word, and that the page sends its question's time, is only tested.
+- A change in the hosts on offer never gives a form a new host to send its word to, unless it had offered none and now offers just one (site/src/host_choice.stet). That the form keeps this choice and sends by it is only tested.
 
 ### Where the proofs stop
 - A game's screen is also sent the words that have joined, and the hosts that you can ask. That these give away no secret is only tested, and so is putting the first screen's cards together into a list.
@@ -68,7 +73,7 @@ The compiler also checks that no change skips the rules' proofs, and that only t
 
 ## What's checked at run time
 These are checked on every change, and aren't proved. The proved rules are checked then too.
-- Only a host can set someone else's name, and nobody gets a name that's taken.
+- Only a host can set someone else's name, and nobody gets a name that's taken, or that has invisible characters that could reorder it.
 - No game begins for someone who has 100 under way.
 - No challenge takes a game's address, where it would hide the game.
 
@@ -81,9 +86,17 @@ These are checked on every change, and aren't proved. The proved rules are check
 - Which hosts a player is offered and may ask, and that another host's try at a ruling tells them nothing.
 - That a word reaches its host's queue, that a later question is accepted while 96 hours are left, and that anyone but a rival can still be disabled.
 - Who may see or call off a challenge, which games the list has, the standings, which names look alike, and accounts.
+- Which characters are invisible, and which of those can reorder a name. src/account.tests has those that Chromium was seen to reorder by. That people who already have such names can carry on is tested on the store in test/before_strict_names.
+- What a click on the sock picks, and that a host's mark is shown and read out.
 - Races, late presses, lost replies, crashes, and everything that the page shows.
 
-A host is trusted to keep a word to themselves. An admin is trusted not to use a second account to pose as a host, or to disable a rival.
+## Limits
+- A host is trusted to keep a word to themselves, and not to plant one in the list by allowing it in a game of their own making.
+- An admin is trusted not to demote their rival's host, and not to use a second account to pose as a host or to disable a rival.
+- A word that's hidden by rulings in two games joins the list when either reveals it.
+- A challenge never lapses, and nobody is mailed when it's accepted.
+- The admin's address, ADMIN_EMAIL, has to be one that hasn't joined.
+- A name can still resemble another by characters that show, as with a Cyrillic о in place of an o.
 
 ## Where things are
 - src/sock.stet and src/duel.stet are the game, and src/board.stet is what a player may see of it. src/state.stet has the saved data, and src/access.stet says who may do what. Run `stet accept` after changing a saved type.
@@ -91,7 +104,7 @@ A host is trusted to keep a word to themselves. An admin is trusted not to use a
 - share/word_list.txt has about 3,200 common words, written out for this app. The words that hosts allow aren't written there, but are found by an index of the saved games, and src/word_list.stet sends them to the page. You can add to the file, but not while that word is hidden in a game, since every player is sent the list. Don't take one out while it's hidden in a game with clues, or it couldn't be guessed.
 
 ## Putting it online
-The app is for friends. Anyone can join, with a code that's mailed to them, calls have no rate limit, and finished games are kept. So a public site needs joining by invitation, which you set in share/joining.stet. A name can still resemble another, as with a Cyrillic о in place of an o.
+The app is for friends. Anyone can join, with a code that's mailed to them, calls have no rate limit, and finished games are kept. So a public site needs joining by invitation, which you set in share/joining.stet.
 
 Hosts can invite and disable members. Admins give roles, and can demote or disable each other.
 
@@ -99,5 +112,5 @@ For a hosting service, run `stet release --verify --target x86_64-linux-gnu` and
 - HOST=0.0.0.0 serves other machines, and PORT is 8080 by default. HOSTS lists the names that people call it by, separated by commas, such as notes.example.com or a router's nas.lan or nas.fritz.box. The server refuses any other, apart from an address or a local name such as localhost.
 - STET_BEHIND_PROXY=https says that a proxy in front of it handles TLS. With no proxy, as on a local network, set it to `none`. Passwords and cookies then travel unencrypted.
 - DATA is the folder that it saves in, which has to be on a disk that lasts. After the first start, set DATA_THERE=1, so that it won't start empty if that disk is missing. Back it up with `out/backup --from FOLDER --to NEW_FOLDER`, and never with cp.
-- ADMIN_EMAIL and ADMIN_PASSWORD add an admin. Use an address that's yours, since its mail can reset the password. If no admin can sign in, a new address adds another.
+- ADMIN_EMAIL and ADMIN_PASSWORD add an admin. Use an address that hasn't joined, and that's yours, since its mail can reset the password. If no admin can sign in, a new address adds another.
 - SMTP is the mail relay's HOST:PORT, and SMTP_LOGIN is user:password@HOST if it needs a login. MAIL_FROM is the sender's address, and SITE_URL is where a mail's links lead.
