@@ -19,6 +19,8 @@ pub fn HostChoice.among(self, hosts: [Host]) -> HostChoice {
     id == @host_id() or (self is :none_offered and hosts.size == 1)
   }
 
+  claim (result is :none_offered) == (self is :none_offered and hosts.is_empty())
+
   match self {
     :none_offered if hosts is [only] => :only(only)
     :none_offered if hosts.is_empty() => :none_offered
