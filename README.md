@@ -96,7 +96,10 @@ These are checked on every change, and aren't proved. The proved rules are check
 - A word that's hidden by rulings in two games joins the list when either reveals it.
 - A challenge never lapses, and nobody is mailed when it's accepted.
 - The admin's address, ADMIN_EMAIL, has to be one that hasn't joined.
-- A name can still resemble another by characters that show, as with a Cyrillic о in place of an o.
+- A name can still resemble another by characters that show, as with a Cyrillic о in place of an o, and "IŞIK" is accepted beside "Işık".
+- A member may be called "You", so whoever loses to them reads "You won".
+- When a host refuses a word, its lane isn't always picked again, as when its weaver has studied another word meanwhile. So look at the form's heading before you type.
+- The server accepts "Allow" from a page that was opened before "Allow" asked first. Such a page allows a word at one press until it's reloaded.
 
 ## Where things are
 - src/sock.stet and src/duel.stet are the game, and src/board.stet is what a player may see of it. src/state.stet has the saved data, and src/access.stet says who may do what. Run `stet accept` after changing a saved type.
