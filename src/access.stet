@@ -5,7 +5,8 @@ import server/backend { User }
 import server/members { Member }
 import ../share/grid { Side }
 import ./duel { Duel }
-import ./state { Challenge, Doubt, Game, State, contents, open_to_all }
+import ./indexes { open_to_all }
+import ./state { Challenge, Doubt, Game, State, contents }
 
 // A stranger gets this whether or not there's such a game.
 const no_such_game =

@@ -16,7 +16,7 @@ pub fn look_up(db: State, word: Word) -> Bool {
 
 spec fn comes_from(db: State, id: Str, word: Str) -> Bool {
   game = db.games.row(id) else return false
-  state.adds_to_list(game, :across, word) or state.adds_to_list(game, :down, word)
+  indexes.adds_to_list(game, :across, word) or indexes.adds_to_list(game, :down, word)
 }
 
 // Any game can add to the list, so the proofs about a reply take it that the word that was typed

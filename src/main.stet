@@ -14,6 +14,7 @@ import server/members
 import server/private_rows
 import server/saved_state
 import ./access
+import ./indexes
 import ./people
 import ./routes
 import ./secrecy
@@ -21,7 +22,7 @@ import ./state { database }
 
 // Nothing else can look at a saved game's words.
 claim never uses private_rows.read_as except [access.seat, access.hearing, state.State.rules]
-claim never uses private_rows.Private.read_for_index except [state.GameIndexes.add_keys]
+claim never uses private_rows.Private.read_for_index except [indexes.GameIndexes.add_keys]
 
 // So that nothing gets round its claim that nobody disables their rival.
 claim never uses members.disable except [people.set_disabled]

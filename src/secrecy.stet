@@ -16,6 +16,7 @@ import ./board
 import ./duel { Duel }
 import ./game_rules
 import ./games
+import ./indexes
 import ./moves
 import ./rulings
 import ./sock { Sock }

@@ -1,28 +1,22 @@
-// What the server saves, and the rules that it follows. Rows are held in memory, and each change is
-// synced to a log on disk before the reply is sent.
+// What the server saves. Rows are held in memory, and each change is synced to a log on disk before
+// the reply is sent.
 import server/members
 import server/private_rows { Private }
 import server/saved_state
 import server/store
-import ../share/grid { Lane, Side, lanes }
+import ../share/grid { Lane, Side }
 import ../share/kind { Kind }
 import ../share/length { Length }
 import ../share/words { Word }
 import ./duel { Duel }
 import ./game_rules
+import ./indexes { ChallengeIndexes, GameIndexes, NameIndexes }
 import ./name_looks
 import ./roles { Role }
 
 // A form shows the message that follows each `where`.
 pub type UserName = Text
   where not it.is_blank() and it.char_count() <= 100, "Enter a name of up to 100 characters."
-
-// This isn't unique, or a store in which two people already share a name wouldn't open.
-pub data NameIndexes { name_key: store.Index<Text> }
-
-pub NameIndexes is store.Indexes<Text, UserName> {
-  fn add_keys(edit self, _id: Text, name: UserName) { @name_key.add(name_looks.key(name)) }
-}
 
 // An offer of a game. With no `to_id`, anyone may accept it. `side` is the challenger's.
 pub data Challenge {
@@ -34,20 +28,8 @@ pub data Challenge {
   kind: Kind = :plain,
 }
 
-// An open challenge's `recipient` is `open_to_all`.
-pub data ChallengeIndexes { sender: store.Index<Text>, recipient: store.Index<Text> }
-
-pub const open_to_all = ""
-
-pub ChallengeIndexes is store.Indexes<Text, Challenge> {
-  fn add_keys(edit self, _id: Text, offer: Challenge) {
-    @sender.add(offer.from_id)
-    @recipient.add(offer.to_id else open_to_all)
-  }
-}
-
-// The duel has the secret words, so only access.stet, and the indexes and rules below, can look
-// inside it. Its owner is the game's id.
+// The duel has the secret words, so only access.stet, the indexes and the rules can look inside it.
+// Its owner is the game's id.
 pub data Game { across_id: Text, down_id: Text, turn_began: Moment, duel: Private<Duel> }
   where across_id != down_id
 
@@ -66,67 +48,6 @@ pub fn Game.may_be_hosted_by(self, user_id: Str, rank: Int) -> Bool {
   }
 
   rank >= Role.host.rank() and @side_of(user_id) is none
-}
-
-// Any code can read these, so they mustn't depend on a secret.
-pub data GameIndexes {
-  // Each key of these begins with a player's id.
-  under_way: store.Index<(Text, Moment)>,
-  finished: store.Index<(Text, Moment)>,
-  outcome: store.Index<(Text, Int)>,  // Its amounts are the player's final scores.
-
-  // The words that have joined the word list. Games are kept for good, so these are too.
-  joined: store.Index<Text>,
-}
-
-pub GameIndexes is store.Indexes<Text, Game> {
-  fn add_keys(edit self, _id: Text, game: Game) {
-    claim if contents(game.duel).ending is none {
-      @under_way.has((game.across_id, game.turn_began))
-        and @under_way.has((game.down_id, game.turn_began))
-    }
-
-    claim every word: Text {
-      @joined.has(word)
-        == ((old @joined).has(word)
-          or adds_to_list(game, :across, word)
-          or adds_to_list(game, :down, word))
-    }
-
-    @add_player(game, :across)
-    @add_player(game, :down)
-    @add_words(game, :across)
-    @add_words(game, :down)
-  }
-}
-
-fn GameIndexes.add_player(edit self, game: Game, side: Side) {
-  (id, duel) = (game.player(side), game.duel.read_for_index(@outcome))
-  outcome = duel.outcome_for(side) else return @under_way.add((id, game.turn_began))
-  @finished.add((id, game.turn_began))
-  @outcome.add_amount((id, Int(outcome)), duel.sock.score(side))
-}
-
-fn GameIndexes.add_words(edit self, game: Game, side: Side) {
-  claim every word: Text {
-    @joined.has(word) == ((old @joined).has(word) or adds_to_list(game, side, word))
-  }
-
-  duel = game.duel.read_for_index(@joined)
-  for lane in lanes {
-    if duel.word_for_list(side, lane) is some(word) { @joined.add(word) }
-  }
-}
-
-// Whether this side has the word with a host's mark, where both players can read it.
-pub spec fn adds_to_list(game: Game, side: Side, word: Str) -> Bool {
-  duel = contents(game.duel)
-  lanes.any(lane => {
-    duel.sock.thread(side, lane) is some(thread)
-      and thread.word == word
-      and thread.was_doubtful
-      and (thread.payout is not none or duel.ending is not none)
-  })
 }
 
 pub type Reason = Text where it.char_count() <= 200, "Keep the reason to 200 characters."
