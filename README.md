@@ -12,7 +12,7 @@ It starts with no settings. To have a host, set ADMIN_EMAIL, to an address that 
 The proofs are about what the server saves and sends. What the page does with it is only tested, apart from the two rules under "The page". A *marked* word is one that was woven by a host's ruling.
 
 ### Rules that every change keeps
-These also hold for any mutation that's added later (`State.rules` in src/state.stet, and src/sock.stet).
+These also hold for any mutation that's added later (src/rules/ and src/sock.stet).
 
 Scoring and clues
 - A guess that's accepted scores if it's the word, and not otherwise. The guesser alone scores, a point for each of its letters that was hidden just before. That payout never changes.

@@ -5,7 +5,7 @@ import ../share/grid { Lane, Side, lanes }
 import ../share/kind { Kind }
 import ../share/length { Length }
 import ../share/words { Word }
-import ./game_rules
+import ./rules
 import ./sock { Clue, Points, Sock }
 
 // Both players see every move, so a weave doesn't record its word.
@@ -122,8 +122,8 @@ pub fn Duel.check_guess(self, side: Side, lane: Lane, word: Word, has_joined: Bo
 // `side` guesses the word in one of the rival's lanes.
 pub fn Duel.guess(edit self, side: Side, lane: Lane, word: Word, has_joined: Bool = false) {
   claim if succeeds { @moves.size == (old @moves).size + 1 }
-  claim if succeeds { game_rules.keeps_pace(old self, self) }
-  claim if succeeds { game_rules.keeps_to_the_guesses(old self, self) }
+  claim if succeeds { rules.keeps_pace(old self, self) }
+  claim if succeeds { rules.keeps_to_the_guesses(old self, self) }
 
   @check_guess(side, lane, word, has_joined)
   clue = if @kind is :clues { some(@sock.clue(side.other(), lane, word)) } else { none }
@@ -156,7 +156,7 @@ fn Duel.check_turn(self, side: Side) {
 }
 
 fn Duel.end_turn(edit self, take move: Move) {
-  claim if not old @is_over() { game_rules.goes_on_from(old @turn, self) }
+  claim if not old @is_over() { rules.goes_on_from(old @turn, self) }
 
   @moves.push(move)
   if @has_a_move(@turn.other()) {

@@ -231,7 +231,7 @@ test "a game with clues accepts just the guesses that it should, and gives each 
   }
 }
 
-// These make duels that no play could, so that state.tests can break the rules.
+// These make duels that no play could, so that rules.tests can break the rules.
 pub fn with_moves(duel: Duel, moves: List<Move>) -> Duel { Duel { ..duel, moves } }
 pub fn with_sock(duel: Duel, sock: Sock) -> Duel { Duel { ..duel, sock } }
 pub fn with_ending(duel: Duel, ending: Ending?) -> Duel { Duel { ..duel, ending } }

@@ -189,10 +189,10 @@ proof fn guesses_keep_duels_alike(
 
   prove every at: Lane { look_alike(x.sock, y.sock, viewer.other(), at) }
   prove every player: Side {
-    game_rules.can_move(x, player) == game_rules.can_move(y, player)
+    rules.can_move(x, player) == rules.can_move(y, player)
   }
 
-  prove game_rules.goes_on_from(a.turn, x) and game_rules.goes_on_from(b.turn, y)
+  prove rules.goes_on_from(a.turn, x) and rules.goes_on_from(b.turn, y)
 }
 
 // ## Weaves
@@ -342,10 +342,10 @@ proof fn weaves_keep_duels_alike(
 
   prove every at: Lane { look_alike(x.sock, y.sock, viewer.other(), at) }
   prove every player: Side {
-    game_rules.can_move(x, player) == game_rules.can_move(y, player)
+    rules.can_move(x, player) == rules.can_move(y, player)
   }
 
-  prove game_rules.goes_on_from(a.turn, x) and game_rules.goes_on_from(b.turn, y)
+  prove rules.goes_on_from(a.turn, x) and rules.goes_on_from(b.turn, y)
 }
 
 // ## Endings

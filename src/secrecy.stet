@@ -14,10 +14,10 @@ import ../share/words { Word }
 import ./access { Seat }
 import ./board
 import ./duel { Duel }
-import ./game_rules
 import ./games
 import ./indexes
 import ./moves
+import ./rules
 import ./rulings
 import ./sock { Sock }
 import ./state { Doubt, Reason, State, contents }

@@ -52,7 +52,7 @@ test "a clue counts hidden letters in their own places, and nothing else" {
   expect sock.clue(:across, 0, guess) == Clue { right, counted: [1, 2, 3, 4] }
 }
 
-// This makes a sock that no play could, so that state.tests can break the rules.
+// This makes a sock that no play could, so that rules.tests can break the rules.
 pub fn with_thread(sock: Sock, side: Side, lane: Lane, thread: Thread) -> Sock {
   var forged = copy sock
   forged.put(side, lane, thread)

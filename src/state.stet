@@ -9,10 +9,9 @@ import ../share/kind { Kind }
 import ../share/length { Length }
 import ../share/words { Word }
 import ./duel { Duel }
-import ./game_rules
 import ./indexes { ChallengeIndexes, GameIndexes, NameIndexes }
-import ./name_looks
 import ./roles { Role }
+import ./rules
 
 // A form shows the message that follows each `where`.
 pub type UserName = Text
@@ -113,7 +112,7 @@ pub fn State.challenges_with(self, person_id: Str) -> List<Text> {
     + @challenges.all_with_key(it => it.recipient, person_id).keys()
 }
 
-// Saves a duel after a move, which begins the next turn.
+// Saves a duel after a move or an ending. Either one ends the turn, and any question in it.
 pub fn State.save_duel(edit self, id: Str, duel: Duel, now: Moment) {
   game = @games.get(id) else panic("the duel came from this game")
   @games.put(id, Game { ..game, turn_began: now, duel: Private(id, duel) })
@@ -143,293 +142,10 @@ pub State is saved_state.Stored {
   staff_role = Role.host.rank()  // The lowest rank for an export that takes `Staff`.
 
   // This runs after every change, whichever mutation, job or sign-up made it. If a rule is broken,
-  // nothing is saved. To add a rule, copy one of these, and test it in state.tests.
+  // nothing is saved.
   fn rules(before: State, after: State, edit tx: saved_state.Tx) {
-    State { names, challenges, games, doubts } = after
-
-    only_own_name = names.all_changes(before.names, (member_id, _, _) => member_id == tx.user_id)
-    tx.guard_rule(
-      "only a host can set someone else's name",
-      only_own_name or tx.role >= Role.host.rank(),
-    )
-
-    are_free = names.all_new_values(
-      before.names,
-      name => name_looks.key(name),
-      key => names.count_by(it => it.name_key, key) == 1,
-    )
-    tx.guard_rule("nobody gets a name that someone else has", are_free)
-
-    read_in_order = names.all_new_values(
-      before.names,
-      name => copy name,
-      name => not name_looks.reorders_text(name),
-    )
-    tx.guard_rule("nobody gets a name that hidden characters reorder", read_in_order)
-
-    is_own_offer = challenges.all_changes(
-      before.challenges,
-      (_, _, offer) => offer is none or offer?.from_id == tx.user_id,
-    )
-    kept_own_offer = tx.keeps_rule("nobody can send a challenge for someone else", is_own_offer)
-    proved require kept_own_offer
-
-    were_agreed = games.all_changes(
-      before.games,
-      (id, _, new_game) => new_game is some(game) and is_agreed(before, id, game, tx.user_id),
-    )
-    kept_agreed = tx.keeps_rule("a game is between two people who agreed to it", were_agreed)
-    proved require kept_agreed
-
-    // An address shows its challenge if it has one, which would hide the game from its players.
-    are_replaced =
-      games.all_changes(before.games, (id, was, _) => was is not none or not challenges.has(id))
-    kept_replaced = tx.keeps_rule("a game replaces its challenge", are_replaced)
-    proved require kept_replaced
-
-    hide_no_game = challenges.all_changes(
-      before.challenges,
-      (id, _, offer) => offer is none or not games.has(id),
-    )
-    tx.guard_rule("a challenge never takes a game's address", hide_no_game)
-
-    within_limit = games.all_new_values(
-      before.games,
-      game => [game.across_id, game.down_id],
-      players => players.all(id => after.games_under_way(id) <= max_games_under_way),
-    )
-    tx.guard_rule("no game begins for someone who has too many", within_limit)
-
-    own_moves = games.all_changes(
-      before.games,
-      (id, _, new_game) => new_game is some(game)
-        and is_own_move(before, id, game, tx.user_id, tx.role, tx.now),
-    )
-    kept_own_moves =
-      tx.keeps_rule("a move is its player's own, and an unlisted word needs a host", own_moves)
-    proved require kept_own_moves
-
-    true_marks =
-      games.all_changes(before.games, (_, was, now) => has_true_marks(was, now, tx.user_id))
-    kept_true_marks = tx.keeps_rule("a word has a host's mark just if a host wove it", true_marks)
-    proved require kept_true_marks
-
-    list_stays = all_duels(before, after, game_rules.keeps_the_list)
-    kept_list = tx.keeps_rule("a word never leaves the list", list_stays)
-    proved require kept_list
-
-    words_stay = all_duels(before, after, (was, now) => game_rules.keeps_words(was.sock, now.sock))
-    kept_words = tx.keeps_rule("a woven word is never changed", words_stay)
-    proved require kept_words
-
-    paid_once = all_duels(before, after, (was, now) => game_rules.pays_once(was.sock, now.sock))
-    kept_paid_once = tx.keeps_rule("each word pays once", paid_once)
-    proved require kept_paid_once
-
-    paid_right =
-      all_duels(before, after, (was, now) => game_rules.pays_for_hidden_letters(was.sock, now.sock))
-    kept_paid_right = tx.keeps_rule("a word pays for the letters that were hidden", paid_right)
-    proved require kept_paid_right
-
-    stay_over = all_duels(before, after, (was, now) => not was.is_over() or was == now)
-    kept_over = tx.keeps_rule("a finished game never changes", stay_over)
-    proved require kept_over
-
-    single_moves = all_duels(before, after, game_rules.makes_one_move_at_most)
-    kept_single_moves = tx.keeps_rule("a change makes one move, and records it", single_moves)
-    proved require kept_single_moves
-
-    take_turns = all_duels(before, after, game_rules.passes_the_turn)
-    kept_turns = tx.keeps_rule("the turn passes with each move", take_turns)
-    proved require kept_turns
-
-    within_guesses = all_duels(before, after, game_rules.keeps_to_the_guesses)
-    kept_guesses = tx.keeps_rule("nobody gets more guesses than were agreed", within_guesses)
-    proved require kept_guesses
-
-    keep_kind = all_duels(before, after, (was, now) => now.kind == was.kind)
-    kept_kind = tx.keeps_rule("a game never changes its kind", keep_kind)
-    proved require kept_kind
-
-    true_clues = all_duels(before, after, game_rules.gives_a_true_clue)
-    kept_true_clues = tx.keeps_rule("a clue is true, and only for a miss with clues", true_clues)
-    proved require kept_true_clues
-
-    keep_pace = all_duels(before, after, game_rules.keeps_pace)
-    kept_pace = tx.keeps_rule("with clues, nobody guesses while they're behind", keep_pace)
-    proved require kept_pace
-
-    no_fishing =
-      all_duels(before, after, (was, now) => game_rules.allows_no_fishing(before, was, now))
-    kept_no_fishing = tx.keeps_rule("nobody fishes for a clue with an unlisted word", no_fishing)
-    proved require kept_no_fishing
-
-    spare_askers =
-      games.all_changes(before.games, (id, _, now) => spares_the_asker(before, id, now, tx.now))
-    kept_askers = tx.keeps_rule("nobody loses by waiting for a host", spare_askers)
-    proved require kept_askers
-
-    end_fairly = games.all_changes(
-      before.games,
-      (id, was, now) => is_fair_ending(was, now, clock_restarted(before, id), tx.user_id, tx.now),
-    )
-    kept_fair_ending = tx.keeps_rule("a game ends only in one of the three fair ways", end_fairly)
-    proved require kept_fair_ending
-
-    keep_time = games.all_changes(before.games, (_, was, now) => keeps_time(was, now, tx.now))
-    kept_time = tx.keeps_rule("the seven days run from the last move", keep_time)
-    proved require kept_time
-
-    own_doubts = doubts.all_changes(
-      before.doubts,
-      (id, _, _) => may_change_doubt(before, after, id, tx.user_id, tx.role, tx.now),
-    )
-    kept_own_doubts =
-      tx.keeps_rule("only its weaver asks about a word, and only its host refuses it", own_doubts)
-    proved require kept_own_doubts
-
-    restart_once = doubts.all_changes(
-      before.doubts,
-      (id, _, _) => restarts_clock_once(before, after, id, tx.now),
-    )
-    kept_restart_once =
-      tx.keeps_rule("only a turn's first question moves its deadline", restart_once)
-    proved require kept_restart_once
-
-    doubts_end = games.all_changes(
-      before.games,
-      (id, was, now) => was is none or was == now or not doubts.has(id),
-    )
-    kept_doubts_end = tx.keeps_rule("a doubt doesn't outlast its turn", doubts_end)
-    proved require kept_doubts_end
+    rules.check(before, after, edit tx)
   }
-}
-
-// A new game is between its challenger and the user who accepts, on the terms that were offered.
-// Its players never change.
-fn is_agreed(before: State, id: Str, game: Game, user_id: Str) -> Bool {
-  if before.games.get(id) is some(previous) {
-    return game.across_id == previous.across_id and game.down_id == previous.down_id
-  }
-
-  before.challenges.get(id) is some(offer)
-    and game.player(offer.side) == offer.from_id
-    and game.player(offer.side.other()) == user_id
-    and (offer.to_id is none or offer.to_id == user_id)
-    and contents(game.duel).length == offer.length
-    and contents(game.duel).kind == offer.kind
-}
-
-// Only a player can change a game, or else a host who is weaving the word that a player asked for.
-fn is_own_move(
-  before: State,
-  id: Str,
-  changed: Game,
-  user_id: Str,
-  rank: Int,
-  time: Moment,
-) -> Bool {
-  now = contents(changed.duel)
-  game = before.games.get(id) else return now == Duel(now.length, now.kind)
-  was = contents(game.duel)
-  if game.side_of(user_id) is some(side) { return game_rules.is_played_by(before, side, was, now) }
-
-  doubt = contents(before.doubts.get(id) else return false)
-  may_rule_on(doubt, game, user_id, rank, time) and game_rules.weaves_only(doubt, was, now)
-}
-
-// By the rule above, a new game is empty, and anyone else who changes a game is ruling on its word.
-fn has_true_marks(old_game: Game?, new_game: Game?, user_id: Str) -> Bool {
-  (some(was), some(now)) = (old_game, new_game) else return true
-  is_by_host = was.side_of(user_id) is none
-  game_rules.marks_only_rulings(is_by_host, contents(was.duel).sock, contents(now.duel).sock)
-}
-
-fn may_rule_on(doubt: Doubt, game: Game, user_id: Str, rank: Int, time: Moment) -> Bool {
-  game.may_be_hosted_by(user_id, rank)
-    and (doubt.host_id is none or doubt.host_id == user_id)
-    and not doubt.is_taken_back
-    and time < doubt.asked + 72h
-}
-
-// A host weaves whatever is waiting, so to ask in someone's name would be to move for them.
-fn may_change_doubt(
-  before: State,
-  after: State,
-  id: Str,
-  user_id: Str,
-  rank: Int,
-  time: Moment,
-) -> Bool {
-  was = before.doubts.get(id).map(row => contents(row))
-  now = after.doubts.get(id).map(row => contents(row))
-  if now == was { return true }
-
-  game = before.games.get(id) else return false
-  duel = contents(game.duel)
-  match now {
-    none => after.games.get(id) != game
-    some(withdrawn) if withdrawn.is_taken_back => game.player(withdrawn.side) == user_id
-      and was == Doubt { ..withdrawn, is_taken_back: false }
-    some(asked) if asked.refusal is none => {
-      game.player(asked.side) == user_id
-        and duel.turn == asked.side
-        and not duel.is_over()
-        and asked.host_id is not none
-        and asked.asked == time
-    }
-    some(refused) => may_rule_on(refused, game, user_id, rank, time)
-      and was == Doubt { ..refused, refusal: none }
-  }
-}
-
-fn is_fair_ending(
-  old_game: Game?,
-  new_game: Game?,
-  restarted: Moment?,
-  user_id: Str,
-  time: Moment,
-) -> Bool {
-  (some(was), some(now)) = (old_game, new_game) else return true
-  waited = time - (restarted else was.turn_began)
-  game_rules.ends_fairly(was.side_of(user_id), waited, contents(was.duel), contents(now.duel))
-}
-
-// A word is away for three days at most, and its weaver then has a day to move.
-fn spares_the_asker(before: State, id: Str, new_game: Game?, time: Moment) -> Bool {
-  (some(game), some(doubt)) = (new_game, before.doubts.get(id)) else return true
-  contents(game.duel).ending is not some(:abandoned(_)) or time >= contents(doubt).asked + 96h
-}
-
-// Without this, one change could backdate the rival's turn, and the next could claim the game.
-fn keeps_time(old_game: Game?, new_game: Game?, time: Moment) -> Bool {
-  now = new_game else return true
-  if old_game is some(was) and contents(was.duel) == contents(now.duel) {
-    return now.turn_began == was.turn_began
-  }
-
-  now.turn_began == time
-}
-
-fn restarts_clock_once(before: State, after: State, id: Str, time: Moment) -> Bool {
-  restarted = clock_restarted(after, id) else return true
-  restarted == (clock_restarted(before, id) else time)
-}
-
-fn clock_restarted(db: State, id: Str) -> Moment? {
-  contents(try db.doubts.get(id)).clock_restarted()
-}
-
-// Tests each duel that a change has touched, as it was and as it is. A new one is compared with an
-// empty sock.
-fn all_duels(before: State, after: State, holds: fn(Duel, Duel) -> Bool) -> Bool {
-  after.games.all_changes(before.games, (_, old_game, new_game) => {
-    now = contents(new_game?.duel else return false)
-    holds(
-      if old_game is some(previous) { contents(previous.duel) } else { Duel(now.length, now.kind) },
-      now,
-    )
-  })
 }
 
 // This tests nothing, so a claim in main.stet lists the only functions that may call it.

@@ -1,10 +1,11 @@
-// These tests break each rule in `State.rules` on purpose. The mutations never do, so nothing else
-// would notice if a rule were weakened or removed.
-import ../share/grid { lanes }
-import ../share/words { Word }
-import ./duel { Deed, Move, with_ending, with_kind, with_length, with_moves, with_sock, with_turn }
+// These tests break each rule on purpose. The mutations never do, so nothing else would notice if
+// a rule were weakened or removed.
+import server/private_rows { Private }
+import ../share/kind { Kind }
+import ./duel { with_ending, with_kind, with_length, with_moves, with_sock, with_turn }
 import ./players { across_words, down_words }
-import ./sock { Clue, Thread, with_thread }
+import ./sock { Clue, with_thread }
+import ./state { Challenge }
 
 // Ann has challenged Bo. In another game of theirs, Bo has guessed Ann's first word, and it's Bo's
 // turn.
