@@ -66,6 +66,24 @@ fn is_allowed<E>(user_id: Str, role: Int = 0, make_edit: fn(edit State) fails E)
   broken_rule(user_id, role, make_edit) is none
 }
 
+// The first rule that stops `user_id` from saving this duel in place of `saved`.
+fn rule_against(
+  duel: Duel,
+  user_id: Str = "bo",
+  saved: Duel = sample_duel(),
+  at: Duration = 0s,
+) -> Text? {
+  var before = sample_state()
+  put_duel(edit before, saved)
+  broken_rule(user_id, before: before, at: at, current => put_duel(edit current, duel, at: at))
+}
+
+fn offer_to(to_id: Text?) -> Challenge {
+  Challenge { from_id: "ann", to_id, side: :across, length: :crew, sent: Moment.epoch() }
+}
+
+// ## Names
+
 test "only a host can set someone else's name" {
   expect is_allowed("ann", current => current.names.put("ann", "Ann"))
   expect not is_allowed("bo", current => current.names.put("ann", "Ann"))
@@ -91,9 +109,7 @@ test "nobody gets a name that hidden characters reorder, though whoever has one 
   }
 }
 
-fn offer_to(to_id: Text?) -> Challenge {
-  Challenge { from_id: "ann", to_id, side: :across, length: :crew, sent: Moment.epoch() }
-}
+// ## Challenges
 
 test "nobody can send a challenge for someone else" {
   expect is_allowed("ann", current => current.challenges.put("2", offer_to(none)))
@@ -186,6 +202,249 @@ test "a game can't begin with moves already made" {
   expect not is_allowed("bo", current => put_duel(edit current, sample_duel(), id: "offered"))
 }
 
+// ## Hosts: rulings, marks and the word list
+
+const doubt_rule = "only its weaver asks about a word, and only its host refuses it"
+
+const bos_doubt = Doubt {
+  side: :down,
+  lane: 0,
+  word: "STEEK",
+  asked: Moment.epoch(),
+  host_id: "hal",
+}
+
+fn state_with(doubt: Doubt) -> State {
+  var asked = sample_state()
+  asked.save_doubt("playing", doubt)
+  asked
+}
+
+test "only the player whose turn it is can move" {
+  var moved = sample_duel()
+  if each(true, false) { moved.weave(:down, 0, "DARNS") } else { moved.guess(:down, 1, "PATCH") }
+  expect is_allowed("bo", current => put_duel(edit current, moved))
+  expect not is_allowed(
+    each("ann", "cy"),
+    Role.admin.rank(),
+    current => put_duel(edit current, moved),
+  )
+}
+
+test "an unlisted word is woven only by an outside host, and only if it was asked about" {
+  var asked = sample_state(), allowed = sample_duel(), swapped = sample_duel()
+  asked.save_doubt("playing", Doubt { side: :down, lane: 0, word: "STEEK", asked: Moment.epoch() })
+  allowed.weave(:down, 0, "STEEK", was_doubtful: true)
+  swapped.weave(:down, 0, "QZXJK", was_doubtful: true)
+
+  host = Role.host.rank()
+  expect broken_rule("hal", host, asked, current => end_turn(edit current, allowed)) is none
+  expect broken_rule("hal", host, asked, current => end_turn(edit current, swapped)) is not none
+  expect broken_rule("bo", host, asked, current => end_turn(edit current, allowed)) is not none
+  expect broken_rule("cy", 0, asked, current => end_turn(edit current, allowed)) is not none
+}
+
+test "no other host rules on a word or takes it over, unless it was saved with no host" {
+  var woven = sample_duel()
+  woven.weave(:down, 0, "STEEK", was_doubtful: true)
+  (rank, doubt) =
+    (each(Role.host, Role.admin).rank(), Doubt { ..bos_doubt, host_id: each("hal", "ivy", none) })
+  (asked, refused) = (state_with(doubt), Doubt { ..doubt, refusal: "No." })
+  allowing = broken_rule("ivy", rank, asked, current => end_turn(edit current, woven))
+  refusing = broken_rule("ivy", rank, asked, current => current.save_doubt("playing", refused))
+  expect (allowing is none) == (doubt.host_id != "hal")
+  expect (refusing is none) == (doubt.host_id != "hal")
+
+  passed_on = Doubt { ..each(doubt, refused), host_id: "cy" }
+  expect broken_rule(
+    each("hal", "cy", "ann"),
+    rank,
+    asked,
+    current => current.save_doubt("playing", passed_on),
+  ) == doubt_rule
+}
+
+test "a host can't weave a word that was refused or taken back, or make a guess for its player" {
+  var woven = sample_duel(), guessed = sample_duel()
+  woven.weave(:down, 0, "STEEK", was_doubtful: true)
+  guessed.guess(:down, 1, "MATCH")
+  (doubt, duel) = each(
+    (Doubt { ..bos_doubt, refusal: "No." }, woven),
+    (Doubt { ..bos_doubt, is_taken_back: true }, woven),
+    (bos_doubt, guessed),
+  )
+  expect broken_rule(
+    "hal",
+    Role.host.rank(),
+    state_with(doubt),
+    current => end_turn(edit current, duel),
+  ) == "a move is its player's own, and an unlisted word needs a host"
+}
+
+test "a host rules within 72 hours or not at all" {
+  var woven = sample_duel()
+  woven.weave(:down, 0, "STEEK", was_doubtful: true)
+  (at, is_in_time) = each((72h - 1ms, true), (72h, false))
+  doubt = Doubt { ..bos_doubt, host_id: each("hal", none) }
+  broken = broken_rule("hal", Role.host.rank(), state_with(doubt), at, current => {
+    if each(true, false) {
+      end_turn(edit current, woven, at)
+    } else {
+      current.save_doubt("playing", Doubt { ..doubt, refusal: "No." })
+    }
+  })
+
+  expect (broken is none) == is_in_time
+}
+
+const mark_rule = "a word has a host's mark just if a host wove it"
+
+test "a player can't mark a word, and a host can't weave one without the mark" {
+  var marked = sample_duel(), unmarked = sample_duel()
+  marked.weave(:down, 0, "DARNS", was_doubtful: true)
+  unmarked.weave(:down, 0, "STEEK", has_joined: true)
+  expect rule_against(marked) == mark_rule
+  expect broken_rule(
+    "hal",
+    Role.host.rank(),
+    state_with(bos_doubt),
+    current => end_turn(edit current, unmarked),
+  ) == mark_rule
+
+  later = with_thread(sample_duel().sock, :across, 1, Thread { word: "PATCH", was_doubtful: true })
+  expect rule_against(with_sock(sample_duel(), later)) == mark_rule
+}
+
+// A host has allowed Bo's word, and it's Ann's turn.
+fn after_allowing(word: Word) -> Duel {
+  var duel = sample_duel()
+  duel.weave(:down, 0, word, was_doubtful: true)
+  duel
+}
+
+test "a word never leaves the list" {
+  var guessed = after_allowing("STEEK")
+  var swapped = after_allowing("NALBS")
+  var ended = after_allowing("STEEK")
+  guessed.guess(:across, 0, "STEEK")
+  swapped.guess(:across, 0, "NALBS")
+  ended.give_up(:across)
+  (saved, changed) = each((guessed, swapped), (ended, after_allowing("STEEK")))
+  expect rule_against(changed, saved: saved) == "a word never leaves the list"
+}
+
+test "a player can weave another game's allowed word, or get a clue for it, only once it has joined" {
+  var other = after_allowing("STEEK"), before = sample_state(), moved = with_clues()
+  has_joined = each(false, true)
+  if has_joined { other.give_up(:across) }
+  put_duel(edit before, other, id: "other")
+  put_duel(edit before, with_clues())
+
+  rule: Str = if each(true, false) {
+    moved.weave(:down, 1, "STEEK", has_joined: true)
+    "a move is its player's own, and an unlisted word needs a host"
+  } else {
+    moved.guess(:down, 0, "STEEK", has_joined: true)
+    "nobody fishes for a clue with an unlisted word"
+  }
+
+  broken = broken_rule("bo", before: before, current => put_duel(edit current, moved))
+  expect if has_joined { broken is none } else { broken == rule }
+}
+
+// ## Hosts: questions
+
+test "a player asks only for themselves, in their own turn" {
+  expect is_allowed("bo", current => current.save_doubt("playing", bos_doubt))
+  (user_id, side) = each(("ann", Side.down), ("ann", Side.across), ("hal", Side.down))
+  forged = Doubt { ..bos_doubt, side }
+  expect broken_rule(user_id, Role.admin.rank(), current => current.save_doubt("playing", forged))
+    == doubt_rule
+}
+
+test "only an outside host refuses a word, and they can't swap it for another" {
+  (asked, host) = (state_with(bos_doubt), Role.host.rank())
+  refused = Doubt { ..bos_doubt, refusal: "No." }
+  expect broken_rule("hal", host, asked, current => current.save_doubt("playing", refused)) is none
+
+  (user_id, rank, doubt) = each(
+    ("ann", host, refused),
+    ("cy", 0, refused),
+    ("hal", host, Doubt { ..refused, word: "QZXJK" }),
+    ("hal", host, Doubt { ..bos_doubt, word: "QZXJK" }),
+  )
+  expect broken_rule(user_id, rank, asked, current => current.save_doubt("playing", doubt))
+    == doubt_rule
+}
+
+test "a new question names its host" {
+  to_all = Doubt { ..bos_doubt, host_id: none }
+  expect broken_rule("bo", current => current.save_doubt("playing", to_all)) == doubt_rule
+}
+
+test "only its weaver takes a word back" {
+  (asked, host) = (state_with(bos_doubt), Role.host.rank())
+  withdrawn = Doubt { ..bos_doubt, is_taken_back: true }
+  expect broken_rule("bo", 0, asked, current => current.save_doubt("playing", withdrawn)) is none
+  expect broken_rule(
+    each("ann", "hal"),
+    host,
+    asked,
+    current => current.save_doubt("playing", withdrawn),
+  ) == doubt_rule
+}
+
+test "nobody can wipe out a turn's question, so that the next would count as its first" {
+  (asked, host) = (state_with(bos_doubt), Role.host.rank())
+  expect broken_rule(
+    each("bo", "ann", "hal"),
+    host,
+    asked,
+    current => current.doubts.remove("playing"),
+  ) == doubt_rule
+}
+
+test "only a turn's first question moves its deadline, and no question is misdated" {
+  asked = state_with(
+    each(
+      bos_doubt,
+      Doubt { ..bos_doubt, refusal: "No." },
+      Doubt { ..bos_doubt, is_taken_back: true },
+    )
+  )
+  first = Doubt { ..bos_doubt, asked: Moment.epoch() + 5h }
+  later = Doubt { ..first, first_asked: Moment.epoch() }
+  rule = "only a turn's first question moves its deadline"
+  expect broken_rule("bo", 0, asked, 5h, current => current.save_doubt("playing", later)) is none
+  expect broken_rule("bo", 0, asked, 5h, current => current.save_doubt("playing", first)) == rule
+  expect broken_rule("bo", at: 5h, current => current.save_doubt("playing", later)) == rule
+  expect broken_rule("bo", at: each(4h, 6h), current => current.save_doubt("playing", first))
+    == doubt_rule
+}
+
+test "a doubt doesn't outlast its turn" {
+  ended = with_ending(sample_duel(), :gave_up(:across))
+  asked = state_with(bos_doubt)
+  expect broken_rule("ann", 0, asked, current => end_turn(edit current, ended)) is none
+  expect broken_rule("ann", 0, asked, current => put_duel(edit current, ended))
+    == "a doubt doesn't outlast its turn"
+}
+
+test "a game isn't claimed while a word is with a host, or within a day of its coming back" {
+  asked = state_with(Doubt { ..bos_doubt, asked: Moment.epoch() + 200h })
+  claimed = with_ending(sample_duel(), :abandoned(:down))
+  at = each(200h, 272h, 296h - 1ms)
+  expect broken_rule("ann", 0, asked, at, current => end_turn(edit current, claimed, at))
+    == "nobody loses by waiting for a host"
+  early = 368h - 1ms
+  expect broken_rule("ann", 0, asked, early, current => end_turn(edit current, claimed, early))
+    == ending_rule
+  expect broken_rule("ann", 0, asked, 368h, current => end_turn(edit current, claimed, 368h))
+    is none
+}
+
+// ## Words
+
 test "a woven word is never changed" {
   expect broken_rule("bo", current => put_duel(edit current, sample_duel("MATCH")))
     == "a woven word is never changed"
@@ -213,51 +472,7 @@ test "a word pays for the letters that were hidden" {
     == "a word pays for the letters that were hidden"
 }
 
-test "a finished game never changes" {
-  var finished = sample_state(), duel = sample_duel()
-  duel.give_up(:down)
-  put_duel(edit finished, duel)
-  expect broken_rule("bo", before: finished, current => put_duel(edit current, sample_duel()))
-    == "a finished game never changes"
-}
-
-test "only the player whose turn it is can move" {
-  var moved = sample_duel()
-  if each(true, false) { moved.weave(:down, 0, "DARNS") } else { moved.guess(:down, 1, "PATCH") }
-  expect is_allowed("bo", current => put_duel(edit current, moved))
-  expect not is_allowed(
-    each("ann", "cy"),
-    Role.admin.rank(),
-    current => put_duel(edit current, moved),
-  )
-}
-
-test "an unlisted word is woven only by an outside host, and only if it was asked about" {
-  var asked = sample_state(), allowed = sample_duel(), swapped = sample_duel()
-  asked.save_doubt("playing", Doubt { side: :down, lane: 0, word: "STEEK", asked: Moment.epoch() })
-  allowed.weave(:down, 0, "STEEK", was_doubtful: true)
-  swapped.weave(:down, 0, "QZXJK", was_doubtful: true)
-
-  host = Role.host.rank()
-  expect broken_rule("hal", host, asked, current => end_turn(edit current, allowed)) is none
-  expect broken_rule("hal", host, asked, current => end_turn(edit current, swapped)) is not none
-  expect broken_rule("bo", host, asked, current => end_turn(edit current, allowed)) is not none
-  expect broken_rule("cy", 0, asked, current => end_turn(edit current, allowed)) is not none
-}
-
-// ## One move at a time
-
-// The first rule that stops `user_id` from saving this duel in place of `saved`.
-fn rule_against(
-  duel: Duel,
-  user_id: Str = "bo",
-  saved: Duel = sample_duel(),
-  at: Duration = 0s,
-) -> Text? {
-  var before = sample_state()
-  put_duel(edit before, saved)
-  broken_rule(user_id, before: before, at: at, current => put_duel(edit current, duel, at: at))
-}
+// ## Turns
 
 const one_move_rule = "a change makes one move, and records it"
 
@@ -314,7 +529,56 @@ test "a wrong guess can't be paid, and a right one can't be called a miss" {
   expect rule_against(with_moves(forged, moves)) == one_move_rule
 }
 
-// ## Games with clues
+const turn_rule = "the turn passes with each move"
+
+test "nobody can take a turn, pass one, or keep one after moving" {
+  var moved = sample_duel()
+  moved.weave(:down, 0, "DARNS")
+  expect rule_against(with_turn(moved, :down)) == turn_rule
+  expect rule_against(with_turn(sample_duel(), :across), each("ann", "bo")) == turn_rule
+}
+
+// Every word is woven, and all have been guessed but Ann's last. It's Bo's turn.
+fn nearly_over() -> Duel {
+  var duel = Duel(:ankle)
+  for lane in lanes {
+    duel.weave(:across, lane, across_words[lane])
+    duel.weave(:down, lane, down_words[lane])
+  }
+
+  for lane in lanes {
+    duel.guess(:across, lane, down_words[lane])
+    if lane < 4 { duel.guess(:down, lane, across_words[lane]) }
+  }
+
+  duel
+}
+
+// They could only wait for the game to be claimed.
+test "a player with no move isn't left with the turn" {
+  var scored = nearly_over(), missed = nearly_over()
+  scored.guess(:down, 4, "TWINE")
+  missed.guess(:down, 4, "TWICE")
+  expect missed.turn is :down and rule_against(missed, saved: nearly_over()) is none
+  expect rule_against(with_turn(missed, :across), saved: nearly_over()) == turn_rule
+  expect rule_against(with_ending(scored, none), saved: nearly_over()) == turn_rule
+}
+
+test "nobody gets an eleventh guess of ten, even by making the game longer" {
+  var long = Duel(:crew), broken = List<Text?>()
+  for round, miss in down_words + ["SOCKS", "BOOTS", "SHOES", "LACES", "SOLES", "CLOGS"] {
+    if round < 5 { long.weave(:across, round, across_words[round]) }
+    saved = with_length(long, :ankle)
+    long.guess(:down, 0, miss)
+    broken.push(rule_against(with_length(long, :ankle), saved: saved))
+  }
+
+  rule = "nobody gets more guesses than were agreed"
+  expect broken[..10].all(it => it is none) and broken[10] == rule
+  expect rule_against(with_length(sample_duel(), :knee)) == rule
+}
+
+// ## Clues
 
 const clue_rule = "a clue is true, and only for a miss with clues"
 
@@ -380,6 +644,14 @@ test "with clues, nobody guesses while they're behind, or fishes with an unliste
 
 const ending_rule = "a game ends only in one of the three fair ways"
 
+test "a finished game never changes" {
+  var finished = sample_state(), duel = sample_duel()
+  duel.give_up(:down)
+  put_duel(edit finished, duel)
+  expect broken_rule("bo", before: finished, current => put_duel(edit current, sample_duel()))
+    == "a finished game never changes"
+}
+
 test "a player can give up at any time, but not for their rival" {
   (user_id, side) = each(("ann", Side.across), ("bo", Side.down))
   at = each(0s, 1000h)
@@ -394,22 +666,6 @@ test "a game is claimed only by the player who is waiting, and only after seven 
   expect rule_against(claimed, "ann", at: each(0s, 168h - 1ms, 0s - 168h)) == ending_rule
   expect rule_against(claimed, "bo", at: 168h) == ending_rule
   expect rule_against(with_ending(claimed, :abandoned(:across)), "bo", at: 168h) == ending_rule
-}
-
-// Every word is woven, and all have been guessed but Ann's last. It's Bo's turn.
-fn nearly_over() -> Duel {
-  var duel = Duel(:ankle)
-  for lane in lanes {
-    duel.weave(:across, lane, across_words[lane])
-    duel.weave(:down, lane, down_words[lane])
-  }
-
-  for lane in lanes {
-    duel.guess(:across, lane, down_words[lane])
-    if lane < 4 { duel.guess(:down, lane, across_words[lane]) }
-  }
-
-  duel
 }
 
 test "a game is played out only when neither player has a move" {
@@ -431,256 +687,4 @@ test "a turn's clock starts when the last move is made, and nothing else sets it
     each((moved, "playing", 0s), (sample_duel(), "playing", 200h), (Duel(:crew), "offered", 0s))
   expect broken_rule("bo", at: 200h, current => put_duel(edit current, duel, id, at: began))
     == "the seven days run from the last move"
-}
-
-// ## Turns and guesses
-
-const turn_rule = "the turn passes with each move"
-
-test "nobody can take a turn, pass one, or keep one after moving" {
-  var moved = sample_duel()
-  moved.weave(:down, 0, "DARNS")
-  expect rule_against(with_turn(moved, :down)) == turn_rule
-  expect rule_against(with_turn(sample_duel(), :across), each("ann", "bo")) == turn_rule
-}
-
-// They could only wait for the game to be claimed.
-test "a player with no move isn't left with the turn" {
-  var scored = nearly_over(), missed = nearly_over()
-  scored.guess(:down, 4, "TWINE")
-  missed.guess(:down, 4, "TWICE")
-  expect missed.turn is :down and rule_against(missed, saved: nearly_over()) is none
-  expect rule_against(with_turn(missed, :across), saved: nearly_over()) == turn_rule
-  expect rule_against(with_ending(scored, none), saved: nearly_over()) == turn_rule
-}
-
-test "nobody gets an eleventh guess of ten, even by making the game longer" {
-  var long = Duel(:crew), broken = List<Text?>()
-  for round, miss in down_words + ["SOCKS", "BOOTS", "SHOES", "LACES", "SOLES", "CLOGS"] {
-    if round < 5 { long.weave(:across, round, across_words[round]) }
-    saved = with_length(long, :ankle)
-    long.guess(:down, 0, miss)
-    broken.push(rule_against(with_length(long, :ankle), saved: saved))
-  }
-
-  rule = "nobody gets more guesses than were agreed"
-  expect broken[..10].all(it => it is none) and broken[10] == rule
-  expect rule_against(with_length(sample_duel(), :knee)) == rule
-}
-
-// ## Doubtful words
-
-const doubt_rule = "only its weaver asks about a word, and only its host refuses it"
-
-const bos_doubt = Doubt {
-  side: :down,
-  lane: 0,
-  word: "STEEK",
-  asked: Moment.epoch(),
-  host_id: "hal",
-}
-
-fn state_with(doubt: Doubt) -> State {
-  var asked = sample_state()
-  asked.save_doubt("playing", doubt)
-  asked
-}
-
-test "a player asks only for themselves, in their own turn" {
-  expect is_allowed("bo", current => current.save_doubt("playing", bos_doubt))
-  (user_id, side) = each(("ann", Side.down), ("ann", Side.across), ("hal", Side.down))
-  forged = Doubt { ..bos_doubt, side }
-  expect broken_rule(user_id, Role.admin.rank(), current => current.save_doubt("playing", forged))
-    == doubt_rule
-}
-
-test "only an outside host refuses a word, and they can't swap it for another" {
-  (asked, host) = (state_with(bos_doubt), Role.host.rank())
-  refused = Doubt { ..bos_doubt, refusal: "No." }
-  expect broken_rule("hal", host, asked, current => current.save_doubt("playing", refused)) is none
-
-  (user_id, rank, doubt) = each(
-    ("ann", host, refused),
-    ("cy", 0, refused),
-    ("hal", host, Doubt { ..refused, word: "QZXJK" }),
-    ("hal", host, Doubt { ..bos_doubt, word: "QZXJK" }),
-  )
-  expect broken_rule(user_id, rank, asked, current => current.save_doubt("playing", doubt))
-    == doubt_rule
-}
-
-test "a new question names its host" {
-  to_all = Doubt { ..bos_doubt, host_id: none }
-  expect broken_rule("bo", current => current.save_doubt("playing", to_all)) == doubt_rule
-}
-
-test "no other host rules on a word or takes it over, unless it was saved with no host" {
-  var woven = sample_duel()
-  woven.weave(:down, 0, "STEEK", was_doubtful: true)
-  (rank, doubt) =
-    (each(Role.host, Role.admin).rank(), Doubt { ..bos_doubt, host_id: each("hal", "ivy", none) })
-  (asked, refused) = (state_with(doubt), Doubt { ..doubt, refusal: "No." })
-  allowing = broken_rule("ivy", rank, asked, current => end_turn(edit current, woven))
-  refusing = broken_rule("ivy", rank, asked, current => current.save_doubt("playing", refused))
-  expect (allowing is none) == (doubt.host_id != "hal")
-  expect (refusing is none) == (doubt.host_id != "hal")
-
-  passed_on = Doubt { ..each(doubt, refused), host_id: "cy" }
-  expect broken_rule(
-    each("hal", "cy", "ann"),
-    rank,
-    asked,
-    current => current.save_doubt("playing", passed_on),
-  ) == doubt_rule
-}
-
-test "only its weaver takes a word back" {
-  (asked, host) = (state_with(bos_doubt), Role.host.rank())
-  withdrawn = Doubt { ..bos_doubt, is_taken_back: true }
-  expect broken_rule("bo", 0, asked, current => current.save_doubt("playing", withdrawn)) is none
-  expect broken_rule(
-    each("ann", "hal"),
-    host,
-    asked,
-    current => current.save_doubt("playing", withdrawn),
-  ) == doubt_rule
-}
-
-test "nobody can wipe out a turn's question, so that the next would count as its first" {
-  (asked, host) = (state_with(bos_doubt), Role.host.rank())
-  expect broken_rule(
-    each("bo", "ann", "hal"),
-    host,
-    asked,
-    current => current.doubts.remove("playing"),
-  ) == doubt_rule
-}
-
-test "only a turn's first question moves its deadline, and no question is misdated" {
-  asked = state_with(
-    each(
-      bos_doubt,
-      Doubt { ..bos_doubt, refusal: "No." },
-      Doubt { ..bos_doubt, is_taken_back: true },
-    )
-  )
-  first = Doubt { ..bos_doubt, asked: Moment.epoch() + 5h }
-  later = Doubt { ..first, first_asked: Moment.epoch() }
-  rule = "only a turn's first question moves its deadline"
-  expect broken_rule("bo", 0, asked, 5h, current => current.save_doubt("playing", later)) is none
-  expect broken_rule("bo", 0, asked, 5h, current => current.save_doubt("playing", first)) == rule
-  expect broken_rule("bo", at: 5h, current => current.save_doubt("playing", later)) == rule
-  expect broken_rule("bo", at: each(4h, 6h), current => current.save_doubt("playing", first))
-    == doubt_rule
-}
-
-test "a host can't weave a word that was refused or taken back, or make a guess for its player" {
-  var woven = sample_duel(), guessed = sample_duel()
-  woven.weave(:down, 0, "STEEK", was_doubtful: true)
-  guessed.guess(:down, 1, "MATCH")
-  (doubt, duel) = each(
-    (Doubt { ..bos_doubt, refusal: "No." }, woven),
-    (Doubt { ..bos_doubt, is_taken_back: true }, woven),
-    (bos_doubt, guessed),
-  )
-  expect broken_rule(
-    "hal",
-    Role.host.rank(),
-    state_with(doubt),
-    current => end_turn(edit current, duel),
-  ) == "a move is its player's own, and an unlisted word needs a host"
-}
-
-test "a doubt doesn't outlast its turn" {
-  ended = with_ending(sample_duel(), :gave_up(:across))
-  asked = state_with(bos_doubt)
-  expect broken_rule("ann", 0, asked, current => end_turn(edit current, ended)) is none
-  expect broken_rule("ann", 0, asked, current => put_duel(edit current, ended))
-    == "a doubt doesn't outlast its turn"
-}
-
-test "a host rules within 72 hours or not at all" {
-  var woven = sample_duel()
-  woven.weave(:down, 0, "STEEK", was_doubtful: true)
-  (at, is_in_time) = each((72h - 1ms, true), (72h, false))
-  doubt = Doubt { ..bos_doubt, host_id: each("hal", none) }
-  broken = broken_rule("hal", Role.host.rank(), state_with(doubt), at, current => {
-    if each(true, false) {
-      end_turn(edit current, woven, at)
-    } else {
-      current.save_doubt("playing", Doubt { ..doubt, refusal: "No." })
-    }
-  })
-
-  expect (broken is none) == is_in_time
-}
-
-test "a game isn't claimed while a word is with a host, or within a day of its coming back" {
-  asked = state_with(Doubt { ..bos_doubt, asked: Moment.epoch() + 200h })
-  claimed = with_ending(sample_duel(), :abandoned(:down))
-  at = each(200h, 272h, 296h - 1ms)
-  expect broken_rule("ann", 0, asked, at, current => end_turn(edit current, claimed, at))
-    == "nobody loses by waiting for a host"
-  early = 368h - 1ms
-  expect broken_rule("ann", 0, asked, early, current => end_turn(edit current, claimed, early))
-    == ending_rule
-  expect broken_rule("ann", 0, asked, 368h, current => end_turn(edit current, claimed, 368h))
-    is none
-}
-
-// ## The word list
-
-const mark_rule = "a word has a host's mark just if a host wove it"
-
-test "a player can't mark a word, and a host can't weave one without the mark" {
-  var marked = sample_duel(), unmarked = sample_duel()
-  marked.weave(:down, 0, "DARNS", was_doubtful: true)
-  unmarked.weave(:down, 0, "STEEK", has_joined: true)
-  expect rule_against(marked) == mark_rule
-  expect broken_rule(
-    "hal",
-    Role.host.rank(),
-    state_with(bos_doubt),
-    current => end_turn(edit current, unmarked),
-  ) == mark_rule
-
-  later = with_thread(sample_duel().sock, :across, 1, Thread { word: "PATCH", was_doubtful: true })
-  expect rule_against(with_sock(sample_duel(), later)) == mark_rule
-}
-
-// A host has allowed Bo's word, and it's Ann's turn.
-fn after_allowing(word: Word) -> Duel {
-  var duel = sample_duel()
-  duel.weave(:down, 0, word, was_doubtful: true)
-  duel
-}
-
-test "a word never leaves the list" {
-  var guessed = after_allowing("STEEK")
-  var swapped = after_allowing("NALBS")
-  var ended = after_allowing("STEEK")
-  guessed.guess(:across, 0, "STEEK")
-  swapped.guess(:across, 0, "NALBS")
-  ended.give_up(:across)
-  (saved, changed) = each((guessed, swapped), (ended, after_allowing("STEEK")))
-  expect rule_against(changed, saved: saved) == "a word never leaves the list"
-}
-
-test "a player can weave another game's allowed word, or get a clue for it, only once it has joined" {
-  var other = after_allowing("STEEK"), before = sample_state(), moved = with_clues()
-  has_joined = each(false, true)
-  if has_joined { other.give_up(:across) }
-  put_duel(edit before, other, id: "other")
-  put_duel(edit before, with_clues())
-
-  rule: Str = if each(true, false) {
-    moved.weave(:down, 1, "STEEK", has_joined: true)
-    "a move is its player's own, and an unlisted word needs a host"
-  } else {
-    moved.guess(:down, 0, "STEEK", has_joined: true)
-    "nobody fishes for a clue with an unlisted word"
-  }
-
-  broken = broken_rule("bo", before: before, current => put_duel(edit current, moved))
-  expect if has_joined { broken is none } else { broken == rule }
 }
