@@ -30,10 +30,10 @@ test "each route keeps users apart" with scenarios {
 test "only a host can tell what a member's email address is" with scenarios {
   set_time_limit(5m)
   two_worlds.run(play, worlds => {
-    (admin, (bo, _)) = (signed_in("admin"), invited("bo"))
+    (admin, bo) = (signed_in("admin"), invited("bo"))
     _ = worlds.secretly_either(
       owner: admin,
-      outsiders: [bo, anonymous()],
+      outsiders: [bo.client, anonymous()],
       () => admin.post_call(Server.people.invite("Ann", "ann@example.com", :member)),
       () => admin.post_call(Server.people.invite("Ann", "amy@example.com", :member)),
     )
@@ -49,7 +49,7 @@ test "nobody but Ann can tell what her covered letters are" with scenarios {
     worlds => {
       (her, him) = (invited("ann"), invited("bo", :admin))
       practice_every_move(him, her)
-      invite_and_withdraw(him.0)
+      invite_and_withdraw(him)
       (ann, bo) = game_between(her, him)
       _ = worlds.secretly_either(
         owner: ann.client,
@@ -80,7 +80,7 @@ test "a clue tells its count, and not which letters were right" with scenarios {
     worlds => {
       (her, him) = (invited("ann", :admin), invited("bo"))
       practice_every_move(her, him)
-      invite_and_withdraw(her.0)
+      invite_and_withdraw(her)
       (ann, bo) = game_between(her, him, :clues)
       ann.weave(0, "SHEEP")
       _ = worlds.secretly_either(
@@ -109,17 +109,17 @@ test "only Ann and the host she chose can tell which word is waiting for a rulin
     (across, down) = if is_down { game_between(him, her) } else { game_between(her, him) }
     (ann, bo) = if is_down { (down, across) } else { (across, down) }
     if is_down { bo.weave(4, "TWINE") }
-    (seen, host_id, (ivy, _)) = (ann.moves_seen(), ann.host_id(), invited("ivy", :host))
+    (seen, host_id, ivy) = (ann.moves_seen(), ann.host_id(), invited("ivy", :host))
     _ = worlds.secretly_either(
       owner: ann.client,
-      outsiders: [bo.client, invited("cy").0, ivy],
+      outsiders: [bo.client, invited("cy").client, ivy.client],
       () => ann.client.post_call(Server.rulings.ask(ann.game_id, seen, 0, "NALBS", host_id)),
       () => ann.client.post_call(Server.rulings.ask(ann.game_id, seen, 0, "STEEK", host_id)),
     )
 
     _ = ivy.send(Server.account.rename(calls.Edit.of("ivy", "Ivy")))
-    _ = ivy.post_call(Server.rulings.allow(ann.game_id, "NALBS"))
-    _ = ivy.post_call(Server.rulings.refuse(ann.game_id, "NALBS", ""))
+    _ = ivy.client.post_call(Server.rulings.allow(ann.game_id, "NALBS"))
+    _ = ivy.client.post_call(Server.rulings.refuse(ann.game_id, "NALBS", ""))
     _ = bo.client.post_call(Server.rulings.allow(ann.game_id, "NALBS"))
     _ = bo.client.post_call(Server.rulings.take_back(ann.game_id, "NALBS"))
     _ = bo.client.post_call(Server.moves.weave(ann.game_id, seen, 0, "NALBS"))
@@ -138,8 +138,7 @@ const only_for_admins = """
 fn set_up_users(name: Str) -> Customer {
   (signed_out, admin) = (joined("old-{name}"), signed_in("admin"))
   expect signed_out.post("/_calls/sign_out", "").status() == 204
-  ((clerk, _), (leaver, leaver_id)) =
-    (invited("clerk-{name}", :host), invited("left-{name}", :host))
+  (clerk, leaver) = (invited("clerk-{name}", :host), invited("left-{name}", :host))
   (first, second) = (invited(name), invited("rival-{name}"))
   (_, patient) = game_between(first, second)
   wait(168h)
@@ -151,16 +150,16 @@ fn set_up_users(name: Str) -> Customer {
   across.ask(1, "NALBS")
   across.take_back("NALBS")
   across.ask(1, "NALBS")
-  _ = across.client.send(Server.challenges.send(leaver_id, :down, :crew))
+  _ = across.client.send(Server.challenges.send(leaver.id, :down, :crew))
   _ = across.client.send(Server.challenges.send(down.id, :down, :knee, :clues))
   Customer {
     people: [across.client, down.client],
-    staff: [copy admin, copy clerk],  // They may see every user's data.
+    staff: [copy admin, clerk.client],  // They may see every user's data.
     staff_only: [
       "/_calls/people/*", "/_calls/rulings/waiting", "/_calls/rulings/allow",
       "/_calls/rulings/refuse",
     ],
-    refused: [(signed_out, "/_calls/account/my_name"), (clerk, only_for_admins)],
-    leavers: [(leaver, admin.new_call(Server.people.set_disabled(leaver_id, true)))],
+    refused: [(signed_out, "/_calls/account/my_name"), (clerk.client, only_for_admins)],
+    leavers: [(leaver.client, admin.new_call(Server.people.set_disabled(leaver.id, true)))],
   }
 }

@@ -1,8 +1,8 @@
 // A host's confirming of a word, while their queue changes.
 import test_tabs { BrowserTab, css }
-import server/scenarios { TestClient, wait }
+import server/scenarios { wait }
 import ./main { play }
-import ./people { invited }
+import ./people { Account, invited }
 import ./players { Player, game_between, new_game, queue_of }
 import ./rulings
 
@@ -12,8 +12,8 @@ with scenarios
 const too_late = "This page changed before you could answer “Allow CAULK?”"
 
 // Ann has asked Hal about CAULK, and then Cy has asked him about QZXJK.
-fn queue_of_two() -> (TestClient, Player, Player) {
-  (hal, _) = invited("hal", :host)
+fn queue_of_two() -> (Account, Player, Player) {
+  hal = invited("hal", :host)
   ((ann, _), (cy, _)) = (new_game(:clues), game_between(invited("cy"), invited("di"), :clues))
   ann.ask(0, "CAULK", "hal")
   wait(1s)

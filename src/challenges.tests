@@ -5,29 +5,29 @@ import ./account { join_by_form, signed_in }
 import ./games
 import ./main { play }
 import ./people { invited }
-import ./players { game_between, new_game }
+import ./players { many_games, new_game }
 
 test "a challenge goes to another member, and only one can wait between two people" with scenarios {
   play(() => {
-    ((ann, ann_id), (bo, bo_id)) = (invited("ann"), invited("bo"))
-    expect ann.send(Server.challenges.send(ann_id, :across, :crew)) fails e
+    (ann, bo) = (invited("ann"), invited("bo"))
+    expect ann.send(Server.challenges.send(ann.id, :across, :crew)) fails e
       and e.message == "You can't challenge yourself."
     expect ann.send(Server.challenges.send("nobody", :across, :crew)) fails e
       and e.message == "That person isn't a member."
-    expect anonymous().send(Server.challenges.send(bo_id, :across, :crew)) fails e
+    expect anonymous().send(Server.challenges.send(bo.id, :across, :crew)) fails e
       and e.kind is :signed_out
 
-    _ = ann.send(Server.challenges.send(bo_id, :across, :crew))
-    expect ann.send(Server.challenges.send(bo_id, :down, :knee)) fails e
+    _ = ann.send(Server.challenges.send(bo.id, :across, :crew))
+    expect ann.send(Server.challenges.send(bo.id, :down, :knee)) fails e
       and e.message.contains("already sent")
-    expect bo.send(Server.challenges.send(ann_id, :down, :crew)) fails e
+    expect bo.send(Server.challenges.send(ann.id, :down, :crew)) fails e
       and e.message.contains("already challenged you")
   })
 }
 
 test "each member can have one challenge that's open to anyone" with scenarios {
   play(() => {
-    ((ann, _), (bo, _)) = (invited("ann"), invited("bo"))
+    (ann, bo) = (invited("ann"), invited("bo"))
     _ = ann.send(Server.challenges.send(none, :across, :crew))
     _ = bo.send(Server.challenges.send(none, :across, :crew))
     expect ann.send(Server.challenges.send(none, :down, :crew)) fails e
@@ -40,16 +40,22 @@ test "a member's list has their own and the open challenges, once each and newes
   play(() => {
     (ann, bo, cy) = (invited("ann"), invited("bo"), invited("cy"))
     anyone: Text? = none
-    offers = [(ann, some(bo.1)), (bo, anyone), (cy, some(ann.1)), (ann, anyone), (bo, some(cy.1))]
-    ids = offers.map(((from, to)) => from.0.send(Server.challenges.send(to, :across, :crew)))
-    expect ann.0.send(Server.challenges.waiting()).map(it => it.id) == ids[..4].reversed()
+    offers = [
+      (ann, some(bo.id)),
+      (bo, anyone),
+      (cy, some(ann.id)),
+      (ann, anyone),
+      (bo, some(cy.id)),
+    ]
+    ids = offers.map(((from, to)) => from.send(Server.challenges.send(to, :across, :crew)))
+    expect ann.send(Server.challenges.waiting()).map(it => it.id) == ids[..4].reversed()
   })
 }
 
 test "only the person who was challenged can accept" with scenarios {
   play(() => {
-    ((ann, _), (bo, bo_id), (cy, _)) = (invited("ann"), invited("bo"), invited("cy"))
-    id = ann.send(Server.challenges.send(bo_id, :across, :crew))
+    (ann, bo, cy) = (invited("ann"), invited("bo"), invited("cy"))
+    id = ann.send(Server.challenges.send(bo.id, :across, :crew))
     expect ann.send(Server.challenges.accept(id)) fails e and e.kind is :forbidden
     expect cy.send(Server.challenges.accept(id)) fails e and e.kind is :not_found
     expect cy.send(Server.challenges.call_off(id)) fails e and e.kind is :not_found
@@ -59,7 +65,7 @@ test "only the person who was challenged can accept" with scenarios {
 
 test "a challenge that has been called off can't be accepted" with scenarios {
   play(() => {
-    ((ann, _), (bo, _)) = (invited("ann"), invited("bo"))
+    (ann, bo) = (invited("ann"), invited("bo"))
     id = ann.send(Server.challenges.send(none, :across, :crew))
     expect bo.send(Server.challenges.call_off(id)) fails e and e.kind is :forbidden
     ann.send(Server.challenges.call_off(id))
@@ -69,11 +75,11 @@ test "a challenge that has been called off can't be accepted" with scenarios {
 
 test "when three people reach for an open challenge at once, one gets it" with scenarios {
   play(() => {
-    id = invited("ann").0.send(Server.challenges.send(none, :across, :crew))
-    takers = ["bo", "cy", "di"].map(name => invited(name).0)
+    id = invited("ann").send(Server.challenges.send(none, :across, :crew))
+    takers = ["bo", "cy", "di"].map(name => invited(name))
     replies = simulate(
       only: [],
-      () => tasks.map_index(3, i => takers[i].post_call(Server.challenges.accept(id))),
+      () => tasks.map_index(3, i => takers[i].client.post_call(Server.challenges.accept(id))),
     )
     expect replies.map(reply => Int(reply.status())).sorted() == [200, 404, 404]
   })
@@ -81,17 +87,17 @@ test "when three people reach for an open challenge at once, one gets it" with s
 
 test "someone who has been disabled can't be challenged, and their challenges go" with scenarios {
   play(() => {
-    ((ann, _), (bo, bo_id), (cy, _)) = (invited("ann"), invited("bo"), invited("cy"))
-    _ = ann.send(Server.challenges.send(bo_id, :across, :crew))
+    (ann, bo, cy) = (invited("ann"), invited("bo"), invited("cy"))
+    _ = ann.send(Server.challenges.send(bo.id, :across, :crew))
     for member in [bo, cy] {
       _ = member.send(Server.challenges.send(none, :across, :crew))
     }
 
-    signed_in("admin").send(Server.people.set_disabled(bo_id, true))
+    signed_in("admin").send(Server.people.set_disabled(bo.id, true))
 
     expect ann.send(Server.challenges.waiting()).filter_map(it => it.rival) == ["cy"]
     expect ann.send(Server.challenges.rivals()).map(it => it.name) == ["Admin", "cy"]
-    expect ann.send(Server.challenges.send(bo_id, :across, :crew)) fails e
+    expect ann.send(Server.challenges.send(bo.id, :across, :crew)) fails e
       and e.message == "That person isn't a member."
   })
 }
@@ -100,14 +106,14 @@ test "a member can have 100 games under way, and has to finish one to begin anot
     with scenarios {
   play(() => {
     (ann, bo, cy) = (invited("ann"), invited("bo"), invited("cy"))
-    began = List.filled_by(100, _ => game_between(ann, bo).0)
+    began = many_games(100, ann, bo)
     (from, to, start_of_refusal) = each((cy, ann, "You have 100"), (ann, cy, "They have too many"))
-    accepting = Server.challenges.accept(from.0.send(Server.challenges.send(to.1, :down, :crew)))
-    expect to.0.send(accepting) fails e and e.message.starts_with(start_of_refusal)
+    accepting = Server.challenges.accept(from.send(Server.challenges.send(to.id, :down, :crew)))
+    expect to.send(accepting) fails e and e.message.starts_with(start_of_refusal)
 
     began[0].weave(0, "SHEEP")
     began[1].give_up()
-    to.0.send(accepting)
+    to.send(accepting)
   })
 }
 
@@ -115,7 +121,7 @@ test "a member can have 100 games under way, and has to finish one to begin anot
 
 test "a member challenges a friend, who accepts and begins" with scenarios, test_tabs {
   play(() => {
-    (anns, bos) = (invited("ann").0.open_tab("/"), invited("bo").0.open_tab("/"))
+    (anns, bos) = (invited("ann").open_tab("/"), invited("bo").open_tab("/"))
     anns.click("New game")
     anns.type("Rival", "b")
     anns.click(css("[role=option]", text: "bo"))
@@ -123,7 +129,7 @@ test "a member challenges a friend, who accepts and begins" with scenarios, test
     anns.click("Send the challenge")
     expect anns.is_visible("Waiting for bo to accept")
     expect anns.is_visible("With clues · You weave down · 25 guesses each")
-    expect invited("cy").0.open_tab("/").count(css(".challenges li")) == 0
+    expect invited("cy").open_tab("/").count(css(".challenges li")) == 0
 
     expect becomes_true(5s, () => bos.is_visible("ann has challenged you"))
     expect bos.has_text(css(".challenges"), "You weave across · 25 guesses each")
@@ -135,7 +141,7 @@ test "a member challenges a friend, who accepts and begins" with scenarios, test
 
 test "a newcomer follows an open challenge's link, joins and accepts" with scenarios, test_tabs {
   play(() => {
-    anns = invited("ann").0.open_tab("/")
+    anns = invited("ann").open_tab("/")
     anns.click("New game")
     anns.click("Send the challenge")
     anns.click("Copy the link")
@@ -151,8 +157,8 @@ test "a newcomer follows an open challenge's link, joins and accepts" with scena
 
 test "a declined challenge is gone from both screens" with scenarios, test_tabs {
   play(() => {
-    ((ann, _), (bo, bo_id)) = (invited("ann"), invited("bo"))
-    address = "/games/{ann.send(Server.challenges.send(bo_id, :across, :crew))}"
+    (ann, bo) = (invited("ann"), invited("bo"))
+    address = "/games/{ann.send(Server.challenges.send(bo.id, :across, :crew))}"
     (anns, bos) = (ann.open_tab(address), bo.open_tab(address))
     bos.click("Decline")
     expect bos.address() == "/" and bos.count(css(".challenges li")) == 0
@@ -166,7 +172,7 @@ test "the challenge, the game and the list say which kind the challenger chose"
     with scenarios, test_tabs {
   (chosen, title) = each(("clues", "With clues"), ("plain", "Plain"))
   play(() => {
-    (anns, bos) = (invited("ann").0.open_tab("/"), invited("bo").0.open_tab("/"))
+    (anns, bos) = (invited("ann").open_tab("/"), invited("bo").open_tab("/"))
     anns.click("New game")
     expect anns.value("Kind of game") == "clues"
     anns.type("Kind of game", chosen)
@@ -198,7 +204,7 @@ test "a rematch keeps the kind, and swaps the sides" with scenarios, test_tabs {
 test "a challenge that doesn't say is plain, and nobody accepts a kind that they weren't shown"
     with scenarios {
   play(() => {
-    (ann, bo) = (invited("ann").0, invited("bo").0)
+    (ann, bo) = (invited("ann"), invited("bo"))
     id = ann.send(Server.challenges.send(none, :across, :crew))
     expect bo.send(Server.challenges.accept(id, :clues)) fails e and e.message.contains("Reload")
     bo.send(Server.challenges.accept(id))

@@ -3,9 +3,8 @@ import test_tabs { BrowserTab, css }
 import server/scenarios { anonymous, becomes_true }
 import ../share/grid { lanes }
 import ../share/words { Word }
-import ./account { signed_in }
 import ./main { play }
-import ./people { invited }
+import ./people { invited, the_admin }
 import ./players { Player, after_the_opening, game_between, new_game, weave_everything }
 import ./rulings
 
@@ -42,7 +41,8 @@ test "both players read a clue with its guess, and among the moves after the end
 
 test "a guess that isn't in the list is refused with the reason" with test_tabs {
   play(() => {
-    tab = after_the_opening().0.open_game()
+    (ann, _) = after_the_opening()
+    tab = ann.open_game()
     tab.click("column 1, ? ? ? ? ?, worth 5")
     tab.type("Your guess", "aaaaa")
     tab.click("Guess")
@@ -145,7 +145,7 @@ fn after_24_misses() -> Player {
   (ann, bo) = game_between(invited("ann"), invited("bo"), :clues, :knee)
   ann.weave(0, "SHEEP")
   bo.ask(0, "CAULK")
-  signed_in("admin").send(Server.rulings.allow(bo.game_id, "CAULK"))
+  the_admin().send(Server.rulings.allow(bo.game_id, "CAULK"))
   for miss in misses_at_sheep {
     ann.guess(0, miss)
     bo.guess(0, miss)

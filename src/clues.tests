@@ -107,7 +107,7 @@ test "a player who is behind gets the same refusal for a right guess and a wrong
 
 test "a doubtful word counts once it's woven, and a guess at it needn't be in the list" {
   play(() => {
-    ((ann, bo), (hal, _)) = (new_game(:clues), invited("hal", :host))
+    ((ann, bo), hal) = (new_game(:clues), invited("hal", :host))
     ann.weave(0, "SHEEP")
     bo.ask(0, "CAULK", "hal")
     bo.take_back("CAULK")

@@ -1,20 +1,19 @@
 // How asking a host bears on a turn's seven days. Hours count from the start of Ann's turn.
 import test_tabs { css }
-import server/scenarios { TestClient, checkpoint, wait }
-import ./account { signed_in }
+import server/scenarios { checkpoint, wait }
 import ./games
 import ./main { play }
 import ./moves
-import ./people { id_of, invited }
+import ./people { Account, invited, the_admin }
 import ./players { Player, new_game, queue_of }
 import ./rulings
 
 with scenarios
 
-data Scene { ann: Player, bo: Player, hal: TestClient, hours: Hours }
+data Scene { ann: Player, bo: Player, hal: Account, hours: Hours }
 
 fn new_scene() -> Scene {
-  ((hal, _), (ann, bo)) = (invited("hal", :host), new_game())
+  (hal, (ann, bo)) = (invited("hal", :host), new_game())
   Scene { ann, bo, hal, hours: Hours { start: ann.game().deadline - 168h } }
 }
 
@@ -68,7 +67,7 @@ test "a player doesn't lose to a claim while a slow host has their word" {
 
 test "a later question doesn't move the deadline, and needs 96 hours" {
   play(() => {
-    (ivy, _) = invited("ivy", :host)
+    ivy = invited("ivy", :host)
     Scene { ann, bo, hours, .. } = new_scene()
     hours.wait_until(10)
     ann.ask(0, "CAULK", "hal")
@@ -110,11 +109,10 @@ test "each turn's first question restarts its seven days, even if they had run o
 
 test "a word comes back after 72 hours from a host who has been demoted" {
   play(() => {
-    Scene { ann, hours, .. } = new_scene()
+    Scene { ann, hal, hours, .. } = new_scene()
     ann.ask(0, "CAULK", "hal")
     hours.wait_until(1)
-    admin = signed_in("admin")
-    admin.send(Server.people.set_role(id_of(admin, "hal"), :member))
+    the_admin().send(Server.people.set_role(hal.id, :member))
     hours.wait_until(71)
     expect ann.game().doubt?.fate is some(:waiting)
     hours.wait_until(72)

@@ -5,7 +5,7 @@ import ../share/grid { lanes }
 import ./main { play }
 import ./people { invited }
 import ./players {
-  across_words, after_the_opening, down_words, game_between, new_game, weave_everything,
+  across_words, after_the_opening, down_words, game_between, many_games, new_game, weave_everything,
 }
 
 with scenarios
@@ -113,7 +113,8 @@ test "a mistake is explained, keeps what was typed and costs no guess" with test
 
 test "a player can type their word first, and then pick its lane" with test_tabs {
   play(() => {
-    tab = new_game().0.open_game()
+    (ann, _) = new_game()
+    tab = ann.open_game()
     tab.type("Your word", "sheep")
     tab.click("row 3, empty")
     expect tab.value("Your word") == "sheep"
@@ -226,25 +227,27 @@ test "one player is shown the deadline, and the other can claim the win after it
 test "the first screen sorts a member's own games by whose turn it is" with test_tabs {
   play(() => {
     (ann, bo, cy, di) = (invited("ann"), invited("bo"), invited("cy"), invited("di"))
-    expect ann.0.open_tab("/").has_text(css(".empty"), "nothing to mend")
+    expect ann.open_tab("/").has_text(css(".empty"), "nothing to mend")
 
     (ann_with_bo, bo_with_ann) = game_between(ann, bo)
     ann_with_bo.weave(0, "SHEEP")
     bo_with_ann.guess(0, "SHEEP")
-    game_between(ann, cy).0.ask(0, "STEEK")
+    (ann_with_cy, _) = game_between(ann, cy)
+    ann_with_cy.ask(0, "STEEK")
     _ = game_between(di, ann)
     _ = game_between(bo, cy)
-    game_between(ann, di).1.give_up()
-    game_between(ann, cy).0.give_up()
+    ((_, di_with_ann), (ann_with_cy_again, _)) = (game_between(ann, di), game_between(ann, cy))
+    di_with_ann.give_up()
+    ann_with_cy_again.give_up()
 
-    tab = ann.0.open_tab("/")
+    tab = ann.open_tab("/")
     expect tab.texts(css("[aria-label='Your turn'] strong")) == ["bo"]
     expect tab.texts(css("[aria-label='Your turn'] .tally")) == ["0 to 5"]
     expect tab.count(css("rect.across")) == 1 and tab.count(css("rect.down")) == 0
     expect tab.texts(css("[aria-label='Waiting'] strong")) == ["di", "cy"]
     expect tab.texts(css("[aria-label='Recently finished'] strong")) == ["cy", "di"]
     expect tab.texts(css(".badge")) == ["Your turn", "Their turn", "With the host", "Lost", "Won"]
-    expect bo.0.open_tab("/").texts(css("[aria-label='Waiting'] .tally")) == ["5 to 0"]
+    expect bo.open_tab("/").texts(css("[aria-label='Waiting'] .tally")) == ["5 to 0"]
   })
 }
 
@@ -268,13 +271,13 @@ test "a player is told when they go again, and isn't offered a guess that they d
 test "the list has every game under way, and the 30 that finished last" {
   play(() => {
     (ann, bo) = (invited("ann"), invited("bo"))
-    began = List.filled_by(33, _ => game_between(ann, bo).0)
+    began = many_games(33, ann, bo)
     for player in reverse began[1..] {
       wait(1m)
       player.give_up()
     }
 
-    basket = ann.0.send(Server.games.mine())
+    basket = ann.send(Server.games.mine())
     expect basket.under_way.map(it => it.id) == [began[0].game_id]
     expect basket.finished.map(it => it.id) == began[1..31].map(it => it.game_id)
   })

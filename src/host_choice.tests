@@ -1,9 +1,8 @@
 // Whom a doubtful word goes to, when the hosts change under the open form.
 import test_tabs { BrowserTab, css }
 import server/scenarios { wait }
-import ./account { signed_in }
 import ./main { play }
-import ./people { id_of, invited }
+import ./people { invited, the_admin }
 import ./players { game_between, new_game, queue_of }
 
 with scenarios
@@ -14,11 +13,11 @@ fn says_is_gone(tab: BrowserTab, host: Str) -> Bool {
 
 test "when the chosen host is demoted, the word waits for another choice" with test_tabs {
   play(() => {
-    ((ann, bo), admin, (_, hal_id)) = (new_game(:clues), signed_in("admin"), invited("hal", :host))
+    ((ann, bo), admin, hal) = (new_game(:clues), the_admin(), invited("hal", :host))
     anns = ann.open_game()
     anns.type("Your word", "caulk")
-    anns.type("Host to ask", hal_id)
-    admin.send(Server.people.set_role(hal_id, :member))
+    anns.type("Host to ask", hal.id)
+    admin.send(Server.people.set_role(hal.id, :member))
 
     // With no wait, she presses before her page has heard.
     wait(each(5s, 0s))
@@ -29,7 +28,7 @@ test "when the chosen host is demoted, the word waits for another choice" with t
       expect says_is_gone(anns, "hal") and anns.value("Your word") == "caulk"
     }
 
-    anns.type("Host to ask", id_of(admin, "admin"))
+    anns.type("Host to ask", admin.id)
     expect not says_is_gone(anns, "hal")
     anns.click("Ask the host")
     expect queue_of(admin) == ["CAULK"]
@@ -38,8 +37,8 @@ test "when the chosen host is demoted, the word waits for another choice" with t
 
 test "a host who was demoted before the form offered them needs no choice" with test_tabs {
   play(() => {
-    ((ann, _), admin, (_, hal_id)) = (new_game(:clues), signed_in("admin"), invited("hal", :host))
-    admin.send(Server.people.set_role(hal_id, :member))
+    ((ann, _), admin, hal) = (new_game(:clues), the_admin(), invited("hal", :host))
+    admin.send(Server.people.set_role(hal.id, :member))
     anns = ann.open_game()
     anns.type("Your word", "caulk")
     expect anns.is_visible("It will go to Admin, and nobody else will see it.")
@@ -64,10 +63,10 @@ test "a word goes to the host who was chosen or the only one offered, and else t
   steps = [each(0..3), each(0..3), each(0..3)].map(i => all_steps[i])
   play(() => {
     // The admin is her rival, and so is never offered.
-    admin = signed_in("admin")
-    (ann, _) = game_between(invited("ann"), (admin, id_of(admin, "admin")))
+    admin = the_admin()
+    (ann, _) = game_between(invited("ann"), admin)
     ids = HostName.all.map(
-      host => invited(host.name, if first_hosts.has(host) { :host } else { :member }).1
+      host => invited(host.name, if first_hosts.has(host) { :host } else { :member }).id
     )
 
     anns = ann.open_game()

@@ -5,10 +5,9 @@ import server/scenarios { anonymous, becomes_true, kill, start, wait }
 import ../share/grid { Lane }
 import ../share/kind { Kind }
 import ../share/words { Word }
-import ./account { signed_in }
 import ./main { play }
 import ./moves
-import ./people { invited }
+import ./people { invited, the_admin }
 import ./players {
   Player, after_a_ruling, game_between, new_game, play_earlier_game, queue_of, spelled,
 }
@@ -31,7 +30,7 @@ fn sees_a_mark(player: Player) -> Bool {
 
 test "an allowed word is woven with no ruling or mark, and guessed like any listed word" {
   play(() => {
-    (hal, _) = invited("hal", :host)
+    hal = invited("hal", :host)
     _ = play_earlier_game(hal)
     (cy, di) = cy_and_di()
     cy.weave(0, "CAULK")
@@ -48,15 +47,15 @@ test "an allowed word is woven with no ruling or mark, and guessed like any list
 
 test "a word stays in the list after its host has gone, and keeps its mark in its own game" {
   play(() => {
-    ((hal, hal_id), admin) = (invited("hal", :host), signed_in("admin"))
+    (hal, admin) = (invited("hal", :host), the_admin())
     (ann, bo) = play_earlier_game(hal)
     admin.send(
-      each(Server.people.set_role(hal_id, :member), Server.people.set_disabled(hal_id, true))
+      each(Server.people.set_role(hal.id, :member), Server.people.set_disabled(hal.id, true))
     )
     kill()
     start([])
 
-    (again, _) = game_between((ann.client, ann.id), (bo.client, bo.id), :plain)
+    (again, _) = game_between(ann.account(), bo.account(), :plain)
     expect again.ask(0, "CAULK") fails e and e.message.starts_with("That's in the word list")
     again.weave(0, "CAULK")
     expect sees_a_mark(ann)
@@ -65,7 +64,7 @@ test "a word stays in the list after its host has gone, and keeps its mark in it
 
 test "a word that was refused, taken back or left unruled doesn't join" {
   play(() => {
-    ((ann, bo), (hal, _)) = (new_game(:clues), invited("hal", :host))
+    ((ann, bo), hal) = (new_game(:clues), invited("hal", :host))
     ann.ask(0, "ADIEU", "hal")
     hal.send(Server.rulings.refuse(ann.game_id, "ADIEU", ""))
     ann.ask(0, "EMOJI", "hal")
@@ -75,7 +74,7 @@ test "a word that was refused, taken back or left unruled doesn't join" {
     expect ann.game().doubt?.fate == :unruled
     ann.give_up()
 
-    (again, _) = game_between((ann.client, ann.id), (bo.client, bo.id), :clues)
+    (again, _) = game_between(ann.account(), bo.account(), :clues)
     expect again.weave(0, "ADIEU") fails e and e.message == needs_a_host
     expect again.weave(0, "EMOJI") fails e and e.message == needs_a_host
     expect again.weave(0, "ABATE") fails e and e.message == needs_a_host
@@ -84,7 +83,7 @@ test "a word that was refused, taken back or left unruled doesn't join" {
 
 test "a question stays with its host when its word joins, and ends in any of the usual ways" {
   play(() => {
-    ((cy, di), (hal, _)) = (cy_and_di(), invited("hal", :host))
+    ((cy, di), hal) = (cy_and_di(), invited("hal", :host))
     cy.ask(0, "CAULK", "hal")
     asked = cy.game()
     wait(1h)
@@ -105,7 +104,7 @@ test "a question stays with its host when its word joins, and ends in any of the
 
 test "an allowed word joins when it's guessed or its game ends, and not while it's hidden" {
   play(() => {
-    ((cy, _), (ann, bo)) = (cy_and_di(:plain), after_a_ruling(invited("hal", :host).0))
+    ((cy, _), (ann, bo)) = (cy_and_di(:plain), after_a_ruling(invited("hal", :host)))
     ann.guess(0, "CHALK")
     bo.guess(0, "SHEEP")
     expect cy.weave(0, "CAULK") fails e and e.message == needs_a_host
@@ -125,7 +124,7 @@ test "an allowed word joins when it's guessed or its game ends, and not while it
 
 test "a guess at a marked word still needn't be listed, once that word has joined" {
   play(() => {
-    ((cy, di), (hal, _)) = (cy_and_di(), invited("hal", :host))
+    ((cy, di), hal) = (cy_and_di(), invited("hal", :host))
     cy.ask(0, "CAULK", "hal")
     hal.send(Server.rulings.allow(cy.game_id, "CAULK"))
     di.weave(0, "DARNS")
@@ -136,18 +135,18 @@ test "a guess at a marked word still needn't be listed, once that word has joine
 
     // A guess doesn't join the list, though it was accepted.
     cy.give_up()
-    (again, _) = game_between((cy.client, cy.id), (di.client, di.id))
+    (again, _) = game_between(cy.account(), di.account())
     expect again.weave(0, "CAAAA") fails e and e.message == needs_a_host
   })
 }
 
 test "when a word joins just as it's asked about and woven, at most one of those is saved" {
   play(() => {
-    ((cy, di), (hal, hal_id)) = (cy_and_di(), invited("hal", :host))
+    ((cy, di), hal) = (cy_and_di(), invited("hal", :host))
     (ann, _) = after_a_ruling(hal)
     sent = [
       (ann.client, Server.moves.guess(ann.game_id, 2, 0, "CAULK")),
-      (cy.client, Server.rulings.ask(cy.game_id, 0, 0, "CAULK", hal_id)),
+      (cy.client, Server.rulings.ask(cy.game_id, 0, 0, "CAULK", hal.id)),
       (cy.client, Server.moves.weave(cy.game_id, 0, 0, "CAULK")),
     ]
     replies = simulate(only: [], () => tasks.map_index(3, i => sent[i].0.post_call(sent[i].1)))
@@ -163,7 +162,7 @@ test "when a word joins just as it's asked about and woven, at most one of those
 
 test "each word that has joined is sent once, in order, whichever side wove it" {
   play(() => {
-    ((cy, di), (hal, _)) = (cy_and_di(), invited("hal", :host))
+    ((cy, di), hal) = (cy_and_di(), invited("hal", :host))
     turns: [(Player, Lane, Word)] = [
       (cy, 4, "EMOJI"),
       (di, 2, "EMOJI"),
@@ -191,7 +190,7 @@ const check_spelling = "Check your spelling. That isn't in the word list, and th
 
 test "the form for a weave offers no host for a word that has joined" with test_tabs {
   play(() => {
-    ((cy, di), (hal, _)) = (cy_and_di(), invited("hal", :host))
+    ((cy, di), hal) = (cy_and_di(), invited("hal", :host))
     is_open_before = each(false, true)
     if not is_open_before { _ = play_earlier_game(hal) }
     cys = cy.open_game()
@@ -227,7 +226,7 @@ test "the form for a guess stops warning about a word when it joins, with no rel
     dis.click("Guess")
     expect dis.is_visible(no_fishing) and dis.is_visible(check_spelling)
 
-    _ = play_earlier_game(invited("hal", :host).0)
+    _ = play_earlier_game(invited("hal", :host))
     expect becomes_true(5s, () => not dis.is_visible(check_spelling))
     expect not dis.has_text(css("main"), "word list") and dis.value("Your guess") == "caulk"
     dis.click("Guess")
@@ -238,7 +237,7 @@ test "the form for a guess stops warning about a word when it joins, with no rel
 
 test "a finished game names the words that were woven by a ruling, and no others" with test_tabs {
   play(() => {
-    (hal, _) = invited("hal", :host)
+    hal = invited("hal", :host)
     (ann, bo) = play_earlier_game(hal)
     expect ann.open_game().texts(css(".allowed")) == ["A host allowed bo's CAULK."]
     expect bo.open_game().texts(css(".allowed")) == ["A host allowed your CAULK."]
@@ -252,7 +251,7 @@ test "a finished game names the words that were woven by a ruling, and no others
 
 test "the host's screen and How to play say that an allowed word joins for good" with test_tabs {
   play(() => {
-    admin = signed_in("admin")
+    admin = the_admin()
     for tab in [
       admin.open_tab("/rulings"),
       admin.open_tab("/how-to-play"),

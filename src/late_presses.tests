@@ -1,8 +1,8 @@
 // A press is about what its screen showed. These hold one up until that's gone.
 import test_tabs
 import server/scenarios { wait }
-import ./account { signed_in }
 import ./main { play }
+import ./people { the_admin }
 import ./players { new_game }
 import ./rulings
 
@@ -20,7 +20,7 @@ test "a press that comes after its turn or its word has gone changes nothing" wi
   meanwhile: Meanwhile = each(:nothing_more, :asks_again, :is_refused)
 
   play(() => {
-    ((ann, bo), host) = (new_game(), signed_in("admin"))
+    ((ann, bo), host) = (new_game(), the_admin())
     ann.weave(0, "SHEEP")
     bo.weave(0, "DARNS")
     if is_about_a_word { ann.ask(1, "STEEK") }

@@ -4,9 +4,8 @@ import server/scenarios { becomes_true, wait }
 import ../share/grid { Side, lane_name }
 import ../share/kind { Kind }
 import ../share/words { Word }
-import ./account { signed_in }
 import ./main { play }
-import ./people { invited }
+import ./people { invited, the_admin }
 import ./players { Player, new_game }
 import ./rulings
 
@@ -17,7 +16,7 @@ const warning = "A host allowed this word, so it may not be in the word list."
 
 // Hal has allowed Ann's CAULK for row 1, and it's Bo's turn.
 fn after_caulk(kind: Kind) -> (Player, Player) {
-  ((ann, bo), (hal, _)) = (new_game(kind), invited("hal", :host))
+  ((ann, bo), hal) = (new_game(kind), invited("hal", :host))
   ann.ask(0, "CAULK", "hal")
   hal.send(Server.rulings.allow(ann.game_id, "CAULK"))
   (ann, bo)
@@ -64,7 +63,8 @@ test "both players see a host's mark, and whoever studies the word is warned" wi
 
 test "on a phone, the mark fits between its word and the lane's end" with test_tabs {
   play(() => {
-    tab = after_caulk(each(:clues, :plain)).1.open_game()
+    (_, bo) = after_caulk(each(:clues, :plain))
+    tab = bo.open_game()
     tab.resize(390, 800)
     row = ".rack.across .lane:nth-of-type(1)"
     (lane, mark) = (tab.bounding_box(css(row)), tab.bounding_box(css("{row} .mark")))
@@ -101,7 +101,7 @@ test "after every move, just the words that a host allowed have a mark, on both 
   kind: Kind = each(:clues, :plain)
   words: List<Word> = [each("CAULK", "SHEEP"), each("STEEK", "DARNS"), "WOOLY", "QZXJK"]
   play(() => {
-    ((ann, bo), host) = (new_game(kind), signed_in("admin"))
+    ((ann, bo), host) = (new_game(kind), the_admin())
     (anns, bos) = (ann.open_game(), bo.open_game())
     var ruled = List<Text>()
     for turn, word in words {

@@ -1,8 +1,7 @@
 import tasks
 import server/scenarios { anonymous, kill, start, wait }
-import ./account { signed_in }
 import ./main { play }
-import ./people { invited }
+import ./people { invited, the_admin }
 import ./players { new_game, spelled }
 import ./games
 import ./rulings
@@ -55,7 +54,7 @@ test "nobody moves out of turn, and nobody else can open the game or move in it"
 
     id = ann.game_id
     expect anonymous().send(Server.games.one(id)) fails e and e.kind is :signed_out
-    for stranger in [invited("cy").0, signed_in("admin")] {
+    for stranger in [invited("cy"), the_admin()] {
       expect stranger.send(Server.games.one(id)) fails e and e.kind is :not_found
       expect stranger.send(Server.moves.weave(id, 1, 0, "DARNS")) fails e and e.kind is :not_found
       expect stranger.send(Server.moves.guess(id, 1, 0, "SHEEP")) fails e and e.kind is :not_found
@@ -108,7 +107,7 @@ test "giving up ends the game, uncovers every word and takes back a doubtful one
     ann.client.send(Server.moves.give_up(ann.game_id))
     expect bo.game().board.winner is some(:down) and spelled(bo.game().board.theirs)[0] == "SHEEP"
     expect bo.guess(0, "SHEEP") fails e and e.message == "This game is over."
-    expect signed_in("admin").send(Server.rulings.waiting()).is_empty()
+    expect the_admin().send(Server.rulings.waiting()).is_empty()
   })
 }
 

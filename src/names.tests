@@ -25,7 +25,7 @@ fn try_name(way: Way, name: UserName) {
       code = mailed_code("new", since)
       anonymous().send(Server.account.join(name, "new@example.com", "a-password", code))
     }
-    :renaming => _ = invited("new").0.send(Server.account.rename(Edit.of("new", name)))
+    :renaming => _ = invited("new").send(Server.account.rename(Edit.of("new", name)))
     :inviting => admin.send(Server.people.invite(name, "new@example.com", :member))
   }
 

@@ -1,5 +1,6 @@
+import calls { ExportCall }
 import tasks
-import test_tabs { open_tab }
+import test_tabs { BrowserTab }
 import server/scenarios { TestClient, anonymous, checkpoint, start }
 import ./account { mailed_code, signed_in }
 import ./challenges
@@ -10,18 +11,30 @@ import ./players { game_between }
 import ./reset
 import ./roles { Role }
 
-// Returns someone whom the admin has invited, and their account's id.
-pub fn invited(name: Str, role: Role = :member) -> (TestClient, Text) {
+// Someone who is signed in.
+pub data Account { client: TestClient, id: Text }
+
+pub fn Account.send<T: Owned>(self, call: ExportCall<T>) -> T { @client.send(call) }
+
+pub fn Account.open_tab(self, address: Str) -> BrowserTab { @client.open_tab(address) }
+
+// The admin whom the settings in `play` add.
+pub fn the_admin() -> Account {
+  client = signed_in("admin")
+  Account { client, id: id_of(client, "admin") }
+}
+
+pub fn invited(name: Str, role: Role = :member) -> Account {
   (admin, since) = (signed_in("admin"), checkpoint())
   admin.send(Server.people.invite(name, "{name}@example.com", role))
   anonymous().send(Server.reset.set_password(mailed_code(name, since), "a-password"))
-  (signed_in(name), id_of(admin, name))
+  Account { client: signed_in(name), id: id_of(admin, name) }
 }
 
 // two_worlds only tries withdrawing an invitation if it has seen that work.
-pub fn invite_and_withdraw(staff: TestClient) {
+pub fn invite_and_withdraw(staff: Account) {
   staff.send(Server.people.invite("stray", "stray@example.com", :member))
-  staff.send(Server.people.withdraw(id_of(staff, "stray")))
+  staff.send(Server.people.withdraw(id_of(staff.client, "stray")))
 }
 
 pub fn id_of(staff: TestClient, name: Str) -> Text {
@@ -51,7 +64,7 @@ test "an admin invites someone as a host, demotes them, and disables them"
 
 test "a host can't give a role, or change their equals or an admin" with scenarios {
   play(() => {
-    ((ann, _), _) = (invited("ann", :host), invited("bo", :host))
+    (ann, _) = (invited("ann", :host), invited("bo", :host))
     inviting = Server.people.invite("cy", "cy@example.com", :host)
     expect ann.send(inviting) fails e and e.kind is :forbidden
     for person in ann.send(Server.people.list()) {
@@ -62,10 +75,10 @@ test "a host can't give a role, or change their equals or an admin" with scenari
 
 test "an admin can disable another, even the first, but not themselves" with scenarios {
   play(() => {
-    ((ann, ann_id), first) = (invited("ann", :admin), signed_in("admin"))
-    ann.send(Server.people.set_disabled(id_of(ann, "admin"), true))
+    (ann, first) = (invited("ann", :admin), the_admin())
+    ann.send(Server.people.set_disabled(first.id, true))
     expect first.send(Server.people.list()) fails e and e.kind is :signed_out
-    expect ann.send(Server.people.set_disabled(ann_id, true)) fails e and e.kind is :forbidden
+    expect ann.send(Server.people.set_disabled(ann.id, true)) fails e and e.kind is :forbidden
   })
 }
 
@@ -91,18 +104,18 @@ test "any game under way protects a rival, even from an admin, but not from anot
     with scenarios {
   (role, is_across) = (each(Role.host, Role.admin), each(true, false))
   play(() => {
-    (hal, bo, cy, (ivy, _)) =
-      (invited("hal", role), invited("bo"), invited("cy"), invited("ivy", :host))
+    (hal, bo, cy, ivy) = (invited("hal", role), invited("bo"), invited("cy"), invited("ivy", :host))
     _ = if is_across { game_between(hal, bo) } else { game_between(bo, hal) }
-    game_between(hal, bo).0.give_up()
+    (hal_in_another, _) = game_between(hal, bo)
+    hal_in_another.give_up()
     _ = game_between(bo, cy)
-    expect hal.0.send(Server.people.set_disabled(bo.1, true)) fails e and e.message == playing_them
+    expect hal.send(Server.people.set_disabled(bo.id, true)) fails e and e.message == playing_them
 
-    hal.0.send(Server.people.set_disabled(cy.1, true))
-    ivy.send(Server.people.set_disabled(bo.1, true))
+    hal.send(Server.people.set_disabled(cy.id, true))
+    ivy.send(Server.people.set_disabled(bo.id, true))
     expect ivy.send(Server.people.list()).filter(it => it.is_disabled).map(it => it.name)
       == ["bo", "cy"]
-    hal.0.send(Server.people.set_disabled(bo.1, false))
+    hal.send(Server.people.set_disabled(bo.id, false))
   })
 }
 
@@ -118,10 +131,12 @@ test "the people screen says why a rival can't be disabled" with scenarios, test
 test "when a host disables someone who is just accepting their challenge, only one of those happens"
     with scenarios {
   play(() => {
-    ((hal, _), (bo, bo_id)) = (invited("hal", :host), invited("bo"))
+    (hal, bo) = (invited("hal", :host), invited("bo"))
     id = hal.send(Server.challenges.send(none, :across, :ankle))
-    (clients, sent) =
-      ([copy hal, bo], [Server.people.set_disabled(bo_id, true), Server.challenges.accept(id)])
+    (clients, sent) = (
+      [hal.client, bo.client],
+      [Server.people.set_disabled(bo.id, true), Server.challenges.accept(id)],
+    )
     replies = simulate(only: [], () => tasks.map_index(2, i => clients[i].post_call(sent[i])))
     expect replies.count(reply => reply.status() == 200) == 1
     expect hal.send(Server.games.mine()).under_way.is_empty() == (replies[0].status() == 200)

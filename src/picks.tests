@@ -64,7 +64,8 @@ test "a guess is still a guess after a click on its column" with test_tabs {
 test "a picked row keeps its word where a column crosses it, and that column can still be picked"
     with test_tabs {
   play(() => {
-    tab = after_the_opening().0.open_game()
+    (ann, _) = after_the_opening()
+    tab = ann.open_game()
     tab.click("row 4, empty")
     tab.type("Your word", "wooly")
     touch(tab, :desktop, square(3, 0))

@@ -9,7 +9,7 @@ import ./board { Hand }
 import ./challenges
 import ./games { OpenGame }
 import ./moves
-import ./people { invited }
+import ./people { Account, invited }
 import ./rulings { Host }
 
 pub const across_words: List<Word> = ["SHEEP", "WOOLY", "PATCH", "KNITS", "TWINE"]
@@ -23,18 +23,25 @@ pub fn new_game(kind: Kind = :plain) -> (Player, Player) {
 }
 
 pub fn game_between(
-  across: (TestClient, Text),
-  down: (TestClient, Text),
+  across: Account,
+  down: Account,
   kind: Kind = :plain,
   length: Length = :ankle,
 ) -> (Player, Player) {
-  game_id = across.0.send(Server.challenges.send(down.1, :across, length, kind))
-  down.0.send(Server.challenges.accept(game_id, kind))
+  game_id = across.send(Server.challenges.send(down.id, :across, length, kind))
+  down.send(Server.challenges.accept(game_id, kind))
   (
-    Player { client: across.0, id: across.1, game_id },
-    Player { client: down.0, id: down.1, game_id },
+    Player { client: across.client, id: across.id, game_id },
+    Player { client: down.client, id: down.id, game_id },
   )
 }
+
+// Returns the one who weaves across, once for each game.
+pub fn many_games(count: Size, across: Account, down: Account) -> List<Player> {
+  List.filled_by(count, _ => game_between(across, down).0)
+}
+
+pub fn Player.account(self) -> Account { Account { client: @client, id: @id } }
 
 pub fn Player.game(self) -> OpenGame {
   :begun(game) = @client.send(Server.games.one(@game_id)) else panic("it hasn't begun")
@@ -83,7 +90,7 @@ pub fn after_the_opening() -> (Player, Player) {
 }
 
 // Bo's CAULK is in column 1 by Hal's ruling, and is still hidden. It's Ann's turn.
-pub fn after_a_ruling(hal: TestClient) -> (Player, Player) {
+pub fn after_a_ruling(hal: Account) -> (Player, Player) {
   (ann, bo) = new_game(:clues)
   ann.weave(0, "SHEEP")
   bo.ask(0, "CAULK", "hal")
@@ -92,7 +99,7 @@ pub fn after_a_ruling(hal: TestClient) -> (Player, Player) {
 }
 
 // Ann then guesses it, and Bo gives up.
-pub fn play_earlier_game(hal: TestClient) -> (Player, Player) {
+pub fn play_earlier_game(hal: Account) -> (Player, Player) {
   (ann, bo) = after_a_ruling(hal)
   ann.guess(0, "CAULK")
   bo.give_up()
@@ -101,7 +108,7 @@ pub fn play_earlier_game(hal: TestClient) -> (Player, Player) {
 
 // two_worlds only tries a move on the secret game if it has seen that move work, so `spy` makes
 // each one in a game of their own.
-pub fn practice_every_move(spy: (TestClient, Text), partner: (TestClient, Text)) {
+pub fn practice_every_move(spy: Account, partner: Account) {
   (across, down) = game_between(spy, partner)
   across.ask(0, "QZXJK")
   across.take_back("QZXJK")
@@ -112,7 +119,7 @@ pub fn practice_every_move(spy: (TestClient, Text), partner: (TestClient, Text))
   across.client.send(Server.moves.claim_win(across.game_id))
 }
 
-pub fn queue_of(host: TestClient) -> List<Text> {
+pub fn queue_of(host: Account) -> List<Text> {
   host.send(Server.rulings.waiting()).map(question => question.word)
 }
 

@@ -1,16 +1,15 @@
 import tasks
 import test_tabs { css }
 import server/scenarios { becomes_true, wait }
-import ./account { signed_in }
 import ./main { play }
-import ./people { id_of, invited }
+import ./people { id_of, invited, the_admin }
 import ./players { game_between, new_game, queue_of, spelled }
 
 with scenarios
 
 test "a word that the host allows is woven, and ends the turn" {
   play(() => {
-    ((ann, bo), host) = (new_game(), signed_in("admin"))
+    ((ann, bo), host) = (new_game(), the_admin())
     ann.ask(1, "NALBS")
     expect bo.game().is_with_host and bo.game().doubt is none
     expect host.send(Server.rulings.waiting()).map(it => "{it.word} from {it.asker}")
@@ -26,7 +25,7 @@ test "a word that the host allows is woven, and ends the turn" {
 
 test "after a refusal it's still the weaver's turn, and only they are told why" {
   play(() => {
-    ((ann, bo), host) = (new_game(), signed_in("admin"))
+    ((ann, bo), host) = (new_game(), the_admin())
     ann.ask(0, "PARIS")
     host.send(Server.rulings.refuse(ann.game_id, "PARIS", "It's a name."))
     expect ann.take_back("PARIS") fails e and e.message.contains("no longer with the host")
@@ -58,15 +57,14 @@ test "a ruling doesn't pass to a word that has been swapped in" {
     ann.ask(0, "NALBS")
     ann.take_back("NALBS")
     ann.ask(0, "QZXJK")
-    expect signed_in("admin").send(Server.rulings.allow(ann.game_id, "NALBS")) fails e
+    expect the_admin().send(Server.rulings.allow(ann.game_id, "NALBS")) fails e
       and e.message.contains("taken back")
   })
 }
 
 test "a member can't rule, and a host can't see or rule on words in their own game" {
   play(() => {
-    ((ann, bo), (cy, _)) =
-      (game_between(invited("ann", :host), invited("bo", :admin)), invited("cy"))
+    ((ann, bo), cy) = (game_between(invited("ann", :host), invited("bo", :admin)), invited("cy"))
     ann.ask(0, "NALBS")
     (allowing, refusing) =
       (Server.rulings.allow(ann.game_id, "NALBS"), Server.rulings.refuse(ann.game_id, "NALBS", ""))
@@ -84,13 +82,14 @@ test "a member can't rule, and a host can't see or rule on words in their own ga
 test "when a host rules both ways at the same moment, one ruling stands" {
   play(() => {
     (ann, _) = new_game()
-    devices = [signed_in("admin"), signed_in("admin")]
+    devices = [the_admin(), the_admin()]
     ann.ask(0, "NALBS")
     verdicts = [
       Server.rulings.allow(ann.game_id, "NALBS"),
       Server.rulings.refuse(ann.game_id, "NALBS", ""),
     ]
-    replies = simulate(only: [], () => tasks.map_index(2, i => devices[i].post_call(verdicts[i])))
+    replies =
+      simulate(only: [], () => tasks.map_index(2, i => devices[i].client.post_call(verdicts[i])))
     expect replies.count(reply => reply.status() == 200) == 1
     expect (ann.moves_seen() == 1) == (replies[0].status() == 200)
   })
@@ -101,15 +100,14 @@ test "when a host rules both ways at the same moment, one ruling stands" {
 test "an admin can't read their rival's word by making a second account a host" {
   play(() => {
     (admin, bo) = game_between(invited("ann", :admin), invited("bo"))
-    ((hal, _), (ivy, _), (cy, cy_id)) =
-      (invited("hal", :host), invited("ivy", :host), invited("cy"))
+    (hal, ivy, cy) = (invited("hal", :host), invited("ivy", :host), invited("cy"))
     admin.weave(0, "SHEEP")
     bo.ask(0, "CAULK", "hal")
-    admin.client.send(Server.people.set_role(cy_id, :host))
+    admin.client.send(Server.people.set_role(cy.id, :host))
     expect queue_of(hal) == ["CAULK"]
 
     not_yours = "That word isn't waiting for you. It may have been taken back, or ruled on."
-    for other in [cy, ivy, admin.client, signed_in("admin")] {
+    for other in [cy, ivy, admin.account(), the_admin()] {
       expect queue_of(other).is_empty()
       for word in ["CAULK", "ADIEU"] {
         for ruling in [
@@ -129,9 +127,9 @@ test "an admin can't read their rival's word by making a second account a host" 
 test "a player can ask only a host from outside the game who can sign in" {
   play(() => {
     ((ann, bo), admin) =
-      (game_between(invited("ann", each(:member, :host)), invited("bo", :host)), signed_in("admin"))
-    (_, (_, ivy_id), (cy, cy_id)) = (invited("hal", :host), invited("ivy", :host), invited("cy"))
-    admin.send(Server.people.set_disabled(ivy_id, true))
+      (game_between(invited("ann", each(:member, :host)), invited("bo", :host)), the_admin())
+    (_, ivy, cy) = (invited("hal", :host), invited("ivy", :host), invited("cy"))
+    admin.send(Server.people.set_disabled(ivy.id, true))
     admin.send(Server.people.invite("jo", "jo@example.com", :host))
     expect ann.hosts().map(host => host.name) == ["Admin", "hal"]
     expect not ann.client.post_call(Server.rulings.hosts(ann.game_id)).contains("@")
@@ -139,7 +137,7 @@ test "a player can ask only a host from outside the game who can sign in" {
 
     before = ann.game()
     wait(50h)
-    for host_id in [bo.id, ivy_id, ann.id, cy_id, id_of(admin, "jo"), ""] {
+    for host_id in [bo.id, ivy.id, ann.id, cy.id, id_of(admin.client, "jo"), ""] {
       expect ann.client.send(Server.rulings.ask(ann.game_id, 0, 0, "CAULK", host_id)) fails e
         and e.message == "You can only ask a host from outside this game who can sign in."
     }
@@ -153,11 +151,11 @@ test "a player can ask only a host from outside the game who can sign in" {
 
 test "a word passes to nobody when its host is demoted or disabled" {
   play(() => {
-    ((ann, _), admin) = (new_game(), signed_in("admin"))
-    ((hal, hal_id), (ivy, _)) = (invited("hal", :host), invited("ivy", :host))
+    ((ann, _), admin) = (new_game(), the_admin())
+    (hal, ivy) = (invited("hal", :host), invited("ivy", :host))
     ann.ask(0, "CAULK", "hal")
     admin.send(
-      each(Server.people.set_role(hal_id, :member), Server.people.set_disabled(hal_id, true))
+      each(Server.people.set_role(hal.id, :member), Server.people.set_disabled(hal.id, true))
     )
     expect queue_of(admin).is_empty() and queue_of(ivy).is_empty()
     expect queue_of(hal) fails _
@@ -174,7 +172,7 @@ test "a word passes to nobody when its host is demoted or disabled" {
 
 test "a player chooses among the hosts, and is told who has their word" with test_tabs {
   play(() => {
-    ((ann, bo), (hal, hal_id)) = (new_game(), invited("hal", :host))
+    ((ann, bo), hal) = (new_game(), invited("hal", :host))
     anns = ann.open_game()
     anns.type("Your word", "sheep")
     expect not anns.is_visible("Host to ask")
@@ -183,17 +181,18 @@ test "a player chooses among the hosts, and is told who has their word" with tes
     anns.click("Ask the host")
     expect ann.game().doubt is none
 
-    anns.type("Host to ask", hal_id)
+    anns.type("Host to ask", hal.id)
     anns.click("row 2, empty")
     anns.click("Ask the host")
     expect anns.is_visible("CAULK is with hal") and not bo.open_game().has_text(css("main"), "hal")
-    expect queue_of(hal) == ["CAULK"] and queue_of(signed_in("admin")).is_empty()
+    expect queue_of(hal) == ["CAULK"] and queue_of(the_admin()).is_empty()
   })
 }
 
 test "the host is chosen before the button that sends the question" with test_tabs {
   play(() => {
-    (anns, _) = (new_game().0.open_game(), invited("hal", :host))
+    (ann, _) = new_game()
+    (anns, _) = (ann.open_game(), invited("hal", :host))
     anns.resize(390, 800)
     anns.type("Your word", "caulk")
     expect anns.bounding_box("Host to ask").y < anns.bounding_box("Ask the host").y
@@ -206,7 +205,8 @@ test "the host is chosen before the button that sends the question" with test_ta
 
 test "with one host to ask, the form names them and needs no extra step" with test_tabs {
   play(() => {
-    anns = new_game().0.open_game()
+    (ann, _) = new_game()
+    anns = ann.open_game()
     anns.type("Your word", "caulk")
     expect anns.is_visible("It will go to Admin, and nobody else will see it.")
     expect not anns.is_visible("Host to ask")
@@ -218,21 +218,21 @@ test "with one host to ask, the form names them and needs no extra step" with te
 test "when the hosts change under an open form, a word goes only to the one that it shows"
     with test_tabs {
   play(() => {
-    ((ann, _), admin) = (new_game(), signed_in("admin"))
-    ((_, hal_id), (ivy, _)) = (invited("hal", :host), invited("ivy", :admin))
+    ((ann, _), admin) = (new_game(), the_admin())
+    (hal, ivy) = (invited("hal", :host), invited("ivy", :admin))
     anns = ann.open_game()
     anns.type("Your word", "caulk")
-    anns.type("Host to ask", hal_id)
-    admin.send(Server.people.set_role(hal_id, :member))
+    anns.type("Host to ask", hal.id)
+    admin.send(Server.people.set_role(hal.id, :member))
     wait(5s)
     anns.click("Ask the host")
     expect anns.value("Host to ask") == "" and ann.game().doubt is none
 
-    ivy.send(Server.people.set_role(id_of(ivy, "admin"), :member))
+    ivy.send(Server.people.set_role(admin.id, :member))
     wait(5s)
     anns.click("Ask the host")
     expect anns.texts(css("option")) == ["Choose a host", "ivy"] and ann.game().doubt is none
-    anns.type("Host to ask", id_of(ivy, "ivy"))
+    anns.type("Host to ask", ivy.id)
     anns.click("Ask the host")
     expect queue_of(ivy) == ["CAULK"]
   })
@@ -253,9 +253,10 @@ test "a word isn't sent before the form has named its host" with test_tabs {
 
 test "nobody is left waiting when every host is playing or disabled" with test_tabs {
   play(() => {
-    admin = signed_in("admin")
-    admin.send(Server.people.set_disabled(invited("hal", :host).1, true))
-    anns = game_between(invited("ann"), (admin, id_of(admin, "admin"))).0.open_game()
+    admin = the_admin()
+    admin.send(Server.people.set_disabled(invited("hal", :host).id, true))
+    (ann, _) = game_between(invited("ann"), admin)
+    anns = ann.open_game()
     anns.type("Your word", "nalbs")
     expect anns.has_text(css(".move"), "no host outside this game")
     anns.click("Ask the host")
@@ -266,7 +267,7 @@ test "nobody is left waiting when every host is playing or disabled" with test_t
 test "a host refuses one word and allows the next, and each screen follows" with test_tabs {
   play(() => {
     (ann, bo) = new_game()
-    (anns, bos, hosts) = (ann.open_game(), bo.open_game(), signed_in("admin").open_tab("/rulings"))
+    (anns, bos, hosts) = (ann.open_game(), bo.open_game(), the_admin().open_tab("/rulings"))
     expect hosts.is_visible("No words are waiting for you.") and not anns.is_visible("Rulings")
 
     anns.type("Your word", "paris")
@@ -301,7 +302,7 @@ test "a player takes a word back, and a host needn't give a reason" with test_ta
     expect anns.is_visible("Weave a word into row 1")
 
     ann.ask(0, "QZXJK")
-    hosts = signed_in("admin").open_tab("/rulings")
+    hosts = the_admin().open_tab("/rulings")
     expect hosts.texts(css(".doubtful-word")) == ["QZXJK"]
     hosts.click("Refuse QZXJK")
     hosts.click("Refuse it")
@@ -317,7 +318,7 @@ test "taking a word back too late leaves the next one with the host" with test_t
     phone.set_network(:late_request(5s))
     phone.click("Take it back")
 
-    signed_in("admin").send(Server.rulings.allow(ann.game_id, "STEEK"))
+    the_admin().send(Server.rulings.allow(ann.game_id, "STEEK"))
     bo.weave(0, "DARNS")
     ann.ask(1, "NALBS")
     wait(20s)
@@ -330,7 +331,7 @@ test "the word that has waited longest comes first" with test_tabs {
     ((ann, _), (cy, _)) = (new_game(), game_between(invited("cy"), invited("di")))
     cy.ask(0, "STEEK")
     ann.ask(0, "NALBS")
-    hosts = signed_in("admin").open_tab("/rulings")
+    hosts = the_admin().open_tab("/rulings")
     expect hosts.texts(css(".doubtful-word")) == ["STEEK", "NALBS"]
     expect hosts.texts(css("nav .badge")) == ["2"]
   })

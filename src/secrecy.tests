@@ -2,9 +2,8 @@
 // sends an outsider something different. Ann takes each side in turn, and her rival Bo is an admin.
 import server/scenarios { Reply, TestClient, anonymous }
 import server/two_worlds
-import ./account { signed_in }
 import ./main { play }
-import ./people { invite_and_withdraw, invited }
+import ./people { Account, invite_and_withdraw, invited, the_admin }
 import ./players { Player, game_between, practice_every_move, spelled }
 import ./standings
 import ./word_list
@@ -18,7 +17,7 @@ data Table { ann: Player, bo: Player, lane: Lane, outsiders: List<TestClient> }
 fn table_with_ann_on(side: Side) -> Table {
   (her, him, host) = (invited("ann"), invited("bo", :admin), invited("hal", :host))
   practice_every_move(him, host)
-  invite_and_withdraw(him.0)
+  invite_and_withdraw(him)
   (across, down) = if side is :across { game_between(her, him) } else { game_between(him, her) }
   (ann, bo) = if side is :across { (across, down) } else { (down, across) }
   if side is :across { ann.weave(4, "TWINE") }
@@ -28,7 +27,7 @@ fn table_with_ann_on(side: Side) -> Table {
     ann,
     bo,
     lane: if side is :across { 0 } else { 1 },
-    outsiders: [him.0, host.0, anonymous()],
+    outsiders: [him.client, host.client, anonymous()],
   }
 }
 
@@ -95,7 +94,7 @@ test "a word that a host has allowed is as secret as any other" {
   two_worlds.run(
     play,
     worlds => {
-      (table, host) = (table_with_ann_on(side), signed_in("admin"))
+      (table, host) = (table_with_ann_on(side), the_admin())
       _ = worlds.secretly_either(
         owner: table.ann.client,
         outsiders: table.outsiders,
@@ -112,7 +111,7 @@ test "a word that a host has allowed is as secret as any other" {
 
 // Bo reads the word list, and tries the word in another game, where a refusal would cost nothing.
 fn look_for(bo: Player, word: Word) {
-  (him, cy) = game_between((bo.client, bo.id), invited("cy"), :clues)
+  (him, cy) = game_between(bo.account(), invited("cy"), :clues)
   him.weave(0, "WOOLY")
   cy.weave(1, "SPOOL")
   _ = him.client.send(Server.word_list.joined())
@@ -121,16 +120,16 @@ fn look_for(bo: Player, word: Word) {
   _ = him.client.post_call(Server.rulings.ask(him.game_id, 2, 1, word, him.host_id()))
 }
 
-fn have_allowed(table: Table, host: TestClient, word: Word) -> Reply {
+fn have_allowed(table: Table, host: Account, word: Word) -> Reply {
   table.ann.ask(table.lane, word)
-  host.post_call(Server.rulings.allow(table.ann.game_id, word))
+  host.client.post_call(Server.rulings.allow(table.ann.game_id, word))
 }
 
 test "only Ann can tell which word a host has refused, or why" {
   set_time_limit(10m)
   side = each(Side.across, Side.down)
   two_worlds.run(play, worlds => {
-    (table, host) = (table_with_ann_on(side), signed_in("admin"))
+    (table, host) = (table_with_ann_on(side), the_admin())
     _ = worlds.secretly_either(
       owner: table.ann.client,
       outsiders: table.outsiders,
@@ -154,7 +153,7 @@ test "only Ann can tell which word a host has refused, or why" {
   })
 }
 
-fn have_refused(table: Table, host: TestClient, word: Word, reason: Reason) -> Reply {
+fn have_refused(table: Table, host: Account, word: Word, reason: Reason) -> Reply {
   table.ann.ask(table.lane, word)
-  host.post_call(Server.rulings.refuse(table.ann.game_id, word, reason))
+  host.client.post_call(Server.rulings.refuse(table.ann.game_id, word, reason))
 }

@@ -25,7 +25,7 @@ test "the standings add up finished games, in order of wins and then points"
     with scenarios, test_tabs {
   play(() => {
     (ann, bo, cy) = (invited("ann"), invited("bo"), invited("cy"))
-    expect ann.0.open_tab("/standings").is_visible("Nobody has finished a sock yet.")
+    expect ann.open_tab("/standings").is_visible("Nobody has finished a sock yet.")
 
     (across, down) = game_between(ann, bo)
     play_to_a_draw(across, down)
@@ -40,7 +40,7 @@ test "the standings add up finished games, in order of wins and then points"
       if gives_up { guesser.give_up() }
     }
 
-    cells = ann.0.open_tab("/standings").texts(css("tbody td, tbody th"))
+    cells = ann.open_tab("/standings").texts(css("tbody td, tbody th"))
     expect cells.join(" ") == "cy 1 0 0 0 bo 0 1 1 18 ann 0 1 0 13"
   })
 }
