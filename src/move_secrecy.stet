@@ -188,9 +188,7 @@ proof fn guesses_keep_duels_alike(
   }
 
   prove every at: Lane { look_alike(x.sock, y.sock, viewer.other(), at) }
-  prove every player: Side {
-    rules.can_move(x, player) == rules.can_move(y, player)
-  }
+  prove every player: Side { rules.can_move(x, player) == rules.can_move(y, player) }
 
   prove rules.goes_on_from(a.turn, x) and rules.goes_on_from(b.turn, y)
 }
@@ -341,9 +339,7 @@ proof fn weaves_keep_duels_alike(
   }
 
   prove every at: Lane { look_alike(x.sock, y.sock, viewer.other(), at) }
-  prove every player: Side {
-    rules.can_move(x, player) == rules.can_move(y, player)
-  }
+  prove every player: Side { rules.can_move(x, player) == rules.can_move(y, player) }
 
   prove rules.goes_on_from(a.turn, x) and rules.goes_on_from(b.turn, y)
 }

@@ -1,5 +1,6 @@
 // The rules that every change to the saved data has to pass. Each part has one subject's rules, and
-// then the functions that they call. rules.tests breaks each rule on purpose.
+// then the functions that they call. `State.rules` runs them, and rules.tests breaks each on
+// purpose.
 //
 // A `guard_rule` is checked on every change. A `keeps_rule` is too, and the `proved require` after
 // it has it proved of every route.
@@ -17,22 +18,6 @@ import ./name_looks
 import ./roles { Role }
 import ./sock { Sock, Thread }
 import ./state { Doubt, Game, State, contents, max_games_under_way }
-
-// If several rules are broken, the log names the first.
-pub fn check(before: State, after: State, edit tx: Tx) {
-  // A new table won't compile until it's listed here, so that it isn't left without rules.
-  State { names: _, challenges: _, games: _, doubts: _ } = after
-
-  check_names(before, after, edit tx)
-  check_challenges(before, after, edit tx)
-  check_hosts(before, after, edit tx)
-  check_words(before, after, edit tx)
-  check_turns(before, after, edit tx)
-  check_clues(before, after, edit tx)
-  check_endings(before, after, edit tx)
-}
-
-// ## What the parts share
 
 // Tests each duel that a change has touched, as it was and as it is. A new one is compared with an
 // empty sock.

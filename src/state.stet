@@ -142,9 +142,22 @@ pub State is saved_state.Stored {
   staff_role = Role.host.rank()  // The lowest rank for an export that takes `Staff`.
 
   // This runs after every change, whichever mutation, job or sign-up made it. If a rule is broken,
-  // nothing is saved.
+  // nothing is saved, and the log names the first.
   fn rules(before: State, after: State, edit tx: saved_state.Tx) {
-    rules.check(before, after, edit tx)
+    // A new table won't compile until it's listed here, so that it isn't left without rules.
+    State { names: _, challenges: _, games: _, doubts: _ } = after
+
+    // Only a function with such a line passes on those of its callees, for each route to prove.
+    proved require true
+
+    rules.check_names(before, after, edit tx)
+    rules.check_challenges(before, after, edit tx)
+    rules.check_rulings(before, after, edit tx)
+    rules.check_questions(before, after, edit tx)
+    rules.check_words(before, after, edit tx)
+    rules.check_turns(before, after, edit tx)
+    rules.check_clues(before, after, edit tx)
+    rules.check_endings(before, after, edit tx)
   }
 }
 

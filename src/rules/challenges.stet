@@ -1,7 +1,7 @@
 // How a challenge is sent, and becomes a game.
 part of rules
 
-fn check_challenges(before: State, after: State, edit tx: Tx) {
+pub fn check_challenges(before: State, after: State, edit tx: Tx) {
   State { challenges, games, .. } = after
 
   is_own_offer = challenges.all_changes(

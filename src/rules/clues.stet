@@ -1,7 +1,7 @@
 // What a game with clues adds.
 part of rules
 
-fn check_clues(before: State, after: State, edit tx: Tx) {
+pub fn check_clues(before: State, after: State, edit tx: Tx) {
   keep_kind = all_duels(before, after, (old_duel, new_duel) => new_duel.kind == old_duel.kind)
   kept_kind = tx.keeps_rule("a game never changes its kind", keep_kind)
   proved require kept_kind

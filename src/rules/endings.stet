@@ -1,7 +1,7 @@
 // How a game ends, and the clock that lets one be claimed.
 part of rules
 
-fn check_endings(before: State, after: State, edit tx: Tx) {
+pub fn check_endings(before: State, after: State, edit tx: Tx) {
   stay_over =
     all_duels(before, after, (old_duel, new_duel) => not old_duel.is_over() or old_duel == new_duel)
   kept_over = tx.keeps_rule("a finished game never changes", stay_over)

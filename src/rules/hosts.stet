@@ -1,14 +1,9 @@
 // What a host may do to a game, and what becomes of a question that's put to one.
 part of rules
 
-fn check_hosts(before: State, after: State, edit tx: Tx) {
-  check_rulings(before, after, edit tx)
-  check_questions(before, after, edit tx)
-}
-
 // ## Rulings, marks and the word list
 
-fn check_rulings(before: State, after: State, edit tx: Tx) {
+pub fn check_rulings(before: State, after: State, edit tx: Tx) {
   own_moves = after.games.all_changes(
     before.games,
     (id, _, new_game) => new_game is some(game)
@@ -110,7 +105,7 @@ fn keeps_the_list(before: Duel, after: Duel) -> Bool {
 
 // ## Questions
 
-fn check_questions(before: State, after: State, edit tx: Tx) {
+pub fn check_questions(before: State, after: State, edit tx: Tx) {
   State { games, doubts, .. } = after
 
   own_doubts = doubts.all_changes(

@@ -1,7 +1,7 @@
 // Who may have which name.
 part of rules
 
-fn check_names(before: State, after: State, edit tx: Tx) {
+pub fn check_names(before: State, after: State, edit tx: Tx) {
   only_own_name =
     after.names.all_changes(before.names, (member_id, _, _) => member_id == tx.user_id)
   tx.guard_rule(

@@ -1,7 +1,7 @@
 // One move at a time, turn about, and within the guesses that were agreed.
 part of rules
 
-fn check_turns(before: State, after: State, edit tx: Tx) {
+pub fn check_turns(before: State, after: State, edit tx: Tx) {
   single_moves = all_duels(before, after, makes_one_move_at_most)
   kept_single_moves = tx.keeps_rule("a change makes one move, and records it", single_moves)
   proved require kept_single_moves

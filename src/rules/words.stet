@@ -1,7 +1,7 @@
 // What happens to a word once it's woven, and what it pays.
 part of rules
 
-fn check_words(before: State, after: State, edit tx: Tx) {
+pub fn check_words(before: State, after: State, edit tx: Tx) {
   words_stay = all_duels(before, after, keeps_words)
   kept_words = tx.keeps_rule("a woven word is never changed", words_stay)
   proved require kept_words
