@@ -2,7 +2,7 @@
 import test_tabs { BrowserTab, css }
 import server/scenarios { wait }
 import ./main { play }
-import ./people { Account, invited }
+import ./people { Account, Device, invited }
 import ./players { Player, game_between, new_game, queue_of }
 import ./rulings
 
@@ -35,11 +35,10 @@ fn press_at(tab: BrowserTab, point: (F64, F64)) {
 }
 
 test "allowing asks first, and a second press on the same spot allows nothing more" with test_tabs {
-  (width, button) = (each(1280, 390), each("Allow CAULK", "Yes, allow it"))
+  (device, button) = (each(Device.desktop, Device.phone), each("Allow CAULK", "Yes, allow it"))
   play(() => {
     (hal, ann, cy) = queue_of_two()
-    tab = hal.open_tab("/rulings")
-    tab.resize(width, 800)
+    tab = hal.open_tab("/rulings", device)
     var spot = middle_of(tab, "Allow CAULK")
     tab.click("Allow CAULK")
     expect queue_of(hal) == ["CAULK", "QZXJK"]

@@ -4,9 +4,8 @@ import server/scenarios { anonymous, becomes_true }
 import ../share/grid { lanes }
 import ../share/words { Word }
 import ./main { play }
-import ./people { invited, the_admin }
-import ./players { Player, after_the_opening, game_between, new_game, weave_everything }
-import ./rulings
+import ./people { the_admin }
+import ./players { Player, after_a_ruling, after_the_opening, new_game, weave_everything }
 
 with scenarios
 
@@ -142,10 +141,7 @@ const misses_at_sheep: List<Word> = [
 
 // Ann has missed CAULK 24 times, and has one guess left. It's her turn.
 fn after_24_misses() -> Player {
-  (ann, bo) = game_between(invited("ann"), invited("bo"), :clues, :knee)
-  ann.weave(0, "SHEEP")
-  bo.ask(0, "CAULK")
-  the_admin().send(Server.rulings.allow(bo.game_id, "CAULK"))
+  (ann, bo) = after_a_ruling(the_admin(), :knee)
   for miss in misses_at_sheep {
     ann.guess(0, miss)
     bo.guess(0, miss)
@@ -158,8 +154,7 @@ test "on a phone, the form fits with the last five of 24 clues, lined up with th
     with test_tabs {
   set_time_limit(2m)
   play(() => {
-    tab = after_24_misses().open_game()
-    tab.resize(390, 800)
+    tab = after_24_misses().open_game(:phone)
     tab.click("column 1, ? ? ? ? ?, worth 5, allowed by a host")
     expect tab.count(css(".miss")) == 24 and not tab.overflows_horizontally(css(".turn"))
     (form, fifth_last) = (tab.bounding_box(css(".move")), tab.bounding_boxes(css(".miss"))[19])
@@ -178,8 +173,7 @@ test "on a phone, the form fits with the last five of 24 clues, lined up with th
 test "on a phone, the newest clue is in sight as soon as it's given" with test_tabs {
   set_time_limit(2m)
   play(() => {
-    tab = after_24_misses().open_game()
-    tab.resize(390, 800)
+    tab = after_24_misses().open_game(:phone)
     tab.type("Your guess", "chalk")
     tab.click("Guess")
     expect tab.is_visible("Waiting for bo") and tab.texts(css(".miss strong"))[24] == "3 of 5"

@@ -6,7 +6,6 @@ import ./main { play }
 import ./moves
 import ./people { invited }
 import ./players { Player, after_the_opening, new_game, spelled }
-import ./rulings
 
 with scenarios
 
@@ -113,8 +112,7 @@ test "a doubtful word counts once it's woven, and a guess at it needn't be in th
     bo.take_back("CAULK")
     expect bo.guess(0, "SHEEP") fails e and e.message == catch_up
 
-    bo.ask(0, "CAULK", "hal")
-    hal.send(Server.rulings.allow(bo.game_id, "CAULK"))
+    bo.weave_by_ruling(0, "CAULK", hal)
     ann.guess(0, "AAAAA")
     expect bo.guess(0, "SEEEE") fails e and e.message.contains("word list")
     bo.guess(0, "SHEEP")

@@ -1,7 +1,6 @@
-const across_words: List<Word> = ["SHEEP", "WOOLY", "PATCH", "KNITS", "TWINE"]
-const down_words: List<Word> = ["DARNS", "HEELS", "SPOOL", "WEAVE", "CLOTH"]
+import ./players { across_words, down_words }
 
-fn all_woven() -> Duel {
+pub fn all_woven() -> Duel {
   var duel = Duel(:ankle)
   for lane in lanes {
     duel.weave(:across, lane, across_words[lane])
@@ -169,7 +168,7 @@ data Woven { side: Side, lane: Lane, word: Word }
 
 fn is_in_list(word: Word) -> Bool { word != "AAAAA" and word != "CAULK" }
 
-// The move that the ticket says a guess makes, or none if it's refused.
+// The move that NOTES.md says a guess makes, or none if it's refused.
 fn guess_by_hand(woven: [Woven], moves: [Move], side: Side, lane: Lane, guess: Word) -> Move? {
   on_top = ["adada", "dadad", "adada", "dadad", "adada"]
   own = woven.filter(it => it.side == side)

@@ -283,16 +283,17 @@ test "the list has every game under way, and the 30 that finished last" {
   })
 }
 
+// Whether these words can be read on a phone without scrolling.
+fn says_at_the_top(tab: BrowserTab, words: Str) -> Bool {
+  line = tab.bounding_box(css(".whose-turn", text: words))
+  0.0 < line.y and line.y + line.height < tab.bounding_box(css(".shell nav")).y
+}
+
 test "on a phone, the first screenful says whose turn it is" with test_tabs {
   play(() => {
     (ann, bo) = new_game(each(:plain, :clues))
-    (anns, bos) = (ann.open_game(), bo.open_game())
-    for (tab, words) in [(anns, "Your turn"), (bos, "ann's turn")] {
-      tab.resize(390, 800)
-      tab.reload()
-      line = tab.bounding_box(css(".whose-turn", text: words))
-      expect 0.0 < line.y and line.y + line.height < tab.bounding_box(css(".shell nav")).y
-    }
+    (anns, bos) = (ann.open_game(:phone), bo.open_game(:phone))
+    expect says_at_the_top(anns, "Your turn") and says_at_the_top(bos, "ann's turn")
 
     ann.weave(0, "SHEEP")
     bo.ask(0, "CAULK")
@@ -307,12 +308,7 @@ test "on a phone, a finished game's first screenful says who won" with test_tabs
     (ann, bo) = after_the_opening()
     ann.guess(0, "DARNS")
     bo.give_up()
-    for (player, words) in [(ann, "You won!"), (bo, "ann won")] {
-      tab = player.open_game()
-      tab.resize(390, 800)
-      tab.reload()
-      line = tab.bounding_box(css(".whose-turn", text: words))
-      expect 0.0 < line.y and line.y + line.height < tab.bounding_box(css(".shell nav")).y
-    }
+    expect says_at_the_top(ann.open_game(:phone), "You won!")
+    expect says_at_the_top(bo.open_game(:phone), "ann won")
   })
 }

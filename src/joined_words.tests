@@ -125,8 +125,7 @@ test "an allowed word joins when it's guessed or its game ends, and not while it
 test "a guess at a marked word still needn't be listed, once that word has joined" {
   play(() => {
     ((cy, di), hal) = (cy_and_di(), invited("hal", :host))
-    cy.ask(0, "CAULK", "hal")
-    hal.send(Server.rulings.allow(cy.game_id, "CAULK"))
+    cy.weave_by_ruling(0, "CAULK", hal)
     di.weave(0, "DARNS")
     cy.guess(0, "BARNS")
     _ = play_earlier_game(hal)
@@ -169,10 +168,7 @@ test "each word that has joined is sent once, in order, whichever side wove it" 
       (cy, 1, "CAULK"),
       (di, 3, "ADIEU"),
     ]
-    for (player, lane, word) in turns {
-      player.ask(lane, word, "hal")
-      hal.send(Server.rulings.allow(player.game_id, word))
-    }
+    for (player, lane, word) in turns { player.weave_by_ruling(lane, word, hal) }
 
     expect cy.client.send(Server.word_list.joined()).is_empty()
     _ = play_earlier_game(hal)

@@ -7,7 +7,6 @@ import ../share/words { Word }
 import ./main { play }
 import ./people { invited, the_admin }
 import ./players { Player, new_game }
-import ./rulings
 
 with scenarios
 
@@ -16,9 +15,8 @@ const warning = "A host allowed this word, so it may not be in the word list."
 
 // Hal has allowed Ann's CAULK for row 1, and it's Bo's turn.
 fn after_caulk(kind: Kind) -> (Player, Player) {
-  ((ann, bo), hal) = (new_game(kind), invited("hal", :host))
-  ann.ask(0, "CAULK", "hal")
-  hal.send(Server.rulings.allow(ann.game_id, "CAULK"))
+  (ann, bo) = new_game(kind)
+  ann.weave_by_ruling(0, "CAULK", invited("hal", :host))
   (ann, bo)
 }
 
@@ -64,8 +62,7 @@ test "both players see a host's mark, and whoever studies the word is warned" wi
 test "on a phone, the mark fits between its word and the lane's end" with test_tabs {
   play(() => {
     (_, bo) = after_caulk(each(:clues, :plain))
-    tab = bo.open_game()
-    tab.resize(390, 800)
+    tab = bo.open_game(:phone)
     row = ".rack.across .lane:nth-of-type(1)"
     (lane, mark) = (tab.bounding_box(css(row)), tab.bounding_box(css("{row} .mark")))
     expect mark.width >= 12.0 and mark.x + mark.width <= lane.x + lane.width
@@ -112,8 +109,7 @@ test "after every move, just the words that a host allowed have a mark, on both 
       }
 
       if word is "CAULK" | "STEEK" | "QZXJK" {
-        player.ask(lane, word)
-        host.send(Server.rulings.allow(player.game_id, word))
+        player.weave_by_ruling(lane, word, host)
         ruled.push(lane_name(side, lane))
       } else {
         player.weave(lane, word)

@@ -10,21 +10,21 @@ import ./people { invited }
 import ./players { Player, game_between }
 import ./word_list
 
-// This is from the last release without clues. In its game, Ann has woven SHEEP and WOOLY, and Bo
-// has woven nothing and missed twice. Ann has also sent Bo a challenge.
-const spare_log: [u8] = embed "../test/before_clues/state.0"
-const log: [u8] = embed "../test/before_clues/state.1"
-const log_end: [u8] = embed "../test/before_clues/state.end"
-
-test "a game and a challenge from before there were clues are plain, and play so" with scenarios {
-  files: [(Str, [u8])] = [
-    ("data/state.0", spare_log),
-    ("data/state.1", log),
-    ("data/state.end", log_end),
-  ]
-  play_from(files, () => {
+fn play_on_store(files: [(Str, [u8])], scene: fn()) {
+  paths = files.map(((name, _)) => "data/{name}")
+  play_from(List.filled_by(files.size, i => (paths[i][..], files[i].1)), () => {
     // Every scene sends the same idempotency keys, so the saved ones have to lapse.
     scenarios.wait(72h)
+    scene()
+  })
+}
+
+// This is from the last release without clues. In its game, Ann has woven SHEEP and WOOLY, and Bo
+// has woven nothing and missed twice. Ann has also sent Bo a challenge.
+const before_clues = embed "../test/before_clues/"
+
+test "a game and a challenge from before there were clues are plain, and play so" with scenarios {
+  play_on_store(before_clues, () => {
     (anns, bos) = (signed_in("ann"), signed_in("bo"))
     (listed, offer) =
       (bos.send(Server.games.mine()).under_way[0], bos.send(Server.challenges.waiting())[0])
@@ -46,19 +46,11 @@ test "a game and a challenge from before there were clues are plain, and play so
 
 // This is from the last release whose list didn't grow. Hal allowed SAUTE in a finished game, and
 // nobody guessed it. In a game under way he allowed EMOJI, which was guessed, and ADIEU.
-const ruled_spare_log: [u8] = embed "../test/before_joining/state.0"
-const ruled_log: [u8] = embed "../test/before_joining/state.1"
-const ruled_log_end: [u8] = embed "../test/before_joining/state.end"
+const before_joining = embed "../test/before_joining/"
 
 test "words that were allowed before the list could grow are in it, unless they're still hidden"
     with scenarios {
-  files: [(Str, [u8])] = [
-    ("data/state.0", ruled_spare_log),
-    ("data/state.1", ruled_log),
-    ("data/state.end", ruled_log_end),
-  ]
-  play_from(files, () => {
-    scenarios.wait(72h)
+  play_on_store(before_joining, () => {
     (di, cy) = game_between(invited("di"), invited("cy"), :clues)
     expect di.client.send(Server.word_list.joined()) == ["EMOJI", "SAUTE"]
     di.weave(0, "SAUTE")
@@ -72,14 +64,11 @@ test "words that were allowed before the list could grow are in it, unless they'
 
 // This is from the last release that took such names. Bo is playing "Bo" with U+FFFC, whose address
 // is twin's. Sam's name has U+200F in it, and blank's is U+FFFC alone. The server was killed.
-const named_spare_log: [u8] = embed "../test/before_strict_names/state.0"
-const named_log: [u8] = embed "../test/before_strict_names/state.1"
+const before_strict_names = embed "../test/before_strict_names/"
 
 test "whoever has a name with hidden characters can still sign in, play and change it"
     with scenarios {
-  files: [(Str, [u8])] = [("data/state.0", named_spare_log), ("data/state.1", named_log)]
-  play_from(files, () => {
-    scenarios.wait(72h)
+  play_on_store(before_strict_names, () => {
     (bos, twins) = (signed_in("bo"), signed_in("twin"))
     listed = bos.send(Server.games.mine()).under_way[0]
     expect listed.rival == "Bo\u{fffc}"

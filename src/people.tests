@@ -16,7 +16,17 @@ pub data Account { client: TestClient, id: Text }
 
 pub fn Account.send<T: Owned>(self, call: ExportCall<T>) -> T { @client.send(call) }
 
-pub fn Account.open_tab(self, address: Str) -> BrowserTab { @client.open_tab(address) }
+pub type Device = desktop | phone
+
+pub fn Account.open_tab(self, address: Str, device: Device = :desktop) -> BrowserTab {
+  tab = @client.open_tab(address)
+  if device is :phone {
+    tab.resize(390, 800)
+    tab.reload()  // The page looks at its width as it loads, to decide what gets the focus.
+  }
+
+  tab
+}
 
 // The admin whom the settings in `play` add.
 pub fn the_admin() -> Account {

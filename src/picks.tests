@@ -3,21 +3,10 @@ import test_tabs { BrowserTab, css }
 import server/scenarios
 import ../share/grid { Lane, Side, lane_name, lanes }
 import ./main { play }
+import ./people { Device }
 import ./players { Player, after_the_opening, new_game, spelled }
 
 with scenarios
-
-type Device = desktop | phone
-
-fn open_on(device: Device, player: Player) -> BrowserTab {
-  tab = player.open_game()
-  if device is :phone {
-    tab.resize(390, 800)
-    tab.reload()
-  }
-
-  tab
-}
 
 // The middle of a square, in the drawing's coordinates.
 fn square(row: Lane, column: Lane) -> (F64, F64) { (F64(206 + 62 * column), F64(181 + 62 * row)) }
@@ -47,7 +36,7 @@ test "a guess is still a guess after a click on its column" with test_tabs {
   device: Device = each(:desktop, :phone)
   play(() => {
     ann = after_two_misses()
-    tab = open_on(device, ann)
+    tab = ann.open_game(device)
     for row in lanes {
       touch(tab, device, square(row, 0))
       expect heading(tab) == "Guess column 1 for 5 points"
@@ -101,7 +90,7 @@ test "a square keeps the pick if it's on that lane, and else picks a word to gue
   (device, mine): (Device, Side) = (each(:desktop, :phone), each(:across, :down))
   (side, lane) = each((mine, 1), (mine.other(), 3))
   play(() => {
-    tab = open_on(device, player_with_both_moves(mine))
+    tab = player_with_both_moves(mine).open_game(device)
     (button, field) = (css(".rack.{side.name} .lane:nth-of-type({lane + 1})"), css(".move input"))
     tab.click(button)
     tab.type(field, "wooly")

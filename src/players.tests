@@ -9,7 +9,7 @@ import ./board { Hand }
 import ./challenges
 import ./games { OpenGame }
 import ./moves
-import ./people { Account, invited }
+import ./people { Account, Device, invited }
 import ./rulings { Host }
 
 pub const across_words: List<Word> = ["SHEEP", "WOOLY", "PATCH", "KNITS", "TWINE"]
@@ -17,9 +17,9 @@ pub const down_words: List<Word> = ["DARNS", "HEELS", "SPOOL", "WEAVE", "CLOTH"]
 
 pub data Player { client: TestClient, id: Text, game_id: Text }
 
-// Ann weaves across, and Bo weaves down. Each has ten guesses.
-pub fn new_game(kind: Kind = :plain) -> (Player, Player) {
-  game_between(invited("ann"), invited("bo"), kind)
+// Ann weaves across, and Bo weaves down. By default, each has ten guesses.
+pub fn new_game(kind: Kind = :plain, length: Length = :ankle) -> (Player, Player) {
+  game_between(invited("ann"), invited("bo"), kind, length)
 }
 
 pub fn game_between(
@@ -48,7 +48,9 @@ pub fn Player.game(self) -> OpenGame {
   game
 }
 
-pub fn Player.open_game(self) -> BrowserTab { @client.open_tab("/games/{@game_id}") }
+pub fn Player.open_game(self, device: Device = :desktop) -> BrowserTab {
+  @account().open_tab("/games/{@game_id}", device)
+}
 
 pub fn Player.moves_seen(self) -> Int { @game().board.moves.size }
 
@@ -68,6 +70,12 @@ pub fn Player.host_id(self, name: Str = "Admin") -> Text {
 
 pub fn Player.ask(self, lane: Lane, word: Word, host: Str = "Admin") {
   @client.send(Server.rulings.ask(@game_id, @moves_seen(), lane, word, @host_id(host)))
+}
+
+// Asks this host about the word, and has them allow it.
+pub fn Player.weave_by_ruling(self, lane: Lane, word: Word, host: Account) {
+  @client.send(Server.rulings.ask(@game_id, @moves_seen(), lane, word, host.id))
+  host.send(Server.rulings.allow(@game_id, word))
 }
 
 pub fn Player.take_back(self, word: Word) { @client.send(Server.rulings.take_back(@game_id, word)) }
@@ -90,11 +98,10 @@ pub fn after_the_opening() -> (Player, Player) {
 }
 
 // Bo's CAULK is in column 1 by Hal's ruling, and is still hidden. It's Ann's turn.
-pub fn after_a_ruling(hal: Account) -> (Player, Player) {
-  (ann, bo) = new_game(:clues)
+pub fn after_a_ruling(hal: Account, length: Length = :ankle) -> (Player, Player) {
+  (ann, bo) = new_game(:clues, length)
   ann.weave(0, "SHEEP")
-  bo.ask(0, "CAULK", "hal")
-  hal.send(Server.rulings.allow(bo.game_id, "CAULK"))
+  bo.weave_by_ruling(0, "CAULK", hal)
   (ann, bo)
 }
 

@@ -2,7 +2,7 @@
 // a rule were weakened or removed.
 import server/private_rows { Private }
 import ../share/kind { Kind }
-import ./duel { with_ending, with_kind, with_length, with_moves, with_sock, with_turn }
+import ./duel { all_woven, with_ending, with_kind, with_length, with_moves, with_sock, with_turn }
 import ./players { across_words, down_words }
 import ./sock { Clue, with_thread }
 import ./state { Challenge }
@@ -540,12 +540,7 @@ test "nobody can take a turn, pass one, or keep one after moving" {
 
 // Every word is woven, and all have been guessed but Ann's last. It's Bo's turn.
 fn nearly_over() -> Duel {
-  var duel = Duel(:ankle)
-  for lane in lanes {
-    duel.weave(:across, lane, across_words[lane])
-    duel.weave(:down, lane, down_words[lane])
-  }
-
+  var duel = all_woven()
   for lane in lanes {
     duel.guess(:across, lane, down_words[lane])
     if lane < 4 { duel.guess(:down, lane, across_words[lane]) }

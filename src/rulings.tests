@@ -191,9 +191,8 @@ test "a player chooses among the hosts, and is told who has their word" with tes
 
 test "the host is chosen before the button that sends the question" with test_tabs {
   play(() => {
-    (ann, _) = new_game()
-    (anns, _) = (ann.open_game(), invited("hal", :host))
-    anns.resize(390, 800)
+    ((ann, _), _) = (new_game(), invited("hal", :host))
+    anns = ann.open_game(:phone)
     anns.type("Your word", "caulk")
     expect anns.bounding_box("Host to ask").y < anns.bounding_box("Ask the host").y
     anns.press("tab")
