@@ -1,14 +1,12 @@
-import calls
 import server/access_test { Customer }
 import server/scenarios { anonymous, wait }
 import server/two_worlds
 import ./account { joined, signed_in }
 import ./main { play }
-import ./people { invite_and_withdraw, invited }
-import ./players { game_between, practice_every_move }
+import ./people { invited }
+import ./players { game_between }
 import ./challenges
 import ./moves
-import ./rulings
 
 // This fails if a user can see or change what's another's, or use what's only for hosts. It finds
 // each export by itself. What the app is meant to share is listed here.
@@ -25,8 +23,9 @@ test "each route keeps users apart" with scenarios {
   ])
 }
 
-// The test above lets a `:shared` route send anything. These play a scene twice, changing only a
-// secret, and fail if any route then sends an outsider something different.
+// The test above lets a `:shared` route send anything. This plays a scene twice, changing only a
+// secret, and fails if any route then sends an outsider something different. A game's secrets are
+// tested so in secrecy.tests.
 test "only a host can tell what a member's email address is" with scenarios {
   set_time_limit(5m)
   two_worlds.run(play, worlds => {
@@ -37,93 +36,6 @@ test "only a host can tell what a member's email address is" with scenarios {
       () => admin.post_call(Server.people.invite("Ann", "ann@example.com", :member)),
       () => admin.post_call(Server.people.invite("Ann", "amy@example.com", :member)),
     )
-  })
-}
-
-// Bo is an admin, and sees the S of either word. His HEELS covers the letter in which they differ.
-// A right guess is meant to tell him, so the scene makes a wrong one, and the test adds none.
-test "nobody but Ann can tell what her covered letters are" with scenarios {
-  set_time_limit(5m)
-  two_worlds.run(
-    play,
-    worlds => {
-      (her, him) = (invited("ann"), invited("bo", :admin))
-      practice_every_move(him, her)
-      invite_and_withdraw(him)
-      (ann, bo) = game_between(her, him)
-      _ = worlds.secretly_either(
-        owner: ann.client,
-        outsiders: [bo.client, signed_in("admin"), anonymous()],
-        () => ann.client.post_call(Server.moves.weave(ann.game_id, 0, 0, "SHEEP")),
-        () => ann.client.post_call(Server.moves.weave(ann.game_id, 0, 0, "SWEEP")),
-      )
-
-      bo.weave(0, "DARNS")
-      ann.weave(1, "WOOLY")
-      bo.weave(1, "HEELS")
-      ann.weave(2, "PATCH")
-      bo.guess(0, "SHARP")
-      ann.weave(3, "KNITS")
-      bo.ask(2, "STEEK")
-      bo.take_back("STEEK")
-    },
-    except: ["POST /_calls/moves/guess"],
-  )
-}
-
-// BARNS has four letters right in DARNS and in BURNS, but not the same four. Another
-// guess could tell them apart, so the test adds none.
-test "a clue tells its count, and not which letters were right" with scenarios {
-  set_time_limit(5m)
-  two_worlds.run(
-    play,
-    worlds => {
-      (her, him) = (invited("ann", :admin), invited("bo"))
-      practice_every_move(her, him)
-      invite_and_withdraw(her)
-      (ann, bo) = game_between(her, him, :clues)
-      ann.weave(0, "SHEEP")
-      _ = worlds.secretly_either(
-        owner: bo.client,
-        outsiders: [ann.client, signed_in("admin"), anonymous()],
-        () => bo.client.post_call(Server.moves.weave(bo.game_id, 1, 0, "DARNS")),
-        () => bo.client.post_call(Server.moves.weave(bo.game_id, 1, 0, "BURNS")),
-      )
-
-      expect ann.guess(0, "DAAAA") fails e and e.message.contains("word list")
-      ann.guess(0, "BARNS")
-      expect ann.game().board.moves[2].clue?.right == 4
-      bo.weave(1, "HEELS")
-      expect ann.guess(0, "DARNS") fails e and e.message.contains("catch up")
-    },
-    except: ["POST /_calls/moves/guess"],
-  )
-}
-
-test "only Ann and the host she chose can tell which word is waiting for a ruling" with scenarios {
-  set_time_limit(5m)
-  is_down = each(false, true)
-  two_worlds.run(play, worlds => {
-    (her, him) = (invited("ann"), invited("bo", :host))
-    practice_every_move(him, her)
-    (across, down) = if is_down { game_between(him, her) } else { game_between(her, him) }
-    (ann, bo) = if is_down { (down, across) } else { (across, down) }
-    if is_down { bo.weave(4, "TWINE") }
-    (seen, host_id, ivy) = (ann.moves_seen(), ann.host_id(), invited("ivy", :host))
-    _ = worlds.secretly_either(
-      owner: ann.client,
-      outsiders: [bo.client, invited("cy").client, ivy.client],
-      () => ann.client.post_call(Server.rulings.ask(ann.game_id, seen, 0, "NALBS", host_id)),
-      () => ann.client.post_call(Server.rulings.ask(ann.game_id, seen, 0, "STEEK", host_id)),
-    )
-
-    _ = ivy.send(Server.account.rename(calls.Edit.of("ivy", "Ivy")))
-    _ = ivy.client.post_call(Server.rulings.allow(ann.game_id, "NALBS"))
-    _ = ivy.client.post_call(Server.rulings.refuse(ann.game_id, "NALBS", ""))
-    _ = bo.client.post_call(Server.rulings.allow(ann.game_id, "NALBS"))
-    _ = bo.client.post_call(Server.rulings.take_back(ann.game_id, "NALBS"))
-    _ = bo.client.post_call(Server.moves.weave(ann.game_id, seen, 0, "NALBS"))
-    _ = bo.client.post_call(Server.moves.guess(ann.game_id, seen, 0, "NALBS"))
   })
 }
 

@@ -2,7 +2,7 @@
 import test_tabs { BrowserTab, css }
 import server/scenarios { wait }
 import ./main { play }
-import ./people { Account, Device, invited }
+import ./people { Account, Device, invited, the_admin }
 import ./players { Player, game_between, new_game, queue_of }
 import ./rulings
 
@@ -53,6 +53,17 @@ test "allowing asks first, and a second press on the same spot allows nothing mo
     press_at(tab, spot)
     wait(5s)
     expect ann.moves_seen() == 1 and cy.moves_seen() == 0 and queue_of(hal) == ["QZXJK"]
+  })
+}
+
+test "a ruling doesn't pass to a word that has been swapped in" {
+  play(() => {
+    (ann, _) = new_game()
+    ann.ask(0, "NALBS")
+    ann.take_back("NALBS")
+    ann.ask(0, "QZXJK")
+    expect the_admin().send(Server.rulings.allow(ann.game_id, "NALBS")) fails e
+      and e.message.contains("taken back")
   })
 }
 

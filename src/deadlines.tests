@@ -1,4 +1,5 @@
-// How asking a host bears on a turn's seven days. Hours count from the start of Ann's turn.
+// A turn's seven days, and claiming a game after them.
+import tasks
 import test_tabs { css }
 import server/scenarios { checkpoint, wait }
 import ./games
@@ -9,6 +10,67 @@ import ./players { Player, new_game, queue_of }
 import ./rulings
 
 with scenarios
+
+test "a game can be claimed seven days after its last move, by the player who is waiting" {
+  play(() => {
+    (ann, bo) = new_game()
+    claiming = Server.moves.claim_win(ann.game_id)
+    wait(48h)
+    ann.weave(0, "SHEEP")
+    wait(167h)
+    expect not ann.game().may_claim_win
+    expect ann.client.send(claiming) fails e and e.message.contains("seven days")
+
+    wait(1h)
+    expect bo.client.send(claiming) fails e and e.message.contains("seven days")
+    ann.client.send(claiming)
+    expect bo.game().board.ending is some(:abandoned(:down)) and not ann.game().may_claim_win
+  })
+}
+
+test "a late move still counts if the game hasn't been claimed" {
+  play(() => {
+    (ann, bo) = new_game()
+    wait(200h)
+    expect bo.game().may_claim_win
+    ann.weave(0, "SHEEP")
+    expect bo.client.send(Server.moves.claim_win(bo.game_id)) fails e and e.kind is :invalid
+  })
+}
+
+test "when a late guess meets a claim, only one of them counts" {
+  play(() => {
+    (ann, bo) = new_game()
+    ann.weave(0, "SHEEP")
+    wait(168h)
+    clients = [bo.client, ann.client]
+    sent = [Server.moves.guess(bo.game_id, 1, 0, "SHEEP"), Server.moves.claim_win(ann.game_id)]
+    replies = simulate(only: [], () => tasks.map_index(2, i => clients[i].post_call(sent[i])))
+    expect replies.map(reply => Int(reply.status())).sorted() == [200, 400]
+
+    board = bo.game().board
+    if replies[0].status() == 200 {
+      expect board.ending is none and board.mine.score == 5
+    } else {
+      expect board.ending is some(:abandoned(:down)) and board.mine.score == 0
+    }
+  })
+}
+
+test "one player is shown the deadline, and the other can claim the win after it" with test_tabs {
+  play(() => {
+    (ann, bo) = new_game()
+    wait(169h)
+    (anns, bos) = (ann.open_game(), bo.open_game())
+    expect anns.has_text(css("main"), "Mar 8, 2027") and not anns.is_visible("Claim the win")
+    bos.click("Claim the win")
+    expect bos.is_visible("You won!")
+      and bos.has_text(css(".ending"), "ann didn't move for seven days.")
+  })
+}
+
+// ## Asking a host
+// Hours count from the start of Ann's turn.
 
 data Scene { ann: Player, bo: Player, hal: Account, hours: Hours }
 

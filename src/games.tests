@@ -212,18 +212,6 @@ test "giving up asks first, and then uncovers the rival's words" with test_tabs 
   })
 }
 
-test "one player is shown the deadline, and the other can claim the win after it" with test_tabs {
-  play(() => {
-    (ann, bo) = new_game()
-    wait(169h)
-    (anns, bos) = (ann.open_game(), bo.open_game())
-    expect anns.has_text(css("main"), "Mar 8, 2027") and not anns.is_visible("Claim the win")
-    bos.click("Claim the win")
-    expect bos.is_visible("You won!")
-      and bos.has_text(css(".ending"), "ann didn't move for seven days.")
-  })
-}
-
 test "the first screen sorts a member's own games by whose turn it is" with test_tabs {
   play(() => {
     (ann, bo, cy, di) = (invited("ann"), invited("bo"), invited("cy"), invited("di"))

@@ -57,3 +57,19 @@ test "a press that comes after its turn or its word has gone changes nothing" wi
     expect ann.game() == before
   })
 }
+
+test "taking a word back too late leaves the next one with the host" with test_tabs {
+  play(() => {
+    (ann, bo) = new_game()
+    ann.ask(0, "STEEK")
+    phone = ann.open_game()
+    phone.set_network(:late_request(5s))
+    phone.click("Take it back")
+
+    the_admin().send(Server.rulings.allow(ann.game_id, "STEEK"))
+    bo.weave(0, "DARNS")
+    ann.ask(1, "NALBS")
+    wait(20s)
+    expect ann.game().doubt?.word == "NALBS"
+  })
+}

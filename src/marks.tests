@@ -6,7 +6,7 @@ import ../share/kind { Kind }
 import ../share/words { Word }
 import ./main { play }
 import ./people { invited, the_admin }
-import ./players { Player, new_game }
+import ./players { Player, game_between, new_game, play_earlier_game }
 
 with scenarios
 
@@ -69,6 +69,20 @@ test "on a phone, the mark fits between its word and the lane's end" with test_t
     expect lane.y <= mark.y and mark.y + mark.height <= lane.y + lane.height
     expect not tab.bounding_boxes(css("{row} .tile, {row} .worth")).any(box => box.overlaps(mark))
     expect not tab.overflows_horizontally(css("html"))
+  })
+}
+
+test "a finished game names the words that were woven by a ruling, and no others" with test_tabs {
+  play(() => {
+    hal = invited("hal", :host)
+    (ann, bo) = play_earlier_game(hal)
+    expect ann.open_game().texts(css(".allowed")) == ["A host allowed bo's CAULK."]
+    expect bo.open_game().texts(css(".allowed")) == ["A host allowed your CAULK."]
+
+    (cy, _) = game_between(invited("cy"), invited("di"), :clues)
+    cy.weave(0, "CAULK")
+    cy.give_up()
+    expect cy.open_game().count(css(".allowed")) == 0
   })
 }
 

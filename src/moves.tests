@@ -1,5 +1,5 @@
 import tasks
-import server/scenarios { anonymous, kill, start, wait }
+import server/scenarios { anonymous, kill, start }
 import ./main { play }
 import ./people { invited, the_admin }
 import ./players { new_game, spelled }
@@ -108,51 +108,5 @@ test "giving up ends the game, uncovers every word and takes back a doubtful one
     expect bo.game().board.winner is some(:down) and spelled(bo.game().board.theirs)[0] == "SHEEP"
     expect bo.guess(0, "SHEEP") fails e and e.message == "This game is over."
     expect the_admin().send(Server.rulings.waiting()).is_empty()
-  })
-}
-
-test "a game can be claimed seven days after its last move, by the player who is waiting" {
-  play(() => {
-    (ann, bo) = new_game()
-    claiming = Server.moves.claim_win(ann.game_id)
-    wait(48h)
-    ann.weave(0, "SHEEP")
-    wait(167h)
-    expect not ann.game().may_claim_win
-    expect ann.client.send(claiming) fails e and e.message.contains("seven days")
-
-    wait(1h)
-    expect bo.client.send(claiming) fails e and e.message.contains("seven days")
-    ann.client.send(claiming)
-    expect bo.game().board.ending is some(:abandoned(:down)) and not ann.game().may_claim_win
-  })
-}
-
-test "a late move still counts if the game hasn't been claimed" {
-  play(() => {
-    (ann, bo) = new_game()
-    wait(200h)
-    expect bo.game().may_claim_win
-    ann.weave(0, "SHEEP")
-    expect bo.client.send(Server.moves.claim_win(bo.game_id)) fails e and e.kind is :invalid
-  })
-}
-
-test "when a late guess meets a claim, only one of them counts" {
-  play(() => {
-    (ann, bo) = new_game()
-    ann.weave(0, "SHEEP")
-    wait(168h)
-    clients = [bo.client, ann.client]
-    sent = [Server.moves.guess(bo.game_id, 1, 0, "SHEEP"), Server.moves.claim_win(ann.game_id)]
-    replies = simulate(only: [], () => tasks.map_index(2, i => clients[i].post_call(sent[i])))
-    expect replies.map(reply => Int(reply.status())).sorted() == [200, 400]
-
-    board = bo.game().board
-    if replies[0].status() == 200 {
-      expect board.ending is none and board.mine.score == 5
-    } else {
-      expect board.ending is some(:abandoned(:down)) and board.mine.score == 0
-    }
   })
 }

@@ -1,7 +1,7 @@
 import calls { ExportCall }
 import tasks
 import test_tabs { BrowserTab }
-import server/scenarios { TestClient, anonymous, checkpoint, start }
+import server/scenarios { TestClient, anonymous, checkpoint }
 import ./account { mailed_code, signed_in }
 import ./challenges
 import ./games
@@ -150,14 +150,5 @@ test "when a host disables someone who is just accepting their challenge, only o
     replies = simulate(only: [], () => tasks.map_index(2, i => clients[i].post_call(sent[i])))
     expect replies.count(reply => reply.status() == 200) == 1
     expect hal.send(Server.games.mine()).under_way.is_empty() == (replies[0].status() == 200)
-  })
-}
-
-test "an admin who is added at a later start gets a name that nobody has" with scenarios {
-  play(() => {
-    signed_in("admin").send(Server.people.invite("admin 2", "ann@example.com", :member))
-    start(["ADMIN_EMAIL=rescuer@example.com"])
-    expect signed_in("rescuer").send(Server.people.list()).map(it => it.name)
-      == ["Admin", "admin 2", "Admin 3"]
   })
 }

@@ -1,7 +1,8 @@
-// Each test plays a game twice, with a different secret of Ann's each time, and fails if any route
-// sends an outsider something different. Ann takes each side in turn, and her rival Bo is an admin.
+// Each test plays a game twice, with a different secret each time, and fails if any route sends an
+// outsider something different.
 import server/scenarios { Reply, TestClient, anonymous }
 import server/two_worlds
+import ./account { signed_in }
 import ./main { play }
 import ./people { Account, invite_and_withdraw, invited, the_admin }
 import ./players { Player, game_between, practice_every_move, spelled }
@@ -9,6 +10,9 @@ import ./standings
 import ./word_list
 
 with scenarios
+
+// ## Ann's secrets, on each side
+// Her rival Bo is an admin.
 
 // A word of Ann's in `lane` lies on top in its first, third and fifth places.
 data Table { ann: Player, bo: Player, lane: Lane, outsiders: List<TestClient> }
@@ -156,4 +160,94 @@ test "only Ann can tell which word a host has refused, or why" {
 fn have_refused(table: Table, host: Account, word: Word, reason: Reason) -> Reply {
   table.ann.ask(table.lane, word)
   host.client.post_call(Server.rulings.refuse(table.ann.game_id, word, reason))
+}
+
+// ## Covered letters, clues and waiting words
+// These set up games of their own.
+
+// Bo is an admin, and sees the S of either word. His HEELS covers the letter in which they differ.
+// A right guess is meant to tell him, so the scene makes a wrong one, and the test adds none.
+test "nobody but Ann can tell what her covered letters are" {
+  set_time_limit(5m)
+  two_worlds.run(
+    play,
+    worlds => {
+      (her, him) = (invited("ann"), invited("bo", :admin))
+      practice_every_move(him, her)
+      invite_and_withdraw(him)
+      (ann, bo) = game_between(her, him)
+      _ = worlds.secretly_either(
+        owner: ann.client,
+        outsiders: [bo.client, signed_in("admin"), anonymous()],
+        () => ann.client.post_call(Server.moves.weave(ann.game_id, 0, 0, "SHEEP")),
+        () => ann.client.post_call(Server.moves.weave(ann.game_id, 0, 0, "SWEEP")),
+      )
+
+      bo.weave(0, "DARNS")
+      ann.weave(1, "WOOLY")
+      bo.weave(1, "HEELS")
+      ann.weave(2, "PATCH")
+      bo.guess(0, "SHARP")
+      ann.weave(3, "KNITS")
+      bo.ask(2, "STEEK")
+      bo.take_back("STEEK")
+    },
+    except: ["POST /_calls/moves/guess"],
+  )
+}
+
+// BARNS has four letters right in DARNS and in BURNS, but not the same four. Another
+// guess could tell them apart, so the test adds none.
+test "a clue tells its count, and not which letters were right" {
+  set_time_limit(5m)
+  two_worlds.run(
+    play,
+    worlds => {
+      (her, him) = (invited("ann", :admin), invited("bo"))
+      practice_every_move(her, him)
+      invite_and_withdraw(her)
+      (ann, bo) = game_between(her, him, :clues)
+      ann.weave(0, "SHEEP")
+      _ = worlds.secretly_either(
+        owner: bo.client,
+        outsiders: [ann.client, signed_in("admin"), anonymous()],
+        () => bo.client.post_call(Server.moves.weave(bo.game_id, 1, 0, "DARNS")),
+        () => bo.client.post_call(Server.moves.weave(bo.game_id, 1, 0, "BURNS")),
+      )
+
+      expect ann.guess(0, "DAAAA") fails e and e.message.contains("word list")
+      ann.guess(0, "BARNS")
+      expect ann.game().board.moves[2].clue?.right == 4
+      bo.weave(1, "HEELS")
+      expect ann.guess(0, "DARNS") fails e and e.message.contains("catch up")
+    },
+    except: ["POST /_calls/moves/guess"],
+  )
+}
+
+test "only Ann and the host she chose can tell which word is waiting for a ruling" {
+  set_time_limit(5m)
+  is_down = each(false, true)
+  two_worlds.run(play, worlds => {
+    (her, him) = (invited("ann"), invited("bo", :host))
+    practice_every_move(him, her)
+    (across, down) = if is_down { game_between(him, her) } else { game_between(her, him) }
+    (ann, bo) = if is_down { (down, across) } else { (across, down) }
+    if is_down { bo.weave(4, "TWINE") }
+    (seen, host_id, ivy) = (ann.moves_seen(), ann.host_id(), invited("ivy", :host))
+    _ = worlds.secretly_either(
+      owner: ann.client,
+      outsiders: [bo.client, invited("cy").client, ivy.client],
+      () => ann.client.post_call(Server.rulings.ask(ann.game_id, seen, 0, "NALBS", host_id)),
+      () => ann.client.post_call(Server.rulings.ask(ann.game_id, seen, 0, "STEEK", host_id)),
+    )
+
+    _ = ivy.send(Server.account.rename(calls.Edit.of("ivy", "Ivy")))
+    _ = ivy.client.post_call(Server.rulings.allow(ann.game_id, "NALBS"))
+    _ = ivy.client.post_call(Server.rulings.refuse(ann.game_id, "NALBS", ""))
+    _ = bo.client.post_call(Server.rulings.allow(ann.game_id, "NALBS"))
+    _ = bo.client.post_call(Server.rulings.take_back(ann.game_id, "NALBS"))
+    _ = bo.client.post_call(Server.moves.weave(ann.game_id, seen, 0, "NALBS"))
+    _ = bo.client.post_call(Server.moves.guess(ann.game_id, seen, 0, "NALBS"))
+  })
 }

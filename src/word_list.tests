@@ -12,7 +12,6 @@ import ./players {
   Player, after_a_ruling, game_between, new_game, play_earlier_game, queue_of, spelled,
 }
 import ./rulings
-import ./word_list
 
 with scenarios
 
@@ -228,20 +227,6 @@ test "the form for a guess stops warning about a word when it joins, with no rel
     dis.click("Guess")
     expect dis.is_visible("You tried CAULK on row 1, and got 2 of 4.")
     expect dis.is_visible("down · 9 guesses left")
-  })
-}
-
-test "a finished game names the words that were woven by a ruling, and no others" with test_tabs {
-  play(() => {
-    hal = invited("hal", :host)
-    (ann, bo) = play_earlier_game(hal)
-    expect ann.open_game().texts(css(".allowed")) == ["A host allowed bo's CAULK."]
-    expect bo.open_game().texts(css(".allowed")) == ["A host allowed your CAULK."]
-
-    (cy, _) = cy_and_di()
-    cy.weave(0, "CAULK")
-    cy.give_up()
-    expect cy.open_game().count(css(".allowed")) == 0
   })
 }
 
