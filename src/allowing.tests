@@ -3,7 +3,7 @@ import test_tabs { BrowserTab, css }
 import server/scenarios { wait }
 import ./main { play }
 import ./people { Account, Device, invited, the_admin }
-import ./players { Player, game_between, new_game, queue_of }
+import ./players { Player, game_between, new_game, queue_of, spelled }
 import ./rulings
 
 with scenarios
@@ -64,6 +64,29 @@ test "a ruling doesn't pass to a word that has been swapped in" {
     ann.ask(0, "QZXJK")
     expect the_admin().send(Server.rulings.allow(ann.game_id, "NALBS")) fails e
       and e.message.contains("taken back")
+  })
+}
+
+test "a ruling has to name its question's time, which is of no use to a host in that game" {
+  play(() => {
+    ((ann, hal), admin) = (game_between(invited("ann"), invited("hal", :host), :clues), the_admin())
+    ann.ask(0, "CAULK")
+    asked = admin.send(Server.rulings.waiting())[0].asked
+    tries: [(Account, Str, Moment)] = [
+      (hal.account(), "CAULK", asked),
+      (hal.account(), "ADIEU", asked),
+      (hal.account(), "CAULK", asked + 1s),
+      (admin, "CAULK", asked + 1s),
+    ]
+    for (host, word, time) in tries {
+      expect host.send(Server.rulings.allow(ann.game_id, word, time)) fails e
+        and e.message
+          == "That word isn't waiting for you. It may have been taken back, or ruled on."
+    }
+
+    expect ann.moves_seen() == 0
+    admin.send(Server.rulings.allow(ann.game_id, "CAULK", asked))
+    expect spelled(ann.game().board.mine)[0] == "CAULK"
   })
 }
 

@@ -6,10 +6,19 @@ import ./games
 import ./main { play }
 import ./moves
 import ./people { Account, invited, the_admin }
-import ./players { Player, new_game, queue_of }
+import ./players { Player, new_game, queue_of, standings_for }
 import ./rulings
 
 with scenarios
+
+fn claims(player: Player) -> Bool {
+  player.client.send(Server.moves.claim_win(player.game_id)) catch e {
+    expect e.message.contains("seven days")
+    return false
+  }
+
+  player.game().board.winner == player.game().board.mine.side
+}
 
 test "a game can be claimed seven days after its last move, by the player who is waiting" {
   play(() => {
@@ -69,6 +78,24 @@ test "one player is shown the deadline, and the other can claim the win after it
   })
 }
 
+test "a disabled player's game is claimed after the usual seven days" with test_tabs {
+  play(() => {
+    ((ann, bo), hal) = (new_game(:clues), invited("hal", :host))
+    ann.weave(0, "SHEEP")
+    hal.send(Server.people.set_disabled(bo.id, true))
+    wait(167h)
+    expect not claims(ann)
+    wait(1h)
+    expect claims(ann)
+
+    anns = ann.open_game()
+    expect anns.is_visible("You won!")
+    expect anns.has_text(css(".ending"), "bo didn't move for seven days.")
+    expect standings_for(ann)
+      == ["ann: 1 won, 0 drawn, 0 lost, 0 points", "bo: 0 won, 0 drawn, 1 lost, 0 points"]
+  })
+}
+
 // ## Asking a host
 // Hours count from the start of Ann's turn.
 
@@ -87,15 +114,6 @@ fn Hours.of(self, moment: Moment) -> Int { (moment - @start).ms() / 3_600_000 }
 fn Hours.wait_until(self, hour: Int, early_by: Duration = 0s) {
   now = Moment.epoch() + Duration.from_ms(checkpoint().at)
   wait(1h * (hour - @of(now)) - early_by)
-}
-
-fn claims(player: Player) -> Bool {
-  player.client.send(Server.moves.claim_win(player.game_id)) catch e {
-    expect e.message.contains("seven days")
-    return false
-  }
-
-  player.game().board.winner == player.game().board.mine.side
 }
 
 test "a player doesn't lose to a claim while a slow host has their word" {

@@ -5,8 +5,10 @@ import ../share/grid { lanes }
 import ./main { play }
 import ./people { invited }
 import ./players {
-  across_words, after_the_opening, down_words, game_between, many_games, new_game, weave_everything,
+  across_words, after_the_opening, down_words, game_between, many_games, new_game, standings_for,
+  weave_everything,
 }
+import ./rulings
 
 with scenarios
 
@@ -268,6 +270,46 @@ test "the list has every game under way, and the 30 that finished last" {
     basket = ann.send(Server.games.mine())
     expect basket.under_way.map(it => it.id) == [began[0].game_id]
     expect basket.finished.map(it => it.id) == began[1..31].map(it => it.game_id)
+  })
+}
+
+test "a question leaves a game's place and time in the list alone, and a ruling moves it" {
+  play(() => {
+    (ann, hal) = (invited("ann"), invited("hal", :host))
+    (ann_with_bo, _) = game_between(ann, invited("bo"), :clues)
+    wait(1h)
+    _ = game_between(ann, invited("cy"), :clues)
+    times = ann.send(Server.games.mine()).under_way.map(it => it.last_move)
+
+    wait(1h)
+    ann_with_bo.ask(0, "CAULK", "hal")
+    listed_games = ann.send(Server.games.mine()).under_way
+    expect listed_games.map(it => it.rival) == ["cy", "bo"]
+    expect listed_games.map(it => it.last_move) == times
+
+    hal.send(Server.rulings.allow(ann_with_bo.game_id, "CAULK"))
+    expect ann.send(Server.games.mine()).under_way.map(it => it.rival) == ["bo", "cy"]
+  })
+}
+
+test "a game that has left the list still opens by its link, and counts in the standings"
+    with test_tabs {
+  play(() => {
+    (ann, bo) = after_the_opening()
+    ann.guess(0, "DARNS")
+    bo.give_up()
+    later_ids = List.filled_by(30, _ => {
+      wait(1m)
+      (ann_again, _) = game_between(ann.account(), bo.account())
+      ann_again.give_up()
+      ann_again.game_id
+    })
+
+    expect ann.client.send(Server.games.mine()).finished.map(it => it.id) == later_ids.reversed()
+    bos = bo.open_game()
+    expect bos.is_visible("ann won") and bos.is_visible("row 1, S H E E P, worth 4")
+    expect standings_for(ann)
+      == ["ann: 1 won, 0 drawn, 30 lost, 5 points", "bo: 30 won, 0 drawn, 1 lost, 0 points"]
   })
 }
 

@@ -1,10 +1,10 @@
 // Whom a player may ask about a word, and who then gets it.
 import test_tabs { BrowserTab, css }
-import server/scenarios { wait }
+import server/scenarios { becomes_true, wait }
 import ../share/kind { Kind }
 import ./main { play }
 import ./people { id_of, invited, the_admin }
-import ./players { game_between, new_game, queue_of, spelled }
+import ./players { after_the_opening, game_between, new_game, queue_of, spelled }
 import ./rulings
 
 with scenarios
@@ -77,6 +77,24 @@ test "a word passes to nobody when its host is demoted or disabled" {
 
     ann.take_back("CAULK")
     ann.weave(0, "SHEEP")
+  })
+}
+
+test "a word waits for its demoted host, who can allow it once they're restored" with test_tabs {
+  play(() => {
+    ((ann, bo), hal, admin) = (after_the_opening(), invited("hal", :host), the_admin())
+    ann.ask(1, "CAULK", "hal")
+    admin.send(Server.people.set_role(hal.id, :member))
+    anns = ann.open_game()
+    expect anns.is_visible("CAULK is with hal") and queue_of(admin).is_empty()
+    anns.close()
+
+    wait(24h)
+    admin.send(Server.people.set_role(hal.id, :host))
+    expect queue_of(hal) == ["CAULK"]
+    hal.send(Server.rulings.allow(ann.game_id, "CAULK"))
+    expect ann.open_game().is_visible("row 2, C A U L K, worth 5, allowed by a host")
+    expect spelled(bo.game().board.theirs)[1] == "....." and bo.game().board.turn is :down
   })
 }
 
@@ -156,6 +174,25 @@ test "nobody is left waiting when every host is playing or disabled" with test_t
     expect anns.has_text(css(".move"), "no host outside this game")
     anns.click("Ask the host")
     expect anns.has_text(css(".move"), "You can only ask a host from outside this game")
+  })
+}
+
+test "after a refusal the form is for the same lane, with no word and no host" with test_tabs {
+  play(() => {
+    ((ann, _), hal) = (new_game(:clues), invited("hal", :host))
+    anns = ann.open_game()
+    anns.click("row 4, empty")
+    anns.type("Your word", "caulk")
+    anns.type("Host to ask", hal.id)
+    anns.click("Ask the host")
+    hal.send(Server.rulings.refuse(ann.game_id, "CAULK", "No."))
+    expect becomes_true(5s, () => anns.is_visible("The host refused CAULK. No."))
+    expect anns.is_visible("Weave a word into row 4") and anns.value("Your word") == ""
+
+    anns.type("Your word", "adieu")
+    expect anns.value("Host to ask") == ""
+    anns.click("Ask the host")
+    expect queue_of(hal).is_empty() and queue_of(the_admin()).is_empty()
   })
 }
 

@@ -72,6 +72,22 @@ test "an admin invites someone as a host, demotes them, and disables them"
   })
 }
 
+test "deleting an invitation frees its name, and removes its challenges" with scenarios, test_tabs {
+  play(() => {
+    (ann, admin) = (invited("ann"), the_admin())
+    admin.send(Server.people.invite("Jo", "jo@example.com", :member))
+    _ = ann.send(Server.challenges.send(id_of(admin.client, "jo"), :across, :ankle, :clues))
+    renaming = Server.account.rename(calls.Edit.of("ann", "Jo"))
+    expect ann.send(renaming) fails e and e.message == "Someone already has that name."
+    expect ann.send(Server.challenges.waiting()).size == 1
+
+    admin.open_tab("/people").click("Delete jo@example.com")
+    expect ann.send(Server.challenges.waiting()).is_empty()
+    expect ann.send(Server.challenges.rivals()).map(it => it.name) == ["Admin"]
+    expect ann.send(renaming) == "Jo"
+  })
+}
+
 test "a host can't give a role, or change their equals or an admin" with scenarios {
   play(() => {
     (ann, _) = (invited("ann", :host), invited("bo", :host))

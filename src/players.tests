@@ -11,6 +11,7 @@ import ./games { OpenGame }
 import ./moves
 import ./people { Account, Device, invited }
 import ./rulings { Host }
+import ./standings
 
 pub const across_words: List<Word> = ["SHEEP", "WOOLY", "PATCH", "KNITS", "TWINE"]
 pub const down_words: List<Word> = ["DARNS", "HEELS", "SPOOL", "WEAVE", "CLOTH"]
@@ -128,6 +129,14 @@ pub fn practice_every_move(spy: Account, partner: Account) {
 
 pub fn queue_of(host: Account) -> List<Text> {
   host.send(Server.rulings.waiting()).map(question => question.word)
+}
+
+// The standings that this player is sent, by name.
+pub fn standings_for(player: Player) -> List<Text> {
+  everyone = player.client.send(Server.standings.all())
+  everyone
+    .map(it => "{it.name}: {it.won} won, {it.drawn} drawn, {it.lost} lost, {it.points} points")
+    .sorted()
 }
 
 // A hand's words, with a dot for each letter that wasn't sent.

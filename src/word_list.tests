@@ -121,6 +121,25 @@ test "an allowed word joins when it's guessed or its game ends, and not while it
   })
 }
 
+test "a word that's hidden in two games joins when one ends, and stays hidden in the other" {
+  play(() => {
+    (bo, hal) = (invited("bo"), invited("hal", :host))
+    (ann, bo_with_ann) = game_between(invited("ann"), bo, :clues)
+    (cy, bo_with_cy) = game_between(invited("cy"), bo, :clues)
+    for (across, down) in [(ann, bo_with_ann), (cy, bo_with_cy)] {
+      across.weave(0, "SHEEP")
+      down.weave_by_ruling(0, "CAULK", hal)
+    }
+
+    expect ann.client.send(Server.word_list.joined()).is_empty()
+    cy.give_up()
+    expect ann.client.send(Server.word_list.joined()) == ["CAULK"]
+    expect sees_a_mark(ann) and spelled(ann.game().board.theirs)[0] == "....."
+    ann.guess(0, "CAULK")
+    expect ann.game().board.mine.score == 5
+  })
+}
+
 test "a guess at a marked word still needn't be listed, once that word has joined" {
   play(() => {
     ((cy, di), hal) = (cy_and_di(), invited("hal", :host))
