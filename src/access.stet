@@ -6,7 +6,8 @@ import server/members { Member }
 import ../share/grid { Side }
 import ./duel { Duel }
 import ./indexes { open_to_all }
-import ./state { Challenge, Doubt, Game, State, contents }
+import ./questions { Question }
+import ./state { Challenge, Game, State, contents }
 
 // A stranger gets this whether or not there's such a game.
 const no_such_game =
@@ -53,13 +54,13 @@ pub fn check_may_call_off(db: State, user: User, id: Str) {
 // ## Games
 
 // A player's place in a game. The duel has both sides' words, so it mustn't be sent as it is.
-// `doubt` is only ever the player's own, but the fields after it are about either side's.
+// `question` is only ever the player's own, but the fields after it are about either side's.
 pub data Seat {
   game_id: Text,
   game: Game,
   side: Side,
   duel: Duel,
-  doubt: Doubt?,
+  question: Question?,
   is_with_host: Bool,
   clock_restarted: Moment?,
 }
@@ -78,19 +79,19 @@ pub fn seat(db: State, user: User, id: Str, now: Moment) -> Seat {
     db.games.get(id) is some(saved) and saved.player(result.side) == user.id
   }
 
-  claim if succeeds and result.doubt is some(own) { own.side == result.side }
+  claim if succeeds and result.question is some(own) { own.side == result.side }
 
   game = db.games.get(id) else fail calls.not_found(no_such_game)
   side = game.side_of(user.id) else fail calls.not_found(no_such_game)
-  doubt = db.doubts.get(id).map(row => contents(row))
+  question = db.questions.get(id).map(row => contents(row))
   Seat {
     game_id: id,
     game,
     side,
     duel: contents(game.duel),
-    doubt: if doubt?.side == side { doubt } else { none },
-    is_with_host: doubt is some(asked) and asked.fate(now) is :waiting,
-    clock_restarted: doubt.map(asked => asked.clock_restarted()),
+    question: if question?.side == side { question } else { none },
+    is_with_host: question is some(asked) and asked.fate(now) is :waiting,
+    clock_restarted: question.map(asked => asked.clock_restarted()),
   }
 }
 
@@ -109,7 +110,7 @@ pub fn finished_seats(db: State, user: User, now: Moment, limit: Size) -> List<S
   latest.keys().map(id => seat(db, user, id, now))
 }
 
-// ## Doubtful words
+// ## Questions to a host
 
 // The hosts whom a player may choose are those outside the game who can sign in.
 pub fn may_be_asked(game: Game, member: Member) -> Bool {
@@ -122,37 +123,56 @@ pub fn hosts_to_ask(db: State, user: User, id: Str, everyone: [Member]) -> List<
   everyone.filter(member => may_be_asked(game, member))
 }
 
-// A word that's waiting for a ruling, and the duel that it would be woven into.
-pub data Hearing { game_id: Text, asker_id: Text, doubt: Doubt, duel: Duel }
+// A Question that's waiting for this host, and the duel that its word would be woven into.
+pub data QuestionToRuleOn { game_id: Text, asker_id: Text, question: Question, duel: Duel }
 
-pub fn hearing(db: State, host_id: Str, rank: Int, game_id: Str, now: Moment) -> Hearing? {
+pub fn question_to_rule_on(
+  db: State,
+  host_id: Str,
+  rank: Int,
+  game_id: Str,
+  now: Moment,
+) -> QuestionToRuleOn? {
   claim if result is not none {
     db.games.get(game_id) is some(saved) and saved.may_be_hosted_by(host_id, rank)
   }
 
   game = try db.games.get(game_id)
   if not game.may_be_hosted_by(host_id, rank) { return none }
-  doubt = contents(try db.doubts.get(game_id))
-  if doubt.host_id is some(chosen) and chosen != host_id { return none }
-  if doubt.fate(now) is not :waiting { return none }
-  Hearing { game_id, asker_id: game.player(doubt.side), doubt, duel: contents(game.duel) }
+  question = contents(try db.questions.get(game_id))
+  if question.host_id is some(chosen) and chosen != host_id { return none }
+  if question.fate(now) is not :waiting { return none }
+  QuestionToRuleOn {
+    game_id,
+    asker_id: game.player(question.side),
+    question,
+    duel: contents(game.duel),
+  }
 }
 
-pub fn hearings(db: State, host_id: Str, rank: Int, now: Moment) -> List<Hearing> {
-  claim every heard in result {
-    was_put_to(db, host_id, heard.game_id, heard.doubt.word, now)
+pub fn questions_to_rule_on(
+  db: State,
+  host_id: Str,
+  rank: Int,
+  now: Moment,
+) -> List<QuestionToRuleOn> {
+  claim every found in result {
+    was_put_to(db, host_id, found.game_id, found.question.word, now)
   }
 
-  db.doubts.all().keys().filter_map(game_id => hearing(db, host_id, rank, game_id, now))
+  db.questions.all()
+    .keys()
+    .filter_map(game_id => question_to_rule_on(db, host_id, rank, game_id, now))
 }
 
 // Whether this word was put to this host in that game, within the last 72 hours, and they aren't
 // one of its players.
 pub spec fn was_put_to(db: State, host_id: Str, game_id: Str, word: Str, now: Moment) -> Bool {
-  (some(game), some(doubt)) = (db.games.row(game_id), db.doubts.row(game_id)) else return false
-  if contents(doubt).host_id is some(chosen) and chosen != host_id { return false }
-  if now >= contents(doubt).asked + 72h { return false }
-  game.across_id != host_id and game.down_id != host_id and contents(doubt).word == word
+  (some(game), some(question)) =
+    (db.games.row(game_id), db.questions.row(game_id)) else return false
+  if contents(question).host_id is some(chosen) and chosen != host_id { return false }
+  if now >= contents(question).asked + 72h { return false }
+  game.across_id != host_id and game.down_id != host_id and contents(question).word == word
 }
 
 // ## Accounts

@@ -133,14 +133,14 @@ test "a player doesn't lose to a claim while a slow host has their word" {
       expect hal.send(ruling) fails e and e.kind is :not_found
     }
 
-    expect ann.game().doubt?.fate is some(:unruled)
+    expect ann.game().question?.fate is some(:unruled)
     expect ann.client.send(Server.games.mine()).under_way[0].status is :my_turn
     expect bo.client.send(Server.games.mine()).under_way[0].status is :their_turn
-    expect bo.game().doubt is none and not bo.game().is_with_host
+    expect bo.game().question is none and not bo.game().is_with_host
     hours.wait_until(267)
     expect not claims(bo)
     hours.wait_until(268)
-    expect claims(bo) and ann.game().doubt is none
+    expect claims(bo) and ann.game().question is none
     expect not bo.client.post_call(Server.games.one(bo.game_id)).contains("CAULK")
   })
 }
@@ -194,9 +194,9 @@ test "a word comes back after 72 hours from a host who has been demoted" {
     hours.wait_until(1)
     the_admin().send(Server.people.set_role(hal.id, :member))
     hours.wait_until(71)
-    expect ann.game().doubt?.fate is some(:waiting)
+    expect ann.game().question?.fate is some(:waiting)
     hours.wait_until(72)
-    expect ann.game().doubt?.fate is some(:unruled)
+    expect ann.game().question?.fate is some(:unruled)
     ann.weave(0, "SHEEP")
   })
 }

@@ -1,4 +1,5 @@
 // What a player is shown of their games.
+import json { Json }
 import server/backend { Now, User }
 import server/store
 import ../share/grid { Lane, lanes }
@@ -8,13 +9,14 @@ import ./account
 import ./board { Board }
 import ./challenges { ListedChallenge }
 import ./duel { Outcome }
+import ./questions
 import ./state { State }
 
-pub type Fate = state.Fate
+pub type Fate = questions.Fate
 
-// The last word that the player has asked about in this turn. `host` is a name, or none if the
+// The player's last Question in this turn, as they're sent it. `host` is a name, or none if the
 // question is from before weavers chose one.
-pub data OwnDoubt { word: Text, lane: Lane, host: Text?, fate: Fate, comes_back: Moment }
+pub data OwnQuestion { word: Text, lane: Lane, host: Text?, fate: Fate, comes_back: Moment }
 
 pub data OpenGame {
   id: Text,
@@ -23,9 +25,12 @@ pub data OpenGame {
   board: Board,
   deadline: Moment,
   may_claim_win: Bool,
-  doubt: OwnDoubt?,
+  question: OwnQuestion?,
   is_with_host: Bool,
 }
+
+// A page that's already open knows the field by its old name.
+pub OpenGame is Json { question as "doubt" }
 
 // A game's address shows its challenge until that's accepted.
 pub type Stage = offered(ListedChallenge) | begun(OpenGame)
@@ -45,7 +50,7 @@ export query one(user: User, db: State, now: Now, id: Text) -> Stage {
     board: board.seen_by(seat.side, seat.duel),
     deadline: seat.deadline(),
     may_claim_win: seat.may_claim_win(now),
-    doubt: seat.doubt.map(own => OwnDoubt {
+    question: seat.question.map(own => OwnQuestion {
       word: own.word,
       lane: own.lane,
       host: own.host_id.map(host_id => account.name_of(db, host_id)),

@@ -109,7 +109,7 @@ test "a player chooses among the hosts, and is told who has their word" with tes
     anns.type("Your word", "caulk")
     expect anns.texts(css("option")) == ["Choose a host", "Admin", "hal"]
     anns.click("Ask the host")
-    expect ann.game().doubt is none
+    expect ann.game().question is none
 
     anns.type("Host to ask", hal.id)
     anns.click("row 2, empty")
@@ -160,7 +160,7 @@ test "a word isn't sent before the form has named its host" with test_tabs {
     expect not anns.has_text(css(".move"), "Admin")
     anns.press_in("Your word", "enter")
     wait(10s)
-    expect anns.has_text(css(".move"), "It will go to Admin") and ann.game().doubt is none
+    expect anns.has_text(css(".move"), "It will go to Admin") and ann.game().question is none
   })
 }
 
@@ -237,12 +237,12 @@ test "when the hosts change under an open form, a word goes only to the one that
     admin.send(Server.people.set_role(hal.id, :member))
     wait(5s)
     anns.click("Ask the host")
-    expect anns.value("Host to ask") == "" and ann.game().doubt is none
+    expect anns.value("Host to ask") == "" and ann.game().question is none
 
     ivy.send(Server.people.set_role(admin.id, :member))
     wait(5s)
     anns.click("Ask the host")
-    expect anns.texts(css("option")) == ["Choose a host", "ivy"] and ann.game().doubt is none
+    expect anns.texts(css("option")) == ["Choose a host", "ivy"] and ann.game().question is none
     anns.type("Host to ask", ivy.id)
     anns.click("Ask the host")
     expect queue_of(ivy) == ["CAULK"]
@@ -307,9 +307,9 @@ test "a word goes to the host who was chosen or the only one offered, and else t
       anns.click("row {i + 2}, empty")
       for word in ["sheep", "caulk"] { anns.type("Your word", word) }
       if due is none or i == steps.size - 1 { anns.click("Ask the host") }
-      if due is none { expect ann.game().doubt is none }
+      if due is none { expect ann.game().question is none }
     }
 
-    expect ann.game().doubt?.host == due.map(host => Text(host.name))
+    expect ann.game().question?.host == due.map(host => Text(host.name))
   })
 }

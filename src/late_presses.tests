@@ -70,6 +70,6 @@ test "taking a word back too late leaves the next one with the host" with test_t
     bo.weave(0, "DARNS")
     ann.ask(1, "NALBS")
     wait(20s)
-    expect ann.game().doubt?.word == "NALBS"
+    expect ann.game().question?.word == "NALBS"
   })
 }

@@ -21,7 +21,12 @@ import ./secrecy
 import ./state { database }
 
 // Nothing else can look at a saved game's words.
-claim never uses private_rows.read_as except [access.seat, access.hearing, state.State.rules]
+claim never uses private_rows.read_as except [
+  access.seat,
+  access.question_to_rule_on,
+  state.State.rules,
+]
+
 claim never uses private_rows.Private.read_for_index except [indexes.GameIndexes.add_keys]
 
 // So that nothing gets round its claim that nobody disables their rival.

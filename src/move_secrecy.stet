@@ -259,7 +259,7 @@ spec fn is_weave(
     and (game.across_id, game.down_id, game.turn_began) == (was.across_id, was.down_id, now)
     and identical(after.names, before.names)
     and identical(after.challenges, before.challenges)
-    and after.doubts.row(id) is none
+    and after.questions.row(id) is none
 }
 
 proof fn weaves_keep_stores_alike(

@@ -1,13 +1,13 @@
-// Stores that were saved by older releases.
+// Stores that were saved by older releases, and pages that were opened under them.
 import calls
 import server/scenarios
 import ./account { UserName, signed_in }
 import ./challenges
 import ./games
-import ./main { play_from }
+import ./main { play, play_from }
 import ./moves
 import ./people { invited }
-import ./players { Player, game_between }
+import ./players { Player, game_between, new_game }
 import ./word_list
 
 fn play_on_store(files: [(Str, [u8])], scene: fn()) {
@@ -83,5 +83,14 @@ test "whoever has a name with hidden characters can still sign in, play and chan
     }
 
     expect bos.send(Server.games.mine()).under_way[0].rival == "Bob"
+  })
+}
+
+test "a game is sent under the names that a page from an older release reads" with scenarios {
+  play(() => {
+    (ann, _) = new_game()
+    ann.ask(0, "CAULK")
+    sent = ann.client.post_call(Server.games.one(ann.game_id))
+    expect sent.contains(`"doubt":{"word":"CAULK"`)
   })
 }

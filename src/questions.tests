@@ -7,7 +7,7 @@ import ./games
 import ./moves
 import ./roles { Role }
 import ./rulings
-import ./state { Doubt, Game, State }
+import ./state { Game, State }
 
 // Whole days make a step land just on a limit, and a millisecond puts it to either side.
 data Step { days_later: Days, is_early: Bool, takes_back: Bool }
@@ -16,7 +16,7 @@ type Days = Int where 0 <= it <= 4
 // As `rulings.ask` does, without looking up the host's account.
 fn ask_hal(edit db: State, now: Now) {
   seat = moves.seat_to_move(db, fake_user("ann"), "game", now, 0)
-  db.save_doubt("game", rulings.next_doubt(seat, 0, "CAULK", "hal", now))
+  db.save_question("game", rulings.next_question(seat, 0, "CAULK", "hal", now))
 }
 
 // With `saved_on`, the turn begins with a question that an older release saved on that day.
@@ -29,7 +29,7 @@ fn check_turn(saved_on: Int?, steps: [Step]) {
   var has_asked = false, is_for_any_host = false, deadline = start + 168h, away_until = start
   if saved_on is some(saved_day) {
     (day, now) = (saved_day, start + 24h * saved_day)
-    db.save_doubt("game", Doubt { side: :across, lane: 0, word: "CAULK", asked: now })
+    db.save_question("game", Question { side: :across, lane: 0, word: "CAULK", asked: now })
     (has_asked, is_for_any_host, deadline, away_until) = (true, true, now + 168h, now + 72h)
   }
 
@@ -42,9 +42,9 @@ fn check_turn(saved_on: Int?, steps: [Step]) {
         and (game.deadline, game.is_with_host) == (deadline, is_away)
     }
 
-    expect (access.hearing(db, "ivy", Role.host.rank(), "game", now) is not none)
+    expect (access.question_to_rule_on(db, "ivy", Role.host.rank(), "game", now) is not none)
       == (is_away and is_for_any_host)
-    expect access.hearing(db, "bo", Role.admin.rank(), "game", now) is none
+    expect access.question_to_rule_on(db, "bo", Role.admin.rank(), "game", now) is none
     expect is_accepted(copy db, (edit after) => moves.claim_win(bo, edit after, now, "game"))
       == (now >= deadline)
 

@@ -15,9 +15,10 @@ import ../share/grid { Lane, Side, lanes }
 import ../share/words { Word }
 import ./duel { Deed, Duel, Move }
 import ./name_looks
+import ./questions { Question }
 import ./roles { Role }
 import ./sock { Sock, Thread }
-import ./state { Doubt, Game, State, contents, max_games_under_way }
+import ./state { Game, State, contents, max_games_under_way }
 
 // Tests each duel that a change has touched, as it was and as it is. A new one is compared with an
 // empty sock.
@@ -36,5 +37,5 @@ fn in_every_lane(holds: fn(Side, Lane) -> Bool) -> Bool {
 fn new_move(before: Duel, after: Duel) -> Move? { after.moves.get(before.moves.size) }
 
 fn clock_restarted(db: State, id: Str) -> Moment? {
-  contents(try db.doubts.get(id)).clock_restarted()
+  contents(try db.questions.get(id)).clock_restarted()
 }

@@ -42,7 +42,7 @@ fn put_duel(
   current.games.put(id, game)
 }
 
-// Unlike put_duel, this also removes the game's doubt.
+// Unlike put_duel, this also removes the game's question.
 fn end_turn(edit current: State, duel: Duel, at: Duration = 0s) {
   current.save_duel("playing", duel, Moment.epoch() + at)
 }
@@ -204,9 +204,9 @@ test "a game can't begin with moves already made" {
 
 // ## Hosts: rulings, marks and the word list
 
-const doubt_rule = "only its weaver asks about a word, and only its host refuses it"
+const question_rule = "only its weaver asks about a word, and only its host refuses it"
 
-const bos_doubt = Doubt {
+const bos_question = Question {
   side: :down,
   lane: 0,
   word: "STEEK",
@@ -214,9 +214,9 @@ const bos_doubt = Doubt {
   host_id: "hal",
 }
 
-fn state_with(doubt: Doubt) -> State {
+fn state_with(question: Question) -> State {
   var asked = sample_state()
-  asked.save_doubt("playing", doubt)
+  asked.save_question("playing", question)
   asked
 }
 
@@ -233,7 +233,13 @@ test "only the player whose turn it is can move" {
 
 test "an unlisted word is woven only by an outside host, and only if it was asked about" {
   var asked = sample_state(), allowed = sample_duel(), swapped = sample_duel()
-  asked.save_doubt("playing", Doubt { side: :down, lane: 0, word: "STEEK", asked: Moment.epoch() })
+  asked.save_question("playing", Question {
+    side: :down,
+    lane: 0,
+    word: "STEEK",
+    asked: Moment.epoch(),
+  })
+
   allowed.weave(:down, 0, "STEEK", was_doubtful: true)
   swapped.weave(:down, 0, "QZXJK", was_doubtful: true)
 
@@ -247,36 +253,38 @@ test "an unlisted word is woven only by an outside host, and only if it was aske
 test "no other host rules on a word or takes it over, unless it was saved with no host" {
   var woven = sample_duel()
   woven.weave(:down, 0, "STEEK", was_doubtful: true)
-  (rank, doubt) =
-    (each(Role.host, Role.admin).rank(), Doubt { ..bos_doubt, host_id: each("hal", "ivy", none) })
-  (asked, refused) = (state_with(doubt), Doubt { ..doubt, refusal: "No." })
+  (rank, question) = (
+    each(Role.host, Role.admin).rank(),
+    Question { ..bos_question, host_id: each("hal", "ivy", none) },
+  )
+  (asked, refused) = (state_with(question), Question { ..question, refusal: "No." })
   allowing = broken_rule("ivy", rank, asked, current => end_turn(edit current, woven))
-  refusing = broken_rule("ivy", rank, asked, current => current.save_doubt("playing", refused))
-  expect (allowing is none) == (doubt.host_id != "hal")
-  expect (refusing is none) == (doubt.host_id != "hal")
+  refusing = broken_rule("ivy", rank, asked, current => current.save_question("playing", refused))
+  expect (allowing is none) == (question.host_id != "hal")
+  expect (refusing is none) == (question.host_id != "hal")
 
-  passed_on = Doubt { ..each(doubt, refused), host_id: "cy" }
+  passed_on = Question { ..each(question, refused), host_id: "cy" }
   expect broken_rule(
     each("hal", "cy", "ann"),
     rank,
     asked,
-    current => current.save_doubt("playing", passed_on),
-  ) == doubt_rule
+    current => current.save_question("playing", passed_on),
+  ) == question_rule
 }
 
 test "a host can't weave a word that was refused or taken back, or make a guess for its player" {
   var woven = sample_duel(), guessed = sample_duel()
   woven.weave(:down, 0, "STEEK", was_doubtful: true)
   guessed.guess(:down, 1, "MATCH")
-  (doubt, duel) = each(
-    (Doubt { ..bos_doubt, refusal: "No." }, woven),
-    (Doubt { ..bos_doubt, is_taken_back: true }, woven),
-    (bos_doubt, guessed),
+  (question, duel) = each(
+    (Question { ..bos_question, refusal: "No." }, woven),
+    (Question { ..bos_question, is_taken_back: true }, woven),
+    (bos_question, guessed),
   )
   expect broken_rule(
     "hal",
     Role.host.rank(),
-    state_with(doubt),
+    state_with(question),
     current => end_turn(edit current, duel),
   ) == "a move is its player's own, and an unlisted word needs a host"
 }
@@ -285,12 +293,12 @@ test "a host rules within 72 hours or not at all" {
   var woven = sample_duel()
   woven.weave(:down, 0, "STEEK", was_doubtful: true)
   (at, is_in_time) = each((72h - 1ms, true), (72h, false))
-  doubt = Doubt { ..bos_doubt, host_id: each("hal", none) }
-  broken = broken_rule("hal", Role.host.rank(), state_with(doubt), at, current => {
+  question = Question { ..bos_question, host_id: each("hal", none) }
+  broken = broken_rule("hal", Role.host.rank(), state_with(question), at, current => {
     if each(true, false) {
       end_turn(edit current, woven, at)
     } else {
-      current.save_doubt("playing", Doubt { ..doubt, refusal: "No." })
+      current.save_question("playing", Question { ..question, refusal: "No." })
     }
   })
 
@@ -307,7 +315,7 @@ test "a player can't mark a word, and a host can't weave one without the mark" {
   expect broken_rule(
     "hal",
     Role.host.rank(),
-    state_with(bos_doubt),
+    state_with(bos_question),
     current => end_turn(edit current, unmarked),
   ) == mark_rule
 
@@ -355,83 +363,87 @@ test "a player can weave another game's allowed word, or get a clue for it, only
 // ## Hosts: questions
 
 test "a player asks only for themselves, in their own turn" {
-  expect is_allowed("bo", current => current.save_doubt("playing", bos_doubt))
+  expect is_allowed("bo", current => current.save_question("playing", bos_question))
   (user_id, side) = each(("ann", Side.down), ("ann", Side.across), ("hal", Side.down))
-  forged = Doubt { ..bos_doubt, side }
-  expect broken_rule(user_id, Role.admin.rank(), current => current.save_doubt("playing", forged))
-    == doubt_rule
+  forged = Question { ..bos_question, side }
+  expect broken_rule(
+    user_id,
+    Role.admin.rank(),
+    current => current.save_question("playing", forged),
+  ) == question_rule
 }
 
 test "only an outside host refuses a word, and they can't swap it for another" {
-  (asked, host) = (state_with(bos_doubt), Role.host.rank())
-  refused = Doubt { ..bos_doubt, refusal: "No." }
-  expect broken_rule("hal", host, asked, current => current.save_doubt("playing", refused)) is none
+  (asked, host) = (state_with(bos_question), Role.host.rank())
+  refused = Question { ..bos_question, refusal: "No." }
+  expect broken_rule("hal", host, asked, current => current.save_question("playing", refused))
+    is none
 
-  (user_id, rank, doubt) = each(
+  (user_id, rank, question) = each(
     ("ann", host, refused),
     ("cy", 0, refused),
-    ("hal", host, Doubt { ..refused, word: "QZXJK" }),
-    ("hal", host, Doubt { ..bos_doubt, word: "QZXJK" }),
+    ("hal", host, Question { ..refused, word: "QZXJK" }),
+    ("hal", host, Question { ..bos_question, word: "QZXJK" }),
   )
-  expect broken_rule(user_id, rank, asked, current => current.save_doubt("playing", doubt))
-    == doubt_rule
+  expect broken_rule(user_id, rank, asked, current => current.save_question("playing", question))
+    == question_rule
 }
 
 test "a new question names its host" {
-  to_all = Doubt { ..bos_doubt, host_id: none }
-  expect broken_rule("bo", current => current.save_doubt("playing", to_all)) == doubt_rule
+  to_all = Question { ..bos_question, host_id: none }
+  expect broken_rule("bo", current => current.save_question("playing", to_all)) == question_rule
 }
 
 test "only its weaver takes a word back" {
-  (asked, host) = (state_with(bos_doubt), Role.host.rank())
-  withdrawn = Doubt { ..bos_doubt, is_taken_back: true }
-  expect broken_rule("bo", 0, asked, current => current.save_doubt("playing", withdrawn)) is none
+  (asked, host) = (state_with(bos_question), Role.host.rank())
+  withdrawn = Question { ..bos_question, is_taken_back: true }
+  expect broken_rule("bo", 0, asked, current => current.save_question("playing", withdrawn)) is none
   expect broken_rule(
     each("ann", "hal"),
     host,
     asked,
-    current => current.save_doubt("playing", withdrawn),
-  ) == doubt_rule
+    current => current.save_question("playing", withdrawn),
+  ) == question_rule
 }
 
 test "nobody can wipe out a turn's question, so that the next would count as its first" {
-  (asked, host) = (state_with(bos_doubt), Role.host.rank())
+  (asked, host) = (state_with(bos_question), Role.host.rank())
   expect broken_rule(
     each("bo", "ann", "hal"),
     host,
     asked,
-    current => current.doubts.remove("playing"),
-  ) == doubt_rule
+    current => current.questions.remove("playing"),
+  ) == question_rule
 }
 
 test "only a turn's first question moves its deadline, and no question is misdated" {
   asked = state_with(
     each(
-      bos_doubt,
-      Doubt { ..bos_doubt, refusal: "No." },
-      Doubt { ..bos_doubt, is_taken_back: true },
+      bos_question,
+      Question { ..bos_question, refusal: "No." },
+      Question { ..bos_question, is_taken_back: true },
     )
   )
-  first = Doubt { ..bos_doubt, asked: Moment.epoch() + 5h }
-  later = Doubt { ..first, first_asked: Moment.epoch() }
+  first = Question { ..bos_question, asked: Moment.epoch() + 5h }
+  later = Question { ..first, first_asked: Moment.epoch() }
   rule = "only a turn's first question moves its deadline"
-  expect broken_rule("bo", 0, asked, 5h, current => current.save_doubt("playing", later)) is none
-  expect broken_rule("bo", 0, asked, 5h, current => current.save_doubt("playing", first)) == rule
-  expect broken_rule("bo", at: 5h, current => current.save_doubt("playing", later)) == rule
-  expect broken_rule("bo", at: each(4h, 6h), current => current.save_doubt("playing", first))
-    == doubt_rule
+  expect broken_rule("bo", 0, asked, 5h, current => current.save_question("playing", later)) is none
+  expect broken_rule("bo", 0, asked, 5h, current => current.save_question("playing", first)) == rule
+  expect broken_rule("bo", at: 5h, current => current.save_question("playing", later)) == rule
+  expect broken_rule("bo", at: each(4h, 6h), current => current.save_question("playing", first))
+    == question_rule
 }
 
-test "a doubt doesn't outlast its turn" {
+test "a question doesn't outlast its turn" {
   ended = with_ending(sample_duel(), :gave_up(:across))
-  asked = state_with(bos_doubt)
+  asked = state_with(bos_question)
   expect broken_rule("ann", 0, asked, current => end_turn(edit current, ended)) is none
   expect broken_rule("ann", 0, asked, current => put_duel(edit current, ended))
-    == "a doubt doesn't outlast its turn"
+    == "a question doesn't outlast its turn"
 }
 
 test "a game isn't claimed while a word is with a host, or within a day of its coming back" {
-  asked = state_with(Doubt { ..bos_doubt, asked: Moment.epoch() + 200h })
+  asked = state_with(Question { ..bos_question, asked: Moment.epoch() + 200h })
   claimed = with_ending(sample_duel(), :abandoned(:down))
   at = each(200h, 272h, 296h - 1ms)
   expect broken_rule("ann", 0, asked, at, current => end_turn(edit current, claimed, at))

@@ -40,7 +40,7 @@ pub fn asking_keeps_secrets(
     and (asker.id != viewer.id
       or (typed.0 == typed.1 and host_id.0 == host_id.1 and is_listed_alike))
   proof if (first, second) is (:saved(x), :saved(y)) {
-    doubts_keep_stores_alike(a, b, x, y, viewer, tx.now, id)
+    questions_keep_stores_alike(a, b, x, y, viewer, tx.now, id)
     prove if applies { agree_on_game(x, y, viewer, id, tx.now) }
   }
 
@@ -62,9 +62,9 @@ fn try_ask(
   host_id: Text,
 ) -> Change {
   claim if result is :saved(after) {
-    (doubt_in(after, id), side_in(db, asker, id), words.parse(typed))
-        is (some(doubt), some(side), some(word))
-      and identical(doubt, Doubt {
+    (question_in(after, id), side_in(db, asker, id), words.parse(typed))
+        is (some(question), some(side), some(word))
+      and identical(question, Question {
         side,
         lane,
         word,
@@ -72,7 +72,7 @@ fn try_ask(
         host_id,
         first_asked: first_question(db, id),
       })
-      and identical(after, State { ..db, doubts: after.doubts })
+      and identical(after, State { ..db, questions: after.questions })
   }
 
   changed_in(db, tx, (edit after, edit own_tx) => {
@@ -97,7 +97,7 @@ pub fn taking_back_keeps_secrets(
   spec applies =
     agree_on_game(a, b, viewer, id, now) and (asker.id != viewer.id or word.0 == word.1)
   proof if (first, second) is (:saved(x), :saved(y)) {
-    doubts_keep_stores_alike(a, b, x, y, viewer, now, id)
+    questions_keep_stores_alike(a, b, x, y, viewer, now, id)
   }
 
   prove if applies and asker.id == viewer.id and (first, second) is not (:saved(_), :saved(_)) {
@@ -107,8 +107,8 @@ pub fn taking_back_keeps_secrets(
   proof_only(not applies or stay_alike(first, second, asker.id, viewer, id, now))
 }
 
-// `x` and `y` are `a` and `b` after a change to their doubts alone.
-proof fn doubts_keep_stores_alike(
+// `x` and `y` are `a` and `b` after a change to their questions alone.
+proof fn questions_keep_stores_alike(
   a: State,
   b: State,
   x: State,
@@ -117,10 +117,10 @@ proof fn doubts_keep_stores_alike(
   now: Now,
   id: Str,
 ) {
-  require identical(x, State { ..a, doubts: x.doubts })
-    and identical(y, State { ..b, doubts: y.doubts })
+  require identical(x, State { ..a, questions: x.questions })
+    and identical(y, State { ..b, questions: y.questions })
   claim if agree_on_game(a, b, viewer, id, now)
-      and (side_in(a, viewer, id) is not some(side) or agree_on_doubt(x, y, side, id, now)) {
+      and (side_in(a, viewer, id) is not some(side) or agree_on_question(x, y, side, id, now)) {
     agree_on_game(x, y, viewer, id, now)
   }
 }
@@ -150,7 +150,7 @@ pub fn refusing_keeps_secrets(
   )
   spec applies = agree_on_game(a, b, viewer, id, tx.now)
     and side_in(a, viewer, id) is some(side)
-    and (own_doubt(a, id, side) is none or reason.0 == reason.1)
+    and (own_question(a, id, side) is none or reason.0 == reason.1)
   proof_only(not applies or stay_alike(first, second, tx.user_id, viewer, id, tx.now))
 }
 
@@ -172,8 +172,8 @@ pub fn allowing_keeps_secrets(
     else return proof_only(not applies or stay_alike(first, second, tx.user_id, viewer, id, tx.now))
 
   spec same_lane =
-    (doubt_in(a, id), doubt_in(b, id)) is (some(one), some(other)) and one.lane == other.lane
-  proof if (doubt_in(a, id), doubt_in(b, id)) is (some(one), some(other)) {
+    (question_in(a, id), question_in(b, id)) is (some(one), some(other)) and one.lane == other.lane
+  proof if (question_in(a, id), question_in(b, id)) is (some(one), some(other)) {
     weaves_keep_stores_alike(a, b, x, y, viewer, tx.now, id, one.lane, one.word, other.word, true)
   }
 
@@ -185,9 +185,9 @@ pub fn allowing_keeps_secrets(
 
 fn try_allow(db: State, host: Staff, tx: Tx, id: Text, word: Text) -> Change {
   claim if result is :saved(after) {
-    doubt_in(db, id) is some(doubt)
-      and is_weave(db, after, tx.now, id, doubt.lane, doubt.word, true)
-      and duel_in(db, id)?.turn == doubt.side
+    question_in(db, id) is some(question)
+      and is_weave(db, after, tx.now, id, question.lane, question.word, true)
+      and duel_in(db, id)?.turn == question.side
   }
 
   changed_in(
@@ -197,7 +197,7 @@ fn try_allow(db: State, host: Staff, tx: Tx, id: Text, word: Text) -> Change {
   )
 }
 
-spec fn doubt_in(db: State, id: Str) -> Doubt? { contents(try db.doubts.row(id)) }
+spec fn question_in(db: State, id: Str) -> Question? { contents(try db.questions.row(id)) }
 
 fn changed_in(
   db: State,

@@ -1,16 +1,18 @@
-// Doubtful words. A player asks a host from outside the game, who allows or refuses the word.
+// A player asks a host from outside the game about an unlisted word, and the host allows or refuses
+// it.
 import calls
 import unicode
 import server/backend { Now, Staff, Tx, User }
 import server/private_rows
 import ../share/grid { Lane }
 import ../share/words { Word }
-import ./access { Hearing, Seat }
+import ./access { QuestionToRuleOn, Seat }
 import ./account
 import ./moves
-import ./state { Doubt, State, database }
+import ./questions { Question }
+import ./state { State, database }
 
-pub type Reason = state.Reason
+pub type Reason = questions.Reason
 
 // ## The player's part
 
@@ -40,7 +42,7 @@ export mutation ask(
   host_id: Text,
 ) {
   claim if succeeds {
-    db.doubts.row(id) is some(row) and state.contents(row).host_id == host_id
+    db.questions.row(id) is some(row) and state.contents(row).host_id == host_id
   }
 
   seat = moves.seat_to_move(db, user, id, tx.now, moves_seen)
@@ -56,11 +58,11 @@ export mutation ask(
     fail calls.invalid("You can only ask a host from outside this game who can sign in.")
   }
 
-  db.save_doubt(id, next_doubt(seat, lane, word, host_id, tx.now))
+  db.save_question(id, next_question(seat, lane, word, host_id, tx.now))
 }
 
 // The host may take three days, and the weaver must then still have one.
-pub fn next_doubt(seat: Seat, lane: Lane, word: Word, host_id: Text, now: Now) -> Doubt {
+pub fn next_question(seat: Seat, lane: Lane, word: Word, host_id: Text, now: Now) -> Question {
   first_asked = seat.clock_restarted
   if first_asked is not none and seat.deadline() < now + 96h {
     fail calls.invalid(
@@ -68,14 +70,14 @@ pub fn next_doubt(seat: Seat, lane: Lane, word: Word, host_id: Text, now: Now) -
     )
   }
 
-  Doubt { side: seat.side, lane, word, asked: now, host_id, first_asked }
+  Question { side: seat.side, lane, word, asked: now, host_id, first_asked }
 }
 
 // This names its word, since a late request mustn't take back the next one.
 export mutation take_back(user: User, edit db: State, now: Now, id: Text, word: Text) {
   seat = access.seat(db, user, id, now)
-  if seat.is_with_host and seat.doubt is some(doubt) and doubt.word == word {
-    return db.save_doubt(id, Doubt { ..doubt, is_taken_back: true })
+  if seat.is_with_host and seat.question is some(question) and question.word == word {
+    return db.save_question(id, Question { ..question, is_taken_back: true })
   }
 
   fail calls.invalid("That word is no longer with the host.")
@@ -83,24 +85,25 @@ export mutation take_back(user: User, edit db: State, now: Now, id: Text, word: 
 
 // ## The host's part
 
-pub data Question { key game_id: Text, word: Text, asker: Text, asked: Moment }
+// A Question as its host is sent it.
+pub data QueuedQuestion { key game_id: Text, word: Text, asker: Text, asked: Moment }
 
 // The longest wait comes first.
-export query waiting(host: Staff, db: State, now: Now) -> List<Question> {
+export query waiting(host: Staff, db: State, now: Now) -> List<QueuedQuestion> {
   claim if succeeds {
     every question in result {
       access.was_put_to(db, host.id, question.game_id, question.word, now)
     }
   }
 
-  questions = access.hearings(db, host.id, host.role, now).map(hearing => Question {
-    game_id: hearing.game_id,
-    word: hearing.doubt.word,
-    asker: account.name_of(db, hearing.asker_id),
-    asked: hearing.doubt.asked,
+  queue = access.questions_to_rule_on(db, host.id, host.role, now).map(found => QueuedQuestion {
+    game_id: found.game_id,
+    word: found.question.word,
+    asker: account.name_of(db, found.asker_id),
+    asked: found.question.asked,
   })
 
-  questions.sorted_by(question => question.asked)
+  queue.sorted_by(question => question.asked)
 }
 
 // `asked` tells the question that the host confirmed from a later one about the same word. A page
@@ -114,15 +117,15 @@ export mutation allow(
   asked: Moment? = none,
 ) {
   claim if succeeds {
-    (old db).doubts.row(id) is some(row)
+    (old db).questions.row(id) is some(row)
       and state.contents(row).word == word
       and (asked is none or asked == state.contents(row).asked)
   }
 
-  var hearing = hearing_about(db, tx, id, word, asked)
-  doubt = hearing.doubt
-  hearing.duel.weave(doubt.side, doubt.lane, doubt.word, was_doubtful: true)
-  db.save_duel(id, hearing.duel, tx.now)
+  var found = question_about(db, tx, id, word, asked)
+  question = found.question
+  found.duel.weave(question.side, question.lane, question.word, was_doubtful: true)
+  db.save_duel(id, found.duel, tx.now)
 }
 
 export mutation refuse(
@@ -133,15 +136,21 @@ export mutation refuse(
   word: Text,
   reason: Reason,
 ) {
-  db.save_doubt(id, Doubt { ..hearing_about(db, tx, id, word).doubt, refusal: reason })
+  db.save_question(id, Question { ..question_about(db, tx, id, word).question, refusal: reason })
 }
 
 // A ruling names its word, since the player may have swapped it for another while the host looked.
-fn hearing_about(db: State, tx: Tx, id: Str, word: Str, asked: Moment? = none) -> Hearing {
-  if access.hearing(db, tx.user_id, tx.role, id, tx.now) is some(hearing)
-      and hearing.doubt.word == word
-      and (asked is none or asked == hearing.doubt.asked) {
-    return hearing
+fn question_about(
+  db: State,
+  tx: Tx,
+  id: Str,
+  word: Str,
+  asked: Moment? = none,
+) -> QuestionToRuleOn {
+  if access.question_to_rule_on(db, tx.user_id, tx.role, id, tx.now) is some(found)
+      and found.question.word == word
+      and (asked is none or asked == found.question.asked) {
+    return found
   }
 
   fail calls.not_found("That word isn't waiting for you. It may have been taken back, or ruled on.")

@@ -12,7 +12,7 @@ test "a word that the host allows is woven, and ends the turn" {
   play(() => {
     ((ann, bo), host) = (new_game(), the_admin())
     ann.ask(1, "NALBS")
-    expect bo.game().is_with_host and bo.game().doubt is none
+    expect bo.game().is_with_host and bo.game().question is none
     expect host.send(Server.rulings.waiting()).map(it => "{it.word} from {it.asker}")
       == ["NALBS from ann"]
 
@@ -30,11 +30,11 @@ test "after a refusal it's still the weaver's turn, and only they are told why" 
     ann.ask(0, "PARIS")
     host.send(Server.rulings.refuse(ann.game_id, "PARIS", "It's a name."))
     expect ann.take_back("PARIS") fails e and e.message.contains("no longer with the host")
-    expect ann.game().doubt is some(doubt) and doubt.fate == :refused("It's a name.")
-    expect bo.game().doubt is none and not bo.game().is_with_host
+    expect ann.game().question is some(question) and question.fate == :refused("It's a name.")
+    expect bo.game().question is none and not bo.game().is_with_host
     expect host.send(Server.rulings.allow(ann.game_id, "PARIS")) fails e and e.kind is :not_found
     ann.weave(0, "SHEEP")
-    expect ann.game().doubt is none
+    expect ann.game().question is none
   })
 }
 

@@ -17,10 +17,11 @@ import ./duel { Duel }
 import ./games
 import ./indexes
 import ./moves
+import ./questions { Question, Reason }
 import ./rules
 import ./rulings
 import ./sock { Sock }
-import ./state { Doubt, Reason, State, contents }
+import ./state { State, contents }
 
 spec fn differ_only_in_secrets(a: Duel, b: Duel, viewer: Side) -> Bool {
   (a.length, a.kind, a.turn, a.ending) == (b.length, b.kind, b.turn, b.ending)
@@ -112,13 +113,13 @@ spec fn agree_on_game(a: State, b: State, user: User, id: Str, now: Now) -> Bool
   (first.across_id, first.down_id, first.turn_began)
       == (second.across_id, second.down_id, second.turn_began)
     and differ_only_in_secrets(contents(first.duel), contents(second.duel), viewer)
-    and agree_on_doubt(a, b, viewer, id, now)
+    and agree_on_question(a, b, viewer, id, now)
 }
 
 // A rival's word may have been refused, taken back or left unruled, and the viewer can't tell
 // which.
-spec fn agree_on_doubt(a: State, b: State, viewer: Side, id: Str, now: Now) -> Bool {
-  identical(own_doubt(a, id, viewer), own_doubt(b, id, viewer))
+spec fn agree_on_question(a: State, b: State, viewer: Side, id: Str, now: Now) -> Bool {
+  identical(own_question(a, id, viewer), own_question(b, id, viewer))
     and is_with_host(a, id, now) == is_with_host(b, id, now)
     and first_question(a, id) == first_question(b, id)
 }
@@ -136,20 +137,20 @@ spec fn is_uncovered(db: State, user: User, id: Str) -> Bool {
   side_in(db, user, id) is not none and duel_in(db, id) is some(duel) and duel.ending is not none
 }
 
-spec fn own_doubt(db: State, id: Str, viewer: Side) -> Doubt? {
-  doubt = contents(try db.doubts.row(id))
-  if doubt.side == viewer { doubt } else { none }
+spec fn own_question(db: State, id: Str, viewer: Side) -> Question? {
+  question = contents(try db.questions.row(id))
+  if question.side == viewer { question } else { none }
 }
 
 spec fn is_with_host(db: State, id: Str, now: Now) -> Bool {
-  doubt = doubt_in(db, id) else return false
-  doubt.refusal is none and not doubt.is_taken_back and now < doubt.asked + 72h
+  question = question_in(db, id) else return false
+  question.refusal is none and not question.is_taken_back and now < question.asked + 72h
 }
 
 // Both players can tell this from the deadline.
 spec fn first_question(db: State, id: Str) -> Moment? {
-  doubt = try doubt_in(db, id)
-  doubt.first_asked else doubt.asked
+  question = try question_in(db, id)
+  question.first_asked else question.asked
 }
 
 // The rival may have asked about a different word in each store, and been given a different reason.

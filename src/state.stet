@@ -4,12 +4,13 @@ import server/members
 import server/private_rows { Private }
 import server/saved_state
 import server/store
-import ../share/grid { Lane, Side }
+import ../share/grid { Side }
 import ../share/kind { Kind }
 import ../share/length { Length }
 import ../share/words { Word }
 import ./duel { Duel }
 import ./indexes { ChallengeIndexes, GameIndexes, NameIndexes }
+import ./questions { Question }
 import ./roles { Role }
 import ./rules
 
@@ -49,40 +50,6 @@ pub fn Game.may_be_hosted_by(self, user_id: Str, rank: Int) -> Bool {
   rank >= Role.host.rank() and @side_of(user_id) is none
 }
 
-pub type Reason = Text where it.char_count() <= 200, "Keep the reason to 200 characters."
-
-// A word that isn't in the list, which a player has asked to weave. Whatever becomes of it, it
-// stays until they ask again or the turn ends, since the turn's deadline is worked out from it.
-pub data Doubt {
-  side: Side,
-  lane: Lane,
-  word: Word,
-  asked: Moment,
-  refusal: Reason? = none,
-
-  // The host whom its weaver chose. An older release's questions have none, and go to any host.
-  host_id: Text? = none,
-
-  // When the turn's first question was asked, unless this is it.
-  first_asked: Moment? = none,
-  is_taken_back: Bool = false,
-}
-  // A later question leaves 96 hours of the seven days.
-  where asked <= (first_asked else asked) + 72h
-
-// A turn's first question restarts its seven days.
-pub fn Doubt.clock_restarted(self) -> Moment { @first_asked else @asked }
-
-pub fn Doubt.comes_back(self) -> Moment { @asked + 72h }
-
-pub type Fate = waiting | refused(reason: Text) | taken_back | unruled
-
-pub fn Doubt.fate(self, now: Moment) -> Fate {
-  if @refusal is some(reason) { return :refused(reason) }
-  if @is_taken_back { return :taken_back }
-  if now < @comes_back() { :waiting } else { :unruled }
-}
-
 pub type State {
   // By user id. Show these to others, and not email addresses.
   pub names: store.Table<Text, UserName, store.InMemory, NameIndexes> = store.Table(),
@@ -90,10 +57,11 @@ pub type State {
 
   // A game has the id of the challenge that it came from, so one link leads to both.
   pub games: store.Table<Text, Game, store.InMemory, GameIndexes> = store.Table(),
-  pub doubts: store.Table<Text, Private<Doubt>> = store.Table(),  // by game id
+  pub questions: store.Table<Text, Private<Question>> = store.Table(),  // by game id
 }
 
-pub State is store.Tables
+// The table keeps the name that it was first saved under.
+pub State is store.Tables { questions as "doubts" }
 
 // This bounds a member's list of games, and their share of the hosts' queue.
 pub const max_games_under_way = 100
@@ -116,11 +84,11 @@ pub fn State.challenges_with(self, person_id: Str) -> List<Text> {
 pub fn State.save_duel(edit self, id: Str, duel: Duel, now: Moment) {
   game = @games.get(id) else panic("the duel came from this game")
   @games.put(id, Game { ..game, turn_began: now, duel: Private(id, duel) })
-  @doubts.remove(id)
+  @questions.remove(id)
 }
 
-pub fn State.save_doubt(edit self, game_id: Str, doubt: Doubt) {
-  @doubts.put(game_id, Private(game_id, doubt))
+pub fn State.save_question(edit self, game_id: Str, question: Question) {
+  @questions.put(game_id, Private(game_id, question))
 }
 
 pub const database = saved_state.Database<State>.new()
@@ -145,7 +113,7 @@ pub State is saved_state.Stored {
   // nothing is saved, and the log names the first.
   fn rules(before: State, after: State, edit tx: saved_state.Tx) {
     // A new table won't compile until it's listed here, so that it isn't left without rules.
-    State { names: _, challenges: _, games: _, doubts: _ } = after
+    State { names: _, challenges: _, games: _, questions: _ } = after
 
     // Only a function with such a line passes on those of its callees, for each route to prove.
     proved require true

@@ -70,7 +70,7 @@ test "a word that was refused, taken back or left unruled doesn't join" {
     ann.take_back("EMOJI")
     ann.ask(0, "ABATE", "hal")
     wait(72h)
-    expect ann.game().doubt?.fate == :unruled
+    expect ann.game().question?.fate == :unruled
     ann.give_up()
 
     (again, _) = game_between(ann.account(), bo.account(), :clues)

@@ -1,7 +1,7 @@
 // A host's queue of doubtful words.
 import widgets/dialog
 import widgets/relative_time { RelativeTime }
-import ../../src/rulings { Question }
+import ../../src/rulings { QueuedQuestion }
 import ./layout { Shell }
 
 view RulingsScreen() at "/rulings" in Shell {
@@ -29,7 +29,7 @@ view RulingsScreen() at "/rulings" in Shell {
   </ul>
 }
 
-view QuestionRow(question: Question) {
+view QuestionRow(question: QueuedQuestion) {
   live word = question.word
   var is_refusing = false
 
@@ -62,7 +62,7 @@ view QuestionRow(question: Question) {
 }
 
 // This has its own copy of the question, since the row may show another by the time of the answer.
-fn allow(take question: Question) {
+fn allow(take question: QueuedQuestion) {
   if await dialog.confirm(
     "Allow {question.word}?",
     "It will be woven now, and will join the word list for good once it's been guessed or its game is over.",

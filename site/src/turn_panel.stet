@@ -28,10 +28,12 @@ pub fn choices_in(game: OpenGame) -> List<Spot> {
 pub view TurnPanel(game: OpenGame, joined: [Text], chosen: Spot?, studied: Spot?) {
   <div class="card stack turn">
     <p class="news" role="status">{news(game)}</p>
-    if game.doubt is some(doubt) {
-      match doubt.fate {
-        :refused(reason) => <p class="alert warning">"The host refused {doubt.word}. {reason}"</p>
-        :unruled => <p class="alert warning">"The host didn't rule on {doubt.word} in time."</p>
+    if game.question is some(question) {
+      match question.fate {
+        :refused(reason) => <p class="alert warning">
+          "The host refused {question.word}. {reason}"
+        </p>
+        :unruled => <p class="alert warning">"The host didn't rule on {question.word} in time."</p>
         :waiting | :taken_back => {}
       }
     }
@@ -42,16 +44,16 @@ pub view TurnPanel(game: OpenGame, joined: [Text], chosen: Spot?, studied: Spot?
     }
     if chosen is some(spot) {
       <MoveForm game={game} joined={joined} spot={spot} key={game.board.moves.size}/>
-    } else if game.doubt is some(doubt) {
-      <h2>"{doubt.word} is with {doubt.host else "the hosts"}"</h2>
+    } else if game.question is some(question) {
+      <h2>"{question.word} is with {question.host else "the hosts"}"</h2>
       <p class="muted">
-        "It will be woven as soon as {doubt.host else "a host"} allows it. {game.rival} can't see it."
+        "It will be woven as soon as {question.host else "a host"} allows it. {game.rival} can't see it."
       </p>
       <p class="muted">
-        "If there's no ruling by {locale.date_time(doubt.comes_back)}, it comes back to you, and it's still your turn."
+        "If there's no ruling by {locale.date_time(question.comes_back)}, it comes back to you, and it's still your turn."
       </p>
       <div>
-        <button on.click={await Server.rulings.take_back(game.id, doubt.word)}>
+        <button on.click={await Server.rulings.take_back(game.id, question.word)}>
           "Take it back"
         </button>
       </div>

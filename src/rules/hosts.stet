@@ -39,8 +39,8 @@ fn is_own_move(
   old_duel = contents(game.duel)
   if game.side_of(user_id) is some(side) { return is_played_by(before, side, old_duel, new_duel) }
 
-  doubt = contents(before.doubts.get(id) else return false)
-  may_rule_on(doubt, game, user_id, rank, now) and weaves_only(doubt, old_duel, new_duel)
+  question = contents(before.questions.get(id) else return false)
+  may_rule_on(question, game, user_id, rank, now) and weaves_only(question, old_duel, new_duel)
 }
 
 // A player weaves only listed words, into their own lanes, and scores only for themselves. They do
@@ -58,22 +58,22 @@ fn is_played_by(db: State, player: Side, before: Duel, after: Duel) -> Bool {
   })
 }
 
-fn may_rule_on(doubt: Doubt, game: Game, user_id: Str, rank: Int, now: Moment) -> Bool {
+fn may_rule_on(question: Question, game: Game, user_id: Str, rank: Int, now: Moment) -> Bool {
   game.may_be_hosted_by(user_id, rank)
-    and (doubt.host_id is none or doubt.host_id == user_id)
-    and not doubt.is_taken_back
-    and now < doubt.asked + 72h
+    and (question.host_id is none or question.host_id == user_id)
+    and not question.is_taken_back
+    and now < question.asked + 72h
 }
 
 // A host weaves just the word that's waiting, in its player's turn, and scores for nobody.
-fn weaves_only(doubt: Doubt, before: Duel, after: Duel) -> Bool {
-  if doubt.refusal is not none { return false }
-  if new_word(before.sock, after.sock, doubt.side, doubt.lane) is none { return false }
+fn weaves_only(question: Question, before: Duel, after: Duel) -> Bool {
+  if question.refusal is not none { return false }
+  if new_word(before.sock, after.sock, question.side, question.lane) is none { return false }
 
-  before.turn == doubt.side and in_every_lane((side, lane) => {
+  before.turn == question.side and in_every_lane((side, lane) => {
     if after.sock.payout(side, lane) != before.sock.payout(side, lane) { return false }
     word = new_word(before.sock, after.sock, side, lane) else return true
-    side == doubt.side and lane == doubt.lane and word == doubt.word
+    side == question.side and lane == question.lane and word == question.word
   })
 }
 
@@ -106,18 +106,20 @@ fn keeps_the_list(before: Duel, after: Duel) -> Bool {
 // ## Questions
 
 pub fn check_questions(before: State, after: State, edit tx: Tx) {
-  State { games, doubts, .. } = after
+  State { games, questions, .. } = after
 
-  own_doubts = doubts.all_changes(
-    before.doubts,
-    (id, _, _) => may_change_doubt(before, after, id, tx.user_id, tx.role, tx.now),
+  own_questions = questions.all_changes(
+    before.questions,
+    (id, _, _) => may_change_question(before, after, id, tx.user_id, tx.role, tx.now),
   )
-  kept_own_doubts =
-    tx.keeps_rule("only its weaver asks about a word, and only its host refuses it", own_doubts)
-  proved require kept_own_doubts
+  kept_own_questions =
+    tx.keeps_rule("only its weaver asks about a word, and only its host refuses it", own_questions)
+  proved require kept_own_questions
 
-  restart_once =
-    doubts.all_changes(before.doubts, (id, _, _) => restarts_clock_once(before, after, id, tx.now))
+  restart_once = questions.all_changes(
+    before.questions,
+    (id, _, _) => restarts_clock_once(before, after, id, tx.now),
+  )
   kept_restart_once = tx.keeps_rule("only a turn's first question moves its deadline", restart_once)
   proved require kept_restart_once
 
@@ -128,16 +130,16 @@ pub fn check_questions(before: State, after: State, edit tx: Tx) {
   kept_askers = tx.keeps_rule("nobody loses by waiting for a host", spare_askers)
   proved require kept_askers
 
-  doubts_end = games.all_changes(
+  questions_end = games.all_changes(
     before.games,
-    (id, old_game, new_game) => old_game is none or old_game == new_game or not doubts.has(id),
+    (id, old_game, new_game) => old_game is none or old_game == new_game or not questions.has(id),
   )
-  kept_doubts_end = tx.keeps_rule("a doubt doesn't outlast its turn", doubts_end)
-  proved require kept_doubts_end
+  kept_questions_end = tx.keeps_rule("a question doesn't outlast its turn", questions_end)
+  proved require kept_questions_end
 }
 
 // A host weaves whatever is waiting, so to ask in someone's name would be to move for them.
-fn may_change_doubt(
+fn may_change_question(
   before: State,
   after: State,
   id: Str,
@@ -145,16 +147,16 @@ fn may_change_doubt(
   rank: Int,
   now: Moment,
 ) -> Bool {
-  old_doubt = before.doubts.get(id).map(row => contents(row))
-  new_doubt = after.doubts.get(id).map(row => contents(row))
-  if new_doubt == old_doubt { return true }
+  old_question = before.questions.get(id).map(row => contents(row))
+  new_question = after.questions.get(id).map(row => contents(row))
+  if new_question == old_question { return true }
 
   game = before.games.get(id) else return false
   duel = contents(game.duel)
-  match new_doubt {
+  match new_question {
     none => after.games.get(id) != game
     some(withdrawn) if withdrawn.is_taken_back => game.player(withdrawn.side) == user_id
-      and old_doubt == Doubt { ..withdrawn, is_taken_back: false }
+      and old_question == Question { ..withdrawn, is_taken_back: false }
     some(asked) if asked.refusal is none => {
       game.player(asked.side) == user_id
         and duel.turn == asked.side
@@ -163,7 +165,7 @@ fn may_change_doubt(
         and asked.asked == now
     }
     some(refused) => may_rule_on(refused, game, user_id, rank, now)
-      and old_doubt == Doubt { ..refused, refusal: none }
+      and old_question == Question { ..refused, refusal: none }
   }
 }
 
@@ -174,6 +176,6 @@ fn restarts_clock_once(before: State, after: State, id: Str, now: Moment) -> Boo
 
 // A word is away for three days at most, and its weaver then has a day to move.
 fn spares_the_asker(before: State, id: Str, new_game: Game?, now: Moment) -> Bool {
-  (some(game), some(doubt)) = (new_game, before.doubts.get(id)) else return true
-  contents(game.duel).ending is not some(:abandoned(_)) or now >= contents(doubt).asked + 96h
+  (some(game), some(question)) = (new_game, before.questions.get(id)) else return true
+  contents(game.duel).ending is not some(:abandoned(_)) or now >= contents(question).asked + 96h
 }
