@@ -9,8 +9,9 @@ fn is_capital(letter: u8) -> Bool { letter is 'A'..='Z' }
 pub fn parse(typed: Str) -> Word? { Word.of(typed.trim().upper_ascii()) }
 
 const list_text: Str = embed "word_list.txt"
-const listed: List<Text> = list_text.words().list().map(word => Text(word)).sorted()
+const common: List<Text> = list_text.words().list().map(word => Text(word)).sorted()
 
-pub fn is_listed(word: Str) -> Bool {
-  listed.get(listed.partition_point(other => other < word)) == word
+// This leaves out the words that have joined the list, which `State.is_listed` counts too.
+pub fn is_common(word: Str) -> Bool {
+  common.get(common.partition_point(other => other < word)) == word
 }

@@ -8,10 +8,10 @@ test "nothing but five plain letters is a word" {
 }
 
 test "every entry in the list is a word, is there once, and can be found" {
-  expect listed.all(word => parse(word) == word and is_listed(word))
-  expect Set.of(listed).size == listed.size
+  expect common.all(word => parse(word) == word and is_common(word))
+  expect Set.of(common).size == common.size
 }
 
 test "other words aren't found, wherever they'd come" {
-  expect not is_listed(each("AAAAA", "MOOLY", "ZZZZZ", "SOCK", ""))
+  expect not is_common(each("AAAAA", "MOOLY", "ZZZZZ", "SOCK", ""))
 }

@@ -1,4 +1,5 @@
 // A duel as one of its players may see it. No hidden letter reaches a page by any other way.
+import json { Json }
 import ../share/grid { Lane, Side, lanes }
 import ../share/kind { Kind }
 import ../share/length { Length }
@@ -14,8 +15,11 @@ pub data VisibleThread {
   worth: Points,
   payout: Points?,
   misses: List<Word>,
-  was_doubtful: Bool,
+  is_marked: Bool,
 }
+
+// A page that's already open knows the mark by its old name.
+pub VisibleThread is Json { is_marked as "was_doubtful" }
 
 // One side's five lanes, with none for each that's empty.
 pub data Hand {
@@ -76,6 +80,6 @@ pub fn visible_thread(duel: Duel, viewer: Side, owner: Side, lane: Lane) -> Visi
     worth: duel.sock.worth(owner, lane),
     payout: thread.payout,
     misses: thread.misses,
-    was_doubtful: thread.was_doubtful,
+    is_marked: thread.is_marked,
   }
 }

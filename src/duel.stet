@@ -65,7 +65,7 @@ pub fn Duel.outcome_for(self, side: Side) -> Outcome? {
 pub fn Duel.word_for_list(self, side: Side, lane: Lane) -> Word? {
   thread = try @sock.thread(side, lane)
   is_uncovered = thread.payout is not none or @is_over()
-  if thread.was_doubtful and is_uncovered { thread.word } else { none }
+  if thread.is_marked and is_uncovered { thread.word } else { none }
 }
 
 // ## Moves
@@ -79,21 +79,21 @@ pub fn Duel.check_weave(self, side: Side, lane: Lane, word: Word) {
   }
 }
 
-// `was_doubtful` is for a word that's woven by a host's ruling.
+// `is_marked` is for a word that's woven by a host's ruling.
 pub fn Duel.weave(
   edit self,
   side: Side,
   lane: Lane,
   word: Word,
-  was_doubtful: Bool = false,
+  is_marked: Bool = false,
   has_joined: Bool = false,
 ) {
   @check_weave(side, lane, word)
-  if not was_doubtful and not has_joined and not words.is_listed(word) {
+  if not is_marked and not has_joined and not words.is_common(word) {
     fail calls.invalid("That isn't in the word list, so a host has to allow it.")
   }
 
-  @sock.weave(side, lane, word, was_doubtful)
+  @sock.weave(side, lane, word, is_marked)
   @end_turn(Move { side, lane, deed: :wove })
 }
 
@@ -114,7 +114,7 @@ pub fn Duel.check_guess(self, side: Side, lane: Lane, word: Word, has_joined: Bo
   }
 
   // Both players know which words a host has allowed.
-  if @kind is :clues and not thread.was_doubtful and not has_joined and not words.is_listed(word) {
+  if @kind is :clues and not thread.is_marked and not has_joined and not words.is_common(word) {
     fail calls.invalid("That isn't in the word list, so it can't be guessed in a game with clues.")
   }
 }

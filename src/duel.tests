@@ -209,7 +209,7 @@ test "a game with clues accepts just the guesses that it should, and gives each 
     has_joined = word == "EMOJI"
     if attempt.is_weave {
       if woven.any(it => it.side == side and (it.lane == lane or it.word == word)) { continue }
-      duel.weave(side, lane, word, was_doubtful: not is_in_list(word), has_joined: has_joined)
+      duel.weave(side, lane, word, is_marked: not is_in_list(word), has_joined: has_joined)
       woven.push(Woven { side, lane, word })
       moves.push(Move { side, lane, deed: :wove })
     } else if guess_by_hand(woven, moves, side, lane, word) is some(move) {

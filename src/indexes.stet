@@ -85,7 +85,7 @@ pub spec fn adds_to_list(game: Game, side: Side, word: Str) -> Bool {
   lanes.any(lane => {
     duel.sock.thread(side, lane) is some(thread)
       and thread.word == word
-      and thread.was_doubtful
+      and thread.is_marked
       and (thread.payout is not none or duel.ending is not none)
   })
 }

@@ -57,7 +57,7 @@ pub fn joining_takes_no_move_away(
   lane: Lane,
   word: Word,
   is_guess: Bool,
-  was_doubtful: Bool,
+  is_marked: Bool,
 ) -> ProofOnly<Bool> fails nothing {
   claim result
 
@@ -67,6 +67,6 @@ pub fn joining_takes_no_move_away(
     return proof_only(identical(some(after), after_guess(duel, side, lane, word)))
   }
 
-  after.weave(side, lane, word, was_doubtful) catch _ { return proof_only(true) }
-  proof_only(identical(some(after), after_weave(duel, side, lane, word, was_doubtful)))
+  after.weave(side, lane, word, is_marked) catch _ { return proof_only(true) }
+  proof_only(identical(some(after), after_weave(duel, side, lane, word, is_marked)))
 }

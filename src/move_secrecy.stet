@@ -251,11 +251,11 @@ spec fn is_weave(
   id: Str,
   lane: Lane,
   word: Word,
-  was_doubtful: Bool,
+  is_marked: Bool,
 ) -> Bool {
   (some(was), some(game)) = (before.games.row(id), after.games.row(id)) else return false
   duel = contents(was.duel)
-  identical(after_weave(duel, duel.turn, lane, word, was_doubtful), some(contents(game.duel)))
+  identical(after_weave(duel, duel.turn, lane, word, is_marked), some(contents(game.duel)))
     and (game.across_id, game.down_id, game.turn_began) == (was.across_id, was.down_id, now)
     and identical(after.names, before.names)
     and identical(after.challenges, before.challenges)
@@ -273,11 +273,11 @@ proof fn weaves_keep_stores_alike(
   lane: Lane,
   one: Word,
   other: Word,
-  was_doubtful: Bool,
+  is_marked: Bool,
 ) {
   claim if agree_on_game(a, b, viewer, id, now)
-      and is_weave(a, x, now, id, lane, one, was_doubtful)
-      and is_weave(b, y, now, id, lane, other, was_doubtful)
+      and is_weave(a, x, now, id, lane, one, is_marked)
+      and is_weave(b, y, now, id, lane, other, is_marked)
       and (side_in(a, viewer, id) != duel_in(a, id)?.turn or one == other)
       and show_the_same(x, y, id) {
     agree_on_game(x, y, viewer, id, now)
@@ -286,7 +286,7 @@ proof fn weaves_keep_stores_alike(
   (some(first), some(second), some(side)) =
     (duel_in(a, id), duel_in(b, id), side_in(a, viewer, id)) else return
   if agree_on_game(a, b, viewer, id, now) and (side != first.turn or one == other) {
-    weaves_keep_duels_alike(first, second, side, first.turn, lane, one, other, was_doubtful)
+    weaves_keep_duels_alike(first, second, side, first.turn, lane, one, other, is_marked)
   }
 }
 
@@ -307,9 +307,9 @@ spec fn show_the_same_letters(a: Sock, b: Sock) -> Bool {
   }
 }
 
-fn after_weave(duel: Duel, side: Side, lane: Lane, word: Word, was_doubtful: Bool) -> Duel? {
+fn after_weave(duel: Duel, side: Side, lane: Lane, word: Word, is_marked: Bool) -> Duel? {
   var after = copy duel
-  after.weave(side, lane, word, was_doubtful, has_joined: true) catch _ { return none }
+  after.weave(side, lane, word, is_marked, has_joined: true) catch _ { return none }
   after
 }
 
@@ -321,17 +321,17 @@ proof fn weaves_keep_duels_alike(
   lane: Lane,
   word_a: Word,
   word_b: Word,
-  was_doubtful: Bool,
+  is_marked: Bool,
 ) {
   require differ_only_in_secrets(a, b, viewer) and (side != viewer or word_a == word_b)
-  claim if after_weave(a, side, lane, word_a, was_doubtful) is some(x)
-      and after_weave(b, side, lane, word_b, was_doubtful) is some(y)
+  claim if after_weave(a, side, lane, word_a, is_marked) is some(x)
+      and after_weave(b, side, lane, word_b, is_marked) is some(y)
       and show_the_same_letters(x.sock, y.sock) {
     differ_only_in_secrets(x, y, viewer)
   }
 
-  x = after_weave(a, side, lane, word_a, was_doubtful) else return
-  y = after_weave(b, side, lane, word_b, was_doubtful) else return
+  x = after_weave(a, side, lane, word_a, is_marked) else return
+  y = after_weave(b, side, lane, word_b, is_marked) else return
   if not show_the_same_letters(x.sock, y.sock) { return }
   prove identical(x.moves, y.moves)
   prove every at: Lane {

@@ -6,8 +6,8 @@ import ./challenges
 import ./games
 import ./main { play, play_from }
 import ./moves
-import ./people { invited }
-import ./players { Player, game_between, new_game }
+import ./people { invited, the_admin }
+import ./players { Player, after_a_ruling, game_between }
 import ./word_list
 
 fn play_on_store(files: [(Str, [u8])], scene: fn()) {
@@ -88,9 +88,9 @@ test "whoever has a name with hidden characters can still sign in, play and chan
 
 test "a game is sent under the names that a page from an older release reads" with scenarios {
   play(() => {
-    (ann, _) = new_game()
-    ann.ask(0, "CAULK")
+    (ann, _) = after_a_ruling(the_admin())
+    ann.ask(1, "ADIEU")
     sent = ann.client.post_call(Server.games.one(ann.game_id))
-    expect sent.contains(`"doubt":{"word":"CAULK"`)
+    expect sent.contains(`"doubt":{"word":"ADIEU"`) and sent.contains(`"was_doubtful":true`)
   })
 }

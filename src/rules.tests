@@ -240,8 +240,8 @@ test "an unlisted word is woven only by an outside host, and only if it was aske
     asked: Moment.epoch(),
   })
 
-  allowed.weave(:down, 0, "STEEK", was_doubtful: true)
-  swapped.weave(:down, 0, "QZXJK", was_doubtful: true)
+  allowed.weave(:down, 0, "STEEK", is_marked: true)
+  swapped.weave(:down, 0, "QZXJK", is_marked: true)
 
   host = Role.host.rank()
   expect broken_rule("hal", host, asked, current => end_turn(edit current, allowed)) is none
@@ -252,7 +252,7 @@ test "an unlisted word is woven only by an outside host, and only if it was aske
 
 test "no other host rules on a word or takes it over, unless it was saved with no host" {
   var woven = sample_duel()
-  woven.weave(:down, 0, "STEEK", was_doubtful: true)
+  woven.weave(:down, 0, "STEEK", is_marked: true)
   (rank, question) = (
     each(Role.host, Role.admin).rank(),
     Question { ..bos_question, host_id: each("hal", "ivy", none) },
@@ -274,7 +274,7 @@ test "no other host rules on a word or takes it over, unless it was saved with n
 
 test "a host can't weave a word that was refused or taken back, or make a guess for its player" {
   var woven = sample_duel(), guessed = sample_duel()
-  woven.weave(:down, 0, "STEEK", was_doubtful: true)
+  woven.weave(:down, 0, "STEEK", is_marked: true)
   guessed.guess(:down, 1, "MATCH")
   (question, duel) = each(
     (Question { ..bos_question, refusal: "No." }, woven),
@@ -291,7 +291,7 @@ test "a host can't weave a word that was refused or taken back, or make a guess 
 
 test "a host rules within 72 hours or not at all" {
   var woven = sample_duel()
-  woven.weave(:down, 0, "STEEK", was_doubtful: true)
+  woven.weave(:down, 0, "STEEK", is_marked: true)
   (at, is_in_time) = each((72h - 1ms, true), (72h, false))
   question = Question { ..bos_question, host_id: each("hal", none) }
   broken = broken_rule("hal", Role.host.rank(), state_with(question), at, current => {
@@ -309,7 +309,7 @@ const mark_rule = "a word has a host's mark just if a host wove it"
 
 test "a player can't mark a word, and a host can't weave one without the mark" {
   var marked = sample_duel(), unmarked = sample_duel()
-  marked.weave(:down, 0, "DARNS", was_doubtful: true)
+  marked.weave(:down, 0, "DARNS", is_marked: true)
   unmarked.weave(:down, 0, "STEEK", has_joined: true)
   expect rule_against(marked) == mark_rule
   expect broken_rule(
@@ -319,14 +319,14 @@ test "a player can't mark a word, and a host can't weave one without the mark" {
     current => end_turn(edit current, unmarked),
   ) == mark_rule
 
-  later = with_thread(sample_duel().sock, :across, 1, Thread { word: "PATCH", was_doubtful: true })
+  later = with_thread(sample_duel().sock, :across, 1, Thread { word: "PATCH", is_marked: true })
   expect rule_against(with_sock(sample_duel(), later)) == mark_rule
 }
 
 // A host has allowed Bo's word, and it's Ann's turn.
 fn after_allowing(word: Word) -> Duel {
   var duel = sample_duel()
-  duel.weave(:down, 0, word, was_doubtful: true)
+  duel.weave(:down, 0, word, is_marked: true)
   duel
 }
 

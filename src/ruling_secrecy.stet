@@ -1,4 +1,4 @@
-// Proofs that asking about a doubtful word, and ruling on it, tell the weaver's rival nothing of
+// Proofs that asking about an unlisted word, and ruling on it, tell the weaver's rival nothing of
 // it, even if that rival is a host. Nothing here is ever called.
 part of secrecy
 

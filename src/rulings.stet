@@ -124,7 +124,7 @@ export mutation allow(
 
   var found = question_about(db, tx, id, word, asked)
   question = found.question
-  found.duel.weave(question.side, question.lane, question.word, was_doubtful: true)
+  found.duel.weave(question.side, question.lane, question.word, is_marked: true)
   db.save_duel(id, found.duel, tx.now)
 }
 

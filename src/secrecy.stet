@@ -37,7 +37,7 @@ spec fn look_alike(a: Sock, b: Sock, owner: Side, lane: Lane) -> Bool {
   first = a.thread(owner, lane) else return b.thread(owner, lane) is none
   second = b.thread(owner, lane) else return false
   identical(first.misses, second.misses)
-    and (first.payout, first.was_doubtful) == (second.payout, second.was_doubtful)
+    and (first.payout, first.is_marked) == (second.payout, second.is_marked)
     and every place: Lane {
       if first.payout is not none or sock.is_on_show(a, owner, lane, place) {
         first.word[place] == second.word[place]

@@ -6,14 +6,17 @@ import ../share/words { Word }
 
 pub type Points = Int where 0 <= it <= 5
 
-// A woven word. `misses` are the rival's wrong guesses, and `payout` is what their right one
-// scored.
+// A woven word. It's marked if a host's ruling wove it. `misses` are the rival's wrong guesses, and
+// `payout` is what their right one scored.
 pub data Thread {
   word: Word,
-  was_doubtful: Bool = false,
+  is_marked: Bool = false,
   misses: List<Word> = [],
   payout: Points? = none,
 }
+
+// The mark keeps the name that it was first saved under.
+pub Thread is store.Row { is_marked as "was_doubtful" }
 
 // What a miss is told. `counted` are the places that were hidden then, and `right` is how many of
 // those it had the right letter in.
@@ -63,11 +66,11 @@ pub fn Sock.score(self, side: Side) -> Int {
   lanes.sum(lane => Int(@payout(side.other(), lane) else 0))
 }
 
-pub fn Sock.weave(edit self, side: Side, lane: Lane, word: Word, was_doubtful: Bool = false) {
+pub fn Sock.weave(edit self, side: Side, lane: Lane, word: Word, is_marked: Bool = false) {
   require not @is_woven(side, lane)
   claim every player: Side { @score(player) == old @score(player) }
 
-  @put(side, lane, Thread { word, was_doubtful })
+  @put(side, lane, Thread { word, is_marked })
 }
 
 // Tries a guess at one of `owner`'s words. Returns what it scores, or none if it's wrong.

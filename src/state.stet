@@ -72,7 +72,7 @@ pub fn State.games_under_way(self, player_id: Str) -> Int {
 
 pub fn State.has_joined(self, word: Word) -> Bool { @games.count_by(it => it.joined, word) > 0 }
 
-pub fn State.is_listed(self, word: Word) -> Bool { words.is_listed(word) or @has_joined(word) }
+pub fn State.is_listed(self, word: Word) -> Bool { words.is_common(word) or @has_joined(word) }
 
 // The ids of the challenges that this person has sent or been sent.
 pub fn State.challenges_with(self, person_id: Str) -> List<Text> {

@@ -24,7 +24,7 @@ fn cy_and_di(kind: Kind = :clues) -> (Player, Player) {
 
 // Whether the rival's word in the first lane has a host's mark.
 fn sees_a_mark(player: Player) -> Bool {
-  (player.game().board.theirs.threads[0] else never).was_doubtful
+  (player.game().board.theirs.threads[0] else never).is_marked
 }
 
 test "an allowed word is woven with no ruling or mark, and guessed like any listed word" {

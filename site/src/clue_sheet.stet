@@ -43,7 +43,7 @@ pub view ClueSheet(game: OpenGame, lane: Lane, explains_mark: Bool = true) {
 
   <div class="clue-sheet {@side.name}">
     <h2>"Clues for {lane_name(@side, lane)}"</h2>
-    if explains_mark and thread.was_doubtful {
+    if explains_mark and thread.is_marked {
       <p class="key">
         if thread.payout is none and game.board.ending is none {
           {may_be_unlisted}

@@ -41,8 +41,7 @@ pub view EndingPanel(game: OpenGame) {
 
 // The words of one side that were woven by a ruling.
 view Allowed(whose: Str, hand: Hand) {
-  marked =
-    hand.threads.filter_map(thread => if thread?.was_doubtful == true { thread } else { none })
+  marked = hand.threads.filter_map(thread => if thread?.is_marked == true { thread } else { none })
 
   if marked.is_empty() { return }
 

@@ -1,4 +1,4 @@
-// Whom a doubtful word will go to. Whoever is asked reads the word, so nobody is picked for the
+// Whom an unlisted word will go to. Whoever is asked reads the word, so nobody is picked for the
 // player unless they're the only host that the form has offered.
 import ../../src/rulings { Host }
 

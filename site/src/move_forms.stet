@@ -22,7 +22,7 @@ pub view WeaveForm(
   <form
     class="move {@side.name}"
     on.submit={
-      if is_doubtful(@typed, joined) {
+      if is_unlisted(@typed, joined) {
         // allow(unchecked-edit): the form's only named field is the host, and replaces nothing.
         await Server.rulings.ask(game.id, game.board.moves.size, lane, @typed, form)
       } else {
@@ -33,16 +33,16 @@ pub view WeaveForm(
     <h2>"Weave a word into {lane_name(@side, lane)}"</h2>
     <div class="row">
       <WordField label="Your word" typed={edit @typed} pattern={@pattern}/>
-      if not is_doubtful(@typed, joined) { <button class="primary">"Weave"</button> }
+      if not is_unlisted(@typed, joined) { <button class="primary">"Weave"</button> }
     </div>
     <p class="hint" role="status">
-      if is_doubtful(@typed, joined) {
+      if is_unlisted(@typed, joined) {
         "That isn't in the word list, so a host has to allow it."
       } else {
         "Solid squares lie on top, and show once {game.rival} crosses them."
       }
     </p>
-    if is_doubtful(@typed, joined) {
+    if is_unlisted(@typed, joined) {
       <HostPicker game_id={game.id} host_choice={edit @host_choice}/>
       <div><button class="primary">"Ask the host"</button></div>
     }
@@ -106,9 +106,9 @@ pub view GuessForm(
 
   <form
     class="move {@side.name}"
-    key={@sent_unlisted.count(word => not is_doubtful(word, joined))}
+    key={@sent_unlisted.count(word => not is_unlisted(word, joined))}
     on.submit={
-      if is_doubtful(@typed, joined) { @sent_unlisted.push(@typed) }
+      if is_unlisted(@typed, joined) { @sent_unlisted.push(@typed) }
       await Server.moves.guess(game.id, game.board.moves.size, lane, @typed)
     }
   >
@@ -122,9 +122,9 @@ pub view GuessForm(
       <button class="primary">"Guess"</button>
     </div>
     <p class="hint" role="status">
-      if thread.was_doubtful {
+      if thread.is_marked {
         {may_be_unlisted}
-      } else if is_doubtful(@typed, joined) {
+      } else if is_unlisted(@typed, joined) {
         "Check your spelling. That isn't in the word list, and this word is."
       } else {
         "Type the whole word, with the letters that show."
@@ -136,8 +136,8 @@ pub view GuessForm(
   </form>
 }
 
-fn is_doubtful(typed: Str, joined: [Text]) -> Bool {
-  words.parse(typed) is some(word) and not words.is_listed(word) and not joined.has(word)
+fn is_unlisted(typed: Str, joined: [Text]) -> Bool {
+  words.parse(typed) is some(word) and not words.is_common(word) and not joined.has(word)
 }
 
 // An ordinary field lies unseen over the five tiles, so that keyboards and screen readers work as

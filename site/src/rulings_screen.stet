@@ -1,4 +1,4 @@
-// A host's queue of doubtful words.
+// A host's queue of questions.
 import widgets/dialog
 import widgets/relative_time { RelativeTime }
 import ../../src/rulings { QueuedQuestion }

@@ -42,7 +42,7 @@ view Letters(thread: VisibleThread) {
     <span class="tile" class.showing={stitch.is_showing}>"{stitch.letter else '?'}"</span>
   }
   <span class="beside">
-    if thread.was_doubtful { <Mark/> }
+    if thread.is_marked { <Mark/> }
     if thread.payout is some(points) {
       <span class="worth paid">"✓ {points}"</span>
     } else {
@@ -57,7 +57,7 @@ pub view Legend(hands: [Hand]) {
   <p class="legend">
     <span><span class="tile showing"></span>"Shows on the sock"</span>
     <span><span class="tile"></span>"Hidden, and worth a point"</span>
-    if hands.any(hand => hand.threads.any(thread => thread?.was_doubtful == true)) {
+    if hands.any(hand => hand.threads.any(thread => thread?.is_marked == true)) {
       <span><Mark/>"Allowed by a host"</span>
     }
   </p>
@@ -67,7 +67,7 @@ fn read_aloud(hand: Hand, lane: Lane) -> Text {
   name = lane_name(hand.side, lane)
   thread = hand.threads[lane] else return "{name}, empty"
   letters = thread.stitches.map(stitch => "{stitch.letter else '?'}").join(" ")
-  mark = if thread.was_doubtful { ", allowed by a host" } else { "" }
+  mark = if thread.is_marked { ", allowed by a host" } else { "" }
   match thread.payout {
     some(points) => "{name}, {letters}, guessed for {points}{mark}"
     none => "{name}, {letters}, worth {thread.worth}{mark}"

@@ -43,5 +43,5 @@ fn empty_lanes(sock: Sock, side: Side) -> Int {
 fn allows_no_fishing(db: State, before: Duel, after: Duel) -> Bool {
   move = new_move(before, after) else return true
   (:clues, :missed(word)) = (before.kind, move.deed) else return true
-  db.is_listed(word) or before.sock.thread(move.side.other(), move.lane)?.was_doubtful == true
+  db.is_listed(word) or before.sock.thread(move.side.other(), move.lane)?.is_marked == true
 }

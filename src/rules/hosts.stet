@@ -92,7 +92,7 @@ fn has_true_marks(old_game: Game?, new_game: Game?, user_id: Str) -> Bool {
 fn marks_only_rulings(is_by_host: Bool, before: Sock, after: Sock) -> Bool {
   in_every_lane((side, lane) => {
     thread = after.thread(side, lane) else return true
-    thread.was_doubtful == (before.thread(side, lane)?.was_doubtful else is_by_host)
+    thread.is_marked == (before.thread(side, lane)?.is_marked else is_by_host)
   })
 }
 
