@@ -8,6 +8,7 @@ import ./duel { Duel }
 import ./indexes { open_to_all }
 import ./questions { Question }
 import ./state { Challenge, Game, State, contents }
+import ./time_limits { time_to_move }
 
 // A stranger gets this whether or not there's such a game.
 const no_such_game =
@@ -68,7 +69,7 @@ pub data Seat {
 pub fn Seat.rival_id(self) -> Text { @game.player(@side.other()) }
 
 // From this time on, the player who is waiting may claim the game.
-pub fn Seat.deadline(self) -> Moment { (@clock_restarted else @game.turn_began) + 24h * 7 }
+pub fn Seat.deadline(self) -> Moment { (@clock_restarted else @game.turn_began) + time_to_move }
 
 pub fn Seat.may_claim_win(self, now: Moment) -> Bool {
   not @duel.is_over() and @duel.turn != @side and now >= @deadline()

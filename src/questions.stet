@@ -6,6 +6,7 @@
 // - `rulings.QueuedQuestion` is what its host is sent.
 import ../share/grid { Lane, Side }
 import ../share/words { Word }
+import ./time_limits { time_to_rule }
 
 pub type Reason = Text where it.char_count() <= 200, "Keep the reason to 200 characters."
 
@@ -25,13 +26,13 @@ pub data Question {
   first_asked: Moment? = none,
   is_taken_back: Bool = false,
 }
-  // A later question leaves 96 hours of the seven days.
+  // A later question leaves 96 hours of the seven days. This checks `rulings.next_question`.
   where asked <= (first_asked else asked) + 72h
 
 // A turn's first question restarts its seven days.
 pub fn Question.clock_restarted(self) -> Moment { @first_asked else @asked }
 
-pub fn Question.comes_back(self) -> Moment { @asked + 72h }
+pub fn Question.comes_back(self) -> Moment { @asked + time_to_rule }
 
 pub type Fate = waiting | refused(reason: Text) | taken_back | unruled
 

@@ -11,6 +11,7 @@ import ./account
 import ./moves
 import ./questions { Question }
 import ./state { State, database }
+import ./time_limits { time_to_ask_again }
 
 pub type Reason = questions.Reason
 
@@ -61,10 +62,9 @@ export mutation ask(
   db.save_question(id, next_question(seat, lane, word, host_id, tx.now))
 }
 
-// The host may take three days, and the weaver must then still have one.
 pub fn next_question(seat: Seat, lane: Lane, word: Word, host_id: Text, now: Now) -> Question {
   first_asked = seat.clock_restarted
-  if first_asked is not none and seat.deadline() < now + 96h {
+  if first_asked is not none and seat.deadline() < now + time_to_ask_again {
     fail calls.invalid(
       "It's too late to ask again, since less than 96 hours of your turn are left."
     )
