@@ -1,18 +1,26 @@
 // Joining, signing in, and a user's own account.
 import calls { Edit }
 import error
+import unicode
 import server/backend { Password, Session, User }
+import server/members { Member }
 import ../share/joining { anyone_may_join }
 import ./account_mail
 import ./name_looks
 import ./roles { Role }
-import ./state { database, State }
-
-pub type UserName = state.UserName
+import ./state { State, UserName, database }
 
 pub fn name_of(db: State, user_id: Str) -> Text { db.names.get(user_id) else "" }
 
 pub fn member_ids(db: State) -> List<Text> { db.names.all().keys() }
+
+// Someone whom a page offers by name, as a rival or as a host.
+pub data Named { key id: Text, name: Text }
+
+pub fn in_name_order(db: State, members: [Member]) -> List<Named> {
+  named = members.map(member => Named { id: member.id, name: name_of(db, member.id) })
+  named.sorted_by(person => unicode.name_key(person.name))
+}
 
 export query my_name(user: User, db: State) -> UserName { own_name(db, user) }
 

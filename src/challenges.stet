@@ -1,6 +1,5 @@
 // Offering a game to a friend, or to anyone.
 import calls
-import unicode
 import server/backend { Tx, User }
 import server/private_rows { Private }
 import server/store
@@ -8,7 +7,7 @@ import ../share/grid { Side }
 import ../share/kind { Kind }
 import ../share/length { Length }
 import ./access { Relation, VisibleChallenge }
-import ./account
+import ./account { Named }
 import ./duel { Duel }
 import ./state { Challenge, Game, State, database, max_games_under_way }
 
@@ -45,16 +44,9 @@ export query waiting(user: User, db: State) -> List<ListedChallenge> {
   access.challenges(db, user).map(visible => listed(db, visible))
 }
 
-pub data Rival { id: Text, name: Text }
-
-export query rivals(user: User) -> List<Rival> {
+export query rivals(user: User) -> List<Named> {
   others = database.members().list().items.filter(it => it.id != user.id and not it.disabled)
-  named = others.map(member => Rival {
-    id: member.id,
-    name: account.name_of(database.state(), member.id),
-  })
-
-  named.sorted_by(rival => unicode.name_key(rival.name))
+  account.in_name_order(database.state(), others)
 }
 
 // With no `rival_id`, anyone may accept. `side` is the one that the challenger will weave.

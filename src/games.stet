@@ -9,10 +9,8 @@ import ./account
 import ./board { Board }
 import ./challenges { ListedChallenge }
 import ./duel { Outcome }
-import ./questions
+import ./questions { Fate }
 import ./state { State }
-
-pub type Fate = questions.Fate
 
 // The player's last Question in this turn, as they're sent it. `host` is a name, or none if the
 // question is from before weavers chose one.

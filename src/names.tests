@@ -3,10 +3,10 @@ import calls { Edit }
 import test_tabs { css, open_tab }
 import unicode
 import server/scenarios { anonymous, checkpoint, start }
-import ./account { UserName, join_by_form, joined, mailed_code, name_of, set_name, signed_in }
+import ./account { join_by_form, joined, mailed_code, name_of, set_name, signed_in }
 import ./main { play }
 import ./people { invited }
-import ./state { State }
+import ./state { State, UserName }
 
 test "a member can change their name, but nobody can take another's" with scenarios, test_tabs {
   play(() => {

@@ -1,13 +1,14 @@
 // Stores that were saved by older releases, and pages that were opened under them.
 import calls
 import server/scenarios
-import ./account { UserName, signed_in }
+import ./account { signed_in }
 import ./challenges
 import ./games
 import ./main { play, play_from }
 import ./moves
 import ./people { invited, the_admin }
 import ./players { Player, after_a_ruling, game_between }
+import ./state { UserName }
 import ./word_list
 
 fn play_on_store(files: [(Str, [u8])], scene: fn()) {

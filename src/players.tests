@@ -5,12 +5,13 @@ import ../share/grid { Lane, lanes }
 import ../share/kind { Kind }
 import ../share/length { Length }
 import ../share/words { Word }
+import ./account { Named }
 import ./board { Hand }
 import ./challenges
 import ./games { OpenGame }
 import ./moves
 import ./people { Account, Device, invited }
-import ./rulings { Host }
+import ./rulings
 import ./standings
 
 pub const across_words: List<Word> = ["SHEEP", "WOOLY", "PATCH", "KNITS", "TWINE"]
@@ -63,7 +64,7 @@ pub fn Player.guess(self, lane: Lane, word: Word) {
   @client.send(Server.moves.guess(@game_id, @moves_seen(), lane, word))
 }
 
-pub fn Player.hosts(self) -> List<Host> { @client.send(Server.rulings.hosts(@game_id)) }
+pub fn Player.hosts(self) -> List<Named> { @client.send(Server.rulings.hosts(@game_id)) }
 
 pub fn Player.host_id(self, name: Str = "Admin") -> Text {
   @hosts().first_where(host => host.name == name)?.id else panic("that host isn't offered")

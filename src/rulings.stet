@@ -1,35 +1,25 @@
 // A player asks a host from outside the game about an unlisted word, and the host allows or refuses
 // it.
 import calls
-import unicode
 import server/backend { Now, Staff, Tx, User }
 import server/private_rows
 import ../share/grid { Lane }
 import ../share/words { Word }
 import ./access { QuestionToRuleOn, Seat }
-import ./account
+import ./account { Named }
 import ./moves
-import ./questions { Question }
+import ./questions { Question, Reason }
 import ./state { State, database }
 import ./time_limits { time_to_ask_again }
 
-pub type Reason = questions.Reason
-
 // ## The player's part
 
-pub data Host { key id: Text, name: Text }
-
 // Those whom the player can ask in this game.
-export query hosts(user: User, id: Text) -> List<Host> {
+export query hosts(user: User, id: Text) -> List<Named> {
   claim never uses private_rows.read_as
 
   offered = access.hosts_to_ask(database.state(), user, id, database.members().list().items)
-  named = offered.map(member => Host {
-    id: member.id,
-    name: account.name_of(database.state(), member.id),
-  })
-
-  named.sorted_by(host => unicode.name_key(host.name))
+  account.in_name_order(database.state(), offered)
 }
 
 export mutation ask(

@@ -2,6 +2,7 @@
 import editing { Draft }
 import widgets/toasts
 import ../../src/account
+import ../../src/state { UserName }
 import ./layout { Field, Shell }
 
 view AccountScreen() at "/account" in Shell {
@@ -13,7 +14,7 @@ view AccountScreen() at "/account" in Shell {
   <PasswordForm/>
 }
 
-view NameForm(name: account.UserName) {
+view NameForm(name: UserName) {
   var draft = Draft.of(name)
 
   <form

@@ -1,9 +1,9 @@
 // Whom an unlisted word will go to. Whoever is asked reads the word, so nobody is picked for the
 // player unless they're the only host that the form has offered.
-import ../../src/rulings { Host }
+import ../../src/account { Named }
 
 // `lost` is a host who was named or chosen, and is no longer offered.
-pub type HostChoice = none_offered | only(Host) | unmade | chosen(Host) | lost(Host)
+pub type HostChoice = none_offered | only(Named) | unmade | chosen(Named) | lost(Named)
 
 pub fn HostChoice.host_id(self) -> Text? {
   match self {
@@ -13,7 +13,7 @@ pub fn HostChoice.host_id(self) -> Text? {
 }
 
 // What becomes of a choice when these hosts are offered.
-pub fn HostChoice.among(self, hosts: [Host]) -> HostChoice {
+pub fn HostChoice.among(self, hosts: [Named]) -> HostChoice {
   // A change of hosts never sends the word to someone new, except the first and only one offered.
   claim if result.host_id() is some(id) {
     id == @host_id() or (self is :none_offered and hosts.size == 1)
