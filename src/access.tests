@@ -39,14 +39,14 @@ test "only a host can tell what a member's email address is" with scenarios {
   })
 }
 
-// List what a lower role may use after `except`, so that a route that's added later is refused too.
+// This lists what a host may use, so that any other route of people.stet has to refuse them.
 const only_for_admins = """
   /_calls/people/* except /_calls/people/list /_calls/people/invite /_calls/people/withdraw
   /_calls/people/set_disabled
   """
 
-// This is called for each of two pairs of players, on one server. If the test can't make an export
-// work, it prints a line to add here, and a release waits for that.
+// This is called for each of two pairs of players, on one server. It uses each export that the test
+// couldn't get to work by itself.
 fn set_up_users(name: Str) -> Customer {
   (signed_out, admin) = (joined("old-{name}"), signed_in("admin"))
   expect signed_out.post("/_calls/sign_out", "").status() == 204

@@ -66,9 +66,8 @@ export query is_host(user: User) -> Bool { user.role >= Role.host.rank() }
 export query is_admin(user: User) -> Bool { user.role >= Role.admin.rank() }
 
 // The page calls this twice: the first call mails a code, and the second brings it. Without that, a
-// stranger could take someone's address, and be made a host by an admin who goes by it. The
-// function that's passed last runs in the transaction that adds the user. It can refuse them or
-// save rows.
+// stranger could take someone's address, and be made a host by an admin who goes by it. The name
+// is checked and saved in the transaction that adds the user.
 export mutation join(
   edit session: Session,
   name: UserName,

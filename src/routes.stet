@@ -13,7 +13,7 @@ import ./standings
 import ./state { database }
 import ./word_list
 
-// To keep one user from filling the server, add `calls_per_tenant` (`stet doc OVERLOAD`).
+// The app is for friends, so calls have no rate limit.
 pub fn config() -> http.Config {
   http.Config {
     logged_params: ["id"],  // The log shows each mutation's id, so it mustn't be a secret.

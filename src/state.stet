@@ -14,7 +14,6 @@ import ./questions { Question }
 import ./roles { Role }
 import ./rules
 
-// A form shows the message that follows each `where`.
 pub type UserName = Text
   where not it.is_blank() and it.char_count() <= 100, "Enter a name of up to 100 characters."
 
@@ -51,7 +50,7 @@ pub fn Game.may_be_hosted_by(self, user_id: Str, rank: Int) -> Bool {
 }
 
 pub type State {
-  // By user id. Show these to others, and not email addresses.
+  // By user id. Members are shown these, and never each other's email addresses.
   pub names: store.Table<Text, UserName, store.InMemory, NameIndexes> = store.Table(),
   pub challenges: store.Table<Text, Challenge, store.InMemory, ChallengeIndexes> = store.Table(),
 
@@ -98,8 +97,7 @@ pub const store_options: saved_state.Options = saved_state.Options {
   members: members.Options {
     token_transport: :cookie,
     names: :confirmed_emails,
-    // So that an admin who leaves can be removed by another. Any admin can then demote or disable
-    // the rest, so say that in your README.
+    // Any admin can demote or disable the rest, so that one who leaves can be removed.
     top_role: Role.admin.rank(),
   },
 }

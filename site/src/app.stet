@@ -1,5 +1,4 @@
-// The page. Each screen is a view with an address. To add one, write it in a file of its own and
-// import that file here.
+// The page. Each screen is a view with an address, and is served only if its file is imported here.
 import calls { CallError }
 import site
 import widgets/dialog
@@ -17,7 +16,6 @@ import ./standings_screen
 // An allowed word is woven and joins the list for good, so no screen allows one without asking.
 claim before Server.rulings.allow() { dialog.confirm returned true }
 
-// The page's settings, which an ordinary app leaves as they are.
 const config = site.Config {}
 
 // This takes a screen's place if there's no such address, or if a query that the screen awaits is
