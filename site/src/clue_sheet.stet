@@ -5,7 +5,6 @@ import ../../src/board { Stitch }
 import ../../src/games { OpenGame }
 import ../../src/sock { Clue }
 import ./history { tally }
-import ./sock_picture { Spot, woven_spots }
 
 pub const may_be_unlisted = "A host allowed this word, so it may not be in the word list."
 
@@ -18,20 +17,6 @@ fn clues_for(game: OpenGame, lane: Lane) -> List<Miss> {
     if move.side != game.board.mine.side or move.lane != lane { return none }
     Miss { word, clue: try move.clue }
   })
-}
-
-// The words whose clues can be picked by themselves. While a guess is offered, its form has them.
-pub fn words_to_study(game: OpenGame, choices: [Spot]) -> List<Spot> {
-  theirs = game.board.theirs
-  if game.board.kind is :plain or choices.any(spot => spot.side == theirs.side) { return [] }
-  woven_spots(theirs)
-}
-
-// The word that the player's newest clue is about.
-pub fn last_clued(game: OpenGame) -> Spot? {
-  side = game.board.mine.side
-  miss = try game.board.moves.last_where(move => move.side == side and move.clue is not none)
-  Spot { side: side.other(), lane: miss.lane }
 }
 
 // The form for a guess explains a host's mark by itself.

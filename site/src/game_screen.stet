@@ -3,12 +3,14 @@ import ../../src/board { Hand }
 import ../../src/games { OpenGame }
 import ../../src/word_list
 import ./challenge_views { ChallengePage }
-import ./clue_sheet { ClueSheet, last_clued, words_to_study }
+import ./clue_sheet { ClueSheet }
 import ./ending { EndingPanel, WaysOut, verdict }
 import ./history { History }
 import ./layout { Shell }
-import ./sock_picture { SockPicture, Spot, crossings, woven_spots }
-import ./turn_panel { TurnPanel, choices_in }
+import ./picks { Picks }
+import ./sock_picture { SockPicture, crossings }
+import ./spots { woven_spots }
+import ./turn_panel { TurnPanel }
 import ./word_rack { Legend, WordRack }
 
 view GameScreen(id: Text) at "/games/{id}" in Shell {
@@ -21,42 +23,13 @@ view GameScreen(id: Text) at "/games/{id}" in Shell {
   }
 }
 
-data Look { word: Spot, guesses_left: Int }
-
 // `joined` are the words that have joined the word list.
 view Game(game: OpenGame, joined: [Text]) {
   live mine = game.board.mine
   live theirs = game.board.theirs
   live to_move = if game.board.ending is none { some(game.board.turn) } else { none }
-  live choices = choices_in(game)
-  live to_study = words_to_study(game, @choices)
-
-  // A pick lasts from turn to turn, so that a player can keep working on one word.
-  var picked: Spot? = last_clued(game)
-  live chosen: Spot? = if @picked is some(spot) and @choices.has(spot) {
-    spot
-  } else {
-    @choices.first()
-  }
-
-  // A look at a word's clues lasts until the next guess, so that a new clue is always shown.
-  var look: Look? = none
-  live studied: Spot? = if @to_study.is_empty() {
-    none
-  } else if @look is some(look) and look.guesses_left == @mine.guesses_left {
-    look.word
-  } else {
-    last_clued(game)
-  }
-
-  fn pick(spot: Spot) {
-    if spot.side == @theirs.side {
-      @look = Look { word: spot, guesses_left: @mine.guesses_left }
-    }
-
-    // Studying a word mustn't move the lane that's about to be woven.
-    if @choices.is_empty() or @choices.has(spot) { @picked = spot }
-  }
+  var picks = Picks(game)
+  live selection = @picks.selection(game)
 
   <title>
     "{if @to_move == @mine.side { "Your turn with" } else { "Darning with" }} {game.rival}"
@@ -75,9 +48,9 @@ view Game(game: OpenGame, joined: [Text]) {
       <SockPicture
         woven={woven_spots(@mine) + woven_spots(@theirs)}
         showing={crossings(@mine) + crossings(@theirs)}
-        choices={@choices + @to_study}
-        chosen={@chosen else @studied}
-        on.choose={pick(value)}
+        choices={@selection.pickable()}
+        chosen={@selection.playing else @selection.studying}
+        on.choose={@picks.pick(game, value)}
       />
     </div>
     <div class="stack play">
@@ -86,28 +59,32 @@ view Game(game: OpenGame, joined: [Text]) {
           title="Your words"
           prompt="Pick a lane to weave"
           hand={@mine}
-          choices={@choices}
-          chosen={@chosen}
-          on.choose={pick(value)}
+          choices={@selection.playable}
+          chosen={@selection.playing}
+          on.choose={@picks.pick(game, value)}
         />
         <WordRack
           title="{game.rival}'s words"
           prompt={
-            if @to_study.is_empty() { "Pick a word to guess" } else { "Pick a word to study" }
+            if @selection.studiable.is_empty() {
+              "Pick a word to guess"
+            } else {
+              "Pick a word to study"
+            }
           }
           hand={@theirs}
-          choices={@choices + @to_study}
-          chosen={@studied else @chosen}
-          on.choose={pick(value)}
+          choices={@selection.pickable()}
+          chosen={@selection.studying else @selection.playing}
+          on.choose={@picks.pick(game, value)}
         />
       </div>
       <Legend hands={[@mine, @theirs]}/>
       if game.board.ending is none {
-        <TurnPanel game={game} joined={joined} chosen={@chosen} studied={@studied}/>
+        <TurnPanel game={game} joined={joined} selection={@selection}/>
         <WaysOut game={game}/>
       } else {
         <EndingPanel game={game}/>
-        if @studied is some(word) {
+        if @selection.studying is some(word) {
           <div class="card"><ClueSheet game={game} lane={word.lane}/></div>
         }
       }

@@ -5,7 +5,8 @@ import ../../src/sock { Clue }
 import ./clue_sheet { ClueLines, Miss }
 import ./layout { Shell }
 import ./sign_in { SignInForm }
-import ./sock_picture { Crossing, SockPicture, Spot }
+import ./sock_picture { Crossing, SockPicture }
+import ./spots { Spot }
 
 view HowToPlay() at "/how-to-play" in Shell {
   <title>"How to play"</title>
@@ -100,9 +101,9 @@ table sample_words(side: Side) -> List<Text> {
 }
 
 view SampleSock() {
-  spots = Side.all.flat_map(side => lanes.map(lane => Spot { side, lane }))
+  woven = Side.all.flat_map(side => lanes.map(lane => Spot { side, lane }))
 
-  <SockPicture woven={spots} showing={spots.flat_map(sample_crossings)}/>
+  <SockPicture woven={woven} showing={woven.flat_map(sample_crossings)}/>
 }
 
 fn sample_crossings(spot: Spot) -> List<Crossing> {

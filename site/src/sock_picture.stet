@@ -1,16 +1,10 @@
 // The drawing of the sock, with the threads woven through its hole.
-import ../../share/grid { Lane, Side, lanes }
+import ../../share/grid { Lane, lanes }
 import ../../src/board { Hand }
-
-// A row or a column of the hole.
-pub data Spot { side: Side, lane: Lane }
+import ./spots { Spot }
 
 // A letter that shows. `place` is its position along its thread.
 pub data Crossing { spot: Spot, place: Lane, letter: Char }
-
-pub fn woven_spots(hand: Hand) -> List<Spot> {
-  lanes.filter(lane => hand.threads[lane] is not none).map(lane => Spot { side: hand.side, lane })
-}
 
 pub fn crossings(hand: Hand) -> List<Crossing> {
   var found = List<Crossing>()

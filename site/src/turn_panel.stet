@@ -7,25 +7,10 @@ import ./clue_sheet { ClueSheet }
 import ./history { describe }
 import ./host_choice { HostChoice }
 import ./move_forms { GuessForm, WeaveForm }
-import ./sock_picture { Spot }
+import ./picks { Selection }
+import ./spots { Spot }
 
-// Where the player can move now: their own empty lanes, and then the words that they can guess.
-pub fn choices_in(game: OpenGame) -> List<Spot> {
-  (mine, theirs) = (game.board.mine, game.board.theirs)
-  if game.board.ending is not none or game.board.turn != mine.side or game.is_with_host {
-    return []
-  }
-
-  empty = lanes.filter(lane => mine.threads[lane] is none)
-  may_guess = mine.guesses_left > 0 and not mine.must_catch_up
-  guessable = lanes.filter(
-    lane => may_guess and theirs.threads[lane] is some(thread) and thread.payout is none
-  )
-  empty.map(lane => Spot { side: mine.side, lane })
-    + guessable.map(lane => Spot { side: theirs.side, lane })
-}
-
-pub view TurnPanel(game: OpenGame, joined: [Text], chosen: Spot?, studied: Spot?) {
+pub view TurnPanel(game: OpenGame, joined: [Text], selection: Selection) {
   <div class="card stack turn">
     <p class="news" role="status">{news(game)}</p>
     if game.question is some(question) {
@@ -42,7 +27,7 @@ pub view TurnPanel(game: OpenGame, joined: [Text], chosen: Spot?, studied: Spot?
         "You've woven fewer words than {game.rival}, so you can't guess until you've caught up."
       </p>
     }
-    if chosen is some(spot) {
+    if selection.playing is some(spot) {
       <MoveForm game={game} joined={joined} spot={spot} key={game.board.moves.size}/>
     } else if game.question is some(question) {
       <h2>"{question.word} is with {question.host else "the hosts"}"</h2>
@@ -62,7 +47,7 @@ pub view TurnPanel(game: OpenGame, joined: [Text], chosen: Spot?, studied: Spot?
     } else {
       <h2>"Waiting for {game.rival}"</h2>
     }
-    if studied is some(word) { <ClueSheet game={game} lane={word.lane}/> }
+    if selection.studying is some(word) { <ClueSheet game={game} lane={word.lane}/> }
   </div>
 }
 

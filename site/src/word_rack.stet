@@ -2,7 +2,7 @@
 import icons { Icon }
 import ../../share/grid { Lane, lane_name, lanes }
 import ../../src/board { Hand, VisibleThread }
-import ./sock_picture { Spot }
+import ./spots { Spot }
 
 pub view WordRack(
   title: Str,
