@@ -5,6 +5,7 @@ import ../../src/board { Stitch }
 import ../../src/games { OpenGame }
 import ../../src/sock { Clue }
 import ./history { tally }
+import ./letters { letter_of, spell }
 
 pub const may_be_unlisted = "A host allowed this word, so it may not be in the word list."
 
@@ -19,16 +20,10 @@ fn clues_for(game: OpenGame, lane: Lane) -> List<Miss> {
   })
 }
 
-// The form for a guess explains a host's mark by itself.
-pub view ClueSheet(game: OpenGame, lane: Lane, explains_mark: Bool = true) {
-  live side = game.board.theirs.side
-  live misses = clues_for(game, lane)
-
-  thread = game.board.theirs.threads[lane] else return
-
-  <div class="clue-sheet {@side.name}">
-    <h2>"Clues for {lane_name(@side, lane)}"</h2>
-    if explains_mark and thread.is_marked {
+// The clues of a word that's picked to be studied, with what its mark means if it has one.
+pub view StudySheet(game: OpenGame, lane: Lane) {
+  <ClueSheet game={game} lane={lane}>
+    if game.board.theirs.threads[lane] is some(thread) and thread.is_marked {
       <p class="key">
         if thread.payout is none and game.board.ending is none {
           {may_be_unlisted}
@@ -37,13 +32,24 @@ pub view ClueSheet(game: OpenGame, lane: Lane, explains_mark: Bool = true) {
         }
       </p>
     }
+  </ClueSheet>
+}
+
+// Any children go under the heading.
+pub view ClueSheet(game: OpenGame, lane: Lane, children: view()) {
+  live side = game.board.theirs.side
+  live misses = clues_for(game, lane)
+
+  thread = game.board.theirs.threads[lane] else return
+
+  <div class="clue-sheet {@side.name}">
+    <h2>"Clues for {lane_name(@side, lane)}"</h2>
+    children()
     <ClueLines stitches={thread.stitches} misses={@misses}/>
   </div>
 }
 
 pub view ClueLines(stitches: [Stitch], misses: [Miss]) {
-  letters = stitches.map(stitch => "{stitch.letter else '?'}")
-
   <p class="key">
     if misses.is_empty() {
       "You have no clues for this word."
@@ -51,9 +57,9 @@ pub view ClueLines(stitches: [Stitch], misses: [Miss]) {
       "Each clue counts only its boxed letters, whose places were hidden then."
     }
   </p>
-  <div class="line target" role="img" aria-label="The word, {letters.join(" ")}">
+  <div class="line target" role="img" aria-label="The word, {spell(stitches, " ")}">
     for place, stitch in stitches key place {
-      <span class="cell" class.showing={stitch.is_showing}>{letters[place]}</span>
+      <span class="cell" class.showing={stitch.is_showing}>{letter_of(stitch)}</span>
     }
   </div>
   <ol>

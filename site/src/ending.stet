@@ -7,6 +7,7 @@ import ../../src/challenges
 import ../../src/games { OpenGame }
 import ../../src/moves
 import ./challenge_views { ChallengeRow }
+import ./letters { spell }
 
 pub view EndingPanel(game: OpenGame) {
   live offers = Server.challenges.waiting()
@@ -45,7 +46,7 @@ view Allowed(whose: Str, hand: Hand) {
 
   if marked.is_empty() { return }
 
-  spelled = marked.map(thread => thread.stitches.map(stitch => "{stitch.letter else '?'}").join(""))
+  spelled = marked.map(thread => spell(thread.stitches, ""))
 
   <p class="muted allowed">"A host allowed {whose} {spelled.join(", ")}."</p>
 }

@@ -3,7 +3,7 @@ import ../../src/board { Hand }
 import ../../src/games { OpenGame }
 import ../../src/word_list
 import ./challenge_views { ChallengePage }
-import ./clue_sheet { ClueSheet }
+import ./clue_sheet { StudySheet }
 import ./ending { EndingPanel, WaysOut, verdict }
 import ./history { History }
 import ./layout { Shell }
@@ -85,7 +85,7 @@ view Game(game: OpenGame, joined: [Text]) {
       } else {
         <EndingPanel game={game}/>
         if @selection.studying is some(word) {
-          <div class="card"><ClueSheet game={game} lane={word.lane}/></div>
+          <div class="card"><StudySheet game={game} lane={word.lane}/></div>
         }
       }
       <History game={game}/>

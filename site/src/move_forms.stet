@@ -114,7 +114,7 @@ pub view GuessForm(
   >
     // These come first, so that the newest stay beside the rest of the form however many there are.
     if game.board.kind is :clues and not thread.misses.is_empty() {
-      <ClueSheet game={game} lane={lane} explains_mark={false}/>
+      <ClueSheet game={game} lane={lane}/>
     }
     <h2>"Guess {lane_name(@side, lane)} for {thread.worth} points"</h2>
     <div class="row">

@@ -3,7 +3,7 @@ import locale
 import ../../share/grid { lanes }
 import ../../src/games { OpenGame }
 import ../../src/rulings
-import ./clue_sheet { ClueSheet }
+import ./clue_sheet { StudySheet }
 import ./history { describe }
 import ./host_choice { HostChoice }
 import ./move_forms { GuessForm, WeaveForm }
@@ -47,7 +47,7 @@ pub view TurnPanel(game: OpenGame, joined: [Text], selection: Selection) {
     } else {
       <h2>"Waiting for {game.rival}"</h2>
     }
-    if selection.studying is some(word) { <ClueSheet game={game} lane={word.lane}/> }
+    if selection.studying is some(word) { <StudySheet game={game} lane={word.lane}/> }
   </div>
 }
 

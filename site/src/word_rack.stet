@@ -2,6 +2,7 @@
 import icons { Icon }
 import ../../share/grid { Lane, lane_name, lanes }
 import ../../src/board { Hand, VisibleThread }
+import ./letters { letter_of, spell }
 import ./spots { Spot }
 
 pub view WordRack(
@@ -39,7 +40,7 @@ pub view WordRack(
 
 view Letters(thread: VisibleThread) {
   for place, stitch in thread.stitches key place {
-    <span class="tile" class.showing={stitch.is_showing}>"{stitch.letter else '?'}"</span>
+    <span class="tile" class.showing={stitch.is_showing}>{letter_of(stitch)}</span>
   }
   <span class="beside">
     if thread.is_marked { <Mark/> }
@@ -66,10 +67,10 @@ pub view Legend(hands: [Hand]) {
 fn read_aloud(hand: Hand, lane: Lane) -> Text {
   name = lane_name(hand.side, lane)
   thread = hand.threads[lane] else return "{name}, empty"
-  letters = thread.stitches.map(stitch => "{stitch.letter else '?'}").join(" ")
+  spelled = spell(thread.stitches, " ")
   mark = if thread.is_marked { ", allowed by a host" } else { "" }
   match thread.payout {
-    some(points) => "{name}, {letters}, guessed for {points}{mark}"
-    none => "{name}, {letters}, worth {thread.worth}{mark}"
+    some(points) => "{name}, {spelled}, guessed for {points}{mark}"
+    none => "{name}, {spelled}, worth {thread.worth}{mark}"
   }
 }
