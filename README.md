@@ -34,7 +34,7 @@ Asking a host
 - Every word that's woven by a ruling is marked, and no other is. That never changes.
 
 ### The word list
-These proofs are in src/list_secrecy.stet, and the last is in `State.rules`.
+These proofs are in src/secrecy/word_list.stet, and the last is in `State.rules`.
 - The server counts a word as having joined the list when it's marked in some game, and has been guessed there or that game is over. No other word counts.
 - So whether it counts doesn't depend on a hidden letter, or on a question that's with a host.
 - A weave or a guess that a game's rules accept before its word has joined is accepted afterward too, with the same result.

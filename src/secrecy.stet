@@ -1,10 +1,16 @@
 // Proofs that a player learns nothing about a rival's hidden letters. Nothing here is ever called.
+// The proofs are in the parts, and this file has what they share.
 //
-// Each takes two duels or two stores that differ only in secrets, and shows that the player gets
-// the same answer from both.
-part list_secrecy
-part move_secrecy
-part ruling_secrecy
+// Most take two stores that differ only in secrets, and make the same call on both. For a query,
+// they show that the player gets the same answer. For a mutation, they also show that the stores
+// still look alike, so that the proofs about screens apply all through a game.
+//
+// A claim can't call a mutation, or catch a refusal to compare it. So such a proof is a function
+// that makes the calls and returns whether the secret was kept, and its `claim result` says that it
+// always is. That answer is a `ProofOnly<Bool>` because it uses `identical` and spec functions,
+// which running code can't. Each has to be `pub`, or it wouldn't be proved.
+part secrecy/screens, secrecy/guesses, secrecy/weaves, secrecy/questions, secrecy/endings
+part secrecy/word_list
 
 import calls { CallError }
 import error
@@ -22,6 +28,8 @@ import ./rules
 import ./rulings
 import ./sock { Sock }
 import ./state { State, contents }
+
+// ## What may differ
 
 spec fn differ_only_in_secrets(a: Duel, b: Duel, viewer: Side) -> Bool {
   (a.length, a.kind, a.turn, a.ending) == (b.length, b.kind, b.turn, b.ending)
@@ -43,40 +51,6 @@ spec fn look_alike(a: Sock, b: Sock, owner: Side, lane: Lane) -> Bool {
         first.word[place] == second.word[place]
       }
     }
-}
-
-proof fn threads_keep_secrets(a: Duel, b: Duel, viewer: Side, owner: Side, lane: Lane) {
-  require differ_only_in_secrets(a, b, viewer) and not a.is_over()
-  claim identical(
-    board.visible_thread(a, viewer, owner, lane),
-    board.visible_thread(b, viewer, owner, lane),
-  )
-
-  prove every place: Lane {
-    a.sock.shows(owner, lane, place) == b.sock.shows(owner, lane, place)
-  }
-}
-
-proof fn hands_keep_secrets(a: Duel, b: Duel, viewer: Side, owner: Side) {
-  require differ_only_in_secrets(a, b, viewer) and not a.is_over()
-  claim identical(board.hand(a, viewer, owner), board.hand(b, viewer, owner))
-
-  prove every lane: Lane {
-    identical(
-      board.visible_thread(a, viewer, owner, lane),
-      board.visible_thread(b, viewer, owner, lane),
-    )
-  } by {
-    threads_keep_secrets(a, b, viewer, owner, lane)
-  }
-}
-
-pub proof fn boards_keep_secrets(a: Duel, b: Duel, viewer: Side) {
-  require differ_only_in_secrets(a, b, viewer) and not a.is_over()
-  claim identical(board.seen_by(viewer, a), board.seen_by(viewer, b))
-
-  hands_keep_secrets(a, b, viewer, viewer)
-  hands_keep_secrets(a, b, viewer, viewer.other())
 }
 
 // A refused move is free, so one that depended on a hidden letter would give it away.
@@ -102,8 +76,6 @@ pub fn refusals_keep_secrets(
   )
 }
 
-// ## What the server sends
-
 // Whether two stores agree on all that the user may know of this game, which is nothing if they
 // aren't in it. Any other game may differ.
 spec fn agree_on_game(a: State, b: State, user: User, id: Str, now: Now) -> Bool {
@@ -124,13 +96,23 @@ spec fn agree_on_question(a: State, b: State, viewer: Side, id: Str, now: Now) -
     and first_question(a, id) == first_question(b, id)
 }
 
+// Any game can add to the list, so the proofs about a reply take it that the word that was typed
+// has joined in both stores or in neither. By `the_list_keeps_secrets`, no secret can decide that.
+fn agree_on_word(a: State, b: State, typed: Str) -> Bool {
+  words.parse(typed) is not some(word) or a.has_joined(word) == b.has_joined(word)
+}
+
+// ## Reading a store
 // These don't use access.stet, or a mistake there would change the claims with the code.
+
 spec fn side_in(db: State, user: User, id: Str) -> Side? {
   game = try db.games.row(id)
   if game.across_id == user.id { :across } else if game.down_id == user.id { :down } else { none }
 }
 
 spec fn duel_in(db: State, id: Str) -> Duel? { contents((try db.games.row(id)).duel) }
+
+spec fn question_in(db: State, id: Str) -> Question? { contents(try db.questions.row(id)) }
 
 // A game's players see every letter once it's over.
 spec fn is_uncovered(db: State, user: User, id: Str) -> Bool {
@@ -153,115 +135,76 @@ spec fn first_question(db: State, id: Str) -> Moment? {
   question.first_asked else question.asked
 }
 
-// The rival may have asked about a different word in each store, and been given a different reason.
-pub fn game_screen_keeps_secrets(
-  a: State,
-  b: State,
-  user: User,
-  now: Now,
-  id: Text,
-) -> ProofOnly<Bool> fails nothing {
-  claim result
-
-  first = outcome(() => games.one(user, a, now, id))
-  second = outcome(() => games.one(user, b, now, id))
-  spec is_secret = agree_on_game(a, b, user, id, now) and not is_uncovered(a, user, id)
-  proof if is_secret
-      and (side_in(a, user, id), duel_in(a, id), duel_in(b, id))
-        is (some(viewer), some(x), some(y)) {
-    boards_keep_secrets(x, y, viewer)
-  }
-
-  proof_only(not is_secret or identical(first, second))
-}
-
-// A screen with no letters would keep secrets too. This says exactly which a player is sent, and
-// that each side has its own score, and that the kind and the clues are the ones that were saved.
-pub fn game_screen_shows_the_rest(
-  db: State,
-  user: User,
-  now: Now,
-  id: Text,
-  owner: Side,
-  lane: Lane,
-  place: Lane,
-) -> ProofOnly<Bool> fails nothing {
-  claim result
-
-  if db.challenges.has(id) { return proof_only(true) }
-  :replied(:begun(game)) = outcome(() => games.one(user, db, now, id))
-    else return proof_only(side_in(db, user, id) is none)
-
-  hand = if game.board.mine.side == owner { game.board.mine } else { game.board.theirs }
-  sent = hand.threads[lane].map(thread => thread.stitches[place])
-  proof_only(
-    (side_in(db, user, id), duel_in(db, id)) is (some(viewer), some(duel))
-      and sent == stitch_for(viewer, duel, owner, lane, place)
-      and game.board.mine.side == viewer
-      and hand.score == duel.sock.score(owner)
-      and game.board.kind == duel.kind
-      and identical(game.board.moves, duel.moves)
-  )
-}
-
-spec fn stitch_for(
-  viewer: Side,
-  duel: Duel,
-  owner: Side,
-  lane: Lane,
-  place: Lane,
-) -> board.Stitch? {
-  thread = try duel.sock.thread(owner, lane)
-  is_showing = sock.is_on_show(duel.sock, owner, lane, place)
-  is_hidden = not is_showing and owner != viewer and thread.payout is none and duel.ending is none
-  board.Stitch { letter: if is_hidden { none } else { Char(thread.word[place]) }, is_showing }
-}
-
-// One row of the first screen's list. Which rows it has, and their order, are only tested.
-pub fn listed_game_keeps_secrets(
-  a: State,
-  b: State,
-  user: User,
-  now: Now,
-  id: Text,
-) -> ProofOnly<Bool> fails nothing {
-  claim result
-
-  seats =
-    (outcome(() => access.seat(a, user, id, now)), outcome(() => access.seat(b, user, id, now)))
-  spec applies = agree_on_game(a, b, user, id, now)
-  (:replied(first), :replied(second)) =
-    seats else return proof_only(not applies or identical(seats.0, seats.1))
-
-  proof if applies { rows_keep_secrets(a, b, first, second) }
-  proof_only(not applies or identical(games.listed(a, first), games.listed(b, second)))
-}
-
-proof fn rows_keep_secrets(a: State, b: State, first: Seat, second: Seat) {
-  require identical(a.names, b.names)
-    and differ_only_in_secrets(first.duel, second.duel, first.side)
-  require (first.game_id, first.side, first.is_with_host)
-    == (second.game_id, second.side, second.is_with_host)
-  require first.rival_id() == second.rival_id() and first.game.turn_began == second.game.turn_began
-  claim identical(games.listed(a, first), games.listed(b, second))
-
-  (x, y) = (games.listed(a, first), games.listed(b, second))
-  prove every side: Side { first.duel.sock.score(side) == second.duel.sock.score(side) }
-  prove every lane: Lane {
-    first.duel.sock.is_woven(:across, lane) == second.duel.sock.is_woven(:across, lane)
-  }
-
-  prove every lane: Lane {
-    first.duel.sock.is_woven(:down, lane) == second.duel.sock.is_woven(:down, lane)
-  }
-
-  prove identical(x.rows, y.rows)
-  prove identical(x.columns, y.columns)
-  prove x.status == y.status
-}
+// ## Making a call
 
 type Outcome<T, E> = replied(T) | refused(E)
 
 fn outcome<T, E>(call: fn() -> T fails E) -> Outcome<T, E> {
   :replied(call() catch refusal { return :refused(refusal) })
+}
+
+// A move's reply says only that it was saved, or why it wasn't.
+type Change = saved(State) | refused(CallError) | failed(error.Error)
+
+fn changed(db: State, mutation: fn(edit State) fails CallError | error.Error) -> Change {
+  var after = copy db
+  mutation(edit after) catch problem {
+    return match problem {
+      CallError(refusal) => :refused(refusal)
+      error.Error(failure) => :failed(failure)
+    }
+  }
+
+  :saved(after)
+}
+
+fn changed_in(
+  db: State,
+  tx: Tx,
+  mutation: fn(edit State, edit Tx) fails CallError | error.Error,
+) -> Change {
+  changed(db, (edit after) => {
+    var own_tx = copy tx
+
+    // allow(lost-edit): each store's change has to start from the same transaction.
+    mutation(edit after, edit own_tx)
+  })
+}
+
+spec fn end_alike(first: Change, second: Change, viewer: User, id: Str, now: Now) -> Bool {
+  match (first, second) {
+    (:saved(a), :saved(b)) => agree_on_game(a, b, viewer, id, now)
+    else => identical(first, second)
+  }
+}
+
+// A caller's reply only has to be the same in both stores if they're the viewer.
+spec fn stay_alike(
+  first: Change,
+  second: Change,
+  caller_id: Str,
+  viewer: User,
+  id: Str,
+  now: Now,
+) -> Bool {
+  if caller_id == viewer.id or (first, second) is (:saved(_), :saved(_)) {
+    end_alike(first, second, viewer, id, now)
+  } else {
+    true
+  }
+}
+
+// ## A duel after a move
+
+// These take any word, since the list decides only whether a move is accepted.
+fn after_guess(duel: Duel, side: Side, lane: Lane, word: Word) -> Duel? {
+  var after = copy duel
+  after.guess(side, lane, word, has_joined: true) catch _ { return none }
+  after
+}
+
+fn after_weave(duel: Duel, side: Side, lane: Lane, word: Word, is_marked: Bool) -> Duel? {
+  var after = copy duel
+  after.weave(side, lane, word, is_marked, has_joined: true) catch _ { return none }
+  after
 }

@@ -1,5 +1,4 @@
-// Proofs that the word list gives away no hidden word, and that its growing takes no move away.
-// Nothing here is ever called.
+// The word list gives away no hidden word, and its growing takes no move away.
 part of secrecy
 
 // A word has joined just if some game has it with a host's mark, where both players can read it.
@@ -17,12 +16,6 @@ pub fn look_up(db: State, word: Word) -> Bool {
 spec fn comes_from(db: State, id: Str, word: Str) -> Bool {
   game = db.games.row(id) else return false
   indexes.adds_to_list(game, :across, word) or indexes.adds_to_list(game, :down, word)
-}
-
-// Any game can add to the list, so the proofs about a reply take it that the word that was typed
-// has joined in both stores or in neither. By the next proof, no secret can decide that.
-fn agree_on_word(a: State, b: State, typed: Str) -> Bool {
-  words.parse(typed) is not some(word) or a.has_joined(word) == b.has_joined(word)
 }
 
 // The stores may differ in every hidden letter of every game under way, and in all their questions.

@@ -1,22 +1,6 @@
-// Proofs that asking about an unlisted word, and ruling on it, tell the weaver's rival nothing of
-// it, even if that rival is a host. Nothing here is ever called.
+// Asking about a word, taking it back and refusing it tell the weaver's rival nothing of it, even
+// if that rival is a host. Allowing it is in weaves.stet.
 part of secrecy
-
-// A caller's reply only has to be the same in both stores if they're the viewer.
-spec fn stay_alike(
-  first: Change,
-  second: Change,
-  caller_id: Str,
-  viewer: User,
-  id: Str,
-  now: Now,
-) -> Bool {
-  if caller_id == viewer.id or (first, second) is (:saved(_), :saved(_)) {
-    end_alike(first, second, viewer, id, now)
-  } else {
-    true
-  }
-}
 
 // The rival may ask a different host about a different word in each store.
 pub fn asking_keeps_secrets(
@@ -152,62 +136,4 @@ pub fn refusing_keeps_secrets(
     and side_in(a, viewer, id) is some(side)
     and (own_question(a, id, side) is none or reason.0 == reason.1)
   proof_only(not applies or stay_alike(first, second, tx.user_id, viewer, id, tx.now))
-}
-
-// As with any weave, the viewer learns which lane the word went into, and the letters that show.
-pub fn allowing_keeps_secrets(
-  a: State,
-  b: State,
-  viewer: User,
-  host: Staff,
-  tx: Tx,
-  id: Text,
-  word: (Text, Text),
-) -> ProofOnly<Bool> fails nothing {
-  claim result
-
-  (first, second) = (try_allow(a, host, tx, id, word.0), try_allow(b, host, tx, id, word.1))
-  spec applies = agree_on_game(a, b, viewer, id, tx.now) and side_in(a, viewer, id) is not none
-  (:saved(x), :saved(y)) = (first, second)
-    else return proof_only(not applies or stay_alike(first, second, tx.user_id, viewer, id, tx.now))
-
-  spec same_lane =
-    (question_in(a, id), question_in(b, id)) is (some(one), some(other)) and one.lane == other.lane
-  proof if (question_in(a, id), question_in(b, id)) is (some(one), some(other)) {
-    weaves_keep_stores_alike(a, b, x, y, viewer, tx.now, id, one.lane, one.word, other.word, true)
-  }
-
-  proof_only(
-    not (applies and same_lane and show_the_same(x, y, id))
-      or agree_on_game(x, y, viewer, id, tx.now)
-  )
-}
-
-fn try_allow(db: State, host: Staff, tx: Tx, id: Text, word: Text) -> Change {
-  claim if result is :saved(after) {
-    question_in(db, id) is some(question)
-      and is_weave(db, after, tx.now, id, question.lane, question.word, true)
-      and duel_in(db, id)?.turn == question.side
-  }
-
-  changed_in(
-    db,
-    tx,
-    (edit after, edit own_tx) => rulings.allow(host, edit after, edit own_tx, id, word),
-  )
-}
-
-spec fn question_in(db: State, id: Str) -> Question? { contents(try db.questions.row(id)) }
-
-fn changed_in(
-  db: State,
-  tx: Tx,
-  mutation: fn(edit State, edit Tx) fails CallError | error.Error,
-) -> Change {
-  changed(db, (edit after) => {
-    var own_tx = copy tx
-
-    // allow(lost-edit): each store's change has to start from the same transaction.
-    mutation(edit after, edit own_tx)
-  })
 }
