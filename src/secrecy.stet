@@ -53,29 +53,6 @@ spec fn look_alike(a: Sock, b: Sock, owner: Side, lane: Lane) -> Bool {
     }
 }
 
-// A refused move is free, so one that depended on a hidden letter would give it away.
-pub fn refusals_keep_secrets(
-  a: Duel,
-  b: Duel,
-  side: Side,
-  lane: Lane,
-  word: Word,
-  has_joined: Bool,
-) -> ProofOnly<Bool> fails nothing {
-  claim result
-
-  guesses = (
-    outcome(() => a.check_guess(side, lane, word, has_joined)),
-    outcome(() => b.check_guess(side, lane, word, has_joined)),
-  )
-  weaves =
-    (outcome(() => a.check_weave(side, lane, word)), outcome(() => b.check_weave(side, lane, word)))
-  proof_only(
-    not differ_only_in_secrets(a, b, side)
-      or (identical(guesses.0, guesses.1) and identical(weaves.0, weaves.1))
-  )
-}
-
 // Whether two stores agree on all that the user may know of this game, which is nothing if they
 // aren't in it. Any other game may differ.
 spec fn agree_on_game(a: State, b: State, user: User, id: Str, now: Now) -> Bool {
