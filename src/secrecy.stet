@@ -114,32 +114,35 @@ spec fn first_question(db: State, id: Str) -> Moment? {
 
 // ## Making a call
 
-type Outcome<T, E> = replied(T) | refused(E)
+// How a call ended. A refusal is compared like any other answer, since it could give a secret away.
+type Answer<T> = ok(T) | refused(CallError) | failed(error.Error)
 
-fn outcome<T, E>(call: fn() -> T fails E) -> Outcome<T, E> {
-  :replied(call() catch refusal { return :refused(refusal) })
-}
-
-// A move's reply says only that it was saved, or why it wasn't.
-type Change = saved(State) | refused(CallError) | failed(error.Error)
-
-fn changed(db: State, mutation: fn(edit State) fails CallError | error.Error) -> Change {
-  var after = copy db
-  mutation(edit after) catch problem {
+fn answer_to<T>(call: fn() -> T fails CallError | error.Error) -> Answer<T> {
+  reply = call() catch problem {
     return match problem {
       CallError(refusal) => :refused(refusal)
       error.Error(failure) => :failed(failure)
     }
   }
 
-  :saved(after)
+  :ok(reply)
 }
 
+// A mutation's reply says only that it was saved, so this answers with the store that it leaves.
+fn changed(db: State, mutation: fn(edit State) fails CallError | error.Error) -> Answer<State> {
+  answer_to(() => {
+    var after = copy db
+    mutation(edit after)
+    after
+  })
+}
+
+// The same, for a mutation that takes a Tx.
 fn changed_in(
   db: State,
   tx: Tx,
   mutation: fn(edit State, edit Tx) fails CallError | error.Error,
-) -> Change {
+) -> Answer<State> {
   changed(db, (edit after) => {
     var own_tx = copy tx
 
@@ -148,23 +151,29 @@ fn changed_in(
   })
 }
 
-spec fn end_alike(first: Change, second: Change, viewer: User, id: Str, now: Now) -> Bool {
+spec fn end_alike(
+  first: Answer<State>,
+  second: Answer<State>,
+  viewer: User,
+  id: Str,
+  now: Now,
+) -> Bool {
   match (first, second) {
-    (:saved(a), :saved(b)) => agree_on_game(a, b, viewer, id, now)
+    (:ok(a), :ok(b)) => agree_on_game(a, b, viewer, id, now)
     else => identical(first, second)
   }
 }
 
 // A caller's reply only has to be the same in both stores if they're the viewer.
 spec fn stay_alike(
-  first: Change,
-  second: Change,
+  first: Answer<State>,
+  second: Answer<State>,
   caller_id: Str,
   viewer: User,
   id: Str,
   now: Now,
 ) -> Bool {
-  if caller_id == viewer.id or (first, second) is (:saved(_), :saved(_)) {
+  if caller_id == viewer.id or (first, second) is (:ok(_), :ok(_)) {
     end_alike(first, second, viewer, id, now)
   } else {
     true

@@ -27,7 +27,7 @@ pub fn claiming_keeps_secrets(
 
   first = changed(a, (edit db) => moves.claim_win(viewer, edit db, now, id))
   second = changed(b, (edit db) => moves.claim_win(viewer, edit db, now, id))
-  prove if agree_on_game(a, b, viewer, id, now) and (first, second) is not (:saved(_), :saved(_)) {
+  prove if agree_on_game(a, b, viewer, id, now) and (first, second) is not (:ok(_), :ok(_)) {
     identical(first, second)
   }
 

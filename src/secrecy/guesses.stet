@@ -28,10 +28,10 @@ pub fn guessing_keeps_secrets(
     and count_earned(a, guesser, id, lane, typed) == count_earned(b, guesser, id, lane, typed)
 
   proof guesses_meet_the_same_checks(a, b, viewer, guesser, now, id, lane)
-  prove if applies { (first is :saved(_)) == (second is :saved(_)) }
-  prove if applies and (first, second) is not (:saved(_), :saved(_)) { identical(first, second) }
+  prove if applies { (first is :ok(_)) == (second is :ok(_)) }
+  prove if applies and (first, second) is not (:ok(_), :ok(_)) { identical(first, second) }
   proof if applies
-      and (first, second) is (:saved(x), :saved(y))
+      and (first, second) is (:ok(x), :ok(y))
       and (duel_in(a, id), duel_in(b, id)) is (some(duel_a), some(duel_b))
       and (side_in(a, viewer, id), side_in(a, guesser, id)) is (some(viewers), some(side))
       and words.parse(typed) is some(word) {
@@ -52,8 +52,8 @@ fn try_guess(
   moves_seen: Int,
   lane: Lane,
   typed: Text,
-) -> Change {
-  claim if result is :saved(after) {
+) -> Answer<State> {
+  claim if result is :ok(after) {
     (duel_in(db, id), side_in(db, user, id), words.parse(typed))
         is (some(duel), some(side), some(word))
       and identical(duel_in(after, id), after_guess(duel, side, lane, word))
@@ -92,8 +92,8 @@ pub fn refused_guesses_keep_secrets(
   proof guesses_meet_the_same_checks(a, b, viewer, viewer, now, id, lane)
   is_listed_alike = agree_on_word(a, b, typed)
   spec applies = agree_on_game(a, b, viewer, id, now) and is_listed_alike
-  prove if applies { (first is :saved(_)) == (second is :saved(_)) }
-  spec is_refused = (first, second) is not (:saved(_), :saved(_))
+  prove if applies { (first is :ok(_)) == (second is :ok(_)) }
+  spec is_refused = (first, second) is not (:ok(_), :ok(_))
   proof_only(not (is_refused and applies) or identical(first, second))
 }
 

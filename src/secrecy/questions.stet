@@ -23,12 +23,12 @@ pub fn asking_keeps_secrets(
   spec applies = agree_on_game(a, b, viewer, id, tx.now)
     and (asker.id != viewer.id
       or (typed.0 == typed.1 and host_id.0 == host_id.1 and is_listed_alike))
-  proof if (first, second) is (:saved(x), :saved(y)) {
+  proof if (first, second) is (:ok(x), :ok(y)) {
     questions_keep_stores_alike(a, b, x, y, viewer, tx.now, id)
     prove if applies { agree_on_game(x, y, viewer, id, tx.now) }
   }
 
-  prove if applies and asker.id == viewer.id and (first, second) is not (:saved(_), :saved(_)) {
+  prove if applies and asker.id == viewer.id and (first, second) is not (:ok(_), :ok(_)) {
     identical(first, second)
   }
 
@@ -44,8 +44,8 @@ fn try_ask(
   lane: Lane,
   typed: Text,
   host_id: Text,
-) -> Change {
-  claim if result is :saved(after) {
+) -> Answer<State> {
+  claim if result is :ok(after) {
     (question_in(after, id), side_in(db, asker, id), words.parse(typed))
         is (some(question), some(side), some(word))
       and identical(question, Question {
@@ -80,11 +80,11 @@ pub fn taking_back_keeps_secrets(
   second = changed(b, (edit db) => rulings.take_back(asker, edit db, now, id, word.1))
   spec applies =
     agree_on_game(a, b, viewer, id, now) and (asker.id != viewer.id or word.0 == word.1)
-  proof if (first, second) is (:saved(x), :saved(y)) {
+  proof if (first, second) is (:ok(x), :ok(y)) {
     questions_keep_stores_alike(a, b, x, y, viewer, now, id)
   }
 
-  prove if applies and asker.id == viewer.id and (first, second) is not (:saved(_), :saved(_)) {
+  prove if applies and asker.id == viewer.id and (first, second) is not (:ok(_), :ok(_)) {
     identical(first, second)
   }
 

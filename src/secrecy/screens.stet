@@ -13,8 +13,8 @@ pub fn game_screen_keeps_secrets(
 ) -> ProofOnly<Bool> fails nothing {
   claim result
 
-  first = outcome(() => games.one(user, a, now, id))
-  second = outcome(() => games.one(user, b, now, id))
+  first = answer_to(() => games.one(user, a, now, id))
+  second = answer_to(() => games.one(user, b, now, id))
   spec is_secret = agree_on_game(a, b, user, id, now) and not is_uncovered(a, user, id)
   proof if is_secret
       and (side_in(a, user, id), duel_in(a, id), duel_in(b, id))
@@ -39,7 +39,7 @@ pub fn game_screen_shows_the_rest(
   claim result
 
   if db.challenges.has(id) { return proof_only(true) }
-  :replied(:begun(game)) = outcome(() => games.one(user, db, now, id))
+  :ok(:begun(game)) = answer_to(() => games.one(user, db, now, id))
     else return proof_only(side_in(db, user, id) is none)
 
   hand = if game.board.mine.side == owner { game.board.mine } else { game.board.theirs }
@@ -78,12 +78,11 @@ pub fn game_screen_shows_the_true_deadline(
 ) -> ProofOnly<Bool> fails nothing {
   claim result
 
-  :replied(:begun(game)) =
-    outcome(() => games.one(viewer, db, now, id)) else return proof_only(true)
+  :ok(:begun(game)) = answer_to(() => games.one(viewer, db, now, id)) else return proof_only(true)
   claimed = changed(db, (edit after) => moves.claim_win(claimer, edit after, later, id))
   spec is_waiting =
     game.board.ending is none and side_in(db, claimer, id) == game.board.turn.other()
-  proof_only((claimed is :saved(_)) == (is_waiting and later >= game.deadline))
+  proof_only((claimed is :ok(_)) == (is_waiting and later >= game.deadline))
 }
 
 // ## The board
@@ -135,9 +134,9 @@ pub fn listed_game_keeps_secrets(
   claim result
 
   seats =
-    (outcome(() => access.seat(a, user, id, now)), outcome(() => access.seat(b, user, id, now)))
+    (answer_to(() => access.seat(a, user, id, now)), answer_to(() => access.seat(b, user, id, now)))
   spec applies = agree_on_game(a, b, user, id, now)
-  (:replied(first), :replied(second)) =
+  (:ok(first), :ok(second)) =
     seats else return proof_only(not applies or identical(seats.0, seats.1))
 
   proof if applies { rows_keep_secrets(a, b, first, second) }

@@ -22,7 +22,7 @@ pub fn weaving_keeps_secrets(
   is_listed_alike = agree_on_word(a, b, typed.0)
   spec applies = agree_on_game(a, b, viewer, id, now)
     and (not is_own or (typed.0 == typed.1 and is_listed_alike))
-  (:saved(x), :saved(y)) =
+  (:ok(x), :ok(y)) =
     (first, second) else return proof_only(not (applies and is_own) or identical(first, second))
 
   proof if (words.parse(typed.0), words.parse(typed.1)) is (some(one), some(other)) {
@@ -40,8 +40,8 @@ fn try_weave(
   moves_seen: Int,
   lane: Lane,
   typed: Text,
-) -> Change {
-  claim if result is :saved(after) {
+) -> Answer<State> {
+  claim if result is :ok(after) {
     words.parse(typed) is some(word)
       and is_weave(db, after, now, id, lane, word, false)
       and side_in(db, user, id) == duel_in(db, id)?.turn
@@ -64,7 +64,7 @@ pub fn allowing_keeps_secrets(
 
   (first, second) = (try_allow(a, host, tx, id, word.0), try_allow(b, host, tx, id, word.1))
   spec applies = agree_on_game(a, b, viewer, id, tx.now) and side_in(a, viewer, id) is not none
-  (:saved(x), :saved(y)) = (first, second)
+  (:ok(x), :ok(y)) = (first, second)
     else return proof_only(not applies or stay_alike(first, second, tx.user_id, viewer, id, tx.now))
 
   spec same_lane =
@@ -79,8 +79,8 @@ pub fn allowing_keeps_secrets(
   )
 }
 
-fn try_allow(db: State, host: Staff, tx: Tx, id: Text, word: Text) -> Change {
-  claim if result is :saved(after) {
+fn try_allow(db: State, host: Staff, tx: Tx, id: Text, word: Text) -> Answer<State> {
+  claim if result is :ok(after) {
     question_in(db, id) is some(question)
       and is_weave(db, after, tx.now, id, question.lane, question.word, true)
       and duel_in(db, id)?.turn == question.side
