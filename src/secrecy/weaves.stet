@@ -51,6 +51,7 @@ fn try_weave(
 }
 
 // As with any weave, the viewer learns which lane the word went into, and the letters that show.
+// The call may name any word and any time in each store, or no time, as an older page's does.
 pub fn allowing_keeps_secrets(
   a: State,
   b: State,
@@ -59,10 +60,12 @@ pub fn allowing_keeps_secrets(
   tx: Tx,
   id: Text,
   word: (Text, Text),
+  asked: (Moment?, Moment?),
 ) -> ProofOnly<Bool> fails nothing {
   claim result
 
-  (first, second) = (try_allow(a, host, tx, id, word.0), try_allow(b, host, tx, id, word.1))
+  first = try_allow(a, host, tx, id, word.0, asked.0)
+  second = try_allow(b, host, tx, id, word.1, asked.1)
   spec applies = agree_on_game(a, b, viewer, id, tx.now) and side_in(a, viewer, id) is not none
   (:ok(x), :ok(y)) = (first, second)
     else return proof_only(not applies or stay_alike(first, second, tx.user_id, viewer, id, tx.now))
@@ -79,7 +82,14 @@ pub fn allowing_keeps_secrets(
   )
 }
 
-fn try_allow(db: State, host: Staff, tx: Tx, id: Text, word: Text) -> Answer<State> {
+fn try_allow(
+  db: State,
+  host: Staff,
+  tx: Tx,
+  id: Text,
+  word: Text,
+  asked: Moment?,
+) -> Answer<State> {
   claim if result is :ok(after) {
     question_in(db, id) is some(question)
       and is_weave(db, after, tx.now, id, question.lane, question.word, true)
@@ -89,7 +99,7 @@ fn try_allow(db: State, host: Staff, tx: Tx, id: Text, word: Text) -> Answer<Sta
   changed_in(
     db,
     tx,
-    (edit after, edit own_tx) => rulings.allow(host, edit after, edit own_tx, id, word),
+    (edit after, edit own_tx) => rulings.allow(host, edit after, edit own_tx, id, word, asked),
   )
 }
 
