@@ -113,7 +113,8 @@ pub State is saved_state.Stored {
     // A new table won't compile until it's listed here, so that it isn't left without rules.
     State { names: _, challenges: _, games: _, questions: _ } = after
 
-    // Only a function with such a line passes on those of its callees, for each route to prove.
+    // This line makes each route prove the `proved require` lines in the functions below. Without
+    // it, they'd have to hold for any change at all.
     proved require true
 
     rules.check_names(before, after, edit tx)
